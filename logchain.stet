@@ -1,0 +1,5 @@
+// Checks a folder of rotated logs for files that were removed, swapped or rewritten.
+
+pub module
+
+must be proved
