@@ -3,3 +3,8 @@
 pub module
 
 must be proved
+
+import ./src/entry
+
+// A SHA-256 digest.
+pub type Hash = entry.Hash
