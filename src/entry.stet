@@ -24,7 +24,7 @@ pub data Entry { payload: [u8], hash: Hash }
 
 pub type Fault =
   | overrun    // The bytes end before the entry does.
-  | blank      // Its length or its end mark is wrong, and the last byte of that field is zero.
+  | blank      // Its length or its end mark is wrong, and from there on the bytes are all zeros.
   | malformed  // Its length or its end mark is wrong in any other way.
   | mismatch   // It's complete, but its hash isn't that of its contents.
 
@@ -50,6 +50,7 @@ pub fn encode(previous: Hash, payload: [u8]) -> (List<u8>, Hash) {
 
 // Reads the entry at the start of `bytes`, which follows one whose hash is `previous`.
 pub fn decode(previous: Hash, bytes: [u8]) -> Entry fails Fault {
+  from bytes
   claim succeeds == (fault_of(previous, bytes) is none)
   claim if fails fault { fault_of(previous, bytes) == some(fault) }
   claim if succeeds {
@@ -58,22 +59,28 @@ pub fn decode(previous: Hash, bytes: [u8]) -> Entry fails Fault {
 
   if bytes.size < prefix_size { fail :overrun }
   length = Int(bytes.load_be32(0))
-  if length + bytes.load_be32(4) != max_payload_size { fail bad_field(bytes[prefix_size - 1]) }
+  if length + bytes.load_be32(4) != max_payload_size { fail bad_field(bytes[prefix_size - 1..]) }
   if length > bytes.size - overhead { fail :overrun }
 
   payload_end = prefix_size + length
-  last_byte = bytes[payload_end + 32]
-  if last_byte != end_mark { fail bad_field(last_byte) }
+  if bytes[payload_end + 32] != end_mark { fail bad_field(bytes[payload_end + 32..]) }
   hash = hash_after(previous, bytes[..payload_end])
   if hash[..] != bytes[payload_end..payload_end + 32] { fail :mismatch }
   Entry { payload: bytes[prefix_size..payload_end], hash }
 }
 
-fn bad_field(last_byte: u8) -> Fault {
-  if last_byte == 0 { :blank } else { :malformed }
+// `rest` starts at the last byte of the field that's wrong.
+fn bad_field(rest: [u8]) -> Fault {
+  if is_zeros(rest) { :blank } else { :malformed }
 }
 
-fn hash_after(previous: Hash, bytes: [u8]) -> Hash {
+pub fn is_zeros(bytes: [u8]) -> Bool {
+  claim result == all_zeros(bytes)
+
+  bytes.all(byte => byte == 0)
+}
+
+pub fn hash_after(previous: Hash, bytes: [u8]) -> Hash {
   claim result[..] == sha256_of(previous[..] + bytes)
 
   var hasher = Sha256.new()
@@ -110,13 +117,13 @@ pub spec fn fault_of(previous: [u8], bytes: [u8]) -> Fault? {
 
   if bytes.size < prefix_size { return :overrun }
   if big_endian(bytes[..4]) + big_endian(bytes[4..8]) != max_payload_size {
-    return if bytes[7] == 0 { :blank } else { :malformed }
+    return if all_zeros(bytes[7..]) { :blank } else { :malformed }
   }
 
   size = size_of(bytes)
   if size > bytes.size { return :overrun }
   if bytes[size - 1] != end_mark {
-    return if bytes[size - 1] == 0 { :blank } else { :malformed }
+    return if all_zeros(bytes[size - 1..]) { :blank } else { :malformed }
   }
 
   if stored_hash(bytes) != sha256_of(previous + bytes[..size - 33]) { return :mismatch }
@@ -140,4 +147,8 @@ pub spec fn stored_hash(bytes: [u8]) -> [u8] {
   require size_of(bytes) <= bytes.size
 
   bytes[size_of(bytes) - 33..size_of(bytes) - 1]
+}
+
+pub spec fn all_zeros(bytes: [u8]) -> Bool {
+  every byte in bytes { byte == 0 }
 }
