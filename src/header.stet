@@ -89,3 +89,8 @@ pub spec fn is_header_of(header: Header, bytes: [u8]) -> Bool {
     and header.number == big_endian(entry.payload_of(bytes)[4..12])
     and header.previous[..] == entry.payload_of(bytes)[12..]
 }
+
+// Whether `found` is the header that `bytes` start with, or none if they start with no header.
+pub spec fn is_found_in(found: Header?, bytes: [u8]) -> Bool {
+  if found is some(header) { is_header_of(header, bytes) } else { not starts_with_header(bytes) }
+}

@@ -2,6 +2,7 @@
 
 import ./entry { max_payload_size, no_hash }
 import ./header { Header }
+import ./scan
 
 // A header reads back as it was written, whatever follows it.
 pub proof fn header_reads_back(written: Header, rest: [u8], bytes: List<u8>) {
@@ -24,4 +25,47 @@ proof fn entry_reads_back(previous: [u8], payload: [u8], rest: [u8]) {
 
   prove bytes[..4] == big_endian_bytes(payload.size, 4)
   prove bytes[4..8] == big_endian_bytes(max_payload_size - payload.size, 4)
+}
+
+// Each entry that's written at the end of a clean file leaves it clean.
+pub proof fn whole_entry_is_clean(file: [u8], payload: [u8]) {
+  require scan.ending_of(file) is :clean, payload.size <= max_payload_size
+
+  spec previous = scan.stop_of(no_hash, file).last_hash
+  spec longer = file + entry.encoding(previous, payload)
+  claim scan.ending_of(longer) is :clean
+  claim scan.stop_of(no_hash, longer).last_hash == entry.hash_of(previous, payload)
+
+  scan.scan_resumes(no_hash, file, entry.encoding(previous, payload))
+  entry_reads_back(previous, payload, [])
+}
+
+// If a crash stops that write anywhere short of its end, and leaves any number of zeros after what
+// it wrote, the file is torn, and all of its earlier entries still count.
+pub proof fn cut_entry_is_torn(file: [u8], payload: [u8], written: Int, zeros: [u8]) {
+  require scan.ending_of(file) is :clean, payload.size <= max_payload_size
+  require 0 <= written < payload.size + entry.overhead
+  require entry.all_zeros(zeros), written + zeros.size > 0
+
+  spec previous = scan.stop_of(no_hash, file).last_hash
+  spec tail = entry.encoding(previous, payload)[..written] + zeros
+  claim scan.ending_of(file + tail) is :torn
+  claim scan.stop_of(no_hash, file + tail).rest == tail
+
+  scan.scan_resumes(no_hash, file, tail)
+  cut_entry_is_incomplete(previous, payload, written, zeros)
+}
+
+proof fn cut_entry_is_incomplete(previous: [u8], payload: [u8], written: Int, zeros: [u8]) {
+  require payload.size <= max_payload_size, 0 <= written < payload.size + entry.overhead
+  require entry.all_zeros(zeros)
+
+  spec tail = entry.encoding(previous, payload)[..written] + zeros
+  claim entry.fault_of(previous, tail) is some(:overrun | :blank)
+
+  prove every at in written..tail.size { tail[at] == 0 }
+  if written >= 4 { prove tail[..4] == big_endian_bytes(payload.size, 4) }
+  if written >= 8 {
+    prove tail[4..8] == big_endian_bytes(max_payload_size - payload.size, 4)
+  }
 }

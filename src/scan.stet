@@ -2,7 +2,9 @@
 
 must only panic explicitly
 
-import sha256 { Sha256 }
+part scan_lemmas
+
+import sha256 { Sha256, sha256_of }
 import ./entry { Hash, no_hash }
 import ./header { Header }
 
@@ -35,11 +37,29 @@ pub type Scanner {
   sound_size: Int = 0,
   pending: List<u8> = [],
   state: State = :reading,
+  pub readonly seen: ProofOnly<List<u8>> = proof_only([]),
+}
+  claim @last_hash[..] == stop_of(no_hash, @seen).last_hash
+  claim @sound_size == @seen.size - stop_of(no_hash, @seen).rest.size
+  claim is_state_at(@state, stop_of(no_hash, @seen))
+  claim if @state is :reading { @pending == stop_of(no_hash, @seen).rest }
+  claim header.is_found_in(@header, @seen)
+
+pub fn Scanner.new() -> Scanner {
+  claim result.seen.size == 0
+
+  Scanner {}
 }
 
-pub fn Scanner.new() -> Scanner { Scanner {} }
-
 pub fn Scanner.push(edit self, chunk: [u8]) {
+  claim @seen == old @seen + chunk
+
+  spec stop = stop_of(no_hash, @seen)
+  proof scan_resumes(no_hash, @seen, chunk)
+  proof fault_is_final(stop.last_hash, stop.rest, chunk)
+  proof header_is_final(@header, @seen, chunk)
+  @seen = proof_only(@seen + chunk)
+
   if @state is :reading {
     @pending.extend(chunk)
     if @sound_size == 0 {
@@ -56,6 +76,14 @@ pub fn Scanner.push(edit self, chunk: [u8]) {
 }
 
 pub fn Scanner.finish(self) -> Scan {
+  // The answer is about the file's bytes, however they were split into chunks.
+  claim result.ending == ending_of(@seen)
+  claim result.sound_size == @seen.size - stop_of(no_hash, @seen).rest.size
+  claim header.is_found_in(result.header, @seen)
+  claim if result.ending is :clean {
+    result.head[..] == sha256_of(stop_of(no_hash, @seen).last_hash)
+  }
+
   ending: Ending = match @state {
     :reading => if @pending.is_empty() { :clean } else { :torn }
     :in_zeros(_) => :torn
@@ -75,10 +103,16 @@ pub fn Scanner.finish(self) -> Scan {
 // Moves `last_hash` past the sound entries at the start of `bytes`. Returns their total size, and
 // why it stopped there.
 fn follow(edit last_hash: Hash, bytes: [u8]) -> (Size, entry.Fault) {
+  spec stop = stop_of(old last_hash, bytes)
   claim result.0 <= bytes.size
+    and bytes[result.0..] == stop.rest
+    and last_hash[..] == stop.last_hash
+  claim entry.fault_of(stop.last_hash, stop.rest) == some(result.1)
 
   var at: Size = 0
   loop {
+    invariant at <= bytes.size and stop_of(last_hash, bytes[at..]) == stop
+
     next = entry.decode(last_hash, bytes[at..]) catch fault { return (at, fault) }
     last_hash = next.hash
     at += next.size()
@@ -96,5 +130,43 @@ fn state_after(fault: entry.Fault, last_hash: Hash, rest: [u8]) -> State {
     }
     :malformed => :malformed
     :mismatch => :mismatch
+  }
+}
+
+// The claims above are written in terms of these definitions.
+
+// Where a run of sound entries stops: the hash of the last one, and the bytes after it.
+pub spec data Stop { last_hash: List<u8>, rest: List<u8> }
+
+pub spec fn stop_of(previous: [u8], bytes: [u8]) -> Stop {
+  claim entry.fault_of(result.last_hash, result.rest) is not none
+  claim result.rest.size <= bytes.size
+  claim if result.rest.size == bytes.size { result.rest == bytes and result.last_hash == previous }
+  decreases bytes.size
+
+  if entry.fault_of(previous, bytes) is not none {
+    return Stop { last_hash: previous, rest: bytes }
+  }
+
+  stop_of(entry.stored_hash(bytes), bytes[entry.size_of(bytes)..])
+}
+
+pub spec fn ending_of(file: [u8]) -> Ending {
+  stop = stop_of(no_hash, file)
+  if stop.rest.size == 0 { return :clean }
+  match entry.fault_of(stop.last_hash, stop.rest) {
+    some(:malformed) => :malformed
+    some(:mismatch) => :mismatch
+    else => :torn
+  }
+}
+
+spec fn is_state_at(state: State, stop: Stop) -> Bool {
+  fault = entry.fault_of(stop.last_hash, stop.rest)
+  match state {
+    :reading => fault is some(:overrun)
+    :in_zeros(_) => fault is some(:blank)
+    :malformed => fault is some(:malformed)
+    :mismatch => fault is some(:mismatch)
   }
 }
