@@ -24,6 +24,9 @@ pub data Scan {
   head: Hash,
 }
 
+// A tear leaves a file sound, since every entry that was completed is still there.
+pub fn Scan.is_sound(self) -> Bool { @ending is :clean | :torn }
+
 type State =
   | reading
   | in_zeros(Sha256)  // The file is torn if it's zeros to the end. This is hashing its head.

@@ -1,0 +1,138 @@
+// Rebuilds the chain from what was found in a folder, and decides where each file belongs.
+
+must only panic explicitly
+
+import ./entry { Hash }
+import ./header { FileNumber }
+import ./report { Link, OutOfOrder, Replaced, ReplacedReason, Report, Unparsed, UnparsedReason }
+import ./scan { Scan }
+
+pub data File { name: Text, contents: Contents }
+
+// The number is the one in the file's name.
+pub type Contents = scanned(FileNumber, Scan) | skipped(FileNumber?, UnparsedReason)
+
+type Place =
+  | linked(Link)
+  | out_of_order(FileNumber)
+  | replaced(ReplacedReason)
+  | unparsed(UnparsedReason)
+
+// The oldest file that the walk has believed so far, and the head that it says comes before it.
+data Witness { number: FileNumber, previous: Hash? }
+
+// What the walk needs to know of the whole folder.
+data Survey { highest_name: Int, heads: Set<Hash> }
+
+pub fn classify(files: [File]) -> Report {
+  survey = survey_of(files)
+  var report = Report {}, witness: Witness? = none
+  for file in files.sorted_by(walking_order) {
+    place = place_of(file, witness, survey)
+    if witness_from(file, place, witness) is some(next) { witness = next }
+    match place {
+      :linked(link) => report.chain.push(link)
+      :out_of_order(belongs_at) =>
+        report.out_of_order.push(OutOfOrder { name: file.name, belongs_at })
+      :replaced(reason) => report.replaced.push(Replaced { name: file.name, reason })
+      :unparsed(reason) => report.unparsed.push(Unparsed { name: file.name, reason })
+    }
+  }
+
+  report
+}
+
+fn survey_of(files: [File]) -> Survey {
+  var survey = Survey { highest_name: 0, heads: Set() }
+  for file in files {
+    survey.highest_name = max(survey.highest_name, file.name_number() else 0)
+    if file.contents is :scanned(_, scan) and scan.is_sound() { survey.heads.add(scan.head) }
+  }
+
+  survey
+}
+
+// Newest first, going by the header of a sound file and the name of any other. Of the files that
+// claim one number, a sound one with the right name gets the first chance, and then other sound
+// ones.
+fn walking_order(file: File) -> (Int, Int) {
+  if file.contents is :scanned(named, scan) and scan.is_sound() and scan.header is some(header) {
+    return (-header.number, if header.number == named { 0 } else { 1 })
+  }
+
+  (-(file.name_number() else 0), 2)
+}
+
+fn place_of(file: File, witness: Witness?, survey: Survey) -> Place {
+  (named, scan) = match file.contents {
+    :scanned(number, found) => (number, found)
+    :skipped(_, reason) => return :unparsed(reason)
+  }
+
+  if scan.ending is :mismatch { return :replaced(:altered_entry(scan.sound_size)) }
+  if scan.ending is :malformed { return :unparsed(:malformed_entry(scan.sound_size)) }
+  header = scan.header else {
+    if scan.sound_size > 0 { return :unparsed(:not_a_header) }
+
+    // A crash during a rotation can leave the new file with less than a header.
+    is_newest = named == survey.highest_name and is_free(named, witness)
+    return if is_newest { :linked(link_for(file.name, named, scan)) } else { :replaced(:emptied) }
+  }
+
+  expected = head_expected_of(header.number, witness)
+  fits = is_free(header.number, witness) and (expected is none or expected == scan.head)
+  if header.number == named {
+    return if fits { :linked(link_for(file.name, named, scan)) } else { :replaced(:head_differs) }
+  }
+
+  // A file from another log has a number too, so it takes a hash to show that this one was moved.
+  is_tied_to_log = expected is not none or survey.heads.has(header.previous)
+  if fits and is_tied_to_log {
+    :out_of_order(header.number)
+  } else {
+    :replaced(:wrong_number(header.number))
+  }
+}
+
+// A file that was put in another's place isn't believed, or it would get an older one blamed too.
+// One that's damaged after its header is, so that its damage can't hide a change to an older one.
+fn witness_from(file: File, place: Place, witness: Witness?) -> Witness? {
+  :scanned(named, scan) = file.contents else return none
+  previous = scan.header?.previous
+  match place {
+    :linked(_) => Witness { number: named, previous }
+    :out_of_order(number) => Witness { number, previous }
+    :replaced(_) | :unparsed(_) => {
+      if scan.is_sound() or scan.header?.number != named or not is_free(named, witness) {
+        return none
+      }
+
+      Witness { number: named, previous }
+    }
+  }
+}
+
+// Whether the walk has yet to give this number to a file.
+fn is_free(number: FileNumber, witness: Witness?) -> Bool {
+  if witness is some(later) { number < later.number } else { true }
+}
+
+// Returns none at the newest file, and wherever the file just after this one is gone or not
+// believed.
+fn head_expected_of(number: FileNumber, witness: Witness?) -> Hash? {
+  later = try witness
+  if later.number - 1 == number { later.previous } else { none }
+}
+
+fn link_for(name: Str, number: FileNumber, scan: Scan) -> Link {
+  is_torn = scan.ending is :torn or scan.header is none
+  torn_at: Int? = if is_torn { scan.sound_size } else { none }
+  Link { name, number, previous: scan.header?.previous, head: scan.head, torn_at }
+}
+
+fn File.name_number(self) -> FileNumber? {
+  match @contents {
+    :scanned(number, _) => number
+    :skipped(number, _) => number
+  }
+}

@@ -1,0 +1,114 @@
+import ./header { Header }
+import ./scan { Ending }
+
+// Stands for the scan of file `number` of a log. Each log has heads of its own.
+fn scan_of(number: FileNumber, log: u8 = 0, ending: Ending = :clean) -> Scan {
+  header = Header { number, previous: head_of(number - 1, log) }
+  Scan { header, sound_size: 200, ending, head: head_of(number, log) }
+}
+
+fn head_of(number: Int, log: u8) -> Hash {
+  var head = entry.no_hash
+  head[0] = u8(number)
+  head[1] = log
+  head
+}
+
+const no_header = Scan { header: none, sound_size: 0, ending: :torn, head: [9; 32] }
+
+// An untouched log of five files, by the numbers in their names.
+fn five_files() -> Map<Int, Scan> { Map.of([1, 2, 3, 4, 5], number => (number, scan_of(number))) }
+
+fn report_on(folder: Map<Int, Scan>) -> Report {
+  classify(folder.map((number, scan) => File {
+    name: "{number}",
+    contents: :scanned(number, scan),
+  }))
+}
+
+fn chained(report: Report) -> Text { report.chain.map(link => link.name).join(" ") }
+
+test "an untouched log is chained from newest to oldest" {
+  report = report_on(five_files())
+  expect chained(report) == "5 4 3 2 1"
+  expect report == Report { chain: report.chain }
+  expect report.chain[0]
+    == Link { name: "5", number: 5, previous: head_of(4, 0), head: head_of(5, 0), torn_at: none }
+}
+
+test "a torn file stays in the chain" {
+  var folder = five_files()
+  number = each(3, 5)
+  folder[number] = scan_of(number, ending: :torn)
+  report = report_on(folder)
+  expect chained(report) == "5 4 3 2 1" and report.chain[5 - number].torn_at == 200
+}
+
+test "only the newest file may lack a whole header" {
+  var folder = five_files()
+  folder[6] = Scan { ..no_header, ending: each(:torn, :clean) }
+  expect chained(report_on(folder)) == "6 5 4 3 2 1" and report_on(folder).chain[0].torn_at == 0
+  folder[3] = no_header
+  expect report_on(folder).replaced == [Replaced { name: "3", reason: :emptied }]
+}
+
+test "any two files that were swapped are out of order, and no others" {
+  var folder = five_files()
+  newer = each(2..6)
+  older = each(1..newer)
+  folder[older] = scan_of(newer)
+  folder[newer] = scan_of(older)
+  report = report_on(folder)
+  expect report.chain.size == 3
+  expect report.out_of_order == [
+    OutOfOrder { name: "{older}", belongs_at: newer },
+    OutOfOrder { name: "{newer}", belongs_at: older },
+  ]
+}
+
+test "a file from another log is blamed alone, whatever its number there" {
+  var folder = five_files()
+  number = each(1..9)
+  folder[3] = scan_of(number, log: 1)
+  report = report_on(folder)
+  reason: ReplacedReason = if number == 3 { :head_differs } else { :wrong_number(number) }
+  expect chained(report) == "5 4 2 1" and report.replaced == [Replaced { name: "3", reason }]
+}
+
+test "a copy doesn't displace its original" {
+  var folder = five_files()
+  number = each(1, 2, 4, 5)
+  folder[3] = scan_of(number)
+  report = report_on(folder)
+  expect chained(report) == "5 4 2 1"
+  expect report.replaced == [Replaced { name: "3", reason: :wrong_number(number) }]
+}
+
+test "a file that was moved aside for a forgery is found" {
+  var folder = five_files()
+  folder[9] = scan_of(3)
+  folder[3] = scan_of(3, log: 1)
+  report = report_on(folder)
+  expect report.out_of_order == [OutOfOrder { name: "9", belongs_at: 3 }]
+  expect report.replaced == [Replaced { name: "3", reason: :head_differs }]
+}
+
+test "damage to one file doesn't hide that the one before it was replaced" {
+  var folder = five_files()
+  folder[5] = scan_of(5, ending: :malformed)
+  folder[4] = scan_of(4, log: 1)
+  folder[2] = scan_of(2, ending: :mismatch)
+  report = report_on(folder)
+  expect chained(report) == "3 1"
+  expect report.unparsed == [Unparsed { name: "5", reason: :malformed_entry(200) }]
+  expect report.replaced == [
+    Replaced { name: "4", reason: :head_differs },
+    Replaced { name: "2", reason: :altered_entry(200) },
+  ]
+}
+
+test "sound entries with no header aren't a torn header" {
+  var folder = five_files()
+  folder[5] = Scan { ..no_header, sound_size: 50 }
+  expect report_on(folder).unparsed == [Unparsed { name: "5", reason: :not_a_header }]
+}

@@ -1,0 +1,44 @@
+// What a check of a folder returns.
+
+must not panic
+
+import system { FsError }
+import ./entry { Hash }
+import ./header { FileNumber }
+
+// Each file of the folder is in exactly one of the lists that hold names. All run newest first.
+pub data Report {
+  chain: List<Link> = [],
+  out_of_order: List<OutOfOrder> = [],
+  replaced: List<Replaced> = [],
+  unparsed: List<Unparsed> = [],
+}
+
+// A file that was accepted.
+pub data Link {
+  name: Text,
+  number: FileNumber,
+  previous: Hash?,  // what its header records, or none if a crash tore the header itself
+  head: Hash,       // what the next file's header has to record
+  torn_at: Int?,    // where its incomplete final entry starts, if it has one
+}
+
+// A file that the hashes tie to this log, but under another file's name.
+pub data OutOfOrder { name: Text, belongs_at: FileNumber }
+
+pub data Replaced { name: Text, reason: ReplacedReason }
+
+pub type ReplacedReason =
+  | head_differs              // The next file's header records another head.
+  | altered_entry(Int)        // The complete entry at this offset doesn't match its hash.
+  | wrong_number(FileNumber)  // Its header has this number, and it isn't that file, or is a copy.
+  | emptied                   // It stops short of a whole header, and isn't the newest file.
+
+pub data Unparsed { name: Text, reason: UnparsedReason }
+
+pub type UnparsedReason =
+  | not_a_log_name
+  | not_a_file  // It's a folder, a link, a pipe or the like.
+  | unreadable(FsError)
+  | not_a_header          // Its first entry is sound, but holds something else.
+  | malformed_entry(Int)  // What's at this offset is neither an entry nor a torn one.
