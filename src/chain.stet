@@ -3,6 +3,7 @@
 must only panic explicitly
 
 import ./entry { Hash }
+import ./gaps
 import ./header { FileNumber }
 import ./report { Link, OutOfOrder, Replaced, ReplacedReason, Report, Unparsed, UnparsedReason }
 import ./scan { Scan }
@@ -26,10 +27,11 @@ data Survey { highest_name: Int, heads: Set<Hash> }
 
 pub fn classify(files: [File]) -> Report {
   survey = survey_of(files)
-  var report = Report {}, witness: Witness? = none
+  var report = Report {}, witness: Witness? = none, present = List<FileNumber>()
   for file in files.sorted_by(walking_order) {
     place = place_of(file, witness, survey)
     if witness_from(file, place, witness) is some(next) { witness = next }
+    if number_filled_by(file, place) is some(number) { present.push(number) }
     match place {
       :linked(link) => report.chain.push(link)
       :out_of_order(belongs_at) =>
@@ -39,6 +41,7 @@ pub fn classify(files: [File]) -> Report {
     }
   }
 
+  report.missing = gaps.below(present)
   report
 }
 
@@ -110,6 +113,11 @@ fn witness_from(file: File, place: Place, witness: Witness?) -> Witness? {
       Witness { number: named, previous }
     }
   }
+}
+
+// A moved file doesn't count under its name, so renumbering the later files can't hide a removal.
+fn number_filled_by(file: File, place: Place) -> FileNumber? {
+  if place is :out_of_order(number) { number } else { file.name_number() }
 }
 
 // Whether the walk has yet to give this number to a file.

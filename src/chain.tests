@@ -1,4 +1,5 @@
 import ./header { Header }
+import ./report { Gap }
 import ./scan { Ending }
 
 // Stands for the scan of file `number` of a log. Each log has heads of its own.
@@ -31,7 +32,7 @@ fn chained(report: Report) -> Text { report.chain.map(link => link.name).join(" 
 test "an untouched log is chained from newest to oldest" {
   report = report_on(five_files())
   expect chained(report) == "5 4 3 2 1"
-  expect report == Report { chain: report.chain }
+  expect report == Report { chain: report.chain } and report.verdict() == :intact
   expect report.chain[0]
     == Link { name: "5", number: 5, previous: head_of(4, 0), head: head_of(5, 0), torn_at: none }
 }
@@ -42,6 +43,7 @@ test "a torn file stays in the chain" {
   folder[number] = scan_of(number, ending: :torn)
   report = report_on(folder)
   expect chained(report) == "5 4 3 2 1" and report.chain[5 - number].torn_at == 200
+  expect report.verdict() == :torn
 }
 
 test "only the newest file may lack a whole header" {
@@ -59,7 +61,7 @@ test "any two files that were swapped are out of order, and no others" {
   folder[older] = scan_of(newer)
   folder[newer] = scan_of(older)
   report = report_on(folder)
-  expect report.chain.size == 3
+  expect report.chain.size == 3 and report.missing.is_empty() and report.verdict() == :tampered
   expect report.out_of_order == [
     OutOfOrder { name: "{older}", belongs_at: newer },
     OutOfOrder { name: "{newer}", belongs_at: older },
@@ -73,6 +75,7 @@ test "a file from another log is blamed alone, whatever its number there" {
   report = report_on(folder)
   reason: ReplacedReason = if number == 3 { :head_differs } else { :wrong_number(number) }
   expect chained(report) == "5 4 2 1" and report.replaced == [Replaced { name: "3", reason }]
+  expect report.missing.is_empty() and report.verdict() == :tampered
 }
 
 test "a copy doesn't displace its original" {
@@ -112,3 +115,38 @@ test "sound entries with no header aren't a torn header" {
   folder[5] = Scan { ..no_header, sound_size: 50 }
   expect report_on(folder).unparsed == [Unparsed { name: "5", reason: :not_a_header }]
 }
+
+test "removed files are missing, and the chain carries on below them" {
+  var folder = five_files()
+  folder.retain((number, _) => number is 2 | 5)
+  report = report_on(folder)
+  expect chained(report) == "5 2" and report.verdict() == :tampered
+  expect report.missing == [Gap { first: 3, last: 4 }, Gap { first: 1, last: 1 }]
+}
+
+test "renumbering the later files doesn't hide a removal" {
+  report = report_on(Map.of_pairs([(1, scan_of(1)), (2, scan_of(3)), (3, scan_of(4))]))
+  expect report.missing == [Gap { first: 2, last: 2 }]
+  expect report.out_of_order.map(file => file.belongs_at) == [4, 3]
+}
+
+test "a file that's only renamed leaves nothing missing" {
+  var folder = five_files()
+  number = each(1..6)
+  _ = folder.swap_remove(number)
+  folder[9] = scan_of(number)
+  report = report_on(folder)
+  expect report.out_of_order == [OutOfOrder { name: "9", belongs_at: number }]
+  expect report.missing.is_empty()
+}
+
+test "a file that can't be read isn't missing, and isn't called tampered or intact" {
+  report = classify([
+    File { name: "1", contents: :skipped(1, :unreadable(:denied)) },
+    File { name: "2", contents: :scanned(2, scan_of(2)) },
+  ])
+
+  expect chained(report) == "2" and report.verdict() == :unverified
+}
+
+expect classify([]).verdict() == :empty

@@ -9,6 +9,7 @@ import ./header { FileNumber }
 // Each file of the folder is in exactly one of the lists that hold names. All run newest first.
 pub data Report {
   chain: List<Link> = [],
+  missing: List<Gap> = [],
   out_of_order: List<OutOfOrder> = [],
   replaced: List<Replaced> = [],
   unparsed: List<Unparsed> = [],
@@ -22,6 +23,9 @@ pub data Link {
   head: Hash,       // what the next file's header has to record
   torn_at: Int?,    // where its incomplete final entry starts, if it has one
 }
+
+// A run of numbers, with both ends included, that are below the newest file's and have no file.
+pub data Gap { first: FileNumber, last: FileNumber }
 
 // A file that the hashes tie to this log, but under another file's name.
 pub data OutOfOrder { name: Text, belongs_at: FileNumber }
@@ -42,3 +46,17 @@ pub type UnparsedReason =
   | unreadable(FsError)
   | not_a_header          // Its first entry is sound, but holds something else.
   | malformed_entry(Int)  // What's at this offset is neither an entry nor a torn one.
+
+pub type Verdict =
+  | intact      // Every file is in the chain, which runs unbroken down to file 1.
+  | torn        // The same, but a crash left an incomplete entry. That isn't tampering.
+  | empty       // There are no files, so either none was written or all were removed.
+  | unverified  // No tampering was found, but something couldn't be parsed.
+  | tampered    // A file is missing, out of order or replaced.
+
+pub fn Report.verdict(self) -> Verdict {
+  if @missing.size + @out_of_order.size + @replaced.size > 0 { return :tampered }
+  if not @unparsed.is_empty() { return :unverified }
+  if @chain.is_empty() { return :empty }
+  if @chain.any(link => link.torn_at is not none) { :torn } else { :intact }
+}

@@ -1,0 +1,35 @@
+// Finds the numbers that have no file, as runs, since one file's name may be a huge number.
+
+must only panic explicitly
+
+import ./header { FileNumber }
+import ./report { Gap }
+
+// Returns the runs of absent numbers below the highest one that's present, highest first.
+pub fn below(present: [FileNumber]) -> List<Gap> {
+  claim every number: Int {
+    is_in_gap(result, number)
+      == (number >= 1 and not present.has(number) and present.any(other => other > number))
+  }
+
+  claim every gap in result { gap.first <= gap.last }
+
+  sorted = present.sorted()
+  var gaps = List<Gap>(), previous = 0
+  for at, number in sorted {
+    invariant previous == if at == 0 { 0 } else { sorted[at - 1] }
+    invariant every gap in gaps { gap.first <= gap.last }
+    invariant every other: Int {
+      is_in_gap(gaps, other) == (1 <= other < previous and not sorted[..at].has(other))
+    }
+
+    if previous < number - 1 { gaps.push(Gap { first: previous + 1, last: number - 1 }) }
+    previous = number
+  }
+
+  gaps.reversed()
+}
+
+pub spec fn is_in_gap(gaps: [Gap], number: Int) -> Bool {
+  any gap in gaps { gap.first <= number <= gap.last }
+}
