@@ -26,23 +26,66 @@ data Witness { number: FileNumber, previous: Hash? }
 data Survey { highest_name: Int, heads: Set<Hash> }
 
 pub fn classify(files: [File]) -> Report {
-  survey = survey_of(files)
+  // No file is left out, listed twice or made up.
+  claim every name: Text {
+    result.times_listed(name) == files.count(file => file.name == name)
+  }
+
+  // The chain holds only sound files under their own names, and neighbors in it agree.
+  claim every link in result.chain {
+    any file in files { is_link_for(link, file) }
+  }
+
+  claim is_linked(result.chain)
+
+  walk(files.sorted_by(walking_order), survey_of(files))
+}
+
+fn walk(files: [File], survey: Survey) -> Report {
+  claim every name: Text {
+    result.times_listed(name) == files.count(file => file.name == name)
+  }
+
+  claim every link in result.chain {
+    any file in files { is_link_for(link, file) }
+  }
+
+  claim is_linked(result.chain)
+
   var report = Report {}, witness: Witness? = none, present = List<FileNumber>()
-  for file in files.sorted_by(walking_order) {
+  for at, file in files {
+    invariant every name: Text {
+      report.times_listed(name) == files[..at].count(each => each.name == name)
+    }
+
+    invariant every link in report.chain {
+      any each in files { is_link_for(link, each) }
+    }
+
+    invariant is_linked(report.chain)
+    invariant if report.chain.last() is some(link) {
+      witness is some(later)
+        and later.number <= link.number
+        and (later.number < link.number or later.previous == link.previous)
+    }
+
     place = place_of(file, witness, survey)
     if witness_from(file, place, witness) is some(next) { witness = next }
     if number_filled_by(file, place) is some(number) { present.push(number) }
-    match place {
-      :linked(link) => report.chain.push(link)
-      :out_of_order(belongs_at) =>
-        report.out_of_order.push(OutOfOrder { name: file.name, belongs_at })
-      :replaced(reason) => report.replaced.push(Replaced { name: file.name, reason })
-      :unparsed(reason) => report.unparsed.push(Unparsed { name: file.name, reason })
-    }
+    record(edit report, file.name, place)
   }
 
   report.missing = gaps.below(present)
   report
+}
+
+fn record(edit report: Report, name: Str, place: Place) {
+  match place {
+    :linked(link) => report.chain.push(link)
+    :out_of_order(belongs_at) => report.out_of_order.push(OutOfOrder { name, belongs_at })
+    :replaced(reason) => report.replaced.push(Replaced { name, reason })
+    :unparsed(reason) => report.unparsed.push(Unparsed { name, reason })
+  }
 }
 
 fn survey_of(files: [File]) -> Survey {
@@ -78,7 +121,7 @@ fn place_of(file: File, witness: Witness?, survey: Survey) -> Place {
     if scan.sound_size > 0 { return :unparsed(:not_a_header) }
 
     // A crash during a rotation can leave the new file with less than a header.
-    is_newest = named == survey.highest_name and is_free(named, witness)
+    is_newest = named == survey.highest_name and witness is none
     return if is_newest { :linked(link_for(file.name, named, scan)) } else { :replaced(:emptied) }
   }
 
@@ -142,5 +185,33 @@ fn File.name_number(self) -> FileNumber? {
   match @contents {
     :scanned(number, _) => number
     :skipped(number, _) => number
+  }
+}
+
+// The claims above are written in terms of these definitions.
+
+pub spec fn is_link_for(link: Link, file: File) -> Bool {
+  :scanned(number, scan) = file.contents else return false
+  is_whole = scan.ending is :clean and scan.header is not none
+  scan.ending is :clean | :torn
+    and (if scan.header is some(header) { header.number == number } else { scan.sound_size <= 0 })
+    and link.name == file.name
+    and link.number == number
+    and link.previous == scan.header?.previous
+    and link.head == scan.head
+    and (if is_whole { link.torn_at is none } else { link.torn_at == scan.sound_size })
+}
+
+// Only the first file may lack a header. The numbers fall, and wherever they fall by one, the newer
+// file records the older one's head.
+pub spec fn is_linked(chain: [Link]) -> Bool {
+  every at in 1..chain.size {
+    newer = chain[at - 1]
+    older = chain[at]
+    older.previous is not none
+      and older.number < newer.number
+      and (older.number < newer.number - 1
+        or newer.previous is none
+        or newer.previous == older.head)
   }
 }

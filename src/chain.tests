@@ -150,3 +150,12 @@ test "a file that can't be read isn't missing, and isn't called tampered or inta
 }
 
 expect classify([]).verdict() == :empty
+
+test "an empty file isn't the newest if a later one was moved below it" {
+  var folder = five_files()
+  folder[4] = no_header
+  folder[2] = scan_of(5)
+  folder[3] = scan_of(4)
+  _ = folder.swap_remove(5)
+  expect report_on(folder).replaced == [Replaced { name: "4", reason: :emptied }]
+}

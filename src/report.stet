@@ -60,3 +60,11 @@ pub fn Report.verdict(self) -> Verdict {
   if @chain.is_empty() { return :empty }
   if @chain.any(link => link.torn_at is not none) { :torn } else { :intact }
 }
+
+// For claims: how many times the report has a file of this name, in the chain or as a problem.
+pub spec fn Report.times_listed(self, name: Text) -> Int {
+  @chain.count(file => file.name == name)
+    + @out_of_order.count(file => file.name == name)
+    + @replaced.count(file => file.name == name)
+    + @unparsed.count(file => file.name == name)
+}
