@@ -2,6 +2,8 @@
 
 must only panic explicitly
 
+part chain_lemmas
+
 import ./entry { Hash }
 import ./gaps
 import ./header { FileNumber }
@@ -38,7 +40,16 @@ pub fn classify(files: [File]) -> Report {
 
   claim is_linked(result.chain)
 
-  walk(files.sorted_by(walking_order), survey_of(files))
+  // An untouched log is never accused, torn or not, and no other folder gets a clean report.
+  claim result.has_no_problems() == is_untouched(files)
+
+  sorted = files.sorted_by(walking_order)
+  survey = survey_of(files)
+  proof order_is_ignored(sorted, files)
+  proof order_is_ignored(files, sorted)
+  proof permutation_has_same_items(sorted, files)
+  prove if is_untouched(sorted) { is_newest_first(sorted) }
+  walk(sorted, survey)
 }
 
 fn walk(files: [File], survey: Survey) -> Report {
@@ -51,6 +62,11 @@ fn walk(files: [File], survey: Survey) -> Report {
   }
 
   claim is_linked(result.chain)
+
+  spec is_surveyed = is_highest(survey.highest_name, files)
+  spec should_pass = is_surveyed and is_untouched(files) and is_newest_first(files)
+  claim if should_pass { result.has_no_problems() }
+  claim if is_surveyed and result.has_no_problems() { is_untouched(files) }
 
   var report = Report {}, witness: Witness? = none, present = List<FileNumber>()
   for at, file in files {
@@ -69,13 +85,42 @@ fn walk(files: [File], survey: Survey) -> Report {
         and (later.number < link.number or later.previous == link.previous)
     }
 
+    invariant report.missing.size == 0
+    invariant if should_pass { report.has_no_problems() }
+    invariant if report.has_no_problems() {
+      is_chain_of(report.chain, files[..at], survey.highest_name)
+        and present.size == at
+        and (every i in 0..at { present[i] == number_of(files[i]) })
+        and if report.chain.last() is some(link) {
+          witness is some(later) and later.number == link.number and later.previous == link.previous
+        } else {
+          witness is none
+        }
+    }
+
     place = place_of(file, witness, survey)
     if witness_from(file, place, witness) is some(next) { witness = next }
     if number_filled_by(file, place) is some(number) { present.push(number) }
     record(edit report, file.name, place)
   }
 
+  spec is_all_linked = report.has_no_problems()
   report.missing = gaps.below(present)
+  prove if report.missing.size > 0 { gaps.is_in_gap(report.missing, report.missing[0].first) }
+  prove if should_pass { report.missing.size == 0 } by {
+    if report.missing.size > 0 { lower_numbers_exist(files, report.missing[0].first) }
+  }
+
+  prove if is_surveyed and report.has_no_problems() { is_untouched(files) } by {
+    prove every file in files {
+      number_of(file) == 1
+        or not gaps.is_in_gap(report.missing, number_of(file) - 1)
+          and present.has(number_of(file) - 1)
+    }
+
+    whole_chain_is_untouched(report.chain, files, survey.highest_name)
+  }
+
   report
 }
 
@@ -89,8 +134,12 @@ fn record(edit report: Report, name: Str, place: Place) {
 }
 
 fn survey_of(files: [File]) -> Survey {
+  claim is_highest(result.highest_name, files)
+
   var survey = Survey { highest_name: 0, heads: Set() }
-  for file in files {
+  for at, file in files {
+    invariant is_highest(survey.highest_name, files[..at])
+
     survey.highest_name = max(survey.highest_name, file.name_number() else 0)
     if file.contents is :scanned(_, scan) and scan.is_sound() { survey.heads.add(scan.head) }
   }
@@ -190,11 +239,47 @@ fn File.name_number(self) -> FileNumber? {
 
 // The claims above are written in terms of these definitions.
 
+// Whether the files are what a writer leaves, however often it crashes: one sound file for each
+// number from 1 up, each of which records the head of the one before.
+pub spec fn is_untouched(files: [File]) -> Bool {
+  files.all_distinct(number_of)
+    and (every file in files { is_as_written(file) and has_predecessor(file, files) })
+    and every newer in files {
+      every older in files { agree(newer, older) }
+    }
+}
+
+spec fn is_as_written(file: File) -> Bool {
+  :scanned(number, scan) = file.contents else return false
+  scan.ending is :clean | :torn
+    and if scan.header is some(header) { header.number == number } else { scan.sound_size <= 0 }
+}
+
+spec fn has_predecessor(file: File, files: [File]) -> Bool {
+  number_of(file) == 1 or any other in files { number_of(other) == number_of(file) - 1 }
+}
+
+// A file that has a later one has a header, and its head is what the very next file records.
+spec fn agree(newer: File, older: File) -> Bool {
+  :scanned(newer_number, newer_scan) = newer.contents else return false
+  :scanned(older_number, older_scan) = older.contents else return false
+  if newer_number <= older_number { return true }
+  if older_scan.header is none { return false }
+  header = newer_scan.header else return true
+  newer_number > older_number + 1 or header.previous == older_scan.head
+}
+
+spec fn number_of(file: File) -> Int {
+  match file.contents {
+    :scanned(number, _) => number
+    :skipped(number, _) => number else 0
+  }
+}
+
 pub spec fn is_link_for(link: Link, file: File) -> Bool {
   :scanned(number, scan) = file.contents else return false
   is_whole = scan.ending is :clean and scan.header is not none
-  scan.ending is :clean | :torn
-    and (if scan.header is some(header) { header.number == number } else { scan.sound_size <= 0 })
+  is_as_written(file)
     and link.name == file.name
     and link.number == number
     and link.previous == scan.header?.previous

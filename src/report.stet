@@ -55,13 +55,24 @@ pub type Verdict =
   | tampered    // A file is missing, out of order or replaced.
 
 pub fn Report.verdict(self) -> Verdict {
+  claim (result is :intact | :torn | :empty) == @has_no_problems()
+  claim (result is :empty) == (@has_no_problems() and @chain.size == 0)
+  claim (result is :torn)
+    == (@has_no_problems() and any link in @chain { link.torn_at is not none })
+
   if @missing.size + @out_of_order.size + @replaced.size > 0 { return :tampered }
   if not @unparsed.is_empty() { return :unverified }
   if @chain.is_empty() { return :empty }
   if @chain.any(link => link.torn_at is not none) { :torn } else { :intact }
 }
 
-// For claims: how many times the report has a file of this name, in the chain or as a problem.
+// The rest of this file is only for claims.
+
+pub spec fn Report.has_no_problems(self) -> Bool {
+  @missing.size == 0 and @out_of_order.size == 0 and @replaced.size == 0 and @unparsed.size == 0
+}
+
+// How many times the report has a file of this name, in the chain or as a problem.
 pub spec fn Report.times_listed(self, name: Text) -> Int {
   @chain.count(file => file.name == name)
     + @out_of_order.count(file => file.name == name)

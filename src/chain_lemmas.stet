@@ -1,0 +1,78 @@
+// Why the walk finds no problem exactly when the log is untouched.
+
+part of chain
+
+spec fn is_newest_first(files: [File]) -> Bool {
+  every older in 0..files.size {
+    every newer in 0..older { number_of(files[newer]) > number_of(files[older]) }
+  }
+}
+
+spec fn is_highest(number: Int, files: [File]) -> Bool {
+  (every file in files { number_of(file) <= number })
+    and (number == 0 or any file in files { number_of(file) == number })
+}
+
+// Whether the chain has a link for each of the files, in their order.
+spec fn is_chain_of(chain: [Link], files: [File], highest_name: Int) -> Bool {
+  chain.size == files.size and every at, link in chain {
+    is_link_for(link, files[at]) and (link.previous is not none or link.number == highest_name)
+  }
+}
+
+proof fn order_is_ignored(a: [File], b: [File]) {
+  claim if is_permutation(a, b) and is_untouched(a) { is_untouched(b) }
+
+  permutation_distinct(a, b, number_of)
+  permutation_has_same_items(a, b)
+}
+
+proof fn lower_numbers_exist(files: [File], number: Int) {
+  require every file in files { has_predecessor(file, files) }
+
+  claim every file in files {
+    if 1 <= number <= number_of(file) {
+      any other in files { number_of(other) == number }
+    }
+  }
+
+  prove every file in files {
+    if 1 <= number <= number_of(file) {
+      any other in files { number_of(other) == number }
+    }
+  } by {
+    if 1 <= number <= number_of(file) { count_down(files, number_of(file), number) }
+  }
+}
+
+proof fn count_down(files: [File], high: Int, low: Int) {
+  require every file in files { has_predecessor(file, files) }
+  require 1 <= low <= high, any file in files { number_of(file) == high }
+
+  claim any file in files { number_of(file) == low }
+  decreases high - low
+
+  if low < high { count_down(files, high - 1, low) }
+}
+
+proof fn whole_chain_is_untouched(chain: [Link], files: [File], highest_name: Int) {
+  require is_linked(chain), is_chain_of(chain, files, highest_name)
+  require every file in files { has_predecessor(file, files) }
+
+  claim is_untouched(files)
+
+  prove every older in 0..chain.size {
+    every newer in 0..older { chain[newer].number - chain[older].number >= older - newer }
+  } by {
+    numbers_fall(chain, older)
+  }
+}
+
+proof fn numbers_fall(chain: [Link], older: Int) {
+  require is_linked(chain), 0 <= older < chain.size
+
+  claim every newer in 0..older { chain[newer].number - chain[older].number >= older - newer }
+  decreases older
+
+  if older > 0 { numbers_fall(chain, older - 1) }
+}
