@@ -6,6 +6,7 @@ must be proved
 
 import ./src/entry
 import ./src/header
+import ./src/writer
 
 // A SHA-256 digest.
 pub type Hash = entry.Hash
@@ -19,3 +20,7 @@ pub type HeaderError = header.HeaderError
 
 // Reads the header entry at the start of a log file's bytes, and ignores whatever follows it.
 pub fn decode_header(bytes: [u8]) -> Header fails HeaderError { header.decode(bytes) }
+
+// Makes the names and bytes of a log's files, for the program that writes them.
+pub type Writer = writer.Writer
+pub type WriteError = writer.WriteError

@@ -1,0 +1,56 @@
+// Makes the bytes of a log. Saving them is up to the caller.
+
+must only panic explicitly
+
+import ./entry { Hash, no_hash }
+import ./header { FileNumber, Header }
+import ./names
+
+// It's unique because a copy would write entries that fork the chain.
+pub unique type Writer { header: Header, last_hash: Hash }
+
+pub type WriteError = payload_too_large | out_of_file_numbers
+
+pub WriteError is Shown {
+  fn text(self) -> Text {
+    match self {
+      :payload_too_large => "an entry's payload has to be smaller than 4 GiB"
+      :out_of_file_numbers => "the log has used its last file number"
+    }
+  }
+}
+
+// Starts a log, at file 1.
+pub fn Writer.new() -> Writer { starting(Header { number: 1, previous: no_hash }) }
+
+// The name of the current file.
+pub fn Writer.file_name(self) -> Text { names.file_name(@header.number) }
+
+// The bytes that the current file begins with.
+pub fn Writer.header_entry(self) -> List<u8> { header.encode(@header).0 }
+
+// Returns the bytes to append to the current file. Later entries depend on them, so if they can't
+// be appended, stop using this writer.
+pub fn Writer.next_entry(edit self, payload: [u8]) -> List<u8> fails WriteError {
+  claim fails == (payload.size > entry.max_payload_size)
+  claim if succeeds { result == entry.encoding(old @last_hash, payload) }
+  claim if succeeds { @last_hash[..] == entry.hash_of(old @last_hash, payload) }
+
+  if payload.size > entry.max_payload_size { fail :payload_too_large }
+  (bytes, hash) = entry.encode(@last_hash, payload)
+  @last_hash = hash
+  bytes
+}
+
+// Moves on to the next file. Sync the current one before you create that, since an older file
+// that loses its end in a crash can't be told from one that someone cut.
+pub fn Writer.rotate(edit self) fails WriteError {
+  self = following(@header.number, entry.hash_after(@last_hash, []))
+}
+
+fn following(number: FileNumber, head: Hash) -> Writer fails WriteError {
+  if number == Int.max_value() { fail :out_of_file_numbers }
+  starting(Header { number: number + 1, previous: head })
+}
+
+fn starting(first: Header) -> Writer { Writer { header: first, last_hash: header.encode(first).1 } }
