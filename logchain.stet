@@ -1,12 +1,35 @@
 // Checks a folder of rotated logs for files that were removed, swapped or rewritten.
+//
+// Each file begins with a header entry that records the hash of the previous file's head. `check`
+// follows those from the newest file to the oldest, and `Writer` makes such files.
 
 pub module
 
 must be proved
+must only panic explicitly
 
+import grants
+import io
 import ./src/entry
+import ./src/folder
 import ./src/header
+import ./src/report
 import ./src/writer
+
+// Reports on every file in a log folder. It fails only if the folder can't be listed, or the task
+// is canceled. A file that can't be read is reported as unparsed.
+pub fn check(logs: grants.Readable) -> Report fails io.Error uses files.read { folder.check(logs) }
+
+// Has the lists `chain`, `missing`, `out_of_order`, `replaced` and `unparsed`, and a `verdict()`.
+pub type Report = report.Report
+pub type Verdict = report.Verdict
+pub type Link = report.Link
+pub type Gap = report.Gap
+pub type OutOfOrder = report.OutOfOrder
+pub type Replaced = report.Replaced
+pub type ReplacedReason = report.ReplacedReason
+pub type Unparsed = report.Unparsed
+pub type UnparsedReason = report.UnparsedReason
 
 // A SHA-256 digest.
 pub type Hash = entry.Hash

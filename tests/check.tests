@@ -1,0 +1,167 @@
+import grants
+import io
+import logchain { Gap, OutOfOrder, Replaced, Unparsed }
+import system { FakeDisk }
+import ./helpers { chained, check_disk, log_files, name_of }
+
+const header_size = 85
+const entry_size = 52
+
+fn disk_with_log() -> FakeDisk {
+  var disk = FakeDisk.new()
+  for at, file in log_files(4) { disk.files[name_of(at + 1)] = file }
+  disk
+}
+
+with Fs, Disk, FileInfo, FileControl = disk_with_log()
+
+test "an untouched log is intact" {
+  report = check_disk()
+  expect report.verdict() == :intact and chained(report) == [4, 3, 2, 1]
+  expect logchain.decode_header(Fs.files[name_of(4)]).previous == report.chain[1].head
+}
+
+test "a removed file is missing" {
+  number = each(1..4)
+  _ = Fs.files.swap_remove(name_of(number))
+  expect check_disk().missing == [Gap { first: number, last: number }]
+}
+
+test "swapped files are out of order" {
+  files = log_files(4)
+  Fs.files[name_of(2)] = files[2]
+  Fs.files[name_of(3)] = files[1]
+  expect check_disk().out_of_order == [
+    OutOfOrder { name: name_of(2), belongs_at: 3 },
+    OutOfOrder { name: name_of(3), belongs_at: 2 },
+  ]
+}
+
+test "a file that's rewritten with the same header and fresh hashes is replaced" {
+  Fs.files[name_of(1)] = log_files(1, "gate")[0]
+  expect check_disk().replaced == [Replaced { name: name_of(1), reason: :head_differs }]
+}
+
+test "a change to any byte of any file is blamed on that file alone" {
+  number = each(1..5)
+  original = log_files(4)[number - 1]
+  for at in 0..original.size {
+    var changed = copy original
+    changed[at] ^= 1
+    Fs.files[name_of(number)] = changed
+    report = check_disk()
+    expect chained(report) == [4, 3, 2, 1].filter(other => other != number)
+    expect report.verdict() is :tampered | :unverified and report.missing.is_empty()
+  }
+}
+
+test "an old file that's cut anywhere is replaced, and not torn" {
+  original = log_files(4)[2]
+  for size in 0..original.size {
+    Fs.files[name_of(3)] = original[..size]
+    expect check_disk().replaced == [
+      Replaced {
+        name: name_of(3),
+        reason: if size < header_size { :emptied } else { :head_differs },
+      },
+    ]
+  }
+}
+
+test "bytes added to an old file don't pass for a crash" {
+  added = each("x", "\0")
+  Fs.files[name_of(3)].extend(added)
+  expect check_disk().replaced == [Replaced { name: name_of(3), reason: :head_differs }]
+}
+
+test "the newest file is torn wherever it's cut, with or without zeros after the cut" {
+  original = log_files(4)[3]
+  zeros = each(0, 4096)
+  for size in 0..original.size {
+    Fs.files[name_of(4)] = concat([original[..size], List.filled(zeros, u8(0))])
+    report = check_disk()
+    complete = if size < header_size { 0 } else { size - (size - header_size) % entry_size }
+    expect chained(report) == [4, 3, 2, 1]
+    if size == complete and size > 0 and zeros == 0 {
+      expect report.verdict() == :intact
+    } else {
+      expect report.verdict() == :torn and report.chain[0].torn_at == complete
+    }
+  }
+}
+
+test "a torn entry doesn't excuse an altered one before it" {
+  Fs.files[name_of(4)].truncate(header_size + entry_size + 20)
+  Fs.files[name_of(4)][header_size + 10] ^= 1
+  expect check_disk().replaced
+    == [Replaced { name: name_of(4), reason: :altered_entry(header_size) }]
+}
+
+test "a torn newest file still vouches for the one before it" {
+  Fs.files[name_of(4)].truncate(header_size + 20)
+  Fs.files[name_of(3)].truncate(header_size + entry_size)
+  report = check_disk()
+  expect report.replaced == [Replaced { name: name_of(3), reason: :head_differs }]
+  expect report.chain[0].torn_at == header_size
+}
+
+test "whatever can't be parsed is listed, and the rest is still checked" {
+  Fs.files["notes.txt"] = []
+  Fs.files["{name_of(5)}/inner"] = []
+  Fs.files[name_of(3)] = "This is plain text.".bytes
+  Fs.denied.push(name_of(2))
+  report = check_disk()
+  expect chained(report) == [4, 1] and report.verdict() == :unverified
+  expect report.unparsed == [
+    Unparsed { name: name_of(5), reason: :not_a_file },
+    Unparsed { name: name_of(3), reason: :malformed_entry(0) },
+    Unparsed { name: name_of(2), reason: :unreadable(:denied) },
+    Unparsed { name: "notes.txt", reason: :not_a_log_name },
+  ]
+}
+
+test "a folder that can't be listed is a failure, and not an empty report" {
+  Fs.failing_calls = [0]
+  expect check_disk() fails io.Error { .. }
+}
+
+test "a failing disk never makes a log look tampered with, or intact" {
+  Fs.failing_calls = [each(0..16)]
+  report = check_disk() catch _ { return }
+  expect report.verdict() == if report.chain.size == 4 { :intact } else { :unverified }
+}
+
+// A step's numbers are taken modulo 6, so steps often name the same file.
+type Step = remove(u8) | move(u8, u8) | duplicate(u8, u8) | forge(u8, u8) | cut(u8, u8)
+
+test "whatever is done to the old files, each is listed once and a change is noticed" (
+  steps: List<Step>,
+) {
+  files = log_files(4)
+  for step in steps.first_items(4) {
+    match step {
+      :remove(from) => _ = Fs.files.swap_remove(picked(from))
+      :move(from, to) => if Fs.files.swap_remove(picked(from)) is some(bytes) {
+        Fs.files[picked(to)] = bytes
+      }
+      :duplicate(from, to) => Fs.files[picked(to)] = files[Int(from) % 4]
+      :forge(from, to) => Fs.files[picked(to)] = log_files(6, "gate")[Int(from) % 6]
+      :cut(from, size) => if edit Fs.files.get(picked(from)) is some(bytes) { bytes.truncate(size) }
+    }
+  }
+
+  // The newest file is put back, since nothing vouches for it.
+  Fs.files[name_of(4)] = files[3]
+  report = check_disk()
+  listed = report.chain.map(file => file.name)
+    + report.out_of_order.map(file => file.name)
+    + report.replaced.map(file => file.name)
+    + report.unparsed.map(file => file.name)
+
+  expect listed.sorted() == Fs.files.keys().sorted()
+  if [1, 2, 3].any(number => Fs.files.get(name_of(number)) != files[number - 1]) {
+    expect report.verdict() == :tampered
+  }
+}
+
+fn picked(pick: u8) -> Text { name_of(Int(pick) % 6 + 1) }
