@@ -5,23 +5,40 @@ must only panic explicitly
 import ./entry { Hash, no_hash }
 import ./header { FileNumber, Header }
 import ./names
+import ./report { Report }
 
 // It's unique because a copy would write entries that fork the chain.
 pub unique type Writer { header: Header, last_hash: Hash }
 
-pub type WriteError = payload_too_large | out_of_file_numbers
+pub type WriteError = payload_too_large | out_of_file_numbers | newest_file_not_accepted
 
 pub WriteError is Shown {
   fn text(self) -> Text {
     match self {
       :payload_too_large => "an entry's payload has to be smaller than 4 GiB"
       :out_of_file_numbers => "the log has used its last file number"
+      :newest_file_not_accepted =>
+        "the log's newest file isn't in the chain, so nothing can follow it"
     }
   }
 }
 
 // Starts a log, at file 1.
 pub fn Writer.new() -> Writer { starting(Header { number: 1, previous: no_hash }) }
+
+// Carries on the log that was just checked, in a new file, so that a torn entry stays as it was
+// left. As with `rotate`, sync the last file first. If a crash tore the newest file's header, that
+// file holds no entries, and the writer starts it again.
+pub fn Writer.resume(checked: Report) -> Writer fails WriteError {
+  highest = highest_number(checked)
+  is_header_torn =
+    checked.chain.first() is some(link) and link.number == highest and link.previous is none
+  last_number = if is_header_torn { highest - 1 } else { highest }
+  if last_number == 0 { return Writer.new() }
+  last = checked.chain.first_where(link => link.number == last_number)
+    else fail :newest_file_not_accepted
+  following(last.number, last.head)
+}
 
 // The name of the current file.
 pub fn Writer.file_name(self) -> Text { names.file_name(@header.number) }
@@ -46,6 +63,21 @@ pub fn Writer.next_entry(edit self, payload: [u8]) -> List<u8> fails WriteError 
 // that loses its end in a crash can't be told from one that someone cut.
 pub fn Writer.rotate(edit self) fails WriteError {
   self = following(@header.number, entry.hash_after(@last_hash, []))
+}
+
+// Counts the files that weren't accepted too, since a writer mustn't overwrite evidence.
+fn highest_number(checked: Report) -> Int {
+  claim result >= 0
+
+  rejected = checked.out_of_order.map(file => file.name)
+    + checked.replaced.map(file => file.name)
+    + checked.unparsed.map(file => file.name)
+
+  numbers = rejected.filter_map(name => names.number_in(name))
+    + checked.out_of_order.map(file => file.belongs_at)
+    + checked.chain.map(link => link.number)
+
+  numbers.max() else 0
 }
 
 fn following(number: FileNumber, head: Hash) -> Writer fails WriteError {

@@ -1,0 +1,59 @@
+import logchain { Writer }
+import system { FakeDisk }
+import ./helpers { check_disk, log_files, name_of }
+
+with Fs, Disk, FileInfo, FileControl = FakeDisk.new()
+
+fn put_log(count: Int) {
+  for at, file in log_files(count) { Fs.files[name_of(at + 1)] = file }
+}
+
+test "an empty folder starts at file 1, whatever else is in it" {
+  Fs.files["notes.txt"] = []
+  expect Writer.resume(check_disk()).file_name() == name_of(1)
+}
+
+test "a log carries on after a crash anywhere in its newest file, and is never accused" {
+  count = each(1, 3)
+  put_log(count)
+  newest = log_files(count)[count - 1]
+  for size in 0..=newest.size {
+    Fs.files[name_of(count)] = newest[..size]
+    _ = Fs.files.swap_remove(name_of(count + 1))
+    writer = Writer.resume(check_disk())
+    expect writer.file_name() == name_of(if size < 85 { count } else { count + 1 })
+    Fs.files[writer.file_name()] = writer.header_entry()
+    expect check_disk().verdict()
+      == if size <= 85 or (size - 85) % 52 == 0 { :intact } else { :torn }
+  }
+}
+
+test "the torn bytes of an old file can't be changed either" {
+  put_log(1)
+  Fs.files[name_of(1)].truncate(100)
+  header = Writer.resume(check_disk()).header_entry()
+  Fs.files[name_of(2)] = header
+  Fs.files[name_of(1)][99] ^= 1
+  expect check_disk().verdict() == :tampered
+}
+
+test "a writer won't follow or overwrite a newest file that wasn't accepted" {
+  put_log(3)
+  match each(0..4) {
+    0 => Fs.files[name_of(3)][100] ^= 1
+    1 => Fs.denied.push(name_of(3))
+    2 => Fs.files[name_of(5)] = []
+    else => {
+      _ = Fs.files.swap_remove(name_of(3))
+      Fs.files[name_of(1)] = log_files(3)[2]
+    }
+  }
+
+  expect Writer.resume(check_disk()) fails :newest_file_not_accepted
+}
+
+test "trouble in an old file doesn't stop the logging" {
+  put_log(3)
+  _ = Fs.files.swap_remove(name_of(2))
+  expect Writer.resume(check_disk()).file_name() == name_of(4)
+}
