@@ -4,7 +4,7 @@
 - **What is a file's head?** SPEC.md doesn't say. A hash of the file's first bytes would miss a rewrite of the rest, so the head is taken as in git: the tip of the chain of entries, which covers the whole file.
 - **What are the files' names and format?** SPEC.md gives neither, so the package defines them (README.md) and includes a writer. Files are numbered upward and never renamed, unlike logrotate's.
 - **May old files expire?** Nothing in the folder could tell that from theft, so a log starts at file 1, and files removed from its old end are reported as missing.
-- **Is a final entry torn if it has its full length and its end mark, but the wrong hash?** A disk that saves a write's end and loses its middle leaves the same bytes as an edit. The entry isn't incomplete, so it's reported as altered.
+- **Is an entry torn if a power cut kept its end and lost an earlier part?** Someone who zeros part of the newest file leaves the same bytes. If the entry is final and its length survived, it's reported as torn. Otherwise the file is unparsed. Neither is called tampering, or intact.
 
 ## What must always hold
 1. No file goes unmentioned: each is in the chain or in exactly one list of problems, once.

@@ -19,13 +19,16 @@ pub const max_payload_size = 0xffff_ffff
 pub const prefix_size = 8
 pub const overhead = prefix_size + 32 + 1
 const end_mark: u8 = '\n'
+const lost_sector: [u8; 512] = [0; 512]
 
 pub data Entry { payload: [u8], hash: Hash }
 
+// An entry is broken if its length or its end mark is wrong. It's also broken, and not a mismatch,
+// if its hash is wrong and it has a sector of zeros, since a power cut can lose a write's middle.
 pub type Fault =
   | overrun    // The bytes end before the entry does.
-  | blank      // Its length or its end mark is wrong, and from there on the bytes are all zeros.
-  | malformed  // Its length or its end mark is wrong in any other way.
+  | blank      // It's broken, and from there on the bytes are all zeros.
+  | malformed  // It's broken, and something else follows.
   | mismatch   // It's complete, but its hash isn't that of its contents.
 
 pub fn Entry.size(self) -> Int { @payload.size + overhead }
@@ -59,18 +62,22 @@ pub fn decode(previous: Hash, bytes: [u8]) -> Entry fails Fault {
 
   if bytes.size < prefix_size { fail :overrun }
   length = Int(bytes.load_be32(0))
-  if length + bytes.load_be32(4) != max_payload_size { fail bad_field(bytes[prefix_size - 1..]) }
+  if length + bytes.load_be32(4) != max_payload_size { fail broken(bytes[prefix_size - 1..]) }
   if length > bytes.size - overhead { fail :overrun }
 
   payload_end = prefix_size + length
-  if bytes[payload_end + 32] != end_mark { fail bad_field(bytes[payload_end + 32..]) }
+  if bytes[payload_end + 32] != end_mark { fail broken(bytes[payload_end + 32..]) }
   hash = hash_after(previous, bytes[..payload_end])
-  if hash[..] != bytes[payload_end..payload_end + 32] { fail :mismatch }
+  if hash[..] != bytes[payload_end..payload_end + 32] {
+    size = length + overhead
+    fail if bytes[..size].contains(lost_sector) { broken(bytes[size..]) } else { :mismatch }
+  }
+
   Entry { payload: bytes[prefix_size..payload_end], hash }
 }
 
-// `rest` starts at the last byte of the field that's wrong.
-fn bad_field(rest: [u8]) -> Fault {
+// `rest` starts at the last byte of the field that's wrong, or after an entry that lost a sector.
+fn broken(rest: [u8]) -> Fault {
   if is_zeros(rest) { :blank } else { :malformed }
 }
 
@@ -126,8 +133,9 @@ pub spec fn fault_of(previous: [u8], bytes: [u8]) -> Fault? {
     return if all_zeros(bytes[size - 1..]) { :blank } else { :malformed }
   }
 
-  if stored_hash(bytes) != sha256_of(previous + bytes[..size - 33]) { return :mismatch }
-  none
+  if stored_hash(bytes) == sha256_of(previous + bytes[..size - 33]) { return none }
+  if not bytes[..size].contains(lost_sector[..]) { return :mismatch }
+  if all_zeros(bytes[size..]) { :blank } else { :malformed }
 }
 
 // The size that the length field gives to the entry at the start of `bytes`.

@@ -46,3 +46,16 @@ test "an entry whose end is zeros is blank" {
 test "an entry only fits after the one that it was written after" {
   expect decode([1; 32], encode(no_hash, "door opened").0) fails :mismatch
 }
+
+test "it takes a whole sector of zeros to excuse a wrong hash" {
+  var bytes = encode(no_hash, "x".repeat(600)).0
+  bytes[20..531].fill(0)
+  expect decode(no_hash, bytes) fails :mismatch
+  bytes[531] = 0
+  expect decode(no_hash, bytes) fails :blank
+  expect decode(no_hash, concat([bytes, "x"])) fails :malformed
+}
+
+test "a payload may be all zeros" {
+  expect decode(no_hash, encode(no_hash, [0; 2000]).0) succeeds
+}

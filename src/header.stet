@@ -2,7 +2,7 @@
 //
 //   4 bytes   "LGC1"
 //   8 bytes   the file's number, from 1, big-endian
-//   32 bytes  the hash of the previous file's head, or zeros in file 1
+//   32 bytes  the hash of the previous file's head, or zeros if there's none
 
 must not panic
 

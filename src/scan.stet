@@ -11,7 +11,7 @@ import ./header { Header }
 // What follows a file's last sound entry.
 pub type Ending =
   | clean      // Nothing does.
-  | torn       // The start of an entry, or zeros, or one and then the other.
+  | torn       // An entry that wasn't all written, or zeros, or one and then the other.
   | malformed  // Something that isn't an entry.
   | mismatch   // A complete entry with the wrong hash.
 

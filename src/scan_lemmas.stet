@@ -41,7 +41,11 @@ proof fn fault_is_final(previous: [u8], bytes: [u8], more: [u8]) {
     prove (bytes + more)[..4] == bytes[..4] and (bytes + more)[4..8] == bytes[4..8]
     prove (bytes + more)[7..] == bytes[7..] + more
     size = entry.size_of(bytes)
-    if size <= bytes.size { prove (bytes + more)[size - 1..] == bytes[size - 1..] + more }
+    if size <= bytes.size {
+      prove (bytes + more)[..size] == bytes[..size]
+      prove (bytes + more)[size - 1..] == bytes[size - 1..] + more
+      prove (bytes + more)[size..] == bytes[size..] + more
+    }
   }
 }
 

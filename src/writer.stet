@@ -35,6 +35,14 @@ pub fn Writer.resume(checked: Report) -> Writer fails WriteError {
     checked.chain.first() is some(link) and link.number == highest and link.previous is none
   last_number = if is_header_torn { highest - 1 } else { highest }
   if last_number == 0 { return Writer.new() }
+
+  // A power cut can leave a file that can't be parsed, and so has no head. That mustn't stop the
+  // log.
+  last_name = names.file_name(last_number)
+  if checked.unparsed.any(file => file.name == last_name and file.reason is :malformed_entry(_)) {
+    return following(last_number, no_hash)
+  }
+
   last = checked.chain.first_where(link => link.number == last_number)
     else fail :newest_file_not_accepted
   following(last.number, last.head)

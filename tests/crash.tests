@@ -1,0 +1,77 @@
+import grants
+import logchain { Unparsed, Writer }
+import system { FakeDisk }
+import tasks
+import ./helpers { chained, check_disk, name_of }
+
+with Fs, Disk, FileInfo, FileControl = FakeDisk.new()
+
+// Writes three files the way that README.md says to. An entry spans several of the disk's sectors.
+fn write_log() {
+  logs = grants.fake_folder()
+  report = check_disk()
+  if report.chain.first() is some(newest) { sync(logs, newest.name) }
+  var writer = Writer.resume(report)
+  for _ in 0..3 {
+    logs.save(writer.file_name(), writer.header_entry())
+    for _ in 0..2 {
+      logs.append(writer.file_name(), writer.next_entry("door opened ".repeat(100)))
+      _ = tasks.sleep(1ms)
+    }
+
+    sync(logs, writer.file_name())
+    writer.rotate()
+  }
+}
+
+fn sync(logs: grants.Writable, name: Str) { logs.with_open(name, file => file.sync()) }
+
+test "a power cut at any point of the writing is never reported as tampering" (seed: u8) {
+  Fs.power_loss_after = each(0..30)
+  write_log() catch _ {}
+  Disk.restart(seed)
+  Fs.power_loss_after = -1
+  expect check_disk().verdict() is not :tampered
+
+  // The program starts again, and adds three more files.
+  write_log()
+  report = check_disk()
+  expect report.verdict() is not :tampered and report.chain.size >= 3
+}
+
+// A file whose entries take up bytes 85 to 1326 and 1326 to 2567, with one sector lost.
+fn put_file_without_sector(start: Size) {
+  var writer = Writer.new(), file = writer.header_entry()
+  for _ in 0..2 { file.extend(writer.next_entry("door opened ".repeat(100))) }
+  file[start..start + 512].fill(0)
+  Fs.files[name_of(1)] = file
+}
+
+test "a final entry whose middle never reached the disk is torn" {
+  put_file_without_sector(each(1536, 2048))
+  report = check_disk()
+  expect report.verdict() == :torn and report.chain[0].torn_at == 1326
+}
+
+test "a lost sector with more after it is unparsed, and the log can carry on" {
+  put_file_without_sector(512)
+  writer = Writer.resume(check_disk())
+  Fs.files[writer.file_name()] = writer.header_entry()
+  report = check_disk()
+  expect report.verdict() == :unverified and chained(report) == [2]
+  expect report.unparsed == [Unparsed { name: name_of(1), reason: :malformed_entry(85) }]
+}
+
+test "checks that run during the writing never report tampering" {
+  simulate(only: [], () => {
+    _ = tasks.map([0, 1, 2], task => {
+      if task == 0 { write_log() }
+      for _ in 0..4 {
+        expect check_disk().verdict() is not :tampered
+        _ = tasks.sleep(1ms)
+      }
+    })
+  })
+
+  expect chained(check_disk()) == [3, 2, 1]
+}
