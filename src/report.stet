@@ -38,6 +38,17 @@ pub type ReplacedReason =
   | wrong_number(FileNumber)  // Its header has this number, and it isn't that file, or is a copy.
   | emptied                   // It stops short of a whole header, and isn't the newest file.
 
+pub ReplacedReason is Shown {
+  fn text(self) -> Text {
+    match self {
+      :head_differs => "its head isn't the one that the next file records"
+      :altered_entry(at) => "the entry at byte {at} doesn't match its hash"
+      :wrong_number(number) => "it's a copy of file {number}, or that file of another log"
+      :emptied => "it has no whole header, and isn't the newest file"
+    }
+  }
+}
+
 pub data Unparsed { name: Text, reason: UnparsedReason }
 
 pub type UnparsedReason =
@@ -46,6 +57,18 @@ pub type UnparsedReason =
   | unreadable(FsError)
   | not_a_header          // Its first entry is sound, but holds something else.
   | malformed_entry(Int)  // What's at this offset is neither an entry nor a torn one.
+
+pub UnparsedReason is Shown {
+  fn text(self) -> Text {
+    match self {
+      :not_a_log_name => "its name isn't a log file's"
+      :not_a_file => "it isn't a regular file"
+      :unreadable(reason) => "it can't be read ({reason})"
+      :not_a_header => "its first entry isn't a header"
+      :malformed_entry(at) => "the entry at byte {at} is malformed"
+    }
+  }
+}
 
 pub type Verdict =
   | intact      // Every file is in the chain, which runs unbroken down to file 1.
