@@ -1,0 +1,50 @@
+// Checks large logs on the real disk: one of many files, and one of large files and entries.
+import grants
+import io
+import logchain { Gap, Replaced, Writer }
+
+data Wrong { what: Text }
+
+fn ensure(holds: Bool, what: Str) {
+  if not holds { fail Wrong { what } }
+}
+
+fn main() {
+  io.with_temp_folder(folder => check_many_files(folder))
+  io.with_temp_folder(folder => check_large_files(folder))
+}
+
+fn check_many_files(folder: Path) {
+  var writer = Writer.new()
+  for _ in 0..10_000 {
+    bytes = writer.header_entry() + writer.next_entry("door opened")
+    io.save("{folder}/{writer.file_name()}", bytes, durable: false)
+    writer.rotate()
+  }
+
+  report = logchain.check(grants.readable(folder))
+  ensure(report.verdict() == :intact and report.chain.size == 10_000, "many files aren't intact")
+  io.remove("{folder}/00005000.log")
+  missing = logchain.check(grants.readable(folder)).missing
+  ensure(missing == [Gap { first: 5000, last: 5000 }], "the removed file isn't missing")
+}
+
+fn check_large_files(folder: Path) {
+  var writer = Writer.new(), first = writer.header_entry()
+  for number in 0..500_000 { first.append(writer.next_entry("door {number} opened")) }
+  io.save("{folder}/00000001.log", first, durable: false)
+  writer.rotate()
+  second = writer.header_entry() + writer.next_entry(List.filled(32 << 20, u8('x')))
+  io.save("{folder}/00000002.log", second[..second.size - 1], durable: false)
+
+  report = logchain.check(grants.readable(folder))
+  ensure(report.verdict() == :torn and report.chain[0].torn_at == 85, "the large entry isn't torn")
+
+  first.push(0)
+  io.save("{folder}/00000001.log", first, durable: false)
+  replaced = logchain.check(grants.readable(folder)).replaced
+  ensure(
+    replaced == [Replaced { name: "00000001.log", reason: :head_differs }],
+    "a change was missed",
+  )
+}
