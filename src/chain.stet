@@ -46,8 +46,6 @@ pub fn classify(files: [File]) -> Report {
   sorted = files.sorted_by(walking_order)
   survey = survey_of(files)
   proof order_is_ignored(sorted, files)
-  proof order_is_ignored(files, sorted)
-  proof permutation_has_same_items(sorted, files)
   prove if is_untouched(sorted) { is_newest_first(sorted) }
   walk(sorted, survey)
 }
@@ -79,6 +77,8 @@ fn walk(files: [File], survey: Survey) -> Report {
     }
 
     invariant is_linked(report.chain)
+
+    // The witness is the chain's last link, or an older file.
     invariant if report.chain.last() is some(link) {
       witness is some(later)
         and later.number <= link.number
@@ -87,6 +87,8 @@ fn walk(files: [File], survey: Survey) -> Report {
 
     invariant report.missing.size == 0
     invariant if should_pass { report.has_no_problems() }
+
+    // Until there's a problem, the chain, the numbers and the witness just follow the files.
     invariant if report.has_no_problems() {
       is_chain_of(report.chain, files[..at], survey.highest_name)
         and present.size == at
@@ -104,8 +106,9 @@ fn walk(files: [File], survey: Survey) -> Report {
     record(edit report, file.name, place)
   }
 
-  spec is_all_linked = report.has_no_problems()
   report.missing = gaps.below(present)
+
+  // There's no gap exactly when each file has a predecessor.
   prove if report.missing.size > 0 { gaps.is_in_gap(report.missing, report.missing[0].first) }
   prove if should_pass { report.missing.size == 0 } by {
     if report.missing.size > 0 { lower_numbers_exist(files, report.missing[0].first) }
@@ -137,9 +140,7 @@ fn survey_of(files: [File]) -> Survey {
   claim is_highest(result.highest_name, files)
 
   var survey = Survey { highest_name: 0, heads: Set() }
-  for at, file in files {
-    invariant is_highest(survey.highest_name, files[..at])
-
+  for file in files {
     survey.highest_name = max(survey.highest_name, file.name_number() else 0)
     if file.contents is :scanned(_, scan) and scan.is_sound() { survey.heads.add(scan.head) }
   }

@@ -22,9 +22,6 @@ spec fn is_chain_of(chain: [Link], files: [File], highest_name: Int) -> Bool {
 
 proof fn order_is_ignored(a: [File], b: [File]) {
   claim if is_permutation(a, b) and is_untouched(a) { is_untouched(b) }
-
-  permutation_distinct(a, b, number_of)
-  permutation_has_same_items(a, b)
 }
 
 proof fn lower_numbers_exist(files: [File], number: Int) {
@@ -63,16 +60,5 @@ proof fn whole_chain_is_untouched(chain: [Link], files: [File], highest_name: In
 
   prove every older in 0..chain.size {
     every newer in 0..older { chain[newer].number - chain[older].number >= older - newer }
-  } by {
-    numbers_fall(chain, older)
   }
-}
-
-proof fn numbers_fall(chain: [Link], older: Int) {
-  require is_linked(chain), 0 <= older < chain.size
-
-  claim every newer in 0..older { chain[newer].number - chain[older].number >= older - newer }
-  decreases older
-
-  if older > 0 { numbers_fall(chain, older - 1) }
 }

@@ -91,9 +91,7 @@ pub fn hash_after(previous: Hash, bytes: [u8]) -> Hash {
   claim result[..] == sha256_of(previous[..] + bytes)
 
   var hasher = Sha256.new()
-  spec empty = hasher
   hasher.add(previous)
-  proof hasher.add_appends_input(empty, [], previous)
   proof hasher.digest_after_matches_spec(previous, bytes)
   hasher.digest_with(bytes)
 }

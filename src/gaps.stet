@@ -18,7 +18,6 @@ pub fn below(present: [FileNumber]) -> List<Gap> {
   var gaps = List<Gap>(), previous = 0
   for at, number in sorted {
     invariant previous == if at == 0 { 0 } else { sorted[at - 1] }
-    invariant every gap in gaps { gap.first <= gap.last }
     invariant every other: Int {
       is_in_gap(gaps, other) == (1 <= other < previous and not sorted[..at].has(other))
     }

@@ -9,9 +9,6 @@ pub proof fn header_reads_back(written: Header, rest: [u8], bytes: List<u8>) {
   require bytes == entry.encoding(no_hash, header.payload_for(written)) + rest
 
   claim header.decode(bytes) == written
-
-  entry_reads_back(no_hash, header.payload_for(written), rest)
-  prove header.payload_for(written)[4..12] == big_endian_bytes(written.number, 8)
 }
 
 proof fn entry_reads_back(previous: [u8], payload: [u8], rest: [u8]) {
@@ -22,9 +19,6 @@ proof fn entry_reads_back(previous: [u8], payload: [u8], rest: [u8]) {
   claim entry.size_of(bytes) == entry.encoding(previous, payload).size
   claim entry.payload_of(bytes) == payload
   claim entry.stored_hash(bytes) == entry.hash_of(previous, payload)
-
-  prove bytes[..4] == big_endian_bytes(payload.size, 4)
-  prove bytes[4..8] == big_endian_bytes(max_payload_size - payload.size, 4)
 }
 
 // Each entry that's written at the end of a clean file leaves it clean.
@@ -62,10 +56,4 @@ proof fn cut_entry_is_incomplete(previous: [u8], payload: [u8], written: Int, ze
 
   spec tail = entry.encoding(previous, payload)[..written] + zeros
   claim entry.fault_of(previous, tail) is some(:overrun | :blank)
-
-  prove every at in written..tail.size { tail[at] == 0 }
-  if written >= 4 { prove tail[..4] == big_endian_bytes(payload.size, 4) }
-  if written >= 8 {
-    prove tail[4..8] == big_endian_bytes(max_payload_size - payload.size, 4)
-  }
 }

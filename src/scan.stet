@@ -114,6 +114,7 @@ fn follow(edit last_hash: Hash, bytes: [u8]) -> (Size, entry.Fault) {
 
   var at: Size = 0
   loop {
+    // Scanning what's left stops where scanning the whole does.
     invariant at <= bytes.size and stop_of(last_hash, bytes[at..]) == stop
 
     next = entry.decode(last_hash, bytes[at..]) catch fault { return (at, fault) }

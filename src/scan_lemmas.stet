@@ -12,7 +12,6 @@ pub proof fn scan_resumes(previous: [u8], bytes: [u8], more: [u8]) {
   if entry.fault_of(previous, bytes) is none {
     size = entry.size_of(bytes)
     sound_entry_is_final(previous, bytes, more)
-    prove (bytes + more)[size..] == bytes[size..] + more
     scan_resumes(entry.stored_hash(bytes), bytes[size..], more)
   }
 }
@@ -24,8 +23,6 @@ proof fn sound_entry_is_final(previous: [u8], bytes: [u8], more: [u8]) {
   claim entry.size_of(bytes + more) == entry.size_of(bytes)
   claim entry.payload_of(bytes + more) == entry.payload_of(bytes)
   claim entry.stored_hash(bytes + more) == entry.stored_hash(bytes)
-
-  prove (bytes + more)[..4] == bytes[..4] and (bytes + more)[4..8] == bytes[4..8]
 }
 
 // More bytes never mend a damaged entry, and a blank one stays blank only if they're zeros.
@@ -36,17 +33,6 @@ proof fn fault_is_final(previous: [u8], bytes: [u8], more: [u8]) {
   claim if fault is some(:blank) {
     if entry.all_zeros(more) { later is some(:blank) } else { later is some(:malformed) }
   }
-
-  if bytes.size >= 8 {
-    prove (bytes + more)[..4] == bytes[..4] and (bytes + more)[4..8] == bytes[4..8]
-    prove (bytes + more)[7..] == bytes[7..] + more
-    size = entry.size_of(bytes)
-    if size <= bytes.size {
-      prove (bytes + more)[..size] == bytes[..size]
-      prove (bytes + more)[size - 1..] == bytes[size - 1..] + more
-      prove (bytes + more)[size..] == bytes[size..] + more
-    }
-  }
 }
 
 // Whether a file has a header is settled once its first entry is complete or damaged.
@@ -54,7 +40,4 @@ proof fn header_is_final(found: Header?, bytes: [u8], more: [u8]) {
   require header.is_found_in(found, bytes)
 
   claim entry.fault_of(no_hash, bytes) is some(:overrun) or header.is_found_in(found, bytes + more)
-
-  if entry.fault_of(no_hash, bytes) is none { sound_entry_is_final(no_hash, bytes, more) }
-  fault_is_final(no_hash, bytes, more)
 }
