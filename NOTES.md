@@ -13,3 +13,12 @@
 4. Decoding a header never reads past the bytes it's given, and refuses a length that overruns them.
 5. Nothing that a file holds can crash the check.
 6. The check only reads, and only the folder that it's handed.
+
+## Other rules
+- A name counts only in its exact spelling, so 7.log and 00000007.log.gz are unparsed. So are folders, links and pipes, which aren't opened.
+- A torn file stays in the chain, and is in no list of problems. It's still shown as torn once later files follow it.
+- An older file may be torn only as it was when the next file was started. Any other cut or addition makes it replaced, or unparsed if it's malformed.
+- A newest file with less than a whole header, even an empty one, is torn at byte 0. An older one is replaced.
+- A file under the wrong name is out of order only if a hash ties it to the log. Otherwise it's replaced, as is a second copy of a file.
+- A replaced or unparsed file's number isn't also reported as missing.
+- `Writer.resume` starts a new file, or starts the newest again if its header was torn. It carries on after a malformed newest file, but refuses to follow one that's replaced, out of order or unreadable.

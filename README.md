@@ -1,2 +1,83 @@
 # logchain
-Checks a folder of rotated logs for files that were removed, swapped or rewritten.
+Checks a folder of rotated logs for files that were removed, swapped or rewritten. Each file begins with a header entry that records the hash of the previous file's head, and `check` follows those from the newest file to the oldest. A log that a crash cut off is reported as torn, and not as tampered with.
+
+Add the package with `stet add PATH/TO/logchain acme/logchain`, and put `may use files.read` under its entry in your package.stet. It only gets to read the folder that you hand it.
+
+```stet
+import grants
+import io
+import acme/logchain { Writer }
+
+fn main() {
+  // Write a log of two files.
+  io.make_folders("logs")
+  logs = grants.writable("logs")
+  report = logchain.check(grants.readable("logs"))
+  if report.chain.first() is some(last) { logs.with_open(last.name, file => file.sync()) }
+  var writer = Writer.resume(report)
+  for text in ["door opened", "door closed"] {
+    logs.save(writer.file_name(), writer.header_entry())
+    logs.append(writer.file_name(), writer.next_entry(text))
+    logs.with_open(writer.file_name(), file => file.sync())
+    writer.rotate()
+  }
+
+  // Check it.
+  checked = logchain.check(grants.readable("logs"))
+  Console.print("{checked.verdict().name}, with {checked.chain.size} files")  // intact, with 2 files
+  for file in checked.replaced { Console.print("{file.name}: {file.reason}") }
+}
+```
+
+Sync each file before you create the next, as above. An older file that loses its end in a power cut can't be told from one that someone cut. A log has one writer at a time.
+
+## The report
+| List | What's in it |
+|-|-|
+| `chain` | The accepted files, newest first. A link's `torn_at` says where an incomplete final entry starts. |
+| `missing` | Runs of file numbers that have no file. |
+| `out_of_order` | Files of this log that are under another name, and the number that each `belongs_at`. |
+| `replaced` | Files that were rewritten, edited, cut, copied or brought from another log, with a `reason`. |
+| `unparsed` | Anything else in the folder, and files that are unreadable or malformed, with a `reason`. |
+
+`verdict()` is `:tampered` if anything is missing, out of order or replaced, and otherwise `:unverified` if anything is unparsed. A log with no problems is `:intact`, or `:torn` if a crash left its mark. A folder with no files is `:empty`.
+
+**What a folder alone can't show.** Nothing vouches for the newest file, and the hashes have no key. So someone can drop the end of the log, or rewrite a file along with every later one. To catch that, keep the `head` of the latest rotated file somewhere else, and see that later chains still have it. Likewise, the files below a break in the chain only vouch for each other, and a forged newest file gets the one before it blamed.
+
+## The demo
+    stet build demo/main.stet -o tmp/demo
+    for day in mon tue wed; do tmp/demo add tmp/logs "$day: door opened" "$day: door closed"; done
+    truncate -s -5 tmp/logs/00000003.log   # as a crash would
+    tmp/demo check tmp/logs                # verdict: torn
+    rm tmp/logs/00000002.log
+    tmp/demo check tmp/logs                # verdict: tampered
+
+## The format
+Files are named 00000001.log, 00000002.log and so on, and are never renamed. A file is a series of entries, whose numbers are big-endian:
+
+| Bytes | Field |
+|-|-|
+| 4 | The payload's length |
+| 4 | That length with its bits flipped |
+| n | The payload |
+| 32 | The SHA-256 of the previous entry's hash (zeros for the first), followed by the three fields above |
+| 1 | A line feed |
+
+The first entry is the header, which `decode_header` reads. Its payload is `LGC1`, the file's number in 8 bytes, and the SHA-256 of the previous file's head (zeros if there's none). A file's head is its last complete entry's hash, followed by any torn bytes, so it covers the whole file.
+
+A final entry is torn if its bytes run out or turn to zeros before its end, or if its hash is wrong and it has the 512 zeros of a lost sector.
+
+Files are read in chunks, so a check holds only one entry at a time, and a small record for each file.
+
+## What's proved
+- Every name in the folder's listing is in the report exactly once, in the chain or in one list of problems, and the report has no other names.
+- Given what was read, a report is free of problems exactly when the folder holds only log files, numbered from 1 with no gap, every entry but a torn final one hashes correctly, and each header has its own file's number and the previous file's head. Only the newest file may lack a header.
+- The chain runs from newest to oldest, and holds only sound files under their own names. Where two of them have consecutive numbers, the newer one records the older one's head.
+- If a write stops anywhere inside an entry, with or without zeros after it, the file scans as torn, and its earlier entries still count. How the file is split into chunks doesn't change that.
+- Decoding a header never reads outside its bytes or panics, and refuses a length that overruns them. It accepts just the well-formed headers, and reads back what was written.
+- No index or sum in the package's own code can go out of range, short of a file of 2^63 bytes, and the package can't write to the disk.
+
+## What's only tested
+- Which list a bad file goes in, which numbers are called missing, and that a torn file stays in the chain when other files have problems.
+- Reading the files from the disk, and the head of a torn file. That a changed file gets a different head rests on SHA-256, and is tested at every byte of a small log.
+- The writer's `rotate` and `resume`, simulated power cuts that lose any of the unsynced sectors, and checks that run while the log is being written.
