@@ -1,0 +1,118 @@
+// Files that no longer parse: which are replaced, and which stay unparsed.
+
+import logchain { Gap, OutOfOrder, Report, Unparsed, Writer }
+import system { FakeDisk }
+import /src/entry
+import ./helpers { chained, check_disk, name_of }
+
+const line = "nothing happened\n"
+
+// Four files of 201 bytes.
+fn disk_with_log() -> FakeDisk {
+  var disk = FakeDisk.new(), writer = Writer.new()
+  for _ in 0..4 {
+    var file = writer.header_entry()
+    for text in ["mallory opened the door", "door closed"] { file.extend(writer.next_entry(text)) }
+    disk.files[writer.file_name()] = file
+    writer.rotate()
+  }
+
+  disk
+}
+
+with Fs, Disk, FileInfo, FileControl = disk_with_log()
+
+fn blame_bob(number: Int) {
+  edited = Fs.files[name_of(number)].replace("mallory", "bob")
+  Fs.files[name_of(number)] = edited
+}
+
+fn hello_entry() -> List<u8> { entry.encode(entry.no_hash, "hello").0 }
+
+fn replaced_in(report: Report) -> List<Text> {
+  report.replaced.map(file => "{file.name}: {file.reason}")
+}
+
+fn damaged(number: Int, at: Int) -> Text { "{name_of(number)}: its damage starts at byte {at}" }
+
+fn expect_only_second_is_damaged(at: Int) {
+  report = check_disk()
+  expect replaced_in(report) == [damaged(2, at)] and report.unparsed.is_empty()
+  expect chained(report) == [4, 3, 1] and report.verdict() == :tampered
+}
+
+test "an old file that's edited by hand is replaced" {
+  blame_bob(2)
+  expect_only_second_is_damaged(85)
+}
+
+test "an old file that's overwritten with text is replaced" {
+  Fs.files[name_of(2)] = line.bytes
+  expect_only_second_is_damaged(0)
+}
+
+test "an old file that has text added is replaced" {
+  Fs.files[name_of(2)].extend(line)
+  expect_only_second_is_damaged(201)
+}
+
+test "an old file whose first entry isn't a header is damaged from its start" {
+  Fs.files[name_of(2)] = concat([hello_entry(), each("", "x", line)])
+  expect_only_second_is_damaged(0)
+}
+
+test "an edited file's header still vouches for the file before it" {
+  for number in 1..=4 { blame_bob(number) }
+  report = check_disk()
+  expect replaced_in(report) == [damaged(3, 85), damaged(2, 85), damaged(1, 85)]
+  expect report.unparsed == [Unparsed { name: name_of(4), reason: :malformed_entry(85) }]
+  expect report.chain.is_empty() and report.verdict() == :tampered
+}
+
+test "an edited file is replaced even if its original is kept under another name" {
+  original = copy Fs.files[name_of(2)]
+  Fs.files[name_of(9)] = original
+  blame_bob(2)
+  expect_only_second_is_damaged(85)
+  expect check_disk().out_of_order == [OutOfOrder { name: name_of(9), belongs_at: 2 }]
+}
+
+test "an edited file is replaced even if the next file was renamed" {
+  third = Fs.files.swap_remove(name_of(3)) else panic("the log has four files")
+  Fs.files[name_of(9)] = third
+  blame_bob(2)
+  expect replaced_in(check_disk()) == [damaged(2, 85)]
+}
+
+test "an edited newest file stays unparsed" {
+  blame_bob(4)
+  report = check_disk()
+  expect report.unparsed == [Unparsed { name: name_of(4), reason: :malformed_entry(85) }]
+  expect chained(report) == [3, 2, 1] and report.verdict() == :unverified
+}
+
+test "a file stays unparsed if the next one is gone" {
+  _ = Fs.files.swap_remove(name_of(3))
+  Fs.files[name_of(2)] = line.bytes
+  report = check_disk()
+  expect report.unparsed == [Unparsed { name: name_of(2), reason: :malformed_entry(0) }]
+  expect report.missing == [Gap { first: 3, last: 3 }] and report.replaced.is_empty()
+  expect chained(report) == [4, 1] and report.verdict() == :tampered
+}
+
+test "a file stays unparsed if the next one isn't believed" {
+  Fs.files[name_of(3)].truncate(85)
+  Fs.files[name_of(2)] = hello_entry()
+  report = check_disk()
+  expect report.unparsed == [Unparsed { name: name_of(2), reason: :not_a_header }]
+  expect report.replaced.map(file => file.name) == [name_of(3)]
+}
+
+test "a file stays unparsed if the next one's header is torn" {
+  size = each(0, 84)
+  Fs.files[name_of(4)].truncate(size)
+  blame_bob(3)
+  report = check_disk()
+  expect report.unparsed == [Unparsed { name: name_of(3), reason: :malformed_entry(85) }]
+  expect chained(report) == [4, 2, 1] and report.verdict() == :unverified
+}
