@@ -4,7 +4,7 @@ must only panic explicitly
 
 part chain_lemmas
 
-import ./entry { Hash }
+import ./entry { Hash, no_hash }
 import ./gaps
 import ./header { FileNumber }
 import ./report { Link, OutOfOrder, Replaced, ReplacedReason, Report, Unparsed, UnparsedReason }
@@ -42,6 +42,11 @@ pub fn classify(files: [File]) -> Report {
 
   // An untouched log is never accused, torn or not, and no other folder gets a clean report.
   claim result.has_no_problems() == is_untouched(files)
+
+  // However an old file was changed, it's reported as replaced or out of order.
+  claim every file in files {
+    if is_changed(file, files) { result.accuses(file.name) }
+  }
 
   sorted = files.sorted_by(walking_order)
   survey = survey_of(files)
@@ -268,6 +273,45 @@ spec fn agree(newer: File, older: File) -> Bool {
   if older_scan.header is none { return false }
   header = newer_scan.header else return true
   newer_number > older_number + 1 or header.previous == older_scan.head
+}
+
+// Whether this is a sound file under the wrong name, or the later files are untouched and record
+// some other file in its place.
+spec fn is_changed(file: File, files: [File]) -> Bool {
+  if claimed_number(file) != number_of(file) { return true }
+  is_untouched_from(number_of(file) + 1, files)
+    and any next in files { differs_from_record(file, next) }
+}
+
+// Whether `next` records a head for this file, and the file was read and isn't a sound one with
+// its own number and that head.
+spec fn differs_from_record(file: File, next: File) -> Bool {
+  :scanned(number, scan) = file.contents else return false
+  :scanned(next_number, next_scan) = next.contents else return false
+  recorded = next_scan.header?.previous else return false
+  next_number == number + 1
+    and recorded != no_hash
+    and not (is_as_written(file) and scan.header is not none and scan.head == recorded)
+}
+
+// Whether the files from this number up are as a writer left them. A sound file counts as one of
+// them if either its name or its header says so.
+spec fn is_untouched_from(first: Int, files: [File]) -> Bool {
+  every file in files {
+    if max(number_of(file), claimed_number(file)) >= first {
+      is_as_written(file) and every other in files {
+        if number_of(other) >= first {
+          agree(other, file) and (number_of(other) != number_of(file) or other == file)
+        }
+      }
+    }
+  }
+}
+
+// The number in a sound file's header, or in the name of any other.
+spec fn claimed_number(file: File) -> Int {
+  :scanned(number, scan) = file.contents else return number_of(file)
+  if scan.ending is :clean | :torn and scan.header is some(header) { header.number } else { number }
 }
 
 spec fn number_of(file: File) -> Int {

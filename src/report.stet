@@ -79,6 +79,7 @@ pub type Verdict =
 
 pub fn Report.verdict(self) -> Verdict {
   claim (result is :intact | :torn | :empty) == @has_no_problems()
+  claim (result is :tampered) == (@missing.size > 0 or @out_of_order.size > 0 or @replaced.size > 0)
   claim (result is :empty) == (@has_no_problems() and @chain.size == 0)
   claim (result is :torn)
     == (@has_no_problems() and any link in @chain { link.torn_at is not none })
@@ -93,6 +94,10 @@ pub fn Report.verdict(self) -> Verdict {
 
 pub spec fn Report.has_no_problems(self) -> Bool {
   @missing.size == 0 and @out_of_order.size == 0 and @replaced.size == 0 and @unparsed.size == 0
+}
+
+pub spec fn Report.accuses(self, name: Text) -> Bool {
+  @replaced.any(file => file.name == name) or @out_of_order.any(file => file.name == name)
 }
 
 // How many times the report has a file of this name, in the chain or as a problem.

@@ -2,6 +2,7 @@ import grants
 import io
 import logchain { Gap, OutOfOrder, Replaced, Unparsed }
 import system { FakeDisk }
+import /src/entry { no_hash }
 import ./helpers { chained, check_disk, log_files, name_of }
 
 const header_size = 85
@@ -51,7 +52,8 @@ test "a change to any byte of any file is blamed on that file alone" {
     Fs.files[name_of(number)] = changed
     report = check_disk()
     expect chained(report) == [4, 3, 2, 1].filter(other => other != number)
-    expect report.verdict() is :tampered | :unverified and report.missing.is_empty()
+    expect report.verdict() == :tampered or number == 4 and report.verdict() == :unverified
+    expect report.missing.is_empty()
   }
 }
 
@@ -132,7 +134,15 @@ test "a failing disk never makes a log look tampered with, or intact" {
 }
 
 // A step's numbers are taken modulo 6, so steps often name the same file.
-type Step = remove(u8) | move(u8, u8) | duplicate(u8, u8) | forge(u8, u8) | cut(u8, u8)
+type Step =
+  | remove(u8)
+  | move(u8, u8)
+  | duplicate(u8, u8)
+  | forge(u8, u8)
+  | cut(u8, u8)
+  | overwrite(u8, List<u8>)
+  | overwrite_with_entry(u8, List<u8>)
+  | splice(u8, u8, u8, List<u8>)  // the file, where, how many bytes go, and what takes their place
 
 test "whatever is done to the old files, each is listed once and a change is noticed" (
   steps: List<Step>,
@@ -147,6 +157,12 @@ test "whatever is done to the old files, each is listed once and a change is not
       :duplicate(from, to) => Fs.files[picked(to)] = files[Int(from) % 4]
       :forge(from, to) => Fs.files[picked(to)] = log_files(6, "gate")[Int(from) % 6]
       :cut(from, size) => if edit Fs.files.get(picked(from)) is some(bytes) { bytes.truncate(size) }
+      :overwrite(to, bytes) => Fs.files[picked(to)] = bytes
+      :overwrite_with_entry(to, payload) => Fs.files[picked(to)] = entry.encode(no_hash, payload).0
+      :splice(to, at, size, added) => if edit Fs.files.get(picked(to)) is some(bytes) {
+        start = min(Int(at), bytes.size)
+        bytes = concat([bytes[..start], added, bytes[min(start + size, bytes.size)..]])
+      }
     }
   }
 
@@ -159,9 +175,22 @@ test "whatever is done to the old files, each is listed once and a change is not
     + report.unparsed.map(file => file.name)
 
   expect listed.sorted() == Fs.files.keys().sorted()
-  if [1, 2, 3].any(number => Fs.files.get(name_of(number)) != files[number - 1]) {
+
+  changed = [1, 2, 3].filter(number => Fs.files.get(name_of(number)) != files[number - 1])
+  if changed.last() is some(last) {
     expect report.verdict() == :tampered
+
+    // The last file to have changed is named too, unless a forged file 5 gets file 4 blamed.
+    accused = report.replaced.map(file => file.name) + report.out_of_order.map(file => file.name)
+    if not Fs.files.values().any(bytes => is_fifth(bytes)) {
+      expect accused.has(name_of(last)) == Fs.files.has(name_of(last))
+    }
   }
+}
+
+fn is_fifth(bytes: [u8]) -> Bool {
+  header = logchain.decode_header(bytes) catch _ { return false }
+  header.number == 5
 }
 
 fn picked(pick: u8) -> Text { name_of(Int(pick) % 6 + 1) }

@@ -39,6 +39,27 @@ test "a power cut at any point of the writing is never reported as tampering" (s
   expect report.verdict() is not :tampered and report.chain.size >= 3
 }
 
+// Each run writes one file, of which the power cut keeps `size` bytes and loses some sectors.
+data Run { size: u16, is_lost: [Bool; 6] }
+
+test "a log is never accused, however many power cuts the writer carries on after" (
+  runs: List<Run>,
+) {
+  for run in runs.first_items(5) {
+    var writer = Writer.resume(check_disk()), file = writer.header_entry()
+    for _ in 0..2 { file.extend(writer.next_entry("door opened ".repeat(100))) }
+    for sector, is_lost in run.is_lost {
+      if is_lost {
+        file[sector * 512..min(sector * 512 + 512, file.size)].fill(0)
+      }
+    }
+
+    file.truncate(run.size)
+    Fs.files[writer.file_name()] = file
+    expect check_disk().verdict() is not :tampered
+  }
+}
+
 // A file whose entries take up bytes 85 to 1326 and 1326 to 2567, with one sector lost.
 fn put_file_without_sector(start: Size) {
   var writer = Writer.new(), file = writer.header_entry()
