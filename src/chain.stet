@@ -52,6 +52,11 @@ pub fn classify(files: [File]) -> Report {
   survey = survey_of(files)
   proof order_is_ignored(sorted, files)
   prove if is_untouched(sorted) { is_newest_first(sorted) }
+  prove is_in_walking_order(sorted)
+  prove every file in files {
+    if is_changed(file, files) { is_changed(file, sorted) }
+  }
+
   walk(sorted, survey)
 }
 
@@ -71,7 +76,16 @@ fn walk(files: [File], survey: Survey) -> Report {
   claim if should_pass { result.has_no_problems() }
   claim if is_surveyed and result.has_no_problems() { is_untouched(files) }
 
+  spec is_ordered = is_in_walking_order(files)
+  claim every file in files {
+    if is_ordered and is_changed(file, files) { result.accuses(file.name) }
+  }
+
   var report = Report {}, witness: Witness? = none, present = List<FileNumber>()
+
+  // The numbers for which a believed header records a head. The witness alone can't tell, since it
+  // moves on if a file's original turns up under another name.
+  var vouched_for = Set<Int>()
   for at, file in files {
     invariant every name: Text {
       report.times_listed(name) == files[..at].count(each => each.name == name)
@@ -105,8 +119,27 @@ fn walk(files: [File], survey: Survey) -> Report {
         }
     }
 
-    place = place_of(file, witness, survey)
-    if witness_from(file, place, witness) is some(next) { witness = next }
+    // The witness comes from a file that's been placed, and no untouched file goes unbelieved.
+    invariant if witness is some(later) {
+      any each in files[..at] { is_source_of(later, each) }
+    }
+
+    invariant every each in files[..at] {
+      if is_ordered and is_untouched_from(number_of(each), files) {
+        is_believed(each, witness, vouched_for)
+      }
+    }
+
+    invariant every each in files[..at] {
+      if is_ordered and is_changed(each, files) { report.accuses(each.name) }
+    }
+
+    place = place_of(file, witness, vouched_for, survey)
+    if witness_from(file, place, witness) is some(next) {
+      witness = next
+      if next.previous is some(head) and head != no_hash { vouched_for.add(next.number - 1) }
+    }
+
     if number_filled_by(file, place) is some(number) { present.push(number) }
     record(edit report, file.name, place)
   }
@@ -164,17 +197,20 @@ fn walking_order(file: File) -> (Int, Int) {
   (-(file.name_number() else 0), 2)
 }
 
-fn place_of(file: File, witness: Witness?, survey: Survey) -> Place {
+fn place_of(file: File, witness: Witness?, vouched_for: Set<Int>, survey: Survey) -> Place {
   (named, scan) = match file.contents {
     :scanned(number, found) => (number, found)
     :skipped(_, reason) => return :unparsed(reason)
   }
 
   if scan.ending is :mismatch { return :replaced(:altered_entry(scan.sound_size)) }
-  if scan.ending is :malformed { return :unparsed(:malformed_entry(scan.sound_size)) }
-  header = scan.header else {
-    if scan.sound_size > 0 { return :unparsed(:not_a_header) }
+  if parse_failure(scan) is some(reason) {
+    // A power cut can leave a file that doesn't parse, but then the writer records no head for it.
+    if not vouched_for.has(named) { return :unparsed(reason) }
+    return :replaced(:damaged(if scan.header is none { 0 } else { scan.sound_size }))
+  }
 
+  header = scan.header else {
     // A crash during a rotation can leave the new file with less than a header.
     is_newest = named == survey.highest_name and witness is none
     return if is_newest { :linked(link_for(file.name, named, scan)) } else { :replaced(:emptied) }
@@ -193,6 +229,11 @@ fn place_of(file: File, witness: Witness?, survey: Survey) -> Place {
   } else {
     :replaced(:wrong_number(header.number))
   }
+}
+
+fn parse_failure(scan: Scan) -> UnparsedReason? {
+  if scan.ending is :malformed { return :malformed_entry(scan.sound_size) }
+  if scan.header is none and scan.sound_size > 0 { :not_a_header } else { none }
 }
 
 // A file that was put in another's place isn't believed, or it would get an older one blamed too.

@@ -8,6 +8,26 @@ spec fn is_newest_first(files: [File]) -> Bool {
   }
 }
 
+spec fn is_in_walking_order(files: [File]) -> Bool {
+  every older in 0..files.size {
+    every newer in 0..older { claimed_number(files[newer]) >= claimed_number(files[older]) }
+  }
+}
+
+spec fn is_source_of(witness: Witness, file: File) -> Bool {
+  :scanned(_, scan) = file.contents else return false
+  witness.number == claimed_number(file) and witness.previous == scan.header?.previous
+}
+
+// Whether the walk has taken in what this file's header records, if it has one.
+spec fn is_believed(file: File, witness: Witness?, vouched_for: Set<Int>) -> Bool {
+  :scanned(number, scan) = file.contents else return true
+  recorded = scan.header?.previous else return true
+  later = witness else return false
+  (later.number < number or later.number == number and later.previous == recorded)
+    and (recorded == no_hash or vouched_for.has(number - 1))
+}
+
 spec fn is_highest(number: Int, files: [File]) -> Bool {
   (every file in files { number_of(file) <= number })
     and (number == 0 or any file in files { number_of(file) == number })

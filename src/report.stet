@@ -37,6 +37,7 @@ pub type ReplacedReason =
   | altered_entry(Int)        // The complete entry at this offset doesn't match its hash.
   | wrong_number(FileNumber)  // Its header has this number, and it isn't that file, or is a copy.
   | emptied                   // It stops short of a whole header, and isn't the newest file.
+  | damaged(Int)              // It won't parse from this offset, but the next file has its head.
 
 pub ReplacedReason is Shown {
   fn text(self) -> Text {
@@ -45,6 +46,7 @@ pub ReplacedReason is Shown {
       :altered_entry(at) => "the entry at byte {at} doesn't match its hash"
       :wrong_number(number) => "it's a copy of file {number}, or that file of another log"
       :emptied => "it has no whole header, and isn't the newest file"
+      :damaged(at) => "its damage starts at byte {at}"
     }
   }
 }

@@ -110,14 +110,14 @@ test "a torn newest file still vouches for the one before it" {
 test "whatever can't be parsed is listed, and the rest is still checked" {
   Fs.files["notes.txt"] = []
   Fs.files["{name_of(5)}/inner"] = []
-  Fs.files[name_of(3)] = "This is plain text.".bytes
+  Fs.files[name_of(1)] = "This is plain text.".bytes
   Fs.denied.push(name_of(2))
   report = check_disk()
-  expect chained(report) == [4, 1] and report.verdict() == :unverified
+  expect chained(report) == [4, 3] and report.verdict() == :unverified
   expect report.unparsed == [
     Unparsed { name: name_of(5), reason: :not_a_file },
-    Unparsed { name: name_of(3), reason: :malformed_entry(0) },
     Unparsed { name: name_of(2), reason: :unreadable(:denied) },
+    Unparsed { name: name_of(1), reason: :malformed_entry(0) },
     Unparsed { name: "notes.txt", reason: :not_a_log_name },
   ]
 }
