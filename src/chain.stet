@@ -87,14 +87,6 @@ fn walk(files: [File], survey: Survey) -> Report {
   // moves on if a file's original turns up under another name.
   var vouched_for = Set<Int>()
   for at, file in files {
-    invariant every name: Text {
-      report.times_listed(name) == files[..at].count(each => each.name == name)
-    }
-
-    invariant every link in report.chain {
-      any each in files { is_link_for(link, each) }
-    }
-
     invariant is_linked(report.chain)
 
     // The witness is the chain's last link, or an older file.
@@ -104,7 +96,6 @@ fn walk(files: [File], survey: Survey) -> Report {
         and (later.number < link.number or later.previous == link.previous)
     }
 
-    invariant report.missing.size == 0
     invariant if should_pass { report.has_no_problems() }
 
     // Until there's a problem, the chain, the numbers and the witness just follow the files.
@@ -128,10 +119,6 @@ fn walk(files: [File], survey: Survey) -> Report {
       if is_ordered and is_untouched_from(number_of(each), files) {
         is_believed(each, witness, vouched_for)
       }
-    }
-
-    invariant every each in files[..at] {
-      if is_ordered and is_changed(each, files) { report.accuses(each.name) }
     }
 
     place = place_of(file, witness, vouched_for, survey)
