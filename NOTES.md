@@ -1,24 +1,25 @@
 # Notes
 
 ## Open questions
-- **What is a file's head?** SPEC.md doesn't say. A hash of the file's first bytes would miss a rewrite of the rest, so the head is taken as in git: the tip of the chain of entries, which covers the whole file.
-- **What are the files' names and format?** SPEC.md gives neither, so the package defines them (README.md) and includes a writer. Files are numbered upward and never renamed, unlike logrotate's.
-- **May old files expire?** Nothing in the folder could tell that from theft, so a log starts at file 1, and files removed from its old end are reported as missing.
-- **Is an entry torn if a power cut kept its end and lost an earlier part?** Someone who zeros part of the newest file leaves the same bytes. If the entry is final and its length survived, it's reported as torn. Otherwise the file is unparsed. Neither is called tampering, or intact.
+- **Should a forged later file be able to shield an old one?** A file under an old name whose header makes it the next after the newest is believed, if a hash ties it to the folder. The real newest file is then blamed and isn't believed, so a change to the file before that may be unparsed or go unnamed. The verdict is still tampered. Rule 2 counts such a forgery as touching the later files.
 
 ## What must always hold
 1. No file goes unmentioned: each is in the chain or in exactly one list of problems, once.
-2. If an old file was removed, swapped or rewritten, the report doesn't call the log intact or merely torn.
-3. A log that nobody touched is never accused, wherever a crash cut it off. The incomplete entry is reported as torn.
+2. If an old file's bytes are changed in any way, while the next file records its head and the later files are untouched, that file is replaced or out of order, and the verdict is tampered. One that's removed while a later file remains is missing. The folder can't show more: someone who also changes or removes the later files can leave a log that's intact, torn or unverified.
+3. A log that nobody touched is never accused, wherever a crash or a power cut stopped it, also after the writer carries on. An entry that was cut off is reported as torn.
 4. Decoding a header never reads past the bytes it's given, and refuses a length that overruns them.
 5. Nothing that a file holds can crash the check.
 6. The check only reads, and only the folder that it's handed.
 
 ## Other rules
 - A name counts only in its exact spelling, so 7.log and 00000007.log.gz are unparsed. So are folders, links and pipes, which aren't opened.
+- A log starts at file 1, so old files that were expired on purpose are reported as missing.
+- If a power cut loses a sector, the entry is torn if it's final and its length survived. Otherwise the file is unparsed.
 - A torn file stays in the chain, and is in no list of problems. It's still shown as torn once later files follow it.
-- An older file may be torn only as it was when the next file was started. Any other cut or addition makes it replaced, or unparsed if it's malformed.
+- An older file may be torn only as it was when the next file was started. Any other cut or addition makes it replaced, if the next file records its head.
+- A header isn't believed if its file is sound but replaced, or is damaged and under another number's name. A file that's damaged after its own header still vouches for the one before it, unless a sound file has taken its number.
+- A `damaged` file's damage starts at its first malformed entry, or at byte 0 if it has no header. A file with a wrong hash, or with less than a whole header, has a reason of its own.
 - A newest file with less than a whole header, even an empty one, is torn at byte 0. An older one is replaced.
 - A file under the wrong name is out of order only if a hash ties it to the log. Otherwise it's replaced, as is a second copy of a file.
 - A replaced or unparsed file's number isn't also reported as missing.
-- `Writer.resume` starts a new file, or starts the newest again if its header was torn. It carries on after a malformed newest file, but refuses to follow one that's replaced, out of order or unreadable.
+- `Writer.resume` starts a new file, or starts the newest again if its header was torn. It carries on after a malformed newest file, and records no head for it, but refuses to follow one that's replaced, out of order or unreadable.

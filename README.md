@@ -38,11 +38,13 @@ Sync each file before you create the next, as above. An older file that loses it
 | `missing` | Runs of file numbers that have no file. |
 | `out_of_order` | Files of this log that are under another name, and the number that each `belongs_at`. |
 | `replaced` | Files that were rewritten, edited, cut, copied or brought from another log, with a `reason`. |
-| `unparsed` | Anything else in the folder, and files that are unreadable or malformed, with a `reason`. |
+| `unparsed` | Anything else in the folder, files that are unreadable, and malformed files that nothing vouches for, with a `reason`. |
+
+An old file that's malformed or doesn't start with a header is replaced if the very next file's header is believed and records a head for it. Its reason is `damaged`, with the byte at which the damage starts. Such a file is unparsed if it's the newest, or if the next file is gone, isn't believed or records no head for it, as when the writer carried on after a power cut.
 
 `verdict()` is `:tampered` if anything is missing, out of order or replaced, and otherwise `:unverified` if anything is unparsed. A log with no problems is `:intact`, or `:torn` if a crash left its mark. A folder with no files is `:empty`.
 
-**What a folder alone can't show.** Nothing vouches for the newest file, and the hashes have no key. So someone can drop the end of the log, or rewrite a file along with every later one. To catch that, keep the `head` of the latest rotated file somewhere else, and see that later chains still have it. Likewise, the files below a break in the chain only vouch for each other, and a forged newest file gets the one before it blamed.
+**What a folder alone can't show.** Nothing vouches for the newest file, and the hashes have no key. So someone can drop the end of the log, or rewrite a file along with every later one. For example, if they empty the newest file and cut the one before it, the verdict is `:torn`, since no header is left to say what that file was. To catch that, keep the `head` of the latest rotated file somewhere else, and see that later chains still have it. Likewise, the files below a break in the chain only vouch for each other, and a forged newest file gets the one before it blamed.
 
 ## The demo
     stet build demo/main.stet -o tmp/demo
@@ -72,12 +74,13 @@ Files are read in chunks, so a check holds only one entry at a time, and a small
 ## What's proved
 - Every name in the folder's listing is in the report exactly once, in the chain or in one list of problems, and the report has no other names.
 - Given what was read, a report is free of problems exactly when the folder holds only log files, numbered from 1 with no gap, every entry but a torn final one hashes correctly, and each header has its own file's number and the previous file's head. Only the newest file may lack a header.
+- Given what was read, if a header records a head for the file before it, and that file isn't a sound one with its own number and that head, it's replaced or out of order, and the verdict is `:tampered`. That's proved where the later files are untouched, whole or torn, and no other file's header claims a later number.
 - The chain runs from newest to oldest, and holds only sound files under their own names. Where two of them have consecutive numbers, the newer one records the older one's head.
 - If a write stops anywhere inside an entry, with or without zeros after it, the file scans as torn, and its earlier entries still count. How the file is split into chunks doesn't change that.
 - Decoding a header never reads outside its bytes or panics, and refuses a length that overruns them. It accepts just the well-formed headers, and reads back what was written.
 - No index or sum in the package's own code can go out of range, short of a file of 2^63 bytes, and the package can't write to the disk.
 
 ## What's only tested
-- Which list a bad file goes in, which numbers are called missing, and that a torn file stays in the chain when other files have problems.
+- Which list any other bad file goes in, whether a file is replaced or out of order, the reasons and their bytes, which numbers are called missing, and that a torn file stays in the chain when other files have problems.
 - Reading the files from the disk, and the head of a torn file. That a changed file gets a different head rests on SHA-256, and is tested at every byte of a small log.
-- The writer's `rotate` and `resume`, simulated power cuts that lose any of the unsynced sectors, and checks that run while the log is being written.
+- The writer's `rotate` and `resume`, that power cuts which lose any of the unsynced sectors never get a log accused, and checks that run while the log is being written.

@@ -107,6 +107,13 @@ test "a torn newest file still vouches for the one before it" {
   expect report.chain[0].torn_at == header_size
 }
 
+test "emptying the newest file lets a cut in the one before it pass for a crash" {
+  Fs.files[name_of(4)].clear()
+  Fs.files[name_of(3)].truncate(header_size + 20)
+  report = check_disk()
+  expect chained(report) == [4, 3, 2, 1] and report.verdict() == :torn
+}
+
 test "whatever can't be parsed is listed, and the rest is still checked" {
   Fs.files["notes.txt"] = []
   Fs.files["{name_of(5)}/inner"] = []
