@@ -2,6 +2,7 @@
 
 ## Open questions
 - **Should a forged later file be able to shield an old one?** A file under an old name whose header makes it the next after the newest is believed, if a hash ties it to the folder. The real newest file is then blamed and isn't believed, so a change to the file before that may be unparsed or go unnamed. The verdict is still tampered. Rule 2 counts such a forgery as touching the later files.
+- **May file 1 record a head?** No writer makes such a file, and it says that something came before the log's start, so it's taken to be rewritten: it's replaced, as `not_first`. It used to be intact. If a log may carry on from another log's head, that has to go back.
 
 ## What must always hold
 1. No file goes unmentioned: each is in the chain or in exactly one list of problems, once.

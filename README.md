@@ -73,7 +73,7 @@ Files are read in chunks, so a check holds only one entry at a time, and a small
 
 ## What's proved
 - Every name in the folder's listing is in the report exactly once, in the chain or in one list of problems, and the report has no other names.
-- Given what was read, a report is free of problems exactly when the folder holds only log files, numbered from 1 with no gap, every entry but a torn final one hashes correctly, and each header has its own file's number and the previous file's head. Only the newest file may lack a header.
+- Given what was read, a report is free of problems exactly when the folder holds only log files, numbered from 1 with no gap, every entry but a torn final one hashes correctly, and each header has its own file's number and the previous file's head, or zeros in file 1. Only the newest file may lack a header.
 - Given what was read, if a header records a head for the file before it, and that file isn't a sound one with its own number and that head, it's replaced or out of order, and the verdict is `:tampered`. That's proved where the later files are untouched, whole or torn, and no other file's header claims a later number.
 - The chain runs from newest to oldest, and holds only sound files under their own names. Where two of them have consecutive numbers, the newer one records the older one's head.
 - If a write stops anywhere inside an entry, with or without zeros after it, the file scans as torn, and its earlier entries still count. How the file is split into chunks doesn't change that.

@@ -206,7 +206,9 @@ fn place_of(file: File, witness: Witness?, vouched_for: Set<Int>, survey: Survey
   expected = head_expected_of(header.number, witness)
   fits = is_free(header.number, witness) and (expected is none or expected == scan.head)
   if header.number == named {
-    return if fits { :linked(link_for(file.name, named, scan)) } else { :replaced(:head_differs) }
+    if not fits { return :replaced(:head_differs) }
+    if named == 1 and header.previous != no_hash { return :replaced(:not_first) }
+    return :linked(link_for(file.name, named, scan))
   }
 
   // A file from another log has a number too, so it takes a hash to show that this one was moved.
@@ -285,8 +287,9 @@ pub spec fn is_untouched(files: [File]) -> Bool {
 
 spec fn is_as_written(file: File) -> Bool {
   :scanned(number, scan) = file.contents else return false
-  scan.ending is :clean | :torn
-    and if scan.header is some(header) { header.number == number } else { scan.sound_size <= 0 }
+  if scan.ending is not :clean | :torn { return false }
+  header = scan.header else return scan.sound_size <= 0
+  header.number == number and (number > 1 or header.previous == no_hash)
 }
 
 spec fn has_predecessor(file: File, files: [File]) -> Bool {

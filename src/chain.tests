@@ -78,6 +78,14 @@ test "a file from another log is blamed alone, whatever its number there" {
   expect report.missing.is_empty() and report.verdict() == :tampered
 }
 
+test "a later file can't vouch for a file 1 that records a file before it" {
+  var folder = five_files()
+  folder[1] = Scan { ..scan_of(1), header: Header { number: 1, previous: [7; 32] } }
+  report = report_on(folder)
+  expect chained(report) == "5 4 3 2"
+  expect report.replaced == [Replaced { name: "1", reason: :not_first }]
+}
+
 test "a copy doesn't displace its original" {
   var folder = five_files()
   number = each(1, 2, 4, 5)

@@ -38,6 +38,7 @@ pub type ReplacedReason =
   | wrong_number(FileNumber)  // Its header has this number, and it isn't that file, or is a copy.
   | emptied                   // It stops short of a whole header, and isn't the newest file.
   | damaged(Int)              // It won't parse from this offset, but the next file has its head.
+  | not_first                 // It's file 1, but its header records a head before it.
 
 pub ReplacedReason is Shown {
   fn text(self) -> Text {
@@ -47,6 +48,7 @@ pub ReplacedReason is Shown {
       :wrong_number(number) => "it's a copy of file {number}, or that file of another log"
       :emptied => "it has no whole header, and isn't the newest file"
       :damaged(at) => "its damage starts at byte {at}"
+      :not_first => "it's file 1, but its header records a file before it"
     }
   }
 }

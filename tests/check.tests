@@ -3,6 +3,7 @@ import io
 import logchain { Gap, OutOfOrder, Replaced, Unparsed }
 import system { FakeDisk }
 import /src/entry { no_hash }
+import /src/header { Header }
 import ./helpers { chained, check_disk, log_files, name_of }
 
 const header_size = 85
@@ -41,6 +42,13 @@ test "swapped files are out of order" {
 test "a file that's rewritten with the same header and fresh hashes is replaced" {
   Fs.files[name_of(1)] = log_files(1, "gate")[0]
   expect check_disk().replaced == [Replaced { name: name_of(1), reason: :head_differs }]
+}
+
+test "a file 1 that records a file before it is replaced, even if it's alone" {
+  Fs.files = Map.of_pairs([(name_of(1), header.encode(Header { number: 1, previous: [7; 32] }).0)])
+  report = check_disk()
+  expect report.replaced == [Replaced { name: name_of(1), reason: :not_first }]
+  expect report.chain.is_empty() and report.verdict() == :tampered
 }
 
 test "a change to any byte of any file is blamed on that file alone" {
@@ -196,8 +204,8 @@ test "whatever is done to the old files, each is listed once and a change is not
 }
 
 fn is_fifth(bytes: [u8]) -> Bool {
-  header = logchain.decode_header(bytes) catch _ { return false }
-  header.number == 5
+  found = logchain.decode_header(bytes) catch _ { return false }
+  found.number == 5
 }
 
 fn picked(pick: u8) -> Text { name_of(Int(pick) % 6 + 1) }
