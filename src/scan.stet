@@ -47,6 +47,9 @@ pub type Scanner {
   claim is_state_at(@state, stop_of(no_hash, @seen))
   claim if @state is :reading { @pending == stop_of(no_hash, @seen).rest }
   claim header.is_found_in(@header, @seen)
+  claim if @state is :in_zeros(head) and @seen.size < max_hashed_size {
+    head.has_input(stop_of(no_hash, @seen).last_hash + stop_of(no_hash, @seen).rest)
+  }
 
 pub fn Scanner.new() -> Scanner {
   claim result.seen.size == 0
@@ -74,18 +77,21 @@ pub fn Scanner.push(edit self, chunk: [u8]) {
     @pending.remove_range(0, size)
     @state = state_after(fault, @last_hash, @pending)
   } else if edit @state is :in_zeros(head) {
-    if entry.is_zeros(chunk) { head.add(chunk) } else { @state = :malformed }
+    if entry.is_zeros(chunk) {
+      spec before = head
+      head.add(chunk)
+      proof if @seen.size < max_hashed_size {
+        head.add_appends_input(before, stop.last_hash + stop.rest, chunk)
+      }
+    } else {
+      @state = :malformed
+    }
   }
 }
 
 pub fn Scanner.finish(self) -> Scan {
   // The answer is about the file's bytes, however they were split into chunks.
-  claim result.ending == ending_of(@seen)
-  claim result.sound_size == @seen.size - stop_of(no_hash, @seen).rest.size
-  claim header.is_found_in(result.header, @seen)
-  claim if result.ending is :clean {
-    result.head[..] == sha256_of(stop_of(no_hash, @seen).last_hash)
-  }
+  claim is_scan_of(result, @seen)
 
   ending: Ending = match @state {
     :reading => if @pending.is_empty() { :clean } else { :torn }
@@ -96,7 +102,14 @@ pub fn Scanner.finish(self) -> Scan {
 
   head = match @state {
     :reading => entry.hash_after(@last_hash, @pending)
-    :in_zeros(hasher) => hasher.digest()
+    :in_zeros(hasher) => {
+      spec stop = stop_of(no_hash, @seen)
+      proof if @seen.size < max_hashed_size {
+        hasher.digest_matches_spec(stop.last_hash + stop.rest)
+      }
+
+      hasher.digest()
+    }
     :malformed | :mismatch => no_hash
   }
 
@@ -124,12 +137,18 @@ fn follow(edit last_hash: Hash, bytes: [u8]) -> (Size, entry.Fault) {
 }
 
 fn state_after(fault: entry.Fault, last_hash: Hash, rest: [u8]) -> State {
+  claim if result is :in_zeros(head) { head.has_input(last_hash[..] + rest) }
+
   match fault {
     :overrun => :reading
     :blank => {
       var head = Sha256.new()
+      spec empty = head
       head.add(last_hash)
+      proof head.add_appends_input(empty, [], last_hash)
+      spec before = head
       head.add(rest)
+      proof head.add_appends_input(before, last_hash, rest)
       :in_zeros(head)
     }
     :malformed => :malformed
@@ -138,6 +157,25 @@ fn state_after(fault: entry.Fault, last_hash: Hash, rest: [u8]) -> State {
 }
 
 // The claims above are written in terms of these definitions.
+
+// std's claims about SHA-256 stop short of 2^60 bytes.
+const max_hashed_size = 1 << 59
+
+pub spec fn is_scan_of(scan: Scan, file: [u8]) -> Bool {
+  scan.ending == ending_of(file)
+    and scan.sound_size == sound_size_of(file)
+    and header.is_found_in(scan.header, file)
+    and (not ends_soundly(file) or file.size >= max_hashed_size or scan.head[..] == head_of(file))
+}
+
+pub spec fn ends_soundly(file: [u8]) -> Bool { ending_of(file) is :clean | :torn }
+
+pub spec fn sound_size_of(file: [u8]) -> Int { file.size - stop_of(no_hash, file).rest.size }
+
+pub spec fn head_of(file: [u8]) -> [u8] {
+  stop = stop_of(no_hash, file)
+  sha256_of(stop.last_hash + stop.rest)
+}
 
 // Where a run of sound entries stops: the hash of the last one, and the bytes after it.
 pub spec data Stop { last_hash: List<u8>, rest: List<u8> }
