@@ -48,6 +48,10 @@ pub fn classify(files: [File]) -> Report {
     if is_changed(file, files) { result.accuses(file.name) }
   }
 
+  // A removed file is missing, and one that's there isn't, whatever state it's in.
+  claim misses_removed_files(result, files)
+  claim misses_no_others(result, files)
+
   sorted = files.sorted_by(walking_order)
   survey = survey_of(files)
   proof order_is_ignored(sorted, files)
@@ -80,6 +84,9 @@ fn walk(files: [File], survey: Survey) -> Report {
   claim every file in files {
     if is_ordered and is_changed(file, files) { result.accuses(file.name) }
   }
+
+  claim misses_removed_files(result, files)
+  claim misses_no_others(result, files)
 
   var report = Report {}, witness: Witness? = none, present = List<FileNumber>()
 
@@ -119,6 +126,16 @@ fn walk(files: [File], survey: Survey) -> Report {
       if is_ordered and is_untouched_from(number_of(each), files) {
         is_believed(each, witness, vouched_for)
       }
+    }
+
+    // Each file fills the number in its name or the one in its header.
+    invariant every number in present {
+      any each in files[..at] { number == number_of(each) or number == claimed_number(each) }
+    }
+
+    invariant every moved in report.out_of_order { present.has(moved.belongs_at) }
+    invariant every each in files[..at] {
+      number_of(each) == 0 or present.has(number_of(each)) or is_listed_as_moved(report, each)
     }
 
     place = place_of(file, witness, vouched_for, survey)
@@ -336,6 +353,36 @@ spec fn is_untouched_from(first: Int, files: [File]) -> Bool {
         }
       }
     }
+  }
+}
+
+// A number is missing if no file has it, by its name or its header, while a later file remains.
+spec fn misses_removed_files(report: Report, files: [File]) -> Bool {
+  every number: Int {
+    is_gone = every file in files { number_of(file) != number and claimed_number(file) != number }
+    has_later = any file in files { number_of(file) > number and claimed_number(file) > number }
+    if number >= 1 and is_gone and has_later { report.is_missing(number) }
+  }
+}
+
+// A moved file counts where it belongs, and any other under its name. Nothing above them is
+// missing.
+spec fn misses_no_others(report: Report, files: [File]) -> Bool {
+  (every moved in report.out_of_order { not report.is_missing(moved.belongs_at) })
+    and (every file in files {
+      not report.is_missing(number_of(file)) or is_listed_as_moved(report, file)
+    })
+    and every number: Int {
+      if report.is_missing(number) {
+        number >= 1
+          and any file in files { number_of(file) > number or claimed_number(file) > number }
+      }
+    }
+}
+
+spec fn is_listed_as_moved(report: Report, file: File) -> Bool {
+  claimed_number(file) != number_of(file) and any moved in report.out_of_order {
+    moved.name == file.name and moved.belongs_at == claimed_number(file)
   }
 }
 
