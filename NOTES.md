@@ -18,7 +18,7 @@
 - If a power cut loses a sector, the entry is torn if it's final and its length survived. Otherwise the file is unparsed.
 - A torn file stays in the chain, and is in no list of problems. It's still shown as torn once later files follow it.
 - An older file may be torn only as it was when the next file was started. Any other cut or addition makes it replaced, if the next file records its head.
-- A header isn't believed if its file is sound but replaced, or is damaged and under another number's name. A file that's damaged after its own header still vouches for the one before it, unless a sound file has taken its number.
+- A header isn't believed if its file is sound but replaced, or is damaged and under another number's name. A file that's damaged after its own header still vouches for the one before it, unless a sound file has taken its number. So if that header is forged, the untouched file before it is blamed too.
 - A `damaged` file's damage starts at its first malformed entry, or at byte 0 if it has no header. A file with a wrong hash, or with less than a whole header, has a reason of its own.
 - A newest file with less than a whole header, even an empty one, is torn at byte 0. An older one is replaced.
 - A file under the wrong name is out of order only if a hash ties it to the log. Otherwise it's replaced, as is a second copy of a file.

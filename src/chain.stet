@@ -52,11 +52,22 @@ pub fn classify(files: [File]) -> Report {
   claim misses_removed_files(result, files)
   claim misses_no_others(result, files)
 
+  // Trouble with some files doesn't cost the others their place in the chain.
+  claim every file in files {
+    if is_upheld(file, files) { is_chained(result, file) }
+  }
+
+  // The newest file is in the chain, whole or torn, whatever state the older ones are in.
+  claim every file in files {
+    if is_as_written(file) and is_newest(file, files) { is_chained(result, file) }
+  }
+
   sorted = files.sorted_by(walking_order)
   survey = survey_of(files)
   proof order_is_ignored(sorted, files)
   prove if is_untouched(sorted) { is_newest_first(sorted) }
   prove is_in_walking_order(sorted)
+  proof disputes_ignore_order(files, sorted)
   prove every file in files {
     if is_changed(file, files) { is_changed(file, sorted) }
   }
@@ -87,6 +98,16 @@ fn walk(files: [File], survey: Survey) -> Report {
 
   claim misses_removed_files(result, files)
   claim misses_no_others(result, files)
+
+  claim every file in files {
+    if is_ordered and is_upheld(file, files) { is_chained(result, file) }
+  }
+
+  claim every file in files {
+    if is_ordered and is_surveyed and is_as_written(file) and is_newest(file, files) {
+      is_chained(result, file)
+    }
+  }
 
   var report = Report {}, witness: Witness? = none, present = List<FileNumber>()
 
@@ -119,7 +140,21 @@ fn walk(files: [File], survey: Survey) -> Report {
 
     // The witness comes from a file that's been placed, and no untouched file goes unbelieved.
     invariant if witness is some(later) {
-      any each in files[..at] { is_source_of(later, each) }
+      any each in files[..at] {
+        is_source_of(later, each) and not (is_ordered and is_refuted(each, files))
+      }
+    }
+
+    invariant every each in files[..at] {
+      if is_ordered and is_upheld(each, files) {
+        is_chained(report, each) and is_believed(each, witness, vouched_for)
+      }
+    }
+
+    invariant every each in files[..at] {
+      if is_ordered and is_surveyed and is_as_written(each) and is_newest(each, files) {
+        is_chained(report, each)
+      }
     }
 
     invariant every each in files[..at] {
@@ -216,8 +251,8 @@ fn place_of(file: File, witness: Witness?, vouched_for: Set<Int>, survey: Survey
 
   header = scan.header else {
     // A crash during a rotation can leave the new file with less than a header.
-    is_newest = named == survey.highest_name and witness is none
-    return if is_newest { :linked(link_for(file.name, named, scan)) } else { :replaced(:emptied) }
+    is_last = named == survey.highest_name and witness is none
+    return if is_last { :linked(link_for(file.name, named, scan)) } else { :replaced(:emptied) }
   }
 
   expected = head_expected_of(header.number, witness)
@@ -354,6 +389,56 @@ spec fn is_untouched_from(first: Int, files: [File]) -> Bool {
       }
     }
   }
+}
+
+// Whether this is a sound file with its own header, and each header that records another head for
+// it is in a file that's itself shown to be false.
+spec fn is_upheld(file: File, files: [File]) -> Bool {
+  has_own_header(file, files)
+    and every other in files { not disputes(other, file) or is_refuted(other, files) }
+}
+
+spec fn is_undisputed(file: File, files: [File]) -> Bool {
+  has_own_header(file, files) and every other in files { not disputes(other, file) }
+}
+
+spec fn has_own_header(file: File, files: [File]) -> Bool {
+  is_as_written(file)
+    and has_sound_header(file)
+    and every other in files { number_of(other) != number_of(file) or other == file }
+}
+
+spec fn has_sound_header(file: File) -> Bool {
+  file.contents is :scanned(_, scan) and scan.ending is :clean | :torn and scan.header is not none
+}
+
+// Whether `newer` counts as the next file, and its header records some other head than `older`'s.
+spec fn disputes(newer: File, older: File) -> Bool {
+  :scanned(_, newer_scan) = newer.contents else return false
+  :scanned(_, older_scan) = older.contents else return false
+  header = newer_scan.header else return false
+  header.number == claimed_number(newer)
+    and header.number == claimed_number(older) + 1
+    and header.previous != older_scan.head
+}
+
+// Whether this is a sound file, and an undisputed one has its number or disputes it.
+spec fn is_refuted(file: File, files: [File]) -> Bool {
+  has_sound_header(file) and any other in files {
+    is_undisputed(other, files)
+      and (number_of(other) == claimed_number(file) and other != file or disputes(other, file))
+  }
+}
+
+// Whether every other file has a lower number, by both its name and its header.
+spec fn is_newest(file: File, files: [File]) -> Bool {
+  every other in files {
+    other == file or max(number_of(other), claimed_number(other)) < number_of(file)
+  }
+}
+
+spec fn is_chained(report: Report, file: File) -> Bool {
+  any link in report.chain { is_link_for(link, file) }
 }
 
 // A number is missing if no file has it, by its name or its header, while a later file remains.

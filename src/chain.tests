@@ -118,6 +118,26 @@ test "damage to one file doesn't hide that the one before it was replaced" {
   ]
 }
 
+test "a damaged file's forged header is believed, and gets the one before it blamed too" {
+  var folder = five_files()
+  folder[3] = scan_of(3, log: 1, ending: :malformed)
+  report = report_on(folder)
+  expect chained(report) == "5 4 1"
+  expect report.replaced == [
+    Replaced { name: "3", reason: :damaged(200) },
+    Replaced { name: "2", reason: :head_differs },
+  ]
+}
+
+test "a forged file that claims to follow the newest gets the newest blamed" {
+  var folder = five_files()
+  folder[5] = scan_of(5, ending: each(:clean, :torn))
+  folder[2] = Scan { ..scan_of(6), header: Header { number: 6, previous: head_of(1, 0) } }
+  report = report_on(folder)
+  expect report.out_of_order == [OutOfOrder { name: "2", belongs_at: 6 }]
+  expect report.replaced == [Replaced { name: "5", reason: :head_differs }]
+}
+
 test "sound entries with no header aren't a torn header" {
   var folder = five_files()
   folder[5] = Scan { ..no_header, sound_size: 50 }

@@ -10,13 +10,25 @@ spec fn is_newest_first(files: [File]) -> Bool {
 
 spec fn is_in_walking_order(files: [File]) -> Bool {
   every older in 0..files.size {
-    every newer in 0..older { claimed_number(files[newer]) >= claimed_number(files[older]) }
+    every newer in 0..older { may_precede(files[newer], files[older]) }
   }
+}
+
+spec fn may_precede(first: File, second: File) -> Bool {
+  claimed_number(first) > claimed_number(second)
+    or claimed_number(first) == claimed_number(second)
+      and (is_at_home(first) or not is_at_home(second))
+}
+
+spec fn is_at_home(file: File) -> Bool {
+  has_sound_header(file) and claimed_number(file) == number_of(file)
 }
 
 spec fn is_source_of(witness: Witness, file: File) -> Bool {
   :scanned(_, scan) = file.contents else return false
-  witness.number == claimed_number(file) and witness.previous == scan.header?.previous
+  witness.number == claimed_number(file)
+    and witness.previous == scan.header?.previous
+    and (scan.header is none or scan.header?.number == witness.number)
 }
 
 // Whether the walk has taken in what this file's header records, if it has one.
@@ -42,6 +54,24 @@ spec fn is_chain_of(chain: [Link], files: [File], highest_name: Int) -> Bool {
 
 proof fn order_is_ignored(a: [File], b: [File]) {
   claim if is_permutation(a, b) and is_untouched(a) { is_untouched(b) }
+}
+
+proof fn disputes_ignore_order(a: [File], b: [File]) {
+  require is_permutation(a, b)
+
+  claim every file in a {
+    if is_upheld(file, a) { is_upheld(file, b) }
+  }
+
+  prove every file in a { b.has(file) }
+  prove every file in b { a.has(file) }
+  prove every file in a {
+    if is_undisputed(file, a) { is_undisputed(file, b) }
+  }
+
+  prove every file in a {
+    if is_refuted(file, a) { is_refuted(file, b) }
+  }
 }
 
 proof fn lower_numbers_exist(files: [File], number: Int) {
