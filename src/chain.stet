@@ -2,7 +2,7 @@
 
 must only panic explicitly
 
-part chain_lemmas
+part chain_lemmas, chain_rules
 
 import ./entry { Hash, no_hash }
 import ./gaps
@@ -28,39 +28,7 @@ data Witness { number: FileNumber, previous: Hash? }
 data Survey { highest_name: Int, heads: Set<Hash> }
 
 pub fn classify(files: [File]) -> Report {
-  // No file is left out, listed twice or made up.
-  claim every name: Text {
-    result.times_listed(name) == files.count(file => file.name == name)
-  }
-
-  // The chain holds only sound files under their own names, and neighbors in it agree.
-  claim every link in result.chain {
-    any file in files { is_link_for(link, file) }
-  }
-
-  claim is_linked(result.chain)
-
-  // An untouched log is never accused, torn or not, and no other folder gets a clean report.
-  claim result.has_no_problems() == is_untouched(files)
-
-  // However an old file was changed, it's reported as replaced or out of order.
-  claim every file in files {
-    if is_changed(file, files) { result.accuses(file.name) }
-  }
-
-  // A removed file is missing, and one that's there isn't, whatever state it's in.
-  claim misses_removed_files(result, files)
-  claim misses_no_others(result, files)
-
-  // Trouble with some files doesn't cost the others their place in the chain.
-  claim every file in files {
-    if is_upheld(file, files) { is_chained(result, file) }
-  }
-
-  // The newest file is in the chain, whole or torn, whatever state the older ones are in.
-  claim every file in files {
-    if is_as_written(file) and is_newest(file, files) { is_chained(result, file) }
-  }
+  claim is_report_on(result, files)
 
   sorted = files.sorted_by(walking_order)
   survey = survey_of(files)
@@ -76,15 +44,11 @@ pub fn classify(files: [File]) -> Report {
 }
 
 fn walk(files: [File], survey: Survey) -> Report {
-  claim every name: Text {
-    result.times_listed(name) == files.count(file => file.name == name)
-  }
-
-  claim every link in result.chain {
-    any file in files { is_link_for(link, file) }
-  }
-
+  claim lists_each_once(result, files)
+  claim chains_only_sound_files(result, files)
   claim is_linked(result.chain)
+  claim misses_removed_files(result, files)
+  claim misses_no_others(result, files)
 
   spec is_surveyed = is_highest(survey.highest_name, files)
   spec should_pass = is_surveyed and is_untouched(files) and is_newest_first(files)
@@ -92,22 +56,9 @@ fn walk(files: [File], survey: Survey) -> Report {
   claim if is_surveyed and result.has_no_problems() { is_untouched(files) }
 
   spec is_ordered = is_in_walking_order(files)
-  claim every file in files {
-    if is_ordered and is_changed(file, files) { result.accuses(file.name) }
-  }
-
-  claim misses_removed_files(result, files)
-  claim misses_no_others(result, files)
-
-  claim every file in files {
-    if is_ordered and is_upheld(file, files) { is_chained(result, file) }
-  }
-
-  claim every file in files {
-    if is_ordered and is_surveyed and is_as_written(file) and is_newest(file, files) {
-      is_chained(result, file)
-    }
-  }
+  claim if is_ordered { accuses_changed_files(result, files) }
+  claim if is_ordered { chains_upheld_files(result, files) }
+  claim if is_ordered and is_surveyed { chains_newest_file(result, files) }
 
   var report = Report {}, witness: Witness? = none, present = List<FileNumber>()
 
@@ -322,189 +273,5 @@ fn File.name_number(self) -> FileNumber? {
   match @contents {
     :scanned(number, _) => number
     :skipped(number, _) => number
-  }
-}
-
-// The claims above are written in terms of these definitions.
-
-// Whether the files are what a writer leaves, however often it crashes: one sound file for each
-// number from 1 up, each of which records the head of the one before.
-pub spec fn is_untouched(files: [File]) -> Bool {
-  files.all_distinct(number_of)
-    and (every file in files { is_as_written(file) and has_predecessor(file, files) })
-    and every newer in files {
-      every older in files { agree(newer, older) }
-    }
-}
-
-spec fn is_as_written(file: File) -> Bool {
-  :scanned(number, scan) = file.contents else return false
-  if scan.ending is not :clean | :torn { return false }
-  header = scan.header else return scan.sound_size <= 0
-  header.number == number and (number > 1 or header.previous == no_hash)
-}
-
-spec fn has_predecessor(file: File, files: [File]) -> Bool {
-  number_of(file) == 1 or any other in files { number_of(other) == number_of(file) - 1 }
-}
-
-// A file that has a later one has a header, and its head is what the very next file records.
-spec fn agree(newer: File, older: File) -> Bool {
-  :scanned(newer_number, newer_scan) = newer.contents else return false
-  :scanned(older_number, older_scan) = older.contents else return false
-  if newer_number <= older_number { return true }
-  if older_scan.header is none { return false }
-  header = newer_scan.header else return true
-  newer_number > older_number + 1 or header.previous == older_scan.head
-}
-
-// Whether this is a sound file under the wrong name, or the later files are untouched and record
-// some other file in its place.
-spec fn is_changed(file: File, files: [File]) -> Bool {
-  if claimed_number(file) != number_of(file) { return true }
-  is_untouched_from(number_of(file) + 1, files)
-    and any next in files { differs_from_record(file, next) }
-}
-
-// Whether `next` records a head for this file, and the file was read and isn't a sound one with
-// its own number and that head.
-spec fn differs_from_record(file: File, next: File) -> Bool {
-  :scanned(number, scan) = file.contents else return false
-  :scanned(next_number, next_scan) = next.contents else return false
-  recorded = next_scan.header?.previous else return false
-  next_number == number + 1
-    and recorded != no_hash
-    and not (is_as_written(file) and scan.header is not none and scan.head == recorded)
-}
-
-// Whether the files from this number up are as a writer left them. A sound file counts as one of
-// them if either its name or its header says so.
-spec fn is_untouched_from(first: Int, files: [File]) -> Bool {
-  every file in files {
-    if max(number_of(file), claimed_number(file)) >= first {
-      is_as_written(file) and every other in files {
-        if number_of(other) >= first {
-          agree(other, file) and (number_of(other) != number_of(file) or other == file)
-        }
-      }
-    }
-  }
-}
-
-// Whether this is a sound file with its own header, and each header that records another head for
-// it is in a file that's itself shown to be false.
-spec fn is_upheld(file: File, files: [File]) -> Bool {
-  has_own_header(file, files)
-    and every other in files { not disputes(other, file) or is_refuted(other, files) }
-}
-
-spec fn is_undisputed(file: File, files: [File]) -> Bool {
-  has_own_header(file, files) and every other in files { not disputes(other, file) }
-}
-
-spec fn has_own_header(file: File, files: [File]) -> Bool {
-  is_as_written(file)
-    and has_sound_header(file)
-    and every other in files { number_of(other) != number_of(file) or other == file }
-}
-
-spec fn has_sound_header(file: File) -> Bool {
-  file.contents is :scanned(_, scan) and scan.ending is :clean | :torn and scan.header is not none
-}
-
-// Whether `newer` counts as the next file, and its header records some other head than `older`'s.
-spec fn disputes(newer: File, older: File) -> Bool {
-  :scanned(_, newer_scan) = newer.contents else return false
-  :scanned(_, older_scan) = older.contents else return false
-  header = newer_scan.header else return false
-  header.number == claimed_number(newer)
-    and header.number == claimed_number(older) + 1
-    and header.previous != older_scan.head
-}
-
-// Whether this is a sound file, and an undisputed one has its number or disputes it.
-spec fn is_refuted(file: File, files: [File]) -> Bool {
-  has_sound_header(file) and any other in files {
-    is_undisputed(other, files)
-      and (number_of(other) == claimed_number(file) and other != file or disputes(other, file))
-  }
-}
-
-// Whether every other file has a lower number, by both its name and its header.
-spec fn is_newest(file: File, files: [File]) -> Bool {
-  every other in files {
-    other == file or max(number_of(other), claimed_number(other)) < number_of(file)
-  }
-}
-
-spec fn is_chained(report: Report, file: File) -> Bool {
-  any link in report.chain { is_link_for(link, file) }
-}
-
-// A number is missing if no file has it, by its name or its header, while a later file remains.
-spec fn misses_removed_files(report: Report, files: [File]) -> Bool {
-  every number: Int {
-    is_gone = every file in files { number_of(file) != number and claimed_number(file) != number }
-    has_later = any file in files { number_of(file) > number and claimed_number(file) > number }
-    if number >= 1 and is_gone and has_later { report.is_missing(number) }
-  }
-}
-
-// A moved file counts where it belongs, and any other under its name. Nothing above them is
-// missing.
-spec fn misses_no_others(report: Report, files: [File]) -> Bool {
-  (every moved in report.out_of_order { not report.is_missing(moved.belongs_at) })
-    and (every file in files {
-      not report.is_missing(number_of(file)) or is_listed_as_moved(report, file)
-    })
-    and every number: Int {
-      if report.is_missing(number) {
-        number >= 1
-          and any file in files { number_of(file) > number or claimed_number(file) > number }
-      }
-    }
-}
-
-spec fn is_listed_as_moved(report: Report, file: File) -> Bool {
-  claimed_number(file) != number_of(file) and any moved in report.out_of_order {
-    moved.name == file.name and moved.belongs_at == claimed_number(file)
-  }
-}
-
-// The number in a sound file's header, or in the name of any other.
-spec fn claimed_number(file: File) -> Int {
-  :scanned(number, scan) = file.contents else return number_of(file)
-  if scan.ending is :clean | :torn and scan.header is some(header) { header.number } else { number }
-}
-
-spec fn number_of(file: File) -> Int {
-  match file.contents {
-    :scanned(number, _) => number
-    :skipped(number, _) => number else 0
-  }
-}
-
-pub spec fn is_link_for(link: Link, file: File) -> Bool {
-  :scanned(number, scan) = file.contents else return false
-  is_whole = scan.ending is :clean and scan.header is not none
-  is_as_written(file)
-    and link.name == file.name
-    and link.number == number
-    and link.previous == scan.header?.previous
-    and link.head == scan.head
-    and (if is_whole { link.torn_at is none } else { link.torn_at == scan.sound_size })
-}
-
-// Only the first file may lack a header. The numbers fall, and wherever they fall by one, the newer
-// file records the older one's head.
-pub spec fn is_linked(chain: [Link]) -> Bool {
-  every at in 1..chain.size {
-    newer = chain[at - 1]
-    older = chain[at]
-    older.previous is not none
-      and older.number < newer.number
-      and (older.number < newer.number - 1
-        or newer.previous is none
-        or newer.previous == older.head)
   }
 }
