@@ -49,6 +49,7 @@ fn walk(files: [File], survey: Survey) -> Report {
   claim is_linked(result.chain)
   claim misses_removed_files(result, files)
   claim misses_no_others(result, files)
+  claim accuses_with_grounds(result, files)
 
   spec is_surveyed = is_highest(survey.highest_name, files)
   spec should_pass = is_surveyed and is_untouched(files) and is_newest_first(files)
@@ -112,6 +113,11 @@ fn walk(files: [File], survey: Survey) -> Report {
       if is_ordered and is_untouched_from(number_of(each), files) {
         is_believed(each, witness, vouched_for)
       }
+    }
+
+    invariant accuses_with_grounds(report, files)
+    invariant every number in vouched_for {
+      any each in files { records_head_of(each, number) }
     }
 
     // Each file fills the number in its name or the one in its header.

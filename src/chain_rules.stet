@@ -12,6 +12,7 @@ pub spec fn is_report_on(report: Report, files: [File]) -> Bool {
     and misses_no_others(report, files)
     and chains_upheld_files(report, files)
     and chains_newest_file(report, files)
+    and accuses_with_grounds(report, files)
 }
 
 // No file is left out, listed twice or made up.
@@ -70,6 +71,46 @@ spec fn chains_newest_file(report: Report, files: [File]) -> Bool {
   every file in files {
     if is_as_written(file) and is_newest(file, files) { is_chained(report, file) }
   }
+}
+
+// Each accusation fits what was found in that file. So a torn entry is never a mismatch, and a file
+// that a power cut left malformed isn't accused unless some header records a head for it.
+spec fn accuses_with_grounds(report: Report, files: [File]) -> Bool {
+  (every moved in report.out_of_order {
+    any file in files { is_moved(moved, file) }
+  })
+    and every replaced in report.replaced {
+      any file in files {
+        file.name == replaced.name and is_true_of(replaced.reason, file, files)
+      }
+    }
+}
+
+spec fn is_moved(moved: OutOfOrder, file: File) -> Bool {
+  moved.name == file.name
+    and moved.belongs_at == claimed_number(file)
+    and moved.belongs_at != number_of(file)
+}
+
+spec fn is_true_of(reason: ReplacedReason, file: File, files: [File]) -> Bool {
+  :scanned(number, scan) = file.contents else return false
+  match reason {
+    :head_differs => has_sound_header(file) and claimed_number(file) == number
+    :altered_entry(at) => scan.ending is :mismatch and at == scan.sound_size
+    :wrong_number(claimed) => claimed == claimed_number(file) and claimed != number
+    :emptied => is_as_written(file) and scan.header is none
+    :damaged(at) => (scan.ending is :malformed or scan.header is none and scan.sound_size > 0)
+      and at == (if scan.header is none { 0 } else { scan.sound_size })
+      and any other in files { records_head_of(other, number) }
+    :not_first => number == 1 and scan.header is some(header) and header.previous != no_hash
+  }
+}
+
+spec fn records_head_of(file: File, number: Int) -> Bool {
+  file.contents is :scanned(_, scan)
+    and scan.header is some(header)
+    and header.number == number + 1
+    and header.previous != no_hash
 }
 
 // Whether the files are what a writer leaves, however often it crashes: one sound file for each
@@ -187,9 +228,7 @@ spec fn is_chained(report: Report, file: File) -> Bool {
 }
 
 spec fn is_listed_as_moved(report: Report, file: File) -> Bool {
-  claimed_number(file) != number_of(file) and any moved in report.out_of_order {
-    moved.name == file.name and moved.belongs_at == claimed_number(file)
-  }
+  any moved in report.out_of_order { is_moved(moved, file) }
 }
 
 // The number in a sound file's header, or in the name of any other.
