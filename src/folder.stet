@@ -2,20 +2,25 @@
 
 must only panic explicitly
 
-import grants
+import grants { Readable }
 import io
 import ./chain { Contents, File }
 import ./header { FileNumber }
 import ./names
 import ./report { Report }
-import ./scan { Scanner }
+import ./scan { Scan, Scanner }
 
-pub fn check(folder: grants.Readable) -> Report fails io.Error {
+const chunk_size = 1 << 18
+
+pub fn check(folder: Readable) -> Report fails io.Error {
   claim if succeeds {
-    any grants.Readable.list_names(_, path) returned listed {
+    any Readable.list_names(_, path) returned listed {
       path == "." and every name: Text { result.times_listed(name) == listed.count_of(name) }
     }
   }
+
+  claim if succeeds { is_report_on_folder(result) }
+  claim if fails error { error.reason is :canceled or Readable.list_names failed _ }
 
   // `list` would leave out a name that it can't look up, and the report has to mention each one.
   listed = folder.list_names(".")
@@ -25,13 +30,17 @@ pub fn check(folder: grants.Readable) -> Report fails io.Error {
       files.count(file => file.name == other) == listed[..at].count_of(other)
     }
 
+    invariant are_read_from(files, listed[..at])
+
     files.push(File { name, contents: contents_of(folder, name) })
   }
 
   chain.classify(files)
 }
 
-fn contents_of(folder: grants.Readable, name: Str) -> Contents fails io.Error {
+fn contents_of(folder: Readable, name: Str) -> Contents fails io.Error {
+  claim if succeeds { is_read_from(result, name) }
+
   number = names.number_in(name) else return :skipped(none, :not_a_log_name)
   read_log(folder, name, number) catch error {
     if error.reason is :canceled { fail error }  // That says nothing about the file.
@@ -39,12 +48,87 @@ fn contents_of(folder: grants.Readable, name: Str) -> Contents fails io.Error {
   }
 }
 
-fn read_log(folder: grants.Readable, name: Str, number: FileNumber) -> Contents fails io.Error {
+fn read_log(folder: Readable, name: Str, number: FileNumber) -> Contents fails io.Error {
   // A pipe could block the check forever, and a link could make two names of one file.
   stat = folder.stat(name) else return :skipped(number, :unreadable(:missing))
   if stat.kind is not :file { return :skipped(number, :not_a_file) }
+  size = Size.of(stat.size) else return :skipped(number, :unreadable(:too_large))
+  :scanned(number, scan_file(folder, name, size))
+}
 
-  var scanner = Scanner.new()
-  folder.read_with(name, chunk => scanner.push(chunk))
-  :scanned(number, scanner.finish())
+// A proof can't see what `read_with` passes on, so this asks for each chunk by its offset. It stops
+// once it's past `size`, or a file that keeps growing would keep the check from ending.
+fn scan_file(folder: Readable, name: Str, size: Size) -> Scan fails io.Error {
+  claim fails == any Readable.read_bytes_at(_, path, _, _) failed _ { path == name }
+  claim every bytes: List<u8> {
+    if succeeds and bytes.size == size and reads_agree(name, bytes) {
+      scan.is_scan_of(result, bytes)
+    }
+  }
+
+  var scanner = Scanner.new(), at: Size = 0
+  loop {
+    invariant at <= size and Readable.read_bytes_at never failed _
+    invariant every bytes: List<u8> {
+      if bytes.size == size and reads_agree(name, bytes) { scanner.seen == bytes[..at] }
+    }
+
+    decreases size - at
+
+    chunk = folder.read_bytes_at(name, at, chunk_size)
+    scanner.push(chunk)
+    if chunk.size < chunk_size or at + chunk_size > size { return scanner.finish() }
+    at += chunk_size
+  }
+}
+
+// The claims above are written in terms of these definitions.
+
+// Whether the report keeps its rules for the files that the folder listed, as they were read.
+pub spec fn is_report_on_folder(report: Report) -> Bool {
+  any Readable.list_names(_, path) returned listed {
+    path == "." and any files: List<File> {
+      are_read_from(files, listed) and chain.is_report_on(report, files)
+    }
+  }
+}
+
+spec fn are_read_from(files: [File], listed: [Text]) -> Bool {
+  files.size == listed.size and every at, file in files {
+    file.name == listed[at] and is_read_from(file.contents, file.name)
+  }
+}
+
+// A log file is scanned unless the disk wouldn't give it, and its scan is that of its bytes.
+spec fn is_read_from(contents: Contents, name: [u8]) -> Bool {
+  match contents {
+    :scanned(number, found) => names.is_name_of(name, number) and every bytes: List<u8> {
+      if holds(name, bytes) { scan.is_scan_of(found, bytes) }
+    }
+    :skipped(some(number), _) => names.is_name_of(name, number) and is_unreadable(name)
+    :skipped(none, _) => every number: FileNumber { not names.is_name_of(name, number) }
+  }
+}
+
+// Whether all that the disk has said of this name agrees with a regular file of these bytes.
+spec fn holds(name: [u8], bytes: [u8]) -> Bool {
+  reads_agree(name, bytes)
+    and every Readable.stat(_, path) returned answer {
+      path != name or answer is some(stat) and stat.kind is :file and stat.size == bytes.size
+    }
+}
+
+spec fn reads_agree(name: [u8], bytes: [u8]) -> Bool {
+  every Readable.read_bytes_at(_, path, at, size) returned chunk {
+    path != name or chunk == bytes[min(at, bytes.size)..min(at + size, bytes.size)]
+  }
+}
+
+spec fn is_unreadable(name: [u8]) -> Bool {
+  (any Readable.stat(_, path) failed _ { path == name })
+    or (any Readable.read_bytes_at(_, path, _, _) failed _ { path == name })
+    or any Readable.stat(_, path) returned answer {
+      path == name
+        and not (answer is some(stat) and stat.kind is :file and 0 <= stat.size <= 1 << 56)
+    }
 }

@@ -1,4 +1,6 @@
-// Checks large logs on the real disk: one of many files, and one of large files and entries.
+// Checks logs on the real disk: one of many files, one of large files and entries, and one with a
+// link and a pipe.
+import file_details
 import grants
 import io
 import logchain { Gap, Replaced, Writer }
@@ -12,6 +14,7 @@ fn ensure(holds: Bool, what: Str) {
 fn main() {
   io.with_temp_folder(folder => check_many_files(folder))
   io.with_temp_folder(folder => check_large_files(folder))
+  io.with_temp_folder(folder => check_special_files(folder))
 }
 
 fn check_many_files(folder: Path) {
@@ -47,4 +50,12 @@ fn check_large_files(folder: Path) {
     replaced == [Replaced { name: "00000001.log", reason: :head_differs }],
     "a change was missed",
   )
+}
+
+fn check_special_files(folder: Path) {
+  io.save("{folder}/00000001.log", Writer.new().header_entry(), durable: false)
+  file_details.make_symlink("00000001.log", "{folder}/00000002.log")
+  file_details.make_pipe("{folder}/00000003.log", 0x180)
+  reasons = logchain.check(grants.readable(folder)).unparsed.map(file => file.reason)
+  ensure(reasons == [:not_a_file, :not_a_file], "a link or a pipe was opened")
 }

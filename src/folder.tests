@@ -1,0 +1,50 @@
+import system { FakeDisk }
+import tasks
+import ./entry
+import ./report { Unparsed }
+import ./writer { Writer }
+
+with Fs, Disk, FileInfo, FileControl = FakeDisk.new()
+
+const first_name = "00000001.log"
+
+// Puts a file 1 of exactly this size on the disk, with one entry after its header.
+fn put_file(size: Size) {
+  var writer = Writer.new()
+  start = writer.header_entry()
+  payload = List.filled(size - start.size - entry.overhead, u8('x'))
+  Fs.files[first_name] = start + writer.next_entry(payload)
+}
+
+fn check_disk() -> Report { check(grants.fake_folder().readable) }
+
+test "a file is read to its last byte, wherever the chunks fall" {
+  size = chunk_size + each(-1, 0, 1)
+  put_file(size)
+  expect check_disk().verdict() == :intact
+  Fs.files[first_name].push('x')
+  expect check_disk().chain[0].torn_at == size
+}
+
+test "a file that has grown since its size was taken isn't followed to its end" {
+  put_file(2 * chunk_size)
+  expect scan_file(grants.fake_folder().readable, first_name, 200).ending == :torn
+}
+
+test "a read that fails partway through a file doesn't pass for a tear" {
+  put_file(chunk_size + 1)
+  Fs.failing_calls = [each(0..10)]
+  report = check_disk() catch _ { return }
+  expect report.verdict() == if report.chain.size == 1 { :intact } else { :unverified }
+}
+
+test "a file that's removed after the listing is still mentioned" {
+  Fs.list.answer_next(:ok([first_name]))
+  expect check_disk().unparsed == [Unparsed { name: first_name, reason: :unreadable(:missing) }]
+}
+
+test "a read that's canceled fails the check, and isn't blamed on the file" {
+  put_file(200)
+  Disk.read_at_yielding.answer_next(:canceled)
+  expect check_disk() fails io.Error { reason: :canceled, .. }
+}
