@@ -13,12 +13,25 @@ import io
 import ./src/entry
 import ./src/folder
 import ./src/header
+import ./src/log
 import ./src/report
 import ./src/writer
 
 // Reports on every file in a log folder. It fails only if the folder can't be listed, or the task
 // is canceled. A file that can't be read is reported as unparsed.
-pub fn check(logs: grants.Readable) -> Report fails io.Error uses files.read { folder.check(logs) }
+pub fn check(logs: grants.Readable) -> Report fails io.Error uses files.read {
+  // src/chain_rules.stet has the rules for any folder, and src/log.stet those for a log's bytes.
+  claim if succeeds { folder.is_report_on_folder(result) }
+  claim every files: List<List<u8>> {
+    if succeeds and folder.holds_only(files) { log.is_report_on(result, files) }
+  }
+
+  claim if fails error {
+    error.reason is :canceled or grants.Readable.list_names failed _
+  }
+
+  folder.check(logs)
+}
 
 // Has the lists `chain`, `missing`, `out_of_order`, `replaced` and `unparsed`, and a `verdict()`.
 pub type Report = report.Report
@@ -42,7 +55,15 @@ pub type Header = header.Header
 pub type HeaderError = header.HeaderError
 
 // Reads the header entry at the start of a log file's bytes, and ignores whatever follows it.
-pub fn decode_header(bytes: [u8]) -> Header fails HeaderError { header.decode(bytes) }
+pub fn decode_header(bytes: [u8]) -> Header fails HeaderError {
+  // A length that overruns the bytes is refused, and so is anything else that isn't a header.
+  claim if entry.size_of(bytes) > bytes.size { fails }
+  claim succeeds == header.starts_with_header(bytes)
+  claim if succeeds { header.is_header_of(result, bytes) }
+  claim never panics
+
+  header.decode(bytes)
+}
 
 // Makes the names and bytes of a log's files, for the program that writes them.
 pub type Writer = writer.Writer

@@ -135,7 +135,7 @@ spec fn has_predecessor(file: File, files: [File]) -> Bool {
 }
 
 // A file that has a later one has a header, and its head is what the very next file records.
-spec fn agree(newer: File, older: File) -> Bool {
+pub spec fn agree(newer: File, older: File) -> Bool {
   :scanned(newer_number, newer_scan) = newer.contents else return false
   :scanned(older_number, older_scan) = older.contents else return false
   if newer_number <= older_number { return true }
@@ -237,7 +237,7 @@ spec fn claimed_number(file: File) -> Int {
   if scan.ending is :clean | :torn and scan.header is some(header) { header.number } else { number }
 }
 
-spec fn number_of(file: File) -> Int {
+pub spec fn number_of(file: File) -> Int {
   match file.contents {
     :scanned(number, _) => number
     :skipped(number, _) => number else 0

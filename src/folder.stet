@@ -6,6 +6,7 @@ import grants { Readable }
 import io
 import ./chain { Contents, File }
 import ./header { FileNumber }
+import ./log
 import ./names
 import ./report { Report }
 import ./scan { Scan, Scanner }
@@ -20,6 +21,10 @@ pub fn check(folder: Readable) -> Report fails io.Error {
   }
 
   claim if succeeds { is_report_on_folder(result) }
+  claim every bytes: List<List<u8>> {
+    if succeeds and holds_only(bytes) { log.is_report_on(result, bytes) }
+  }
+
   claim if fails error { error.reason is :canceled or Readable.list_names failed _ }
 
   // `list` would leave out a name that it can't look up, and the report has to mention each one.
@@ -35,7 +40,18 @@ pub fn check(folder: Readable) -> Report fails io.Error {
     files.push(File { name, contents: contents_of(folder, name) })
   }
 
-  chain.classify(files)
+  prove every bytes: List<List<u8>> {
+    if holds_only(bytes) { log.are_scans_of(files, bytes) }
+  }
+
+  checked = chain.classify(files)
+  prove every bytes: List<List<u8>> {
+    if holds_only(bytes) { log.is_report_on(checked, bytes) }
+  } by {
+    log.clean_report_means_log(checked, files, bytes)
+  }
+
+  checked
 }
 
 fn contents_of(folder: Readable, name: Str) -> Contents fails io.Error {
@@ -91,6 +107,25 @@ pub spec fn is_report_on_folder(report: Report) -> Bool {
       are_read_from(files, listed) and chain.is_report_on(report, files)
     }
   }
+}
+
+// Whether the folder listed just these files, as numbers 1 and up, and gave all of their bytes.
+pub spec fn holds_only(files: [List<u8>]) -> Bool {
+  every Readable.list_names(_, _) returned listed { is_listing_of(listed, files) }
+}
+
+spec fn is_listing_of(listed: [Text], files: [List<u8>]) -> Bool {
+  listed.all_distinct(name => name)
+    and (every name in listed {
+      any number in 1..=files.size {
+        names.is_name_of(name, number)
+          and holds(name, files[number - 1])
+          and not is_unreadable(name)
+      }
+    })
+    and every number in 1..=files.size {
+      any name in listed { names.is_name_of(name, number) }
+    }
 }
 
 spec fn are_read_from(files: [File], listed: [Text]) -> Bool {

@@ -86,8 +86,20 @@ pub spec fn starts_with_header(bytes: [u8]) -> Bool {
 
 pub spec fn is_header_of(header: Header, bytes: [u8]) -> Bool {
   starts_with_header(bytes)
-    and header.number == big_endian(entry.payload_of(bytes)[4..12])
-    and header.previous[..] == entry.payload_of(bytes)[12..]
+    and header.number == number_of(bytes)
+    and header.previous[..] == previous_of(bytes)
+}
+
+pub spec fn number_of(bytes: [u8]) -> Int {
+  require starts_with_header(bytes)
+
+  big_endian(entry.payload_of(bytes)[4..12])
+}
+
+pub spec fn previous_of(bytes: [u8]) -> [u8] {
+  require starts_with_header(bytes)
+
+  entry.payload_of(bytes)[12..]
 }
 
 // Whether `found` is the header that `bytes` start with, or none if they start with no header.

@@ -159,7 +159,7 @@ fn state_after(fault: entry.Fault, last_hash: Hash, rest: [u8]) -> State {
 // The claims above are written in terms of these definitions.
 
 // std's claims about SHA-256 stop short of 2^60 bytes.
-const max_hashed_size = 1 << 59
+pub const max_hashed_size = 1 << 59
 
 pub spec fn is_scan_of(scan: Scan, file: [u8]) -> Bool {
   scan.ending == ending_of(file)
