@@ -146,7 +146,7 @@ pub spec fn agree(newer: File, older: File) -> Bool {
 
 // Whether this is a sound file under the wrong name, or the later files are untouched and record
 // some other file in its place.
-spec fn is_changed(file: File, files: [File]) -> Bool {
+pub spec fn is_changed(file: File, files: [File]) -> Bool {
   if claimed_number(file) != number_of(file) { return true }
   is_untouched_from(number_of(file) + 1, files)
     and any next in files { differs_from_record(file, next) }
@@ -154,7 +154,7 @@ spec fn is_changed(file: File, files: [File]) -> Bool {
 
 // Whether `next` records a head for this file, and the file was read and isn't a sound one with
 // its own number and that head.
-spec fn differs_from_record(file: File, next: File) -> Bool {
+pub spec fn differs_from_record(file: File, next: File) -> Bool {
   :scanned(number, scan) = file.contents else return false
   :scanned(next_number, next_scan) = next.contents else return false
   recorded = next_scan.header?.previous else return false
@@ -179,12 +179,12 @@ spec fn is_untouched_from(first: Int, files: [File]) -> Bool {
 
 // Whether this is a sound file with its own header, and each header that records another head for
 // it is in a file that's itself shown to be false.
-spec fn is_upheld(file: File, files: [File]) -> Bool {
+pub spec fn is_upheld(file: File, files: [File]) -> Bool {
   has_own_header(file, files)
     and every other in files { not disputes(other, file) or is_refuted(other, files) }
 }
 
-spec fn is_undisputed(file: File, files: [File]) -> Bool {
+pub spec fn is_undisputed(file: File, files: [File]) -> Bool {
   has_own_header(file, files) and every other in files { not disputes(other, file) }
 }
 
@@ -199,7 +199,7 @@ spec fn has_sound_header(file: File) -> Bool {
 }
 
 // Whether `newer` counts as the next file, and its header records some other head than `older`'s.
-spec fn disputes(newer: File, older: File) -> Bool {
+pub spec fn disputes(newer: File, older: File) -> Bool {
   :scanned(_, newer_scan) = newer.contents else return false
   :scanned(_, older_scan) = older.contents else return false
   header = newer_scan.header else return false
@@ -209,7 +209,7 @@ spec fn disputes(newer: File, older: File) -> Bool {
 }
 
 // Whether this is a sound file, and an undisputed one has its number or disputes it.
-spec fn is_refuted(file: File, files: [File]) -> Bool {
+pub spec fn is_refuted(file: File, files: [File]) -> Bool {
   has_sound_header(file) and any other in files {
     is_undisputed(other, files)
       and (number_of(other) == claimed_number(file) and other != file or disputes(other, file))
@@ -217,13 +217,13 @@ spec fn is_refuted(file: File, files: [File]) -> Bool {
 }
 
 // Whether every other file has a lower number, by both its name and its header.
-spec fn is_newest(file: File, files: [File]) -> Bool {
+pub spec fn is_newest(file: File, files: [File]) -> Bool {
   every other in files {
     other == file or max(number_of(other), claimed_number(other)) < number_of(file)
   }
 }
 
-spec fn is_chained(report: Report, file: File) -> Bool {
+pub spec fn is_chained(report: Report, file: File) -> Bool {
   any link in report.chain { is_link_for(link, file) }
 }
 

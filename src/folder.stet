@@ -48,7 +48,7 @@ pub fn check(folder: Readable) -> Report fails io.Error {
   prove every bytes: List<List<u8>> {
     if holds_only(bytes) { log.is_report_on(checked, bytes) }
   } by {
-    log.clean_report_means_log(checked, files, bytes)
+    log.rules_carry_over(checked, files, bytes)
   }
 
   checked

@@ -5,6 +5,7 @@ part log_lemmas
 import ./chain { File }
 import ./entry { no_hash }
 import ./header
+import ./heads
 import ./names
 import ./report { Link, Report }
 import ./scan
@@ -32,7 +33,70 @@ pub spec fn head_before(log: [List<u8>], at: Int) -> [u8] {
 // What a report has to say about a folder that holds just these files, which may be any bytes.
 pub spec fn is_report_on(report: Report, log: [List<u8>]) -> Bool {
   report.has_no_problems() == is_log(log)
-    and (not is_log(log) or every at, file in log { is_chained(report, at + 1, file) })
+    and chains_whole_log(report, log)
+    and accuses_changed_files(report, log)
+    and chains_all_but_changed_file(report, log)
+}
+
+spec fn chains_whole_log(report: Report, log: [List<u8>]) -> Bool {
+  not is_log(log) or every at, file in log { is_chained(report, at + 1, file) }
+}
+
+// An old file whose bytes were changed in any way is replaced or out of order.
+spec fn accuses_changed_files(report: Report, log: [List<u8>]) -> Bool {
+  every at in 0..log.size {
+    every original: List<u8> {
+      if is_changed(log, at, original) { is_accused(report, at + 1) }
+    }
+  }
+}
+
+// If no other file was changed, those all stay in the chain.
+spec fn chains_all_but_changed_file(report: Report, log: [List<u8>]) -> Bool {
+  every at in 0..log.size {
+    every original: List<u8> {
+      if is_only_change(log, at, original) and not has_credible_forgery(log, at) {
+        every other in 0..log.size { other == at or is_chained(report, other + 1, log[other]) }
+      }
+    }
+  }
+}
+
+// Whether this file differs from the `original` that the next header records, while the later files
+// are untouched and no earlier one claims to be one of them.
+spec fn is_changed(log: [List<u8>], at: Int, original: List<u8>) -> Bool {
+  0 <= at < log.size - 1
+    and log[at] != original
+    and not heads.break_sha256(log[at], original)
+    and header.starts_with_header(log[at + 1])
+    and (every later in at + 1..log.size { fits_in(log.with_item_at(at, original), later) })
+    and every earlier in 0..at { not claims_number_above(log[earlier], at + 1) }
+}
+
+spec fn is_only_change(log: [List<u8>], at: Int, original: List<u8>) -> Bool {
+  is_changed(log, at, original) and is_log(log.with_item_at(at, original))
+}
+
+// The two forgeries that can get another file blamed: a sound file that claims to come after the
+// last header, and a damaged one whose header has its own number but another head.
+spec fn has_credible_forgery(log: [List<u8>], at: Int) -> Bool {
+  require 0 <= at < log.size
+
+  file = log[at]
+  last_header = if header.starts_with_header(log[log.size - 1]) { log.size } else { log.size - 1 }
+  claims_number_above(file, last_header)
+    or not scan.ends_soundly(file)
+      and header.starts_with_header(file)
+      and header.number_of(file) == at + 1
+      and header.previous_of(file) != head_before(log, at)
+}
+
+spec fn claims_number_above(file: [u8], number: Int) -> Bool {
+  scan.ends_soundly(file) and header.starts_with_header(file) and header.number_of(file) > number
+}
+
+spec fn is_accused(report: Report, number: Int) -> Bool {
+  any name: Text { names.is_name_of(name, number) and report.accuses(name) }
 }
 
 // Whether the chain has this file under this number, with its true head and any tear.

@@ -19,13 +19,114 @@ spec fn is_scan_in(file: File, log: [List<u8>]) -> Bool {
     and scan.is_scan_of(found, log[number - 1])
 }
 
-pub proof fn clean_report_means_log(report: Report, files: [File], log: [List<u8>]) {
+pub proof fn rules_carry_over(report: Report, files: [File], log: [List<u8>]) {
   require are_scans_of(files, log), chain.is_report_on(report, files)
 
   claim is_report_on(report, log)
 
   if is_log(log) { log_is_untouched(files, log) }
   if chain.is_untouched(files) { untouched_is_log(files, log) }
+  prove every at in 0..log.size {
+    if is_log(log) { is_chained(report, at + 1, log[at]) }
+  } by {
+    file_of_log_is_chained(report, files, log, at)
+  }
+
+  prove every at in 0..log.size {
+    every original: List<u8> {
+      if is_changed(log, at, original) { is_accused(report, at + 1) }
+    }
+  } by {
+    changed_file_is_accused(report, files, log, at, original)
+  }
+
+  prove every at in 0..log.size {
+    every original: List<u8> {
+      every other in 0..log.size {
+        if is_only_change(log, at, original) and not has_credible_forgery(log, at) and other != at {
+          is_chained(report, other + 1, log[other])
+        }
+      }
+    }
+  } by {
+    other_file_is_chained(report, files, log, at, original, other)
+  }
+}
+
+proof fn file_of_log_is_chained(report: Report, files: [File], log: [List<u8>], at: Int) {
+  require are_scans_of(files, log), chain.is_report_on(report, files)
+  require is_log(log), 0 <= at < log.size
+
+  claim is_chained(report, at + 1, log[at])
+
+  file = file_numbered(files, log, at + 1)
+  prove every each in files { fits_in(log, chain.number_of(each) - 1) }
+  prove chain.is_upheld(file, files) or chain.is_newest(file, files)
+  link_carries_over(report, file, log)
+}
+
+proof fn changed_file_is_accused(
+  report: Report,
+  files: [File],
+  log: [List<u8>],
+  at: Int,
+  original: List<u8>,
+) {
+  require are_scans_of(files, log), chain.is_report_on(report, files)
+  require is_changed(log, at, original)
+
+  claim is_accused(report, at + 1)
+
+  file = file_numbered(files, log, at + 1)
+  heads.different_files_have_different_heads(log[at], original)
+  prove fits_in(log.with_item_at(at, original), at + 1)
+  prove chain.differs_from_record(file, file_numbered(files, log, at + 2))
+  prove every each in files {
+    chain.number_of(each) <= at + 1
+      or fits_in(log.with_item_at(at, original), chain.number_of(each) - 1)
+  }
+
+  prove chain.is_changed(file, files)
+  prove report.accuses(file.name)
+}
+
+proof fn other_file_is_chained(
+  report: Report,
+  files: [File],
+  log: [List<u8>],
+  at: Int,
+  original: List<u8>,
+  other: Int,
+) {
+  require are_scans_of(files, log), chain.is_report_on(report, files)
+  require is_only_change(log, at, original), not has_credible_forgery(log, at)
+  require 0 <= other < log.size, other != at
+
+  claim is_chained(report, other + 1, log[other])
+
+  file = file_numbered(files, log, other + 1)
+  changed = file_numbered(files, log, at + 1)
+  heads.different_files_have_different_heads(log[at], original)
+  prove every each in files {
+    fits_in(log.with_item_at(at, original), chain.number_of(each) - 1)
+  }
+
+  prove every each in files { each == changed or not chain.disputes(each, file) }
+  if chain.disputes(changed, file) {
+    // The true file of that number refutes it, or else the one after the changed file does.
+    number = if other + 1 == at { at + 2 } else { other + 2 }
+    prove chain.is_undisputed(file_numbered(files, log, number), files)
+    prove chain.is_refuted(changed, files)
+  }
+
+  prove chain.is_upheld(file, files) or chain.is_newest(file, files)
+  link_carries_over(report, file, log)
+}
+
+proof fn link_carries_over(report: Report, file: File, log: [List<u8>]) {
+  require is_scan_in(file, log), chain.is_chained(report, file)
+
+  claim is_chained(report, chain.number_of(file), log[chain.number_of(file) - 1])
 }
 
 proof fn log_is_untouched(files: [File], log: [List<u8>]) {

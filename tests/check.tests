@@ -1,4 +1,3 @@
-import grants
 import io
 import logchain { Gap, OutOfOrder, Replaced, Unparsed }
 import system { FakeDisk }
