@@ -10,6 +10,7 @@ import ./entry { Hash, no_hash }
 
 const magic: [u8; 4] = ['L', 'G', 'C', '1']
 pub const payload_size = 44
+pub const entry_size = payload_size + entry.overhead
 
 pub type FileNumber = Int where it >= 1
 
@@ -34,7 +35,7 @@ pub HeaderError is Shown {
 
 // Returns the bytes that a file begins with, and the hash that its next entry follows.
 pub fn encode(header: Header) -> (List<u8>, Hash) {
-  claim result.0 == entry.encoding(no_hash, payload_for(header))
+  claim result.0 == encoding(header)
   claim result.1[..] == entry.hash_of(no_hash, payload_for(header))
 
   var payload = copy magic[..]
@@ -69,6 +70,12 @@ pub fn decode(bytes: [u8]) -> Header fails HeaderError {
 }
 
 // The format, as the claims describe it.
+
+pub spec fn encoding(header: Header) -> [u8] {
+  claim result.size == entry_size
+
+  entry.encoding(no_hash, payload_for(header))
+}
 
 pub spec fn payload_for(header: Header) -> [u8] {
   claim result.size == payload_size

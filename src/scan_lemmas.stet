@@ -36,7 +36,7 @@ proof fn fault_is_final(previous: [u8], bytes: [u8], more: [u8]) {
 }
 
 // Whether a file has a header is settled once its first entry is complete or damaged.
-proof fn header_is_final(found: Header?, bytes: [u8], more: [u8]) {
+pub proof fn header_is_final(found: Header?, bytes: [u8], more: [u8]) {
   require header.is_found_in(found, bytes)
 
   claim entry.fault_of(no_hash, bytes) is some(:overrun) or header.is_found_in(found, bytes + more)

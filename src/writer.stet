@@ -4,11 +4,22 @@ must only panic explicitly
 
 import ./entry { Hash, no_hash }
 import ./header { FileNumber, Header }
+import ./laws
+import ./log
 import ./names
 import ./report { Report }
+import ./scan
 
 // It's unique because a copy would write entries that fork the chain.
-pub unique type Writer { header: Header, last_hash: Hash }
+pub unique type Writer {
+  header: Header,
+  last_hash: Hash,
+  // What the current file holds, if the caller saves `header_entry` and each `next_entry`.
+  pub readonly written: ProofOnly<List<u8>>,
+}
+  claim header.encoding(@header).is_prefix_of(@written) and header.is_header_of(@header, @written)
+  claim scan.ending_of(@written) is :clean
+  claim @last_hash[..] == scan.stop_of(no_hash, @written).last_hash
 
 pub type WriteError = payload_too_large | out_of_file_numbers | newest_file_not_accepted
 
@@ -24,7 +35,12 @@ pub WriteError is Shown {
 }
 
 // Starts a log, at file 1.
-pub fn Writer.new() -> Writer { starting(Header { number: 1, previous: no_hash }) }
+pub fn Writer.new() -> Writer {
+  claim result.starts_file(1, no_hash)
+  claim log.is_log([result.written])
+
+  starting(Header { number: 1, previous: no_hash })
+}
 
 // Carries on the log that was just checked, in a new file, so that a torn entry stays as it was
 // left. As with `rotate`, sync the last file first. If a crash tore the newest file's header, that
@@ -49,10 +65,18 @@ pub fn Writer.resume(checked: Report) -> Writer fails WriteError {
 }
 
 // The name of the current file.
-pub fn Writer.file_name(self) -> Text { names.file_name(@header.number) }
+pub fn Writer.file_name(self) -> Text {
+  claim names.is_name_of(result, header.number_of(@written))
+
+  names.file_name(@header.number)
+}
 
 // The bytes that the current file begins with.
-pub fn Writer.header_entry(self) -> List<u8> { header.encode(@header).0 }
+pub fn Writer.header_entry(self) -> List<u8> {
+  claim result == @written[..header.entry_size]
+
+  header.encode(@header).0
+}
 
 // Returns the bytes to append to the current file. Later entries depend on them, so if they can't
 // be appended, stop using this writer.
@@ -60,16 +84,37 @@ pub fn Writer.next_entry(edit self, payload: [u8]) -> List<u8> fails WriteError 
   claim fails == (payload.size > entry.max_payload_size)
   claim if succeeds { result == entry.encoding(old @last_hash, payload) }
   claim if succeeds { @last_hash[..] == entry.hash_of(old @last_hash, payload) }
+  claim @written == if succeeds { old @written + result } else { old @written }
+  claim every earlier: List<List<u8>> {
+    if log.is_log(earlier + [old @written]) { log.is_log(earlier + [@written]) }
+  }
 
   if payload.size > entry.max_payload_size { fail :payload_too_large }
   (bytes, hash) = entry.encode(@last_hash, payload)
+  proof laws.whole_entry_is_clean(@written, payload)
+  proof scan.header_is_final(@header, @written, bytes)
   @last_hash = hash
+  @written = proof_only(@written + bytes)
   bytes
 }
 
 // Moves on to the next file. Sync the current one before you create that, since an older file
 // that loses its end in a crash can't be told from one that someone cut.
 pub fn Writer.rotate(edit self) fails WriteError {
+  spec number = header.number_of(old @written)
+  claim fails == (number == Int.max_value())
+  claim if succeeds {
+    @starts_file(number + 1, scan.head_of(old @written))
+  } else {
+    @written == old @written
+  }
+
+  claim every earlier: List<List<u8>> {
+    if succeeds and log.is_log(earlier + [old @written]) {
+      log.is_log(earlier + [old @written, @written])
+    }
+  }
+
   self = following(@header.number, entry.hash_after(@last_hash, []))
 }
 
@@ -93,4 +138,18 @@ fn following(number: FileNumber, head: Hash) -> Writer fails WriteError {
   starting(Header { number: number + 1, previous: head })
 }
 
-fn starting(first: Header) -> Writer { Writer { header: first, last_hash: header.encode(first).1 } }
+fn starting(first: Header) -> Writer {
+  claim result.starts_file(first.number, first.previous)
+
+  (bytes, last_hash) = header.encode(first)
+  proof laws.whole_entry_is_clean([], header.payload_for(first))
+  proof laws.header_reads_back(first, [], bytes)
+  Writer { header: first, last_hash, written: proof_only(bytes) }
+}
+
+// Whether the current file is just a header, which has this number and records this head.
+pub spec fn Writer.starts_file(self, number: Int, previous: [u8]) -> Bool {
+  @written.size == header.entry_size
+    and header.number_of(@written) == number
+    and header.previous_of(@written) == previous
+}
