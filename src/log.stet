@@ -30,6 +30,15 @@ pub spec fn head_before(log: [List<u8>], at: Int) -> [u8] {
   if 0 < at <= log.size { scan.head_of(log[at - 1]) } else { no_hash[..] }
 }
 
+// The files that a writer carries on after. A newest one with no header is started again.
+pub spec fn kept_files(log: [List<u8>]) -> [List<u8>] {
+  if log.last() is some(newest) and not header.starts_with_header(newest) {
+    log[..log.size - 1]
+  } else {
+    log
+  }
+}
+
 // What a report has to say about a folder that holds just these files, which may be any bytes.
 pub spec fn is_report_on(report: Report, log: [List<u8>]) -> Bool {
   report.has_no_problems() == is_log(log)
@@ -38,8 +47,11 @@ pub spec fn is_report_on(report: Report, log: [List<u8>]) -> Bool {
     and chains_all_but_changed_file(report, log)
 }
 
-spec fn chains_whole_log(report: Report, log: [List<u8>]) -> Bool {
-  not is_log(log) or every at, file in log { is_chained(report, at + 1, file) }
+// An untouched log's chain is its files, newest first.
+pub spec fn chains_whole_log(report: Report, log: [List<u8>]) -> Bool {
+  not is_log(log)
+    or report.chain.size == log.size
+      and every at, link in report.chain { is_link_of(link, log.size - at, log[log.size - at - 1]) }
 }
 
 // An old file whose bytes were changed in any way is replaced or out of order.

@@ -24,13 +24,23 @@ pub proof fn rules_carry_over(report: Report, files: [File], log: [List<u8>]) {
 
   claim is_report_on(report, log)
 
-  if is_log(log) { log_is_untouched(files, log) }
-  if chain.is_untouched(files) { untouched_is_log(files, log) }
-  prove every at in 0..log.size {
-    if is_log(log) { is_chained(report, at + 1, log[at]) }
-  } by {
-    file_of_log_is_chained(report, files, log, at)
+  prove report.has_no_problems() == is_log(log) by {
+    if is_log(log) { log_is_untouched(files, log) }
+    if chain.is_untouched(files) { untouched_is_log(files, log) }
   }
+
+  prove chains_whole_log(report, log) by {
+    if is_log(log) { whole_log_is_chained(report, files, log) }
+  }
+
+  changed_files_are_accused(report, files, log)
+  other_files_are_chained(report, files, log)
+}
+
+proof fn changed_files_are_accused(report: Report, files: [File], log: [List<u8>]) {
+  require are_scans_of(files, log), chain.is_report_on(report, files)
+
+  claim accuses_changed_files(report, log)
 
   prove every at in 0..log.size {
     every original: List<u8> {
@@ -39,6 +49,12 @@ pub proof fn rules_carry_over(report: Report, files: [File], log: [List<u8>]) {
   } by {
     changed_file_is_accused(report, files, log, at, original)
   }
+}
+
+proof fn other_files_are_chained(report: Report, files: [File], log: [List<u8>]) {
+  require are_scans_of(files, log), chain.is_report_on(report, files)
+
+  claim chains_all_but_changed_file(report, log)
 
   prove every at in 0..log.size {
     every original: List<u8> {
@@ -50,6 +66,48 @@ pub proof fn rules_carry_over(report: Report, files: [File], log: [List<u8>]) {
     }
   } by {
     other_file_is_chained(report, files, log, at, original, other)
+  }
+}
+
+proof fn whole_log_is_chained(report: Report, files: [File], log: [List<u8>]) {
+  require are_scans_of(files, log), chain.is_report_on(report, files), is_log(log)
+
+  claim chains_whole_log(report, log)
+
+  prove every at in 0..log.size { is_chained(report, at + 1, log[at]) } by {
+    file_of_log_is_chained(report, files, log, at)
+  }
+
+  prove every link in report.chain {
+    link.number <= log.size and is_link_of(link, link.number, log[link.number - 1])
+  }
+
+  prove every number in 1..=log.size {
+    any link in report.chain { link.number == number }
+  } by {
+    prove is_chained(report, number, log[number - 1])
+  }
+
+  numbers_count_down(report.chain, log.size)
+}
+
+// Falling numbers that cover 1 to `top`, and nothing above it, are just those.
+proof fn numbers_count_down(links: [Link], top: Int) {
+  require top >= 0, every link in links { link.number <= top }
+  require every at in 1..links.size { links[at].number < links[at - 1].number }
+  require every number in 1..=top {
+    any link in links { link.number == number }
+  }
+
+  claim links.size == top and every at, link in links { link.number == top - at }
+  decreases links.size
+
+  if top > 0 {
+    prove any link in links { link.number == top }
+    prove every at in 1..links.size { links[at].number < links[0].number }
+    numbers_count_down(links[1..], top - 1)
+  } else {
+    prove links.size == 0 or links[0].number <= 0
   }
 }
 

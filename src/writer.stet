@@ -46,6 +46,20 @@ pub fn Writer.new() -> Writer {
 // left. As with `rotate`, sync the last file first. If a crash tore the newest file's header, that
 // file holds no entries, and the writer starts it again.
 pub fn Writer.resume(checked: Report) -> Writer fails WriteError {
+  // Whatever the report says, the new file is after all that it lists, but for a torn header.
+  claim if succeeds {
+    overwrites_nothing(header.number_of(result.written), checked)
+  }
+
+  // An untouched log can always be carried on, and is still a log.
+  claim every files: List<List<u8>> {
+    if log.is_log(files) and log.is_report_on(checked, files) {
+      succeeds
+        and result.written.size == header.entry_size
+        and log.is_log(log.kept_files(files) + [result.written])
+    }
+  }
+
   highest = highest_number(checked)
   is_header_torn =
     checked.chain.first() is some(link) and link.number == highest and link.previous is none
@@ -121,6 +135,11 @@ pub fn Writer.rotate(edit self) fails WriteError {
 // Counts the files that weren't accepted too, since a writer mustn't overwrite evidence.
 fn highest_number(checked: Report) -> Int {
   claim result >= 0
+  claim is_above_rejected(result + 1, checked)
+    and every link in checked.chain { link.number <= result }
+  claim if checked.has_no_problems() {
+    result == 0 or any link in checked.chain { link.number == result }
+  }
 
   rejected = checked.out_of_order.map(file => file.name)
     + checked.replaced.map(file => file.name)
@@ -152,4 +171,23 @@ pub spec fn Writer.starts_file(self, number: Int, previous: [u8]) -> Bool {
   @written.size == header.entry_size
     and header.number_of(@written) == number
     and header.previous_of(@written) == previous
+}
+
+spec fn overwrites_nothing(number: Int, report: Report) -> Bool {
+  restarts = report.chain.first() is some(link) and link.number == number and link.previous is none
+  above = if restarts { number + 1 } else { number }
+  is_above_rejected(above, report) and every link in report.chain { link.number < above }
+}
+
+// Whether this number is above that of every log file that has a problem.
+spec fn is_above_rejected(number: Int, report: Report) -> Bool {
+  (every file in report.out_of_order { is_above(number, file.name) and number > file.belongs_at })
+    and (every file in report.replaced { is_above(number, file.name) })
+    and every file in report.unparsed { is_above(number, file.name) }
+}
+
+spec fn is_above(number: Int, name: [u8]) -> Bool {
+  every other: FileNumber {
+    if names.is_name_of(name, other) { other < number }
+  }
 }
