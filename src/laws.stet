@@ -2,6 +2,7 @@
 
 import ./entry { max_payload_size, no_hash }
 import ./header { Header }
+import ./log
 import ./scan
 
 // A header reads back as it was written, whatever follows it.
@@ -56,4 +57,54 @@ proof fn cut_entry_is_incomplete(previous: [u8], payload: [u8], written: Int, ze
 
   spec tail = entry.encoding(previous, payload)[..written] + zeros
   claim entry.fault_of(previous, tail) is some(:overrun | :blank)
+}
+
+// If a crash cuts the writer's current file anywhere, even in its header, and leaves any number of
+// zeros after the cut, the files are still a log. The writer's claims cover each of its own steps.
+pub proof fn crash_leaves_a_log(earlier: [List<u8>], file: List<u8>, kept: Int, zeros: [u8]) {
+  require log.is_log(earlier + [file]), scan.ending_of(file) is :clean
+  require 0 <= kept <= file.size, entry.all_zeros(zeros)
+
+  spec cut = file[..kept] + zeros
+  claim log.is_log(earlier + [cut])
+
+  cut_run_is_incomplete(no_hash, file, kept, zeros)
+  cut_first_entry(no_hash, file, kept, zeros)
+  prove scan.ends_soundly(cut)
+  prove every at in 0..earlier.size + 1 { log.fits_in(earlier + [cut], at) } by {
+    prove log.fits_in(earlier + [file], at)
+  }
+}
+
+proof fn cut_run_is_incomplete(previous: [u8], bytes: [u8], kept: Int, zeros: [u8]) {
+  require scan.stop_of(previous, bytes).rest.size == 0
+  require 0 <= kept <= bytes.size, entry.all_zeros(zeros)
+
+  spec stop = scan.stop_of(previous, bytes[..kept] + zeros)
+  claim entry.fault_of(stop.last_hash, stop.rest) is some(:overrun | :blank)
+
+  decreases bytes.size
+
+  cut_first_entry(previous, bytes, kept, zeros)
+  size = entry.size_of(bytes)
+  if kept >= size {
+    prove (bytes[..kept] + zeros)[size..] == bytes[size..][..kept - size] + zeros
+    cut_run_is_incomplete(entry.stored_hash(bytes), bytes[size..], kept - size, zeros)
+  }
+}
+
+// The first entry is as it was if the cut is after it, and is incomplete otherwise.
+proof fn cut_first_entry(previous: [u8], bytes: [u8], kept: Int, zeros: [u8]) {
+  require bytes.size == 0 or entry.fault_of(previous, bytes) is none
+  require 0 <= kept <= bytes.size, entry.all_zeros(zeros)
+
+  spec cut = bytes[..kept] + zeros
+  claim if kept < entry.size_of(bytes) {
+    entry.fault_of(previous, cut) is some(:overrun | :blank)
+  } else {
+    entry.fault_of(previous, cut) is none
+      and entry.size_of(cut) == entry.size_of(bytes)
+      and entry.payload_of(cut) == entry.payload_of(bytes)
+      and entry.stored_hash(cut) == entry.stored_hash(bytes)
+  }
 }

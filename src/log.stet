@@ -16,7 +16,7 @@ pub spec fn is_log(log: [List<u8>]) -> Bool {
   every at in 0..log.size { fits_in(log, at) }
 }
 
-spec fn fits_in(log: [List<u8>], at: Int) -> Bool {
+pub spec fn fits_in(log: [List<u8>], at: Int) -> Bool {
   file = log.get(at) else return false
   scan.ends_soundly(file)
     and if header.starts_with_header(file) {
