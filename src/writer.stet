@@ -51,6 +51,8 @@ pub fn Writer.resume(checked: Report) -> Writer fails WriteError {
     overwrites_nothing(header.number_of(result.written), checked)
   }
 
+  claim if succeeds { records_last_head(result.written, checked) }
+
   // An untouched log can always be carried on, and is still a log.
   claim every files: List<List<u8>> {
     if log.is_log(files) and log.is_report_on(checked, files) {
@@ -177,6 +179,20 @@ spec fn overwrites_nothing(number: Int, report: Report) -> Bool {
   restarts = report.chain.first() is some(link) and link.number == number and link.previous is none
   above = if restarts { number + 1 } else { number }
   is_above_rejected(above, report) and every link in report.chain { link.number < above }
+}
+
+// The header records the head of the file before it, or zeros if that's malformed or there's none.
+spec fn records_last_head(file: [u8], report: Report) -> Bool {
+  if not header.starts_with_header(file) { return false }
+  last = header.number_of(file) - 1
+  follows_malformed = any each in report.unparsed {
+    names.is_name_of(each.name, last) and each.reason is :malformed_entry(_)
+  }
+
+  if last == 0 or follows_malformed { return header.previous_of(file) == no_hash[..] }
+  any link in report.chain {
+    link.number == last and link.head[..] == header.previous_of(file)
+  }
 }
 
 // Whether this number is above that of every log file that has a problem.
