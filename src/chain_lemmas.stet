@@ -64,14 +64,6 @@ proof fn disputes_ignore_order(a: [File], b: [File]) {
   }
 
   prove every file in a { b.has(file) }
-  prove every file in b { a.has(file) }
-  prove every file in a {
-    if is_undisputed(file, a) { is_undisputed(file, b) }
-  }
-
-  prove every file in a {
-    if is_refuted(file, a) { is_refuted(file, b) }
-  }
 }
 
 proof fn lower_numbers_exist(files: [File], number: Int) {

@@ -86,7 +86,6 @@ proof fn equal_heads(before_a: [u8], a: [u8], before_b: [u8], b: [u8]) {
       equal_heads(entry.stored_hash(a), rest, before_b, b)
     } else {
       equal_heads(entry.stored_hash(a), rest, entry.stored_hash(b), b[entry.size_of(b)..])
-      prove inputs[0] == others[0]
     }
   }
 }

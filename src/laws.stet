@@ -70,10 +70,6 @@ pub proof fn crash_leaves_a_log(earlier: [List<u8>], file: List<u8>, kept: Int, 
 
   cut_run_is_incomplete(no_hash, file, kept, zeros)
   cut_first_entry(no_hash, file, kept, zeros)
-  prove scan.ends_soundly(cut)
-  prove every at in 0..earlier.size + 1 { log.fits_in(earlier + [cut], at) } by {
-    prove log.fits_in(earlier + [file], at)
-  }
 }
 
 proof fn cut_run_is_incomplete(previous: [u8], bytes: [u8], kept: Int, zeros: [u8]) {
@@ -85,10 +81,8 @@ proof fn cut_run_is_incomplete(previous: [u8], bytes: [u8], kept: Int, zeros: [u
 
   decreases bytes.size
 
-  cut_first_entry(previous, bytes, kept, zeros)
   size = entry.size_of(bytes)
   if kept >= size {
-    prove (bytes[..kept] + zeros)[size..] == bytes[size..][..kept - size] + zeros
     cut_run_is_incomplete(entry.stored_hash(bytes), bytes[size..], kept - size, zeros)
   }
 }

@@ -78,10 +78,6 @@ proof fn whole_log_is_chained(report: Report, files: [File], log: [List<u8>]) {
     file_of_log_is_chained(report, files, log, at)
   }
 
-  prove every link in report.chain {
-    link.number <= log.size and is_link_of(link, link.number, log[link.number - 1])
-  }
-
   prove every number in 1..=log.size {
     any link in report.chain { link.number == number }
   } by {
@@ -102,13 +98,7 @@ proof fn numbers_count_down(links: [Link], top: Int) {
   claim links.size == top and every at, link in links { link.number == top - at }
   decreases links.size
 
-  if top > 0 {
-    prove any link in links { link.number == top }
-    prove every at in 1..links.size { links[at].number < links[0].number }
-    numbers_count_down(links[1..], top - 1)
-  } else {
-    prove links.size == 0 or links[0].number <= 0
-  }
+  if top > 0 { numbers_count_down(links[1..], top - 1) }
 }
 
 proof fn file_of_log_is_chained(report: Report, files: [File], log: [List<u8>], at: Int) {
@@ -145,7 +135,6 @@ proof fn changed_file_is_accused(
   }
 
   prove chain.is_changed(file, files)
-  prove report.accuses(file.name)
 }
 
 proof fn other_file_is_chained(
@@ -200,7 +189,6 @@ proof fn untouched_is_log(files: [File], log: [List<u8>]) {
 
   prove every at in 0..log.size { fits_in(log, at) } by {
     file = file_numbered(files, log, at + 1)
-    if at > 0 { prove chain.agree(file, file_numbered(files, log, at)) }
     if at + 1 < log.size { prove chain.agree(file_numbered(files, log, at + 2), file) }
   }
 }

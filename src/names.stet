@@ -14,10 +14,6 @@ pub fn file_name(number: FileNumber) -> Text {
 pub fn number_in(name: Str) -> FileNumber? {
   claim every number: FileNumber { (result == some(number)) == is_name_of(name, number) }
 
-  prove every number: FileNumber { parsed_int(zero_padded(number, 8)) == some(Int(number)) } by {
-    int_reads_back(number, 8)
-  }
-
   digits = try name.strip_suffix(".log")
   number = try FileNumber.of(try digits.to_int())
   if file_name(number) == name { number } else { none }
@@ -28,7 +24,4 @@ pub spec fn is_name_of(name: [u8], number: Int) -> Bool { name == zero_padded(nu
 pub proof fn names_differ(name: [u8], a: Int, b: Int) {
   about is_name_of(name, a), is_name_of(name, b)
   claim if is_name_of(name, a) and is_name_of(name, b) { a == b }
-
-  int_reads_back(a, 8)
-  int_reads_back(b, 8)
 }

@@ -102,14 +102,7 @@ pub fn Scanner.finish(self) -> Scan {
 
   head = match @state {
     :reading => entry.hash_after(@last_hash, @pending)
-    :in_zeros(hasher) => {
-      spec stop = stop_of(no_hash, @seen)
-      proof if @seen.size < max_hashed_size {
-        hasher.digest_matches_spec(stop.last_hash + stop.rest)
-      }
-
-      hasher.digest()
-    }
+    :in_zeros(hasher) => hasher.digest()
     :malformed | :mismatch => no_hash
   }
 
@@ -143,12 +136,8 @@ fn state_after(fault: entry.Fault, last_hash: Hash, rest: [u8]) -> State {
     :overrun => :reading
     :blank => {
       var head = Sha256.new()
-      spec empty = head
       head.add(last_hash)
-      proof head.add_appends_input(empty, [], last_hash)
-      spec before = head
       head.add(rest)
-      proof head.add_appends_input(before, last_hash, rest)
       :in_zeros(head)
     }
     :malformed => :malformed

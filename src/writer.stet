@@ -163,8 +163,6 @@ fn starting(first: Header) -> Writer {
   claim result.starts_file(first.number, first.previous)
 
   (bytes, last_hash) = header.encode(first)
-  proof laws.whole_entry_is_clean([], header.payload_for(first))
-  proof laws.header_reads_back(first, [], bytes)
   Writer { header: first, last_hash, written: proof_only(bytes) }
 }
 
