@@ -90,13 +90,14 @@ fn walk(files: [File], survey: Survey) -> Report {
         }
     }
 
-    // The witness comes from a file that's been placed, and no untouched file goes unbelieved.
+    // The witness comes from a file that's been placed, and never from one that's refuted.
     invariant if witness is some(later) {
       any each in files[..at] {
         is_source_of(later, each) and not (is_ordered and is_refuted(each, files))
       }
     }
 
+    // So no false header costs an upheld file its place, and it's believed in its turn.
     invariant every each in files[..at] {
       if is_ordered and is_upheld(each, files) {
         is_chained(report, each) and is_believed(each, witness, vouched_for)
@@ -109,12 +110,18 @@ fn walk(files: [File], survey: Survey) -> Report {
       }
     }
 
+    // No untouched file goes unbelieved, so a change to the one before it is caught.
     invariant every each in files[..at] {
       if is_ordered and is_untouched_from(number_of(each), files) {
         is_believed(each, witness, vouched_for)
       }
     }
 
+    invariant every each in files[..at] {
+      if is_ordered and is_changed(each, files) { report.accuses(each.name) }
+    }
+
+    // A file is only called damaged if some header records a head for it.
     invariant accuses_with_grounds(report, files)
     invariant every number in vouched_for {
       any each in files { records_head_of(each, number) }
@@ -131,6 +138,13 @@ fn walk(files: [File], survey: Survey) -> Report {
     }
 
     place = place_of(file, witness, vouched_for, survey)
+
+    // The file that records a changed one's head comes earlier in the walk.
+    prove every next in files {
+      if is_ordered and claimed_number(next) > claimed_number(file) { files[..at].has(next) }
+    }
+
+    prove if is_ordered and is_changed(file, files) { place is :replaced(_) | :out_of_order(_) }
     if witness_from(file, place, witness) is some(next) {
       witness = next
       if next.previous is some(head) and head != no_hash { vouched_for.add(next.number - 1) }

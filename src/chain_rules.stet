@@ -123,7 +123,7 @@ pub spec fn is_untouched(files: [File]) -> Bool {
     }
 }
 
-spec fn is_as_written(file: File) -> Bool {
+pub spec fn is_as_written(file: File) -> Bool {
   :scanned(number, scan) = file.contents else return false
   if scan.ending is not :clean | :torn { return false }
   header = scan.header else return scan.sound_size <= 0
@@ -194,7 +194,7 @@ spec fn has_own_header(file: File, files: [File]) -> Bool {
     and every other in files { number_of(other) != number_of(file) or other == file }
 }
 
-spec fn has_sound_header(file: File) -> Bool {
+pub spec fn has_sound_header(file: File) -> Bool {
   file.contents is :scanned(_, scan) and scan.ending is :clean | :torn and scan.header is not none
 }
 

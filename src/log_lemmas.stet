@@ -153,21 +153,62 @@ proof fn other_file_is_chained(
 
   file = file_numbered(files, log, other + 1)
   changed = file_numbered(files, log, at + 1)
-  heads.different_files_have_different_heads(log[at], original)
+  others_are_untouched(files, log, at, original)
+  if chain.disputes(changed, file) { changed_file_is_refuted(files, log, at, original, other) }
+  if header.starts_with_header(log[other]) {
+    prove chain.is_upheld(file, files)
+  } else {
+    prove fits_in(log.with_item_at(at, original), other)
+    prove chain.is_newest(file, files)
+  }
+
+  link_carries_over(report, file, log)
+}
+
+proof fn others_are_untouched(files: [File], log: [List<u8>], at: Int, original: List<u8>) {
+  require are_scans_of(files, log), 0 <= at < log.size, is_log(log.with_item_at(at, original))
+
+  claim every file in files { chain.number_of(file) == at + 1 or chain.is_as_written(file) }
+  claim every newer in files {
+    every older in files {
+      chain.number_of(newer) == at + 1
+        or chain.number_of(older) == at + 1
+        or not chain.disputes(newer, older)
+    }
+  }
+
   prove every each in files {
     fits_in(log.with_item_at(at, original), chain.number_of(each) - 1)
   }
+}
 
-  prove every each in files { each == changed or not chain.disputes(each, file) }
-  if chain.disputes(changed, file) {
-    // The true file of that number refutes it, or else the one after the changed file does.
-    number = if other + 1 == at { at + 2 } else { other + 2 }
-    prove chain.is_undisputed(file_numbered(files, log, number), files)
-    prove chain.is_refuted(changed, files)
-  }
+// The changed file can only dispute another by a header that's shown to be false.
+proof fn changed_file_is_refuted(
+  files: [File],
+  log: [List<u8>],
+  at: Int,
+  original: List<u8>,
+  other: Int,
+) {
+  require are_scans_of(files, log),
+    is_only_change(log, at, original),
+    not has_credible_forgery(log, at)
+  require 0 <= other < log.size, other != at
 
-  prove chain.is_upheld(file, files) or chain.is_newest(file, files)
-  link_carries_over(report, file, log)
+  spec changed = file_numbered(files, log, at + 1)
+
+  require chain.disputes(changed, file_numbered(files, log, other + 1))
+
+  claim chain.is_refuted(changed, files)
+
+  others_are_untouched(files, log, at, original)
+  heads.different_files_have_different_heads(log[at], original)
+
+  // The true file of that number refutes it, or else the one after the changed file does.
+  number = if other + 1 == at { at + 2 } else { other + 2 }
+  prove chain.has_sound_header(changed) and number <= log.size
+  prove fits_in(log.with_item_at(at, original), number - 1)
+  prove chain.is_undisputed(file_numbered(files, log, number), files)
 }
 
 proof fn link_carries_over(report: Report, file: File, log: [List<u8>]) {
