@@ -102,7 +102,10 @@ spec fn is_true_of(reason: ReplacedReason, file: File, files: [File]) -> Bool {
     :damaged(at) => (scan.ending is :malformed or scan.header is none and scan.sound_size > 0)
       and at == (if scan.header is none { 0 } else { scan.sound_size })
       and any other in files { records_head_of(other, number) }
-    :not_first => number == 1 and scan.header is some(header) and header.previous != no_hash
+    :not_first => number == 1
+      and has_sound_header(file)
+      and scan.header is some(header)
+      and header.previous != no_hash
   }
 }
 
