@@ -3,6 +3,7 @@
 ## Open questions
 - **Should a forged later file be able to shield an old one?** A file under an old name whose header makes it the next after the newest is believed, if a hash ties it to the folder. The real newest file is then blamed and isn't believed, so a change to the file before that may be unparsed or go unnamed. The verdict is still tampered. Rule 2 counts such a forgery as touching the later files.
 - **May file 1 record a head?** No writer makes such a file, and it says that something came before the log's start, so it's taken to be rewritten: it's replaced, as `not_first`. It used to be intact. If a log may carry on from another log's head, that has to go back.
+- **Should an entry have a lower limit than 4 GiB?** The check holds an entry whole, so a sparse file with a forged length makes it take 4 GiB. On a machine with less, that breaks rule 5. A limit would refuse logs that are valid today, and hashing an entry in pieces would take a new scanner.
 
 ## What must always hold
 1. No file goes unmentioned: each is in the chain or in exactly one list of problems, once.
@@ -15,6 +16,7 @@
 ## Other rules
 - A name counts only in its exact spelling, so 7.log and 00000007.log.gz are unparsed. So are folders, links and pipes, which aren't opened.
 - A log starts at file 1, so old files that were expired on purpose are reported as missing.
+- A file is read in chunks of 256 KiB, and is opened by its name for each. One that grows meanwhile is read to at most a chunk past the size that it had, and one that shrinks is judged by what was read.
 - If a power cut loses a sector, the entry is torn if it's final and its length survived. Otherwise the file is unparsed.
 - A torn file stays in the chain, and is in no list of problems. It's still shown as torn once later files follow it.
 - An older file may be torn only as it was when the next file was started. Any other cut or addition makes it replaced, if the next file records its head.

@@ -69,18 +69,35 @@ The first entry is the header, which `decode_header` reads. Its payload is `LGC1
 
 A final entry is torn if its bytes run out or turn to zeros before its end, or if its hash is wrong and it has the 512 zeros of a lost sector.
 
-Files are read in chunks, so a check holds only one entry at a time, and a small record for each file.
+Files are read in chunks, so a check holds only one entry at a time, and a small record for each file. It believes an entry's length, so a large enough file, even a sparse one, can make it hold 4 GiB.
 
 ## What's proved
-- Every name in the folder's listing is in the report exactly once, in the chain or in one list of problems, and the report has no other names.
-- Given what was read, a report is free of problems exactly when the folder holds only log files, numbered from 1 with no gap, every entry but a torn final one hashes correctly, and each header has its own file's number and the previous file's head, or zeros in file 1. Only the newest file may lack a header.
-- Given what was read, if a header records a head for the file before it, and that file isn't a sound one with its own number and that head, it's replaced or out of order, and the verdict is `:tampered`. That's proved where the later files are untouched, whole or torn, and no other file's header claims a later number.
-- The chain runs from newest to oldest, and holds only sound files under their own names. Where two of them have consecutive numbers, the newer one records the older one's head.
+The rules are written out in src/chain_rules.stet and src/log.stet, and are claimed of the public `check`. They're about the bytes that the disk gave under each name, for files that don't change during the check.
+
+**For any folder**
+- Every name in the listing is in the report exactly once, in the chain or in one list of problems, and the report has no other names. A log file is left unread only if the disk fails or it isn't a regular file of at most 2^56 bytes. The check fails only if the listing does, or it's canceled.
+- A report is free of problems exactly when the folder holds only log files, numbered from 1 with no gap, every entry but a torn final one hashes correctly, and each header has its own file's number and the previous file's head, or zeros in file 1. Only the newest file may lack a header. The chain is then just those files.
+- The chain runs from newest to oldest, and holds only sound files under their own names, each with its true head and the byte at which it's torn. Where two of them have consecutive numbers, the newer one's header, if it's whole, records the older one's head.
+- A whole or torn newest file is in the chain, whatever state the others are in, unless one of their names or headers has its number or a later one. A file is only said to have an altered entry if a complete one has the wrong hash.
+- A sound file with its own header is in the chain if no header records another head for it. That also holds if each such header is in a sound file whose number or head an undisputed file contradicts.
+- If a header records a head for the file before it, and that file was read and isn't a sound one with its own number and that head, it's replaced or out of order, and the verdict is `:tampered`. That's proved where the later files are untouched, whole or torn, and no other file's header claims a later number.
+- A number is missing if no file has it, by its name or, if it's sound, by its header, and some file is later by both. A file that's there isn't missing: one that's out of order counts where it belongs, and any other under its name.
+- Each accusation fits what's in that file, with the right byte or number. A malformed file is only accused if some header records a head for it.
+
+**For a folder that holds just files 1 to n, all readable**
+- Any change at all to an old file's bytes gets it replaced or out of order, if the next header records its head, the later files are untouched and no earlier one claims a later number. That leaves out only two versions that hold a collision of SHA-256, or an input that hashes to zeros.
+- If that's the only change, every other file stays in the chain. That leaves out two forgeries, which can get another file blamed: a sound file that claims to come after the last header, and a damaged one whose header has its own number but another head.
+
+**The writer and the format**
+- A log gets a report with no problems after any series of entries, rotations, crashes and resumes. That's proved a step at a time, for a caller that saves just the bytes that it's given and syncs as above. A crash here cuts the current file anywhere, and may leave zeros after the cut.
+- `resume` always succeeds on such a log. On any report, its file comes after every log file that's listed, unless it starts a torn header again. It records the last file's head, or zeros if that's malformed or there's none.
 - If a write stops anywhere inside an entry, with or without zeros after it, the file scans as torn, and its earlier entries still count. How the file is split into chunks doesn't change that.
 - Decoding a header never reads outside its bytes or panics, and refuses a length that overruns them. It accepts just the well-formed headers, and reads back what was written.
-- No index or sum in the package's own code can go out of range, short of a file of 2^63 bytes, and the package can't write to the disk.
+- No index or sum in the package's own code can go out of range, short of a file of 2^63 bytes, and the package can't write to the disk. Running out of memory isn't covered.
 
 ## What's only tested
-- Which list any other bad file goes in, whether a file is replaced or out of order, the reasons and their bytes, which numbers are called missing, and that a torn file stays in the chain when other files have problems.
-- Reading the files from the disk, and the head of a torn file. That a changed file gets a different head rests on SHA-256, and is tested at every byte of a small log.
-- The writer's `rotate` and `resume`, that power cuts which lose any of the unsynced sectors never get a log accused, and checks that run while the log is being written.
+- Power cuts that lose unsynced sectors from the middle of a file: that they never get a log accused, also after the writer carries on.
+- Checks that run while the log is being written, and reading from a real disk, with its links and pipes.
+- Whether a moved file is out of order or replaced, which list any other bad file goes in, and the reason that a file is unparsed.
+- Which untouched files stay in the chain when several others are changed, beyond the rule above.
+- When `resume` refuses a log that has problems, and when it carries on.
