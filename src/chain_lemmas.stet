@@ -62,8 +62,6 @@ proof fn disputes_ignore_order(a: [File], b: [File]) {
   claim every file in a {
     if is_upheld(file, a) { is_upheld(file, b) }
   }
-
-  prove every file in a { b.has(file) }
 }
 
 proof fn lower_numbers_exist(files: [File], number: Int) {

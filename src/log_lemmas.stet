@@ -228,10 +228,7 @@ proof fn untouched_is_log(files: [File], log: [List<u8>]) {
 
   claim is_log(log)
 
-  prove every at in 0..log.size { fits_in(log, at) } by {
-    file = file_numbered(files, log, at + 1)
-    if at + 1 < log.size { prove chain.agree(file_numbered(files, log, at + 2), file) }
-  }
+  prove every at in 0..log.size { fits_in(log, at) }
 }
 
 spec fn file_numbered(files: [File], log: [List<u8>], number: Int) -> File {
