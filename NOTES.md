@@ -16,6 +16,7 @@
 ## Other rules
 - A name counts only in its exact spelling, so 7.log and 00000007.log.gz are unparsed. So are folders, links and pipes, which aren't opened.
 - A log starts at file 1, so old files that were expired on purpose are reported as missing.
+- The folder is listed twice. A log file that's newer than all those in the first listing is left for the next check.
 - A file is read in chunks of 256 KiB, and is opened by its name for each. One that grows meanwhile is read to at most a chunk past the size that it had, and one that shrinks is judged by what was read.
 - If a power cut loses a sector, the entry is torn if it's final and its length survived. Otherwise the file is unparsed.
 - A torn file stays in the chain, and is in no list of problems. It's still shown as torn once later files follow it.

@@ -75,7 +75,7 @@ Files are read in chunks, so a check holds only one entry at a time, and a small
 The rules are written out in src/chain_rules.stet and src/log.stet, and are claimed of the public `check`. They're about the bytes that the disk gave under each name, for files that don't change during the check.
 
 **For any folder**
-- Every name in the listing is in the report exactly once, in the chain or in one list of problems, and the report has no other names. A log file is left unread only if the disk fails or it isn't a regular file of at most 2^56 bytes. The check fails only if the listing does, or it's canceled.
+- Every name that's in the folder throughout the check is in the report exactly once, in the chain or in one list of problems, and the report has no name that wasn't listed. A log file is left unread only if the disk fails or it isn't a regular file of at most 2^56 bytes. The check fails only if a listing does, or it's canceled.
 - A report is free of problems exactly when the folder holds only log files, numbered from 1 with no gap, every entry but a torn final one hashes correctly, and each header has its own file's number and the previous file's head, or zeros in file 1. Only the newest file may lack a header. The chain is then just those files.
 - The chain runs from newest to oldest, and holds only sound files under their own names, each with its true head and the byte at which it's torn. Where two of them have consecutive numbers, the newer one's header, if it's whole, records the older one's head.
 - A whole or torn newest file is in the chain, whatever state the others are in, unless one of their names or headers has its number or a later one. A file is only said to have an altered entry if a complete one has the wrong hash.
@@ -97,7 +97,7 @@ The rules are written out in src/chain_rules.stet and src/log.stet, and are clai
 
 ## What's only tested
 - Power cuts that lose unsynced sectors from the middle of a file: that they never get a log accused, also after the writer carries on.
-- Checks that run while the log is being written, and reading from a real disk, with its links and pipes.
+- Checks that run while the log is being written or rotated, and reading from a real disk, with its links and pipes.
 - Whether a moved file is out of order or replaced, which list any other bad file goes in, and the reason that a file is unparsed.
 - Which untouched files stay in the chain when several others are changed, beyond the rule above.
 - When `resume` refuses a log that has problems, and when it carries on.

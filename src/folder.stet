@@ -15,8 +15,8 @@ const chunk_size = 1 << 18
 
 pub fn check(folder: Readable) -> Report fails io.Error {
   claim if succeeds {
-    any Readable.list_names(_, path) returned listed {
-      path == "." and every name: Text { result.times_listed(name) == listed.count_of(name) }
+    any listed: List<Text> {
+      is_listing(listed) and every name: Text { result.times_listed(name) == listed.count_of(name) }
     }
   }
 
@@ -27,8 +27,11 @@ pub fn check(folder: Readable) -> Report fails io.Error {
 
   claim if fails error { error.reason is :canceled or Readable.list_names failed _ }
 
-  // `list` would leave out a name that it can't look up, and the report has to mention each one.
-  listed = folder.list_names(".")
+  listed = names_in(folder)
+  prove every bytes: List<List<u8>> {
+    if holds_only(bytes) { listings_agree() }
+  }
+
   var files = List<File>()
   for at, name in listed {
     invariant every other: Text {
@@ -54,8 +57,24 @@ pub fn check(folder: Readable) -> Report fails io.Error {
   checked
 }
 
+// A listing may pass over a file that's created while it runs, and still have the next one. So the
+// first only finds the newest file, and the second has all that were created before that.
+fn names_in(folder: Readable) -> List<Text> fails io.Error {
+  claim if succeeds { is_listing(result) }
+  claim if succeeds and listings_agree() {
+    any Readable.list_names(_, _) returned whole { result == whole }
+  }
+
+  claim fails == (Readable.list_names failed _)
+
+  // `list` would leave out a name that it can't look up, and the report has to mention each one.
+  newest = folder.list_names(".").filter_map(name => names.number_in(name)).max() else 0
+  folder.list_names(".").filter(name => (names.number_in(name) else 0) <= newest)
+}
+
 fn contents_of(folder: Readable, name: Str) -> Contents fails io.Error {
   claim if succeeds { is_read_from(result, name) }
+  claim if fails error { error.reason is :canceled }
 
   number = names.number_in(name) else return :skipped(none, :not_a_log_name)
   read_log(folder, name, number) catch error {
@@ -102,9 +121,28 @@ fn scan_file(folder: Readable, name: Str, size: Size) -> Scan fails io.Error {
 
 // Whether the report keeps its rules for the files that the folder listed, as they were read.
 pub spec fn is_report_on_folder(report: Report) -> Bool {
-  any Readable.list_names(_, path) returned listed {
-    path == "." and any files: List<File> {
+  any listed: List<Text> {
+    is_listing(listed) and any files: List<File> {
       are_read_from(files, listed) and chain.is_report_on(report, files)
+    }
+  }
+}
+
+// Whether the folder listed these names. One may be left out only if it wasn't in every listing.
+spec fn is_listing(listed: [Text]) -> Bool {
+  any Readable.list_names(_, path) returned whole {
+    path == "." and every name: Text {
+      listed.count_of(name) == whole.count_of(name)
+        or not listed.has(name)
+          and any Readable.list_names(_, _) returned other { not other.has(name) }
+    }
+  }
+}
+
+spec fn listings_agree() -> Bool {
+  every Readable.list_names(_, _) returned one {
+    every Readable.list_names(_, _) returned other {
+      every name in one { other.has(name) }
     }
   }
 }

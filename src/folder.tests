@@ -33,13 +33,13 @@ test "a file that has grown since its size was taken isn't followed to its end" 
 
 test "a read that fails partway through a file doesn't pass for a tear" {
   put_file(chunk_size + 1)
-  Fs.failing_calls = [each(0..10)]
+  Fs.failing_calls = [each(0..11)]
   report = check_disk() catch _ { return }
   expect report.verdict() == if report.chain.size == 1 { :intact } else { :unverified }
 }
 
 test "a file that's removed after the listing is still mentioned" {
-  Fs.list.answer_next(:ok([first_name]))
+  for _ in 0..2 { Fs.list.answer_next(:ok([first_name])) }
   expect check_disk().unparsed == [Unparsed { name: first_name, reason: :unreadable(:missing) }]
 }
 

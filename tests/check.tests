@@ -137,12 +137,12 @@ test "whatever can't be parsed is listed, and the rest is still checked" {
 }
 
 test "a folder that can't be listed is a failure, and not an empty report" {
-  Fs.failing_calls = [0]
+  Fs.failing_calls = [each(0, 1)]
   expect check_disk() fails io.Error { .. }
 }
 
 test "a failing disk never makes a log look tampered with, or intact" {
-  Fs.failing_calls = [each(0..16)]
+  Fs.failing_calls = [each(0..17)]
   report = check_disk() catch _ { return }
   expect report.verdict() == if report.chain.size == 4 { :intact } else { :unverified }
 }

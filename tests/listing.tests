@@ -27,7 +27,7 @@ data Listing { created: u8, sees: [Bool; 3] }
 test "however the listings race the writer, just a removed file is missing" (
   at_start: u8,
   pick: u8,
-  listings: [Listing; 3],
+  listings: [Listing; 2],
 ) {
   old_count = Int(at_start) % 4
   removed = Int(pick) % max(old_count, 1)  // At 0, no file is removed.
