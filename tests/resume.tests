@@ -1,4 +1,4 @@
-import logchain { Writer }
+import logchain { Unparsed, Writer }
 import system { FakeDisk }
 import ./helpers { check_disk, log_files, name_of }
 
@@ -56,4 +56,14 @@ test "trouble in an old file doesn't stop the logging" {
   put_log(3)
   _ = Fs.files.swap_remove(name_of(2))
   expect Writer.resume(check_disk()).file_name() == name_of(4)
+}
+
+test "a newest file whose header's length overruns it isn't torn, and isn't written over" {
+  put_log(3)
+  length = u32(1 << 16)
+  Fs.files[name_of(3)].store_be32(0, length)
+  Fs.files[name_of(3)].store_be32(4, ~length)
+  report = check_disk()
+  expect Writer.resume(report).file_name() == name_of(4)
+  expect report.unparsed == [Unparsed { name: name_of(3), reason: :malformed_entry(0) }]
 }
