@@ -45,6 +45,7 @@ pub spec fn is_report_on(report: Report, log: [List<u8>]) -> Bool {
     and chains_whole_log(report, log)
     and accuses_changed_files(report, log)
     and chains_all_but_changed_file(report, log)
+    and tears_only_empty_files(report, log)
 }
 
 // An untouched log's chain is its files, newest first.
@@ -72,6 +73,17 @@ spec fn chains_all_but_changed_file(report: Report, log: [List<u8>]) -> Bool {
       }
     }
   }
+}
+
+// A writer starts a file again if its header is reported as torn, so it mustn't hold an entry.
+spec fn tears_only_empty_files(report: Report, log: [List<u8>]) -> Bool {
+  every link in report.chain {
+    link.previous is not none or log.get(link.number - 1) is some(file) and holds_no_entry(file)
+  }
+}
+
+spec fn holds_no_entry(file: [u8]) -> Bool {
+  every at in header.entry_size..file.size { file[at] == 0 }
 }
 
 // Whether this file differs from the `original` that the next header records, while the later files

@@ -35,6 +35,15 @@ pub proof fn rules_carry_over(report: Report, files: [File], log: [List<u8>]) {
 
   changed_files_are_accused(report, files, log)
   other_files_are_chained(report, files, log)
+  prove every file in log {
+    if scan.ends_soundly(file) and scan.sound_size_of(file) == 0 { holds_no_entry(file) }
+  } by {
+    torn_header_holds_no_entry(file)
+  }
+}
+
+proof fn torn_header_holds_no_entry(file: [u8]) {
+  claim if scan.ends_soundly(file) and scan.sound_size_of(file) == 0 { holds_no_entry(file) }
 }
 
 proof fn changed_files_are_accused(report: Report, files: [File], log: [List<u8>]) {
