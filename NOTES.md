@@ -23,7 +23,7 @@
 - An older file may be torn only as it was when the next file was started. Any other cut or addition makes it replaced, if the next file records its head.
 - A header isn't believed if its file is sound but replaced, or is damaged and under another number's name. A file that's damaged after its own header still vouches for the one before it, unless a sound file has taken its number. So if that header is forged, the untouched file before it is blamed too.
 - A `damaged` file's damage starts at its first malformed entry, or at byte 0 if it has no header. A file with a wrong hash, or with less than a whole header, has a reason of its own.
-- A newest file with less than a whole header, even an empty one, is torn at byte 0. An older one is replaced.
+- A newest file with less than a whole header, even an empty one, is torn at byte 0, unless it states another length than a header's. An older one is replaced.
 - A file under the wrong name is out of order only if a hash ties it to the log. Otherwise it's replaced, as is a second copy of a file.
 - A replaced or unparsed file's number isn't also reported as missing.
 - `Writer.resume` starts a new file, or starts the newest again if its header was torn. It carries on after a malformed newest file, and records no head for it, but refuses to follow one that's replaced, out of order or unreadable.

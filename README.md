@@ -67,7 +67,7 @@ Files are named 00000001.log, 00000002.log and so on, and are never renamed. A f
 
 The first entry is the header, which `decode_header` reads. Its payload is `LGC1`, the file's number in 8 bytes, and the SHA-256 of the previous file's head (zeros if there's none). A file's head is its last complete entry's hash, followed by any torn bytes, so it covers the whole file.
 
-A final entry is torn if its bytes run out or turn to zeros before its end, or if its hash is wrong and it has the 512 zeros of a lost sector.
+A final entry is torn if its bytes run out or turn to zeros before its end, or if its hash is wrong and it has the 512 zeros of a lost sector. An incomplete first entry is malformed, and not torn, if its length is intact and isn't a header's.
 
 Files are read in chunks, so a check holds only one entry at a time, and a small record for each file. It believes an entry's length, so a large enough file, even a sparse one, can make it hold 4 GiB.
 
@@ -87,11 +87,12 @@ The rules are written out in src/chain_rules.stet and src/log.stet, and are clai
 **For a folder that holds just files 1 to n, all readable**
 - Any change at all to an old file's bytes gets it replaced or out of order, if the next header records its head, the later files are untouched and no earlier one claims a later number. That leaves out only two versions that hold a collision of SHA-256, or an input that hashes to zeros.
 - If that's the only change, every other file stays in the chain. That leaves out two forgeries, which can get another file blamed: a sound file that claims to come after the last header, and a damaged one whose header has its own number but another head.
+- A file whose header is reported as torn has only zeros past where that header would end, so no entry is lost when `resume` starts it again.
 
 **The writer and the format**
 - A log gets a report with no problems after any series of entries, rotations, crashes and resumes. That's proved a step at a time, for a caller that saves just the bytes that it's given and syncs as above. A crash here cuts the current file anywhere, and may leave zeros after the cut.
 - `resume` always succeeds on such a log. On any report, its file comes after every log file that's listed, unless it starts a torn header again. It records the last file's head, or zeros if that's malformed or there's none.
-- If a write stops anywhere inside an entry, with or without zeros after it, the file scans as torn, and its earlier entries still count. How the file is split into chunks doesn't change that.
+- If a write stops anywhere inside an entry after the header, with or without zeros after it, the file scans as torn, and its earlier entries still count. How the file is split into chunks doesn't change that.
 - Decoding a header never reads outside its bytes or panics, and refuses a length that overruns them. It accepts just the well-formed headers, and reads back what was written.
 - No index or sum in the package's own code can go out of range, short of a file of 2^63 bytes, and the package can't write to the disk. Running out of memory isn't covered.
 

@@ -61,19 +61,30 @@ pub fn decode(previous: Hash, bytes: [u8]) -> Entry fails Fault {
   }
 
   if bytes.size < prefix_size { fail :overrun }
-  length = Int(bytes.load_be32(0))
-  if length + bytes.load_be32(4) != max_payload_size { fail broken(bytes[prefix_size - 1..]) }
-  if length > bytes.size - overhead { fail :overrun }
+  size = stated_size(bytes) else fail broken(bytes[prefix_size - 1..])
+  if size > bytes.size { fail :overrun }
 
-  payload_end = prefix_size + length
+  payload_end = size - 33
   if bytes[payload_end + 32] != end_mark { fail broken(bytes[payload_end + 32..]) }
   hash = hash_after(previous, bytes[..payload_end])
   if hash[..] != bytes[payload_end..payload_end + 32] {
-    size = length + overhead
     fail if bytes[..size].contains(lost_sector) { broken(bytes[size..]) } else { :mismatch }
   }
 
   Entry { payload: bytes[prefix_size..payload_end], hash }
+}
+
+// The size of the entry at the start of `bytes`, if its length is all there and isn't damaged.
+pub fn stated_size(bytes: [u8]) -> Int? {
+  claim if result is some(size) {
+    has_length(bytes) and size == size_of(bytes)
+  } else {
+    not has_length(bytes)
+  }
+
+  if bytes.size < prefix_size { return none }
+  length = Int(bytes.load_be32(0))
+  if length + bytes.load_be32(4) == max_payload_size { length + overhead } else { none }
 }
 
 // `rest` starts at the last byte of the field that's wrong, or after an entry that lost a sector.
@@ -121,7 +132,7 @@ pub spec fn fault_of(previous: [u8], bytes: [u8]) -> Fault? {
   claim if result is none { size_of(bytes) <= bytes.size }
 
   if bytes.size < prefix_size { return :overrun }
-  if big_endian(bytes[..4]) + big_endian(bytes[4..8]) != max_payload_size {
+  if not has_length(bytes) {
     return if all_zeros(bytes[7..]) { :blank } else { :malformed }
   }
 
@@ -134,6 +145,10 @@ pub spec fn fault_of(previous: [u8], bytes: [u8]) -> Fault? {
   if stored_hash(bytes) == sha256_of(previous + bytes[..size - 33]) { return none }
   if not bytes[..size].contains(lost_sector[..]) { return :mismatch }
   if all_zeros(bytes[size..]) { :blank } else { :malformed }
+}
+
+pub spec fn has_length(bytes: [u8]) -> Bool {
+  bytes.size >= prefix_size and big_endian(bytes[..4]) + big_endian(bytes[4..8]) == max_payload_size
 }
 
 // The size that the length field gives to the entry at the start of `bytes`.

@@ -36,9 +36,9 @@ pub proof fn whole_entry_is_clean(file: [u8], payload: [u8]) {
 }
 
 // If a crash stops that write anywhere short of its end, and leaves any number of zeros after what
-// it wrote, the file is torn, and all of its earlier entries still count.
+// it wrote, the file is torn, and all of its earlier entries still count. A header has its own law.
 pub proof fn cut_entry_is_torn(file: [u8], payload: [u8], written: Int, zeros: [u8]) {
-  require scan.ending_of(file) is :clean, payload.size <= max_payload_size
+  require file.size > 0, scan.ending_of(file) is :clean, payload.size <= max_payload_size
   require 0 <= written < payload.size + entry.overhead
   require entry.all_zeros(zeros), written + zeros.size > 0
 

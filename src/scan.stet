@@ -12,7 +12,7 @@ import ./header { Header }
 pub type Ending =
   | clean      // Nothing does.
   | torn       // An entry that wasn't all written, or zeros, or one and then the other.
-  | malformed  // Something that isn't an entry.
+  | malformed  // Something that isn't an entry, or part of a first one that's no header.
   | mismatch   // A complete entry with the wrong hash.
 
 pub data Scan {
@@ -35,7 +35,7 @@ type State =
 
 // Holds no more of a file than one entry and one chunk.
 pub type Scanner {
-  header: Header? = none,
+  start: List<u8> = [],  // the bytes that a header would take up
   last_hash: Hash = no_hash,
   sound_size: Int = 0,
   pending: List<u8> = [],
@@ -46,7 +46,7 @@ pub type Scanner {
   claim @sound_size == @seen.size - stop_of(no_hash, @seen).rest.size
   claim is_state_at(@state, stop_of(no_hash, @seen))
   claim if @state is :reading { @pending == stop_of(no_hash, @seen).rest }
-  claim header.is_found_in(@header, @seen)
+  claim @start == @seen[..min(@seen.size, header.entry_size)]
   claim if @state is :in_zeros(head) and @seen.size < max_hashed_size {
     head.has_input(stop_of(no_hash, @seen).last_hash + stop_of(no_hash, @seen).rest)
   }
@@ -63,15 +63,11 @@ pub fn Scanner.push(edit self, chunk: [u8]) {
   spec stop = stop_of(no_hash, @seen)
   proof scan_resumes(no_hash, @seen, chunk)
   proof fault_is_final(stop.last_hash, stop.rest, chunk)
-  proof header_is_final(@header, @seen, chunk)
   @seen = proof_only(@seen + chunk)
+  @start.extend(chunk.first_items(header.entry_size - @start.size))
 
   if @state is :reading {
     @pending.extend(chunk)
-    if @sound_size == 0 {
-      @header = header.decode(@pending) catch _ { none }
-    }
-
     (size, fault) = follow(edit @last_hash, @pending)
     @sound_size = @sound_size.checked_add(size) else panic("no file holds 2^63 bytes")
     @pending.remove_range(0, size)
@@ -93,12 +89,16 @@ pub fn Scanner.finish(self) -> Scan {
   // The answer is about the file's bytes, however they were split into chunks.
   claim is_scan_of(result, @seen)
 
-  ending: Ending = match @state {
+  var ending: Ending = match @state {
     :reading => if @pending.is_empty() { :clean } else { :torn }
     :in_zeros(_) => :torn
     :malformed => :malformed
     :mismatch => :mismatch
   }
+
+  // A crash can't change a header's length, and what follows a false one may be entries.
+  has_other_length = entry.stated_size(@start) is some(size) and size != header.entry_size
+  if ending is :torn and @sound_size == 0 and has_other_length { ending = :malformed }
 
   head = match @state {
     :reading => entry.hash_after(@last_hash, @pending)
@@ -106,7 +106,8 @@ pub fn Scanner.finish(self) -> Scan {
     :malformed | :mismatch => no_hash
   }
 
-  Scan { header: @header, sound_size: @sound_size, ending, head }
+  found: Header? = header.decode(@start) catch _ { none }
+  Scan { header: found, sound_size: @sound_size, ending, head }
 }
 
 // Moves `last_hash` past the sound entries at the start of `bytes`. Returns their total size, and
@@ -188,7 +189,10 @@ pub spec fn ending_of(file: [u8]) -> Ending {
   match entry.fault_of(stop.last_hash, stop.rest) {
     some(:malformed) => :malformed
     some(:mismatch) => :mismatch
-    else => :torn
+    else => {
+      has_other_length = entry.has_length(file) and entry.size_of(file) != header.entry_size
+      if stop.rest.size == file.size and has_other_length { :malformed } else { :torn }
+    }
   }
 }
 

@@ -78,3 +78,10 @@ test "the size of the chunks makes no difference" (edits: List<(u8, u8)>, cut: u
   bytes[min(Int(cut), bytes.size)..].fill(0)
   expect scan_of(bytes, Int(chunk_size) + 1) == scan_of(bytes)
 }
+
+test "an incomplete first entry is torn only if it has a header's length" {
+  length = each(0, header.payload_size - 1, header.payload_size, header.payload_size + 1, 2000)
+  bytes = entry.encode(no_hash, List.filled(length, u8('x'))).0
+  file = concat([bytes[..each(8, bytes.size - 1)], List.filled(each(0, 3000), u8(0))])
+  expect scan_of(file).ending == if length == header.payload_size { :torn } else { :malformed }
+}
