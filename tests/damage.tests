@@ -3,6 +3,7 @@
 import logchain { Gap, OutOfOrder, Report, Unparsed, Writer }
 import system { FakeDisk }
 import /src/entry
+import /src/header
 import ./helpers { chained, check_disk, name_of }
 
 const line = "nothing happened\n"
@@ -115,4 +116,14 @@ test "a file stays unparsed if the next one's header is torn" {
   report = check_disk()
   expect report.unparsed == [Unparsed { name: name_of(3), reason: :malformed_entry(85) }]
   expect chained(report) == [4, 2, 1] and report.verdict() == :unverified
+}
+
+test "a forged file under an old name doesn't get the newest blamed, or shield the one before it" {
+  first_head = logchain.decode_header(Fs.files[name_of(2)]).previous
+  Fs.files[name_of(2)] = header.encode(header.Header { number: 5, previous: first_head }).0
+  Fs.files[name_of(3)].truncate(85)
+  Fs.files[name_of(4)].truncate(200)
+  report = check_disk()
+  expect chained(report) == [4, 1] and report.chain[0].torn_at == 149
+  expect report.replaced.map(file => file.name) == [name_of(3)]
 }
