@@ -166,18 +166,25 @@ pub spec fn differs_from_record(file: File, next: File) -> Bool {
     and not (is_as_written(file) and scan.header is not none and scan.head == recorded)
 }
 
-// Whether the files from this number up are as a writer left them. A sound file counts as one of
-// them if either its name or its header says so.
+// Whether the files from this name up are as a writer left them, and none of them was moved to an
+// earlier name from between the others.
 spec fn is_untouched_from(first: Int, files: [File]) -> Bool {
   every file in files {
-    if max(number_of(file), claimed_number(file)) >= first {
+    if number_of(file) >= first {
       is_as_written(file) and every other in files {
         if number_of(other) >= first {
           agree(other, file) and (number_of(other) != number_of(file) or other == file)
         }
       }
+    } else {
+      claimed_number(file) < first or not is_in_gap(claimed_number(file), files)
     }
   }
+}
+
+spec fn is_in_gap(number: Int, files: [File]) -> Bool {
+  (every file in files { number_of(file) != number })
+    and any file in files { number_of(file) > number }
 }
 
 // Whether this is a sound file with its own header, and each header that records another head for
@@ -219,10 +226,12 @@ pub spec fn is_refuted(file: File, files: [File]) -> Bool {
   }
 }
 
-// Whether every other file has a lower number, by both its name and its header.
+// Whether every other file has a lower name, and also a lower header if this one has none.
 pub spec fn is_newest(file: File, files: [File]) -> Bool {
   every other in files {
-    other == file or max(number_of(other), claimed_number(other)) < number_of(file)
+    other == file
+      or number_of(other) < number_of(file)
+        and (has_sound_header(file) or claimed_number(other) < number_of(file))
   }
 }
 

@@ -87,28 +87,26 @@ spec fn holds_no_entry(file: [u8]) -> Bool {
 }
 
 // Whether this file differs from the `original` that the next header records, while the later files
-// are untouched and no earlier one claims to be one of them.
+// are untouched. The earlier ones may hold anything.
 spec fn is_changed(log: [List<u8>], at: Int, original: List<u8>) -> Bool {
   0 <= at < log.size - 1
     and log[at] != original
     and not heads.break_sha256(log[at], original)
     and header.starts_with_header(log[at + 1])
     and (every later in at + 1..log.size { fits_in(log.with_item_at(at, original), later) })
-    and every earlier in 0..at { not claims_number_above(log[earlier], at + 1) }
 }
 
 spec fn is_only_change(log: [List<u8>], at: Int, original: List<u8>) -> Bool {
   is_changed(log, at, original) and is_log(log.with_item_at(at, original))
 }
 
-// The two forgeries that can get another file blamed: a sound file that claims to come after the
-// last header, and a damaged one whose header has its own number but another head.
+// The two forgeries that can get another file blamed: a sound file that claims to be or to follow a
+// newest one with no header, and a damaged one whose header has its own number but another head.
 spec fn has_credible_forgery(log: [List<u8>], at: Int) -> Bool {
   require 0 <= at < log.size
 
   file = log[at]
-  last_header = if header.starts_with_header(log[log.size - 1]) { log.size } else { log.size - 1 }
-  claims_number_above(file, last_header)
+  not header.starts_with_header(log[log.size - 1]) and claims_number_above(file, log.size - 1)
     or not scan.ends_soundly(file)
       and header.starts_with_header(file)
       and header.number_of(file) == at + 1

@@ -194,17 +194,20 @@ test "whatever is done to the old files, each is listed once and a change is not
   if changed.last() is some(last) {
     expect report.verdict() == :tampered
 
-    // The last file to have changed is named too, unless a forged file 5 gets file 4 blamed.
+    // The last file to have changed is named too, and file 4 stays in the chain. That's unless a
+    // forged file under its own later name is now the newest, and a forged file 5 gets 4 blamed.
     accused = report.replaced.map(file => file.name) + report.out_of_order.map(file => file.name)
-    if not Fs.files.values().any(bytes => is_fifth(bytes)) {
+    has_new_end = [5, 6].any(number => has_number(Fs.files.get(name_of(number)) else [], number))
+    if not (has_new_end and Fs.files.values().any(bytes => has_number(bytes, 5))) {
       expect accused.has(name_of(last)) == Fs.files.has(name_of(last))
+      expect chained(report).has(4)
     }
   }
 }
 
-fn is_fifth(bytes: [u8]) -> Bool {
+fn has_number(bytes: [u8], number: Int) -> Bool {
   found = logchain.decode_header(bytes) catch _ { return false }
-  found.number == 5
+  found.number == number
 }
 
 fn picked(pick: u8) -> Text { name_of(Int(pick) % 6 + 1) }
