@@ -1,7 +1,6 @@
 # Notes
 
 ## Open questions
-- **Should a forged later file be able to shield an old one?** A file under an old name whose header makes it the next after the newest is believed, if a hash ties it to the folder. The real newest file is then blamed and isn't believed, so a change to the file before that may be unparsed or go unnamed. The verdict is still tampered. Rule 2 counts such a forgery as touching the later files.
 - **May file 1 record a head?** No writer makes such a file, and it says that something came before the log's start, so it's taken to be rewritten: it's replaced, as `not_first`. It used to be intact. If a log may carry on from another log's head, that has to go back.
 - **Should an entry have a lower limit than 4 GiB?** The check holds an entry whole, so a sparse file with a forged length makes it take 4 GiB. On a machine with less, that breaks rule 5. A limit would refuse logs that are valid today, and hashing an entry in pieces would take a new scanner.
 
@@ -21,9 +20,10 @@
 - If a power cut loses a sector, the entry is torn if it's final and its length survived. Otherwise the file is unparsed.
 - A torn file stays in the chain, and is in no list of problems. It's still shown as torn once later files follow it.
 - An older file may be torn only as it was when the next file was started. Any other cut or addition makes it replaced, if the next file records its head.
-- A header isn't believed if its file is sound but replaced, or is damaged and under another number's name. A file that's damaged after its own header still vouches for the one before it, unless a sound file has taken its number. So if that header is forged, the untouched file before it is blamed too.
+- A header isn't believed if its file is sound but replaced, or is damaged and under another number's name. A file that's damaged after its own header still vouches for the one before it, unless a sound file has taken its number and a later file is under its own name. So if that header is forged, the untouched file before it is blamed too.
 - A `damaged` file's damage starts at its first malformed entry, or at byte 0 if it has no header. A file with a wrong hash, or with less than a whole header, has a reason of its own.
 - A newest file with less than a whole header, even an empty one, is torn at byte 0, unless it states another length than a header's. An older one is replaced.
 - A file under the wrong name is out of order only if a hash ties it to the log. Otherwise it's replaced, as is a second copy of a file.
+- Files under the wrong names that claim to come last can't get a file blamed for its head if that has its own header. They can get a newest file with no header replaced, and a malformed one too.
 - A replaced or unparsed file's number isn't also reported as missing.
 - `Writer.resume` starts a new file, or starts the newest again if its header was torn. It carries on after a malformed newest file, and records no head for it, but refuses to follow one that's replaced, out of order or unreadable.

@@ -78,15 +78,15 @@ The rules are written out in src/chain_rules.stet and src/log.stet, and are clai
 - Every name that's in the folder throughout the check is in the report exactly once, in the chain or in one list of problems, and the report has no name that wasn't listed. A log file is left unread only if the disk fails or it isn't a regular file of at most 2^56 bytes. The check fails only if a listing does, or it's canceled.
 - A report is free of problems exactly when the folder holds only log files, numbered from 1 with no gap, every entry but a torn final one hashes correctly, and each header has its own file's number and the previous file's head, or zeros in file 1. Only the newest file may lack a header. The chain is then just those files.
 - The chain runs from newest to oldest, and holds only sound files under their own names, each with its true head and the byte at which it's torn. Where two of them have consecutive numbers, the newer one's header, if it's whole, records the older one's head.
-- A whole or torn newest file is in the chain, whatever state the others are in, unless one of their names or headers has its number or a later one. A file is only said to have an altered entry if a complete one has the wrong hash.
+- A whole or torn newest file is in the chain, whatever state the others are in, unless one of them has a later name. If its own header is torn, no other header may have its number or a later one either. A file is only said to have an altered entry if a complete one has the wrong hash.
 - A sound file with its own header is in the chain if no header records another head for it. That also holds if each such header is in a sound file whose number or head an undisputed file contradicts.
-- If a header records a head for the file before it, and that file was read and isn't a sound one with its own number and that head, it's replaced or out of order, and the verdict is `:tampered`. That's proved where the later files are untouched, whole or torn, and no other file's header claims a later number.
+- If a header records a head for the file before it, and that file was read and isn't a sound one with its own number and that head, it's replaced or out of order, and the verdict is `:tampered`. That's proved where the later files are untouched, whole or torn, and no earlier file's header claims a number that's absent from among them.
 - A number is missing if no file has it, by its name or, if it's sound, by its header, and some file is later by both. A file that's there isn't missing: one that's out of order counts where it belongs, and any other under its name.
 - Each accusation fits what's in that file, with the right byte or number. A malformed file is only accused if some header records a head for it.
 
 **For a folder that holds just files 1 to n, all readable**
-- Any change at all to an old file's bytes gets it replaced or out of order, if the next header records its head, the later files are untouched and no earlier one claims a later number. That leaves out only two versions that hold a collision of SHA-256, or an input that hashes to zeros.
-- If that's the only change, every other file stays in the chain. That leaves out two forgeries, which can get another file blamed: a sound file that claims to come after the last header, and a damaged one whose header has its own number but another head.
+- Any change at all to an old file's bytes gets it replaced or out of order, if the next header records its head and the later files are untouched, whatever the earlier ones hold. That leaves out only two versions that hold a collision of SHA-256, or an input that hashes to zeros.
+- If that's the only change, every other file stays in the chain. That leaves out two forgeries, which can get another file blamed: a sound file that claims to be or to follow a newest one whose header is torn, and a damaged one whose header has its own number but another head.
 - A file whose header is reported as torn has only zeros past where that header would end, so no entry is lost when `resume` starts it again.
 
 **The writer and the format**

@@ -22,7 +22,8 @@ type Place =
   | unparsed(UnparsedReason)
 
 // The oldest file that the walk has believed so far, and the head that it says comes before it.
-data Witness { number: FileNumber, previous: Hash? }
+// It's anchored once the walk has believed a file that's under its own name.
+data Witness { number: FileNumber, previous: Hash?, is_anchored: Bool }
 
 // What the walk needs to know of the whole folder.
 data Survey { highest_name: Int, heads: Set<Hash> }
@@ -72,6 +73,7 @@ fn walk(files: [File], survey: Survey) -> Report {
     // The witness is the chain's last link, or an older file.
     invariant if report.chain.last() is some(link) {
       witness is some(later)
+        and later.is_anchored
         and later.number <= link.number
         and (later.number < link.number or later.previous == link.previous)
     }
@@ -94,6 +96,14 @@ fn walk(files: [File], survey: Survey) -> Report {
     invariant if witness is some(later) {
       any each in files[..at] {
         is_source_of(later, each) and not (is_ordered and is_refuted(each, files))
+      }
+    }
+
+    // An anchored one is under its own name, or is older than some file's name.
+    invariant if witness is some(later) and later.is_anchored {
+      any each in files[..at] {
+        number_of(each) > later.number
+          or number_of(each) == later.number and is_source_of(later, each)
       }
     }
 
@@ -137,7 +147,8 @@ fn walk(files: [File], survey: Survey) -> Report {
       number_of(each) == 0 or present.has(number_of(each)) or is_listed_as_moved(report, each)
     }
 
-    place = place_of(file, witness, vouched_for, survey)
+    heard = witness_against(file, witness)
+    place = place_of(file, heard, vouched_for, survey)
 
     // The file that records a changed one's head comes earlier in the walk.
     prove every next in files {
@@ -145,7 +156,7 @@ fn walk(files: [File], survey: Survey) -> Report {
     }
 
     prove if is_ordered and is_changed(file, files) { place is :replaced(_) | :out_of_order(_) }
-    if witness_from(file, place, witness) is some(next) {
+    if witness_from(file, place, heard) is some(next) {
       witness = next
       if next.previous is some(head) and head != no_hash { vouched_for.add(next.number - 1) }
     }
@@ -207,6 +218,14 @@ fn walking_order(file: File) -> (Int, Int) {
   (-(file.name_number() else 0), 2)
 }
 
+// Anyone can make a header that claims to follow the newest file. So files that are all under other
+// names can't get one blamed that's under its own, or they could hide a change to the one before.
+fn witness_against(file: File, witness: Witness?) -> Witness? {
+  later = try witness
+  is_own_name = file.contents is :scanned(named, scan) and scan.header?.number == named
+  if later.is_anchored or not is_own_name { later } else { none }
+}
+
 fn place_of(file: File, witness: Witness?, vouched_for: Set<Int>, survey: Survey) -> Place {
   (named, scan) = match file.contents {
     :scanned(number, found) => (number, found)
@@ -254,14 +273,18 @@ fn witness_from(file: File, place: Place, witness: Witness?) -> Witness? {
   :scanned(named, scan) = file.contents else return none
   previous = scan.header?.previous
   match place {
-    :linked(_) => Witness { number: named, previous }
-    :out_of_order(number) => Witness { number, previous }
+    :linked(_) => Witness { number: named, previous, is_anchored: true }
+    :out_of_order(number) => Witness {
+      number,
+      previous,
+      is_anchored: witness?.is_anchored else false,
+    }
     :replaced(_) | :unparsed(_) => {
       if scan.is_sound() or scan.header?.number != named or not is_free(named, witness) {
         return none
       }
 
-      Witness { number: named, previous }
+      Witness { number: named, previous, is_anchored: true }
     }
   }
 }

@@ -129,13 +129,25 @@ test "a damaged file's forged header is believed, and gets the one before it bla
   ]
 }
 
-test "a forged file that claims to follow the newest gets the newest blamed" {
+test "a forged file that claims to follow the newest doesn't get the newest blamed" {
   var folder = five_files()
   folder[5] = scan_of(5, ending: each(:clean, :torn))
   folder[2] = Scan { ..scan_of(6), header: Header { number: 6, previous: head_of(1, 0) } }
   report = report_on(folder)
   expect report.out_of_order == [OutOfOrder { name: "2", belongs_at: 6 }]
-  expect report.replaced == [Replaced { name: "5", reason: :head_differs }]
+  expect chained(report) == "5 4 3 1" and report.replaced.is_empty()
+}
+
+test "forged later files can't shield a change, even if a power cut damaged the newest's end" {
+  var folder = five_files()
+  folder[6] = each(scan_of(6), scan_of(6, ending: :malformed), no_header)
+  folder[1] = scan_of(7, log: 1)
+  folder[2] = scan_of(6, log: 1)
+  folder[3] = scan_of(5, log: 1)
+  folder[4] = scan_of(4, log: 1)
+  report = report_on(folder)
+  expect report.chain.any(link => link.name == "5")
+  expect report.replaced.has(Replaced { name: "4", reason: :head_differs })
 }
 
 test "sound entries with no header aren't a torn header" {

@@ -163,8 +163,11 @@ proof fn other_file_is_chained(
   file = file_numbered(files, log, other + 1)
   changed = file_numbered(files, log, at + 1)
   others_are_untouched(files, log, at, original)
-  if chain.disputes(changed, file) { changed_file_is_refuted(files, log, at, original, other) }
-  if header.starts_with_header(log[other]) {
+  if chain.disputes(changed, file) and other < log.size - 1 {
+    changed_file_is_refuted(files, log, at, original, other)
+  }
+
+  if other < log.size - 1 {
     prove chain.is_upheld(file, files)
   } else {
     prove fits_in(log.with_item_at(at, original), other)
@@ -202,7 +205,7 @@ proof fn changed_file_is_refuted(
   require are_scans_of(files, log),
     is_only_change(log, at, original),
     not has_credible_forgery(log, at)
-  require 0 <= other < log.size, other != at
+  require 0 <= other < log.size - 1, other != at
 
   spec changed = file_numbered(files, log, at + 1)
 
