@@ -48,3 +48,11 @@ test "a read that's canceled fails the check, and isn't blamed on the file" {
   Disk.read_at_yielding.answer_next(:canceled)
   expect check_disk() fails io.Error { reason: :canceled, .. }
 }
+
+test "a forged length doesn't make the check hold the file" {
+  put_file(200)
+  Fs.files[first_name].extend([255, 255, 255, 255, 0, 0, 0, 0])
+  Fs.files[first_name].grow_by(16 << 20, 0)
+  report = tasks.isolated(limits: tasks.Limits { memory: 4 << 20 }, () => check_disk())
+  expect report.chain[0].torn_at == 200
+}
