@@ -33,7 +33,7 @@ type State =
   | malformed
   | mismatch
 
-// Holds no more of a file than one entry and one chunk.
+// Between chunks it holds less than 1 KiB of the file, whatever that contains.
 pub type Scanner {
   start: List<u8> = [],  // the bytes that a header would take up
   last_hash: Hash = no_hash,
@@ -42,6 +42,7 @@ pub type Scanner {
   state: State = :reading,
   pub readonly seen: ProofOnly<List<u8>> = proof_only([]),
 }
+  claim @start.size + @pending.size < 1024
   claim @last_hash[..] == stop_of(no_hash, @seen).last_hash
   claim @sound_size == @seen.size - stop_of(no_hash, @seen).rest.size
   claim is_state_at(@state, stop_of(no_hash, @seen))
