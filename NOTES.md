@@ -2,7 +2,6 @@
 
 ## Open questions
 - **May file 1 record a head?** No writer makes such a file, and it says that something came before the log's start, so it's taken to be rewritten: it's replaced, as `not_first`. It used to be intact. If a log may carry on from another log's head, that has to go back.
-- **Should an entry have a lower limit than 4 GiB?** The check holds an entry whole, so a sparse file with a forged length makes it take 4 GiB. On a machine with less, that breaks rule 5. A limit would refuse logs that are valid today, and hashing an entry in pieces would take a new scanner.
 
 ## What must always hold
 1. No file goes unmentioned: each is in the chain or in exactly one list of problems, once.

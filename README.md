@@ -69,7 +69,7 @@ The first entry is the header, which `decode_header` reads. Its payload is `LGC1
 
 A final entry is torn if its bytes run out or turn to zeros before its end, or if its hash is wrong and it has the 512 zeros of a lost sector. An incomplete first entry is malformed, and not torn, if its length is intact and isn't a header's.
 
-Files are read in chunks, so a check holds only one entry at a time, and a small record for each file. It believes an entry's length, so a large enough file, even a sparse one, can make it hold 4 GiB.
+Files are read in chunks, so a check holds only a few of those at a time, however long an entry is, and a small record for each file. It takes time for every byte, even those of a sparse file's holes.
 
 ## What's proved
 The rules are written out in src/chain_rules.stet and src/log.stet, and are claimed of the public `check`. They're about the bytes that the disk gave under each name, for files that don't change during the check.
@@ -94,11 +94,12 @@ The rules are written out in src/chain_rules.stet and src/log.stet, and are clai
 - `resume` always succeeds on such a log. On any report, its file comes after every log file that's listed, unless it starts a torn header again. It records the last file's head, or zeros if that's malformed or there's none.
 - If a write stops anywhere inside an entry after the header, with or without zeros after it, the file scans as torn, and its earlier entries still count. How the file is split into chunks doesn't change that.
 - Decoding a header never reads outside its bytes or panics, and refuses a length that overruns them. It accepts just the well-formed headers, and reads back what was written.
-- No index or sum in the package's own code can go out of range, short of a file of 2^63 bytes, and the package can't write to the disk. Running out of memory isn't covered.
+- No index or sum in the package's own code can go out of range, short of a file of 2^63 bytes, and the package can't write to the disk. Between chunks, the scan keeps less than 1 KiB of a file's bytes.
 
 ## What's only tested
 - Power cuts that lose unsynced sectors from the middle of a file: that they never get a log accused, also after the writer carries on.
 - Checks that run while the log is being written or rotated, and reading from a real disk, with its links and pipes.
+- The memory that a whole check takes.
 - Whether a moved file is out of order or replaced, which list any other bad file goes in, and the reason that a file is unparsed.
 - Which untouched files stay in the chain when several others are changed, beyond the rule above.
 - When `resume` refuses a log that has problems, and when it carries on.

@@ -18,8 +18,8 @@ pub const no_hash: Hash = [0; 32]
 pub const max_payload_size = 0xffff_ffff
 pub const prefix_size = 8
 pub const overhead = prefix_size + 32 + 1
-const end_mark: u8 = '\n'
-const lost_sector: [u8; 512] = [0; 512]
+pub const end_mark: u8 = '\n'
+pub const lost_sector: [u8; 512] = [0; 512]
 
 pub data Entry { payload: [u8], hash: Hash }
 

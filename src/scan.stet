@@ -7,6 +7,7 @@ part scan_lemmas
 import sha256 { Sha256, sha256_of }
 import ./entry { Hash, no_hash }
 import ./header { Header }
+import ./partial { Partial }
 
 // What follows a file's last sound entry.
 pub type Ending =
@@ -28,7 +29,8 @@ pub data Scan {
 pub fn Scan.is_sound(self) -> Bool { @ending is :clean | :torn }
 
 type State =
-  | reading
+  | between(List<u8>)  // This much of the next entry has come, short of its length fields.
+  | in_entry(Partial)
   | in_zeros(Sha256)  // The file is torn if it's zeros to the end. This is hashing its head.
   | malformed
   | mismatch
@@ -38,15 +40,13 @@ pub type Scanner {
   start: List<u8> = [],  // the bytes that a header would take up
   last_hash: Hash = no_hash,
   sound_size: Int = 0,
-  pending: List<u8> = [],
-  state: State = :reading,
+  state: State = :between([]),
   pub readonly seen: ProofOnly<List<u8>> = proof_only([]),
 }
-  claim @start.size + @pending.size < 1024
+  claim @start.size + held_by(@state) < 1024
   claim @last_hash[..] == stop_of(no_hash, @seen).last_hash
   claim @sound_size == @seen.size - stop_of(no_hash, @seen).rest.size
   claim is_state_at(@state, stop_of(no_hash, @seen))
-  claim if @state is :reading { @pending == stop_of(no_hash, @seen).rest }
   claim @start == @seen[..min(@seen.size, header.entry_size)]
   claim if @state is :in_zeros(head) and @seen.size < max_hashed_size {
     head.has_input(stop_of(no_hash, @seen).last_hash + stop_of(no_hash, @seen).rest)
@@ -61,24 +61,57 @@ pub fn Scanner.new() -> Scanner {
 pub fn Scanner.push(edit self, chunk: [u8]) {
   claim @seen == old @seen + chunk
 
-  spec stop = stop_of(no_hash, @seen)
-  proof scan_resumes(no_hash, @seen, chunk)
-  proof fault_is_final(stop.last_hash, stop.rest, chunk)
-  @seen = proof_only(@seen + chunk)
-  @start.extend(chunk.first_items(header.entry_size - @start.size))
+  var rest = chunk
+  if @state is :in_entry(partial) and partial.missing < chunk.size {
+    count = partial.missing
+    @push_piece(chunk[..count])
+    rest = chunk[count..]
+  }
 
-  if @state is :reading {
-    @pending.extend(chunk)
-    (size, fault) = follow(edit @last_hash, @pending)
-    @sound_size = @sound_size.checked_add(size) else panic("no file holds 2^63 bytes")
-    @pending.remove_range(0, size)
-    @state = state_after(fault, @last_hash, @pending)
+  @push_piece(rest)
+}
+
+// Takes any bytes, except that they have to stop at the end of an entry that it's in.
+fn Scanner.push_piece(edit self, piece: [u8]) {
+  proved require if @state is :in_entry(partial) { piece.size <= partial.missing }
+
+  claim @seen == old @seen + piece
+  claim if old @state is :in_entry(partial) and piece.size == partial.missing {
+    @state is not :in_entry(_)
+  }
+
+  spec stop = stop_of(no_hash, @seen)
+  proof scan_resumes(no_hash, @seen, piece)
+  proof fault_is_final(stop.last_hash, stop.rest, piece)
+  @seen = proof_only(@seen + piece)
+  @start.extend(piece.first_items(header.entry_size - @start.size))
+
+  if @state is :between(pending) {
+    bytes = pending + piece
+    (size, fault) = follow(edit @last_hash, bytes)
+    @sound_size = offset_after(@sound_size, size)
+    @state = state_after(fault, @last_hash, bytes[size..])
+  } else if edit @state is :in_entry(partial) {
+    partial.add(piece)
+    if partial.missing > 0 { return }
+    @last_hash = partial.finish() catch fault {
+      @state = match fault {
+        :blank => :in_zeros(partial.head_hasher())
+        :mismatch => :mismatch
+        :malformed | :overrun => :malformed
+      }
+
+      return
+    }
+
+    @sound_size = offset_after(@sound_size, partial.size)
+    @state = :between([])
   } else if edit @state is :in_zeros(head) {
-    if entry.is_zeros(chunk) {
+    if entry.is_zeros(piece) {
       spec before = head
-      head.add(chunk)
+      head.add(piece)
       proof if @seen.size < max_hashed_size {
-        head.add_appends_input(before, stop.last_hash + stop.rest, chunk)
+        head.add_appends_input(before, stop.last_hash + stop.rest, piece)
       }
     } else {
       @state = :malformed
@@ -86,13 +119,17 @@ pub fn Scanner.push(edit self, chunk: [u8]) {
   }
 }
 
+fn offset_after(start: Int, size: Int) -> Int {
+  start.checked_add(size) else panic("no file holds 2^63 bytes")
+}
+
 pub fn Scanner.finish(self) -> Scan {
   // The answer is about the file's bytes, however they were split into chunks.
   claim is_scan_of(result, @seen)
 
   var ending: Ending = match @state {
-    :reading => if @pending.is_empty() { :clean } else { :torn }
-    :in_zeros(_) => :torn
+    :between(pending) => if pending.is_empty() { :clean } else { :torn }
+    :in_entry(_) | :in_zeros(_) => :torn
     :malformed => :malformed
     :mismatch => :mismatch
   }
@@ -102,7 +139,8 @@ pub fn Scanner.finish(self) -> Scan {
   if ending is :torn and @sound_size == 0 and has_other_length { ending = :malformed }
 
   head = match @state {
-    :reading => entry.hash_after(@last_hash, @pending)
+    :between(pending) => entry.hash_after(@last_hash, pending)
+    :in_entry(partial) => partial.head_hasher().digest()
     :in_zeros(hasher) => hasher.digest()
     :malformed | :mismatch => no_hash
   }
@@ -132,10 +170,17 @@ fn follow(edit last_hash: Hash, bytes: [u8]) -> (Size, entry.Fault) {
 }
 
 fn state_after(fault: entry.Fault, last_hash: Hash, rest: [u8]) -> State {
+  proved require entry.fault_of(last_hash, rest) == some(fault)
+
+  claim is_state_at(result, Stop { last_hash: last_hash[..], rest })
   claim if result is :in_zeros(head) { head.has_input(last_hash[..] + rest) }
 
   match fault {
-    :overrun => :reading
+    :overrun => if entry.stated_size(rest) is some(size) {
+      :in_entry(Partial.new(last_hash, size, rest))
+    } else {
+      :between(rest)
+    }
     :blank => {
       var head = Sha256.new()
       head.add(last_hash)
@@ -197,10 +242,20 @@ pub spec fn ending_of(file: [u8]) -> Ending {
   }
 }
 
+spec fn held_by(state: State) -> Int {
+  match state {
+    :between(pending) => pending.size
+    :in_entry(partial) => partial.tail.size
+    :in_zeros(_) | :malformed | :mismatch => 0
+  }
+}
+
 spec fn is_state_at(state: State, stop: Stop) -> Bool {
   fault = entry.fault_of(stop.last_hash, stop.rest)
   match state {
-    :reading => fault is some(:overrun)
+    :between(pending) => pending == stop.rest and pending.size < entry.prefix_size
+    :in_entry(partial) =>
+      partial.previous == stop.last_hash and partial.seen == stop.rest and partial.missing > 0
     :in_zeros(_) => fault is some(:blank)
     :malformed => fault is some(:malformed)
     :mismatch => fault is some(:mismatch)

@@ -85,3 +85,14 @@ test "an incomplete first entry is torn only if it has a header's length" {
   file = concat([bytes[..each(8, bytes.size - 1)], List.filled(each(0, 3000), u8(0))])
   expect scan_of(file).ending == if length == header.payload_size { :torn } else { :malformed }
 }
+
+test "a long entry scans the same in any chunks, with a sector or less of it lost" (
+  at: u16,
+  chunk_size: u16,
+) {
+  var bytes = sample_of([List.filled(1500, u8('x')), []]).bytes
+  start = Int(at) % bytes.size
+  bytes[start..min(start + each(0, 511, 512), bytes.size)].fill(0)
+  bytes.truncate(bytes.size - each(0, entry.overhead, 100))
+  expect scan_of(bytes, Int(chunk_size) % 700 + 1) == scan_of(bytes, bytes.size)
+}

@@ -1,9 +1,10 @@
-// Checks logs on the real disk: one of many files, one of large files and entries, and one with a
-// link and a pipe.
+// Checks logs on the real disk: one of many files, one of large files and entries, one with the
+// largest length, and one with a link and a pipe.
 import file_details
 import grants
 import io
 import logchain { Gap, Replaced, Writer }
+import tasks
 
 data Wrong { what: Text }
 
@@ -14,6 +15,7 @@ fn ensure(holds: Bool, what: Str) {
 fn main() {
   io.with_temp_folder(folder => check_many_files(folder))
   io.with_temp_folder(folder => check_large_files(folder))
+  io.with_temp_folder(folder => check_largest_length(folder))
   io.with_temp_folder(folder => check_special_files(folder))
 }
 
@@ -50,6 +52,18 @@ fn check_large_files(folder: Path) {
     replaced == [Replaced { name: "00000001.log", reason: :head_differs }],
     "a change was missed",
   )
+}
+
+// The entry is a hole, so it takes no room on the disk.
+fn check_largest_length(folder: Path) {
+  start = concat([Writer.new().header_entry(), [255, 255, 255, 255, 0, 0, 0, 0]])
+  io.save("{folder}/00000001.log", start, durable: false)
+  grants.writable(folder).with_open("00000001.log", file => file.resize(256 << 20))
+  report = tasks.isolated(
+    limits: tasks.Limits { memory: 8 << 20 },
+    () => logchain.check(grants.readable(folder)),
+  )
+  ensure(report.verdict() == :torn and report.chain[0].torn_at == 85, "the hole isn't torn")
 }
 
 fn check_special_files(folder: Path) {
