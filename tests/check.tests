@@ -38,6 +38,19 @@ test "swapped files are out of order" {
   ]
 }
 
+test "however the files are shuffled, just the moved ones are out of order" (
+  swaps: List<(u8, u8)>,
+) {
+  files = log_files(6)
+  var order: List<Int> = [1, 2, 3, 4, 5, 6]
+  for (a, b) in swaps { order.swap(Int(a) % 6, Int(b) % 6) }
+  for at, number in order { Fs.files[name_of(at + 1)] = files[number - 1] }
+  report = check_disk()
+  expect report.replaced == [] and report.missing == [] and report.unparsed == []
+  expect chained(report) == [6, 5, 4, 3, 2, 1].filter(number => order[number - 1] == number)
+  expect report.out_of_order.all(file => Fs.files[file.name] == files[file.belongs_at - 1])
+}
+
 test "a file that's rewritten with the same header and fresh hashes is replaced" {
   Fs.files[name_of(1)] = log_files(1, "gate")[0]
   expect check_disk().replaced == [Replaced { name: name_of(1), reason: :head_differs }]

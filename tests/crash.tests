@@ -96,3 +96,21 @@ test "checks that run during the writing never report tampering" {
 
   expect chained(check_disk()) == [3, 2, 1]
 }
+
+test "a power cut never gets entries accused, whatever their sizes and bytes" (
+  sizes: List<u16>,
+  fill: u8,
+  seed: u16,
+) {
+  logs = grants.fake_folder()
+  for round in 0..3 {
+    var writer = Writer.resume(check_disk())
+    logs.save(writer.file_name(), writer.header_entry())
+    for size in sizes.first_items(4) {
+      logs.append(writer.file_name(), writer.next_entry(List.filled(Int(size) % 3000, fill)))
+    }
+
+    Disk.restart(Int(seed) + round)
+    expect check_disk().verdict() is not :tampered
+  }
+}
