@@ -35,15 +35,11 @@ pub proof fn rules_carry_over(report: Report, files: [File], log: [List<u8>]) {
 
   changed_files_are_accused(report, files, log)
   other_files_are_chained(report, files, log)
+
+  // A torn first entry has a header's length or none, so only zeros can follow where that ends.
   prove every file in log {
     if scan.ends_soundly(file) and scan.sound_size_of(file) == 0 { holds_no_entry(file) }
-  } by {
-    torn_header_holds_no_entry(file)
   }
-}
-
-proof fn torn_header_holds_no_entry(file: [u8]) {
-  claim if scan.ends_soundly(file) and scan.sound_size_of(file) == 0 { holds_no_entry(file) }
 }
 
 proof fn changed_files_are_accused(report: Report, files: [File], log: [List<u8>]) {
@@ -119,7 +115,6 @@ proof fn file_of_log_is_chained(report: Report, files: [File], log: [List<u8>], 
   file = file_numbered(files, log, at + 1)
   prove every each in files { fits_in(log, chain.number_of(each) - 1) }
   prove chain.is_upheld(file, files) or chain.is_newest(file, files)
-  link_carries_over(report, file, log)
 }
 
 proof fn changed_file_is_accused(
@@ -170,7 +165,6 @@ proof fn other_file_is_chained(
   if other < log.size - 1 {
     prove chain.is_upheld(file, files)
   } else {
-    prove fits_in(log.with_item_at(at, original), other)
     prove chain.is_newest(file, files)
   }
 

@@ -32,9 +32,7 @@ pub fn Partial.new(previous: Hash, size: Int, start: [u8]) -> Partial {
   var hasher = Sha256.new()
   hasher.add(previous)
   tail = start.last_items(max_tail_size)
-  spec before = hasher
   hasher.add(start[..start.size - tail.size])
-  proof hasher.add_appends_input(before, previous, start[..start.size - tail.size])
   Partial {
     size,
     missing: size - start.size,
@@ -51,17 +49,14 @@ pub fn Partial.add(edit self, piece: [u8]) {
 
   claim @previous == old @previous and @seen == old @seen + piece
 
-  spec hashed = @seen[..@seen.size - @tail.size]
-  proof sector_is_in_a_part(@seen, piece, hashed.size)
+  proof sector_is_in_a_part(@seen, piece, @seen.size - @tail.size)
   @seen = proof_only(@seen + piece)
   @missing -= piece.size
   @tail.extend(piece)
   @has_lost_sector = @has_lost_sector or @tail.contains(lost_sector)
 
   extra = max(@tail.size - max_tail_size, 0)
-  spec before = @hasher
   @hasher.add(@tail[..extra])
-  proof @hasher.add_appends_input(before, @previous + hashed, @tail[..extra])
   @tail.remove_range(0, extra)
 }
 
@@ -96,7 +91,6 @@ pub fn Partial.head_hasher(self) -> Sha256 {
 
   var head = @hasher
   head.add(@tail)
-  proof head.add_appends_input(@hasher, @previous + @seen[..@seen.size - @tail.size], @tail)
   head
 }
 

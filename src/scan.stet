@@ -107,15 +107,7 @@ fn Scanner.push_piece(edit self, piece: [u8]) {
     @sound_size = offset_after(@sound_size, partial.size)
     @state = :between([])
   } else if edit @state is :in_zeros(head) {
-    if entry.is_zeros(piece) {
-      spec before = head
-      head.add(piece)
-      proof if @seen.size < max_hashed_size {
-        head.add_appends_input(before, stop.last_hash + stop.rest, piece)
-      }
-    } else {
-      @state = :malformed
-    }
+    if entry.is_zeros(piece) { head.add(piece) } else { @state = :malformed }
   }
 }
 
