@@ -199,3 +199,15 @@ test "an empty file isn't the newest if a later one was moved below it" {
   _ = folder.swap_remove(5)
   expect report_on(folder).replaced == [Replaced { name: "4", reason: :emptied }]
 }
+
+test "a later file that doesn't vouch for the forged ones doesn't get them believed" {
+  var folder = five_files()
+  (number, added) = each((7, no_header), (8, scan_of(8, log: 2)))
+  folder[number] = added
+  folder[1] = scan_of(6, log: 1)
+  folder[2] = scan_of(5, log: 1)
+  folder[4] = scan_of(4, log: 1)
+  report = report_on(folder)
+  expect chained(report) == "{number} 5 3"
+  expect report.replaced.has(Replaced { name: "4", reason: :head_differs })
+}
