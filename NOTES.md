@@ -19,10 +19,10 @@
 - If a power cut loses a sector, the entry is torn if it's final and its length survived. Otherwise the file is unparsed.
 - A torn file stays in the chain, and is in no list of problems. It's still shown as torn once later files follow it.
 - An older file may be torn only as it was when the next file was started. Any other cut or addition makes it replaced, if the next file records its head.
-- A header isn't believed if its file is sound but replaced, or is damaged and under another number's name. A file that's damaged after its own header still vouches for the one before it, unless a sound file has taken its number and a later file is under its own name. So if that header is forged, the untouched file before it is blamed too.
+- A header isn't believed if its file is sound but replaced, or is damaged and under another number's name. A file that's damaged after its own header still vouches for the one before it, unless the next file vouches for a sound one of that number. So if that header is forged, the untouched file before it is blamed too.
 - A `damaged` file's damage starts at its first malformed entry, or at byte 0 if it has no header. A file with a wrong hash, or with less than a whole header, has a reason of its own.
 - A newest file with less than a whole header, even an empty one, is torn at byte 0, unless it states another length than a header's. An older one is replaced.
 - A file under the wrong name is out of order only if a hash ties it to the log. Otherwise it's replaced, as is a second copy of a file.
-- Files under the wrong names that claim to come last can't get a file blamed for its head if that has its own header. They can get a newest file with no header replaced, and a malformed one too.
+- A file under the wrong name gets one with its own header blamed for its head only if a later file under its own name vouches for it, directly or through others. Without that, it can still get a malformed file replaced, or a newest one with no header.
 - A replaced or unparsed file's number isn't also reported as missing.
 - `Writer.resume` starts a new file, or starts the newest again if its header was torn. It carries on after a malformed newest file, and records no head for it, but refuses to follow one that's replaced, out of order or unreadable.

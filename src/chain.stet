@@ -22,7 +22,7 @@ type Place =
   | unparsed(UnparsedReason)
 
 // The oldest file that the walk has believed so far, and the head that it says comes before it.
-// It's anchored once the walk has believed a file that's under its own name.
+// It's anchored if it's under its own name, or the next file is anchored and records its head.
 data Witness { number: FileNumber, previous: Hash?, is_anchored: Bool }
 
 // What the walk needs to know of the whole folder.
@@ -73,9 +73,9 @@ fn walk(files: [File], survey: Survey) -> Report {
     // The witness is the chain's last link, or an older file.
     invariant if report.chain.last() is some(link) {
       witness is some(later)
-        and later.is_anchored
         and later.number <= link.number
-        and (later.number < link.number or later.previous == link.previous)
+        and (later.number < link.number or later.is_anchored and later.previous == link.previous)
+        and (later.number < link.number - 1 or later.is_anchored or link.previous is none)
     }
 
     invariant if should_pass { report.has_no_problems() }
@@ -218,12 +218,13 @@ fn walking_order(file: File) -> (Int, Int) {
   (-(file.name_number() else 0), 2)
 }
 
-// Anyone can make a header that claims to follow the newest file. So files that are all under other
-// names can't get one blamed that's under its own, or they could hide a change to the one before.
+// Anyone can make a header that claims to follow a file. So it takes an anchored one to get a file
+// blamed that has its own header, or a forgery could hide a change to the file before that.
 fn witness_against(file: File, witness: Witness?) -> Witness? {
   later = try witness
-  is_own_name = file.contents is :scanned(named, scan) and scan.header?.number == named
-  if later.is_anchored or not is_own_name { later } else { none }
+  :scanned(named, scan) = file.contents else return later
+  outranks = not later.is_anchored and scan.header?.number == named and named <= later.number
+  if outranks { none } else { later }
 }
 
 fn place_of(file: File, witness: Witness?, vouched_for: Set<Int>, survey: Survey) -> Place {
@@ -274,10 +275,11 @@ fn witness_from(file: File, place: Place, witness: Witness?) -> Witness? {
   previous = scan.header?.previous
   match place {
     :linked(_) => Witness { number: named, previous, is_anchored: true }
-    :out_of_order(number) => Witness {
-      number,
-      previous,
-      is_anchored: witness?.is_anchored else false,
+    :out_of_order(number) => {
+      is_anchored = witness is some(later)
+        and later.is_anchored
+        and head_expected_of(number, witness) is not none
+      Witness { number, previous, is_anchored }
     }
     :replaced(_) | :unparsed(_) => {
       if scan.is_sound() or scan.header?.number != named or not is_free(named, witness) {

@@ -36,8 +36,8 @@ spec fn is_believed(file: File, witness: Witness?, vouched_for: Set<Int>) -> Boo
   :scanned(number, scan) = file.contents else return true
   recorded = scan.header?.previous else return true
   later = witness else return false
-  later.is_anchored
-    and (later.number < number or later.number == number and later.previous == recorded)
+  (later.number < number or later.number == number and later.previous == recorded)
+    and (later.number < number - 1 or later.is_anchored)
     and (recorded == no_hash or vouched_for.has(number - 1))
 }
 
