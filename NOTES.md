@@ -1,6 +1,10 @@
 # Notes
 
 ## Open questions
+- **Is a wrong hash in the newest file always tampering?** It's `altered_entry` unless the entry has 512 zeros, and `resume` then refuses to go on. A power cut can cause that, against rule 3, if the disk leaves garbage in a lost sector, or the caller split the entry between writes. Those bytes can't be told from an edit. Calling them torn or unparsed would keep rule 3, but an edit to the newest file would no longer be named.
+- **Should a stray file with a log's name count as a later file?** It does, so a text file named 20270107.log beside files 1 to 5 makes 6 to 20270106 missing, and `resume` goes on at 20270108. It can't be told from a newest file whose header was lost. If it didn't count, a removal just before such a file would only be unverified.
+- **Should a folder or a link in an old file's place be tampering?** It's unparsed, so removing a file and leaving a link to a forgery gives the verdict unverified. It could be replaced whenever the next file records its head.
+- **Should a writer record a hash of a malformed file that it carries on after?** It records zeros, so that file and all before it can later be rewritten, and the report stays the same. A hash of its bytes would show that, but changes what a head is.
 - **May file 1 record a head?** No writer makes such a file, and it says that something came before the log's start, so it's taken to be rewritten: it's replaced, as `not_first`. It used to be intact. If a log may carry on from another log's head, that has to go back.
 
 ## What must always hold

@@ -29,7 +29,7 @@ fn main() {
 }
 ```
 
-Sync each file before you create the next, as above. An older file that loses its end in a power cut can't be told from one that someone cut. A log has one writer at a time.
+Sync each file before you create the next, as above. An older file that loses its end in a power cut can't be told from one that someone cut. Append each entry in one write, and not through a buffer that may split it, since an entry that loses less than a sector can't be told from an edited one. Nor can one in which the disk leaves garbage. A log has one writer at a time.
 
 ## The report
 | List | What's in it |
@@ -97,7 +97,7 @@ The rules are written out in src/chain_rules.stet and src/log.stet, and are clai
 - No index or sum in the package's own code can go out of range, short of a file of 2^63 bytes, and the package can't write to the disk. Between chunks, the scan keeps less than 1 KiB of a file's bytes.
 
 ## What's only tested
-- Power cuts that lose unsynced sectors from the middle of a file: that they never get a log accused, also after the writer carries on.
+- Power cuts that leave zeros for unsynced sectors in the middle of a file, where each entry was one write: that they never get a log accused, also after the writer carries on.
 - Checks that run while the log is being written or rotated, and reading from a real disk, with its links and pipes.
 - The memory that a whole check takes.
 - Whether a moved file is out of order or replaced, which list any other bad file goes in, and the reason that a file is unparsed.
