@@ -1,23 +1,20 @@
 # Notes
 
 ## Open questions
-- **Is a wrong hash in the newest file always tampering?** It's `altered_entry` unless the entry has 512 zeros, and `resume` then refuses to go on. A power cut can cause that, against rule 3, if the disk leaves garbage in a lost sector, or the caller split the entry between writes. Those bytes can't be told from an edit. Calling them torn or unparsed would keep rule 3, but an edit to the newest file would no longer be named.
 - **Should a stray file with a log's name count as a later file?** It does, so a text file named 20270107.log beside files 1 to 5 makes 6 to 20270106 missing, and `resume` goes on at 20270108. It can't be told from a newest file whose header was lost. If it didn't count, a removal just before such a file would only be unverified.
-- **Should a folder or a link in an old file's place be tampering?** It's unparsed, so removing a file and leaving a link to a forgery gives the verdict unverified. It could be replaced whenever the next file records its head.
 - **Should a writer record a hash of a malformed file that it carries on after?** It records zeros, so that file and all before it can later be rewritten, and the report stays the same. A hash of its bytes would show that, but changes what a head is.
-- **May file 1 record a head?** No writer makes such a file, and it says that something came before the log's start, so it's taken to be rewritten: it's replaced, as `not_first`. It used to be intact. If a log may carry on from another log's head, that has to go back.
 
 ## What must always hold
 1. No file goes unmentioned: each is in the chain or in exactly one list of problems, once.
 2. If an old file's bytes are changed in any way, while the next file records its head and the later files are untouched, that file is replaced or out of order, and the verdict is tampered. One that's removed while a later file remains is missing. The folder can't show more: someone who also changes or removes the later files can leave a log that's intact, torn or unverified.
-3. A log that nobody touched is never accused, wherever a crash or a power cut stopped it, also after the writer carries on. An entry that was cut off is reported as torn.
+3. A log that nobody touched is never accused, wherever a crash or a power cut stopped it, also after the writer carries on. An entry that was cut off is reported as torn. The limit is an entry in which the disk left garbage, or that the caller split between writes: that may be reported as an altered entry.
 4. Decoding a header never reads past the bytes it's given, and refuses a length that overruns them.
 5. Nothing that a file holds can crash the check.
 6. The check only reads, and only the folder that it's handed.
 
 ## Other rules
-- A name counts only in its exact spelling, so 7.log and 00000007.log.gz are unparsed. So are folders, links and pipes, which aren't opened.
-- A log starts at file 1, so old files that were expired on purpose are reported as missing.
+- A name counts only in its exact spelling, so 7.log and 00000007.log.gz are unparsed. So are folders, links and pipes, which aren't opened, even in an old file's place.
+- A log starts at file 1, so old files that were expired on purpose are reported as missing. File 1 may not record a head, and is replaced, as `not_first`, if it does.
 - The folder is listed twice. A log file that's newer than all those in the first listing is left for the next check.
 - A file is read in chunks of 256 KiB, and is opened by its name for each. One that grows meanwhile is read to at most a chunk past the size that it had, and one that shrinks is judged by what was read.
 - If a power cut loses a sector, the entry is torn if it's final and its length survived. Otherwise the file is unparsed.
