@@ -61,6 +61,7 @@ pub type UnparsedReason =
   | unreadable(FsError)
   | not_a_header          // Its first entry is sound, but holds something else.
   | malformed_entry(Int)  // What's at this offset is neither an entry nor a torn one.
+  | stray                 // It has a log file's name, but lies beyond the log's end.
 
 pub UnparsedReason is Shown {
   fn text(self) -> Text {
@@ -70,6 +71,7 @@ pub UnparsedReason is Shown {
       :unreadable(reason) => "it can't be read ({reason})"
       :not_a_header => "its first entry isn't a header"
       :malformed_entry(at) => "the entry at byte {at} is malformed"
+      :stray => "it's a stray, with a log file's name but beyond the log's end"
     }
   }
 }

@@ -21,7 +21,11 @@ pub unique type Writer {
   claim scan.ending_of(@written) is :clean
   claim @last_hash[..] == scan.stop_of(no_hash, @written).last_hash
 
-pub type WriteError = payload_too_large | out_of_file_numbers | newest_file_not_accepted
+pub type WriteError =
+  | payload_too_large
+  | out_of_file_numbers
+  | newest_file_not_accepted
+  | stray_file
 
 pub WriteError is Shown {
   fn text(self) -> Text {
@@ -30,6 +34,7 @@ pub WriteError is Shown {
       :out_of_file_numbers => "the log has used its last file number"
       :newest_file_not_accepted =>
         "the log's newest file isn't in the chain, so nothing can follow it"
+      :stray_file => "the report lists a stray file under a log's name, so move that file away"
     }
   }
 }

@@ -1,0 +1,91 @@
+// Things that have a log file's name, but lie beyond the log's end.
+
+import logchain { Gap, Replaced, Report, Unparsed, Writer }
+import system { FakeDisk }
+import ./helpers { chained, check_disk, log_files, name_of }
+
+with Fs, Disk, FileInfo, FileControl = FakeDisk.new()
+
+const dated = 20270107
+const text = "started backup\n"
+
+fn put_log(count: Int) {
+  for at, file in log_files(count) { Fs.files[name_of(at + 1)] = file }
+}
+
+fn stray(number: Int) -> Unparsed { Unparsed { name: name_of(number), reason: :stray } }
+
+test "a stray makes nothing missing, and stops the writer until it's moved away" {
+  put_log(3)
+  intact = check_disk()
+  number = each(5, dated, Int.max_value())
+  name = name_of(number)
+  match each(0..4) {
+    0 => Fs.files[name] = text.bytes
+    1 => Fs.files[name] = []
+    2 => Fs.files["{name}/inner"] = []
+    else => {
+      Fs.files[name] = log_files(1)[0]
+      Fs.denied.push(name)
+    }
+  }
+
+  report = check_disk()
+  expect chained(report) == [3, 2, 1] and report.verdict() == :unverified
+  expect report == Report { ..intact, unparsed: [stray(number)] }
+  expect Writer.resume(report) fails :stray_file
+
+  Fs.files.retain((path, _) => not path.starts_with(name))
+  expect check_disk().verdict() == :intact
+  expect Writer.resume(check_disk()).file_name() == name_of(4)
+}
+
+test "a newest file with a torn header is still the newest beside a stray" {
+  put_log(3)
+  Fs.files[name_of(4)] = []
+  Fs.files[name_of(dated)] = text.bytes
+  report = check_disk()
+  expect chained(report) == [4, 3, 2, 1] and report.chain[0].torn_at == 0
+  expect report.unparsed == [stray(dated)] and report.verdict() == :unverified
+  expect Writer.resume(report) fails :stray_file
+}
+
+test "where no file has a header, the log is counted from file 1" {
+  number = each(2, dated)
+  Fs.files[name_of(number)] = text.bytes
+  expect check_disk() == Report { unparsed: [stray(number)] }
+  expect check_disk().verdict() == :unverified
+  expect Writer.resume(check_disk()) fails :stray_file
+
+  Fs.files = Map.of_pairs([(name_of(1), [])])
+  expect chained(check_disk()) == [1] and check_disk().verdict() == :torn
+}
+
+test "a stray doesn't hide a removal" {
+  put_log(5)
+  _ = Fs.files.swap_remove(name_of(4))
+  Fs.files[name_of(dated)] = text.bytes
+  report = check_disk()
+  expect chained(report) == [5, 3, 2, 1] and report.missing == [Gap { first: 4, last: 4 }]
+  expect report.unparsed == [stray(dated)] and report.verdict() == :tampered
+}
+
+test "a removal just before a newest file with no header is only unverified" {
+  put_log(4)
+  _ = Fs.files.swap_remove(name_of(3))
+  Fs.files[name_of(4)].truncate(84)
+  report = check_disk()
+  expect chained(report) == [2, 1] and report.unparsed == [stray(4)]
+  expect report.verdict() == :unverified
+}
+
+test "any valid header carries the log's end up to its file's name" {
+  put_log(3)
+  Fs.files[name_of(6)] = log_files(1, "gate")[0]
+  Fs.files[name_of(7)] = text.bytes
+  Fs.files[name_of(9)] = text.bytes
+  report = check_disk()
+  expect report.replaced == [Replaced { name: name_of(6), reason: :wrong_number(1) }]
+  expect report.missing == [Gap { first: 4, last: 5 }]
+  expect report.unparsed == [stray(9), Unparsed { name: name_of(7), reason: :malformed_entry(0) }]
+}
