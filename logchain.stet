@@ -20,7 +20,8 @@ import ./src/writer
 // Reports on every file in a log folder. It fails only if the folder can't be listed, or the task
 // is canceled. A file that can't be read is reported as unparsed.
 pub fn check(logs: grants.Readable) -> Report fails io.Error uses files.read {
-  // src/chain_rules.stet has the rules for any folder, and src/log.stet those for a log's bytes.
+  // src/strays.stet and src/chain_rules.stet have the rules for any folder, and src/log.stet those
+  // for a log's bytes.
   claim if succeeds { folder.is_report_on_folder(result) }
   claim every files: List<List<u8>> {
     if succeeds and folder.holds_only(files) { log.is_report_on(result, files) }

@@ -16,7 +16,7 @@ pub spec fn is_report_on(report: Report, files: [File]) -> Bool {
 }
 
 // No file is left out, listed twice or made up.
-spec fn lists_each_once(report: Report, files: [File]) -> Bool {
+pub spec fn lists_each_once(report: Report, files: [File]) -> Bool {
   every name: Text {
     report.times_listed(name) == files.count(file => file.name == name)
   }

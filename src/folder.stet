@@ -10,6 +10,7 @@ import ./log
 import ./names
 import ./report { Report }
 import ./scan { Scan, Scanner }
+import ./strays
 
 const chunk_size = 1 << 18
 
@@ -123,7 +124,7 @@ fn scan_file(folder: Readable, name: Str, size: Size) -> Scan fails io.Error {
 pub spec fn is_report_on_folder(report: Report) -> Bool {
   any listed: List<Text> {
     is_listing(listed) and any files: List<File> {
-      are_read_from(files, listed) and chain.is_report_on(report, files)
+      are_read_from(files, listed) and strays.is_report_on(report, files)
     }
   }
 }

@@ -58,6 +58,9 @@ pub fn Writer.resume(checked: Report) -> Writer fails WriteError {
 
   claim if succeeds { records_last_head(result.written, checked) }
 
+  // A stray is never followed, nor left where a later file would be written over it.
+  claim (fails :stray_file) == checked.unparsed.any(file => file.reason is :stray)
+
   // An untouched log can always be carried on, and is still a log.
   claim every files: List<List<u8>> {
     if log.is_log(files) and log.is_report_on(checked, files) {

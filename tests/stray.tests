@@ -89,3 +89,63 @@ test "any valid header carries the log's end up to its file's name" {
   expect report.missing == [Gap { first: 4, last: 5 }]
   expect report.unparsed == [stray(9), Unparsed { name: name_of(7), reason: :malformed_entry(0) }]
 }
+
+// What's under one name.
+type Thing =
+  | nothing
+  | true_file
+  | malformed
+  | moved(u8)
+  | forged(u8)
+  | empty
+  | text
+  | folder
+  | denied
+
+fn put(number: Int, thing: Thing) {
+  name = name_of(number)
+  match thing {
+    :nothing => {}
+    :true_file => Fs.files[name] = log_files(number)[number - 1]
+    :malformed => Fs.files[name] = concat([log_files(number)[number - 1], text])
+    :moved(from) => Fs.files[name] = log_files(12)[Int(from) % 12]
+    :forged(from) => Fs.files[name] = log_files(12, "gate")[Int(from) % 12]
+    :empty => Fs.files[name] = []
+    :text => Fs.files[name] = text.bytes
+    :folder => Fs.files["{name}/inner"] = []
+    :denied => {
+      Fs.files[name] = log_files(1)[0]
+      Fs.denied.push(name)
+    }
+  }
+}
+
+test "whatever the log holds, strays change nothing else in the report" (
+  log: List<Thing>,
+  beyond: List<Thing>,
+) {
+  // The log is files 1 to `end`, of which any may be gone that has a header after it.
+  var end = 0
+  for at, thing in log.first_items(6) {
+    has_header = thing is :true_file | :malformed | :moved(_) | :forged(_)
+    if has_header or thing is not :nothing and at == end {
+      end = at + 1
+      put(end, thing)
+    }
+  }
+
+  without = check_disk()
+  expect without.unparsed.all(file => file.reason is not :stray)
+
+  var strays = List<Unparsed>()
+  for at, thing in beyond.first_items(6) {
+    if thing is :empty | :text | :folder | :denied {
+      put(end + 2 + at, thing)
+      strays.insert(0, stray(end + 2 + at))
+    }
+  }
+
+  report = check_disk()
+  expect report == Report { ..without, unparsed: strays + without.unparsed }
+  if not strays.is_empty() { expect Writer.resume(report) fails :stray_file }
+}
