@@ -1,20 +1,22 @@
 # Notes
 
 ## Open questions
-- **Should a stray file with a log's name count as a later file?** It does, so a text file named 20270107.log beside files 1 to 5 makes 6 to 20270106 missing, and `resume` goes on at 20270108. It can't be told from a newest file whose header was lost. If it didn't count, a removal just before such a file would only be unverified.
 - **Should a writer record a hash of a malformed file that it carries on after?** It records zeros, so that file and all before it can later be rewritten, and the report stays the same. A hash of its bytes would show that, but changes what a head is.
 
 ## What must always hold
 1. No file goes unmentioned: each is in the chain or in exactly one list of problems, once.
-2. If an old file's bytes are changed in any way, while the next file records its head and the later files are untouched, that file is replaced or out of order, and the verdict is tampered. One that's removed while a later file remains is missing. The folder can't show more: someone who also changes or removes the later files can leave a log that's intact, torn or unverified.
+2. If an old file's bytes are changed in any way, while the next file records its head and the later files are untouched, that file is replaced or out of order, and the verdict is tampered. One that's removed while a later file remains is missing, unless no later file has a header: those are then strays, and the verdict is unverified. The folder can't show more: someone who also changes or removes the later files can leave a log that's intact, torn or unverified.
 3. A log that nobody touched is never accused, wherever a crash or a power cut stopped it, also after the writer carries on. An entry that was cut off is reported as torn. The limit is an entry in which the disk left garbage, or that the caller split between writes: that may be reported as an altered entry.
 4. Decoding a header never reads past the bytes it's given, and refuses a length that overruns them.
 5. Nothing that a file holds can crash the check.
 6. The check only reads, and only the folder that it's handed.
+7. A stray changes nothing that's reported of the other files, and is never followed or written over.
 
 ## Other rules
 - A name counts only in its exact spelling, so 7.log and 00000007.log.gz are unparsed. So are folders, links and pipes, which aren't opened, even in an old file's place.
 - A log starts at file 1, so old files that were expired on purpose are reported as missing. File 1 may not record a head, and is replaced, as `not_first`, if it does.
+- A file that can't be read to its end doesn't count as having a header, so it may be a stray.
+- Strays come first among the unparsed files, highest name first.
 - The folder is listed twice. A log file that's newer than all those in the first listing is left for the next check.
 - A file is read in chunks of 256 KiB, and is opened by its name for each. One that grows meanwhile is read to at most a chunk past the size that it had, and one that shrinks is judged by what was read.
 - If a power cut loses a sector, the entry is torn if it's final and its length survived. Otherwise the file is unparsed.
@@ -25,5 +27,5 @@
 - A newest file with less than a whole header, even an empty one, is torn at byte 0, unless it states another length than a header's. An older one is replaced.
 - A file under the wrong name is out of order only if a hash ties it to the log. Otherwise it's replaced, as is a second copy of a file.
 - A file under the wrong name gets one with its own header blamed for its head only if a later file under its own name vouches for it, directly or through others. Without that, it can still get a malformed file replaced, or a newest one with no header.
-- A replaced or unparsed file's number isn't also reported as missing.
+- A replaced or unparsed file's number isn't also reported as missing, unless it's a stray, which fills no number.
 - `Writer.resume` starts a new file, or starts the newest again if its header was torn. It carries on after a malformed newest file, and records no head for it, but refuses to follow one that's replaced, out of order or unreadable.

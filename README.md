@@ -38,13 +38,15 @@ Sync each file before you create the next, as above. An older file that loses it
 | `missing` | Runs of file numbers that have no file. |
 | `out_of_order` | Files of this log that are under another name, and the number that each `belongs_at`. |
 | `replaced` | Files that were rewritten, edited, cut, copied or brought from another log, with a `reason`. |
-| `unparsed` | Anything else in the folder, files that are unreadable, and malformed files that nothing vouches for, with a `reason`. |
+| `unparsed` | Anything else in the folder, strays, files that are unreadable, and malformed files that nothing vouches for, with a `reason`. |
 
 An old file that's malformed or doesn't start with a header is replaced if the very next file's header is believed and records a head for it. Its reason is `damaged`, with the byte at which the damage starts. Such a file is unparsed if it's the newest, or if the next file is gone, isn't believed or records no head for it, as when the writer carried on after a power cut.
 
+A log ends at the highest name whose file is seen to begin with a valid header, or at the last of the names that follow that one with no gap. Where no file has a header, the names are counted from file 1. Anything under a log's name beyond that end, such as a text file named 20270107.log, is unparsed as a `stray`, and the rest of the report is as it would be without it. `Writer.resume` fails with `stray_file` until it's moved away.
+
 `verdict()` is `:tampered` if anything is missing, out of order or replaced, and otherwise `:unverified` if anything is unparsed. A log with no problems is `:intact`, or `:torn` if a crash left its mark. A folder with no files is `:empty`.
 
-**What a folder alone can't show.** Nothing vouches for the newest file, and the hashes have no key. So someone can drop the end of the log, or rewrite a file along with every later one. For example, if they empty the newest file and cut the one before it, the verdict is `:torn`, since no header is left to say what that file was. To catch that, keep the `head` of the latest rotated file somewhere else, and see that later chains still have it. Likewise, the files below a break in the chain only vouch for each other, and a forged newest file gets the one before it blamed.
+**What a folder alone can't show.** Nothing vouches for the newest file, and the hashes have no key. So someone can drop the end of the log, or rewrite a file along with every later one. For example, if they empty the newest file and cut the one before it, the verdict is `:torn`, since no header is left to say what that file was. To catch that, keep the `head` of the latest rotated file somewhere else, and see that later chains still have it. Likewise, the files below a break in the chain only vouch for each other, and a forged newest file gets the one before it blamed. A removal just before a newest file with no header gives only `:unverified`, since that file can't be told from a stray.
 
 ## The demo
     stet build demo/main.stet -o tmp/demo
@@ -72,11 +74,14 @@ A final entry is torn if its bytes run out or turn to zeros before its end, or i
 Files are read in chunks, so a check holds only a few of those at a time, however long an entry is, and a small record for each file. It takes time for every byte, even those of a sparse file's holes.
 
 ## What's proved
-The rules are written out in src/chain_rules.stet and src/log.stet, and are claimed of the public `check`. They're about the bytes that the disk gave under each name, for files that don't change during the check.
+The rules are written out in src/strays.stet, src/chain_rules.stet and src/log.stet, and are claimed of the public `check`. They're about the bytes that the disk gave under each name, for files that don't change during the check.
 
 **For any folder**
 - Every name that's in the folder throughout the check is in the report exactly once, in the chain or in one list of problems, and the report has no name that wasn't listed. A log file is left unread only if the disk fails or it isn't a regular file of at most 2^56 bytes. The check fails only if a listing does, or it's canceled.
 - A report is free of problems exactly when the folder holds only log files, numbered from 1 with no gap, every entry but a torn final one hashes correctly, and each header has its own file's number and the previous file's head, or zeros in file 1. Only the newest file may lack a header. The chain is then just those files.
+- Each stray is unparsed as one.
+
+**For any folder, leaving out its strays**
 - The chain runs from newest to oldest, and holds only sound files under their own names, each with its true head and the byte at which it's torn. Where two of them have consecutive numbers, the newer one's header, if it's whole, records the older one's head.
 - A whole or torn newest file is in the chain, whatever state the others are in, unless one of them has a later name. If its own header is torn, no other header may have its number or a later one either. A file is only said to have an altered entry if a complete one has the wrong hash.
 - A sound file with its own header is in the chain if no header records another head for it. That also holds if each such header is in a sound file whose number or head an undisputed file contradicts.
@@ -91,7 +96,7 @@ The rules are written out in src/chain_rules.stet and src/log.stet, and are clai
 
 **The writer and the format**
 - A log gets a report with no problems after any series of entries, rotations, crashes and resumes. That's proved a step at a time, for a caller that saves just the bytes that it's given and syncs as above. A crash here cuts the current file anywhere, and may leave zeros after the cut.
-- `resume` always succeeds on such a log. On any report, its file comes after every log file that's listed, unless it starts a torn header again. It records the last file's head, or zeros if that's malformed or there's none.
+- `resume` always succeeds on such a log, and fails with `stray_file` exactly when the report lists a stray. On any report, its file comes after every log file that's listed, unless it starts a torn header again. It records the last file's head, or zeros if that's malformed or there's none.
 - If a write stops anywhere inside an entry after the header, with or without zeros after it, the file scans as torn, and its earlier entries still count. How the file is split into chunks doesn't change that.
 - Decoding a header never reads outside its bytes or panics, and refuses a length that overruns them. It accepts just the well-formed headers, and reads back what was written.
 - No index or sum in the package's own code can go out of range, short of a file of 2^63 bytes, and the package can't write to the disk. Between chunks, the scan keeps less than 1 KiB of a file's bytes.
@@ -102,4 +107,5 @@ The rules are written out in src/chain_rules.stet and src/log.stet, and are clai
 - The memory that a whole check takes.
 - Whether a moved file is out of order or replaced, which list any other bad file goes in, and the reason that a file is unparsed.
 - Which untouched files stay in the chain when several others are changed, beyond the rule above.
-- When `resume` refuses a log that has problems, and when it carries on.
+- That the rest of a report is exactly the same with and without its strays, beyond the rules above.
+- When `resume` refuses a log that has other problems than a stray, and when it carries on.

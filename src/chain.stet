@@ -314,7 +314,7 @@ fn link_for(name: Str, number: FileNumber, scan: Scan) -> Link {
   Link { name, number, previous: scan.header?.previous, head: scan.head, torn_at }
 }
 
-fn File.name_number(self) -> FileNumber? {
+pub fn File.name_number(self) -> FileNumber? {
   match @contents {
     :scanned(number, _) => number
     :skipped(number, _) => number

@@ -65,7 +65,7 @@ proof fn disputes_ignore_order(a: [File], b: [File]) {
   }
 }
 
-proof fn lower_numbers_exist(files: [File], number: Int) {
+pub proof fn lower_numbers_exist(files: [File], number: Int) {
   require every file in files { has_predecessor(file, files) }
 
   claim every file in files {

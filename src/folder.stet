@@ -48,10 +48,11 @@ pub fn check(folder: Readable) -> Report fails io.Error {
     if holds_only(bytes) { log.are_scans_of(files, bytes) }
   }
 
-  checked = chain.classify(files)
+  checked = strays.classify(files)
   prove every bytes: List<List<u8>> {
     if holds_only(bytes) { log.is_report_on(checked, bytes) }
   } by {
+    strays.none_without_a_gap(checked, files, bytes.size)
     log.rules_carry_over(checked, files, bytes)
   }
 

@@ -5,7 +5,87 @@ must only panic explicitly
 import ./chain { File }
 import ./report { Report, Unparsed }
 
-// The claims are written in terms of these definitions.
+// Reports the strays as unparsed, and the other files as if the strays weren't there.
+pub fn classify(files: [File]) -> Report {
+  claim is_report_on(result, files)
+
+  end = end_of_run(last_with_header(files), files)
+  prove is_past_end(end + 1, files)
+  prove every file in files { is_stray(file, files) == (chain.number_of(file) > end) }
+  prove if chain.is_untouched(files) { files.all(file => chain.number_of(file) <= end) } by {
+    chain.lower_numbers_exist(files, end + 1)
+  }
+
+  others = files.filter(file => (file.name_number() else 0) <= end)
+  prove identical(others, files.filter(file => not is_stray(file, files)))
+  prove if files.count(file => is_stray(file, files)) == 0 { identical(others, files) }
+  rest = chain.classify(others)
+  strays = unparsed_after(end, files)
+  prove strays.size == files.count(file => is_stray(file, files))
+  prove lists_strays(strays, files)
+  prove (strays + rest.unparsed)[..strays.size] == strays
+  prove (strays + rest.unparsed)[strays.size..] == rest.unparsed
+  prove every name: Text {
+    files.count(file => file.name == name)
+      == strays.count(file => file.name == name) + others.count(file => file.name == name)
+  }
+
+  Report { ..rest, unparsed: strays + rest.unparsed }
+}
+
+fn unparsed_after(end: Int, files: [File]) -> List<Unparsed> {
+  spec beyond = files.filter(file => chain.number_of(file) > end)
+  claim result.size == beyond.size
+  claim every file in beyond { result.has(Unparsed { name: file.name, reason: :stray }) }
+  claim every name: Text {
+    result.count(file => file.name == name) == beyond.count(file => file.name == name)
+  }
+
+  files
+    .filter(file => (file.name_number() else 0) > end)
+    .sorted_by(file => -(file.name_number() else 0))
+    .map(file => Unparsed { name: file.name, reason: :stray })
+}
+
+// The highest name whose file begins with a valid header, or 0 if there's none.
+fn last_with_header(files: [File]) -> Int {
+  claim result >= 0
+    and every file in files { chain.number_of(file) <= result or not has_header(file) }
+  claim result == 0 or any file in files { chain.number_of(file) == result and has_header(file) }
+
+  var last = 0
+  for file in files {
+    if file.contents is :scanned(number, scan) and scan.header is not none {
+      last = max(last, number)
+    }
+  }
+
+  last
+}
+
+// The last of the names that follow `start` with no gap, or `start` if none does.
+fn end_of_run(start: Int, files: [File]) -> Int {
+  require start >= 0
+
+  claim result >= start and every file in files { chain.number_of(file) != result + 1 }
+  claim every number in start..result {
+    any file in files { chain.number_of(file) == number + 1 }
+  }
+
+  numbers = files.filter_map(file => file.name_number()).sorted()
+  var end = start
+  for at, number in numbers {
+    invariant end >= start and every other in numbers[..at] { other != end + 1 }
+    invariant end == start or numbers[..at].has(end)
+    invariant every other in start..end { numbers.any(next => next - 1 == other) }
+
+    if number - 1 == end { end = number }
+  }
+
+  end
+}
+
+// The claims above are written in terms of these definitions.
 
 // The strays come first among the unparsed files, and the rest is a report on the other files.
 pub spec fn is_report_on(report: Report, files: [File]) -> Bool {
@@ -39,4 +119,20 @@ spec fn is_past_end(gap: Int, files: [File]) -> Bool {
 
 spec fn has_header(file: File) -> Bool {
   file.contents is :scanned(_, scan) and scan.header is not none
+}
+
+// Where the names have no gap, the chain's rules are about all of the files.
+pub proof fn none_without_a_gap(report: Report, files: [File], count: Int) {
+  require is_report_on(report, files)
+  require every file in files { chain.number_of(file) <= count }
+  require every number in 1..=count {
+    any file in files { chain.number_of(file) == number }
+  }
+
+  claim chain.is_report_on(report, files)
+
+  prove every file in files { not is_stray(file, files) }
+  prove files.count(file => is_stray(file, files)) == 0
+
+  filter_all(files, file => not is_stray(file, files))
 }

@@ -49,7 +49,7 @@ pub fn Writer.new() -> Writer {
 
 // Carries on the log that was just checked, in a new file, so that a torn entry stays as it was
 // left. As with `rotate`, sync the last file first. If a crash tore the newest file's header, that
-// file holds no entries, and the writer starts it again.
+// file holds no entries, and the writer starts it again. It refuses while the folder has a stray.
 pub fn Writer.resume(checked: Report) -> Writer fails WriteError {
   // Whatever the report says, the new file is after all that it lists, but for a torn header.
   claim if succeeds {
@@ -70,6 +70,7 @@ pub fn Writer.resume(checked: Report) -> Writer fails WriteError {
     }
   }
 
+  if checked.unparsed.any(file => file.reason is :stray) { fail :stray_file }
   highest = highest_number(checked)
   is_header_torn =
     checked.chain.first() is some(link) and link.number == highest and link.previous is none

@@ -42,7 +42,7 @@ test "a writer won't follow or overwrite a newest file that wasn't accepted" {
   match each(0..4) {
     0 => Fs.files[name_of(3)][100] ^= 1
     1 => Fs.denied.push(name_of(3))
-    2 => Fs.files[name_of(5)] = []
+    2 => for number in 4..=5 { Fs.files[name_of(number)] = [] }
     else => {
       _ = Fs.files.swap_remove(name_of(3))
       Fs.files[name_of(1)] = log_files(3)[2]

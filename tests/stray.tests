@@ -36,6 +36,7 @@ test "a stray makes nothing missing, and stops the writer until it's moved away"
   expect Writer.resume(report) fails :stray_file
 
   Fs.files.retain((path, _) => not path.starts_with(name))
+  _ = Fs.folders.swap_remove(name)
   expect check_disk().verdict() == :intact
   expect Writer.resume(check_disk()).file_name() == name_of(4)
 }
