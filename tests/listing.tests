@@ -21,6 +21,15 @@ test "a file that the listing passed over while the log rotated isn't missing" {
   expect chained(report).last_items(4) == [4, 3, 2, 1]
 }
 
+test "a stray doesn't get a file that the second listing passed over reported as missing" {
+  Fs.files[name_of(99)] = []
+  list_next([1, 2, 99])
+  list_next([1, 2, 4, 99])
+  report = check_disk()
+  expect report.missing == [] and report.verdict() == :unverified
+  expect chained(report) == [2, 1]
+}
+
 // Up to three files are created while a listing runs, and it has those that it `sees`.
 data Listing { created: u8, sees: [Bool; 3] }
 
