@@ -17,7 +17,7 @@
 - A log starts at file 1, so old files that were expired on purpose are reported as missing. File 1 may not record a head, and is replaced, as `not_first`, if it does.
 - A file that can't be read to its end doesn't count as having a header, so it may be a stray.
 - Strays come first among the unparsed files, highest name first.
-- The folder is listed twice. A log file that's newer than all those in the first listing is left for the next check.
+- The folder is listed twice. A file under a log's name that only the second listing has is left for the next check, unless the first has a later one that isn't a stray.
 - A file is read in chunks of 256 KiB, and is opened by its name for each. One that grows meanwhile is read to at most a chunk past the size that it had, and one that shrinks is judged by what was read.
 - If a power cut loses a sector, the entry is torn if it's final and its length survived. Otherwise the file is unparsed.
 - A torn file stays in the chain, and is in no list of problems. It's still shown as torn once later files follow it.

@@ -103,7 +103,7 @@ The rules are written out in src/strays.stet, src/chain_rules.stet and src/log.s
 
 ## What's only tested
 - Power cuts that leave zeros for unsynced sectors in the middle of a file, where each entry was one write: that they never get a log accused, also after the writer carries on.
-- Checks that run while the log is being written or rotated, and reading from a real disk, with its links and pipes.
+- Checks that run while the log is being written or rotated, with or without a stray, and reading from a real disk, with its links and pipes.
 - The memory that a whole check takes.
 - Whether a moved file is out of order or replaced, which list any other bad file goes in, and the reason that a file is unparsed.
 - Which untouched files stay in the chain when several others are changed, beyond the rule above.

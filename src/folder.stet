@@ -28,22 +28,39 @@ pub fn check(folder: Readable) -> Report fails io.Error {
 
   claim if fails error { error.reason is :canceled or Readable.list_names failed _ }
 
-  listed = names_in(folder)
-  prove every bytes: List<List<u8>> {
-    if holds_only(bytes) { listings_agree() }
-  }
-
-  var files = List<File>()
-  for at, name in listed {
+  // `list` would leave out a name that it can't look up, and the report has to mention each one.
+  first = folder.list_names(".")
+  second = folder.list_names(".")
+  var found = List<File>()
+  for at, name in second {
     invariant every other: Text {
-      files.count(file => file.name == other) == listed[..at].count_of(other)
+      found.count(file => file.name == other) == second[..at].count_of(other)
     }
 
-    invariant are_read_from(files, listed[..at])
+    invariant are_read_from(found, second[..at])
 
-    files.push(File { name, contents: contents_of(folder, name) })
+    found.push(File { name, contents: contents_of(folder, name) })
   }
 
+  prove every file in found { is_read_from(file.contents, file.name) }
+  prove every bytes: List<List<u8>> {
+    if holds_only(bytes) { log.are_scans_of(found, bytes) }
+  }
+
+  prove every bytes: List<List<u8>> {
+    if holds_only(bytes) {
+      every file in found { first.has(file.name) }
+    }
+  }
+
+  files = without_latecomers(found, first)
+  spec kept = files.map(file => file.name)
+  prove every name: Text {
+    kept.count_of(name) == files.count(file => file.name == name)
+  }
+
+  prove is_listing(kept)
+  prove are_read_from(files, kept)
   prove every bytes: List<List<u8>> {
     if holds_only(bytes) { log.are_scans_of(files, bytes) }
   }
@@ -60,18 +77,24 @@ pub fn check(folder: Readable) -> Report fails io.Error {
 }
 
 // A listing may pass over a file that's created while it runs, and still have the next one. So the
-// first only finds the newest file, and the second has all that were created before that.
-fn names_in(folder: Readable) -> List<Text> fails io.Error {
-  claim if succeeds { is_listing(result) }
-  claim if succeeds and listings_agree() {
-    any Readable.list_names(_, _) returned whole { result == whole }
+// first only finds the log's newest file, and the second has all that were created before that. A
+// later file that the first listing lacked is left for the next check.
+fn without_latecomers(files: [File], first_listing: [Text]) -> List<File> {
+  claim every file in result { files.has(file) }
+  claim every name: Text {
+    count = result.count(file => file.name == name)
+    count == files.count(file => file.name == name) or count == 0 and not first_listing.has(name)
   }
 
-  claim fails == (Readable.list_names failed _)
+  claim if files.all(file => first_listing.has(file.name)) { identical(result, files) }
 
-  // `list` would leave out a name that it can't look up, and the report has to mention each one.
-  newest = folder.list_names(".").filter_map(name => names.number_in(name)).max() else 0
-  folder.list_names(".").filter(name => (names.number_in(name) else 0) <= newest)
+  early_names = Set.of(first_listing)
+  early = files.filter(file => early_names.has(file.name))
+
+  // A stray isn't the newest file, and a latecomer's header can't make it one.
+  end = strays.end_of_run(strays.last_with_header(early), files)
+  newest = early.filter_map(file => file.name_number()).filter(number => number <= end).max() else 0
+  files.filter(file => early_names.has(file.name) or (names.number_in(file.name) else 0) <= newest)
 }
 
 fn contents_of(folder: Readable, name: Str) -> Contents fails io.Error {
@@ -137,14 +160,6 @@ spec fn is_listing(listed: [Text]) -> Bool {
       listed.count_of(name) == whole.count_of(name)
         or not listed.has(name)
           and any Readable.list_names(_, _) returned other { not other.has(name) }
-    }
-  }
-}
-
-spec fn listings_agree() -> Bool {
-  every Readable.list_names(_, _) returned one {
-    every Readable.list_names(_, _) returned other {
-      every name in one { other.has(name) }
     }
   }
 }

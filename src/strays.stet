@@ -48,7 +48,7 @@ fn unparsed_after(end: Int, files: [File]) -> List<Unparsed> {
 }
 
 // The highest name whose file begins with a valid header, or 0 if there's none.
-fn last_with_header(files: [File]) -> Int {
+pub fn last_with_header(files: [File]) -> Int {
   claim result >= 0
     and every file in files { chain.number_of(file) <= result or not has_header(file) }
   claim result == 0 or any file in files { chain.number_of(file) == result and has_header(file) }
@@ -64,7 +64,7 @@ fn last_with_header(files: [File]) -> Int {
 }
 
 // The last of the names that follow `start` with no gap, or `start` if none does.
-fn end_of_run(start: Int, files: [File]) -> Int {
+pub fn end_of_run(start: Int, files: [File]) -> Int {
   require start >= 0
 
   claim result >= start and every file in files { chain.number_of(file) != result + 1 }
