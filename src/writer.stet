@@ -58,6 +58,13 @@ pub fn Writer.resume(checked: Report) -> Writer fails WriteError {
 
   claim if succeeds { records_last_head(result.written, checked) }
 
+  // The new header vouches for every byte of the file before it, whatever state that's in.
+  claim every files: List<List<u8>> {
+    if succeeds and log.is_report_on(checked, files) {
+      header.previous_of(result.written) == log.head_before(files, header.number_of(result.written) - 1)
+    }
+  }
+
   // A stray is never followed, nor left where a later file would be written over it.
   claim (fails :stray_file) == checked.unparsed.any(file => file.reason is :stray)
 

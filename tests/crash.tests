@@ -42,21 +42,51 @@ test "a power cut at any point of the writing is never reported as tampering" (s
 // Each run writes one file, of which the power cut keeps `size` bytes and loses some sectors.
 data Run { size: u16, is_lost: [Bool; 6] }
 
+fn write_until_cut(run: Run) {
+  var writer = Writer.resume(check_disk()), file = writer.header_entry()
+  for _ in 0..2 { file.extend(writer.next_entry("door opened ".repeat(100))) }
+  for sector, is_lost in run.is_lost {
+    if is_lost {
+      file[sector * 512..min(sector * 512 + 512, file.size)].fill(0)
+    }
+  }
+
+  file.truncate(run.size)
+  Fs.files[writer.file_name()] = file
+}
+
 test "a log is never accused, however many power cuts the writer carries on after" (
   runs: List<Run>,
 ) {
   for run in runs.first_items(5) {
-    var writer = Writer.resume(check_disk()), file = writer.header_entry()
-    for _ in 0..2 { file.extend(writer.next_entry("door opened ".repeat(100))) }
-    for sector, is_lost in run.is_lost {
-      if is_lost {
-        file[sector * 512..min(sector * 512 + 512, file.size)].fill(0)
-      }
-    }
-
-    file.truncate(run.size)
-    Fs.files[writer.file_name()] = file
+    write_until_cut(run)
     expect check_disk().verdict() is not :tampered
+  }
+}
+
+// Where it starts, how many bytes go, and what takes their place.
+data Splice { at: u16, size: u16, added: List<u8> }
+
+test "whatever a power cut left of a file, any change shows once the next header is written" (
+  runs: List<Run>,
+  splice: Splice,
+) {
+  for run in runs.first_items(5) { write_until_cut(run) }
+  writer = Writer.resume(check_disk())
+  Fs.files[writer.file_name()] = writer.header_entry()
+
+  for number in 1..Fs.files.size {
+    // A file that lost its header vouches for nothing.
+    _ = logchain.decode_header(Fs.files[name_of(number + 1)]) catch _ { continue }
+    original = copy Fs.files[name_of(number)]
+    start = Int(splice.at) % (original.size + 1)
+    end = min(start + splice.size, original.size)
+    changed = concat([original[..start], splice.added, original[end..]])
+    Fs.files[name_of(number)] = changed
+    report = check_disk()
+    expect report.replaced.any(file => file.name == name_of(number)) == (changed != original)
+    expect (report.verdict() == :tampered) == (changed != original)
+    Fs.files[name_of(number)] = original
   }
 }
 
