@@ -1,12 +1,12 @@
 # Notes
 
 ## Open questions
-- **Should a writer record a hash of a malformed file that it carries on after?** It records zeros, so that file and all before it can later be rewritten, and the report stays the same. A hash of its bytes would show that, but changes what a head is.
+None.
 
 ## What must always hold
 1. No file goes unmentioned: each is in the chain or in exactly one list of problems, once.
-2. If an old file's bytes are changed in any way, while the next file records its head and the later files are untouched, that file is replaced or out of order, and the verdict is tampered. One that's removed while a later file remains is missing, unless no later file has a header: those are then strays, and the verdict is unverified. The folder can't show more: someone who also changes or removes the later files can leave a log that's intact, torn or unverified.
-3. A log that nobody touched is never accused, wherever a crash or a power cut stopped it, also after the writer carries on. An entry that was cut off is reported as torn. The limit is an entry in which the disk left garbage, or that the caller split between writes: that may be reported as an altered entry.
+2. If an old file's bytes are changed in any way, while the next file records its head and the later files are untouched, that file is replaced or out of order, and the verdict is tampered. That includes a malformed file that the writer carried on after. One that's removed while a later file remains is missing, unless no later file has a header: those are then strays, and the verdict is unverified. The folder can't show more: someone who also changes or removes the later files can leave a log that's intact, torn or unverified.
+3. A log that nobody touched is never accused, wherever a crash or a power cut stopped it, however often the writer carries on. An entry that was cut off is reported as torn. The limit is an entry in which the disk left garbage, or that the caller split between writes: that may be reported as an altered entry.
 4. Decoding a header never reads past the bytes it's given, and refuses a length that overruns them.
 5. Nothing that a file holds can crash the check.
 6. The check only reads, and only the folder that it's handed.
@@ -25,7 +25,7 @@
 - A header isn't believed if its file is sound but replaced, or is damaged and under another number's name. A file that's damaged after its own header still vouches for the one before it, unless the next file vouches for a sound one of that number. So if that header is forged, the untouched file before it is blamed too.
 - A `damaged` file's damage starts at its first malformed entry, or at byte 0 if it has no header. A file with a wrong hash, or with less than a whole header, has a reason of its own.
 - A newest file with less than a whole header, even an empty one, is torn at byte 0, unless it states another length than a header's. An older one is replaced.
-- A file under the wrong name is out of order only if a hash ties it to the log. Otherwise it's replaced, as is a second copy of a file.
+- A file under the wrong name is out of order only if a hash ties it to the log, which may be a malformed file's head. Otherwise it's replaced, as is a second copy of a file.
 - A file under the wrong name gets one with its own header blamed for its head only if a later file under its own name vouches for it, directly or through others. Without that, it can still get a malformed file replaced, or a newest one with no header.
 - A replaced or unparsed file's number isn't also reported as missing, unless it's a stray, which fills no number.
-- `Writer.resume` starts a new file, or starts the newest again if its header was torn. It carries on after a malformed newest file, and records no head for it, but refuses to follow one that's replaced, out of order or unreadable.
+- `Writer.resume` starts a new file, or starts the newest again if its header was torn. It carries on after a malformed newest file, and records its head, but refuses to follow one that's replaced, out of order or unreadable.

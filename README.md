@@ -38,15 +38,17 @@ Sync each file before you create the next, as above. An older file that loses it
 | `missing` | Runs of file numbers that have no file. |
 | `out_of_order` | Files of this log that are under another name, and the number that each `belongs_at`. |
 | `replaced` | Files that were rewritten, edited, cut, copied or brought from another log, with a `reason`. |
-| `unparsed` | Anything else in the folder, strays, files that are unreadable, and malformed files that nothing vouches for, with a `reason`. |
+| `unparsed` | Anything else in the folder, strays, files that are unreadable, and malformed files that aren't shown to have changed, with a `reason`. |
 
-An old file that's malformed or doesn't start with a header is replaced if the very next file's header is believed and records a head for it. Its reason is `damaged`, with the byte at which the damage starts. Such a file is unparsed if it's the newest, or if the next file is gone, isn't believed or records no head for it, as when the writer carried on after a power cut.
+An old file that's malformed or doesn't start with a header is replaced if the very next file's header is believed and records another head for it. Its reason is `damaged`, with the byte at which the damage starts. Such a file is unparsed if it's the newest, or if the next file is gone, isn't believed or records zeros, as earlier versions of the writer did after a malformed file.
+
+When a power cut leaves the newest file malformed, `Writer.resume` carries on after it, and records its head, which it finds in the report's `malformed_heads`. That file is unparsed for as long as it stays as it was, and any change makes it replaced.
 
 A log ends at the highest name whose file is seen to begin with a valid header, or at the last of the names that follow that one with no gap. Where no file has a header, the names are counted from file 1. Anything under a log's name beyond that end, such as a text file named 20270107.log, is unparsed as a `stray`, and the rest of the report is as it would be without it. `Writer.resume` fails with `stray_file` until it's moved away.
 
 `verdict()` is `:tampered` if anything is missing, out of order or replaced, and otherwise `:unverified` if anything is unparsed. A log with no problems is `:intact`, or `:torn` if a crash left its mark. A folder with no files is `:empty`.
 
-**What a folder alone can't show.** Nothing vouches for the newest file, and the hashes have no key. So someone can drop the end of the log, or rewrite a file along with every later one. For example, if they empty the newest file and cut the one before it, the verdict is `:torn`, since no header is left to say what that file was. To catch that, keep the `head` of the latest rotated file somewhere else, and see that later chains still have it. Likewise, the files below a break in the chain only vouch for each other, and a forged newest file gets the one before it blamed. A removal just before a newest file with no header gives only `:unverified`, since that file can't be told from a stray.
+**What a folder alone can't show.** Nothing vouches for the newest file, and the hashes have no key. So someone can drop the end of the log, or rewrite a file along with every later one. For example, if they empty the newest file and cut the one before it, the verdict is `:torn`, since no header is left to say what that file was. To catch that, keep the `head` of the latest rotated file somewhere else, and see that later chains still have it. Likewise, the files below a break in the chain only vouch for each other, and a forged newest file gets the one before it blamed. A removal just before a newest file with no header gives only `:unverified`, since that file can't be told from a stray. If a malformed file lost its header too, nothing vouches for the file before it, so that one and the earlier ones can be rewritten unseen.
 
 ## The demo
     stet build demo/main.stet -o tmp/demo
@@ -67,7 +69,7 @@ Files are named 00000001.log, 00000002.log and so on, and are never renamed. A f
 | 32 | The SHA-256 of the previous entry's hash (zeros for the first), followed by the three fields above |
 | 1 | A line feed |
 
-The first entry is the header, which `decode_header` reads. Its payload is `LGC1`, the file's number in 8 bytes, and the SHA-256 of the previous file's head (zeros if there's none). A file's head is its last complete entry's hash, followed by any torn bytes, so it covers the whole file.
+The first entry is the header, which `decode_header` reads. Its payload is `LGC1`, the file's number in 8 bytes, and the SHA-256 of the previous file's head (zeros if there's none). A file's head is the hash of the last sound entry before any damage, followed by all the bytes after that entry, so it covers the whole file.
 
 A final entry is torn if its bytes run out or turn to zeros before its end, or if its hash is wrong and it has the 512 zeros of a lost sector. An incomplete first entry is malformed, and not torn, if its length is intact and isn't a header's.
 
@@ -85,9 +87,9 @@ The rules are written out in src/strays.stet, src/chain_rules.stet and src/log.s
 - The chain runs from newest to oldest, and holds only sound files under their own names, each with its true head and the byte at which it's torn. Where two of them have consecutive numbers, the newer one's header, if it's whole, records the older one's head.
 - A whole or torn newest file is in the chain, whatever state the others are in, unless one of them has a later name. If its own header is torn, no other header may have its number or a later one either. A file is only said to have an altered entry if a complete one has the wrong hash.
 - A sound file with its own header is in the chain if no header records another head for it. That also holds if each such header is in a sound file whose number or head an undisputed file contradicts.
-- If a header records a head for the file before it, and that file was read and isn't a sound one with its own number and that head, it's replaced or out of order, and the verdict is `:tampered`. That's proved where the later files are untouched, whole or torn, and no earlier file's header claims a number that's absent from among them.
+- If a header records a head for the file before it, and that file was read and is neither a sound one with its own number and that head nor a malformed one with that head, it's replaced or out of order, and the verdict is `:tampered`. That's proved where the later files are untouched, whole or torn, and no earlier file's header claims a number that's absent from among them.
 - A number is missing if no file has it, by its name or, if it's sound, by its header, and some file is later by both. A file that's there isn't missing: one that's out of order counts where it belongs, and any other under its name.
-- Each accusation fits what's in that file, with the right byte or number. A malformed file is only accused if some header records a head for it.
+- Each accusation fits what's in that file, with the right byte or number. A malformed file is only accused if some header records a head for it that isn't its own.
 
 **For a folder that holds just files 1 to n, all readable**
 - Any change at all to an old file's bytes gets it replaced or out of order, if the next header records its head and the later files are untouched, whatever the earlier ones hold. That leaves out only two versions that hold a collision of SHA-256, or an input that hashes to zeros.
@@ -96,7 +98,7 @@ The rules are written out in src/strays.stet, src/chain_rules.stet and src/log.s
 
 **The writer and the format**
 - A log gets a report with no problems after any series of entries, rotations, crashes and resumes. That's proved a step at a time, for a caller that saves just the bytes that it's given and syncs as above. A crash here cuts the current file anywhere, and may leave zeros after the cut.
-- `resume` always succeeds on such a log, and fails with `stray_file` exactly when the report lists a stray. On any report, its file comes after every log file that's listed, unless it starts a torn header again. It records the last file's head, or zeros if that's malformed or there's none.
+- `resume` always succeeds on such a log, and fails with `stray_file` exactly when the report lists a stray. On any report, its file comes after every log file that's listed, unless it starts a torn header again. It records the head that the report gives for the last file, or zeros if there's none. For a folder of files 1 to n, that's the true head of the file's bytes, even if it's malformed.
 - If a write stops anywhere inside an entry after the header, with or without zeros after it, the file scans as torn, and its earlier entries still count. How the file is split into chunks doesn't change that.
 - Decoding a header never reads outside its bytes or panics, and refuses a length that overruns them. It accepts just the well-formed headers, and reads back what was written.
 - No index or sum in the package's own code can go out of range, short of a file of 2^63 bytes, and the package can't write to the disk. Between chunks, the scan keeps less than 1 KiB of a file's bytes.

@@ -51,6 +51,7 @@ fn walk(files: [File], survey: Survey) -> Report {
   claim misses_removed_files(result, files)
   claim misses_no_others(result, files)
   claim accuses_with_grounds(result, files)
+  claim has_true_malformed_heads(result, files)
 
   spec is_surveyed = is_highest(survey.highest_name, files)
   spec should_pass = is_surveyed and is_untouched(files) and is_newest_first(files)
@@ -64,9 +65,9 @@ fn walk(files: [File], survey: Survey) -> Report {
 
   var report = Report {}, witness: Witness? = none, present = List<FileNumber>()
 
-  // The numbers for which a believed header records a head. The witness alone can't tell, since it
+  // The head that a believed header records for each number. The witness alone can't tell, since it
   // moves on if a file's original turns up under another name.
-  var vouched_for = Set<Int>()
+  var recorded_heads = Map<Int, Hash>()
   for at, file in files {
     invariant is_linked(report.chain)
 
@@ -110,7 +111,7 @@ fn walk(files: [File], survey: Survey) -> Report {
     // So no false header costs an upheld file its place, and it's believed in its turn.
     invariant every each in files[..at] {
       if is_ordered and is_upheld(each, files) {
-        is_chained(report, each) and is_believed(each, witness, vouched_for)
+        is_chained(report, each) and is_believed(each, witness, recorded_heads)
       }
     }
 
@@ -123,7 +124,7 @@ fn walk(files: [File], survey: Survey) -> Report {
     // No untouched file goes unbelieved, so a change to the one before it is caught.
     invariant every each in files[..at] {
       if is_ordered and is_untouched_from(number_of(each), files) {
-        is_believed(each, witness, vouched_for)
+        is_believed(each, witness, recorded_heads)
       }
     }
 
@@ -131,11 +132,13 @@ fn walk(files: [File], survey: Survey) -> Report {
       if is_ordered and is_changed(each, files) { report.accuses(each.name) }
     }
 
-    // A file is only called damaged if some header records a head for it.
+    // A malformed file is only called damaged if some header records another head for it.
     invariant accuses_with_grounds(report, files)
-    invariant every number in vouched_for {
-      any each in files { records_head_of(each, number) }
+    invariant every number, head in recorded_heads {
+      any each in files { recorded_head(each, number) == head }
     }
+
+    invariant has_true_malformed_heads(report, files)
 
     // Each file fills the number in its name or the one in its header.
     invariant every number in present {
@@ -148,7 +151,7 @@ fn walk(files: [File], survey: Survey) -> Report {
     }
 
     heard = witness_against(file, witness)
-    place = place_of(file, heard, vouched_for, survey)
+    place = place_of(file, heard, recorded_heads, survey)
 
     // The file that records a changed one's head comes earlier in the walk.
     prove every next in files {
@@ -158,10 +161,14 @@ fn walk(files: [File], survey: Survey) -> Report {
     prove if is_ordered and is_changed(file, files) { place is :replaced(_) | :out_of_order(_) }
     if witness_from(file, place, heard) is some(next) {
       witness = next
-      if next.previous is some(head) and head != no_hash { vouched_for.add(next.number - 1) }
+      if next.previous is some(head) and head != no_hash { recorded_heads[next.number - 1] = head }
     }
 
     if number_filled_by(file, place) is some(number) { present.push(number) }
+    if place is :unparsed(:malformed_entry(_)) and file.contents is :scanned(number, scan) {
+      report.malformed_heads[number] = scan.head
+    }
+
     record(edit report, file.name, place)
   }
 
@@ -201,7 +208,9 @@ fn survey_of(files: [File]) -> Survey {
   var survey = Survey { highest_name: 0, heads: Set() }
   for file in files {
     survey.highest_name = max(survey.highest_name, file.name_number() else 0)
-    if file.contents is :scanned(_, scan) and scan.is_sound() { survey.heads.add(scan.head) }
+    if file.contents is :scanned(_, scan) and scan.ending is not :mismatch {
+      survey.heads.add(scan.head)
+    }
   }
 
   survey
@@ -227,7 +236,12 @@ fn witness_against(file: File, witness: Witness?) -> Witness? {
   if outranks { none } else { later }
 }
 
-fn place_of(file: File, witness: Witness?, vouched_for: Set<Int>, survey: Survey) -> Place {
+fn place_of(
+  file: File,
+  witness: Witness?,
+  recorded_heads: Map<Int, Hash>,
+  survey: Survey,
+) -> Place {
   (named, scan) = match file.contents {
     :scanned(number, found) => (number, found)
     :skipped(_, reason) => return :unparsed(reason)
@@ -235,8 +249,9 @@ fn place_of(file: File, witness: Witness?, vouched_for: Set<Int>, survey: Survey
 
   if scan.ending is :mismatch { return :replaced(:altered_entry(scan.sound_size)) }
   if parse_failure(scan) is some(reason) {
-    // A power cut can leave a file that doesn't parse, but then the writer records no head for it.
-    if not vouched_for.has(named) { return :unparsed(reason) }
+    // A power cut can leave a file malformed. The writer then records its head, or once left zeros.
+    recorded = recorded_heads.get(named) else return :unparsed(reason)
+    if scan.ending is :malformed and recorded == scan.head { return :unparsed(reason) }
     return :replaced(:damaged(if scan.header is none { 0 } else { scan.sound_size }))
   }
 

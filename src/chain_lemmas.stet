@@ -32,13 +32,13 @@ spec fn is_source_of(witness: Witness, file: File) -> Bool {
 }
 
 // Whether the walk has taken in what this file's header records, if it has one.
-spec fn is_believed(file: File, witness: Witness?, vouched_for: Set<Int>) -> Bool {
+spec fn is_believed(file: File, witness: Witness?, recorded_heads: Map<Int, Hash>) -> Bool {
   :scanned(number, scan) = file.contents else return true
   recorded = scan.header?.previous else return true
   later = witness else return false
   (later.number < number or later.number == number and later.previous == recorded)
     and (later.number < number - 1 or later.is_anchored)
-    and (recorded == no_hash or vouched_for.has(number - 1))
+    and (recorded == no_hash or recorded_heads.get(number - 1) == recorded)
 }
 
 spec fn is_highest(number: Int, files: [File]) -> Bool {

@@ -13,6 +13,7 @@ pub spec fn is_report_on(report: Report, files: [File]) -> Bool {
     and chains_upheld_files(report, files)
     and chains_newest_file(report, files)
     and accuses_with_grounds(report, files)
+    and has_true_malformed_heads(report, files)
 }
 
 // No file is left out, listed twice or made up.
@@ -74,7 +75,7 @@ spec fn chains_newest_file(report: Report, files: [File]) -> Bool {
 }
 
 // Each accusation fits what was found in that file. So a torn entry is never a mismatch, and a file
-// that a power cut left malformed isn't accused unless some header records a head for it.
+// that a power cut left malformed isn't accused unless some header records another head for it.
 spec fn accuses_with_grounds(report: Report, files: [File]) -> Bool {
   (every moved in report.out_of_order {
     any file in files { is_moved(moved, file) }
@@ -84,6 +85,16 @@ spec fn accuses_with_grounds(report: Report, files: [File]) -> Bool {
         file.name == replaced.name and is_true_of(replaced.reason, file, files)
       }
     }
+}
+
+spec fn has_true_malformed_heads(report: Report, files: [File]) -> Bool {
+  every number, head in report.malformed_heads {
+    any file in files { number_of(file) == number and is_malformed_with(head, file) }
+  }
+}
+
+pub spec fn is_malformed_with(head: Hash, file: File) -> Bool {
+  file.contents is :scanned(_, scan) and scan.ending is :malformed and scan.head == head
 }
 
 spec fn is_moved(moved: OutOfOrder, file: File) -> Bool {
@@ -101,7 +112,9 @@ spec fn is_true_of(reason: ReplacedReason, file: File, files: [File]) -> Bool {
     :emptied => is_as_written(file) and scan.header is none
     :damaged(at) => (scan.ending is :malformed or scan.header is none and scan.sound_size > 0)
       and at == (if scan.header is none { 0 } else { scan.sound_size })
-      and any other in files { records_head_of(other, number) }
+      and any other in files {
+        recorded_head(other, number) is some(head) and not is_malformed_with(head, file)
+      }
     :not_first => number == 1
       and has_sound_header(file)
       and scan.header is some(header)
@@ -109,11 +122,11 @@ spec fn is_true_of(reason: ReplacedReason, file: File, files: [File]) -> Bool {
   }
 }
 
-spec fn records_head_of(file: File, number: Int) -> Bool {
-  file.contents is :scanned(_, scan)
-    and scan.header is some(header)
-    and header.number == number + 1
-    and header.previous != no_hash
+// The head that this file's header records for the file of that number, if it records one.
+spec fn recorded_head(file: File, number: Int) -> Hash? {
+  :scanned(_, scan) = file.contents else return none
+  header = scan.header else return none
+  if header.number == number + 1 and header.previous != no_hash { header.previous } else { none }
 }
 
 // Whether the files are what a writer leaves, however often it crashes: one sound file for each
@@ -155,8 +168,8 @@ pub spec fn is_changed(file: File, files: [File]) -> Bool {
     and any next in files { differs_from_record(file, next) }
 }
 
-// Whether `next` records a head for this file, and the file was read and isn't a sound one with
-// its own number and that head.
+// Whether `next` records a head for this file, and the file was read and is neither a sound one
+// with its own number and that head, nor a malformed one with that head.
 pub spec fn differs_from_record(file: File, next: File) -> Bool {
   :scanned(number, scan) = file.contents else return false
   :scanned(next_number, next_scan) = next.contents else return false
@@ -164,6 +177,7 @@ pub spec fn differs_from_record(file: File, next: File) -> Bool {
   next_number == number + 1
     and recorded != no_hash
     and not (is_as_written(file) and scan.header is not none and scan.head == recorded)
+    and not is_malformed_with(recorded, file)
 }
 
 // Whether the files from this name up are as a writer left them, and none of them was moved to an

@@ -3,7 +3,7 @@
 part log_lemmas
 
 import ./chain { File }
-import ./entry { no_hash }
+import ./entry { Hash, no_hash }
 import ./header
 import ./heads
 import ./names
@@ -46,6 +46,7 @@ pub spec fn is_report_on(report: Report, log: [List<u8>]) -> Bool {
     and accuses_changed_files(report, log)
     and chains_all_but_changed_file(report, log)
     and tears_only_empty_files(report, log)
+    and has_true_heads(report, log)
 }
 
 // An untouched log's chain is its files, newest first.
@@ -80,6 +81,16 @@ spec fn tears_only_empty_files(report: Report, log: [List<u8>]) -> Bool {
   every link in report.chain {
     link.previous is not none or log.get(link.number - 1) is some(file) and holds_no_entry(file)
   }
+}
+
+// Each head that a writer may take from the report is that of the file's bytes.
+spec fn has_true_heads(report: Report, log: [List<u8>]) -> Bool {
+  (every link in report.chain { is_head_of(link.head, link.number, log) })
+    and every number, head in report.malformed_heads { is_head_of(head, number, log) }
+}
+
+spec fn is_head_of(head: Hash, number: Int, log: [List<u8>]) -> Bool {
+  1 <= number <= log.size and head[..] == scan.head_of(log[number - 1])
 }
 
 spec fn holds_no_entry(file: [u8]) -> Bool {

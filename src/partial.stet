@@ -85,7 +85,7 @@ pub fn Partial.finish(self) -> Hash fails Fault {
   hash
 }
 
-// Starts on the head of a file that's torn in this entry.
+// Starts on the head of a file that's torn or malformed in this entry.
 pub fn Partial.head_hasher(self) -> Sha256 {
   claim result.has_input(@previous + @seen)
 

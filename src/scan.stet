@@ -20,8 +20,9 @@ pub data Scan {
   header: Header?,  // none unless the first entry is sound, and is a header
   sound_size: Int,  // how many bytes the sound entries take up, counting the header
   ending: Ending,
-  // The hash of the file's head, which is its last sound entry's hash and any torn bytes after it.
-  // Those are included so that nobody can later add bytes to a file and have them pass for a crash.
+  // The hash of the file's head, which is its last sound entry's hash and all the bytes after it.
+  // Those are included so that nobody can later change them and have that pass for a crash. It's
+  // zeros after a mismatch, since no writer follows such a file.
   head: Hash,
 }
 
@@ -31,8 +32,8 @@ pub fn Scan.is_sound(self) -> Bool { @ending is :clean | :torn }
 type State =
   | between(List<u8>)  // This much of the next entry has come, short of its length fields.
   | in_entry(Partial)
-  | in_zeros(Sha256)  // The file is torn if it's zeros to the end. This is hashing its head.
-  | malformed
+  | in_zeros(Sha256)   // The file is torn if it's zeros to the end. This is hashing its head.
+  | malformed(Sha256)  // So is this.
   | mismatch
 
 // Between chunks it holds less than 1 KiB of the file, whatever that contains.
@@ -48,7 +49,7 @@ pub type Scanner {
   claim @sound_size == @seen.size - stop_of(no_hash, @seen).rest.size
   claim is_state_at(@state, stop_of(no_hash, @seen))
   claim @start == @seen[..min(@seen.size, header.entry_size)]
-  claim if @state is :in_zeros(head) and @seen.size < max_hashed_size {
+  claim if @state is :in_zeros(head) | :malformed(head) and @seen.size < max_hashed_size {
     head.has_input(stop_of(no_hash, @seen).last_hash + stop_of(no_hash, @seen).rest)
   }
 
@@ -98,7 +99,7 @@ fn Scanner.push_piece(edit self, piece: [u8]) {
       @state = match fault {
         :blank => :in_zeros(partial.head_hasher())
         :mismatch => :mismatch
-        :malformed | :overrun => :malformed
+        :malformed | :overrun => :malformed(partial.head_hasher())
       }
 
       return
@@ -107,7 +108,10 @@ fn Scanner.push_piece(edit self, piece: [u8]) {
     @sound_size = offset_after(@sound_size, partial.size)
     @state = :between([])
   } else if edit @state is :in_zeros(head) {
-    if entry.is_zeros(piece) { head.add(piece) } else { @state = :malformed }
+    head.add(piece)
+    if not entry.is_zeros(piece) { @state = :malformed(head) }
+  } else if edit @state is :malformed(head) {
+    head.add(piece)
   }
 }
 
@@ -122,7 +126,7 @@ pub fn Scanner.finish(self) -> Scan {
   var ending: Ending = match @state {
     :between(pending) => if pending.is_empty() { :clean } else { :torn }
     :in_entry(_) | :in_zeros(_) => :torn
-    :malformed => :malformed
+    :malformed(_) => :malformed
     :mismatch => :mismatch
   }
 
@@ -133,8 +137,8 @@ pub fn Scanner.finish(self) -> Scan {
   head = match @state {
     :between(pending) => entry.hash_after(@last_hash, pending)
     :in_entry(partial) => partial.head_hasher().digest()
-    :in_zeros(hasher) => hasher.digest()
-    :malformed | :mismatch => no_hash
+    :in_zeros(hasher) | :malformed(hasher) => hasher.digest()
+    :mismatch => no_hash
   }
 
   found: Header? = header.decode(@start) catch _ { none }
@@ -165,7 +169,7 @@ fn state_after(fault: entry.Fault, last_hash: Hash, rest: [u8]) -> State {
   proved require entry.fault_of(last_hash, rest) == some(fault)
 
   claim is_state_at(result, Stop { last_hash: last_hash[..], rest })
-  claim if result is :in_zeros(head) { head.has_input(last_hash[..] + rest) }
+  claim if result is :in_zeros(head) | :malformed(head) { head.has_input(last_hash[..] + rest) }
 
   match fault {
     :overrun => if entry.stated_size(rest) is some(size) {
@@ -173,13 +177,12 @@ fn state_after(fault: entry.Fault, last_hash: Hash, rest: [u8]) -> State {
     } else {
       :between(rest)
     }
-    :blank => {
+    :blank | :malformed => {
       var head = Sha256.new()
       head.add(last_hash)
       head.add(rest)
-      :in_zeros(head)
+      if fault is :blank { :in_zeros(head) } else { :malformed(head) }
     }
-    :malformed => :malformed
     :mismatch => :mismatch
   }
 }
@@ -193,7 +196,9 @@ pub spec fn is_scan_of(scan: Scan, file: [u8]) -> Bool {
   scan.ending == ending_of(file)
     and scan.sound_size == sound_size_of(file)
     and header.is_found_in(scan.header, file)
-    and (not ends_soundly(file) or file.size >= max_hashed_size or scan.head[..] == head_of(file))
+    and (ending_of(file) is :mismatch
+      or file.size >= max_hashed_size
+      or scan.head[..] == head_of(file))
 }
 
 pub spec fn ends_soundly(file: [u8]) -> Bool { ending_of(file) is :clean | :torn }
@@ -238,7 +243,7 @@ spec fn held_by(state: State) -> Int {
   match state {
     :between(pending) => pending.size
     :in_entry(partial) => partial.tail.size
-    :in_zeros(_) | :malformed | :mismatch => 0
+    :in_zeros(_) | :malformed(_) | :mismatch => 0
   }
 }
 
@@ -249,7 +254,7 @@ spec fn is_state_at(state: State, stop: Stop) -> Bool {
     :in_entry(partial) =>
       partial.previous == stop.last_hash and partial.seen == stop.rest and partial.missing > 0
     :in_zeros(_) => fault is some(:blank)
-    :malformed => fault is some(:malformed)
+    :malformed(_) => fault is some(:malformed)
     :mismatch => fault is some(:mismatch)
   }
 }

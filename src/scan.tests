@@ -67,6 +67,15 @@ test "zeros aren't a tear if anything follows them" {
   expect scan_of(wiped, each(1, 1000)).ending == :malformed
 }
 
+test "a malformed file's head covers all that follows its last sound entry" {
+  Sample { bytes, ends } = sample()
+  var damaged = concat([bytes, List.filled(each(0, 600), u8(0)), "x"])
+  damaged[each(ends[0] + 3, ends[1] - 1)] = each(0, 7)  // its length or its end mark
+  found = scan_of(damaged, each(1, 9, 1000))
+  expect found.ending == :malformed
+  expect found.head == sha256(concat([bytes[ends[0] - 33..ends[0] - 1], damaged[ends[0]..]]))
+}
+
 test "a file of sound entries may have no header" {
   found = scan_of(entry.encode(no_hash, "door opened").0)
   expect found.header is none and found.ending == :clean and found.sound_size > 0

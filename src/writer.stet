@@ -61,7 +61,8 @@ pub fn Writer.resume(checked: Report) -> Writer fails WriteError {
   // The new header vouches for every byte of the file before it, whatever state that's in.
   claim every files: List<List<u8>> {
     if succeeds and log.is_report_on(checked, files) {
-      header.previous_of(result.written) == log.head_before(files, header.number_of(result.written) - 1)
+      header.previous_of(result.written)
+        == log.head_before(files, header.number_of(result.written) - 1)
     }
   }
 
@@ -84,12 +85,8 @@ pub fn Writer.resume(checked: Report) -> Writer fails WriteError {
   last_number = if is_header_torn { highest - 1 } else { highest }
   if last_number == 0 { return Writer.new() }
 
-  // A power cut can leave a file that can't be parsed, and so has no head. That mustn't stop the
-  // log.
-  last_name = names.file_name(last_number)
-  if checked.unparsed.any(file => file.name == last_name and file.reason is :malformed_entry(_)) {
-    return following(last_number, no_hash)
-  }
+  // A power cut can leave a file that can't be parsed. That mustn't stop the log.
+  if checked.malformed_heads.get(last_number) is some(head) { return following(last_number, head) }
 
   last = checked.chain.first_where(link => link.number == last_number)
     else fail :newest_file_not_accepted
@@ -195,15 +192,12 @@ spec fn overwrites_nothing(number: Int, report: Report) -> Bool {
   is_above_rejected(above, report) and every link in report.chain { link.number < above }
 }
 
-// The header records the head of the file before it, or zeros if that's malformed or there's none.
+// The header records the head of the file before it, or zeros if there's none.
 spec fn records_last_head(file: [u8], report: Report) -> Bool {
   if not header.starts_with_header(file) { return false }
   last = header.number_of(file) - 1
-  follows_malformed = any each in report.unparsed {
-    names.is_name_of(each.name, last) and each.reason is :malformed_entry(_)
-  }
-
-  if last == 0 or follows_malformed { return header.previous_of(file) == no_hash[..] }
+  if last == 0 { return header.previous_of(file) == no_hash[..] }
+  if report.malformed_heads.get(last) is some(head) { return header.previous_of(file) == head[..] }
   any link in report.chain {
     link.number == last and link.head[..] == header.previous_of(file)
   }
