@@ -14,6 +14,10 @@ fn main() {
   logs = grants.writable("logs")
   report = logchain.check(grants.readable("logs"))
   if report.chain.first() is some(last) { logs.with_open(last.name, file => file.sync()) }
+  if report.unparsed.first() is some(last) and last.reason is :malformed_entry(_) {
+    io.sync("logs/{last.name}")
+  }
+
   var writer = Writer.resume(report)
   for text in ["door opened", "door closed"] {
     logs.save(writer.file_name(), writer.header_entry())
@@ -29,7 +33,7 @@ fn main() {
 }
 ```
 
-Sync each file before you create the next, as above. An older file that loses its end in a power cut can't be told from one that someone cut. Append each entry in one write, and not through a buffer that may split it, since an entry that loses less than a sector can't be told from an edited one. Nor can one in which the disk leaves garbage. A log has one writer at a time.
+Sync each file before you create the next, as above, even a malformed one. An older file that loses its end in a power cut can't be told from one that someone cut. Append each entry in one write, and not through a buffer that may split it, since an entry that loses less than a sector can't be told from an edited one. Nor can one in which the disk leaves garbage. A log has one writer at a time.
 
 ## The report
 | List | What's in it |

@@ -34,6 +34,10 @@ fn add_file(folder: Path, entries: [Text]) {
 
   // The new header vouches for the last file, so that has to be on the disk first.
   if report.chain.first() is some(last) { io.sync("{folder}/{last.name}") }
+  if report.unparsed.first() is some(last) and last.reason is :malformed_entry(_) {
+    io.sync("{folder}/{last.name}")
+  }
+
   logs = grants.writable(folder)
   logs.save(writer.file_name(), writer.header_entry())
   for text in entries { logs.append(writer.file_name(), writer.next_entry(text)) }

@@ -31,3 +31,11 @@ test "a torn log passes, and a tampered one doesn't" {
     "verdict: tampered",
   ]
 }
+
+test "a malformed file is on the disk before a header vouches for it" (seed: u8) {
+  expect run(["add", "logs"]).0 == 0
+  grants.writable("logs").append("00000001.log", "not an entry")
+  expect run(["add", "logs"]).0 == 0
+  Disk.restart(seed)
+  expect run(["check", "logs"]).1.ends_with("verdict: unverified\n")
+}

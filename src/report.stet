@@ -35,12 +35,12 @@ pub data OutOfOrder { name: Text, belongs_at: FileNumber }
 pub data Replaced { name: Text, reason: ReplacedReason }
 
 pub type ReplacedReason =
-  | head_differs  // The next file's header records another head.
-  | altered_entry(Int)  // The complete entry at this offset doesn't match its hash.
+  | head_differs              // The next file's header records another head.
+  | altered_entry(Int)        // The complete entry at this offset doesn't match its hash.
   | wrong_number(FileNumber)  // Its header has this number, and it isn't that file, or is a copy.
-  | emptied  // It stops short of a whole header, and isn't the newest file.
-  | damaged(Int)  // It won't parse from this offset, and the next file has another head.
-  | not_first  // It's file 1, but its header records a head before it.
+  | emptied                   // It stops short of a whole header, and isn't the newest file.
+  | damaged(Int)              // It won't parse from this offset, and another head is recorded.
+  | not_first                 // It's file 1, but its header records a head before it.
 
 pub ReplacedReason is Shown {
   fn text(self) -> Text {

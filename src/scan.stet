@@ -33,7 +33,7 @@ type State =
   | between(List<u8>)  // This much of the next entry has come, short of its length fields.
   | in_entry(Partial)
   | in_zeros(Sha256)   // The file is torn if it's zeros to the end. This is hashing its head.
-  | malformed(Sha256)  // So is this.
+  | malformed(Sha256)  // This is hashing its head too.
   | mismatch
 
 // Between chunks it holds less than 1 KiB of the file, whatever that contains.

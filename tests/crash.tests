@@ -11,6 +11,10 @@ fn write_log() {
   logs = grants.fake_folder()
   report = check_disk()
   if report.chain.first() is some(newest) { sync(logs, newest.name) }
+  if report.unparsed.first() is some(last) and last.reason is :malformed_entry(_) {
+    sync(logs, last.name)
+  }
+
   var writer = Writer.resume(report)
   for _ in 0..3 {
     logs.save(writer.file_name(), writer.header_entry())
