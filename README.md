@@ -92,11 +92,13 @@ The rules are written out in src/strays.stet, src/chain_rules.stet and src/log.s
 - A whole or torn newest file is in the chain, whatever state the others are in, unless one of them has a later name. If its own header is torn, no other header may have its number or a later one either. A file is only said to have an altered entry if a complete one has the wrong hash.
 - A sound file with its own header is in the chain if no header records another head for it. That also holds if each such header is in a sound file whose number or head an undisputed file contradicts.
 - If a header records a head for the file before it, and that file was read and is neither a sound one with its own number and that head nor a malformed one with that head, it's replaced or out of order, and the verdict is `:tampered`. That's proved where the later files are untouched, whole or torn, and no earlier file's header claims a number that's absent from among them.
+- Whatever the other files hold, the verdict is `:tampered` in that case if the header is in the next file by name and has that file's number, even if the rest of that file is damaged.
 - A number is missing if no file has it, by its name or, if it's sound, by its header, and some file is later by both. A file that's there isn't missing: one that's out of order counts where it belongs, and any other under its name.
 - Each accusation fits what's in that file, with the right byte or number. A malformed file is only accused if some header records a head for it that isn't its own.
 
 **For a folder that holds just files 1 to n, all readable**
 - Any change at all to an old file's bytes gets it replaced or out of order, if the next header records its head and the later files are untouched, whatever the earlier ones hold. That leaves out only two versions that hold a collision of SHA-256, or an input that hashes to zeros.
+- Such a change gives the verdict `:tampered` so long as the next file's header is untouched, even if the file was malformed when that was written, or later ones are.
 - If that's the only change, every other file stays in the chain. That leaves out two forgeries, which can get another file blamed: a sound file that claims to be or to follow a newest one whose header is torn, and a damaged one whose header has its own number but another head.
 - A file whose header is reported as torn has only zeros past where that header would end, so no entry is lost when `resume` starts it again.
 

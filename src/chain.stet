@@ -37,10 +37,7 @@ pub fn classify(files: [File]) -> Report {
   prove if is_untouched(sorted) { is_newest_first(sorted) }
   prove is_in_walking_order(sorted)
   proof disputes_ignore_order(files, sorted)
-  prove every file in files {
-    if is_changed(file, files) { is_changed(file, sorted) }
-  }
-
+  proof changes_ignore_order(files, sorted)
   walk(sorted, survey)
 }
 
@@ -60,6 +57,7 @@ fn walk(files: [File], survey: Survey) -> Report {
 
   spec is_ordered = is_in_walking_order(files)
   claim if is_ordered { accuses_changed_files(result, files) }
+  claim if is_ordered { notices_contradictions(result, files) }
   claim if is_ordered { chains_upheld_files(result, files) }
   claim if is_ordered and is_surveyed { chains_newest_file(result, files) }
 
@@ -130,6 +128,15 @@ fn walk(files: [File], survey: Survey) -> Report {
 
     invariant every each in files[..at] {
       if is_ordered and is_changed(each, files) { report.accuses(each.name) }
+    }
+
+    // Until a file is accused, each is under its own name, and each such header is believed.
+    invariant every each in files[..at] {
+      if is_ordered and not report.accuses_any() {
+        claimed_number(each) == number_of(each)
+          and not is_contradicted(each, files)
+          and (not starts_as_named(each, files) or is_believed(each, witness, recorded_heads))
+      }
     }
 
     // A malformed file is only called damaged if some header records another head for it.

@@ -65,6 +65,18 @@ proof fn disputes_ignore_order(a: [File], b: [File]) {
   }
 }
 
+proof fn changes_ignore_order(a: [File], b: [File]) {
+  require is_permutation(a, b)
+
+  claim every file in a {
+    if is_changed(file, a) { is_changed(file, b) }
+  }
+
+  claim every file in a {
+    if is_contradicted(file, a) { is_contradicted(file, b) }
+  }
+}
+
 pub proof fn lower_numbers_exist(files: [File], number: Int) {
   require every file in files { has_predecessor(file, files) }
 

@@ -8,6 +8,7 @@ pub spec fn is_report_on(report: Report, files: [File]) -> Bool {
     and is_linked(report.chain)
     and report.has_no_problems() == is_untouched(files)
     and accuses_changed_files(report, files)
+    and notices_contradictions(report, files)
     and misses_removed_files(report, files)
     and misses_no_others(report, files)
     and chains_upheld_files(report, files)
@@ -33,6 +34,13 @@ spec fn chains_only_sound_files(report: Report, files: [File]) -> Bool {
 spec fn accuses_changed_files(report: Report, files: [File]) -> Bool {
   every file in files {
     if is_changed(file, files) { report.accuses(file.name) }
+  }
+}
+
+// Whatever state the later files are in, such a change gets some file accused.
+spec fn notices_contradictions(report: Report, files: [File]) -> Bool {
+  every file in files {
+    if is_contradicted(file, files) { report.accuses_any() }
   }
 }
 
@@ -166,6 +174,20 @@ pub spec fn is_changed(file: File, files: [File]) -> Bool {
   if claimed_number(file) != number_of(file) { return true }
   is_untouched_from(number_of(file) + 1, files)
     and any next in files { differs_from_record(file, next) }
+}
+
+// Whether the next file has its own header, and that records some other file in this one's place.
+pub spec fn is_contradicted(file: File, files: [File]) -> Bool {
+  any next in files {
+    starts_as_named(next, files) and differs_from_record(file, next)
+  }
+}
+
+// Whether this is the only file of its name, and its header has that number, whatever follows it.
+pub spec fn starts_as_named(file: File, files: [File]) -> Bool {
+  file.contents is :scanned(number, scan)
+    and scan.header?.number == number
+    and every other in files { number_of(other) != number or other == file }
 }
 
 // Whether `next` records a head for this file, and the file was read and is neither a sound one

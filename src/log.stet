@@ -44,6 +44,7 @@ pub spec fn is_report_on(report: Report, log: [List<u8>]) -> Bool {
   report.has_no_problems() == is_log(log)
     and chains_whole_log(report, log)
     and accuses_changed_files(report, log)
+    and notices_changed_files(report, log)
     and chains_all_but_changed_file(report, log)
     and tears_only_empty_files(report, log)
     and has_true_heads(report, log)
@@ -63,6 +64,24 @@ spec fn accuses_changed_files(report: Report, log: [List<u8>]) -> Bool {
       if is_changed(log, at, original) { is_accused(report, at + 1) }
     }
   }
+}
+
+// Some file is accused even if all that's left of the later ones is the header that records this.
+spec fn notices_changed_files(report: Report, log: [List<u8>]) -> Bool {
+  every at in 0..log.size {
+    every original: List<u8> {
+      if differs_from_next_header(log, at, original) { report.accuses_any() }
+    }
+  }
+}
+
+spec fn differs_from_next_header(log: [List<u8>], at: Int, original: List<u8>) -> Bool {
+  0 <= at < log.size - 1
+    and log[at] != original
+    and not heads.break_sha256(log[at], original)
+    and header.starts_with_header(log[at + 1])
+    and header.number_of(log[at + 1]) == at + 2
+    and header.previous_of(log[at + 1]) == scan.head_of(original)
 }
 
 // If no other file was changed, those all stay in the chain.

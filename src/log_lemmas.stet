@@ -34,6 +34,7 @@ pub proof fn rules_carry_over(report: Report, files: [File], log: [List<u8>]) {
   }
 
   changed_files_are_accused(report, files, log)
+  changed_files_are_noticed(report, files, log)
   other_files_are_chained(report, files, log)
 
   // A torn first entry has a header's length or none, so only zeros can follow where that ends.
@@ -53,6 +54,26 @@ proof fn changed_files_are_accused(report: Report, files: [File], log: [List<u8>
     }
   } by {
     changed_file_is_accused(report, files, log, at, original)
+  }
+}
+
+proof fn changed_files_are_noticed(report: Report, files: [File], log: [List<u8>]) {
+  require are_scans_of(files, log), chain.is_report_on(report, files)
+
+  claim notices_changed_files(report, log)
+
+  prove every at in 0..log.size {
+    every original: List<u8> {
+      if differs_from_next_header(log, at, original) { report.accuses_any() }
+    }
+  } by {
+    heads.different_files_have_different_heads(log[at], original)
+    prove chain.starts_as_named(file_numbered(files, log, at + 2), files)
+    prove chain.differs_from_record(
+      file_numbered(files, log, at + 1),
+      file_numbered(files, log, at + 2),
+    )
+    prove chain.is_contradicted(file_numbered(files, log, at + 1), files)
   }
 }
 

@@ -104,6 +104,8 @@ pub spec fn Report.has_no_problems(self) -> Bool {
   @missing.size == 0 and @out_of_order.size == 0 and @replaced.size == 0 and @unparsed.size == 0
 }
 
+pub spec fn Report.accuses_any(self) -> Bool { @out_of_order.size > 0 or @replaced.size > 0 }
+
 pub spec fn Report.is_missing(self, number: Int) -> Bool {
   any gap in @missing { gap.first <= number <= gap.last }
 }
