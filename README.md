@@ -97,6 +97,7 @@ The rules are written out in src/strays.stet, src/chain_rules.stet and src/log.s
 - Each accusation fits what's in that file, with the right byte or number. A malformed file is only accused if some header records a head for it that isn't its own.
 
 **For a folder that holds just files 1 to n, all readable**
+- The verdict isn't `:tampered` if each file is as a writer left it or is malformed, and each header that survives has its own number and the previous file's head, or zeros after a malformed one. That a power cut leaves only such files is just tested.
 - Any change at all to an old file's bytes gets it replaced or out of order, if the next header records its head and the later files are untouched, whatever the earlier ones hold. That leaves out only two versions that hold a collision of SHA-256, or an input that hashes to zeros.
 - Such a change gives the verdict `:tampered` so long as the next file's header is untouched, even if the file was malformed when that was written, or later ones are.
 - If that's the only change, every other file stays in the chain. That leaves out two forgeries, which can get another file blamed: a sound file that claims to be or to follow a newest one whose header is torn, and a damaged one whose header has its own number but another head.

@@ -38,7 +38,14 @@ pub fn classify(files: [File]) -> Report {
   prove is_in_walking_order(sorted)
   proof disputes_ignore_order(files, sorted)
   proof changes_ignore_order(files, sorted)
-  walk(sorted, survey)
+  report = walk(sorted, survey)
+
+  // These steps only keep the proof quick.
+  prove misses_no_others(report, files)
+  prove accuses_with_grounds(report, files)
+  prove chains_newest_file(report, files)
+  prove report.has_no_problems() == is_untouched(files)
+  report
 }
 
 fn walk(files: [File], survey: Survey) -> Report {

@@ -56,7 +56,8 @@ spec fn misses_removed_files(report: Report, files: [File]) -> Bool {
 // A moved file counts where it belongs, and any other under its name. Nothing above them is
 // missing.
 spec fn misses_no_others(report: Report, files: [File]) -> Bool {
-  (every moved in report.out_of_order { not report.is_missing(moved.belongs_at) })
+  (every gap in report.missing { gap.first <= gap.last })
+    and (every moved in report.out_of_order { not report.is_missing(moved.belongs_at) })
     and (every file in files {
       not report.is_missing(number_of(file)) or is_listed_as_moved(report, file)
     })
@@ -111,7 +112,7 @@ spec fn is_moved(moved: OutOfOrder, file: File) -> Bool {
     and moved.belongs_at != number_of(file)
 }
 
-spec fn is_true_of(reason: ReplacedReason, file: File, files: [File]) -> Bool {
+pub spec fn is_true_of(reason: ReplacedReason, file: File, files: [File]) -> Bool {
   :scanned(number, scan) = file.contents else return false
   match reason {
     :head_differs => has_sound_header(file) and claimed_number(file) == number
@@ -131,7 +132,7 @@ spec fn is_true_of(reason: ReplacedReason, file: File, files: [File]) -> Bool {
 }
 
 // The head that this file's header records for the file of that number, if it records one.
-spec fn recorded_head(file: File, number: Int) -> Hash? {
+pub spec fn recorded_head(file: File, number: Int) -> Hash? {
   :scanned(_, scan) = file.contents else return none
   header = scan.header else return none
   if header.number == number + 1 and header.previous != no_hash { header.previous } else { none }
@@ -280,7 +281,7 @@ spec fn is_listed_as_moved(report: Report, file: File) -> Bool {
 }
 
 // The number in a sound file's header, or in the name of any other.
-spec fn claimed_number(file: File) -> Int {
+pub spec fn claimed_number(file: File) -> Int {
   :scanned(number, scan) = file.contents else return number_of(file)
   if scan.ending is :clean | :torn and scan.header is some(header) { header.number } else { number }
 }

@@ -26,6 +26,24 @@ pub spec fn fits_in(log: [List<u8>], at: Int) -> Bool {
     }
 }
 
+// Whether these are files that a writer leaves if power cuts may also make any of them malformed.
+// The header after such a file records its head, or zeros if an earlier version wrote it.
+spec fn is_log_with_damage(log: [List<u8>]) -> Bool {
+  every at in 0..log.size { fits_in_with_damage(log, at) }
+}
+
+spec fn fits_in_with_damage(log: [List<u8>], at: Int) -> Bool {
+  file = log.get(at) else return false
+  if scan.ending_of(file) is :mismatch { return false }
+  if not header.starts_with_header(file) { return is_malformed(file) or fits_in(log, at) }
+  recorded = header.previous_of(file)
+  header.number_of(file) == at + 1
+    and (recorded == head_before(log, at)
+      or at > 0 and is_malformed(log[at - 1]) and recorded == no_hash[..])
+}
+
+spec fn is_malformed(file: [u8]) -> Bool { scan.ending_of(file) is :malformed }
+
 pub spec fn head_before(log: [List<u8>], at: Int) -> [u8] {
   if 0 < at <= log.size { scan.head_of(log[at - 1]) } else { no_hash[..] }
 }
@@ -43,6 +61,7 @@ pub spec fn kept_files(log: [List<u8>]) -> [List<u8>] {
 pub spec fn is_report_on(report: Report, log: [List<u8>]) -> Bool {
   report.has_no_problems() == is_log(log)
     and chains_whole_log(report, log)
+    and spares_damaged_log(report, log)
     and accuses_changed_files(report, log)
     and notices_changed_files(report, log)
     and chains_all_but_changed_file(report, log)
@@ -55,6 +74,11 @@ pub spec fn chains_whole_log(report: Report, log: [List<u8>]) -> Bool {
   not is_log(log)
     or report.chain.size == log.size
       and every at, link in report.chain { is_link_of(link, log.size - at, log[log.size - at - 1]) }
+}
+
+// Power cuts alone never give the verdict tampered.
+spec fn spares_damaged_log(report: Report, log: [List<u8>]) -> Bool {
+  not is_log_with_damage(log) or not report.accuses_any() and report.missing.size == 0
 }
 
 // An old file whose bytes were changed in any way is replaced or out of order.

@@ -33,6 +33,7 @@ pub proof fn rules_carry_over(report: Report, files: [File], log: [List<u8>]) {
     if is_log(log) { whole_log_is_chained(report, files, log) }
   }
 
+  if is_log_with_damage(log) { damaged_log_is_spared(report, files, log) }
   changed_files_are_accused(report, files, log)
   changed_files_are_noticed(report, files, log)
   other_files_are_chained(report, files, log)
@@ -40,6 +41,64 @@ pub proof fn rules_carry_over(report: Report, files: [File], log: [List<u8>]) {
   // A torn first entry has a header's length or none, so only zeros can follow where that ends.
   prove every file in log {
     if scan.ends_soundly(file) and scan.sound_size_of(file) == 0 { holds_no_entry(file) }
+  }
+}
+
+proof fn damaged_log_is_spared(report: Report, files: [File], log: [List<u8>]) {
+  require are_scans_of(files, log), chain.is_report_on(report, files), is_log_with_damage(log)
+
+  claim not report.accuses_any() and report.missing.size == 0
+
+  prove every each in files { fits_in_with_damage(log, chain.number_of(each) - 1) }
+  prove every each in files { chain.claimed_number(each) == chain.number_of(each) }
+  prove report.out_of_order.size == 0
+
+  if report.missing.size > 0 {
+    prove report.is_missing(report.missing[0].first)
+    prove 1 <= report.missing[0].first <= log.size
+    prove chain.number_of(file_numbered(files, log, report.missing[0].first))
+      == report.missing[0].first
+  }
+
+  prove report.missing.size == 0
+  prove every file in files { not report.replaced.any(each => each.name == file.name) } by {
+    file_is_spared(report, files, log, file)
+  }
+}
+
+// A sound file is in the chain, and so in no other list. No header gives grounds against the rest.
+proof fn file_is_spared(report: Report, files: [File], log: [List<u8>], file: File) {
+  require are_scans_of(files, log), chain.is_report_on(report, files), files.has(file)
+  require every each in files { fits_in_with_damage(log, chain.number_of(each) - 1) }
+
+  claim not report.replaced.any(each => each.name == file.name)
+
+  prove every each in files {
+    each.name != file.name or chain.number_of(each) == chain.number_of(file)
+  }
+
+  prove every each in files { each.name != file.name or each == file }
+  prove files.count(each => each.name == file.name) == 1
+  prove report.times_listed(file.name) == 1
+
+  if is_malformed(log[chain.number_of(file) - 1]) {
+    prove every other in files {
+      if chain.recorded_head(other, chain.number_of(file)) is some(head) {
+        chain.is_malformed_with(head, file)
+      }
+    }
+
+    prove every each in report.replaced { not chain.is_true_of(each.reason, file, files) }
+  } else {
+    prove chain.is_as_written(file)
+    prove every other in files {
+      not chain.has_sound_header(file) or not chain.disputes(other, file)
+    }
+
+    prove chain.is_upheld(file, files) or chain.is_newest(file, files)
+    prove chain.is_chained(report, file)
+    prove report.chain.count(link => link.name == file.name) >= 1
+    prove report.replaced.count(each => each.name == file.name) == 0
   }
 }
 
