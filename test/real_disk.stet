@@ -1,5 +1,5 @@
 // Checks logs on the real disk: one of many files, one of large files and entries, one with the
-// largest length, and one with a link and a pipe.
+// largest length, one with a large malformed file, and one with a link and a pipe.
 import file_details
 import grants
 import io
@@ -16,6 +16,7 @@ fn main() {
   io.with_temp_folder(folder => check_many_files(folder))
   io.with_temp_folder(folder => check_large_files(folder))
   io.with_temp_folder(folder => check_largest_length(folder))
+  io.with_temp_folder(folder => check_large_malformed_file(folder))
   io.with_temp_folder(folder => check_special_files(folder))
 }
 
@@ -32,6 +33,11 @@ fn check_many_files(folder: Path) {
   io.remove("{folder}/00005000.log")
   missing = logchain.check(grants.readable(folder)).missing
   ensure(missing == [Gap { first: 5000, last: 5000 }], "the removed file isn't missing")
+
+  for number in 20_270_000..20_280_000 { io.save("{folder}/{number}.log", "", durable: false) }
+  with_strays = logchain.check(grants.readable(folder))
+  ensure(with_strays.missing == missing, "the strays made files missing")
+  ensure(with_strays.unparsed.count(file => file.reason is :stray) == 10_000, "a stray was missed")
 }
 
 fn check_large_files(folder: Path) {
@@ -66,10 +72,31 @@ fn check_largest_length(folder: Path) {
   ensure(report.verdict() == :torn and report.chain[0].torn_at == 85, "the hole isn't torn")
 }
 
+fn check_large_malformed_file(folder: Path) {
+  logs = grants.writable(folder)
+  logs.save("00000001.log", concat([Writer.new().header_entry(), "not an entry"]))
+  logs.with_open("00000001.log", file => file.resize(128 << 20))
+  writer = Writer.resume(logchain.check(grants.readable(folder)))
+  logs.save(writer.file_name(), writer.header_entry())
+  report = tasks.isolated(
+    limits: tasks.Limits { memory: 8 << 20 },
+    () => logchain.check(grants.readable(folder)),
+  )
+  ensure(report.verdict() == :unverified, "the untouched file was accused")
+
+  logs.append("00000001.log", [0])
+  replaced = logchain.check(grants.readable(folder)).replaced
+  ensure(
+    replaced == [Replaced { name: "00000001.log", reason: :damaged(85) }],
+    "its end was missed",
+  )
+}
+
 fn check_special_files(folder: Path) {
   io.save("{folder}/00000001.log", Writer.new().header_entry(), durable: false)
   file_details.make_symlink("00000001.log", "{folder}/00000002.log")
   file_details.make_pipe("{folder}/00000003.log", 0x180)
+  file_details.make_symlink("00000001.log", "{folder}/00000005.log")
   reasons = logchain.check(grants.readable(folder)).unparsed.map(file => file.reason)
-  ensure(reasons == [:not_a_file, :not_a_file], "a link or a pipe was opened")
+  ensure(reasons == [:stray, :not_a_file, :not_a_file], "a link or a pipe was opened")
 }
