@@ -77,7 +77,7 @@ proof fn changes_ignore_order(a: [File], b: [File]) {
   }
 }
 
-pub proof fn lower_numbers_exist(files: [File], number: Int) {
+proof fn lower_numbers_exist(files: [File], number: Int) {
   require every file in files { has_predecessor(file, files) }
 
   claim every file in files {

@@ -112,7 +112,7 @@ spec fn is_moved(moved: OutOfOrder, file: File) -> Bool {
     and moved.belongs_at != number_of(file)
 }
 
-pub spec fn is_true_of(reason: ReplacedReason, file: File, files: [File]) -> Bool {
+spec fn is_true_of(reason: ReplacedReason, file: File, files: [File]) -> Bool {
   :scanned(number, scan) = file.contents else return false
   match reason {
     :head_differs => has_sound_header(file) and claimed_number(file) == number

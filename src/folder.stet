@@ -47,12 +47,6 @@ pub fn check(folder: Readable) -> Report fails io.Error {
     if holds_only(bytes) { log.are_scans_of(found, bytes) }
   }
 
-  prove every bytes: List<List<u8>> {
-    if holds_only(bytes) {
-      every file in found { first.has(file.name) }
-    }
-  }
-
   files = without_latecomers(found, first)
   spec kept = files.map(file => file.name)
   prove every name: Text {
@@ -61,9 +55,6 @@ pub fn check(folder: Readable) -> Report fails io.Error {
 
   prove is_listing(kept)
   prove are_read_from(files, kept)
-  prove every bytes: List<List<u8>> {
-    if holds_only(bytes) { log.are_scans_of(files, bytes) }
-  }
 
   checked = strays.classify(files)
   prove every bytes: List<List<u8>> {

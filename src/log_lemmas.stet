@@ -55,12 +55,10 @@ proof fn damaged_log_is_spared(report: Report, files: [File], log: [List<u8>]) {
 
   if report.missing.size > 0 {
     prove report.is_missing(report.missing[0].first)
-    prove 1 <= report.missing[0].first <= log.size
     prove chain.number_of(file_numbered(files, log, report.missing[0].first))
       == report.missing[0].first
   }
 
-  prove report.missing.size == 0
   prove every file in files { not report.replaced.any(each => each.name == file.name) } by {
     file_is_spared(report, files, log, file)
   }
@@ -87,8 +85,6 @@ proof fn file_is_spared(report: Report, files: [File], log: [List<u8>], file: Fi
         chain.is_malformed_with(head, file)
       }
     }
-
-    prove every each in report.replaced { not chain.is_true_of(each.reason, file, files) }
   } else {
     prove chain.is_as_written(file)
     prove every other in files {
@@ -97,8 +93,6 @@ proof fn file_is_spared(report: Report, files: [File], log: [List<u8>], file: Fi
 
     prove chain.is_upheld(file, files) or chain.is_newest(file, files)
     prove chain.is_chained(report, file)
-    prove report.chain.count(link => link.name == file.name) >= 1
-    prove report.replaced.count(each => each.name == file.name) == 0
   }
 }
 
@@ -132,7 +126,6 @@ proof fn changed_files_are_noticed(report: Report, files: [File], log: [List<u8>
       file_numbered(files, log, at + 1),
       file_numbered(files, log, at + 2),
     )
-    prove chain.is_contradicted(file_numbered(files, log, at + 1), files)
   }
 }
 

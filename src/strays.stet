@@ -12,9 +12,7 @@ pub fn classify(files: [File]) -> Report {
   end = end_of_run(last_with_header(files), files)
   prove is_past_end(end + 1, files)
   prove every file in files { is_stray(file, files) == (chain.number_of(file) > end) }
-  prove if chain.is_untouched(files) { files.all(file => chain.number_of(file) <= end) } by {
-    chain.lower_numbers_exist(files, end + 1)
-  }
+  prove if chain.is_untouched(files) { files.all(file => chain.number_of(file) <= end) }
 
   others = files.filter(file => (file.name_number() else 0) <= end)
   prove identical(others, files.filter(file => not is_stray(file, files)))
@@ -76,8 +74,6 @@ pub fn end_of_run(start: Int, files: [File]) -> Int {
   var end = start
   for at, number in numbers {
     invariant end >= start and every other in numbers[..at] { other != end + 1 }
-    invariant end == start or numbers[..at].has(end)
-    invariant every other in start..end { numbers.any(next => next - 1 == other) }
 
     if number - 1 == end { end = number }
   }
@@ -131,8 +127,5 @@ pub proof fn none_without_a_gap(report: Report, files: [File], count: Int) {
 
   claim chain.is_report_on(report, files)
 
-  prove every file in files { not is_stray(file, files) }
   prove files.count(file => is_stray(file, files)) == 0
-
-  filter_all(files, file => not is_stray(file, files))
 }
