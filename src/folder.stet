@@ -70,7 +70,7 @@ pub fn check(folder: Readable) -> Report fails io.Error {
 // A listing may pass over a file that's created while it runs, and still have the next one. So the
 // first only finds the log's newest file, and the second has all that were created before that. A
 // later file that the first listing lacked is left for the next check.
-fn without_latecomers(files: [File], first_listing: [Text]) -> List<File> {
+fn without_latecomers(take files: List<File>, first_listing: [Text]) -> List<File> {
   claim every file in result { files.has(file) }
   claim every name: Text {
     count = result.count(file => file.name == name)
@@ -80,6 +80,7 @@ fn without_latecomers(files: [File], first_listing: [Text]) -> List<File> {
   claim if files.all(file => first_listing.has(file.name)) { identical(result, files) }
 
   early_names = Set.of(first_listing)
+  if files.all(file => early_names.has(file.name)) { return files }
   early = files.filter(file => early_names.has(file.name))
 
   // A stray isn't the newest file, and a latecomer's header can't make it one.

@@ -14,12 +14,17 @@ pub fn classify(files: [File]) -> Report {
   prove every file in files { is_stray(file, files) == (chain.number_of(file) > end) }
   prove if chain.is_untouched(files) { files.all(file => chain.number_of(file) <= end) }
 
-  others = files.filter(file => (file.name_number() else 0) <= end)
-  prove identical(others, files.filter(file => not is_stray(file, files)))
-  prove if files.count(file => is_stray(file, files)) == 0 { identical(others, files) }
-  rest = chain.classify(others)
   strays = unparsed_after(end, files)
   prove strays.size == files.count(file => is_stray(file, files))
+  prove if strays.size == 0 {
+    identical(files.filter(file => not is_stray(file, files)), files)
+  }
+
+  if strays.is_empty() { return chain.classify(files) }  // That saves a copy of them all.
+
+  others = files.filter(file => (file.name_number() else 0) <= end)
+  prove identical(others, files.filter(file => not is_stray(file, files)))
+  rest = chain.classify(others)
   prove lists_strays(strays, files)
   prove (strays + rest.unparsed)[..strays.size] == strays
   prove (strays + rest.unparsed)[strays.size..] == rest.unparsed
