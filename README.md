@@ -33,7 +33,7 @@ fn main() {
 }
 ```
 
-Sync each file before you create the next, as above, even a malformed one. An older file that loses its end in a power cut can't be told from one that someone cut. Append each entry in one write, and not through a buffer that may split it, since an entry that loses less than a sector can't be told from an edited one. Nor can one in which the disk leaves garbage. A log has one writer at a time.
+Sync each file before you create the next, as above, even a malformed one. An older file that loses its end in a power cut can't be told from one that someone cut. Append each entry in one write, and not through a buffer that may split it, since an entry that loses less than a sector can't be told from an edited one. Nor can one in which the disk leaves garbage. A log has one writer at a time. The writer doesn't see the disk, so if it runs for long, create each file after a `rotate` only if nothing has taken its name since the check.
 
 ## The report
 | List | What's in it |
@@ -46,7 +46,7 @@ Sync each file before you create the next, as above, even a malformed one. An ol
 
 An old file that's malformed or doesn't start with a header is replaced if the very next file's header is believed and records another head for it. Its reason is `damaged`, with the byte at which the damage starts. Such a file is unparsed if it's the newest, or if the next file is gone, isn't believed or records zeros, as earlier versions of the writer did after a malformed file.
 
-When a power cut leaves the newest file malformed, `Writer.resume` carries on after it, and records its head, which it finds in the report's `malformed_heads`. That file is unparsed for as long as it stays as it was, and any change makes it replaced.
+When a power cut leaves the newest file malformed, `Writer.resume` carries on after it, and records its head, which it finds in the report's `malformed_heads`. That file is unparsed for as long as it stays as it was, and any change makes it replaced. Earlier versions of the check take such a file for replaced, so update a program that checks a log before the one that writes it.
 
 A log ends at the highest name whose file is seen to begin with a valid header, or at the last of the names that follow that one with no gap. Where no file has a header, the names are counted from file 1. Anything under a log's name beyond that end, such as a text file named 20270107.log, is unparsed as a `stray`, and the rest of the report is as it would be without it. `Writer.resume` fails with `stray_file` until it's moved away.
 
