@@ -14,8 +14,11 @@ import ./src/entry
 import ./src/folder
 import ./src/header
 import ./src/log
+import ./src/receipt
 import ./src/report
 import ./src/writer
+
+pub type CoveredSize = receipt.CoveredSize
 
 // Reports on every file in a log folder. It fails only if the folder can't be listed, or the task
 // is canceled. A file that can't be read is reported as unparsed.
@@ -44,6 +47,10 @@ pub type Replaced = report.Replaced
 pub type ReplacedReason = report.ReplacedReason
 pub type Unparsed = report.Unparsed
 pub type UnparsedReason = report.UnparsedReason
+
+// How far a log went, to keep somewhere else. It has a `text()`, which `Receipt.parse` reads back.
+pub type Receipt = receipt.Receipt
+pub type ReceiptError = receipt.ReceiptError
 
 // A SHA-256 digest.
 pub type Hash = entry.Hash
