@@ -7,6 +7,7 @@ part chain_lemmas, chain_rules
 import ./entry { Hash, no_hash }
 import ./gaps
 import ./header { FileNumber }
+import ./receipt { Receipt }
 import ./report { Link, OutOfOrder, Replaced, ReplacedReason, Report, Unparsed, UnparsedReason }
 import ./scan { Scan }
 
@@ -45,7 +46,16 @@ pub fn classify(files: [File]) -> Report {
   prove accuses_with_grounds(report, files)
   prove chains_newest_file(report, files)
   prove report.has_no_problems() == is_untouched(files)
-  report
+  new_receipt = receipt_for(report, files)
+  Report { ..report, new_receipt }
+}
+
+fn receipt_for(report: Report, files: [File]) -> Receipt? {
+  if report.verdict() is :tampered { return none }
+  link = try report.chain.first_where(each => each.previous is not none)
+  file = try files.first_where(each => each.name == link.name)
+  :scanned(_, scan) = file.contents else return none
+  scan.receipt()
 }
 
 fn walk(files: [File], survey: Survey) -> Report {

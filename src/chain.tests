@@ -5,7 +5,7 @@ import ./scan { Ending }
 // Stands for the scan of file `number` of a log. Each log has heads of its own.
 fn scan_of(number: FileNumber, log: u8 = 0, ending: Ending = :clean) -> Scan {
   header = Header { number, previous: head_of(number - 1, log) }
-  Scan { header, sound_size: 200, ending, head: head_of(number, log) }
+  Scan { header, sound_size: 200, last_hash: [8; 32], ending, head: head_of(number, log) }
 }
 
 fn head_of(number: Int, log: u8) -> Hash {
@@ -15,7 +15,13 @@ fn head_of(number: Int, log: u8) -> Hash {
   head
 }
 
-const no_header = Scan { header: none, sound_size: 0, ending: :torn, head: [9; 32] }
+const no_header = Scan {
+  header: none,
+  sound_size: 0,
+  last_hash: no_hash,
+  ending: :torn,
+  head: [9; 32],
+}
 
 // An untouched log of five files, by the numbers in their names.
 fn five_files() -> Map<Int, Scan> { Map.of([1, 2, 3, 4, 5], number => (number, scan_of(number))) }
@@ -32,7 +38,8 @@ fn chained(report: Report) -> Text { report.chain.map(link => link.name).join(" 
 test "an untouched log is chained from newest to oldest" {
   report = report_on(five_files())
   expect chained(report) == "5 4 3 2 1"
-  expect report == Report { chain: report.chain } and report.verdict() == :intact
+  new_receipt = Receipt { number: 5, size: 200, hash: [8; 32] }
+  expect report == Report { chain: report.chain, new_receipt } and report.verdict() == :intact
   expect report.chain[0]
     == Link { name: "5", number: 5, previous: head_of(4, 0), head: head_of(5, 0), torn_at: none }
 }

@@ -16,12 +16,17 @@ pub type CoveredSize = Int where it >= header.entry_size
 // header is among them, so it covers all the earlier files too.
 pub data Receipt { number: FileNumber, size: CoveredSize, hash: Hash }
 
-pub type ReceiptError = not_a_receipt
+pub type ReceiptError =
+  | not_a_receipt    // The text isn't one.
+  | tampered         // The report's verdict is that.
+  | no_whole_header  // No file in the report's chain has one.
 
 pub ReceiptError is Shown {
   fn text(self) -> Text {
     match self {
       :not_a_receipt => "the text isn't a receipt, or is mistyped"
+      :tampered => "the log was tampered with, so it gets no receipt"
+      :no_whole_header => "no file in the chain has a whole header, so there's nothing to cover"
     }
   }
 }

@@ -5,6 +5,7 @@ must not panic
 import system { FsError }
 import ./entry { Hash }
 import ./header { FileNumber }
+import ./receipt { Receipt, ReceiptError }
 
 // Each file of the folder is in exactly one of the lists that hold names. All run newest first.
 pub data Report {
@@ -15,6 +16,7 @@ pub data Report {
   unparsed: List<Unparsed> = [],
   // The head of each file that's unparsed as malformed, by its number, for a writer to record.
   malformed_heads: Map<Int, Hash> = Map(),
+  new_receipt: Receipt? = none,  // what `receipt()` gives
 }
 
 // A file that was accepted.
@@ -96,6 +98,13 @@ pub fn Report.verdict(self) -> Verdict {
   if not @unparsed.is_empty() { return :unverified }
   if @chain.is_empty() { return :empty }
   if @chain.any(link => link.torn_at is not none) { :torn } else { :intact }
+}
+
+// Covers the newest file in the chain that has a whole header, up to its last complete entry. Sync
+// that file before you keep the receipt, or a power cut could break it.
+pub fn Report.receipt(self) -> Receipt fails ReceiptError {
+  if @verdict() is :tampered { fail :tampered }
+  @new_receipt else fail :no_whole_header
 }
 
 // The rest of this file is only for claims.

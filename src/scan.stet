@@ -8,6 +8,7 @@ import sha256 { Sha256, sha256_of }
 import ./entry { Hash, no_hash }
 import ./header { Header }
 import ./partial { Partial }
+import ./receipt { CoveredSize, Receipt }
 
 // What follows a file's last sound entry.
 pub type Ending =
@@ -19,15 +20,22 @@ pub type Ending =
 pub data Scan {
   header: Header?,  // none unless the first entry is sound, and is a header
   sound_size: Int,  // how many bytes the sound entries take up, counting the header
+  last_hash: Hash,  // that of the last sound entry
   ending: Ending,
   // The hash of the file's head, which is its last sound entry's hash and all the bytes after it.
   // Those are included so that nobody can later change them and have that pass for a crash. It's
   // zeros after a mismatch, since no writer follows such a file.
   head: Hash,
-}
+} where @header is none or CoveredSize.of(sound_size) is not none
 
 // A tear leaves a file sound, since every entry that was completed is still there.
 pub fn Scan.is_sound(self) -> Bool { @ending is :clean | :torn }
+
+// Covers the file's sound entries, if the first is a header.
+pub fn Scan.receipt(self) -> Receipt? {
+  found = try @header
+  Receipt { number: found.number, size: @sound_size, hash: @last_hash }
+}
 
 type State =
   | between(List<u8>)  // This much of the next entry has come, short of its length fields.
@@ -142,7 +150,7 @@ pub fn Scanner.finish(self) -> Scan {
   }
 
   found: Header? = header.decode(@start) catch _ { none }
-  Scan { header: found, sound_size: @sound_size, ending, head }
+  Scan { header: found, sound_size: @sound_size, last_hash: @last_hash, ending, head }
 }
 
 // Moves `last_hash` past the sound entries at the start of `bytes`. Returns their total size, and
@@ -195,6 +203,7 @@ pub const max_hashed_size = 1 << 59
 pub spec fn is_scan_of(scan: Scan, file: [u8]) -> Bool {
   scan.ending == ending_of(file)
     and scan.sound_size == sound_size_of(file)
+    and scan.last_hash[..] == stop_of(no_hash, file).last_hash
     and header.is_found_in(scan.header, file)
     and (ending_of(file) is :mismatch
       or file.size >= max_hashed_size

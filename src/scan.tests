@@ -26,11 +26,18 @@ fn scan_of(bytes: [u8], chunk_size: Int = 1000) -> Scan {
   scanner.finish()
 }
 
+fn hash_before(end: Int, file: [u8]) -> Hash {
+  var hash = no_hash
+  if end > 0 { hash[..].copy_from(file[end - 33..end - 1]) }
+  hash
+}
+
 test "a whole file ends cleanly, and its head is its last entry's hash" (payloads: List<List<u8>>) {
   bytes = sample_of(payloads).bytes
-  head = sha256(bytes[bytes.size - 33..bytes.size - 1])
+  last_hash = hash_before(bytes.size, bytes)
+  head = sha256(last_hash)
   expect scan_of(bytes)
-    == Scan { header: sample_header, sound_size: bytes.size, ending: :clean, head }
+    == Scan { header: sample_header, sound_size: bytes.size, last_hash, ending: :clean, head }
 }
 
 test "a file that's cut off anywhere is torn, with or without zeros after the cut" {
@@ -39,10 +46,11 @@ test "a file that's cut off anywhere is torn, with or without zeros after the cu
   for cut in 0..=bytes.size {
     file = concat([bytes[..cut], List.filled(zeros, u8(0))])
     sound_size = ends.last_where(end => end <= cut) else 0
-    last_hash = if sound_size == 0 { no_hash[..] } else { file[sound_size - 33..sound_size - 1] }
+    last_hash = hash_before(sound_size, file)
     expect scan_of(file, 50) == Scan {
       header: if sound_size == 0 { none } else { sample_header },
       sound_size,
+      last_hash,
       ending: if sound_size == file.size { :clean } else { :torn },
       head: sha256(concat([last_hash, file[sound_size..]])),
     }

@@ -7,18 +7,20 @@ import ./header { FileNumber, Header }
 import ./laws
 import ./log
 import ./names
+import ./receipt { CoveredSize, Receipt }
 import ./report { Report }
 import ./scan
 
 // It's unique because a copy would write entries that fork the chain.
 pub unique type Writer {
   header: Header,
+  size: CoveredSize,
   last_hash: Hash,
   // What the current file holds, if the caller saves `header_entry` and each `next_entry`.
   pub readonly written: ProofOnly<List<u8>>,
 }
   claim header.encoding(@header).is_prefix_of(@written) and header.is_header_of(@header, @written)
-  claim scan.ending_of(@written) is :clean
+  claim scan.ending_of(@written) is :clean and @size == @written.size
   claim @last_hash[..] == scan.stop_of(no_hash, @written).last_hash
 
 pub type WriteError =
@@ -123,9 +125,16 @@ pub fn Writer.next_entry(edit self, payload: [u8]) -> List<u8> fails WriteError 
   (bytes, hash) = entry.encode(@last_hash, payload)
   proof laws.whole_entry_is_clean(@written, payload)
   proof scan.header_is_final(@header, @written, bytes)
+  @size = @size.checked_add(bytes.size) else panic("no file holds 2^63 bytes")
   @last_hash = hash
   @written = proof_only(@written + bytes)
   bytes
+}
+
+// Covers the current file's header, and each entry since. Save and sync those before you keep the
+// receipt, or a power cut could break it.
+pub fn Writer.receipt(self) -> Receipt {
+  Receipt { number: @header.number, size: @size, hash: @last_hash }
 }
 
 // Moves on to the next file. Sync the current one before you create that, since an older file
@@ -177,7 +186,7 @@ fn starting(first: Header) -> Writer {
   claim result.starts_file(first.number, first.previous)
 
   (bytes, last_hash) = header.encode(first)
-  Writer { header: first, last_hash, written: proof_only(bytes) }
+  Writer { header: first, size: bytes.size, last_hash, written: proof_only(bytes) }
 }
 
 // Whether the current file is just a header, which has this number and records this head.

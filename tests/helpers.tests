@@ -1,7 +1,7 @@
 // Builds logs on the fake disk, through the package's public names alone.
 
 import grants
-import logchain { Report, Writer }
+import logchain { Receipt, Report, Writer }
 
 pub fn name_of(number: Int) -> Text { "{number.zero_pad(8)}.log" }
 
@@ -17,6 +17,13 @@ pub fn log_files(count: Int, topic: Str = "door") -> List<List<u8>> {
   }
 
   files
+}
+
+// The receipt for the first `size` bytes of a file of `log_files`, taken from those bytes.
+pub fn receipt_of(number: Int, size: Int = 189) -> Receipt {
+  var hash: logchain.Hash = [0; 32]
+  hash[..].copy_from(log_files(number)[number - 1][size - 33..size - 1])
+  Receipt { number, size, hash }
 }
 
 pub fn check_disk() -> Report { logchain.check(grants.fake_folder().readable) }

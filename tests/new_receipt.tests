@@ -1,0 +1,65 @@
+// Getting a receipt, from a report or from the writer.
+
+import logchain { Receipt, Writer }
+import system { FakeDisk }
+import ./helpers { check_disk, log_files, name_of, receipt_of }
+
+with Fs, Disk, FileInfo, FileControl = FakeDisk.new()
+
+fn put_log(count: Int) {
+  for at, file in log_files(count) { Fs.files[name_of(at + 1)] = file }
+}
+
+test "the report and the writer give the same receipt for the log's end" {
+  var writer = Writer.new()
+  for number in 1..=3 {
+    if number > 1 { writer.rotate() }
+    Fs.files[writer.file_name()] = writer.header_entry()
+    expect writer.receipt() == receipt_of(number, 85) and check_disk().receipt() == writer.receipt()
+    for text in ["door opened", "door closed"] {
+      Fs.files[writer.file_name()].extend(writer.next_entry(text))
+      expect check_disk().receipt() == writer.receipt()
+    }
+  }
+
+  text = "LGR1 3 189 3bd349c53eb8302b2473913c96491df43ac6bc0aed3220380890d78f742b38f0 384b9485"
+  expect writer.receipt().text() == text and Receipt.parse(text) == receipt_of(3)
+}
+
+test "a resumed writer's receipt covers its new header" {
+  put_log(3)
+  expect Writer.resume(check_disk()).receipt() == receipt_of(4, 85)
+}
+
+test "a report's receipt stops at the last complete entry" {
+  put_log(3)
+  for size in 0..=189 {
+    Fs.files[name_of(3)] = log_files(3)[2][..size]
+    end = [85, 137, 189].last_where(each => each <= size)
+    expect check_disk().receipt() == if end is some(at) { receipt_of(3, at) } else { receipt_of(2) }
+  }
+}
+
+test "a report's receipt passes over a file that's unparsed" {
+  put_log(3)
+  if each(true, false) {
+    Fs.denied.push(name_of(3))
+  } else {
+    Fs.files[name_of(3)].extend("no entry")
+  }
+
+  expect check_disk().verdict() == :unverified and check_disk().receipt() == receipt_of(2)
+}
+
+test "there's no receipt until a file has a whole header" {
+  expect check_disk().receipt() fails :no_whole_header
+  Fs.files[name_of(1)] = log_files(1)[0][..84]
+  expect check_disk().receipt() fails :no_whole_header
+}
+
+test "a tampered log gets no receipt" {
+  put_log(3)
+  _ = Fs.files.swap_remove(name_of(1))
+  expect check_disk().receipt() fails :tampered
+  expect check_disk().new_receipt is none
+}
