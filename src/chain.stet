@@ -26,20 +26,23 @@ type Place =
 // It's anchored if it's under its own name, or the next file is anchored and records its head.
 data Witness { number: FileNumber, previous: Hash?, is_anchored: Bool }
 
-// What the walk needs to know of the whole folder.
+// What the receipts say of the log. It reaches at least the highest receipt's file.
+pub data Known { reach: Int = 0 } where reach >= 0
+
+// What the walk needs to know of the whole folder. The highest name may be a receipt's.
 data Survey { highest_name: Int, heads: Set<Hash> }
 
-pub fn classify(files: [File]) -> Report {
+pub fn classify(files: [File], known: Known = Known {}) -> Report {
   claim is_report_on(result, files)
 
   sorted = files.sorted_by(walking_order)
-  survey = survey_of(files)
+  survey = survey_of(files, known.reach)
   proof order_is_ignored(sorted, files)
   prove if is_untouched(sorted) { is_newest_first(sorted) }
   prove is_in_walking_order(sorted)
   proof disputes_ignore_order(files, sorted)
   proof changes_ignore_order(files, sorted)
-  report = walk(sorted, survey)
+  report = walk(sorted, survey, known)
 
   // These steps only keep the proof quick.
   prove misses_no_others(report, files)
@@ -58,7 +61,7 @@ fn receipt_for(report: Report, files: [File]) -> Receipt? {
   scan.receipt()
 }
 
-fn walk(files: [File], survey: Survey) -> Report {
+fn walk(files: [File], survey: Survey, known: Known) -> Report {
   claim lists_each_once(result, files)
   claim chains_only_sound_files(result, files)
   claim is_linked(result.chain)
@@ -196,7 +199,7 @@ fn walk(files: [File], survey: Survey) -> Report {
     record(edit report, file.name, place)
   }
 
-  report.missing = gaps.below(present)
+  report.missing = gaps.below(present, known.reach)
 
   // There's no gap exactly when each file has a predecessor.
   prove if report.missing.size > 0 { gaps.is_in_gap(report.missing, report.missing[0].first) }
@@ -226,10 +229,10 @@ fn record(edit report: Report, name: Str, place: Place) {
   }
 }
 
-fn survey_of(files: [File]) -> Survey {
+fn survey_of(files: [File], reach: Int) -> Survey {
   claim is_highest(result.highest_name, files)
 
-  var survey = Survey { highest_name: 0, heads: Set() }
+  var survey = Survey { highest_name: reach, heads: Set() }
   for file in files {
     survey.highest_name = max(survey.highest_name, file.name_number() else 0)
     if file.contents is :scanned(_, scan) and scan.ending is not :mismatch {

@@ -26,11 +26,9 @@ const no_header = Scan {
 // An untouched log of five files, by the numbers in their names.
 fn five_files() -> Map<Int, Scan> { Map.of([1, 2, 3, 4, 5], number => (number, scan_of(number))) }
 
-fn report_on(folder: Map<Int, Scan>) -> Report {
-  classify(folder.map((number, scan) => File {
-    name: "{number}",
-    contents: :scanned(number, scan),
-  }))
+fn report_on(folder: Map<Int, Scan>, known: Known = Known {}) -> Report {
+  files = folder.map((number, scan) => File { name: "{number}", contents: :scanned(number, scan) })
+  classify(files, known)
 }
 
 fn chained(report: Report) -> Text { report.chain.map(link => link.name).join(" ") }
@@ -217,4 +215,18 @@ test "a later file that doesn't vouch for the forged ones doesn't get them belie
   report = report_on(folder)
   expect chained(report) == "{number} 5 3"
   expect report.replaced.has(Replaced { name: "4", reason: :head_differs })
+}
+
+test "each number that the log is known to reach is missing if it has no file" {
+  reach = each(6, 7, Int.max_value())
+  report = report_on(five_files(), Known { reach })
+  expect chained(report) == "5 4 3 2 1" and report.missing == [Gap { first: 6, last: reach }]
+  expect report_on(five_files(), Known { reach: each(1, 5) }) == report_on(five_files())
+}
+
+test "an empty file isn't the newest if the log is known to reach further" {
+  var folder = five_files()
+  folder[5] = no_header
+  expect report_on(folder, Known { reach: 6 }).replaced
+    == [Replaced { name: "5", reason: :emptied }]
 }

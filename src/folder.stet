@@ -56,7 +56,7 @@ pub fn check(folder: Readable) -> Report fails io.Error {
   prove is_listing(kept)
   prove are_read_from(files, kept)
 
-  checked = strays.classify(files)
+  checked = strays.classify(files, chain.Known {})
   prove every bytes: List<List<u8>> {
     if holds_only(bytes) { log.is_report_on(checked, bytes) }
   } by {

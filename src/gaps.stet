@@ -5,11 +5,14 @@ must only panic explicitly
 import ./header { FileNumber }
 import ./report { Gap }
 
-// Returns the runs of absent numbers below the highest one that's present, highest first.
-pub fn below(present: [FileNumber]) -> List<Gap> {
+// Returns the runs of absent numbers below the highest one that's present, or up to `reach` if
+// that's higher. The highest run comes first.
+pub fn below(present: [FileNumber], reach: Int = 0) -> List<Gap> {
   claim every number: Int {
     is_in_gap(result, number)
-      == (number >= 1 and not present.has(number) and present.any(other => other > number))
+      == (number >= 1
+        and not present.has(number)
+        and (number <= reach or present.any(other => other > number)))
   }
 
   claim every gap in result { gap.first <= gap.last }
@@ -26,6 +29,7 @@ pub fn below(present: [FileNumber]) -> List<Gap> {
     previous = number
   }
 
+  if previous < reach { gaps.push(Gap { first: previous + 1, last: reach }) }
   gaps.reversed()
 }
 

@@ -28,7 +28,7 @@ pub data Link {
   torn_at: Int?,    // where its incomplete final entry starts, if it has one
 }
 
-// A run of numbers, with both ends included, that are below the newest file's and have no file.
+// A run of numbers, with both ends included, that the log has reached and that have no file.
 pub data Gap { first: FileNumber, last: FileNumber }
 
 // A file that the hashes tie to this log, but under another file's name.

@@ -2,14 +2,15 @@
 
 must only panic explicitly
 
-import ./chain { File }
+import ./chain { File, Known }
 import ./report { Report, Unparsed }
 
 // Reports the strays as unparsed, and the other files as if the strays weren't there.
-pub fn classify(files: [File]) -> Report {
+pub fn classify(files: [File], known: Known) -> Report {
   claim is_report_on(result, files)
 
-  end = end_of_run(last_with_header(files), files)
+  // A receipt counts as a valid header under its file's name.
+  end = end_of_run(max(last_with_header(files), known.reach), files)
   prove is_past_end(end + 1, files)
   prove every file in files { is_stray(file, files) == (chain.number_of(file) > end) }
   prove if chain.is_untouched(files) { files.all(file => chain.number_of(file) <= end) }
@@ -20,11 +21,11 @@ pub fn classify(files: [File]) -> Report {
     identical(files.filter(file => not is_stray(file, files)), files)
   }
 
-  if strays.is_empty() { return chain.classify(files) }  // That saves a copy of them all.
+  if strays.is_empty() { return chain.classify(files, known) }  // That saves a copy of them all.
 
   others = files.filter(file => (file.name_number() else 0) <= end)
   prove identical(others, files.filter(file => not is_stray(file, files)))
-  rest = chain.classify(others)
+  rest = chain.classify(others, known)
   prove lists_strays(strays, files)
   prove (strays + rest.unparsed)[..strays.size] == strays
   prove (strays + rest.unparsed)[strays.size..] == rest.unparsed

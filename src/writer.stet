@@ -157,7 +157,8 @@ pub fn Writer.rotate(edit self) fails WriteError {
   self = following(@header.number, entry.hash_after(@last_hash, []))
 }
 
-// Counts the files that weren't accepted too, since a writer mustn't overwrite evidence.
+// Counts the files that weren't accepted too, since a writer mustn't overwrite evidence, and those
+// that are missing, since it mustn't give their numbers to others.
 fn highest_number(checked: Report) -> Int {
   claim result >= 0
   claim is_above_rejected(result + 1, checked)
@@ -172,6 +173,7 @@ fn highest_number(checked: Report) -> Int {
 
   numbers = rejected.filter_map(name => names.number_in(name))
     + checked.out_of_order.map(file => file.belongs_at)
+    + checked.missing.map(gap => gap.last)
     + checked.chain.map(link => link.number)
 
   numbers.max() else 0
