@@ -26,8 +26,12 @@ type Place =
 // It's anchored if it's under its own name, or the next file is anchored and records its head.
 data Witness { number: FileNumber, previous: Hash?, is_anchored: Bool }
 
-// What the receipts say of the log. It reaches at least the highest receipt's file.
-pub data Known { reach: Int = 0 } where reach >= 0
+// What the receipts say of the log, by the numbers of their files. A file may be in both sets.
+pub data Known {
+  reach: Int = 0,  // the highest
+  broken: Set<Int> = Set(),
+  matched: Set<Int> = Set(),
+} where reach >= 0
 
 // What the walk needs to know of the whole folder. The highest name may be a receipt's.
 data Survey { highest_name: Int, heads: Set<Hash> }
@@ -178,7 +182,8 @@ fn walk(files: [File], survey: Survey, known: Known) -> Report {
     }
 
     heard = witness_against(file, witness)
-    place = place_of(file, heard, recorded_heads, survey)
+    usual = place_of(file, heard, recorded_heads, survey)
+    place = place_by_receipts(file, usual, known)
 
     // The file that records a changed one's head comes earlier in the walk.
     prove every next in files {
@@ -186,7 +191,7 @@ fn walk(files: [File], survey: Survey, known: Known) -> Report {
     }
 
     prove if is_ordered and is_changed(file, files) { place is :replaced(_) | :out_of_order(_) }
-    if witness_from(file, place, heard) is some(next) {
+    if witness_from(file, usual, heard, known) is some(next) {
       witness = next
       if next.previous is some(head) and head != no_hash { recorded_heads[next.number - 1] = head }
     }
@@ -305,6 +310,12 @@ fn place_of(
   }
 }
 
+// A file that's accused anyway keeps its reason.
+fn place_by_receipts(file: File, take usual: Place, known: Known) -> Place {
+  is_broken = file.name_number() is some(number) and known.broken.has(number)
+  if is_broken and usual is :linked(_) | :unparsed(_) { :replaced(:breaks_receipt) } else { usual }
+}
+
 fn parse_failure(scan: Scan) -> UnparsedReason? {
   if scan.ending is :malformed { return :malformed_entry(scan.sound_size) }
   if scan.header is none and scan.sound_size > 0 { :not_a_header } else { none }
@@ -312,11 +323,14 @@ fn parse_failure(scan: Scan) -> UnparsedReason? {
 
 // A file that was put in another's place isn't believed, or it would get an older one blamed too.
 // One that's damaged after its header is, so that its damage can't hide a change to an older one.
-fn witness_from(file: File, place: Place, witness: Witness?) -> Witness? {
+fn witness_from(file: File, usual: Place, witness: Witness?, known: Known) -> Witness? {
   :scanned(named, scan) = file.contents else return none
   previous = scan.header?.previous
-  match place {
-    :linked(_) => Witness { number: named, previous, is_anchored: true }
+  match usual {
+    :linked(_) => {
+      believed: Hash? = if is_doubted(named, known) { none } else { previous }
+      Witness { number: named, previous: believed, is_anchored: true }
+    }
     :out_of_order(number) => {
       is_anchored = witness is some(later)
         and later.is_anchored
@@ -331,6 +345,12 @@ fn witness_from(file: File, place: Place, witness: Witness?) -> Witness? {
       Witness { number: named, previous, is_anchored: true }
     }
   }
+}
+
+// A sound file that breaks a receipt may be a forgery. Its header only counts if it's covered by a
+// receipt that's matched, or if the file before it breaks one too.
+fn is_doubted(number: FileNumber, known: Known) -> Bool {
+  known.broken.has(number) and not known.matched.has(number) and not known.broken.has(number - 1)
 }
 
 // A moved file doesn't count under its name, so renumbering the later files can't hide a removal.

@@ -230,3 +230,52 @@ test "an empty file isn't the newest if the log is known to reach further" {
   expect report_on(folder, Known { reach: 6 }).replaced
     == [Replaced { name: "5", reason: :emptied }]
 }
+
+fn breaking(numbers: [Int]) -> Known {
+  Known { reach: numbers.max() else 0, broken: Set.of(numbers) }
+}
+
+test "a file that breaks a receipt is replaced, even if it's the newest, torn or malformed" {
+  var folder = five_files()
+  number = each(3, 5)
+  folder[number] = scan_of(number, ending: each(:clean, :torn, :malformed))
+  report = report_on(folder, breaking([number]))
+  expect report.replaced == [Replaced { name: "{number}", reason: :breaks_receipt }]
+  expect report.chain.size == 4 and report.unparsed == [] and report.malformed_heads.is_empty()
+}
+
+test "a file that's replaced or out of order anyway keeps that" {
+  var folder = five_files()
+  folder[4] = each(
+    scan_of(4, log: 1),
+    scan_of(4, log: 1, ending: :malformed),
+    scan_of(4, ending: :mismatch),
+    scan_of(5),
+    scan_of(6),
+    no_header,
+  )
+  without = report_on(folder)
+  expect report_on(folder, breaking([4])) == without
+
+  // That's so even if the header that shows it is in a file that breaks a receipt too.
+  report = report_on(folder, breaking([4, 5]))
+  expect report.out_of_order == without.out_of_order
+  expect report.replaced.filter(file => file.name != "5") == without.replaced
+}
+
+test "a forged newest file that breaks a receipt doesn't get the one before it blamed" {
+  var folder = five_files()
+  folder[4] = scan_of(4, ending: each(:clean, :malformed))
+  folder[5] = scan_of(5, log: 1)
+  expect report_on(folder, breaking([5])).replaced
+    == [Replaced { name: "5", reason: :breaks_receipt }]
+}
+
+test "a header that a matched receipt covers is believed, though its file breaks another" {
+  var folder = five_files()
+  folder[4] = scan_of(4, log: 1)
+  expect report_on(folder, Known { ..breaking([5]), matched: Set.of([5]) }).replaced == [
+    Replaced { name: "5", reason: :breaks_receipt },
+    Replaced { name: "4", reason: :head_differs },
+  ]
+}

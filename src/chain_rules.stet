@@ -128,6 +128,7 @@ spec fn is_true_of(reason: ReplacedReason, file: File, files: [File]) -> Bool {
       and has_sound_header(file)
       and scan.header is some(header)
       and header.previous != no_hash
+    :breaks_receipt => true
   }
 }
 

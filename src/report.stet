@@ -43,6 +43,7 @@ pub type ReplacedReason =
   | emptied                   // It stops short of a whole header, and isn't the newest file.
   | damaged(Int)              // It won't parse from this offset, and another head is recorded.
   | not_first                 // It's file 1, but its header records a head before it.
+  | breaks_receipt            // It no longer begins with the bytes that a receipt covers.
 
 pub ReplacedReason is Shown {
   fn text(self) -> Text {
@@ -53,6 +54,7 @@ pub ReplacedReason is Shown {
       :emptied => "it has no whole header, and isn't the newest file"
       :damaged(at) => "its damage starts at byte {at}"
       :not_first => "it's file 1, but its header records a file before it"
+      :breaks_receipt => "it doesn't begin with the bytes that a receipt covers"
     }
   }
 }
