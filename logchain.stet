@@ -37,7 +37,15 @@ pub fn check(logs: grants.Readable) -> Report fails io.Error uses files.read {
   folder.check(logs)
 }
 
-// Has the lists `chain`, `missing`, `out_of_order`, `replaced` and `unparsed`, and a `verdict()`.
+// Checks the folder as `check` does, and also against receipts that were kept for it. The report's
+// `receipts` says of each whether it's matched, unread or broken. Each file is still read once.
+pub fn check_against(logs: grants.Readable, receipts: [Receipt]) -> Report fails io.Error
+    uses files.read {
+  folder.check(logs, receipts)
+}
+
+// Has the lists `chain`, `missing`, `out_of_order`, `replaced` and `unparsed`, a `verdict()` and
+// a `receipt()`.
 pub type Report = report.Report
 pub type Verdict = report.Verdict
 pub type Link = report.Link
@@ -47,6 +55,8 @@ pub type Replaced = report.Replaced
 pub type ReplacedReason = report.ReplacedReason
 pub type Unparsed = report.Unparsed
 pub type UnparsedReason = report.UnparsedReason
+pub type CheckedReceipt = report.CheckedReceipt
+pub type ReceiptStatus = report.ReceiptStatus
 
 // How far a log went, to keep somewhere else. It has a `text()`, which `Receipt.parse` reads back.
 pub type Receipt = receipt.Receipt

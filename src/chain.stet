@@ -11,7 +11,8 @@ import ./receipt { Receipt }
 import ./report { Link, OutOfOrder, Replaced, ReplacedReason, Report, Unparsed, UnparsedReason }
 import ./scan { Scan }
 
-pub data File { name: Text, contents: Contents }
+// `matched` has the receipts for this name whose bytes the file begins with.
+pub data File { name: Text, contents: Contents, matched: List<Receipt> = [] }
 
 // The number is the one in the file's name.
 pub type Contents = scanned(FileNumber, Scan) | skipped(FileNumber?, UnparsedReason)

@@ -6,15 +6,18 @@ import grants { Readable }
 import io
 import ./chain { Contents, File }
 import ./header { FileNumber }
+import ./kept
 import ./log
+import ./matcher { Matcher }
 import ./names
-import ./report { Report }
-import ./scan { Scan, Scanner }
+import ./receipt { Receipt }
+import ./report { Report, UnparsedReason }
+import ./scan { Scan }
 import ./strays
 
 const chunk_size = 1 << 18
 
-pub fn check(folder: Readable) -> Report fails io.Error {
+pub fn check(folder: Readable, receipts: [Receipt] = []) -> Report fails io.Error {
   claim if succeeds {
     any listed: List<Text> {
       is_listing(listed) and every name: Text { result.times_listed(name) == listed.count_of(name) }
@@ -31,6 +34,7 @@ pub fn check(folder: Readable) -> Report fails io.Error {
   // `list` would leave out a name that it can't look up, and the report has to mention each one.
   first = folder.list_names(".")
   second = folder.list_names(".")
+  by_number = receipts.group_by(each => each.number)
   var found = List<File>()
   for at, name in second {
     invariant every other: Text {
@@ -39,7 +43,7 @@ pub fn check(folder: Readable) -> Report fails io.Error {
 
     invariant are_read_from(found, second[..at])
 
-    found.push(File { name, contents: contents_of(folder, name) })
+    found.push(read_file(folder, name, by_number))
   }
 
   prove every file in found { is_read_from(file.contents, file.name) }
@@ -47,16 +51,16 @@ pub fn check(folder: Readable) -> Report fails io.Error {
     if holds_only(bytes) { log.are_scans_of(found, bytes) }
   }
 
-  files = without_latecomers(found, first)
-  spec kept = files.map(file => file.name)
+  files = without_latecomers(found, first, kept.reach_of(receipts))
+  spec listed = files.map(file => file.name)
   prove every name: Text {
-    kept.count_of(name) == files.count(file => file.name == name)
+    listed.count_of(name) == files.count(file => file.name == name)
   }
 
-  prove is_listing(kept)
-  prove are_read_from(files, kept)
+  prove is_listing(listed)
+  prove are_read_from(files, listed)
 
-  checked = strays.classify(files, chain.Known {})
+  checked = kept.classify(files, receipts)
   prove every bytes: List<List<u8>> {
     if holds_only(bytes) { log.is_report_on(checked, bytes) }
   } by {
@@ -69,8 +73,9 @@ pub fn check(folder: Readable) -> Report fails io.Error {
 
 // A listing may pass over a file that's created while it runs, and still have the next one. So the
 // first only finds the log's newest file, and the second has all that were created before that. A
-// later file that the first listing lacked is left for the next check.
-fn without_latecomers(take files: List<File>, first_listing: [Text]) -> List<File> {
+// later file that the first listing lacked is left for the next check, unless a receipt shows
+// that the log had reached it.
+fn without_latecomers(take files: List<File>, first_listing: [Text], reach: Int) -> List<File> {
   claim every file in result { files.has(file) }
   claim every name: Text {
     count = result.count(file => file.name == name)
@@ -84,52 +89,64 @@ fn without_latecomers(take files: List<File>, first_listing: [Text]) -> List<Fil
   early = files.filter(file => early_names.has(file.name))
 
   // A stray isn't the newest file, and a latecomer's header can't make it one.
-  end = strays.end_of_run(strays.last_with_header(early), files)
+  end = strays.end_of_run(max(strays.last_with_header(early), reach), files)
   newest = early.filter_map(file => file.name_number()).filter(number => number <= end).max() else 0
-  files.filter(file => early_names.has(file.name) or (names.number_in(file.name) else 0) <= newest)
+  last = max(newest, reach)
+  files.filter(file => early_names.has(file.name) or (names.number_in(file.name) else 0) <= last)
 }
 
-fn contents_of(folder: Readable, name: Str) -> Contents fails io.Error {
-  claim if succeeds { is_read_from(result, name) }
+fn read_file(folder: Readable, name: Str, by_number: Map<FileNumber, List<Receipt>>) -> File
+    fails io.Error {
+  claim if succeeds { result.name == name and is_read_from(result.contents, name) }
   claim if fails error { error.reason is :canceled }
 
-  number = names.number_in(name) else return :skipped(none, :not_a_log_name)
-  read_log(folder, name, number) catch error {
+  number = names.number_in(name) else return skipped(name, none, :not_a_log_name)
+  read_log(folder, name, number, by_number.get(number) else []) catch error {
     if error.reason is :canceled { fail error }  // That says nothing about the file.
-    :skipped(number, :unreadable(error.reason))
+    skipped(name, number, :unreadable(error.reason))
   }
 }
 
-fn read_log(folder: Readable, name: Str, number: FileNumber) -> Contents fails io.Error {
+fn read_log(folder: Readable, name: Str, number: FileNumber, receipts: [Receipt]) -> File
+    fails io.Error {
   // A pipe could block the check forever, and a link could make two names of one file.
-  stat = folder.stat(name) else return :skipped(number, :unreadable(:missing))
-  if stat.kind is not :file { return :skipped(number, :not_a_file) }
-  size = Size.of(stat.size) else return :skipped(number, :unreadable(:too_large))
-  :scanned(number, scan_file(folder, name, size))
+  stat = folder.stat(name) else return skipped(name, number, :unreadable(:missing))
+  if stat.kind is not :file { return skipped(name, number, :not_a_file) }
+  size = Size.of(stat.size) else return skipped(name, number, :unreadable(:too_large))
+  (found, matched) = scan_file(folder, name, size, receipts)
+  File { name, contents: :scanned(number, found), matched }
+}
+
+fn skipped(name: Str, number: FileNumber?, reason: UnparsedReason) -> File {
+  File { name, contents: :skipped(number, reason) }
 }
 
 // A proof can't see what `read_with` passes on, so this asks for each chunk by its offset. It stops
 // once it's past `size`, or a file that keeps growing would keep the check from ending.
-fn scan_file(folder: Readable, name: Str, size: Size) -> Scan fails io.Error {
+fn scan_file(folder: Readable, name: Str, size: Size, receipts: [Receipt]) -> (Scan, List<Receipt>)
+    fails io.Error {
   claim fails == any Readable.read_bytes_at(_, path, _, _) failed _ { path == name }
   claim every bytes: List<u8> {
     if succeeds and bytes.size == size and reads_agree(name, bytes) {
-      scan.is_scan_of(result, bytes)
+      scan.is_scan_of(result.0, bytes)
     }
   }
 
-  var scanner = Scanner.new(), at: Size = 0
+  var matcher = Matcher.new(receipts), at: Size = 0
   loop {
     invariant at <= size and Readable.read_bytes_at never failed _
     invariant every bytes: List<u8> {
-      if bytes.size == size and reads_agree(name, bytes) { scanner.seen == bytes[..at] }
+      if bytes.size == size and reads_agree(name, bytes) { matcher.scanner.seen == bytes[..at] }
     }
 
     decreases size - at
 
     chunk = folder.read_bytes_at(name, at, chunk_size)
-    scanner.push(chunk)
-    if chunk.size < chunk_size or at + chunk_size > size { return scanner.finish() }
+    matcher.push(at, chunk)
+    if chunk.size < chunk_size or at + chunk_size > size {
+      return (matcher.scanner.finish(), matcher.matched)
+    }
+
     at += chunk_size
   }
 }

@@ -28,7 +28,7 @@ test "a file is read to its last byte, wherever the chunks fall" {
 
 test "a file that has grown since its size was taken isn't followed to its end" {
   put_file(2 * chunk_size)
-  expect scan_file(grants.fake_folder().readable, first_name, 200).ending == :torn
+  expect scan_file(grants.fake_folder().readable, first_name, 200, []).0.ending == :torn
 }
 
 test "a read that fails partway through a file doesn't pass for a tear" {

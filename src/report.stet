@@ -7,7 +7,7 @@ import ./entry { Hash }
 import ./header { FileNumber }
 import ./receipt { Receipt, ReceiptError }
 
-// Each file of the folder is in exactly one of the lists that hold names. All run newest first.
+// Each file of the folder is in exactly one of the lists that hold names. Those run newest first.
 pub data Report {
   chain: List<Link> = [],
   missing: List<Gap> = [],
@@ -16,7 +16,8 @@ pub data Report {
   unparsed: List<Unparsed> = [],
   // The head of each file that's unparsed as malformed, by its number, for a writer to record.
   malformed_heads: Map<Int, Hash> = Map(),
-  new_receipt: Receipt? = none,  // what `receipt()` gives
+  receipts: List<CheckedReceipt> = [],  // those that the check was given, in their order
+  new_receipt: Receipt? = none,         // what `receipt()` gives
 }
 
 // A file that was accepted.
@@ -81,6 +82,13 @@ pub UnparsedReason is Shown {
     }
   }
 }
+
+pub data CheckedReceipt { receipt: Receipt, status: ReceiptStatus }
+
+pub type ReceiptStatus =
+  | matched  // The file under that name still begins with the covered bytes.
+  | unread   // What has that name can't be read or isn't a regular file, and is unparsed.
+  | broken   // Anything else. The verdict is then tampered.
 
 pub type Verdict =
   | intact      // Every file is in the chain, which runs unbroken down to file 1.

@@ -1,7 +1,7 @@
 // Builds logs on the fake disk, through the package's public names alone.
 
 import grants
-import logchain { Receipt, Report, Writer }
+import logchain { Receipt, ReceiptStatus, Report, Writer }
 
 pub fn name_of(number: Int) -> Text { "{number.zero_pad(8)}.log" }
 
@@ -27,5 +27,11 @@ pub fn receipt_of(number: Int, size: Int = 189) -> Receipt {
 }
 
 pub fn check_disk() -> Report { logchain.check(grants.fake_folder().readable) }
+
+pub fn check_against(receipts: [Receipt]) -> Report {
+  logchain.check_against(grants.fake_folder().readable, receipts)
+}
+
+pub fn statuses(report: Report) -> List<ReceiptStatus> { report.receipts.map(each => each.status) }
 
 pub fn chained(report: Report) -> List<Int> { report.chain.map(link => Int(link.number)) }

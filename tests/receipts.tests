@@ -1,0 +1,159 @@
+// Checking a log against the receipts that were kept for it.
+
+import logchain { Gap, OutOfOrder, Receipt, Replaced, Report, Unparsed, Writer }
+import system { FakeDisk }
+import ./helpers { chained, check_against, check_disk, log_files, name_of, receipt_of, statuses }
+
+with Fs, Disk, FileInfo, FileControl = FakeDisk.new()
+
+fn put_log(count: Int) {
+  for at, file in log_files(count) { Fs.files[name_of(at + 1)] = file }
+}
+
+fn remove(number: Int) { _ = Fs.files.swap_remove(name_of(number)) }
+
+fn breaker(number: Int) -> Replaced { Replaced { name: name_of(number), reason: :breaks_receipt } }
+
+// Returns a writer that has just written the third file of `log_files`.
+fn writer_at_end() -> Writer {
+  var writer = Writer.new()
+  for number in 1..=3 {
+    if number > 1 { writer.rotate() }
+    for text in ["door opened", "door closed"] { _ = writer.next_entry(text) }
+  }
+
+  writer
+}
+
+test "a receipt stays matched as the log grows" {
+  put_log(3)
+  var writer = writer_at_end()
+  report = check_against([receipt_of(3)])
+  expect report.verdict() == :intact and statuses(report) == [:matched]
+  expect Report { ..report, receipts: [] } == check_disk()
+
+  Fs.files[name_of(3)].extend(writer.next_entry("door locked"))
+  writer.rotate()
+  Fs.files[name_of(4)] = writer.header_entry()
+  later = check_against([receipt_of(3)])
+  expect later.verdict() == :intact and statuses(later) == [:matched]
+}
+
+test "the newest files can't be removed unseen" {
+  put_log(3)
+  for number in 2..=3 { remove(number) }
+  report = check_against([receipt_of(3)])
+  expect statuses(report) == [:broken] and report.verdict() == :tampered
+  expect chained(report) == [1] and report.missing == [Gap { first: 2, last: 3 }]
+  expect report.receipt() fails :tampered
+  expect Writer.resume(report) fails :newest_file_not_accepted
+
+  remove(1)
+  emptied = check_against([receipt_of(3)])
+  expect emptied.missing == [Gap { first: 1, last: 3 }] and emptied.verdict() == :tampered
+  expect Writer.resume(emptied) fails :newest_file_not_accepted
+}
+
+test "the newest file can't be cut unseen" {
+  put_log(3)
+  size = each(137, 150, 0)
+  Fs.files[name_of(3)].truncate(size)
+  report = check_against([receipt_of(3)])
+  expect statuses(report) == [:broken] and report.verdict() == :tampered
+  expect chained(report) == [2, 1] and report.replaced == [breaker(3)]
+  expect Writer.resume(report) fails :newest_file_not_accepted
+  expect check_disk().verdict() == if size == 137 { :intact } else { :torn }
+}
+
+test "the end of the log can't be written afresh unseen" {
+  put_log(1)
+  var writer = Writer.resume(check_disk())
+  for number in 2..=3 {
+    Fs.files[name_of(number)] = writer.header_entry() + writer.next_entry("nothing happened")
+    writer.rotate()
+  }
+
+  receipts = [3, 1, 2, 1].map(number => receipt_of(number))
+  report = check_against(receipts)
+  expect report.receipts.map(each => each.receipt) == receipts
+  expect statuses(report) == [:broken, :matched, :broken, :matched]
+  expect report.replaced == [breaker(3), breaker(2)]
+  expect chained(report) == [1] and report.verdict() == :tampered
+}
+
+test "a receipt that's taken partway through an entry is matched before and after it ends" {
+  put_log(3)
+  rest = Fs.files[name_of(3)].split_off(150)
+  receipt = check_disk().receipt()
+  expect receipt == receipt_of(3, 137) and statuses(check_against([receipt])) == [:matched]
+  Fs.files[name_of(3)].extend(rest)
+  expect statuses(check_against([receipt])) == [:matched]
+  Fs.files[name_of(4)] = []
+  expect check_against([receipt]).receipt() == receipt_of(3)
+}
+
+test "a lost sector only breaks a receipt that covers it" {
+  put_log(2)
+  var writer = Writer.resume(check_disk()), file = writer.header_entry(), kept = List<Receipt>()
+  for _ in 0..40 {
+    file.extend(writer.next_entry("door opened"))
+    if file.size is 189 | 2165 { kept.push(writer.receipt()) }
+  }
+
+  file[512..1024].fill(0)
+  Fs.files[name_of(3)] = file
+  first = check_against(kept[..1])
+  expect statuses(first) == [:matched] and first.verdict() == :unverified
+  expect first.unparsed == [Unparsed { name: name_of(3), reason: :malformed_entry(501) }]
+  expect first.receipt() == receipt_of(2) and Writer.resume(first).file_name() == name_of(4)
+
+  both = check_against(kept)
+  expect statuses(both) == [:matched, :broken] and both.verdict() == :tampered
+  expect both.replaced == [breaker(3)] and both.unparsed == []
+  expect Writer.resume(both) fails :newest_file_not_accepted
+}
+
+test "a receipt's file isn't a stray" {
+  put_log(5)
+  remove(4)
+  Fs.files[name_of(5)] = []
+  Fs.files["20270107.log"] = "started backup\n".bytes
+  report = check_against([receipt_of(5)])
+  expect statuses(report) == [:broken] and chained(report) == [3, 2, 1]
+  expect report.missing == [Gap { first: 4, last: 4 }] and report.replaced == [breaker(5)]
+  expect report.unparsed == [Unparsed { name: "20270107.log", reason: :stray }]
+}
+
+test "a receipt is unread if a folder or an unreadable file has its name" {
+  put_log(5)
+  is_folder = each(true, false)
+  if is_folder {
+    remove(5)
+    Fs.files["{name_of(5)}/inner"] = []
+  } else {
+    Fs.denied.push(name_of(5))
+  }
+
+  report = check_against([receipt_of(5)])
+  expect statuses(report) == [:unread] and report.verdict() == :unverified
+  expect report.unparsed.map(file => file.name) == [name_of(5)]
+  expect Report { ..report, receipts: [] } == check_disk()
+  expect Writer.resume(report) fails :newest_file_not_accepted
+}
+
+test "a file that was renamed breaks its receipt, and is out of order as ever" {
+  put_log(3)
+  remove(3)
+  Fs.files[name_of(9)] = log_files(3)[2]
+  report = check_against([receipt_of(3)])
+  expect statuses(report) == [:broken] and report.missing == []
+  expect report.out_of_order == [OutOfOrder { name: name_of(9), belongs_at: 3 }]
+}
+
+test "a writer doesn't start a torn header again after a file that's missing" {
+  put_log(2)
+  Fs.files[name_of(4)] = []
+  report = check_against([receipt_of(3)])
+  expect chained(report) == [4, 2, 1] and report.missing == [Gap { first: 3, last: 3 }]
+  expect Writer.resume(report) fails :newest_file_not_accepted
+}
