@@ -1,7 +1,7 @@
 # Notes
 
 ## Open questions
-- **Is the header of a file that breaks a receipt believed?** Say file 3 is sound but breaks a receipt, and records another head for file 2. Either 3 is forged and 2 untouched, or both were changed. A sound but replaced file's header has never been believed, so file 2 stays in the chain, though it's replaced in a check with no receipts. It's still replaced if it breaks a receipt too, or if file 3 matches another, which shows its header to be true. The verdict is tampered either way.
+- **Is the header of a file that breaks a receipt believed?** Say file 3 is sound but breaks a receipt, and records another head for file 2. Either 3 is forged and 2 untouched, or both were changed. A sound but replaced file's header has never been believed, so file 2 stays in the chain, though it's replaced in a check with no receipts. It's still replaced if file 3 matches another receipt, which shows its header to be true. If file 2 breaks a receipt itself, it keeps the reason that it has with no receipts. The verdict is tampered either way.
 
 ## What must always hold
 1. No file goes unmentioned: each is in the chain or in exactly one list of problems, once.
@@ -27,7 +27,7 @@
 - If a power cut loses a sector, the entry is torn if it's final and its length survived. Otherwise the file is unparsed.
 - A torn file that breaks no receipt stays in the chain, and is in no list of problems. It's still shown as torn once later files follow it.
 - An older file may be torn only as it was when the next file was started. Any other cut or addition makes it replaced, if the next file records its head.
-- But for the open question's two cases, a header isn't believed if its file is sound but replaced, or is damaged and under another number's name. A file that's damaged after its own header still vouches for the one before it, unless the next file vouches for a sound one of that number. So if that header is forged, the untouched file before it is blamed too.
+- A header isn't believed if its file is sound but replaced, or is damaged and under another number's name. The open question has the one exception. A file that's damaged after its own header still vouches for the one before it, unless the next file vouches for a sound one of that number. So if that header is forged, the untouched file before it is blamed too.
 - A `damaged` file's damage starts at its first malformed entry, or at byte 0 if it has no header. A file with a wrong hash, or with less than a whole header, has a reason of its own.
 - A newest file with less than a whole header, even an empty one, is torn at byte 0, unless it states another length than a header's or breaks a receipt. An older one is replaced, as `emptied`, and so is one below the highest receipt's file.
 - A file under the wrong name is out of order only if a hash ties it to the log, which may be a malformed file's head. Otherwise it's replaced, as is a second copy of a file.

@@ -47,7 +47,7 @@ pub fn classify(files: [File], known: Known = Known {}) -> Report {
   prove is_in_walking_order(sorted)
   proof disputes_ignore_order(files, sorted)
   proof changes_ignore_order(files, sorted)
-  report = walk(sorted, survey, known)
+  report = walk(sorted, survey, known, accused_anyway(sorted, survey, known))
 
   // These steps only keep the proof quick.
   prove misses_no_others(report, files)
@@ -66,7 +66,18 @@ fn receipt_for(report: Report, files: [File]) -> Receipt? {
   scan.receipt()
 }
 
-fn walk(files: [File], survey: Survey, known: Known) -> Report {
+// What each file would be accused of if no receipt were broken. One that breaks a receipt keeps
+// that.
+fn accused_anyway(files: [File], survey: Survey, known: Known) -> Map<Text, Place> {
+  var accused = Map<Text, Place>()
+  if known.broken.is_empty() { return accused }
+  report = walk(files, survey, Known { reach: known.reach }, Map())
+  for file in report.out_of_order { accused[file.name] = :out_of_order(file.belongs_at) }
+  for file in report.replaced { accused[file.name] = :replaced(file.reason) }
+  accused
+}
+
+fn walk(files: [File], survey: Survey, known: Known, accused: Map<Text, Place>) -> Report {
   claim lists_each_once(result, files)
   claim chains_only_sound_files(result, files)
   claim is_linked(result.chain)
@@ -184,7 +195,15 @@ fn walk(files: [File], survey: Survey, known: Known) -> Report {
 
     heard = witness_against(file, witness)
     usual = place_of(file, heard, recorded_heads, survey)
-    place = place_by_receipts(file, usual, known)
+    named = file.name_number() else 0
+    place = if known.broken.has(named) {
+      accused.get(file.name) else :replaced(:breaks_receipt)
+    } else {
+      usual
+    }
+
+    // A sound file that breaks a receipt may be a forgery, unless another one covers its header.
+    is_doubted = known.broken.has(named) and not known.matched.has(named) and usual is :linked(_)
 
     // The file that records a changed one's head comes earlier in the walk.
     prove every next in files {
@@ -192,7 +211,7 @@ fn walk(files: [File], survey: Survey, known: Known) -> Report {
     }
 
     prove if is_ordered and is_changed(file, files) { place is :replaced(_) | :out_of_order(_) }
-    if witness_from(file, usual, heard, known) is some(next) {
+    if not is_doubted and witness_from(file, usual, heard) is some(next) {
       witness = next
       if next.previous is some(head) and head != no_hash { recorded_heads[next.number - 1] = head }
     }
@@ -311,12 +330,6 @@ fn place_of(
   }
 }
 
-// A file that's accused anyway keeps its reason.
-fn place_by_receipts(file: File, take usual: Place, known: Known) -> Place {
-  is_broken = file.name_number() is some(number) and known.broken.has(number)
-  if is_broken and usual is :linked(_) | :unparsed(_) { :replaced(:breaks_receipt) } else { usual }
-}
-
 fn parse_failure(scan: Scan) -> UnparsedReason? {
   if scan.ending is :malformed { return :malformed_entry(scan.sound_size) }
   if scan.header is none and scan.sound_size > 0 { :not_a_header } else { none }
@@ -324,14 +337,11 @@ fn parse_failure(scan: Scan) -> UnparsedReason? {
 
 // A file that was put in another's place isn't believed, or it would get an older one blamed too.
 // One that's damaged after its header is, so that its damage can't hide a change to an older one.
-fn witness_from(file: File, usual: Place, witness: Witness?, known: Known) -> Witness? {
+fn witness_from(file: File, place: Place, witness: Witness?) -> Witness? {
   :scanned(named, scan) = file.contents else return none
   previous = scan.header?.previous
-  match usual {
-    :linked(_) => {
-      believed: Hash? = if is_doubted(named, known) { none } else { previous }
-      Witness { number: named, previous: believed, is_anchored: true }
-    }
+  match place {
+    :linked(_) => Witness { number: named, previous, is_anchored: true }
     :out_of_order(number) => {
       is_anchored = witness is some(later)
         and later.is_anchored
@@ -346,12 +356,6 @@ fn witness_from(file: File, usual: Place, witness: Witness?, known: Known) -> Wi
       Witness { number: named, previous, is_anchored: true }
     }
   }
-}
-
-// A sound file that breaks a receipt may be a forgery. Its header only counts if it's covered by a
-// receipt that's matched, or if the file before it breaks one too.
-fn is_doubted(number: FileNumber, known: Known) -> Bool {
-  known.broken.has(number) and not known.matched.has(number) and not known.broken.has(number - 1)
 }
 
 // A moved file doesn't count under its name, so renumbering the later files can't hide a removal.

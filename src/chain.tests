@@ -279,3 +279,12 @@ test "a header that a matched receipt covers is believed, though its file breaks
     Replaced { name: "4", reason: :head_differs },
   ]
 }
+
+test "a file that was moved aside for a forgery is found by its receipt" {
+  var folder = five_files()
+  folder[9] = scan_of(5)
+  folder[5] = scan_of(5, log: 1)
+  report = report_on(folder, breaking([5]))
+  expect report.out_of_order == [OutOfOrder { name: "9", belongs_at: 5 }]
+  expect chained(report) == "4 3 2 1"
+}

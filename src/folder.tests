@@ -1,7 +1,7 @@
 import system { FakeDisk }
 import tasks
 import ./entry
-import ./report { Unparsed }
+import ./report { ReceiptStatus, Unparsed }
 import ./writer { Writer }
 
 with Fs, Disk, FileInfo, FileControl = FakeDisk.new()
@@ -55,4 +55,38 @@ test "a forged length doesn't make the check hold the file" {
   Fs.files[first_name].grow_by(16 << 20, 0)
   report = tasks.isolated(limits: tasks.Limits { memory: 4 << 20 }, () => check_disk())
   expect report.chain[0].torn_at == 200
+}
+
+test "receipts don't make the check read a file more often" {
+  var writer = Writer.new(), file = writer.header_entry(), receipts = List<Receipt>()
+  for _ in 0..365 {
+    file.extend(writer.next_entry(List.filled(2000, u8('x'))))
+    receipts.push(writer.receipt())
+  }
+
+  Fs.files[first_name] = file
+  _ = check_disk()
+  reads = Disk.read_at_yielding.calls.size
+  report = check(grants.fake_folder().readable, receipts.reversed() + receipts)
+  expect report.receipts.count(each => each.status is :matched) == 730
+  expect reads >= 3 and Disk.read_at_yielding.calls.size == 2 * reads
+}
+
+test "a receipt is matched wherever the chunks fall" {
+  put_file(each(1, 2) * chunk_size + each(-1, 0, 1))
+  receipt = check_disk().receipt()
+  more = each("", "not an entry")
+  Fs.files[first_name].extend(more)
+  expect check(grants.fake_folder().readable, [receipt]).receipts[0].status == :matched
+}
+
+test "a read that fails leaves a receipt unread, and never broken" {
+  var writer = Writer.new()
+  header_only = writer.receipt()
+  Fs.files[first_name] = writer.header_entry() + writer.next_entry(List.filled(chunk_size, u8('x')))
+  receipts = [header_only, writer.receipt()]
+  Fs.failing_calls = [each(0..11)]
+  report = check(grants.fake_folder().readable, receipts) catch _ { return }
+  status: ReceiptStatus = if report.chain.size == 1 { :matched } else { :unread }
+  expect report.receipts.map(each => each.status) == [status, status]
 }

@@ -1,8 +1,8 @@
 import grants
-import logchain { Unparsed, Writer }
+import logchain { Receipt, Unparsed, Writer }
 import system { FakeDisk }
 import tasks
-import ./helpers { chained, check_disk, name_of }
+import ./helpers { chained, check_against, check_disk, name_of, statuses }
 
 with Fs, Disk, FileInfo, FileControl = FakeDisk.new()
 
@@ -147,4 +147,68 @@ test "a power cut never gets entries accused, whatever their sizes and bytes" (
     Disk.restart(Int(seed) + round)
     expect check_disk().verdict() is not :tampered
   }
+}
+
+type Step = add(u16) | keep_receipt | rotate | kill | cut_power(u8)
+
+// Checks the log, syncs it, keeps the report's receipt, and carries on.
+fn start(edit kept: List<Receipt>) -> Writer {
+  logs = grants.fake_folder()
+  report = check_against(kept)
+  expect statuses(report).all(status => status == :matched) and report.verdict() != :tampered
+  expect logchain.Report { ..report, receipts: [] } == check_disk()
+  for name in Fs.files.keys() { sync(logs, name) }
+  if report.new_receipt is some(receipt) { kept.push(receipt) }
+
+  writer = Writer.resume(report)
+  expect kept.all(receipt => receipt.number < writer.receipt().number)
+  logs.save(writer.file_name(), [])
+  logs.append(writer.file_name(), writer.header_entry())
+  writer
+}
+
+test "a log matches every receipt for synced bytes, however it grows, rotates and crashes" (
+  steps: List<Step>,
+) {
+  logs = grants.fake_folder()
+  var kept = List<Receipt>(), writer = start(edit kept)
+  for step in steps.first_items(20) {
+    match step {
+      :add(size) => {
+        logs.append(writer.file_name(), writer.next_entry(List.filled(Int(size) % 2000, u8('x'))))
+      }
+      :keep_receipt => {
+        sync(logs, writer.file_name())
+        kept.push(writer.receipt())
+      }
+      :rotate => {
+        sync(logs, writer.file_name())
+        writer.rotate()
+        logs.save(writer.file_name(), [])
+        logs.append(writer.file_name(), writer.header_entry())
+      }
+      :kill => writer = start(edit kept)
+      :cut_power(seed) => {
+        Disk.restart(seed)
+        writer = start(edit kept)
+      }
+    }
+  }
+
+  _ = start(edit kept)
+}
+
+test "receipts that are taken during the writing are matched by each later check" {
+  simulate(only: [], () => {
+    _ = tasks.map([0, 1, 2], task => {
+      if task == 0 { write_log() }
+      var kept = List<Receipt>()
+      for _ in 0..4 {
+        report = check_against(kept)
+        expect statuses(report).all(status => status == :matched) and report.verdict() != :tampered
+        if report.new_receipt is some(receipt) { kept.push(receipt) }
+        _ = tasks.sleep(1ms)
+      }
+    })
+  })
 }

@@ -2,7 +2,7 @@
 
 import logchain { Gap, Report, Unparsed }
 import system { FakeDisk }
-import ./helpers { chained, check_disk, log_files, name_of }
+import ./helpers { chained, check_against, check_disk, log_files, name_of, receipt_of, statuses }
 
 fn disk_with_log() -> FakeDisk {
   var disk = FakeDisk.new()
@@ -28,6 +28,14 @@ test "a stray doesn't get a file that the second listing passed over reported as
   report = check_disk()
   expect report.missing == [] and report.verdict() == :unverified
   expect chained(report) == [2, 1]
+}
+
+test "a file that a receipt reaches isn't left for the next check" {
+  list_next([1])
+  list_next([1, 2, 3, 5])
+  report = check_against([receipt_of(3)])
+  expect statuses(report) == [:matched] and report.verdict() == :intact
+  expect chained(report) == [3, 2, 1]
 }
 
 // Up to three files are created while a listing runs, and it has those that it `sees`.

@@ -1,0 +1,132 @@
+// The rules for receipts, tried on drawn changes to a log. The model only compares bytes.
+
+import logchain { Receipt, ReceiptStatus, Report, Writer }
+import system { FakeDisk }
+import ./helpers { check_against, check_disk, log_files, name_of, receipt_of, statuses }
+
+with Fs, Disk, FileInfo, FileControl = FakeDisk.new()
+
+const file_count = 4
+
+// Changes may land on two names past the log's end.
+type Number = Int where 1 <= it <= 6
+type Kept = Int where 1 <= it <= file_count
+type Entries = Int where 0 <= it <= 2
+
+type Change =
+  | remove(Number)
+  | cut(Number, u8)
+  | flip(Number, u8)
+  | add(Number, List<u8>)
+  | copy_of(Number, Number)
+  | forge(Number)
+  | rewrite_from(Number)
+  | deny(Number)
+
+fn apply(change: Change) {
+  match change {
+    :remove(number) => _ = Fs.files.swap_remove(name_of(number))
+    :cut(number, size) => Fs.files.get_or_insert(name_of(number), []).truncate(size)
+    :flip(number, at) => if edit Fs.files.get(name_of(number)) is some(file) and at < file.size {
+      file[at] ^= 1
+    }
+    :add(number, bytes) => Fs.files.get_or_insert(name_of(number), []).extend(bytes)
+    :copy_of(number, source) => Fs.files[name_of(number)] = log_files(source)[source - 1]
+    :forge(number) => Fs.files[name_of(number)] = log_files(number, "gate")[number - 1]
+    :rewrite_from(first) => rewrite_from(first)
+    :deny(number) => if Fs.files.has(name_of(number)) { Fs.denied.push(name_of(number)) }
+  }
+}
+
+// Writes the whole log afresh, correctly chained, and with other entries from this file on.
+fn rewrite_from(first: Int) {
+  var writer = Writer.new()
+  for number in 1..=file_count {
+    topic = if number < first { "door" } else { "gate" }
+    var file = writer.header_entry()
+    for event in ["opened", "closed"] { file.extend(writer.next_entry("{topic} {event}")) }
+    Fs.files[name_of(number)] = file
+    writer.rotate()
+  }
+}
+
+fn expected_status(receipt: Receipt) -> ReceiptStatus {
+  file = Fs.files.get(receipt.file_name()) else return :broken
+  if Fs.denied.has(receipt.file_name()) { return :unread }
+  original = log_files(file_count)
+  if file.starts_with(original[receipt.number - 1][..receipt.size]) { :matched } else { :broken }
+}
+
+fn has_all_covered_bytes(receipt: Receipt) -> Bool {
+  for at, original in log_files(receipt.number - 1) {
+    if Fs.files.get(name_of(at + 1)) != original { return false }
+  }
+
+  expected_status(receipt) == :matched
+}
+
+fn is_accused(report: Report, name: Str) -> Bool {
+  report.replaced.any(file => file.name == name)
+    or report.out_of_order.any(file => file.name == name)
+}
+
+test "whatever is done to a log, a check against receipts keeps its rules" (
+  changes: List<Change>,
+  kept: List<(Kept, Entries)>,
+) {
+  for at, file in log_files(file_count) { Fs.files[name_of(at + 1)] = file }
+  for change in changes.first_items(5) { apply(change) }
+  receipts = kept.first_items(5).map(((number, entries)) => receipt_of(number, 85 + 52 * entries))
+  report = check_against(receipts)
+  without = check_disk()
+
+  expect statuses(report) == receipts.map(receipt => expected_status(receipt))
+  if statuses(report).all(status => status == :matched) {
+    expect Report { ..report, receipts: [] } == without
+  }
+
+  if not receipts.all(receipt => has_all_covered_bytes(receipt)) {
+    expect report.verdict() is :tampered | :unverified
+  }
+
+  for checked in report.receipts {
+    name = checked.receipt.file_name()
+    expect not report.unparsed.any(file => file.name == name and file.reason is :stray)
+    if checked.status is :broken {
+      expect report.verdict() == :tampered
+      expect is_accused(report, name) == Fs.files.has(name)
+      if without.replaced.first_where(file => file.name == name) is some(file) {
+        expect report.replaced.has(file)
+      }
+
+      if without.out_of_order.first_where(file => file.name == name) is some(file) {
+        expect report.out_of_order.has(file)
+      }
+    }
+
+    for number in 1..=checked.receipt.number {
+      expect Fs.files.has(name_of(number))
+        or report.out_of_order.any(file => file.belongs_at == number)
+        or report.missing.any(gap => gap.first <= number <= gap.last)
+    }
+  }
+
+  writer = Writer.resume(report) catch _ { return }
+  expect receipts.all(receipt => receipt.number < writer.receipt().number)
+}
+
+test "a misnamed file that breaks a receipt keeps its reason beside a forged newest file" {
+  for change in [Change.rewrite_from(3), :add(3, [0, 0, 0, 0, 0, 0, 0, 1]), :copy_of(1, 3)] {
+    apply(change)
+  }
+
+  replaced = check_against([receipt_of(1, 85), receipt_of(4, 85)]).replaced
+  expect replaced.map(file => file.reason) == [:breaks_receipt, :wrong_number(3)]
+}
+
+test "a file that breaks a receipt keeps its reason, though its accuser is now replaced" {
+  apply(:rewrite_from(file_count + 1))
+  for change in [Change.forge(3), :forge(4), :cut(3, 85), :forge(1)] { apply(change) }
+  replaced = check_against([receipt_of(4, 85), receipt_of(1, 137)]).replaced
+  expect replaced.map(file => file.reason) == [:breaks_receipt, :head_differs, :head_differs]
+}
