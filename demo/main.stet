@@ -3,33 +3,90 @@ import cli
 import error
 import grants
 import io
-import logchain { Report, Writer }
+import logchain { Receipt, Report, Writer }
 
 // Writes and checks a folder of chained logs.
 type Command =
-  | add(folder: cli.File, entries: List<Text>)  // add a file that holds these entries
-  | check(folder: cli.File)                     // report on the folder
+  | add(folder: cli.File, entries: List<Text>, Options)  // add a file that holds these entries
+  | check(folder: cli.File, Options)                     // report on the folder
+
+data Options {
+  receipts: cli.File?,  // check against the receipts in this file, one to a line, and add a new one
+}
 
 Command is cli.Cli
+
+data BadLine { number: Int }
+
+BadLine is Shown {
+  fn text(self) -> LogLine {
+    "line {@number} of the receipts isn't a receipt, or is mistyped"
+  }
+}
 
 fn main() -> u8 {
   command = cli.read<Command>("demo") catch e { return cli.report(e) }
   match command {
-    :add(folder, entries) => {
-      add_file(folder.path(), entries)
+    :add(folder, entries, options) => {
+      io.make_folders(folder.path())
+      report = check(folder.path(), options)
+      if options.receipts is not none and report.verdict() is :tampered | :unverified {
+        print_report(report)
+      }
+
+      receipt = add_file(folder.path(), report, entries)
+      if options.receipts is some(file) { keep(receipt, folder.path(), file.path()) }
       0
     }
-    :check(folder) => {
-      report = logchain.check(grants.readable(folder.path()))
+    :check(folder, options) => {
+      report = check(folder.path(), options)
       print_report(report)
+      if options.receipts is some(file) and report.new_receipt is some(receipt) {
+        keep(receipt, folder.path(), file.path())
+      }
+
       if report.verdict() is :intact | :torn { 0 } else { 1 }
     }
   }
 }
 
-fn add_file(folder: Path, entries: [Text]) {
-  io.make_folders(folder)
-  report = logchain.check(grants.readable(folder))
+fn check(folder: Path, options: Options) -> Report {
+  var kept = List<Receipt>()
+  if options.receipts is some(file) { kept = read_receipts(file.path()) }
+  logchain.check_against(grants.readable(folder), kept)
+}
+
+fn read_receipts(file: Path) -> List<Receipt> {
+  if not io.exists(file) {
+    Log.line("there's no file of receipts yet, so the log is checked against none")
+    return []
+  }
+
+  var receipts = List<Receipt>()
+  for at, line in io.read_text(file).lines() {
+    receipts.push(Receipt.parse(line) catch _ { fail BadLine { number: at + 1 } })
+  }
+
+  receipts
+}
+
+fn keep(receipt: Receipt, folder: Path, file: Path) {
+  // A power cut mustn't lose what a kept receipt covers, or the log would be accused.
+  io.sync("{folder}/{receipt.file_name()}")
+  io.sync(folder)
+
+  // The file is replaced whole, so that a crash can't leave part of a line.
+  line = "{receipt}\n"
+  io.update(file, f: contents => {
+    var lines = copy (contents else [])
+    if not lines.is_empty() and not lines.ends_with("\n") { lines.push('\n') }
+    if not lines.ends_with(line) { lines.extend(line) }
+    lines
+  })
+}
+
+// Returns the receipt for the file that it adds.
+fn add_file(folder: Path, report: Report, entries: [Text]) -> Receipt {
   var writer = Writer.resume(report)
 
   // The new header vouches for the last file, so that has to be on the disk first.
@@ -41,6 +98,7 @@ fn add_file(folder: Path, entries: [Text]) {
   logs = grants.writable(folder)
   logs.save(writer.file_name(), writer.header_entry())
   for text in entries { logs.append(writer.file_name(), writer.next_entry(text)) }
+  writer.receipt()
 }
 
 fn print_report(report: Report) {
@@ -68,6 +126,13 @@ fn print_report(report: Report) {
   // These names can be anything, including a terminal's escape codes.
   for file in report.unparsed {
     Console.print("unparsed      {error.printable(file.name, 2000)}: {file.reason}")
+  }
+
+  for checked in report.receipts {
+    label = checked.status.name.pad_end(14)
+    Console.print(
+      "{label}the receipt for {checked.receipt.size} bytes of {checked.receipt.file_name()}"
+    )
   }
 
   Console.print("verdict: {report.verdict().name}")

@@ -39,3 +39,74 @@ test "a malformed file is on the disk before a header vouches for it" (seed: u8)
   Disk.restart(seed)
   expect run(["check", "logs"]).1.ends_with("verdict: unverified\n")
 }
+
+fn add_with_receipts() -> u8 {
+  run(["add", "logs", "door opened", "door closed", "--receipts", "kept"]).0
+}
+
+fn check_with_receipts() -> (u8, Text) { run(["check", "logs", "--receipts", "kept"]) }
+
+fn kept_lines() -> List<Text> {
+  Fs.files["kept"].utf8_lossy().lines().map(line => Text(line))
+}
+
+test "with receipts, the end of the log can't be dropped" {
+  for _ in 0..3 { expect add_with_receipts() == 0 }
+  expect check_with_receipts().0 == 0
+  kept = kept_lines()
+  expect kept.size == 3 and kept[2].starts_with("LGR1 3 189 3bd349c5")
+
+  _ = Fs.files.swap_remove("logs/00000003.log")
+  expect run(["check", "logs"]).0 == 0
+  (code, printed) = check_with_receipts()
+  expect code == 1
+  expect printed.lines() == [
+    "chained       00000002.log",
+    "chained       00000001.log",
+    "missing       file 3",
+    "matched       the receipt for 189 bytes of 00000001.log",
+    "matched       the receipt for 189 bytes of 00000002.log",
+    "broken        the receipt for 189 bytes of 00000003.log",
+    "verdict: tampered",
+  ]
+
+  expect add_with_receipts() == 1
+  expect kept_lines() == kept and not Fs.files.has("logs/00000003.log")
+}
+
+test "a receipt is only kept once its bytes are on the disk" (seed: u8) {
+  if each(true, false) {
+    expect add_with_receipts() == 0
+  } else {
+    expect run(["add", "logs", "door opened", "door closed"]).0 == 0
+    expect check_with_receipts().0 == 0
+  }
+
+  Disk.restart(seed)
+  expect kept_lines().size == 1 and kept_lines()[0].starts_with("LGR1 1 189 ")
+  expect check_with_receipts().1.ends_with("verdict: intact\n")
+}
+
+test "a power cut while receipts are being kept never gets the log accused" (seed: u8) {
+  Fs.power_loss_after = each(0..45)
+  for _ in 0..2 { _ = add_with_receipts() }
+  Disk.restart(seed)
+  Fs.power_loss_after = -1
+  expect add_with_receipts() == 0
+
+  // The verdict may be unverified, since the cut can leave an unsynced file malformed.
+  printed = check_with_receipts().1
+  expect printed.count("matched ") == kept_lines().size and not printed.contains("tampered")
+}
+
+test "a mistyped receipt stops the check, and accuses nothing" {
+  for _ in 0..2 { expect add_with_receipts() == 0 }
+  Fs.files["kept"] = Fs.files["kept"].replace("LGR1 2 189", "LGR1 3 189")
+  expect check_with_receipts() == (1, "") and Log.lines.any(line => line.contains("line 2 of"))
+}
+
+test "a new receipt gets a line of its own" {
+  expect add_with_receipts() == 0
+  _ = Fs.files["kept"].pop()
+  expect add_with_receipts() == 0 and kept_lines().size == 2 and check_with_receipts().0 == 0
+}
