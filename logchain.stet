@@ -10,6 +10,7 @@ must only panic explicitly
 
 import grants
 import io
+import ./src/covered
 import ./src/entry
 import ./src/folder
 import ./src/header
@@ -25,9 +26,14 @@ pub type CoveredSize = receipt.CoveredSize
 pub fn check(logs: grants.Readable) -> Report fails io.Error uses files.read {
   // src/strays.stet and src/chain_rules.stet have the rules for any folder, and src/log.stet those
   // for a log's bytes.
-  claim if succeeds { folder.is_report_on_folder(result) }
+  claim if succeeds {
+    folder.is_report_on_folder(result, []) and result.matches_all()
+  }
+
   claim every files: List<List<u8>> {
-    if succeeds and folder.holds_only(files) { log.is_report_on(result, files) }
+    if succeeds and folder.holds_only(files) {
+      log.is_report_on(result, files) and covered.gives_true_receipt(result, files)
+    }
   }
 
   claim if fails error {
@@ -41,6 +47,21 @@ pub fn check(logs: grants.Readable) -> Report fails io.Error uses files.read {
 // `receipts` says of each whether it's matched, unread or broken. Each file is still read once.
 pub fn check_against(logs: grants.Readable, receipts: [Receipt]) -> Report fails io.Error
     uses files.read {
+  // src/kept.stet has the rules for any folder, and src/covered.stet those for a log's bytes.
+  claim if succeeds { folder.is_report_on_folder(result, receipts) }
+  claim every files: List<List<u8>> {
+    if succeeds and folder.holds_only(files) { covered.is_report_on(result, files, receipts) }
+  }
+
+  // `Writer.resume` starts after each file that the report has reached.
+  claim if succeeds and folder.lists_no_name_twice() {
+    every each in receipts { result.has_reached(each.number) }
+  }
+
+  claim if fails error {
+    error.reason is :canceled or grants.Readable.list_names failed _
+  }
+
   folder.check(logs, receipts)
 }
 

@@ -38,7 +38,9 @@ pub data Known {
 data Survey { highest_name: Int, heads: Set<Hash> }
 
 pub fn classify(files: [File], known: Known = Known {}) -> Report {
-  claim is_report_on(result, files)
+  claim if adds_nothing(known, files) { is_report_on(result, files) }
+  claim heeds_receipts(result, files, known)
+  claim has_true_receipt(result, files)
 
   sorted = files.sorted_by(walking_order)
   survey = survey_of(files, known.reach)
@@ -50,25 +52,37 @@ pub fn classify(files: [File], known: Known = Known {}) -> Report {
   report = walk(sorted, survey, known, accused_anyway(sorted, survey, known))
 
   // These steps only keep the proof quick.
-  prove misses_no_others(report, files)
-  prove accuses_with_grounds(report, files)
-  prove chains_newest_file(report, files)
-  prove report.has_no_problems() == is_untouched(files)
+  spec is_plain = adds_nothing(known, files)
+  prove if is_plain {
+    adds_nothing(known, sorted) and is_highest(survey.highest_name, sorted)
+  }
+
+  prove if is_plain { misses_no_others(report, files) }
+  prove if is_plain { accuses_with_grounds(report, files) }
+  prove if is_plain { chains_newest_file(report, files) }
+  prove if is_plain { report.has_no_problems() == is_untouched(files) }
+  prove if is_plain { is_report_on(report, files) }
+  prove heeds_receipts(report, files, known)
   new_receipt = receipt_for(report, files)
   Report { ..report, new_receipt }
 }
 
 fn receipt_for(report: Report, files: [File]) -> Receipt? {
+  proved require chains_only_sound_files(report, files)
+
+  claim is_receipt_for(result, report, files)
+
   if report.verdict() is :tampered { return none }
   link = try report.chain.first_where(each => each.previous is not none)
-  file = try files.first_where(each => each.name == link.name)
-  :scanned(_, scan) = file.contents else return none
-  scan.receipt()
+  file = try files.first_where(each => each.name_number() == link.number)
+  file.receipt()
 }
 
 // What each file would be accused of if no receipt were broken. One that breaks a receipt keeps
 // that.
 fn accused_anyway(files: [File], survey: Survey, known: Known) -> Map<Text, Place> {
+  claim are_accusations(result, files)
+
   var accused = Map<Text, Place>()
   if known.broken.is_empty() { return accused }
   report = walk(files, survey, Known { reach: known.reach }, Map())
@@ -78,20 +92,26 @@ fn accused_anyway(files: [File], survey: Survey, known: Known) -> Map<Text, Plac
 }
 
 fn walk(files: [File], survey: Survey, known: Known, accused: Map<Text, Place>) -> Report {
+  proved require are_accusations(accused, files)
+
   claim lists_each_once(result, files)
   claim chains_only_sound_files(result, files)
   claim is_linked(result.chain)
-  claim misses_removed_files(result, files)
-  claim misses_no_others(result, files)
-  claim accuses_with_grounds(result, files)
   claim has_true_malformed_heads(result, files)
 
-  spec is_surveyed = is_highest(survey.highest_name, files)
+  claim heeds_receipts(result, files, known)
+
+  spec is_plain = adds_nothing(known, files)
+  claim if is_plain { misses_removed_files(result, files) }
+  claim if is_plain { misses_no_others(result, files) }
+  claim if known.broken.size == 0 { accuses_with_grounds(result, files) }
+
+  spec is_surveyed = is_plain and is_highest(survey.highest_name, files)
   spec should_pass = is_surveyed and is_untouched(files) and is_newest_first(files)
   claim if should_pass { result.has_no_problems() }
   claim if is_surveyed and result.has_no_problems() { is_untouched(files) }
 
-  spec is_ordered = is_in_walking_order(files)
+  spec is_ordered = is_plain and is_in_walking_order(files)
   claim if is_ordered { accuses_changed_files(result, files) }
   claim if is_ordered { notices_contradictions(result, files) }
   claim if is_ordered { chains_upheld_files(result, files) }
@@ -176,7 +196,7 @@ fn walk(files: [File], survey: Survey, known: Known, accused: Map<Text, Place>) 
     }
 
     // A malformed file is only called damaged if some header records another head for it.
-    invariant accuses_with_grounds(report, files)
+    invariant accuses_with_grounds_or_receipts(report, files, known)
     invariant every number, head in recorded_heads {
       any each in files { recorded_head(each, number) == head }
     }
@@ -185,13 +205,19 @@ fn walk(files: [File], survey: Survey, known: Known, accused: Map<Text, Place>) 
 
     // Each file fills the number in its name or the one in its header.
     invariant every number in present {
-      any each in files[..at] { number == number_of(each) or number == claimed_number(each) }
+      any each in files { number == number_of(each) or number == claimed_number(each) }
     }
 
     invariant every moved in report.out_of_order { present.has(moved.belongs_at) }
     invariant every each in files[..at] {
-      number_of(each) == 0 or present.has(number_of(each)) or is_listed_as_moved(report, each)
+      if is_plain {
+        number_of(each) == 0 or present.has(number_of(each)) or is_listed_as_moved(report, each)
+      }
     }
+
+    invariant every number in present { is_filled(number, report, files) }
+    invariant every each in files[..at] { is_placed(each, report, known) }
+    invariant every link in report.chain { not known.broken.has(link.number) }
 
     heard = witness_against(file, witness)
     usual = place_of(file, heard, recorded_heads, survey)
@@ -255,7 +281,9 @@ fn record(edit report: Report, name: Str, place: Place) {
 }
 
 fn survey_of(files: [File], reach: Int) -> Survey {
-  claim is_highest(result.highest_name, files)
+  claim if reach == 0 or any file in files { number_of(file) == reach } {
+    is_highest(result.highest_name, files)
+  }
 
   var survey = Survey { highest_name: reach, heads: Set() }
   for file in files {
@@ -386,4 +414,9 @@ pub fn File.name_number(self) -> FileNumber? {
     :scanned(number, _) => number
     :skipped(number, _) => number
   }
+}
+
+pub fn File.receipt(self) -> Receipt? {
+  :scanned(_, scan) = @contents else return none
+  scan.receipt()
 }

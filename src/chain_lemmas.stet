@@ -115,3 +115,18 @@ proof fn whole_chain_is_untouched(chain: [Link], files: [File], highest_name: In
     every newer in 0..older { chain[newer].number - chain[older].number >= older - newer }
   }
 }
+
+// Whether each of these is an accusation that fits a file of that name.
+spec fn are_accusations(accused: Map<Text, Place>, files: [File]) -> Bool {
+  every name, place in accused {
+    any file in files { file.name == name and is_accusation_of(place, file, files) }
+  }
+}
+
+spec fn is_accusation_of(place: Place, file: File, files: [File]) -> Bool {
+  match place {
+    :out_of_order(number) => number == claimed_number(file) and number != number_of(file)
+    :replaced(reason) => is_true_of(reason, file, files)
+    :linked(_) | :unparsed(_) => false
+  }
+}

@@ -24,7 +24,7 @@ pub spec fn lists_each_once(report: Report, files: [File]) -> Bool {
   }
 }
 
-spec fn chains_only_sound_files(report: Report, files: [File]) -> Bool {
+pub spec fn chains_only_sound_files(report: Report, files: [File]) -> Bool {
   every link in report.chain {
     any file in files { is_link_for(link, file) }
   }
@@ -128,7 +128,7 @@ spec fn is_true_of(reason: ReplacedReason, file: File, files: [File]) -> Bool {
       and has_sound_header(file)
       and scan.header is some(header)
       and header.previous != no_hash
-    :breaks_receipt => true
+    :breaks_receipt => false  // The files alone give no grounds for that.
   }
 }
 
@@ -317,4 +317,66 @@ pub spec fn is_linked(chain: [Link]) -> Bool {
         or newer.previous is none
         or newer.previous == older.head)
   }
+}
+
+// The rules above hold where the receipts add nothing to the folder: none is broken, and the
+// highest one's file has its own header.
+pub spec fn adds_nothing(known: Known, files: [File]) -> Bool {
+  known.broken.size == 0
+    and (known.reach == 0 or any file in files { is_headed(file, known.reach) })
+}
+
+pub spec fn is_headed(file: File, number: Int) -> Bool {
+  file.contents is :scanned(named, scan) and named == number and scan.header?.number == number
+}
+
+// These hold whatever the receipts say.
+pub spec fn heeds_receipts(report: Report, files: [File], known: Known) -> Bool {
+  lists_each_once(report, files)
+    and chains_only_sound_files(report, files)
+    and is_linked(report.chain)
+    and accuses_with_grounds_or_receipts(report, files, known)
+    and (every link in report.chain { not known.broken.has(link.number) })
+    and (every file in files {
+      number_of(file) > known.reach or is_placed(file, report, known)
+    })
+    and every number in 1..=known.reach {
+      report.is_missing(number) or is_filled(number, report, files)
+    }
+}
+
+spec fn accuses_with_grounds_or_receipts(report: Report, files: [File], known: Known) -> Bool {
+  (every moved in report.out_of_order {
+    any file in files { is_moved(moved, file) }
+  })
+    and every replaced in report.replaced {
+      any file in files {
+        file.name == replaced.name
+          and (is_true_of(replaced.reason, file, files)
+            or replaced.reason is :breaks_receipt and known.broken.has(number_of(file)))
+      }
+    }
+}
+
+// A file that breaks a receipt is accused, and any other is in the chain or is a problem.
+pub spec fn is_placed(file: File, report: Report, known: Known) -> Bool {
+  report.accuses(file.name)
+    or not known.broken.has(number_of(file))
+      and (is_chained(report, file) or report.unparsed.any(each => each.name == file.name))
+}
+
+pub spec fn is_filled(number: Int, report: Report, files: [File]) -> Bool {
+  (any file in files { number_of(file) == number })
+    or any moved in report.out_of_order { moved.belongs_at == number }
+}
+
+pub spec fn has_true_receipt(report: Report, files: [File]) -> Bool {
+  is_receipt_for(report.new_receipt, report, files)
+}
+
+// It's that of the newest file in the chain that has a header, unless the verdict is tampered.
+spec fn is_receipt_for(receipt: Receipt?, report: Report, files: [File]) -> Bool {
+  if report.is_tampered() { return receipt is none }
+  link = report.chain.first_where(each => each.previous is not none) else return receipt is none
+  any file in files { number_of(file) == link.number and receipt == file.receipt() }
 }

@@ -5,6 +5,7 @@ must only panic explicitly
 import grants { Readable }
 import io
 import ./chain { Contents, File }
+import ./covered
 import ./header { FileNumber }
 import ./kept
 import ./log
@@ -24,9 +25,13 @@ pub fn check(folder: Readable, receipts: [Receipt] = []) -> Report fails io.Erro
     }
   }
 
-  claim if succeeds { is_report_on_folder(result) }
+  claim if succeeds { is_report_on_folder(result, receipts) }
   claim every bytes: List<List<u8>> {
-    if succeeds and holds_only(bytes) { log.is_report_on(result, bytes) }
+    if succeeds and holds_only(bytes) { covered.is_report_on(result, bytes, receipts) }
+  }
+
+  claim if succeeds and lists_no_name_twice() {
+    every each in receipts { result.has_reached(each.number) }
   }
 
   claim if fails error { error.reason is :canceled or Readable.list_names failed _ }
@@ -35,22 +40,29 @@ pub fn check(folder: Readable, receipts: [Receipt] = []) -> Report fails io.Erro
   first = folder.list_names(".")
   second = folder.list_names(".")
   by_number = receipts.group_by(each => each.number)
+  prove is_grouping_of(by_number, receipts)
   var found = List<File>()
   for at, name in second {
     invariant every other: Text {
       found.count(file => file.name == other) == second[..at].count_of(other)
     }
 
-    invariant are_read_from(found, second[..at])
+    invariant are_read_from(found, second[..at], receipts)
 
     found.push(read_file(folder, name, by_number))
   }
 
-  prove every file in found { is_read_from(file.contents, file.name) }
-  prove every bytes: List<List<u8>> {
-    if holds_only(bytes) { log.are_scans_of(found, bytes) }
+  prove every file in found {
+    is_read_from(file.contents, file.name) and has_true_matches(file, receipts)
   }
 
+  prove every bytes: List<List<u8>> {
+    if holds_only(bytes) {
+      log.are_scans_of(found, bytes) and covered.are_matches_of(found, bytes, receipts)
+    }
+  }
+
+  prove if lists_no_name_twice() { kept.are_named_once(found) }
   files = without_latecomers(found, first, kept.reach_of(receipts))
   spec listed = files.map(file => file.name)
   prove every name: Text {
@@ -58,14 +70,16 @@ pub fn check(folder: Readable, receipts: [Receipt] = []) -> Report fails io.Erro
   }
 
   prove is_listing(listed)
-  prove are_read_from(files, listed)
+  prove are_read_from(files, listed, receipts)
+  prove if lists_no_name_twice() { kept.are_named_once(files) }
 
+  prove every file in files { kept.has_own_matches(file) }
   checked = kept.classify(files, receipts)
+  prove kept.is_report_on(checked, files, receipts)
   prove every bytes: List<List<u8>> {
-    if holds_only(bytes) { log.is_report_on(checked, bytes) }
+    if holds_only(bytes) { covered.is_report_on(checked, bytes, receipts) }
   } by {
-    strays.none_without_a_gap(checked, files, bytes.size)
-    log.rules_carry_over(checked, files, bytes)
+    covered.rules_carry_over(checked, files, bytes, receipts)
   }
 
   checked
@@ -98,6 +112,10 @@ fn without_latecomers(take files: List<File>, first_listing: [Text], reach: Int)
 fn read_file(folder: Readable, name: Str, by_number: Map<FileNumber, List<Receipt>>) -> File
     fails io.Error {
   claim if succeeds { result.name == name and is_read_from(result.contents, name) }
+  claim every receipts: List<Receipt> {
+    if succeeds and is_grouping_of(by_number, receipts) { has_true_matches(result, receipts) }
+  }
+
   claim if fails error { error.reason is :canceled }
 
   number = names.number_in(name) else return skipped(name, none, :not_a_log_name)
@@ -128,12 +146,21 @@ fn scan_file(folder: Readable, name: Str, size: Size, receipts: [Receipt]) -> (S
   claim fails == any Readable.read_bytes_at(_, path, _, _) failed _ { path == name }
   claim every bytes: List<u8> {
     if succeeds and bytes.size == size and reads_agree(name, bytes) {
-      scan.is_scan_of(result.0, bytes)
+      scan.is_scan_of(result.0, bytes) and every each: Receipt {
+        result.1.has(each) == (receipts.has(each) and scan.matches(bytes, each))
+      }
+    }
+  }
+
+  claim if succeeds {
+    every each in result.1 {
+      receipts.has(each) and result.0.header?.number == each.number
     }
   }
 
   var matcher = Matcher.new(receipts), at: Size = 0
   loop {
+    invariant matcher.wanted == receipts and matcher.scanner.seen.size == at
     invariant at <= size and Readable.read_bytes_at never failed _
     invariant every bytes: List<u8> {
       if bytes.size == size and reads_agree(name, bytes) { matcher.scanner.seen == bytes[..at] }
@@ -143,9 +170,7 @@ fn scan_file(folder: Readable, name: Str, size: Size, receipts: [Receipt]) -> (S
 
     chunk = folder.read_bytes_at(name, at, chunk_size)
     matcher.push(at, chunk)
-    if chunk.size < chunk_size or at + chunk_size > size {
-      return (matcher.scanner.finish(), matcher.matched)
-    }
+    if chunk.size < chunk_size or at + chunk_size > size { return matcher.finish() }
 
     at += chunk_size
   }
@@ -154,10 +179,10 @@ fn scan_file(folder: Readable, name: Str, size: Size, receipts: [Receipt]) -> (S
 // The claims above are written in terms of these definitions.
 
 // Whether the report keeps its rules for the files that the folder listed, as they were read.
-pub spec fn is_report_on_folder(report: Report) -> Bool {
+pub spec fn is_report_on_folder(report: Report, receipts: [Receipt]) -> Bool {
   any listed: List<Text> {
     is_listing(listed) and any files: List<File> {
-      are_read_from(files, listed) and strays.is_report_on(report, files)
+      are_read_from(files, listed, receipts) and kept.is_report_on(report, files, receipts)
     }
   }
 }
@@ -192,9 +217,39 @@ spec fn is_listing_of(listed: [Text], files: [List<u8>]) -> Bool {
     }
 }
 
-spec fn are_read_from(files: [File], listed: [Text]) -> Bool {
+pub spec fn lists_no_name_twice() -> Bool {
+  every Readable.list_names(_, _) returned listed { listed.all_distinct(name => name) }
+}
+
+spec fn is_grouping_of(by_number: Map<FileNumber, List<Receipt>>, receipts: [Receipt]) -> Bool {
+  (every each in receipts {
+    by_number.get(each.number) is some(group) and group.has(each)
+  })
+    and every number, group in by_number {
+      every each in group { receipts.has(each) and each.number == number }
+    }
+}
+
+// A file has noted just the receipts for its name that its bytes match.
+spec fn has_true_matches(file: File, receipts: [Receipt]) -> Bool {
+  kept.has_own_matches(file) and match file.contents {
+    :scanned(number, _) => every bytes: List<u8> {
+      if holds(file.name, bytes) {
+        every each: Receipt {
+          file.matched.has(each)
+            == (receipts.has(each) and each.number == number and scan.matches(bytes, each))
+        }
+      }
+    }
+    :skipped(_, _) => true
+  }
+}
+
+spec fn are_read_from(files: [File], listed: [Text], receipts: [Receipt]) -> Bool {
   files.size == listed.size and every at, file in files {
-    file.name == listed[at] and is_read_from(file.contents, file.name)
+    file.name == listed[at]
+      and is_read_from(file.contents, file.name)
+      and has_true_matches(file, receipts)
   }
 }
 

@@ -3,11 +3,18 @@
 must only panic explicitly
 
 import ./chain { File, Known }
+import ./names
 import ./receipt { Receipt }
 import ./report { CheckedReceipt, ReceiptStatus, Report }
 import ./strays
 
 pub fn classify(files: [File], receipts: [Receipt]) -> Report {
+  spec are_matches_true = every file in files { has_own_matches(file) }
+  claim if are_matches_true { is_report_on(result, files, receipts) }
+  claim if are_matches_true and are_named_once(files) {
+    every each in receipts { result.has_reached(each.number) }
+  }
+
   checked = judge(receipts, files)
   known = Known {
     reach: reach_of(receipts),
@@ -15,15 +22,46 @@ pub fn classify(files: [File], receipts: [Receipt]) -> Report {
     matched: numbers_with(:matched, checked),
   }
 
-  Report { ..strays.classify(files, known), receipts: checked }
+  prove every each in checked {
+    each.status is not :broken or known.broken.has(each.receipt.number)
+  }
+
+  prove if are_matches_true and checked.all(each => each.status is :matched) {
+    chain.adds_nothing(known, files)
+  }
+
+  report = strays.classify(files, known)
+  prove every each in checked { 1 <= each.receipt.number <= known.reach }
+  prove every each in checked { is_reached(each.receipt.number, report, files) }
+  prove every each in checked { is_heeded(each, report, files) } by {
+    receipt_is_heeded(each, report, files, known)
+  }
+
+  prove every each in checked {
+    if are_matches_true and are_named_once(files) { report.has_reached(each.receipt.number) }
+  } by {
+    receipt_is_reached(each, report, files, known)
+  }
+
+  Report { ..report, receipts: checked }
 }
 
 // The number of the highest receipt's file, or 0 if there's none.
-pub fn reach_of(receipts: [Receipt]) -> Int { receipts.map(each => each.number).max() else 0 }
+pub fn reach_of(receipts: [Receipt]) -> Int {
+  claim result >= 0 and every each in receipts { each.number <= result }
+  claim result == 0 or any each in receipts { each.number == result }
+
+  receipts.map(each => each.number).max() else 0
+}
 
 fn judge(receipts: [Receipt], files: [File]) -> List<CheckedReceipt> {
+  claim are_judged(result, receipts, files)
+
   var matched = Set<Receipt>(), unread = Set<Int>()
-  for file in files {
+  for at, file in files {
+    invariant every receipt: Receipt { matched.has(receipt) == is_matched(receipt, files[..at]) }
+    invariant every number: Int { unread.has(number) == is_skipped(number, files[..at]) }
+
     matched.extend(file.matched)
     if file.contents is :skipped(some(number), _) { unread.add(number) }
   }
@@ -41,5 +79,110 @@ fn judge(receipts: [Receipt], files: [File]) -> List<CheckedReceipt> {
 }
 
 fn numbers_with(status: ReceiptStatus, checked: [CheckedReceipt]) -> Set<Int> {
+  claim every number: Int {
+    result.has(number)
+      == any each in checked { each.status == status and each.receipt.number == number }
+  }
+
   Set.of(checked.filter(each => each.status == status).map(each => Int(each.receipt.number)))
+}
+
+// The claims above are written in terms of these definitions.
+
+pub spec fn is_report_on(report: Report, files: [File], receipts: [Receipt]) -> Bool {
+  are_judged(report.receipts, receipts, files)
+    and chain.lists_each_once(report, files)
+    and chain.chains_only_sound_files(report, files)
+    and chain.is_linked(report.chain)
+    and chain.has_true_receipt(report, files)
+    and (not report.matches_all() or strays.is_report_on(report, files))
+    and every each in report.receipts {
+      is_heeded(each, report, files) and is_reached(each.receipt.number, report, files)
+    }
+}
+
+// Each receipt has its status, in the order given.
+spec fn are_judged(checked: [CheckedReceipt], receipts: [Receipt], files: [File]) -> Bool {
+  checked.size == receipts.size
+    and every at, each in checked { each.receipt == receipts[at] and is_judged(each, files) }
+}
+
+spec fn is_judged(checked: CheckedReceipt, files: [File]) -> Bool {
+  if is_matched(checked.receipt, files) { return checked.status is :matched }
+  if is_skipped(checked.receipt.number, files) { return checked.status is :unread }
+  checked.status is :broken
+}
+
+spec fn is_matched(receipt: Receipt, files: [File]) -> Bool {
+  any file in files { file.matched.has(receipt) }
+}
+
+spec fn is_skipped(number: Int, files: [File]) -> Bool {
+  any file in files {
+    file.contents is :skipped(some(named), _) and named == number
+  }
+}
+
+// Only a matched receipt leaves a report free of problems. A broken one makes it tampered, and gets
+// the file under its name accused, if there is one.
+spec fn is_heeded(checked: CheckedReceipt, report: Report, files: [File]) -> Bool {
+  match checked.status {
+    :matched => true
+    :unread => not report.has_no_problems()
+    :broken => report.is_tampered() and every file in files {
+      chain.number_of(file) != checked.receipt.number or report.accuses(file.name)
+    }
+  }
+}
+
+// Each number up to this one is missing, unless a file has that name or belongs there.
+spec fn is_reached(last: Int, report: Report, files: [File]) -> Bool {
+  every number in 1..=last {
+    report.is_missing(number) or chain.is_filled(number, report, files)
+  }
+}
+
+pub spec fn has_own_matches(file: File) -> Bool {
+  every receipt in file.matched { chain.is_headed(file, receipt.number) }
+}
+
+// Whether each log file has the name of its number, and no other file has that too.
+pub spec fn are_named_once(files: [File]) -> Bool {
+  every file in files {
+    number = chain.number_of(file)
+    number == 0
+      or names.is_name_of(file.name, number)
+        and every other in files { chain.number_of(other) != number or other == file }
+  }
+}
+
+proof fn receipt_is_heeded(checked: CheckedReceipt, report: Report, files: [File], known: Known) {
+  spec number = checked.receipt.number
+
+  require chain.heeds_receipts(report, files, known), is_judged(checked, files)
+  require number <= known.reach, checked.status is not :broken or known.broken.has(number)
+
+  claim is_heeded(checked, report, files)
+
+  prove report.is_missing(number) or chain.is_filled(number, report, files)
+  prove every file in files {
+    chain.number_of(file) != number or chain.is_placed(file, report, known)
+  }
+}
+
+proof fn receipt_is_reached(checked: CheckedReceipt, report: Report, files: [File], known: Known) {
+  spec number = checked.receipt.number
+
+  require chain.heeds_receipts(report, files, known), is_judged(checked, files)
+  require number <= known.reach, checked.status is not :broken or known.broken.has(number)
+  require are_named_once(files), every file in files { has_own_matches(file) }
+
+  claim report.has_reached(number)
+
+  prove report.is_missing(number) or chain.is_filled(number, report, files)
+  prove every file in files {
+    chain.number_of(file) != number or chain.is_placed(file, report, known)
+  }
+
+  prove every link in report.chain { link.number != number or link.previous is not none }
 }

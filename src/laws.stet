@@ -3,6 +3,7 @@
 import ./entry { max_payload_size, no_hash }
 import ./header { Header }
 import ./log
+import ./receipt { Receipt }
 import ./scan
 
 // A header reads back as it was written, whatever follows it.
@@ -101,4 +102,11 @@ proof fn cut_first_entry(previous: [u8], bytes: [u8], kept: Int, zeros: [u8]) {
       and entry.payload_of(cut) == entry.payload_of(bytes)
       and entry.stored_hash(cut) == entry.stored_hash(bytes)
   }
+}
+
+// A file still matches a receipt if the covered bytes stay, whatever is written or lost after them.
+pub proof fn receipt_stays_matched(file: [u8], receipt: Receipt, later: [u8]) {
+  require scan.matches(file, receipt), file[..receipt.size].is_prefix_of(later)
+
+  claim scan.matches(later, receipt)
 }

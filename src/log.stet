@@ -28,11 +28,11 @@ pub spec fn fits_in(log: [List<u8>], at: Int) -> Bool {
 
 // Whether these are files that a writer leaves if power cuts may also make any of them malformed.
 // The header after such a file records its head, or zeros if an earlier version wrote it.
-spec fn is_log_with_damage(log: [List<u8>]) -> Bool {
+pub spec fn is_log_with_damage(log: [List<u8>]) -> Bool {
   every at in 0..log.size { fits_in_with_damage(log, at) }
 }
 
-spec fn fits_in_with_damage(log: [List<u8>], at: Int) -> Bool {
+pub spec fn fits_in_with_damage(log: [List<u8>], at: Int) -> Bool {
   file = log.get(at) else return false
   if scan.ending_of(file) is :mismatch { return false }
   if not header.starts_with_header(file) { return is_malformed(file) or fits_in(log, at) }

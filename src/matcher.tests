@@ -1,4 +1,3 @@
-import ./scan { Scan }
 import ./writer { Writer }
 
 // A file, with the receipt that the writer gave after each of its entries.
@@ -22,7 +21,8 @@ fn run(bytes: [u8], receipts: [Receipt], chunk_size: Int) -> (Scan, Set<Receipt>
     at += chunk.size
   }
 
-  (matcher.scanner.finish(), Set.of(matcher.matched))
+  (found, matched) = matcher.finish()
+  (found, Set.of(matched))
 }
 
 test "a file matches each of its receipts, wherever the chunks fall" {

@@ -40,6 +40,8 @@ pub Receipt is Shown {
 
 // Reads back just what `text` gives, with or without one final line feed.
 pub fn Receipt.parse(text: Str) -> Receipt fails ReceiptError {
+  claim if succeeds { text == result.text() or text == result.text() + "\n" }
+
   line = text.strip_suffix("\n") else text
   receipt = from_fields(line) else fail :not_a_receipt
 

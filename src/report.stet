@@ -5,6 +5,7 @@ must not panic
 import system { FsError }
 import ./entry { Hash }
 import ./header { FileNumber }
+import ./names
 import ./receipt { Receipt, ReceiptError }
 
 // Each file of the folder is in exactly one of the lists that hold names. Those run newest first.
@@ -113,6 +114,9 @@ pub fn Report.verdict(self) -> Verdict {
 // Covers the newest file in the chain that has a whole header, up to its last complete entry. Sync
 // that file before you keep the receipt, or a power cut could break it.
 pub fn Report.receipt(self) -> Receipt fails ReceiptError {
+  claim fails == (@is_tampered() or @new_receipt is none)
+  claim if succeeds { @new_receipt == some(result) }
+
   if @verdict() is :tampered { fail :tampered }
   @new_receipt else fail :no_whole_header
 }
@@ -125,12 +129,28 @@ pub spec fn Report.has_no_problems(self) -> Bool {
 
 pub spec fn Report.accuses_any(self) -> Bool { @out_of_order.size > 0 or @replaced.size > 0 }
 
+pub spec fn Report.is_tampered(self) -> Bool { @missing.size > 0 or @accuses_any() }
+
+pub spec fn Report.matches_all(self) -> Bool {
+  every each in @receipts { each.status is :matched }
+}
+
 pub spec fn Report.is_missing(self, number: Int) -> Bool {
   any gap in @missing { gap.first <= number <= gap.last }
 }
 
 pub spec fn Report.accuses(self, name: Text) -> Bool {
   @replaced.any(file => file.name == name) or @out_of_order.any(file => file.name == name)
+}
+
+// Whether the report accounts for the file of this number, and not as one whose header is torn.
+pub spec fn Report.has_reached(self, number: Int) -> Bool {
+  (every link in @chain { link.number != number or link.previous is not none })
+    and (@is_missing(number)
+      or @chain.any(link => link.number == number)
+      or @out_of_order.any(file => file.belongs_at == number or names.is_name_of(file.name, number))
+      or @replaced.any(file => names.is_name_of(file.name, number))
+      or @unparsed.any(file => names.is_name_of(file.name, number)))
 }
 
 // How many times the report has a file of this name, in the chain or as a problem.

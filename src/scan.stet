@@ -33,6 +33,12 @@ pub fn Scan.is_sound(self) -> Bool { @ending is :clean | :torn }
 
 // Covers the file's sound entries, if the first is a header.
 pub fn Scan.receipt(self) -> Receipt? {
+  claim every file: List<u8> {
+    every receipt: Receipt {
+      if is_scan_of(self, file) { (result == some(receipt)) == gives(file, receipt) }
+    }
+  }
+
   found = try @header
   Receipt { number: found.number, size: @sound_size, hash: @last_hash }
 }
@@ -208,6 +214,19 @@ pub spec fn is_scan_of(scan: Scan, file: [u8]) -> Bool {
     and (ending_of(file) is :mismatch
       or file.size >= max_hashed_size
       or scan.head[..] == head_of(file))
+}
+
+// Whether this is the receipt for all of the file's sound entries.
+pub spec fn gives(file: [u8], receipt: Receipt) -> Bool {
+  header.starts_with_header(file)
+    and header.number_of(file) == receipt.number
+    and sound_size_of(file) == receipt.size
+    and stop_of(no_hash, file).last_hash == receipt.hash[..]
+}
+
+// Whether the file begins with bytes that give this receipt. What follows them plays no part.
+pub spec fn matches(file: [u8], receipt: Receipt) -> Bool {
+  receipt.size <= file.size and gives(file[..receipt.size], receipt)
 }
 
 pub spec fn ends_soundly(file: [u8]) -> Bool { ending_of(file) is :clean | :torn }

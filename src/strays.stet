@@ -7,26 +7,36 @@ import ./report { Report, Unparsed }
 
 // Reports the strays as unparsed, and the other files as if the strays weren't there.
 pub fn classify(files: [File], known: Known) -> Report {
-  claim is_report_on(result, files)
+  spec is_plain = chain.adds_nothing(known, files)
+  claim if is_plain { is_report_on(result, files) }
+  claim chain.heeds_receipts(result, files, known)
+  claim chain.has_true_receipt(result, files)
 
   // A receipt counts as a valid header under its file's name.
   end = end_of_run(max(last_with_header(files), known.reach), files)
-  prove is_past_end(end + 1, files)
-  prove every file in files { is_stray(file, files) == (chain.number_of(file) > end) }
+  prove if is_plain { is_past_end(end + 1, files) }
+  prove if is_plain {
+    every file in files { is_stray(file, files) == (chain.number_of(file) > end) }
+  }
+
   prove if chain.is_untouched(files) { files.all(file => chain.number_of(file) <= end) }
 
   strays = unparsed_after(end, files)
-  prove strays.size == files.count(file => is_stray(file, files))
-  prove if strays.size == 0 {
+  prove if is_plain { strays.size == files.count(file => is_stray(file, files)) }
+  prove if is_plain and strays.size == 0 {
     identical(files.filter(file => not is_stray(file, files)), files)
   }
 
   if strays.is_empty() { return chain.classify(files, known) }  // That saves a copy of them all.
 
   others = files.filter(file => (file.name_number() else 0) <= end)
-  prove identical(others, files.filter(file => not is_stray(file, files)))
+  prove if is_plain {
+    identical(others, files.filter(file => not is_stray(file, files)))
+  }
+
+  prove if is_plain { chain.adds_nothing(known, others) }
   rest = chain.classify(others, known)
-  prove lists_strays(strays, files)
+  prove if is_plain { lists_strays(strays, files) }
   prove (strays + rest.unparsed)[..strays.size] == strays
   prove (strays + rest.unparsed)[strays.size..] == rest.unparsed
   prove every name: Text {

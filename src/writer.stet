@@ -59,6 +59,11 @@ pub fn Writer.resume(checked: Report) -> Writer fails WriteError {
     overwrites_nothing(header.number_of(result.written), checked)
   }
 
+  // A check against a receipt has reached its file, so the new one comes after that.
+  claim every number: FileNumber {
+    if succeeds and checked.has_reached(number) { header.number_of(result.written) > number }
+  }
+
   claim if succeeds { records_last_head(result.written, checked) }
 
   // The new header vouches for every byte of the file before it, whatever state that's in.
@@ -134,6 +139,8 @@ pub fn Writer.next_entry(edit self, payload: [u8]) -> List<u8> fails WriteError 
 // Covers the current file's header, and each entry since. Save and sync those before you keep the
 // receipt, or a power cut could break it.
 pub fn Writer.receipt(self) -> Receipt {
+  claim result.size == @written.size and scan.matches(@written, result)
+
   Receipt { number: @header.number, size: @size, hash: @last_hash }
 }
 
@@ -163,6 +170,7 @@ fn highest_number(checked: Report) -> Int {
   claim result >= 0
   claim is_above_rejected(result + 1, checked)
     and every link in checked.chain { link.number <= result }
+  claim every gap in checked.missing { gap.last <= result }
   claim if checked.has_no_problems() {
     result == 0 or any link in checked.chain { link.number == result }
   }
