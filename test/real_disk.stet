@@ -1,9 +1,10 @@
 // Checks logs on the real disk: one of many files, one of large files and entries, one with the
-// largest length, one with a large malformed file, and one with a link and a pipe.
+// largest length, one with a large malformed file, one with many receipts, and one with a link and
+// a pipe.
 import file_details
 import grants
 import io
-import logchain { Gap, Replaced, Writer }
+import logchain { Gap, Receipt, Replaced, Writer }
 import tasks
 
 data Wrong { what: Text }
@@ -17,6 +18,7 @@ fn main() {
   io.with_temp_folder(folder => check_large_files(folder))
   io.with_temp_folder(folder => check_largest_length(folder))
   io.with_temp_folder(folder => check_large_malformed_file(folder))
+  io.with_temp_folder(folder => check_many_receipts(folder))
   io.with_temp_folder(folder => check_special_files(folder))
 }
 
@@ -92,6 +94,35 @@ fn check_large_malformed_file(folder: Path) {
   )
 }
 
+// There's a receipt for each entry of a year's files, and the last entry spans many chunks.
+fn check_many_receipts(folder: Path) {
+  var writer = Writer.new(), receipts = List<Receipt>()
+  for day in 1..=365 {
+    var file = writer.header_entry()
+    for minute in 0..1440 {
+      is_last = day == 365 and minute == 1439
+      file.append(writer.next_entry(List.filled(if is_last { 32 << 20 } else { 11 }, u8('x'))))
+      receipts.push(writer.receipt())
+    }
+
+    io.save("{folder}/{writer.file_name()}", file, durable: false)
+    writer.rotate()
+  }
+
+  receipts.reverse()
+  report = logchain.check_against(grants.readable(folder), receipts)
+  ensure(report.receipts.all(each => each.status is :matched), "a receipt isn't matched")
+  ensure(report.verdict() == :intact and report.receipt() == receipts[0], "the year isn't intact")
+
+  grants.writable(folder).with_open("00000365.log", file => file.resize(receipts[0].size - 1))
+  cut = logchain.check_against(grants.readable(folder), receipts)
+  ensure(cut.receipts.count(each => each.status is :broken) == 1, "not just one receipt is broken")
+  ensure(
+    cut.replaced == [Replaced { name: "00000365.log", reason: :breaks_receipt }],
+    "the cut was missed",
+  )
+}
+
 fn check_special_files(folder: Path) {
   io.save("{folder}/00000001.log", Writer.new().header_entry(), durable: false)
   file_details.make_symlink("00000001.log", "{folder}/00000002.log")
@@ -99,4 +130,9 @@ fn check_special_files(folder: Path) {
   file_details.make_symlink("00000001.log", "{folder}/00000005.log")
   reasons = logchain.check(grants.readable(folder)).unparsed.map(file => file.reason)
   ensure(reasons == [:stray, :not_a_file, :not_a_file], "a link or a pipe was opened")
+
+  receipts = [2, 3, 5].map(number => Receipt { number, size: 85, hash: [0; 32] })
+  report = logchain.check_against(grants.readable(folder), receipts)
+  ensure(report.receipts.all(each => each.status is :unread), "a link or a pipe was judged")
+  ensure(report.missing == [Gap { first: 4, last: 4 }], "a receipt's link was taken for a stray")
 }
