@@ -1,5 +1,5 @@
 # logchain
-Checks a folder of rotated logs for files that were removed, swapped or rewritten. Each file begins with a header entry that records the hash of the previous file's head, and `check` follows those from the newest file to the oldest. A log that a crash cut off is reported as torn, and not as tampered with.
+Checks a folder of rotated logs for files that were removed, swapped or rewritten. Each file begins with a header entry that records the hash of the previous file's head, and `check` follows those from the newest file to the oldest. A log that a crash cut off is reported as torn, and not as tampered with. A receipt that you keep elsewhere also shows if the end of the log was dropped or rewritten.
 
 Add the package with `stet add PATH/TO/logchain acme/logchain`, and put `may use files.read` under its entry in your package.stet. It only gets to read the folder that you hand it.
 
@@ -41,18 +41,66 @@ Sync each file before you create the next, as above, even a malformed one. An ol
 | `chain` | The accepted files, newest first. A link's `torn_at` says where an incomplete final entry starts. |
 | `missing` | Runs of file numbers that have no file. |
 | `out_of_order` | Files of this log that are under another name, and the number that each `belongs_at`. |
-| `replaced` | Files that were rewritten, edited, cut, copied or brought from another log, with a `reason`. |
+| `replaced` | Files that were rewritten, edited, cut, copied or brought from another log, or that break a receipt, with a `reason`. |
 | `unparsed` | Anything else in the folder, strays, files that are unreadable, and malformed files that aren't shown to have changed, with a `reason`. |
 
-An old file that's malformed or doesn't start with a header is replaced if the very next file's header is believed and records another head for it. Its reason is `damaged`, with the byte at which the damage starts. Such a file is unparsed if it's the newest, or if the next file is gone, isn't believed or records zeros, as earlier versions of the writer did after a malformed file.
+An old file that's malformed or doesn't start with a header is replaced if the very next file's header is believed and records another head for it. Its reason is `damaged`, with the byte at which the damage starts. Unless it breaks a receipt, such a file is unparsed if it's the newest, or if the next file is gone, isn't believed or records zeros, as earlier versions of the writer did after a malformed file.
 
 When a power cut leaves the newest file malformed, `Writer.resume` carries on after it, and records its head, which it finds in the report's `malformed_heads`. That file is unparsed for as long as it stays as it was, and any change makes it replaced. Earlier versions of the check take such a file for replaced, so update a program that checks a log before the one that writes it.
 
-A log ends at the highest name whose file is seen to begin with a valid header, or at the last of the names that follow that one with no gap. Where no file has a header, the names are counted from file 1. Anything under a log's name beyond that end, such as a text file named 20270107.log, is unparsed as a `stray`, and the rest of the report is as it would be without it. `Writer.resume` fails with `stray_file` until it's moved away.
+A log ends at the highest name whose file is seen to begin with a valid header, or at the last of the names that follow that one with no gap. Where no file has a header, the names are counted from file 1. Anything under a log's name beyond that end, such as a text file named 20270107.log, is unparsed as a `stray`, and the rest of the report is as it would be without it. `Writer.resume` fails with `stray_file` until it's moved away. A writer that's already running doesn't look out for strays, so `rotate` can reach the name of one that appeared later.
 
 `verdict()` is `:tampered` if anything is missing, out of order or replaced, and otherwise `:unverified` if anything is unparsed. A log with no problems is `:intact`, or `:torn` if a crash left its mark. A folder with no files is `:empty`.
 
-**What a folder alone can't show.** Nothing vouches for the newest file, and the hashes have no key. So someone can drop the end of the log, or rewrite a file along with every later one. For example, if they empty the newest file and cut the one before it, the verdict is `:torn`, since no header is left to say what that file was. To catch that, keep the `head` of the latest rotated file somewhere else, and see that later chains still have it. Likewise, the files below a break in the chain only vouch for each other, and a forged newest file gets the one before it blamed. A removal just before a newest file with no header gives only `:unverified`, since that file can't be told from a stray. If a malformed file lost its header too, nothing vouches for the file before it, so that one and the earlier ones can be rewritten unseen.
+**What a folder alone can't show.** Nothing vouches for the newest file, and the hashes have no key. So someone can drop the end of the log, or rewrite a file along with every later one. For example, if they empty the newest file and cut the one before it, the verdict is `:torn`, since no header is left to say what that file was. To catch that, keep receipts. Likewise, the files below a break in the chain only vouch for each other, and a forged newest file gets the one before it blamed. A removal just before a newest file with no header gives only `:unverified`, since that file can't be told from a stray. If a malformed file lost its header too, nothing vouches for the file before it, so that one and the earlier ones can be rewritten unseen.
+
+## Receipts
+A receipt covers one file up to the end of a complete entry, which may be its header, and so all the files before it. Keep receipts where whoever can change the log can't reach them. The routine is to check against the kept ones, sync, and keep a new one:
+
+```stet
+import grants
+import io
+import acme/logchain { Receipt }
+
+fn main() {
+  // Check against the kept receipts. To start, make an empty file for them.
+  text = io.read_text("safe/receipts")
+  kept = text.lines().map(line => Receipt.parse(line))
+  report = logchain.check_against(grants.readable("logs"), kept)
+  for each in report.receipts { Console.print("{each.receipt.file_name()}: {each.status.name}") }
+  Console.print(report.verdict().name)
+
+  // Sync what the new one covers. A tampered log gets none.
+  receipt = report.receipt()
+  io.sync("logs/{receipt.file_name()}")
+  io.sync("logs")
+
+  // Only now keep it.
+  kept_now = kept + [receipt]
+  io.save("safe/receipts", kept_now.map(each => "{each}\n").join(""))
+}
+```
+
+**Keep a receipt only once its bytes are synced.** A power cut can lose entries that weren't, and a receipt for those would then be broken, and get an untouched log called tampered. Nothing guards what was written after the latest receipt, and a receipt can't show what was changed before it was taken.
+
+`report.receipt()` covers the newest file in the chain that has a whole header, up to its last complete entry. It fails with `no_whole_header` if there's no such file, and with `tampered` if that's the verdict. `writer.receipt()` covers the current file's header and each entry since, without seeing the disk. So just after a `rotate`, it's for the new file, whose header you have yet to save and sync.
+
+`check_against` takes any number of receipts in any order, and still reads each file once. The report's `receipts` has each, in that order, with a `status`:
+
+| Status | What it means |
+|-|-|
+| `matched` | The file under that name still begins with the covered bytes, whatever follows them. The earlier files are judged by the chain, so look at the verdict too. |
+| `unread` | What has that name can't be read, or isn't a regular file, and is unparsed. |
+| `broken` | Anything else. The verdict is `:tampered`. |
+
+- A file that breaks a receipt is replaced, as `breaks_receipt`, even if it's the newest, torn or malformed. One that would be replaced or out of order anyway keeps that.
+- The log is known to reach the highest receipt's file. Each number up to it that has no file is missing, no file below it is the newest, and in finding strays it counts as a valid header.
+- `Writer.resume` fails with `newest_file_not_accepted` if the log's last file is missing or replaced. Give it the report from `check_against`, since one from `check` knows of no receipts.
+- If all are matched, the rest of the report is as without them.
+
+A receipt's text has five fields, with one space between each: `LGR1`, the file's number, the bytes covered in that file, the last covered entry's hash, and the first 8 digits of the SHA-256 of the text before that last space. Numbers are decimal with no leading zeros, and hashes are lowercase hex. `Receipt.parse` allows one final line feed, and refuses any other text, as well as file 0 and fewer bytes than a header's 85.
+
+    LGR1 3 189 3bd349c53eb8302b2473913c96491df43ac6bc0aed3220380890d78f742b38f0 384b9485
 
 ## The demo
     stet build demo/main.stet -o tmp/demo
@@ -61,6 +109,13 @@ A log ends at the highest name whose file is seen to begin with a valid header, 
     tmp/demo check tmp/logs                # verdict: torn
     rm tmp/logs/00000002.log
     tmp/demo check tmp/logs                # verdict: tampered
+
+With `--receipts FILE`, both commands check against the receipts in that file, one to a line, and then sync and add a new one. If there's no such file yet, they say so and start it.
+
+    for day in mon tue wed; do tmp/demo add tmp/doors "$day: door opened" --receipts tmp/kept; done
+    rm tmp/doors/00000003.log
+    tmp/demo check tmp/doors                       # verdict: intact
+    tmp/demo check tmp/doors --receipts tmp/kept   # verdict: tampered
 
 ## The format
 Files are named 00000001.log, 00000002.log and so on, and are never renamed. A file is a series of entries, whose numbers are big-endian:
@@ -77,10 +132,10 @@ The first entry is the header, which `decode_header` reads. Its payload is `LGC1
 
 A final entry is torn if its bytes run out or turn to zeros before its end, or if its hash is wrong and it has the 512 zeros of a lost sector. An incomplete first entry is malformed, and not torn, if its length is intact and isn't a header's.
 
-Files are read in chunks, so a check holds only a few of those at a time, however long an entry is, and a small record for each file. It takes time for every byte, even those of a sparse file's holes.
+Files are read in chunks, so a check holds only a few of those at a time, however long an entry is, and a small record for each file and each receipt. It takes time for every byte, even those of a sparse file's holes.
 
 ## What's proved
-The rules are written out in src/strays.stet, src/chain_rules.stet and src/log.stet, and are claimed of the public `check`. They're about the bytes that the disk gave under each name, for files that don't change during the check.
+The rules are written out in src/strays.stet, src/chain_rules.stet and src/log.stet, and are claimed of the public `check`, and of `check_against` if all its receipts are matched. Those for receipts are in src/kept.stet and src/covered.stet. They're about the bytes that the disk gave under each name, for files that don't change during the check.
 
 **For any folder**
 - Every name that's in the folder throughout the check is in the report exactly once, in the chain or in one list of problems, and the report has no name that wasn't listed. A log file is left unread only if the disk fails or it isn't a regular file of at most 2^56 bytes. The check fails only if a listing does, or it's canceled.
@@ -103,7 +158,20 @@ The rules are written out in src/strays.stet, src/chain_rules.stet and src/log.s
 - If that's the only change, every other file stays in the chain. That leaves out two forgeries, which can get another file blamed: a sound file that claims to be or to follow a newest one whose header is torn, and a damaged one whose header has its own number but another head.
 - A file whose header is reported as torn has only zeros past where that header would end, so no entry is lost when `resume` starts it again.
 
+**Receipts, for any folder**
+- The report has each receipt, in the order given. It's matched if the file under its name begins with sound entries that have its number, size and last hash, unread if that name was listed and couldn't be read as a regular file, and otherwise broken.
+- A broken receipt gives the verdict `:tampered`, and a file under its name is replaced or out of order. An unread one never leaves the log intact, torn or empty.
+- Each number up to a receipt's is missing, unless a file has that name or is out of order and belongs there.
+- Whatever the receipts say, each name is in the report once, and the chain holds only sound files whose heads agree.
+- A writer that resumes from the report starts a file above every receipt's number, provided that no listing has a name twice.
+
+**Receipts, for a folder that holds just files 1 to n, all readable**
+- If any covered byte is changed or gone, in the receipt's file or an earlier one, the verdict isn't intact, torn or empty, whatever the later files hold. That's for a receipt of a log that a writer left, malformed files included, and leaves out only a collision of SHA-256 or an input that hashes to zeros. Any other folder has a problem by the rules above.
+- The report's receipt covers all the complete entries of the newest file in the chain that has a header, and that file matches it. It's refused exactly when there's no such file, or the verdict is `:tampered`.
+
 **The writer and the format**
+- The writer's receipt covers all the bytes of its current file, and those match it. A file goes on matching a receipt while the covered bytes stay, whatever comes after them. That a power cut leaves synced bytes alone is just tested, on a simulated disk.
+- `Receipt.parse` only accepts what `text()` gives for its result, with or without a line feed.
 - A log gets a report with no problems after any series of entries, rotations, crashes and resumes. That's proved a step at a time, for a caller that saves just the bytes that it's given and syncs as above. A crash here cuts the current file anywhere, and may leave zeros after the cut.
 - `resume` always succeeds on such a log, and fails with `stray_file` exactly when the report lists a stray. On any report, its file comes after every log file that's listed, unless it starts a torn header again. It records the head that the report gives for the last file, or zeros if there's none. For a folder of files 1 to n, that's the true head of the file's bytes, even if it's malformed.
 - If a write stops anywhere inside an entry after the header, with or without zeros after it, the file scans as torn, and its earlier entries still count. How the file is split into chunks doesn't change that.
@@ -117,4 +185,7 @@ The rules are written out in src/strays.stet, src/chain_rules.stet and src/log.s
 - Whether a moved file is out of order or replaced, which list any other bad file goes in, and the reason that a file is unparsed.
 - Which untouched files stay in the chain when several others are changed, beyond the rule above.
 - That the rest of a report is exactly the same with and without its strays, beyond the rules above.
-- When `resume` refuses a log that has other problems than a stray, and when it carries on.
+- A receipt's text: its spelling, that each one reads back, and that a typo is refused.
+- That receipts add no reads, and that the rest of a report is exactly the same with and without matched ones, beyond the rules above.
+- Where a receipt isn't matched: the reason that a file gets, which files stay in the chain, which are strays, and that nothing else is called missing.
+- When `resume` refuses a log that has other problems than a stray, such as a missing last file, and when it carries on.
