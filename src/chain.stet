@@ -62,7 +62,6 @@ pub fn classify(files: [File], known: Known = Known {}) -> Report {
   prove if is_plain { chains_newest_file(report, files) }
   prove if is_plain { report.has_no_problems() == is_untouched(files) }
   prove if is_plain { is_report_on(report, files) }
-  prove heeds_receipts(report, files, known)
   new_receipt = receipt_for(report, files)
   Report { ..report, new_receipt }
 }

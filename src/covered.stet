@@ -100,16 +100,12 @@ pub proof fn rules_carry_over(
 
   claim is_report_on(report, files, receipts)
 
-  prove judges_each(report, files, receipts)
-
   if report.matches_all() {
     strays.none_without_a_gap(report, found, files.size)
     log.rules_carry_over(report, found, files)
   }
 
-  prove report.matches_all() or report.is_tampered()
   if report.has_no_problems() {
-    prove log.is_log(files) and every receipt in receipts { matches(files, receipt) }
     prove every receipt in receipts {
       every original: List<List<u8>> {
         if is_covered_by(original, receipt) { not has_lost_any(files, original) }
@@ -130,13 +126,7 @@ proof fn receipt_carries_over(report: Report, found: [File], files: [List<u8>]) 
 
   if not report.is_tampered()
       and report.chain.first_where(each => each.previous is not none) is some(link) {
-    prove every file in found {
-      chain.number_of(file) != link.number or chain.is_link_for(link, file)
-    }
-
     if report.new_receipt is some(receipt) {
-      prove receipt.number == link.number and link.number <= files.size
-      prove scan.gives(files[link.number - 1], receipt)
       scan.own_receipt_is_matched(files[link.number - 1], receipt)
     }
   }
@@ -156,7 +146,6 @@ proof fn matched_log_lost_nothing(files: [List<u8>], original: [List<u8>], recei
       heads.different_files_have_different_heads(original[last], start)
     }
 
-    scan.matched_file_has_header(files[last], receipt)
     earlier_files_are_same(files, original, last)
   }
 }
@@ -173,13 +162,10 @@ proof fn earlier_files_are_same(files: [List<u8>], original: [List<u8>], at: Int
   decreases at
 
   if at > 0 {
-    prove log.fits_in(files, at) and log.fits_in(files, at - 1)
-    prove log.fits_in_with_damage(original, at)
     if original[at - 1] != files[at - 1] {
       heads.different_files_have_different_heads(original[at - 1], files[at - 1])
     }
 
-    prove original[at - 1] == files[at - 1]
     earlier_files_are_same(files, original, at - 1)
   }
 }

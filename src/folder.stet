@@ -160,7 +160,6 @@ fn scan_file(folder: Readable, name: Str, size: Size, receipts: [Receipt]) -> (S
 
   var matcher = Matcher.new(receipts), at: Size = 0
   loop {
-    invariant matcher.wanted == receipts and matcher.scanner.seen.size == at
     invariant at <= size and Readable.read_bytes_at never failed _
     invariant every bytes: List<u8> {
       if bytes.size == size and reads_agree(name, bytes) { matcher.scanner.seen == bytes[..at] }

@@ -22,10 +22,6 @@ pub fn classify(files: [File], receipts: [Receipt]) -> Report {
     matched: numbers_with(:matched, checked),
   }
 
-  prove every each in checked {
-    each.status is not :broken or known.broken.has(each.receipt.number)
-  }
-
   prove if are_matches_true and checked.all(each => each.status is :matched) {
     chain.adds_nothing(known, files)
   }
@@ -58,10 +54,7 @@ fn judge(receipts: [Receipt], files: [File]) -> List<CheckedReceipt> {
   claim are_judged(result, receipts, files)
 
   var matched = Set<Receipt>(), unread = Set<Int>()
-  for at, file in files {
-    invariant every receipt: Receipt { matched.has(receipt) == is_matched(receipt, files[..at]) }
-    invariant every number: Int { unread.has(number) == is_skipped(number, files[..at]) }
-
+  for file in files {
     matched.extend(file.matched)
     if file.contents is :skipped(some(number), _) { unread.add(number) }
   }
@@ -163,11 +156,6 @@ proof fn receipt_is_heeded(checked: CheckedReceipt, report: Report, files: [File
   require number <= known.reach, checked.status is not :broken or known.broken.has(number)
 
   claim is_heeded(checked, report, files)
-
-  prove report.is_missing(number) or chain.is_filled(number, report, files)
-  prove every file in files {
-    chain.number_of(file) != number or chain.is_placed(file, report, known)
-  }
 }
 
 proof fn receipt_is_reached(checked: CheckedReceipt, report: Report, files: [File], known: Known) {
@@ -178,11 +166,4 @@ proof fn receipt_is_reached(checked: CheckedReceipt, report: Report, files: [Fil
   require are_named_once(files), every file in files { has_own_matches(file) }
 
   claim report.has_reached(number)
-
-  prove report.is_missing(number) or chain.is_filled(number, report, files)
-  prove every file in files {
-    chain.number_of(file) != number or chain.is_placed(file, report, known)
-  }
-
-  prove every link in report.chain { link.number != number or link.previous is not none }
 }

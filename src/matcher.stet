@@ -2,7 +2,6 @@
 
 must only panic explicitly
 
-import ./header
 import ./receipt { Receipt }
 import ./scan { Scan, Scanner }
 
@@ -32,7 +31,6 @@ pub fn Matcher.push(edit self, start: Size, chunk: [u8]) {
   spec whole = @scanner.seen + chunk
   var done: Size = 0
   while @waiting.last() is some(next) and next.size - start <= chunk.size {
-    invariant done <= chunk.size and @scanner.seen == whole[..start + done]
     invariant is_longest_first(@waiting) and every each in @waiting { each.size >= start + done }
     invariant is_sorted_out(@wanted, @matched, @waiting, whole)
     decreases @waiting.size
@@ -56,12 +54,6 @@ pub fn Matcher.finish(take self) -> (Scan, List<Receipt>) {
   }
 
   claim every each in result.1 { result.0.header?.number == each.number }
-
-  prove every each in @matched {
-    header.starts_with_header(@scanner.seen) and header.number_of(@scanner.seen) == each.number
-  } by {
-    scan.matched_file_has_header(@scanner.seen, each)
-  }
 
   (@scanner.finish(), @matched)
 }

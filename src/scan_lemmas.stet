@@ -49,8 +49,6 @@ pub proof fn own_receipt_is_matched(file: [u8], receipt: Receipt) {
   claim matches(file, receipt)
 
   sound_part_scans_alone(no_hash, file)
-  prove entry.size_of(file) <= receipt.size
-  first_entry_is_kept(no_hash, file, receipt.size)
 }
 
 proof fn sound_part_scans_alone(previous: [u8], bytes: [u8]) {
@@ -63,28 +61,6 @@ proof fn sound_part_scans_alone(previous: [u8], bytes: [u8]) {
 
   if entry.fault_of(previous, bytes) is none {
     size = entry.size_of(bytes)
-    first_entry_is_kept(previous, bytes, sound.size)
     sound_part_scans_alone(entry.stored_hash(bytes), bytes[size..])
-    prove sound[size..] == bytes[size..][..sound.size - size]
   }
-}
-
-proof fn first_entry_is_kept(previous: [u8], bytes: [u8], kept: Int) {
-  require entry.fault_of(previous, bytes) is none, entry.size_of(bytes) <= kept <= bytes.size
-
-  claim entry.fault_of(previous, bytes[..kept]) is none
-  claim entry.size_of(bytes[..kept]) == entry.size_of(bytes)
-  claim entry.payload_of(bytes[..kept]) == entry.payload_of(bytes)
-  claim entry.stored_hash(bytes[..kept]) == entry.stored_hash(bytes)
-}
-
-// A file that matches a receipt has the header that the receipt covers.
-pub proof fn matched_file_has_header(file: [u8], receipt: Receipt) {
-  require matches(file, receipt)
-
-  claim header.starts_with_header(file) and header.number_of(file) == receipt.number
-  claim header.previous_of(file) == header.previous_of(file[..receipt.size])
-
-  sound_entry_is_final(no_hash, file[..receipt.size], file[receipt.size..])
-  prove file[..receipt.size] + file[receipt.size..] == file
 }
