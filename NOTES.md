@@ -5,8 +5,8 @@
 
 ## What must always hold
 1. No file goes unmentioned: each is in the chain or in exactly one list of problems, once.
-2. If an old file's bytes are changed in any way, while the next file records its head and the later files are untouched, that file is replaced or out of order, and the verdict is tampered. That includes a malformed file that the writer carried on after, but if it lost its header too, nothing vouches for the file before it. One that's removed while a later file remains is missing, unless no later file has a header: those are then strays, and the verdict is unverified. The folder can't show more: someone who also changes or removes the later files can leave a log that's intact, torn or unverified. Rule 8 closes that for what a receipt covers.
-3. A log that nobody touched is never accused, wherever a crash or a power cut stopped it, however often the writer carries on. An entry that was cut off is reported as torn. The limit is an entry in which the disk left garbage, or that the caller split between writes: that may be reported as an altered entry.
+2. If an old file's bytes are changed in any way, while the next file records its head and the later files are untouched and break no receipt, that file is replaced or out of order, and the verdict is tampered. That includes a malformed file that the writer carried on after, but if it lost its header too, nothing vouches for the file before it. One that's removed while a later file remains is missing, unless no later file has a header: those are then strays, and the verdict is unverified. The folder can't show more: someone who also changes or removes the later files can leave a log that's intact, torn or unverified. Rule 8 closes that for what a receipt covers.
+3. A log that nobody touched is never accused, wherever a crash or a power cut stopped it, however often the writer carries on. An entry that was cut off is reported as torn. The limit is an entry in which the disk left garbage, or that the caller split between writes: that may be reported as an altered entry. A receipt that was kept before its bytes were synced can get it accused too.
 4. Decoding a header never reads past the bytes it's given, and refuses a length that overruns them.
 5. Nothing that a file holds can crash the check.
 6. The check only reads, and only the folder that it's handed.
