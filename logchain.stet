@@ -23,7 +23,11 @@ pub type CoveredSize = receipt.CoveredSize
 
 // Reports on every file in a log folder. It fails only if the folder can't be listed, or the task
 // is canceled. A file that can't be read is reported as unparsed.
-pub fn check(logs: grants.Readable) -> Report fails io.Error uses files.read {
+//
+// The files up to and including number `expired` may be gone. Take that number from your own
+// records and never from the folder, since whoever removes a file would then choose it.
+pub fn check(logs: grants.Readable, expired: FileNumber? = none) -> Report fails io.Error
+    uses files.read {
   // src/strays.stet and src/chain_rules.stet have the rules for any folder, and src/log.stet those
   // for a log's bytes.
   claim if succeeds {
@@ -40,13 +44,16 @@ pub fn check(logs: grants.Readable) -> Report fails io.Error uses files.read {
     error.reason is :canceled or grants.Readable.list_names failed _
   }
 
-  folder.check(logs)
+  folder.check(logs, [], expired)
 }
 
 // Checks the folder as `check` does, and also against receipts that were kept for it. The report's
 // `receipts` says of each whether it's matched, unread or broken. Each file is still read once.
-pub fn check_against(logs: grants.Readable, receipts: [Receipt]) -> Report fails io.Error
-    uses files.read {
+pub fn check_against(
+  logs: grants.Readable,
+  receipts: [Receipt],
+  expired: FileNumber? = none,
+) -> Report fails io.Error uses files.read {
   // src/kept.stet has the rules for any folder, and src/covered.stet those for a log's bytes.
   claim if succeeds { folder.is_report_on_folder(result, receipts) }
   claim every files: List<List<u8>> {
@@ -62,7 +69,7 @@ pub fn check_against(logs: grants.Readable, receipts: [Receipt]) -> Report fails
     error.reason is :canceled or grants.Readable.list_names failed _
   }
 
-  folder.check(logs, receipts)
+  folder.check(logs, receipts, expired)
 }
 
 // Has the lists `chain`, `missing`, `out_of_order`, `replaced` and `unparsed`, a `verdict()` and

@@ -27,12 +27,14 @@ type Place =
 // It's anchored if it's under its own name, or the next file is anchored and records its head.
 data Witness { number: FileNumber, previous: Hash?, is_anchored: Bool }
 
-// What the receipts say of the log, by the numbers of their files. A file may be in both sets.
+// What the receipts say of the log, by the numbers of their files, and how far it has expired. A
+// file may be in both sets.
 pub data Known {
   reach: Int = 0,  // the highest
   broken: Set<Int> = Set(),
   matched: Set<Int> = Set(),
-} where reach >= 0
+  expired: Int = 0,  // the last file that may be gone
+} where reach >= 0 and expired >= 0
 
 // What the walk needs to know of the whole folder. The highest name may be a receipt's.
 data Survey { highest_name: Int, heads: Set<Hash> }
@@ -249,7 +251,7 @@ fn walk(files: [File], survey: Survey, known: Known, accused: Map<Text, Place>) 
     record(edit report, file.name, place)
   }
 
-  report.missing = gaps.below(present, known.reach)
+  report.missing = gaps.below(present, known.reach, known.expired)
 
   // There's no gap exactly when each file has a predecessor.
   prove if report.missing.size > 0 { gaps.is_in_gap(report.missing, report.missing[0].first) }

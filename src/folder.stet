@@ -18,7 +18,8 @@ import ./strays
 
 const chunk_size = 1 << 18
 
-pub fn check(folder: Readable, receipts: [Receipt] = []) -> Report fails io.Error {
+pub fn check(folder: Readable, receipts: [Receipt] = [], expired: FileNumber? = none) -> Report
+    fails io.Error {
   claim if succeeds {
     any listed: List<Text> {
       is_listing(listed) and every name: Text { result.times_listed(name) == listed.count_of(name) }
@@ -63,7 +64,7 @@ pub fn check(folder: Readable, receipts: [Receipt] = []) -> Report fails io.Erro
   }
 
   prove if lists_no_name_twice() { kept.are_named_once(found) }
-  files = without_latecomers(found, first, kept.reach_of(receipts))
+  files = without_latecomers(found, first, max(kept.reach_of(receipts), expired else 0))
   spec listed = files.map(file => file.name)
   prove every name: Text {
     listed.count_of(name) == files.count(file => file.name == name)
@@ -74,7 +75,7 @@ pub fn check(folder: Readable, receipts: [Receipt] = []) -> Report fails io.Erro
   prove if lists_no_name_twice() { kept.are_named_once(files) }
 
   prove every file in files { kept.has_own_matches(file) }
-  checked = kept.classify(files, receipts)
+  checked = kept.classify(files, receipts, expired)
   prove kept.is_report_on(checked, files, receipts)
   prove every bytes: List<List<u8>> {
     if holds_only(bytes) { covered.is_report_on(checked, bytes, receipts) }
@@ -87,8 +88,8 @@ pub fn check(folder: Readable, receipts: [Receipt] = []) -> Report fails io.Erro
 
 // A listing may pass over a file that's created while it runs, and still have the next one. So the
 // first only finds the log's newest file, and the second has all that were created before that. A
-// later file that the first listing lacked is left for the next check, unless a receipt shows
-// that the log had reached it.
+// later file that the first listing lacked is left for the next check, unless a receipt or the
+// expired number shows that the log had reached it.
 fn without_latecomers(take files: List<File>, first_listing: [Text], reach: Int) -> List<File> {
   claim every file in result { files.has(file) }
   claim every name: Text {

@@ -6,11 +6,13 @@ import ./header { FileNumber }
 import ./report { Gap }
 
 // Returns the runs of absent numbers below the highest one that's present, or up to `reach` if
-// that's higher. The highest run comes first.
-pub fn below(present: [FileNumber], reach: Int = 0) -> List<Gap> {
+// that's higher. They leave out the numbers up to `expired`. The highest run comes first.
+pub fn below(present: [FileNumber], reach: Int = 0, expired: Int = 0) -> List<Gap> {
+  require expired >= 0
+
   claim every number: Int {
     is_in_gap(result, number)
-      == (number >= 1
+      == (number > expired
         and not present.has(number)
         and (number <= reach or present.any(other => other > number)))
   }
@@ -18,15 +20,15 @@ pub fn below(present: [FileNumber], reach: Int = 0) -> List<Gap> {
   claim every gap in result { gap.first <= gap.last }
 
   sorted = present.sorted()
-  var gaps = List<Gap>(), previous = 0
+  var gaps = List<Gap>(), previous = expired
   for at, number in sorted {
-    invariant previous == if at == 0 { 0 } else { sorted[at - 1] }
+    invariant previous == if at == 0 { expired } else { max(expired, sorted[at - 1]) }
     invariant every other: Int {
-      is_in_gap(gaps, other) == (1 <= other < previous and not sorted[..at].has(other))
+      is_in_gap(gaps, other) == (expired < other < previous and not sorted[..at].has(other))
     }
 
     if previous < number - 1 { gaps.push(Gap { first: previous + 1, last: number - 1 }) }
-    previous = number
+    previous = max(previous, number)
   }
 
   if previous < reach { gaps.push(Gap { first: previous + 1, last: reach }) }

@@ -3,12 +3,13 @@
 must only panic explicitly
 
 import ./chain { File, Known }
+import ./header { FileNumber }
 import ./names
 import ./receipt { Receipt }
 import ./report { CheckedReceipt, ReceiptStatus, Report }
 import ./strays
 
-pub fn classify(files: [File], receipts: [Receipt]) -> Report {
+pub fn classify(files: [File], receipts: [Receipt], expired: FileNumber?) -> Report {
   spec are_matches_true = every file in files { has_own_matches(file) }
   claim if are_matches_true { is_report_on(result, files, receipts) }
   claim if are_matches_true and are_named_once(files) {
@@ -20,6 +21,7 @@ pub fn classify(files: [File], receipts: [Receipt]) -> Report {
     reach: reach_of(receipts),
     broken: numbers_with(:broken, checked),
     matched: numbers_with(:matched, checked),
+    expired: expired else 0,
   }
 
   prove if are_matches_true and checked.all(each => each.status is :matched) {
@@ -39,7 +41,7 @@ pub fn classify(files: [File], receipts: [Receipt]) -> Report {
     receipt_is_reached(each, report, files, known)
   }
 
-  Report { ..report, receipts: checked }
+  Report { ..report, receipts: checked, expired }
 }
 
 // The number of the highest receipt's file, or 0 if there's none.

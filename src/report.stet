@@ -19,6 +19,7 @@ pub data Report {
   malformed_heads: Map<Int, Hash> = Map(),
   receipts: List<CheckedReceipt> = [],  // those that the check was given, in their order
   new_receipt: Receipt? = none,         // what `receipt()` gives
+  expired: FileNumber? = none,          // the last expired file, if the check was told of one
 }
 
 // A file that was accepted.
@@ -31,6 +32,7 @@ pub data Link {
 }
 
 // A run of numbers, with both ends included, that the log has reached and that have no file.
+// None of them has expired.
 pub data Gap { first: FileNumber, last: FileNumber }
 
 // A file that the hashes tie to this log, but under another file's name.
@@ -92,9 +94,9 @@ pub type ReceiptStatus =
   | broken   // Anything else. The verdict is then tampered.
 
 pub type Verdict =
-  | intact      // Every file is in the chain, which runs unbroken down to file 1.
+  | intact      // Every file is in the chain, which runs down to file 1 but for expired files.
   | torn        // The same, but a crash left an incomplete entry. That isn't tampering.
-  | empty       // There are no files, so either none was written or all were removed.
+  | empty       // There are no files, so none was written, or all expired or were removed.
   | unverified  // No tampering was found, but something couldn't be parsed.
   | tampered    // A file is missing, out of order or replaced.
 

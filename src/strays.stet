@@ -12,8 +12,8 @@ pub fn classify(files: [File], known: Known) -> Report {
   claim chain.heeds_receipts(result, files, known)
   claim chain.has_true_receipt(result, files)
 
-  // A receipt counts as a valid header under its file's name.
-  end = end_of_run(max(last_with_header(files), known.reach), files)
+  // A receipt counts as a valid header under its file's name, and so does the expired number.
+  end = end_of_run(max(last_with_header(files), max(known.reach, known.expired)), files)
   prove if is_plain { is_past_end(end + 1, files) }
   prove if is_plain {
     every file in files { is_stray(file, files) == (chain.number_of(file) > end) }

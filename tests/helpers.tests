@@ -1,7 +1,7 @@
 // Builds logs on the fake disk, through the package's public names alone.
 
 import grants
-import logchain { Receipt, ReceiptStatus, Report, Writer }
+import logchain { FileNumber, Receipt, ReceiptStatus, Report, Writer }
 
 pub fn name_of(number: Int) -> Text { "{number.zero_pad(8)}.log" }
 
@@ -26,10 +26,12 @@ pub fn receipt_of(number: Int, size: Int = 189) -> Receipt {
   Receipt { number, size, hash }
 }
 
-pub fn check_disk() -> Report { logchain.check(grants.fake_folder().readable) }
+pub fn check_disk(expired: FileNumber? = none) -> Report {
+  logchain.check(grants.fake_folder().readable, expired)
+}
 
-pub fn check_against(receipts: [Receipt]) -> Report {
-  logchain.check_against(grants.fake_folder().readable, receipts)
+pub fn check_against(receipts: [Receipt], expired: FileNumber? = none) -> Report {
+  logchain.check_against(grants.fake_folder().readable, receipts, expired)
 }
 
 pub fn statuses(report: Report) -> List<ReceiptStatus> { report.receipts.map(each => each.status) }

@@ -38,6 +38,13 @@ test "a file that a receipt reaches isn't left for the next check" {
   expect chained(report) == [3, 2, 1]
 }
 
+test "a file that the expired number reaches isn't left for the next check" {
+  list_next([1])
+  list_next([1, 3, 5])
+  report = check_disk(expired: 3)
+  expect chained(report) == [3, 1] and report.verdict() == :intact
+}
+
 // Up to three files are created while a listing runs, and it has those that it `sees`.
 data Listing { created: u8, sees: [Bool; 3] }
 

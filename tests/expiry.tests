@@ -1,0 +1,68 @@
+// Checking a log whose oldest files have expired.
+
+import logchain { Gap, Replaced, Report, Unparsed, Writer }
+import system { FakeDisk }
+import ./helpers { chained, check_disk, log_files, name_of, receipt_of }
+
+with Fs, Disk, FileInfo, FileControl = FakeDisk.new()
+
+// Puts these files of a five-file log on the disk.
+fn put_only(numbers: [Int]) {
+  for number in numbers { Fs.files[name_of(number)] = log_files(5)[number - 1] }
+}
+
+test "a log that lacks only expired files is intact, gets a receipt and carries on" {
+  put_only([3, 4, 5])
+  report = check_disk(expired: 2)
+  expect chained(report) == [5, 4, 3] and report.missing == [] and report.verdict() == :intact
+  expect report.expired == 2 and report.receipt() == receipt_of(5)
+  writer = Writer.resume(report)
+  expect writer.file_name() == name_of(6)
+  expect logchain.decode_header(writer.header_entry()).previous == report.chain[0].head
+
+  untold = check_disk()
+  expect untold.missing == [Gap { first: 1, last: 2 }] and untold.verdict() == :tampered
+  expect untold.expired is none
+}
+
+test "a file above the expired number is still missing" {
+  put_only([4, 5])
+  report = check_disk(expired: 2)
+  expect chained(report) == [5, 4] and report.missing == [Gap { first: 3, last: 3 }]
+  expect report.verdict() == :tampered
+}
+
+test "expired files can be removed in any order" {
+  put_only([1, 3, 4, 5])
+  report = check_disk(expired: 2)
+  expect chained(report) == [5, 4, 3, 1] and report.missing == [] and report.verdict() == :intact
+}
+
+test "after expiry, a cut newest file is still torn" {
+  put_only([3, 4, 5])
+  Fs.files[name_of(5)].truncate(150)
+  report = check_disk(expired: 2)
+  expect report.chain[0].torn_at == 137 and report.verdict() == :torn
+}
+
+test "the first file above the expired number can't be cut unseen" {
+  put_only([3, 4, 5])
+  Fs.files[name_of(3)].truncate(150)
+  report = check_disk(expired: 2)
+  expect report.replaced == [Replaced { name: name_of(3), reason: :head_differs }]
+  expect chained(report) == [5, 4] and report.missing == [] and report.verdict() == :tampered
+}
+
+test "in finding strays, the expired number counts as a valid header" {
+  Fs.files[name_of(3)] = []
+  stray = Unparsed { name: name_of(3), reason: :stray }
+  expect check_disk(expired: 1) == Report { unparsed: [stray], expired: 1 }
+
+  report = check_disk(expired: each(2, 3, 4))
+  expect chained(report) == [3] and report.verdict() == :torn
+}
+
+test "a log whose files have all expired is empty" {
+  expired = each(1, 5, Int.max_value())
+  expect check_disk(expired) == Report { expired } and check_disk(expired).verdict() == :empty
+}
