@@ -52,7 +52,7 @@ pub fn Writer.new() -> Writer {
 // Carries on the log that was just checked, in a new file, so that a torn entry stays as it was
 // left. As with `rotate`, sync the last file first, even if it's malformed. If a crash tore the
 // newest file's header, that file holds no entries, and the writer starts it again. It refuses
-// while the folder has a stray.
+// while the folder has a stray, and if the last file is gone, even if that has expired.
 pub fn Writer.resume(checked: Report) -> Writer fails WriteError {
   // Whatever the report says, the new file is after all that it lists, but for a torn header.
   claim if succeeds {
@@ -165,7 +165,7 @@ pub fn Writer.rotate(edit self) fails WriteError {
 }
 
 // Counts the files that weren't accepted too, since a writer mustn't overwrite evidence, and those
-// that are missing, since it mustn't give their numbers to others.
+// that are missing or expired, since it mustn't give their numbers to others.
 fn highest_number(checked: Report) -> Int {
   claim result >= 0
   claim is_above_rejected(result + 1, checked)
@@ -184,7 +184,7 @@ fn highest_number(checked: Report) -> Int {
     + checked.missing.map(gap => gap.last)
     + checked.chain.map(link => link.number)
 
-  numbers.max() else 0
+  max(numbers.max() else 0, checked.expired else 0)
 }
 
 fn following(number: FileNumber, head: Hash) -> Writer fails WriteError {

@@ -66,3 +66,25 @@ test "a log whose files have all expired is empty" {
   expired = each(1, 5, Int.max_value())
   expect check_disk(expired) == Report { expired } and check_disk(expired).verdict() == :empty
 }
+
+test "a writer doesn't give an expired file's number to another, or follow one that's gone" {
+  match each(0..4) {
+    0 => {}
+    1 => put_only([1, 2, 3])
+    2 => Fs.files[name_of(3)] = []
+    else => Fs.files[name_of(6)] = []
+  }
+
+  report = check_disk(expired: 5)
+  expect report.verdict() is :empty | :intact | :torn
+  expect Writer.resume(report) fails :newest_file_not_accepted
+}
+
+test "a writer follows an expired file that's still there" {
+  put_only([5])
+  if each(false, true) { Fs.files[name_of(6)] = [] }
+  writer = Writer.resume(check_disk(expired: 5))
+  expect writer.file_name() == name_of(6)
+  Fs.files[name_of(6)] = writer.header_entry()
+  expect check_disk(expired: 5).verdict() == :intact and chained(check_disk(expired: 5)) == [6, 5]
+}
