@@ -48,7 +48,8 @@ pub fn check(logs: grants.Readable, expired: FileNumber? = none) -> Report fails
 }
 
 // Checks the folder as `check` does, and also against receipts that were kept for it. The report's
-// `receipts` says of each whether it's matched, unread or broken. Each file is still read once.
+// `receipts` says of each whether it's matched, unread, expired or broken. Each file is still read
+// once.
 pub fn check_against(
   logs: grants.Readable,
   receipts: [Receipt],

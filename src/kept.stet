@@ -16,9 +16,9 @@ pub fn classify(files: [File], receipts: [Receipt], expired: FileNumber?) -> Rep
     every each in receipts { result.has_reached(each.number) }
   }
 
-  checked = judge(receipts, files)
+  checked = judge(receipts, files, expired else 0)
   known = Known {
-    reach: reach_of(receipts),
+    reach: unexpired_reach_of(checked),
     broken: numbers_with(:broken, checked),
     matched: numbers_with(:matched, checked),
     expired: expired else 0,
@@ -52,13 +52,20 @@ pub fn reach_of(receipts: [Receipt]) -> Int {
   receipts.map(each => each.number).max() else 0
 }
 
-fn judge(receipts: [Receipt], files: [File]) -> List<CheckedReceipt> {
+// The same, leaving out the expired receipts, which say nothing of the log.
+fn unexpired_reach_of(checked: [CheckedReceipt]) -> Int {
+  checked.map(each => if each.status is :expired { 0 } else { Int(each.receipt.number) }).max()
+    else 0
+}
+
+fn judge(receipts: [Receipt], files: [File], expired: Int) -> List<CheckedReceipt> {
   claim are_judged(result, receipts, files)
 
-  var matched = Set<Receipt>(), unread = Set<Int>()
+  var matched = Set<Receipt>(), unread = Set<Int>(), lingering = Set<Int>()
   for file in files {
     matched.extend(file.matched)
     if file.contents is :skipped(some(number), _) { unread.add(number) }
+    if file.contents is :scanned(number, _) and number <= expired { lingering.add(number) }
   }
 
   receipts.map(receipt => CheckedReceipt {
@@ -67,6 +74,8 @@ fn judge(receipts: [Receipt], files: [File]) -> List<CheckedReceipt> {
       :matched
     } else if unread.has(receipt.number) {
       :unread
+    } else if receipt.number <= expired and not lingering.has(receipt.number) {
+      :expired
     } else {
       :broken
     },
@@ -118,11 +127,11 @@ spec fn is_skipped(number: Int, files: [File]) -> Bool {
   }
 }
 
-// Only a matched receipt leaves a report free of problems. A broken one makes it tampered, and gets
-// the file under its name accused, if there is one.
+// Only a matched or expired receipt leaves a report free of problems. A broken one makes it
+// tampered, and gets the file under its name accused, if there is one.
 spec fn is_heeded(checked: CheckedReceipt, report: Report, files: [File]) -> Bool {
   match checked.status {
-    :matched => true
+    :matched | :expired => true
     :unread => not report.has_no_problems()
     :broken => report.is_tampered() and every file in files {
       chain.number_of(file) != checked.receipt.number or report.accuses(file.name)

@@ -91,6 +91,7 @@ pub data CheckedReceipt { receipt: Receipt, status: ReceiptStatus }
 pub type ReceiptStatus =
   | matched  // The file under that name still begins with the covered bytes.
   | unread   // What has that name can't be read or isn't a regular file, and is unparsed.
+  | expired  // Its file has expired, and nothing has that name any more.
   | broken   // Anything else. The verdict is then tampered.
 
 pub type Verdict =

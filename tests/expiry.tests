@@ -2,7 +2,7 @@
 
 import logchain { Gap, Replaced, Report, Unparsed, Writer }
 import system { FakeDisk }
-import ./helpers { chained, check_disk, log_files, name_of, receipt_of }
+import ./helpers { chained, check_against, check_disk, log_files, name_of, receipt_of, statuses }
 
 with Fs, Disk, FileInfo, FileControl = FakeDisk.new()
 
@@ -78,6 +78,11 @@ test "a writer doesn't give an expired file's number to another, or follow one t
   report = check_disk(expired: 5)
   expect report.verdict() is :empty | :intact | :torn
   expect Writer.resume(report) fails :newest_file_not_accepted
+
+  // The receipt doesn't change the report, and still no file is started at or below it.
+  against = check_against([receipt_of(5)], expired: 5)
+  expect statuses(against) == [:expired] and Report { ..against, receipts: [] } == report
+  expect Writer.resume(against) fails :newest_file_not_accepted
 }
 
 test "a writer follows an expired file that's still there" {
@@ -87,4 +92,42 @@ test "a writer follows an expired file that's still there" {
   expect writer.file_name() == name_of(6)
   Fs.files[name_of(6)] = writer.header_entry()
   expect check_disk(expired: 5).verdict() == :intact and chained(check_disk(expired: 5)) == [6, 5]
+}
+
+test "receipts for expired files needn't be pruned, and the others still guard the log" {
+  put_only([3, 4, 5])
+  receipts = [1, 5, 2, 3].map(number => receipt_of(number))
+  report = check_against(receipts, expired: 2)
+  expect statuses(report) == [:expired, :matched, :expired, :matched]
+  expect report.verdict() == :intact
+
+  _ = Fs.files.swap_remove(name_of(5))
+  cut = check_against(receipts, expired: 2)
+  expect statuses(cut) == [:expired, :broken, :expired, :matched] and chained(cut) == [4, 3]
+  expect cut.missing == [Gap { first: 5, last: 5 }] and cut.verdict() == :tampered
+}
+
+test "an expired file that's still there is checked, and so is its receipt" {
+  put_only([2, 3, 4, 5])
+  report = check_against([receipt_of(2)], expired: 3)
+  expect statuses(report) == [:matched] and chained(report) == [5, 4, 3, 2]
+  expect report.verdict() == :intact
+
+  Fs.files[name_of(2)].truncate(137)
+  cut = check_against([receipt_of(2)], expired: 3)
+  expect statuses(cut) == [:broken] and chained(cut) == [5, 4, 3] and cut.verdict() == :tampered
+  expect cut.replaced == [Replaced { name: name_of(2), reason: :head_differs }]
+}
+
+test "a receipt isn't expired while a folder or an unreadable file has its name" {
+  put_only([3, 4, 5])
+  if each(true, false) {
+    Fs.files["{name_of(2)}/inner"] = []
+  } else {
+    put_only([2])
+    Fs.denied.push(name_of(2))
+  }
+
+  report = check_against([receipt_of(2)], expired: 2)
+  expect statuses(report) == [:unread] and report.verdict() == :unverified
 }
