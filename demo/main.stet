@@ -3,7 +3,7 @@ import cli
 import error
 import grants
 import io
-import logchain { Receipt, Report, Writer }
+import logchain { FileNumber, Receipt, Report, Writer }
 
 // Writes and checks a folder of chained logs.
 type Command =
@@ -12,6 +12,7 @@ type Command =
 
 data Options {
   receipts: cli.File?,  // check against the receipts in this file, one to a line, and add a new one
+  expired: FileNumber?,  // the files up to and including this number have expired, and may be gone
 }
 
 Command is cli.Cli
@@ -53,7 +54,7 @@ fn main() -> u8 {
 fn check(folder: Path, options: Options) -> Report {
   var kept = List<Receipt>()
   if options.receipts is some(file) { kept = read_receipts(file.path()) }
-  logchain.check_against(grants.readable(folder), kept)
+  logchain.check_against(grants.readable(folder), kept, options.expired)
 }
 
 fn read_receipts(file: Path) -> List<Receipt> {

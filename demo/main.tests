@@ -110,3 +110,32 @@ test "a new receipt gets a line of its own" {
   _ = Fs.files["kept"].pop()
   expect add_with_receipts() == 0 and kept_lines().size == 2 and check_with_receipts().0 == 0
 }
+
+test "a log carries on with its old receipts once its oldest files have expired" {
+  for _ in 0..5 { expect add_with_receipts() == 0 }
+  for number in 1..=2 { _ = Fs.files.swap_remove("logs/0000000{number}.log") }
+  expect check_with_receipts().0 == 1 and run(["check", "logs", "--expired", "2"]).0 == 0
+
+  (code, printed) = run(["check", "logs", "--receipts", "kept", "--expired", "2"])
+  expect code == 0
+  expect printed.lines() == [
+    "chained       00000005.log",
+    "chained       00000004.log",
+    "chained       00000003.log",
+    "expired       the receipt for 189 bytes of 00000001.log",
+    "expired       the receipt for 189 bytes of 00000002.log",
+    "matched       the receipt for 189 bytes of 00000003.log",
+    "matched       the receipt for 189 bytes of 00000004.log",
+    "matched       the receipt for 189 bytes of 00000005.log",
+    "verdict: intact",
+  ]
+
+  expect run(["add", "logs", "door opened", "--receipts", "kept", "--expired", "2"]) == (0, "")
+  expect Fs.files["logs/00000006.log"].size == 137
+  expect kept_lines().size == 6 and kept_lines()[5].starts_with("LGR1 6 137 ")
+}
+
+test "what's given as expired has to be a file's number" {
+  number = each("0", "-1", "two", "9223372036854775808")
+  expect run(["add", "logs", "--expired", number]) == (2, "") and Fs.files.is_empty()
+}
