@@ -121,6 +121,14 @@ fn check_many_receipts(folder: Path) {
     cut.replaced == [Replaced { name: "00000365.log", reason: :breaks_receipt }],
     "the cut was missed",
   )
+
+  for day in 1..=300 { io.remove("{folder}/{day.zero_pad(8)}.log") }
+  rest = logchain.check_against(grants.readable(folder), receipts[1..], expired: 300)
+  ensure(rest.verdict() == :torn and rest.chain.size == 65, "expiry got the log accused")
+  ensure(
+    rest.receipts.count(each => each.status is :expired) == 300 * 1440,
+    "a receipt didn't expire with its file",
+  )
 }
 
 fn check_special_files(folder: Path) {

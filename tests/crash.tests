@@ -1,5 +1,5 @@
 import grants
-import logchain { Receipt, Unparsed, Writer }
+import logchain { FileNumber, Receipt, Unparsed, Writer }
 import system { FakeDisk }
 import tasks
 import ./helpers { chained, check_against, check_disk, name_of, statuses }
@@ -7,9 +7,9 @@ import ./helpers { chained, check_against, check_disk, name_of, statuses }
 with Fs, Disk, FileInfo, FileControl = FakeDisk.new()
 
 // Writes three files the way that README.md says to. An entry spans several of the disk's sectors.
-fn write_log() {
+fn write_log(expired: FileNumber? = none) {
   logs = grants.fake_folder()
-  report = check_disk()
+  report = check_disk(expired)
   if report.chain.first() is some(newest) { sync(logs, newest.name) }
   if report.unparsed.first() is some(last) and last.reason is :malformed_entry(_) {
     sync(logs, last.name)
@@ -46,8 +46,8 @@ test "a power cut at any point of the writing is never reported as tampering" (s
 // Each run writes one file, of which the power cut keeps `size` bytes and loses some sectors.
 data Run { size: u16, is_lost: [Bool; 6] }
 
-fn write_until_cut(run: Run) {
-  var writer = Writer.resume(check_disk()), file = writer.header_entry()
+fn write_until_cut(run: Run, expired: FileNumber? = none) {
+  var writer = Writer.resume(check_disk(expired)), file = writer.header_entry()
   for _ in 0..2 { file.extend(writer.next_entry("door opened ".repeat(100))) }
   for sector, is_lost in run.is_lost {
     if is_lost {
@@ -66,6 +66,33 @@ test "a log is never accused, however many power cuts the writer carries on afte
     write_until_cut(run)
     expect check_disk().verdict() is not :tampered
   }
+}
+
+test "a log is never accused, whichever expired files it loses between the power cuts" (
+  rounds: List<(Run, u8)>,
+) {
+  write_until_cut(Run { size: 3000, is_lost: [false; 6] })
+  var expired: FileNumber? = none, kept = List<Receipt>()
+  for (run, pick) in rounds.first_items(6) {
+    write_until_cut(run, expired)
+
+    // Any file can go that's older than the one with the latest receipt.
+    receipt = check_disk(expired).new_receipt else continue
+    kept.push(receipt)
+    if FileNumber.of(Int(pick) % receipt.number) is some(number) {
+      _ = Fs.files.swap_remove(name_of(number))
+      expired = max(number, expired else 1)
+    }
+
+    report = check_against(kept, expired)
+    expect report.verdict() is not :tampered
+    for checked in report.receipts {
+      expect checked.status
+        == if Fs.files.has(checked.receipt.file_name()) { :matched } else { :expired }
+    }
+  }
+
+  expect check_against(kept, expired).verdict() is not :tampered
 }
 
 // Where it starts, how many bytes go, and what takes their place.
@@ -211,4 +238,23 @@ test "receipts that are taken during the writing are matched by each later check
       }
     })
   })
+}
+
+test "checks that run while files expire and others are written never report tampering" {
+  write_log()
+  kept = [check_disk().receipt()]
+  write_log()
+  simulate(only: [], () => {
+    _ = tasks.map([0, 1, 2, 3], task => {
+      if task == 0 { write_log(expired: 4) }
+      for number in 1..=4 {
+        if task == 1 { grants.fake_folder().remove(name_of(number)) }
+        expect check_against(kept, expired: 4).verdict() is not :tampered
+        _ = tasks.sleep(1ms)
+      }
+    })
+  })
+
+  report = check_against(kept, expired: 4)
+  expect chained(report) == [9, 8, 7, 6, 5] and statuses(report) == [:expired]
 }

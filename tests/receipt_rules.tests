@@ -1,6 +1,7 @@
-// The rules for receipts, tried on drawn changes to a log. The model only compares bytes.
+// The rules for receipts and expiry, tried on drawn changes to a log. The model only compares
+// bytes.
 
-import logchain { Receipt, ReceiptStatus, Report, Writer }
+import logchain { Gap, Receipt, ReceiptStatus, Report, Writer }
 import system { FakeDisk }
 import ./helpers { check_against, check_disk, log_files, name_of, receipt_of, statuses }
 
@@ -50,19 +51,21 @@ fn rewrite_from(first: Int) {
   }
 }
 
-fn expected_status(receipt: Receipt) -> ReceiptStatus {
+fn expected_status(receipt: Receipt, expired: Int = 0) -> ReceiptStatus {
+  if receipt.number <= expired and not Fs.files.has(receipt.file_name()) { return :expired }
   file = Fs.files.get(receipt.file_name()) else return :broken
   if Fs.denied.has(receipt.file_name()) { return :unread }
   original = log_files(file_count)
   if file.starts_with(original[receipt.number - 1][..receipt.size]) { :matched } else { :broken }
 }
 
-fn has_all_covered_bytes(receipt: Receipt) -> Bool {
+// Leaves out the files up to `expired`.
+fn has_all_covered_bytes(receipt: Receipt, expired: Int = 0) -> Bool {
   for at, original in log_files(receipt.number - 1) {
-    if Fs.files.get(name_of(at + 1)) != original { return false }
+    if at >= expired and Fs.files.get(name_of(at + 1)) != original { return false }
   }
 
-  expected_status(receipt) == :matched
+  receipt.number <= expired or expected_status(receipt) == :matched
 }
 
 fn is_accused(report: Report, name: Str) -> Bool {
@@ -113,6 +116,45 @@ test "whatever is done to a log, a check against receipts keeps its rules" (
 
   writer = Writer.resume(report) catch _ { return }
   expect receipts.all(receipt => receipt.number < writer.receipt().number)
+}
+
+test "whatever is done to a log, expiry excuses only the absence of the files up to its number" (
+  changes: List<Change>,
+  kept: List<(Kept, Entries)>,
+  expired: Number,
+  is_lost: [Bool; file_count],
+) {
+  for at, file in log_files(file_count) {
+    if at >= expired or not is_lost[at] { Fs.files[name_of(at + 1)] = file }
+  }
+
+  receipts = kept.first_items(5).map(((number, entries)) => receipt_of(number, 85 + 52 * entries))
+  expect check_against(receipts, expired).verdict()
+    == if Fs.files.is_empty() { :empty } else { :intact }
+
+  for change in changes.first_items(4) { apply(change) }
+  report = check_against(receipts, expired)
+  expect statuses(report) == receipts.map(receipt => expected_status(receipt, expired))
+  if not receipts.all(receipt => has_all_covered_bytes(receipt, expired)) {
+    expect report.verdict() is :tampered | :unverified
+  }
+
+  unexpired = receipts.filter(receipt => expected_status(receipt, expired) != :expired)
+  pruned = check_against(unexpired, expired)
+  expect Report { ..report, receipts: pruned.receipts } == pruned
+
+  // Unless the number takes in a stray, it only cuts down what's missing.
+  untold = check_against(unexpired)
+  if not untold.unparsed.any(file => file.reason is :stray) {
+    missing = untold.missing
+      .filter(gap => gap.last > expired)
+      .map(gap => Gap { ..gap, first: max(gap.first, expired + 1) })
+    expect pruned == Report { ..untold, missing, expired, new_receipt: pruned.new_receipt }
+  }
+
+  writer = Writer.resume(report) catch _ { return }
+  expect receipts.all(receipt => receipt.number < writer.receipt().number)
+  expect writer.receipt().number > expired or Fs.files.has(writer.file_name())
 }
 
 test "a misnamed file that breaks a receipt keeps its reason beside a forged newest file" {
