@@ -29,14 +29,22 @@ pub type CoveredSize = receipt.CoveredSize
 pub fn check(logs: grants.Readable, expired: FileNumber? = none) -> Report fails io.Error
     uses files.read {
   // src/strays.stet and src/chain_rules.stet have the rules for any folder, and src/log.stet those
-  // for a log's bytes.
+  // for a log's bytes. src/covered.stet has those for one that has lost files.
   claim if succeeds {
-    folder.is_report_on_folder(result, []) and result.matches_all()
+    folder.is_report_on_folder(result, [])
+      and result.clears_receipts()
+      and result.expired == expired
   }
 
   claim every files: List<List<u8>> {
-    if succeeds and folder.holds_only(files) {
-      log.is_report_on(result, files) and covered.gives_true_receipt(result, files)
+    if succeeds and folder.holds_only(files, []) { log.is_report_on(result, files) }
+  }
+
+  claim every files: List<List<u8>> {
+    every gone: List<Int> {
+      if succeeds and folder.holds_only(files, gone) {
+        covered.is_report_on(result, files, gone, [])
+      }
     }
   }
 
@@ -56,9 +64,16 @@ pub fn check_against(
   expired: FileNumber? = none,
 ) -> Report fails io.Error uses files.read {
   // src/kept.stet has the rules for any folder, and src/covered.stet those for a log's bytes.
-  claim if succeeds { folder.is_report_on_folder(result, receipts) }
+  claim if succeeds {
+    folder.is_report_on_folder(result, receipts) and result.expired == expired
+  }
+
   claim every files: List<List<u8>> {
-    if succeeds and folder.holds_only(files) { covered.is_report_on(result, files, receipts) }
+    every gone: List<Int> {
+      if succeeds and folder.holds_only(files, gone) {
+        covered.is_report_on(result, files, gone, receipts)
+      }
+    }
   }
 
   // `Writer.resume` starts after each file that the report has reached.

@@ -40,14 +40,14 @@ pub data Known {
 data Survey { highest_name: Int, heads: Set<Hash> }
 
 pub fn classify(files: [File], known: Known = Known {}) -> Report {
-  claim if adds_nothing(known, files) { is_report_on(result, files) }
+  claim if adds_nothing(known, files) { is_report_on(result, files, known.expired) }
   claim heeds_receipts(result, files, known)
   claim has_true_receipt(result, files)
 
   sorted = files.sorted_by(walking_order)
   survey = survey_of(files, known.reach)
-  proof order_is_ignored(sorted, files)
-  prove if is_untouched(sorted) { is_newest_first(sorted) }
+  proof order_is_ignored(sorted, files, known.expired)
+  prove if is_untouched(sorted, known.expired) { is_newest_first(sorted) }
   prove is_in_walking_order(sorted)
   proof disputes_ignore_order(files, sorted)
   proof changes_ignore_order(files, sorted)
@@ -59,11 +59,14 @@ pub fn classify(files: [File], known: Known = Known {}) -> Report {
     adds_nothing(known, sorted) and is_highest(survey.highest_name, sorted)
   }
 
-  prove if is_plain { misses_no_others(report, files) }
+  prove if is_plain { misses_no_others(report, files, known.expired) }
   prove if is_plain { accuses_with_grounds(report, files) }
   prove if is_plain { chains_newest_file(report, files) }
-  prove if is_plain { report.has_no_problems() == is_untouched(files) }
-  prove if is_plain { is_report_on(report, files) }
+  prove if is_plain {
+    report.has_no_problems() == is_untouched(files, known.expired)
+  }
+
+  prove if is_plain { is_report_on(report, files, known.expired) }
   new_receipt = receipt_for(report, files)
   Report { ..report, new_receipt }
 }
@@ -103,14 +106,14 @@ fn walk(files: [File], survey: Survey, known: Known, accused: Map<Text, Place>) 
   claim heeds_receipts(result, files, known)
 
   spec is_plain = adds_nothing(known, files)
-  claim if is_plain { misses_removed_files(result, files) }
-  claim if is_plain { misses_no_others(result, files) }
+  claim if is_plain { misses_removed_files(result, files, known.expired) }
+  claim if is_plain { misses_no_others(result, files, known.expired) }
   claim if known.broken.size == 0 { accuses_with_grounds(result, files) }
 
   spec is_surveyed = is_plain and is_highest(survey.highest_name, files)
-  spec should_pass = is_surveyed and is_untouched(files) and is_newest_first(files)
+  spec should_pass = is_surveyed and is_untouched(files, known.expired) and is_newest_first(files)
   claim if should_pass { result.has_no_problems() }
-  claim if is_surveyed and result.has_no_problems() { is_untouched(files) }
+  claim if is_surveyed and result.has_no_problems() { is_untouched(files, known.expired) }
 
   spec is_ordered = is_plain and is_in_walking_order(files)
   claim if is_ordered { accuses_changed_files(result, files) }
@@ -256,17 +259,19 @@ fn walk(files: [File], survey: Survey, known: Known, accused: Map<Text, Place>) 
   // There's no gap exactly when each file has a predecessor.
   prove if report.missing.size > 0 { gaps.is_in_gap(report.missing, report.missing[0].first) }
   prove if should_pass { report.missing.size == 0 } by {
-    if report.missing.size > 0 { lower_numbers_exist(files, report.missing[0].first) }
+    if report.missing.size > 0 {
+      lower_numbers_exist(files, report.missing[0].first, known.expired)
+    }
   }
 
-  prove if is_surveyed and report.has_no_problems() { is_untouched(files) } by {
+  prove if is_surveyed and report.has_no_problems() { is_untouched(files, known.expired) } by {
     prove every file in files {
-      number_of(file) == 1
+      1 <= number_of(file) <= known.expired + 1
         or not gaps.is_in_gap(report.missing, number_of(file) - 1)
           and present.has(number_of(file) - 1)
     }
 
-    whole_chain_is_untouched(report.chain, files, survey.highest_name)
+    whole_chain_is_untouched(report.chain, files, survey.highest_name, known.expired)
   }
 
   report

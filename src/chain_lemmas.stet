@@ -53,8 +53,8 @@ spec fn is_chain_of(chain: [Link], files: [File], highest_name: Int) -> Bool {
   }
 }
 
-proof fn order_is_ignored(a: [File], b: [File]) {
-  claim if is_permutation(a, b) and is_untouched(a) { is_untouched(b) }
+proof fn order_is_ignored(a: [File], b: [File], expired: Int) {
+  claim if is_permutation(a, b) and is_untouched(a, expired) { is_untouched(b, expired) }
 }
 
 proof fn disputes_ignore_order(a: [File], b: [File]) {
@@ -77,39 +77,39 @@ proof fn changes_ignore_order(a: [File], b: [File]) {
   }
 }
 
-proof fn lower_numbers_exist(files: [File], number: Int) {
-  require every file in files { has_predecessor(file, files) }
+proof fn lower_numbers_exist(files: [File], number: Int, expired: Int) {
+  require every file in files { has_predecessor(file, files, expired) }
 
   claim every file in files {
-    if 1 <= number <= number_of(file) {
+    if expired < number <= number_of(file) {
       any other in files { number_of(other) == number }
     }
   }
 
   prove every file in files {
-    if 1 <= number <= number_of(file) {
+    if expired < number <= number_of(file) {
       any other in files { number_of(other) == number }
     }
   } by {
-    if 1 <= number <= number_of(file) { count_down(files, number_of(file), number) }
+    if expired < number <= number_of(file) { count_down(files, number_of(file), number, expired) }
   }
 }
 
-proof fn count_down(files: [File], high: Int, low: Int) {
-  require every file in files { has_predecessor(file, files) }
-  require 1 <= low <= high, any file in files { number_of(file) == high }
+proof fn count_down(files: [File], high: Int, low: Int, expired: Int) {
+  require every file in files { has_predecessor(file, files, expired) }
+  require expired < low <= high, any file in files { number_of(file) == high }
 
   claim any file in files { number_of(file) == low }
   decreases high - low
 
-  if low < high { count_down(files, high - 1, low) }
+  if low < high { count_down(files, high - 1, low, expired) }
 }
 
-proof fn whole_chain_is_untouched(chain: [Link], files: [File], highest_name: Int) {
+proof fn whole_chain_is_untouched(chain: [Link], files: [File], highest_name: Int, expired: Int) {
   require is_linked(chain), is_chain_of(chain, files, highest_name)
-  require every file in files { has_predecessor(file, files) }
+  require every file in files { has_predecessor(file, files, expired) }
 
-  claim is_untouched(files)
+  claim is_untouched(files, expired)
 
   prove every older in 0..chain.size {
     every newer in 0..older { chain[newer].number - chain[older].number >= older - newer }

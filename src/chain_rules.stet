@@ -2,15 +2,16 @@
 
 part of chain
 
-pub spec fn is_report_on(report: Report, files: [File]) -> Bool {
+// The files up to `expired` may be gone.
+pub spec fn is_report_on(report: Report, files: [File], expired: Int) -> Bool {
   lists_each_once(report, files)
     and chains_only_sound_files(report, files)
     and is_linked(report.chain)
-    and report.has_no_problems() == is_untouched(files)
+    and report.has_no_problems() == is_untouched(files, expired)
     and accuses_changed_files(report, files)
     and notices_contradictions(report, files)
-    and misses_removed_files(report, files)
-    and misses_no_others(report, files)
+    and misses_removed_files(report, files, expired)
+    and misses_no_others(report, files, expired)
     and chains_upheld_files(report, files)
     and chains_newest_file(report, files)
     and accuses_with_grounds(report, files)
@@ -44,18 +45,19 @@ spec fn notices_contradictions(report: Report, files: [File]) -> Bool {
   }
 }
 
-// A number is missing if no file has it, by its name or its header, while a later file remains.
-spec fn misses_removed_files(report: Report, files: [File]) -> Bool {
+// A number is missing if no file has it, by its name or its header, while a later file remains,
+// unless it has expired.
+spec fn misses_removed_files(report: Report, files: [File], expired: Int) -> Bool {
   every number: Int {
     is_gone = every file in files { number_of(file) != number and claimed_number(file) != number }
     has_later = any file in files { number_of(file) > number and claimed_number(file) > number }
-    if number >= 1 and is_gone and has_later { report.is_missing(number) }
+    if number > expired and is_gone and has_later { report.is_missing(number) }
   }
 }
 
 // A moved file counts where it belongs, and any other under its name. Nothing above them is
-// missing.
-spec fn misses_no_others(report: Report, files: [File]) -> Bool {
+// missing, and nothing that has expired.
+spec fn misses_no_others(report: Report, files: [File], expired: Int) -> Bool {
   (every gap in report.missing { gap.first <= gap.last })
     and (every moved in report.out_of_order { not report.is_missing(moved.belongs_at) })
     and (every file in files {
@@ -63,7 +65,7 @@ spec fn misses_no_others(report: Report, files: [File]) -> Bool {
     })
     and every number: Int {
       if report.is_missing(number) {
-        number >= 1
+        number > expired
           and any file in files { number_of(file) > number or claimed_number(file) > number }
       }
     }
@@ -140,10 +142,13 @@ pub spec fn recorded_head(file: File, number: Int) -> Hash? {
 }
 
 // Whether the files are what a writer leaves, however often it crashes: one sound file for each
-// number from 1 up, each of which records the head of the one before.
-pub spec fn is_untouched(files: [File]) -> Bool {
+// number from 1 up, each of which records the head of the one before. Any up to `expired` may be
+// gone.
+pub spec fn is_untouched(files: [File], expired: Int) -> Bool {
   files.all_distinct(number_of)
-    and (every file in files { is_as_written(file) and has_predecessor(file, files) })
+    and (every file in files {
+      is_as_written(file) and has_predecessor(file, files, expired)
+    })
     and every newer in files {
       every older in files { agree(newer, older) }
     }
@@ -156,8 +161,9 @@ pub spec fn is_as_written(file: File) -> Bool {
   header.number == number and (number > 1 or header.previous == no_hash)
 }
 
-spec fn has_predecessor(file: File, files: [File]) -> Bool {
-  number_of(file) == 1 or any other in files { number_of(other) == number_of(file) - 1 }
+spec fn has_predecessor(file: File, files: [File], expired: Int) -> Bool {
+  1 <= number_of(file) <= expired + 1
+    or any other in files { number_of(other) == number_of(file) - 1 }
 }
 
 // A file that has a later one has a header, and its head is what the very next file records.
@@ -340,7 +346,8 @@ pub spec fn heeds_receipts(report: Report, files: [File], known: Known) -> Bool 
     and (every file in files {
       number_of(file) > known.reach or is_placed(file, report, known)
     })
-    and every number in 1..=known.reach {
+    and (every gap in report.missing { gap.first > known.expired })
+    and every number in known.expired + 1..=known.reach {
       report.is_missing(number) or is_filled(number, report, files)
     }
 }

@@ -26,9 +26,16 @@ pub fn check(folder: Readable, receipts: [Receipt] = [], expired: FileNumber? = 
     }
   }
 
-  claim if succeeds { is_report_on_folder(result, receipts) }
+  claim if succeeds {
+    is_report_on_folder(result, receipts) and result.expired == expired
+  }
+
   claim every bytes: List<List<u8>> {
-    if succeeds and holds_only(bytes) { covered.is_report_on(result, bytes, receipts) }
+    every gone: List<Int> {
+      if succeeds and holds_only(bytes, gone) {
+        covered.is_report_on(result, bytes, gone, receipts)
+      }
+    }
   }
 
   claim if succeeds and lists_no_name_twice() {
@@ -58,8 +65,10 @@ pub fn check(folder: Readable, receipts: [Receipt] = [], expired: FileNumber? = 
   }
 
   prove every bytes: List<List<u8>> {
-    if holds_only(bytes) {
-      log.are_scans_of(found, bytes) and covered.are_matches_of(found, bytes, receipts)
+    every gone: List<Int> {
+      if holds_only(bytes, gone) {
+        log.are_scans_of_rest(found, bytes, gone) and covered.are_matches_of(found, bytes, receipts)
+      }
     }
   }
 
@@ -78,9 +87,11 @@ pub fn check(folder: Readable, receipts: [Receipt] = [], expired: FileNumber? = 
   checked = kept.classify(files, receipts, expired)
   prove kept.is_report_on(checked, files, receipts)
   prove every bytes: List<List<u8>> {
-    if holds_only(bytes) { covered.is_report_on(checked, bytes, receipts) }
+    every gone: List<Int> {
+      if holds_only(bytes, gone) { covered.is_report_on(checked, bytes, gone, receipts) }
+    }
   } by {
-    covered.rules_carry_over(checked, files, bytes, receipts)
+    covered.rules_carry_over(checked, files, bytes, gone, receipts)
   }
 
   checked
@@ -198,22 +209,24 @@ spec fn is_listing(listed: [Text]) -> Bool {
   }
 }
 
-// Whether the folder listed just these files, as numbers 1 and up, and gave all of their bytes.
-pub spec fn holds_only(files: [List<u8>]) -> Bool {
-  every Readable.list_names(_, _) returned listed { is_listing_of(listed, files) }
+// Whether the folder listed just these files, as numbers 1 and up but for those in `gone`, and gave
+// all of their bytes.
+pub spec fn holds_only(files: [List<u8>], gone: [Int]) -> Bool {
+  every Readable.list_names(_, _) returned listed { is_listing_of(listed, files, gone) }
 }
 
-spec fn is_listing_of(listed: [Text], files: [List<u8>]) -> Bool {
+spec fn is_listing_of(listed: [Text], files: [List<u8>], gone: [Int]) -> Bool {
   listed.all_distinct(name => name)
     and (every name in listed {
       any number in 1..=files.size {
         names.is_name_of(name, number)
+          and not gone.has(number)
           and holds(name, files[number - 1])
           and not is_unreadable(name)
       }
     })
     and every number in 1..=files.size {
-      any name in listed { names.is_name_of(name, number) }
+      gone.has(number) or any name in listed { names.is_name_of(name, number) }
     }
 }
 

@@ -17,7 +17,7 @@ pub fn below(present: [FileNumber], reach: Int = 0, expired: Int = 0) -> List<Ga
         and (number <= reach or present.any(other => other > number)))
   }
 
-  claim every gap in result { gap.first <= gap.last }
+  claim every gap in result { expired < gap.first <= gap.last }
 
   sorted = present.sorted()
   var gaps = List<Gap>(), previous = expired

@@ -11,6 +11,7 @@ import ./strays
 
 pub fn classify(files: [File], receipts: [Receipt], expired: FileNumber?) -> Report {
   spec are_matches_true = every file in files { has_own_matches(file) }
+  claim result.expired == expired
   claim if are_matches_true { is_report_on(result, files, receipts) }
   claim if are_matches_true and are_named_once(files) {
     every each in receipts { result.has_reached(each.number) }
@@ -24,12 +25,13 @@ pub fn classify(files: [File], receipts: [Receipt], expired: FileNumber?) -> Rep
     expired: expired else 0,
   }
 
-  prove if are_matches_true and checked.all(each => each.status is :matched) {
+  prove if are_matches_true and checked.all(each => each.status is :matched | :expired) {
     chain.adds_nothing(known, files)
   }
 
-  report = strays.classify(files, known)
-  prove every each in checked { 1 <= each.receipt.number <= known.reach }
+  report = Report { ..strays.classify(files, known), expired }
+  prove chain.heeds_receipts(report, files, known)
+  prove every each in checked { 1 <= each.receipt.number <= max(known.reach, known.expired) }
   prove every each in checked { is_reached(each.receipt.number, report, files) }
   prove every each in checked { is_heeded(each, report, files) } by {
     receipt_is_heeded(each, report, files, known)
@@ -41,7 +43,7 @@ pub fn classify(files: [File], receipts: [Receipt], expired: FileNumber?) -> Rep
     receipt_is_reached(each, report, files, known)
   }
 
-  Report { ..report, receipts: checked, expired }
+  Report { ..report, receipts: checked }
 }
 
 // The number of the highest receipt's file, or 0 if there's none.
@@ -54,12 +56,18 @@ pub fn reach_of(receipts: [Receipt]) -> Int {
 
 // The same, leaving out the expired receipts, which say nothing of the log.
 fn unexpired_reach_of(checked: [CheckedReceipt]) -> Int {
+  claim result >= 0
+    and every each in checked { each.status is :expired or each.receipt.number <= result }
+  claim result == 0 or any each in checked {
+    each.status is not :expired and each.receipt.number == result
+  }
+
   checked.map(each => if each.status is :expired { 0 } else { Int(each.receipt.number) }).max()
     else 0
 }
 
 fn judge(receipts: [Receipt], files: [File], expired: Int) -> List<CheckedReceipt> {
-  claim are_judged(result, receipts, files)
+  claim are_judged(result, receipts, files, expired)
 
   var matched = Set<Receipt>(), unread = Set<Int>(), lingering = Set<Int>()
   for file in files {
@@ -94,27 +102,39 @@ fn numbers_with(status: ReceiptStatus, checked: [CheckedReceipt]) -> Set<Int> {
 // The claims above are written in terms of these definitions.
 
 pub spec fn is_report_on(report: Report, files: [File], receipts: [Receipt]) -> Bool {
-  are_judged(report.receipts, receipts, files)
+  are_judged(report.receipts, receipts, files, report.last_expired())
     and chain.lists_each_once(report, files)
     and chain.chains_only_sound_files(report, files)
     and chain.is_linked(report.chain)
     and chain.has_true_receipt(report, files)
-    and (not report.matches_all() or strays.is_report_on(report, files))
+    and (not report.clears_receipts() or strays.is_report_on(report, files, report.last_expired()))
+    and (every gap in report.missing { gap.first > report.last_expired() })
     and every each in report.receipts {
       is_heeded(each, report, files) and is_reached(each.receipt.number, report, files)
     }
 }
 
 // Each receipt has its status, in the order given.
-spec fn are_judged(checked: [CheckedReceipt], receipts: [Receipt], files: [File]) -> Bool {
-  checked.size == receipts.size
-    and every at, each in checked { each.receipt == receipts[at] and is_judged(each, files) }
+spec fn are_judged(
+  checked: [CheckedReceipt],
+  receipts: [Receipt],
+  files: [File],
+  expired: Int,
+) -> Bool {
+  checked.size == receipts.size and every at, each in checked {
+    each.receipt == receipts[at] and is_judged(each, files, expired)
+  }
 }
 
-spec fn is_judged(checked: CheckedReceipt, files: [File]) -> Bool {
+spec fn is_judged(checked: CheckedReceipt, files: [File], expired: Int) -> Bool {
   if is_matched(checked.receipt, files) { return checked.status is :matched }
   if is_skipped(checked.receipt.number, files) { return checked.status is :unread }
+  if is_expired(checked.receipt.number, files, expired) { return checked.status is :expired }
   checked.status is :broken
+}
+
+spec fn is_expired(number: Int, files: [File], expired: Int) -> Bool {
+  number <= expired and every file in files { chain.number_of(file) != number }
 }
 
 spec fn is_matched(receipt: Receipt, files: [File]) -> Bool {
@@ -139,9 +159,10 @@ spec fn is_heeded(checked: CheckedReceipt, report: Report, files: [File]) -> Boo
   }
 }
 
-// Each number up to this one is missing, unless a file has that name or belongs there.
+// Each number up to this one is missing, unless it has expired, or a file has that name or belongs
+// there.
 spec fn is_reached(last: Int, report: Report, files: [File]) -> Bool {
-  every number in 1..=last {
+  every number in report.last_expired() + 1..=last {
     report.is_missing(number) or chain.is_filled(number, report, files)
   }
 }
@@ -163,8 +184,9 @@ pub spec fn are_named_once(files: [File]) -> Bool {
 proof fn receipt_is_heeded(checked: CheckedReceipt, report: Report, files: [File], known: Known) {
   spec number = checked.receipt.number
 
-  require chain.heeds_receipts(report, files, known), is_judged(checked, files)
-  require number <= known.reach, checked.status is not :broken or known.broken.has(number)
+  require chain.heeds_receipts(report, files, known), is_judged(checked, files, known.expired)
+  require number <= known.reach or checked.status is :expired
+  require checked.status is not :broken or known.broken.has(number)
 
   claim is_heeded(checked, report, files)
 }
@@ -172,8 +194,10 @@ proof fn receipt_is_heeded(checked: CheckedReceipt, report: Report, files: [File
 proof fn receipt_is_reached(checked: CheckedReceipt, report: Report, files: [File], known: Known) {
   spec number = checked.receipt.number
 
-  require chain.heeds_receipts(report, files, known), is_judged(checked, files)
-  require number <= known.reach, checked.status is not :broken or known.broken.has(number)
+  require chain.heeds_receipts(report, files, known), is_judged(checked, files, known.expired)
+  require number <= known.reach or checked.status is :expired
+  require checked.status is not :broken or known.broken.has(number)
+  require known.expired == report.last_expired()
   require are_named_once(files), every file in files { has_own_matches(file) }
 
   claim report.has_reached(number)

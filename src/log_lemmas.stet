@@ -11,6 +11,17 @@ pub spec fn are_scans_of(files: [File], log: [List<u8>]) -> Bool {
     }
 }
 
+// The same, but for the files whose numbers are in `gone`.
+pub spec fn are_scans_of_rest(files: [File], log: [List<u8>], gone: [Int]) -> Bool {
+  files.all_distinct(chain.number_of)
+    and (every file in files {
+      is_scan_in(file, log) and not gone.has(chain.number_of(file))
+    })
+    and every number in 1..=log.size {
+      gone.has(number) or any file in files { chain.number_of(file) == number }
+    }
+}
+
 spec fn is_scan_in(file: File, log: [List<u8>]) -> Bool {
   :scanned(number, found) = file.contents else return false
   number <= log.size
@@ -19,21 +30,52 @@ spec fn is_scan_in(file: File, log: [List<u8>]) -> Bool {
     and scan.is_scan_of(found, log[number - 1])
 }
 
+// Where no file is gone, the expired number makes no difference.
+pub proof fn whole_log_ignores_expiry(
+  report: Report,
+  files: [File],
+  log: [List<u8>],
+  expired: Int,
+) {
+  require are_scans_of(files, log), chain.is_report_on(report, files, expired), expired >= 0
+
+  claim chain.is_report_on(report, files, 0)
+
+  prove chain.is_untouched(files, 0) == chain.is_untouched(files, expired)
+}
+
+pub proof fn rest_is_spared(
+  report: Report,
+  files: [File],
+  log: [List<u8>],
+  gone: [Int],
+  expired: Int,
+) {
+  require are_scans_of_rest(files, log, gone), chain.is_report_on(report, files, expired)
+  require expired >= 0, every number in gone { number <= expired }
+
+  claim if is_log(log) { report.has_no_problems() }
+  claim if is_log_with_damage(log) { not report.is_tampered() }
+
+  if is_log(log) { log_is_untouched(files, log, gone, expired) }
+  if is_log_with_damage(log) { damaged_log_is_spared(report, files, log, gone, expired) }
+}
+
 pub proof fn rules_carry_over(report: Report, files: [File], log: [List<u8>]) {
-  require are_scans_of(files, log), chain.is_report_on(report, files)
+  require are_scans_of(files, log), chain.is_report_on(report, files, 0)
 
   claim is_report_on(report, log)
 
   prove report.has_no_problems() == is_log(log) by {
-    if is_log(log) { log_is_untouched(files, log) }
-    if chain.is_untouched(files) { untouched_is_log(files, log) }
+    if is_log(log) { log_is_untouched(files, log, [], 0) }
+    if chain.is_untouched(files, 0) { untouched_is_log(files, log) }
   }
 
   prove chains_whole_log(report, log) by {
     if is_log(log) { whole_log_is_chained(report, files, log) }
   }
 
-  if is_log_with_damage(log) { damaged_log_is_spared(report, files, log) }
+  if is_log_with_damage(log) { damaged_log_is_spared(report, files, log, [], 0) }
   changed_files_are_accused(report, files, log)
   changed_files_are_noticed(report, files, log)
   other_files_are_chained(report, files, log)
@@ -44,8 +86,15 @@ pub proof fn rules_carry_over(report: Report, files: [File], log: [List<u8>]) {
   }
 }
 
-proof fn damaged_log_is_spared(report: Report, files: [File], log: [List<u8>]) {
-  require are_scans_of(files, log), chain.is_report_on(report, files), is_log_with_damage(log)
+proof fn damaged_log_is_spared(
+  report: Report,
+  files: [File],
+  log: [List<u8>],
+  gone: [Int],
+  expired: Int,
+) {
+  require are_scans_of_rest(files, log, gone), chain.is_report_on(report, files, expired)
+  require is_log_with_damage(log), expired >= 0, every number in gone { number <= expired }
 
   claim not report.accuses_any() and report.missing.size == 0
 
@@ -55,18 +104,26 @@ proof fn damaged_log_is_spared(report: Report, files: [File], log: [List<u8>]) {
 
   if report.missing.size > 0 {
     prove report.is_missing(report.missing[0].first)
-    prove chain.number_of(file_numbered(files, log, report.missing[0].first))
-      == report.missing[0].first
+    prove expired < report.missing[0].first <= log.size
+    prove any file in files { chain.number_of(file) == report.missing[0].first }
   }
 
   prove every file in files { not report.replaced.any(each => each.name == file.name) } by {
-    file_is_spared(report, files, log, file)
+    file_is_spared(report, files, log, gone, expired, file)
   }
 }
 
 // A sound file is in the chain, and so in no other list. No header gives grounds against the rest.
-proof fn file_is_spared(report: Report, files: [File], log: [List<u8>], file: File) {
-  require are_scans_of(files, log), chain.is_report_on(report, files), files.has(file)
+proof fn file_is_spared(
+  report: Report,
+  files: [File],
+  log: [List<u8>],
+  gone: [Int],
+  expired: Int,
+  file: File,
+) {
+  require are_scans_of_rest(files, log, gone), chain.is_report_on(report, files, expired)
+  require files.has(file)
   require every each in files { fits_in_with_damage(log, chain.number_of(each) - 1) }
 
   claim not report.replaced.any(each => each.name == file.name)
@@ -97,7 +154,7 @@ proof fn file_is_spared(report: Report, files: [File], log: [List<u8>], file: Fi
 }
 
 proof fn changed_files_are_accused(report: Report, files: [File], log: [List<u8>]) {
-  require are_scans_of(files, log), chain.is_report_on(report, files)
+  require are_scans_of(files, log), chain.is_report_on(report, files, 0)
 
   claim accuses_changed_files(report, log)
 
@@ -111,7 +168,7 @@ proof fn changed_files_are_accused(report: Report, files: [File], log: [List<u8>
 }
 
 proof fn changed_files_are_noticed(report: Report, files: [File], log: [List<u8>]) {
-  require are_scans_of(files, log), chain.is_report_on(report, files)
+  require are_scans_of(files, log), chain.is_report_on(report, files, 0)
 
   claim notices_changed_files(report, log)
 
@@ -130,7 +187,7 @@ proof fn changed_files_are_noticed(report: Report, files: [File], log: [List<u8>
 }
 
 proof fn other_files_are_chained(report: Report, files: [File], log: [List<u8>]) {
-  require are_scans_of(files, log), chain.is_report_on(report, files)
+  require are_scans_of(files, log), chain.is_report_on(report, files, 0)
 
   claim chains_all_but_changed_file(report, log)
 
@@ -148,7 +205,7 @@ proof fn other_files_are_chained(report: Report, files: [File], log: [List<u8>])
 }
 
 proof fn whole_log_is_chained(report: Report, files: [File], log: [List<u8>]) {
-  require are_scans_of(files, log), chain.is_report_on(report, files), is_log(log)
+  require are_scans_of(files, log), chain.is_report_on(report, files, 0), is_log(log)
 
   claim chains_whole_log(report, log)
 
@@ -180,7 +237,7 @@ proof fn numbers_count_down(links: [Link], top: Int) {
 }
 
 proof fn file_of_log_is_chained(report: Report, files: [File], log: [List<u8>], at: Int) {
-  require are_scans_of(files, log), chain.is_report_on(report, files)
+  require are_scans_of(files, log), chain.is_report_on(report, files, 0)
   require is_log(log), 0 <= at < log.size
 
   claim is_chained(report, at + 1, log[at])
@@ -197,7 +254,7 @@ proof fn changed_file_is_accused(
   at: Int,
   original: List<u8>,
 ) {
-  require are_scans_of(files, log), chain.is_report_on(report, files)
+  require are_scans_of(files, log), chain.is_report_on(report, files, 0)
   require is_changed(log, at, original)
 
   claim is_accused(report, at + 1)
@@ -222,7 +279,7 @@ proof fn other_file_is_chained(
   original: List<u8>,
   other: Int,
 ) {
-  require are_scans_of(files, log), chain.is_report_on(report, files)
+  require are_scans_of(files, log), chain.is_report_on(report, files, 0)
   require is_only_change(log, at, original), not has_credible_forgery(log, at)
   require 0 <= other < log.size, other != at
 
@@ -296,14 +353,20 @@ proof fn link_carries_over(report: Report, file: File, log: [List<u8>]) {
   claim is_chained(report, chain.number_of(file), log[chain.number_of(file) - 1])
 }
 
-proof fn log_is_untouched(files: [File], log: [List<u8>]) {
-  require are_scans_of(files, log), is_log(log)
+proof fn log_is_untouched(files: [File], log: [List<u8>], gone: [Int], expired: Int) {
+  require are_scans_of_rest(files, log, gone), is_log(log)
+  require expired >= 0, every number in gone { number <= expired }
 
-  claim chain.is_untouched(files)
+  claim chain.is_untouched(files, expired)
+
+  prove every file in files {
+    number = chain.number_of(file) - 1
+    number <= expired or 1 <= number <= log.size and not gone.has(number)
+  }
 }
 
 proof fn untouched_is_log(files: [File], log: [List<u8>]) {
-  require are_scans_of(files, log), chain.is_untouched(files)
+  require are_scans_of(files, log), chain.is_untouched(files, 0)
 
   claim is_log(log)
 

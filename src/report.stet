@@ -134,9 +134,11 @@ pub spec fn Report.accuses_any(self) -> Bool { @out_of_order.size > 0 or @replac
 
 pub spec fn Report.is_tampered(self) -> Bool { @missing.size > 0 or @accuses_any() }
 
-pub spec fn Report.matches_all(self) -> Bool {
-  every each in @receipts { each.status is :matched }
+pub spec fn Report.clears_receipts(self) -> Bool {
+  every each in @receipts { each.status is :matched | :expired }
 }
+
+pub spec fn Report.last_expired(self) -> Int { @expired else 0 }
 
 pub spec fn Report.is_missing(self, number: Int) -> Bool {
   any gap in @missing { gap.first <= number <= gap.last }
@@ -150,6 +152,7 @@ pub spec fn Report.accuses(self, name: Text) -> Bool {
 pub spec fn Report.has_reached(self, number: Int) -> Bool {
   (every link in @chain { link.number != number or link.previous is not none })
     and (@is_missing(number)
+      or number <= @last_expired()
       or @chain.any(link => link.number == number)
       or @out_of_order.any(file => file.belongs_at == number or names.is_name_of(file.name, number))
       or @replaced.any(file => names.is_name_of(file.name, number))

@@ -8,7 +8,8 @@ import ./report { Report, Unparsed }
 // Reports the strays as unparsed, and the other files as if the strays weren't there.
 pub fn classify(files: [File], known: Known) -> Report {
   spec is_plain = chain.adds_nothing(known, files)
-  claim if is_plain { is_report_on(result, files) }
+  spec expired = known.expired
+  claim if is_plain { is_report_on(result, files, expired) }
   claim chain.heeds_receipts(result, files, known)
   claim chain.has_true_receipt(result, files)
 
@@ -16,27 +17,32 @@ pub fn classify(files: [File], known: Known) -> Report {
   end = end_of_run(max(last_with_header(files), max(known.reach, known.expired)), files)
   prove if is_plain { is_past_end(end + 1, files) }
   prove if is_plain {
-    every file in files { is_stray(file, files) == (chain.number_of(file) > end) }
+    every file in files {
+      is_stray(file, files, expired) == (chain.number_of(file) > end)
+    }
   }
 
-  prove if chain.is_untouched(files) { files.all(file => chain.number_of(file) <= end) }
+  prove if chain.is_untouched(files, expired) { files.all(file => chain.number_of(file) <= end) }
 
   strays = unparsed_after(end, files)
-  prove if is_plain { strays.size == files.count(file => is_stray(file, files)) }
+  prove if is_plain {
+    strays.size == files.count(file => is_stray(file, files, expired))
+  }
+
   prove if is_plain and strays.size == 0 {
-    identical(files.filter(file => not is_stray(file, files)), files)
+    identical(files.filter(file => not is_stray(file, files, expired)), files)
   }
 
   if strays.is_empty() { return chain.classify(files, known) }  // That saves a copy of them all.
 
   others = files.filter(file => (file.name_number() else 0) <= end)
   prove if is_plain {
-    identical(others, files.filter(file => not is_stray(file, files)))
+    identical(others, files.filter(file => not is_stray(file, files, expired)))
   }
 
   prove if is_plain { chain.adds_nothing(known, others) }
   rest = chain.classify(others, known)
-  prove if is_plain { lists_strays(strays, files) }
+  prove if is_plain { lists_strays(strays, files, expired) }
   prove (strays + rest.unparsed)[..strays.size] == strays
   prove (strays + rest.unparsed)[strays.size..] == rest.unparsed
   prove every name: Text {
@@ -100,27 +106,29 @@ pub fn end_of_run(start: Int, files: [File]) -> Int {
 // The claims above are written in terms of these definitions.
 
 // The strays come first among the unparsed files, and the rest is a report on the other files.
-pub spec fn is_report_on(report: Report, files: [File]) -> Bool {
-  count = files.count(file => is_stray(file, files))
+pub spec fn is_report_on(report: Report, files: [File], expired: Int) -> Bool {
+  count = files.count(file => is_stray(file, files, expired))
   count <= report.unparsed.size
-    and lists_strays(report.unparsed[..count], files)
+    and lists_strays(report.unparsed[..count], files, expired)
     and chain.is_report_on(
       Report { ..report, unparsed: report.unparsed[count..] },
-      files.filter(file => not is_stray(file, files)),
+      files.filter(file => not is_stray(file, files, expired)),
+      expired,
     )
     and chain.lists_each_once(report, files)
-    and report.has_no_problems() == chain.is_untouched(files)
+    and report.has_no_problems() == chain.is_untouched(files, expired)
 }
 
-spec fn lists_strays(listed: [Unparsed], files: [File]) -> Bool {
+spec fn lists_strays(listed: [Unparsed], files: [File], expired: Int) -> Bool {
   every file in files {
-    if is_stray(file, files) { listed.has(Unparsed { name: file.name, reason: :stray }) }
+    if is_stray(file, files, expired) { listed.has(Unparsed { name: file.name, reason: :stray }) }
   }
 }
 
-// Whether some number below this file's has no file, and is above every file that has a header.
-pub spec fn is_stray(file: File, files: [File]) -> Bool {
-  any gap in 1..chain.number_of(file) { is_past_end(gap, files) }
+// Whether some number below this file's has no file, and is above `expired` and every file that has
+// a header.
+pub spec fn is_stray(file: File, files: [File], expired: Int) -> Bool {
+  any gap in expired + 1..chain.number_of(file) { is_past_end(gap, files) }
 }
 
 spec fn is_past_end(gap: Int, files: [File]) -> Bool {
@@ -133,15 +141,15 @@ spec fn has_header(file: File) -> Bool {
   file.contents is :scanned(_, scan) and scan.header is not none
 }
 
-// Where the names have no gap, the chain's rules are about all of the files.
-pub proof fn none_without_a_gap(report: Report, files: [File], count: Int) {
-  require is_report_on(report, files)
+// Where the names have no gap above `expired`, the chain's rules are about all of the files.
+pub proof fn none_without_a_gap(report: Report, files: [File], count: Int, expired: Int) {
+  require is_report_on(report, files, expired)
   require every file in files { chain.number_of(file) <= count }
-  require every number in 1..=count {
+  require every number in expired + 1..=count {
     any file in files { chain.number_of(file) == number }
   }
 
-  claim chain.is_report_on(report, files)
+  claim chain.is_report_on(report, files, expired)
 
-  prove files.count(file => is_stray(file, files)) == 0
+  prove files.count(file => is_stray(file, files, expired)) == 0
 }

@@ -79,10 +79,26 @@ pub fn Writer.resume(checked: Report) -> Writer fails WriteError {
 
   // An untouched log can always be carried on, and is still a log.
   claim every files: List<List<u8>> {
-    if log.is_log(files) and log.is_report_on(checked, files) {
+    if log.is_log(files) and log.is_report_on(checked, files) and checked.expired is none {
       succeeds
         and result.written.size == header.entry_size
         and log.is_log(log.kept_files(files) + [result.written])
+    }
+  }
+
+  // No expired file's number is used again, unless that file is still there with a torn header.
+  claim if succeeds {
+    number = header.number_of(result.written)
+    number > checked.last_expired()
+      or checked.chain.first() is some(link) and link.number == number and link.previous is none
+  }
+
+  // Expiry doesn't stop a log whose newest file is there, and has its header.
+  claim if checked.has_no_problems() and checked.chain.first() is some(newest) {
+    is_last = checked.last_expired() <= newest.number < Int.max_value()
+      and every link in checked.chain { link.number <= newest.number }
+    if is_last and newest.previous is not none {
+      succeeds and header.number_of(result.written) == newest.number + 1
     }
   }
 
@@ -167,12 +183,12 @@ pub fn Writer.rotate(edit self) fails WriteError {
 // Counts the files that weren't accepted too, since a writer mustn't overwrite evidence, and those
 // that are missing or expired, since it mustn't give their numbers to others.
 fn highest_number(checked: Report) -> Int {
-  claim result >= 0
+  claim result >= checked.last_expired()
   claim is_above_rejected(result + 1, checked)
     and every link in checked.chain { link.number <= result }
   claim every gap in checked.missing { gap.last <= result }
   claim if checked.has_no_problems() {
-    result == 0 or any link in checked.chain { link.number == result }
+    result == checked.last_expired() or any link in checked.chain { link.number == result }
   }
 
   rejected = checked.out_of_order.map(file => file.name)
