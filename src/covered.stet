@@ -149,8 +149,6 @@ pub proof fn rules_carry_over(
   }
 
   if report.has_no_problems() {
-    prove report.clears_receipts()
-    prove chain.is_untouched(found, expired)
     prove every receipt in receipts {
       every original: List<List<u8>> {
         if is_covered_by(original, receipt) and receipt.number > expired {
@@ -158,7 +156,6 @@ pub proof fn rules_carry_over(
         }
       }
     } by {
-      prove matches(files, gone, receipt)
       prove every number in expired + 1..=receipt.number {
         any file in found { chain.number_of(file) == number }
       }
@@ -228,6 +225,7 @@ proof fn matched_log_lost_nothing(
   last = original.size - 1
   start = files[last][..receipt.size]
   if has_lost_any(files, gone, original, expired) {
+    // The receipt's hash gives both the same head.
     prove scan.head_of(original[last]) == scan.head_of(start)
     if start != original[last] {
       heads.different_files_have_different_heads(original[last], start)

@@ -31,8 +31,6 @@ pub fn classify(files: [File], receipts: [Receipt], expired: FileNumber?) -> Rep
 
   report = Report { ..strays.classify(files, known), expired }
   prove chain.heeds_receipts(report, files, known)
-  prove every each in checked { 1 <= each.receipt.number <= max(known.reach, known.expired) }
-  prove every each in checked { is_reached(each.receipt.number, report, files) }
   prove every each in checked { is_heeded(each, report, files) } by {
     receipt_is_heeded(each, report, files, known)
   }

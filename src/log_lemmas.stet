@@ -40,8 +40,6 @@ pub proof fn whole_log_ignores_expiry(
   require are_scans_of(files, log), chain.is_report_on(report, files, expired), expired >= 0
 
   claim chain.is_report_on(report, files, 0)
-
-  prove chain.is_untouched(files, 0) == chain.is_untouched(files, expired)
 }
 
 pub proof fn rest_is_spared(
@@ -98,7 +96,6 @@ proof fn damaged_log_is_spared(
 
   claim not report.accuses_any() and report.missing.size == 0
 
-  prove every each in files { fits_in_with_damage(log, chain.number_of(each) - 1) }
   prove every each in files { chain.claimed_number(each) == chain.number_of(each) }
   prove report.out_of_order.size == 0
 
