@@ -37,7 +37,7 @@
 - A file under the wrong name is out of order only if a hash ties it to the log, which may be a malformed file's head. Otherwise it's replaced, as is a second copy of a file.
 - A file under the wrong name gets one with its own header blamed for its head only if a later file under its own name vouches for it, directly or through others. Without that, it can still get a malformed file replaced, or a newest one with no header.
 - A replaced or unparsed file's number isn't also reported as missing, unless it's a stray, which fills no number.
-- `Writer.resume` starts a new file, or starts the newest again if its header was torn. It carries on after a malformed newest file, and records its head, but refuses to follow one that's missing, replaced, out of order or unreadable.
+- `Writer.resume` starts a new file, or starts the newest again if its header was torn, even under the expired number itself. It carries on after a malformed newest file, and records its head, but refuses to follow one that's missing, expired and gone, replaced, out of order or unreadable.
 - A writer's receipt always covers its current file's header, even just after `new`, `resume` or `rotate`, before the caller has asked for that header.
 - A receipt whose file was moved to another name is broken, or expired if its number is. That file is out of order as ever, and its number isn't missing.
 - A receipt is unread if its file can't be read to the end, even if the covered bytes could be, or if the file goes between the listing and the read, even an expired one.

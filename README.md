@@ -39,7 +39,7 @@ Sync each file before you create the next, as above, even a malformed one. An ol
 | List | What's in it |
 |-|-|
 | `chain` | The accepted files, newest first. A link's `torn_at` says where an incomplete final entry starts. |
-| `missing` | Runs of file numbers that have no file. |
+| `missing` | Runs of file numbers that have no file, and haven't expired. |
 | `out_of_order` | Files of this log that are under another name, and the number that each `belongs_at`. |
 | `replaced` | Files that were rewritten, edited, cut, copied or brought from another log, or that break a receipt, with a `reason`. |
 | `unparsed` | Anything else in the folder, strays, files that are unreadable, and malformed files that aren't shown to have changed, with a `reason`. |
@@ -55,7 +55,7 @@ A log ends at the highest name whose file is seen to begin with a valid header, 
 **What a folder alone can't show.** Nothing vouches for the newest file, and the hashes have no key. So someone can drop the end of the log, or rewrite a file along with every later one. For example, if they empty the newest file and cut the one before it, the verdict is `:torn`, since no header is left to say what that file was. To catch that, keep receipts. Likewise, the files below a break in the chain only vouch for each other, and a forged newest file gets the one before it blamed. A removal just before a newest file with no header gives only `:unverified`, since that file can't be told from a stray. If a malformed file lost its header too, nothing vouches for the file before it, so that one and the earlier ones can be rewritten unseen.
 
 ## Receipts
-A receipt covers one file up to the end of a complete entry, which may be its header, and so all the files before it. Keep receipts where whoever can change the log can't reach them. The routine is to check against the kept ones, sync, and keep a new one:
+A receipt covers one file up to the end of a complete entry, which may be its header, and so all the files before it that haven't expired. Keep receipts where whoever can change the log can't reach them. The routine is to check against the kept ones, sync, and keep a new one:
 
 ```stet
 import grants
@@ -91,16 +91,30 @@ fn main() {
 |-|-|
 | `matched` | The file under that name still begins with the covered bytes, whatever follows them. The earlier files are judged by the chain, so look at the verdict too. |
 | `unread` | What has that name can't be read, or isn't a regular file, and is unparsed. |
+| `expired` | The check was told that the file has expired, and nothing has that name any more. |
 | `broken` | Anything else. The verdict is `:tampered`. |
 
 - A file that breaks a receipt is replaced, as `breaks_receipt`, even if it's the newest, torn or malformed. One that would be replaced or out of order anyway keeps that.
-- The log is known to reach the highest receipt's file. Each number up to it that has no file is missing, no file below it is the newest, and in finding strays it counts as a valid header.
+- The log is known to reach the highest receipt's file, leaving out expired receipts. Each number up to it that has no file is missing unless it has expired, no file below it is the newest, and in finding strays it counts as a valid header.
 - `Writer.resume` fails with `newest_file_not_accepted` if the log's last file is missing or replaced. Give it the report from `check_against`, since one from `check` knows of no receipts.
-- If all are matched, the rest of the report is as without them.
+- If all are matched or expired, the rest of the report is as without them.
 
 A receipt's text has five fields, with one space between each: `LGR1`, the file's number, the bytes covered in that file, the last covered entry's hash, and the first 8 digits of the SHA-256 of the text before that last space. Numbers are decimal with no leading zeros, and hashes are lowercase hex. `Receipt.parse` allows one final line feed, and refuses any other text, as well as file 0 and fewer bytes than a header's 85.
 
     LGR1 3 189 3bd349c53eb8302b2473913c96491df43ac6bc0aed3220380890d78f742b38f0 384b9485
+
+## Expired files
+If you delete old files on a schedule, tell the check the last one's number, as in `logchain.check(logs, expired: 9)` or `logchain.check_against(logs, kept, expired: 9)`. The files up to and including it have expired, and the report gives it back as `expired`. A log that lacks only such files can be intact, gets a receipt, and is carried on as usual.
+
+- No number up to it is missing. In finding strays, it counts as a valid header under its name.
+- Whatever is still there under such a name is checked like any other file, and so are its receipts.
+- A receipt for such a file that's gone is `expired`, and changes nothing else in the report. So you needn't prune your receipts.
+
+**The number must come from your team's own records, never from what's in the folder.** If you take it from the oldest file that's left, whoever removes files gets to choose it. Record it before you delete the files.
+
+**A removal is only noticed above that number, and a receipt only guards the earlier files that are above it.** A file up to it can be removed unseen. Once the next one is gone, it can be rewritten unseen too, unless it has a receipt of its own.
+
+Always keep the newest file that has a whole header, since the next header has to record its head. If that has expired and is gone, the log isn't accused, but `Writer.resume` fails with `newest_file_not_accepted`. It doesn't start again at a lower number, which would break the old receipts.
 
 ## The demo
     stet build demo/main.stet -o tmp/demo
@@ -116,6 +130,13 @@ With `--receipts FILE`, both commands check against the receipts in that file, o
     rm tmp/doors/00000003.log
     tmp/demo check tmp/doors                       # verdict: intact
     tmp/demo check tmp/doors --receipts tmp/kept   # verdict: tampered
+
+With `--expired N`, both take the files up to and including number N as expired.
+
+    for day in mon tue wed; do tmp/demo add tmp/gates "$day: gate opened"; done
+    rm tmp/gates/00000001.log
+    tmp/demo check tmp/gates               # verdict: tampered
+    tmp/demo check tmp/gates --expired 1   # verdict: intact
 
 ## The format
 Files are named 00000001.log, 00000002.log and so on, and are never renamed. A file is a series of entries, whose numbers are big-endian:
@@ -135,11 +156,11 @@ A final entry is torn if its bytes run out or turn to zeros before its end, or i
 Files are read in chunks, so a check holds only a few of those at a time, however long an entry is, and a small record for each file and each receipt. It takes time for every byte, even those of a sparse file's holes.
 
 ## What's proved
-The rules are written out in src/strays.stet, src/chain_rules.stet and src/log.stet, and are claimed of the public `check`, and of `check_against` if all its receipts are matched. Those for receipts are in src/kept.stet and src/covered.stet. They're about the bytes that the disk gave under each name, for files that don't change during the check.
+The rules are written out in src/strays.stet, src/chain_rules.stet and src/log.stet, and are claimed of the public `check`, and of `check_against` if all its receipts are matched or expired. Those for receipts and expiry are in src/kept.stet and src/covered.stet. They hold with or without an expired number. They're about the bytes that the disk gave under each name, for files that don't change during the check.
 
 **For any folder**
 - Every name that's in the folder throughout the check is in the report exactly once, in the chain or in one list of problems, and the report has no name that wasn't listed. A log file is left unread only if the disk fails or it isn't a regular file of at most 2^56 bytes. The check fails only if a listing does, or it's canceled.
-- A report is free of problems exactly when the folder holds only log files, numbered from 1 with no gap, every entry but a torn final one hashes correctly, and each header has its own file's number and the previous file's head, or zeros in file 1. Only the newest file may lack a header. The chain is then just those files.
+- A report is free of problems exactly when the folder holds only log files, numbered from 1 with no gap but for expired files, every entry but a torn final one hashes correctly, and each header has its own file's number and the previous file's head if that file is there, or zeros in file 1. Only the newest file may lack a header. The chain is then just those files.
 - Each stray is unparsed as one.
 
 **For any folder, leaving out its strays**
@@ -148,7 +169,7 @@ The rules are written out in src/strays.stet, src/chain_rules.stet and src/log.s
 - A sound file with its own header is in the chain if no header records another head for it. That also holds if each such header is in a sound file whose number or head an undisputed file contradicts.
 - If a header records a head for the file before it, and that file was read and is neither a sound one with its own number and that head nor a malformed one with that head, it's replaced or out of order, and the verdict is `:tampered`. That's proved where the later files are untouched, whole or torn, and no earlier file's header claims a number that's absent from among them.
 - Whatever the other files hold, the verdict is `:tampered` in that case if the header is in the next file by name and has that file's number, even if the rest of that file is damaged.
-- A number is missing if no file has it, by its name or, if it's sound, by its header, and some file is later by both. A file that's there isn't missing: one that's out of order counts where it belongs, and any other under its name.
+- A number that hasn't expired is missing if no file has it, by its name or, if it's sound, by its header, and some file is later by both. A file that's there isn't missing: one that's out of order counts where it belongs, and any other under its name.
 - Each accusation fits what's in that file, with the right byte or number. A malformed file is only accused if some header records a head for it that isn't its own.
 
 **For a folder that holds just files 1 to n, all readable**
@@ -159,33 +180,39 @@ The rules are written out in src/strays.stet, src/chain_rules.stet and src/log.s
 - A file whose header is reported as torn has only zeros past where that header would end, so no entry is lost when `resume` starts it again.
 
 **Receipts, for any folder**
-- The report has each receipt, in the order given. It's matched if the file under its name begins with sound entries that have its number, size and last hash, unread if that name was listed and couldn't be read as a regular file, and otherwise broken.
+- The report has each receipt, in the order given. It's matched if the file under its name begins with sound entries that have its number, size and last hash, unread if that name was listed and couldn't be read as a regular file, expired if its number has and no file has that name, and otherwise broken.
 - A broken receipt gives the verdict `:tampered`, and a file under its name is replaced or out of order. An unread one never leaves the log intact, torn or empty.
-- Each number up to a receipt's is missing, unless a file has that name or is out of order and belongs there.
+- Each number up to a receipt's is missing, unless it has expired, or a file has that name or is out of order and belongs there.
 - Whatever the receipts say, each name is in the report once, and the chain holds only sound files whose heads agree.
-- A writer that resumes from the report starts a file above every receipt's number, provided that no listing has a name twice.
+- A writer that resumes from the report starts a file above every receipt's number, even an expired one's, provided that no listing has a name twice.
 
-**Receipts, for a folder that holds just files 1 to n, all readable**
-- If any covered byte is changed or gone, in the receipt's file or an earlier one, the verdict isn't intact, torn or empty, whatever the later files hold. That's for a receipt of a log that a writer left, malformed files included, and leaves out only a collision of SHA-256 or an input that hashes to zeros. Any other folder has a problem by the rules above.
+**Receipts, for a folder that holds just some or all of files 1 to n, all readable**
+- If any covered byte is changed or gone, in the receipt's file or an earlier one, and that file hasn't expired, the verdict isn't intact, torn or empty, whatever the later files hold. That's for a receipt of a log that a writer left, malformed files included, and leaves out only a collision of SHA-256 or an input that hashes to zeros. Any other folder has a problem by the rules above.
 - The report's receipt covers all the complete entries of the newest file in the chain that has a header, and that file matches it. It's refused exactly when there's no such file, or the verdict is `:tampered`.
+
+**Expiry**
+- The report gives back the number that it was told, and no number up to it is missing, whatever the receipts say.
+- A log that a writer left and that has lost only expired files, any of them, has a report with no problems if each receipt is matched or expired. If power cuts also left files malformed, its verdict still isn't `:tampered`.
+- `resume` never starts a file at or below the report's expired number, unless that file is still there with a torn header. It starts the next file if the report has no problems, and the newest file in the chain has its header and at least that number.
 
 **The writer and the format**
 - The writer's receipt covers all the bytes of its current file, and those match it. A file goes on matching a receipt while the covered bytes stay, whatever comes after them. That a power cut leaves synced bytes alone is just tested, on a simulated disk.
 - `Receipt.parse` only accepts what `text()` gives for its result, with or without a line feed.
 - A log gets a report with no problems after any series of entries, rotations, crashes and resumes. That's proved a step at a time, for a caller that saves just the bytes that it's given and syncs as above. A crash here cuts the current file anywhere, and may leave zeros after the cut.
-- `resume` always succeeds on such a log, and fails with `stray_file` exactly when the report lists a stray. On any report, its file comes after every log file that's listed, unless it starts a torn header again. It records the head that the report gives for the last file, or zeros if there's none. For a folder of files 1 to n, that's the true head of the file's bytes, even if it's malformed.
+- `resume` always succeeds on such a log if the check was told no expired number, and fails with `stray_file` exactly when the report lists a stray. On any report, its file comes after every log file that's listed, unless it starts a torn header again. It records the head that the report gives for the last file, or zeros if there's none. For a folder of files 1 to n, that's the true head of the file's bytes, even if it's malformed.
 - If a write stops anywhere inside an entry after the header, with or without zeros after it, the file scans as torn, and its earlier entries still count. How the file is split into chunks doesn't change that.
 - Decoding a header never reads outside its bytes or panics, and refuses a length that overruns them. It accepts just the well-formed headers, and reads back what was written.
 - No index or sum in the package's own code can go out of range, short of a file of 2^63 bytes, and the package can't write to the disk. Between chunks, the scan keeps less than 1 KiB of a file's bytes.
 
 ## What's only tested
 - Power cuts that leave zeros for unsynced sectors in the middle of a file, where each entry was one write: that they never get a log accused, also after the writer carries on.
-- Checks that run while the log is being written or rotated, with or without a stray, and reading from a real disk, with its links and pipes.
+- Checks that run while the log is being written, rotated or expired, with or without a stray, and reading from a real disk, with its links and pipes.
 - The memory that a whole check takes.
 - Whether a moved file is out of order or replaced, which list any other bad file goes in, and the reason that a file is unparsed.
 - Which untouched files stay in the chain when several others are changed, beyond the rule above.
 - That the rest of a report is exactly the same with and without its strays, beyond the rules above.
 - A receipt's text: its spelling, that each one reads back, and that a typo is refused.
-- That receipts add no reads, and that the rest of a report is exactly the same with and without matched ones, beyond the rules above.
-- Where a receipt isn't matched: the reason that a file gets, which files stay in the chain, which are strays, and that nothing else is called missing.
+- That receipts add no reads, and that the rest of a report is exactly the same with and without matched or expired ones, beyond the rules above.
+- That the files which are still there get exactly the same report with and without an expired number, strays aside, beyond the rules above.
+- Where a receipt is unread or broken: the reason that a file gets, which files stay in the chain, which are strays, and that nothing else is called missing.
 - When `resume` refuses a log that has other problems than a stray, such as a missing last file, and when it carries on.
