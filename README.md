@@ -55,7 +55,7 @@ A log ends at the highest name whose file is seen to begin with a valid header, 
 **What a folder alone can't show.** Nothing vouches for the newest file, and the hashes have no key. So someone can drop the end of the log, or rewrite a file along with every later one. For example, if they empty the newest file and cut the one before it, the verdict is `:torn`, since no header is left to say what that file was. To catch that, keep receipts. Likewise, the files below a break in the chain only vouch for each other, and a forged newest file gets the one before it blamed. A removal just before a newest file with no header gives only `:unverified`, since that file can't be told from a stray. If a malformed file lost its header too, nothing vouches for the file before it, so that one and the earlier ones can be rewritten unseen.
 
 ## Receipts
-A receipt covers one file up to the end of a complete entry, which may be its header, and so all the files before it that haven't expired. Keep receipts where whoever can change the log can't reach them. The routine is to check against the kept ones, sync, and keep a new one:
+A receipt covers one file up to the end of a complete entry, which may be its header, and so all the files before it that haven't expired. It doesn't reach back past a file whose header a power cut destroyed, so don't throw the older receipts away. Keep them where whoever can change the log can't reach them. The routine is to check against the kept ones, sync, and keep a new one:
 
 ```stet
 import grants
@@ -156,38 +156,46 @@ A final entry is torn if its bytes run out or turn to zeros before its end, or i
 Files are read in chunks, so a check holds only a few of those at a time, however long an entry is, and a small record for each file and each receipt. It takes time for every byte, even those of a sparse file's holes.
 
 ## What's proved
-The rules are written out in src/strays.stet, src/chain_rules.stet and src/log.stet, and are claimed of the public `check`, and of `check_against` if all its receipts are matched or expired. Those for receipts and expiry are in src/kept.stet and src/covered.stet. They hold with or without an expired number. They're about the bytes that the disk gave under each name, for files that don't change during the check.
+These rules are about the bytes that the disk gave under each name, for files that don't change during the check. The first three groups hold for `check`, and for `check_against` if all its receipts are matched or expired. A rule holds with or without an expired number, unless it says otherwise. The claims are in src/strays.stet, src/chain_rules.stet, src/log.stet, src/kept.stet and src/covered.stet.
+
+A file is *sound* if all of its entries hash correctly, but for a torn final one. It has *its own header* if that has the number in the file's name, and in file 1 records zeros. It's *accused* if it's replaced or out of order. A report has *no problems* if its verdict is intact, torn or empty.
 
 **For any folder**
 - Every name that's in the folder throughout the check is in the report exactly once, in the chain or in one list of problems, and the report has no name that wasn't listed. A log file is left unread only if the disk fails or it isn't a regular file of at most 2^56 bytes. The check fails only if a listing does, or it's canceled.
-- A report is free of problems exactly when the folder holds only log files, numbered from 1 with no gap but for expired files, every entry but a torn final one hashes correctly, and each header has its own file's number and the previous file's head if that file is there, or zeros in file 1. Only the newest file may lack a header. The chain is then just those files.
+- A report has no problems exactly when all of these hold, and the chain is then the whole folder:
+  - The folder has only sound log files, numbered from 1 with no gap but for expired files.
+  - Each has its own header, though the newest file's may be torn.
+  - Each header records the previous file's head, if that file is there.
 - Each stray is unparsed as one.
 
 **For any folder, leaving out its strays**
 - The chain runs from newest to oldest, and holds only sound files under their own names, each with its true head and the byte at which it's torn. Where two of them have consecutive numbers, the newer one's header, if it's whole, records the older one's head.
-- A whole or torn newest file is in the chain, whatever state the others are in, unless one of them has a later name. If its own header is torn, no other header may have its number or a later one either. A file is only said to have an altered entry if a complete one has the wrong hash.
-- A sound file with its own header is in the chain if no header records another head for it. That also holds if each such header is in a sound file whose number or head an undisputed file contradicts.
-- If a header records a head for the file before it, and that file was read and is neither a sound one with its own number and that head nor a malformed one with that head, it's replaced or out of order, and the verdict is `:tampered`. That's proved where the later files are untouched, whole or torn, and no earlier file's header claims a number that's absent from among them.
-- Whatever the other files hold, the verdict is `:tampered` in that case if the header is in the next file by name and has that file's number, even if the rest of that file is damaged.
-- A number that hasn't expired is missing if no file has it, by its name or, if it's sound, by its header, and some file is later by both. A file that's there isn't missing: one that's out of order counts where it belongs, and any other under its name.
-- Each accusation fits what's in that file, with the right byte or number. A malformed file is only accused if some header records a head for it that isn't its own.
+- The file with the highest name is in the chain if it's sound and has its own header, whatever state the others are in. So is one whose header is torn, unless another file's header claims its number or a later one.
+- Any sound file with its own header is in the chain if no header records another head for it. A header doesn't count against it if that header's file is sound, and is itself shown to be false by a file that nothing disputes.
+- The verdict is `:tampered` if a file was read and isn't the one whose head the next file records. The next file only needs its own header: the rest of it, and the other files, may hold anything.
+- That changed file is itself accused if the later files are untouched, whole or torn, and no earlier file's header claims a number that's missing from among them.
+- A number that hasn't expired is missing if no file has it and some file is later. That goes by the names, and by the sound files' headers too. A file that's there isn't missing: one that's out of order counts where it belongs, and any other under its name.
+- Each accusation fits what's in that file, with the right byte or number. A file is only said to have an altered entry if a complete one has the wrong hash. A malformed file is only accused if some header records a head for it that isn't its own.
 
 **For a folder that holds just files 1 to n, all readable**
+
+This group isn't proved of a folder that has lost its expired files. The other groups still apply to one.
 - The verdict isn't `:tampered` if each file is as a writer left it or is malformed, and each header that survives has its own number and the previous file's head, or zeros after a malformed one. That a power cut leaves only such files is just tested.
-- Any change at all to an old file's bytes gets it replaced or out of order, if the next header records its head and the later files are untouched, whatever the earlier ones hold. That leaves out only two versions that hold a collision of SHA-256, or an input that hashes to zeros.
-- Such a change gives the verdict `:tampered` so long as the next file's header is untouched, even if the file was malformed when that was written, or later ones are.
-- If that's the only change, every other file stays in the chain. That leaves out two forgeries, which can get another file blamed: a sound file that claims to be or to follow a newest one whose header is torn, and a damaged one whose header has its own number but another head.
+- Any change at all to an old file's bytes gets it accused, if the next header records its head and the later files are untouched, whatever the earlier ones hold. That leaves out only two versions that hold a collision of SHA-256, or an input that hashes to zeros.
+- Such a change gives the verdict `:tampered` so long as the next file's header records that head and is untouched, even if the file was already malformed, or later ones are.
+- If that's the only change to a log that had no problems, every other file stays in the chain. That leaves out two forgeries, which can get another file blamed: a sound file that claims to be or to follow a newest one whose header is torn, and a damaged one whose header has its own number but another head.
 - A file whose header is reported as torn has only zeros past where that header would end, so no entry is lost when `resume` starts it again.
 
 **Receipts, for any folder**
 - The report has each receipt, in the order given. It's matched if the file under its name begins with sound entries that have its number, size and last hash, unread if that name was listed and couldn't be read as a regular file, expired if its number has and no file has that name, and otherwise broken.
-- A broken receipt gives the verdict `:tampered`, and a file under its name is replaced or out of order. An unread one never leaves the log intact, torn or empty.
+- A broken receipt gives the verdict `:tampered`, and a file under its name is accused. An unread one gives `:tampered` or `:unverified`.
 - Each number up to a receipt's is missing, unless it has expired, or a file has that name or is out of order and belongs there.
 - Whatever the receipts say, each name is in the report once, and the chain holds only sound files whose heads agree.
 - A writer that resumes from the report starts a file above every receipt's number, even an expired one's, provided that no listing has a name twice.
 
 **Receipts, for a folder that holds just some or all of files 1 to n, all readable**
-- If any covered byte is changed or gone, in the receipt's file or an earlier one, and that file hasn't expired, the verdict isn't intact, torn or empty, whatever the later files hold. That's for a receipt of a log that a writer left, malformed files included, and leaves out only a collision of SHA-256 or an input that hashes to zeros. Any other folder has a problem by the rules above.
+- If any covered byte is changed or gone, in the receipt's file or an earlier one, and that file hasn't expired, the verdict is `:tampered` or `:unverified`, whatever the later files hold. That's for a receipt of a log that a writer left, and leaves out only a collision of SHA-256 or an input that hashes to zeros. Any other folder has a problem by the rules above.
+- That rule doesn't help once a log is `:unverified` anyway, as when a power cut left a file malformed. If that file lost its header too, the earlier ones can be rewritten with no change to the report, unless they have receipts of their own.
 - The report's receipt covers all the complete entries of the newest file in the chain that has a header, and that file matches it. It's refused exactly when there's no such file, or the verdict is `:tampered`.
 
 **Expiry**
@@ -198,14 +206,16 @@ The rules are written out in src/strays.stet, src/chain_rules.stet and src/log.s
 **The writer and the format**
 - The writer's receipt covers all the bytes of its current file, and those match it. A file goes on matching a receipt while the covered bytes stay, whatever comes after them. That a power cut leaves synced bytes alone is just tested, on a simulated disk.
 - `Receipt.parse` only accepts what `text()` gives for its result, with or without a line feed.
-- A log gets a report with no problems after any series of entries, rotations, crashes and resumes. That's proved a step at a time, for a caller that saves just the bytes that it's given and syncs as above. A crash here cuts the current file anywhere, and may leave zeros after the cut.
-- `resume` always succeeds on such a log if the check was told no expired number, and fails with `stray_file` exactly when the report lists a stray. On any report, its file comes after every log file that's listed, unless it starts a torn header again. It records the head that the report gives for the last file, or zeros if there's none. For a folder of files 1 to n, that's the true head of the file's bytes, even if it's malformed.
+- With no expired number, a log gets a report with no problems after any series of entries, rotations, crashes and resumes, and `resume` always succeeds on it. That's proved a step at a time, for a caller that saves just the bytes that it's given and syncs as above.
+- A crash in that rule cuts the current file anywhere, may leave zeros after the cut, and leaves nothing else in the folder. A real one during `logs.save` can leave a hidden temporary file, which makes the verdict `:unverified` until the next save removes it.
+- `resume` fails with `stray_file` exactly when the report lists a stray. On any report, its file comes after every log file that's listed, unless it starts a torn header again. It records the head that the report gives for the last file, or zeros if there's none. For a folder of files 1 to n, that's the true head of the file's bytes, even if it's malformed.
 - If a write stops anywhere inside an entry after the header, with or without zeros after it, the file scans as torn, and its earlier entries still count. How the file is split into chunks doesn't change that.
 - Decoding a header never reads outside its bytes or panics, and refuses a length that overruns them. It accepts just the well-formed headers, and reads back what was written.
 - No index or sum in the package's own code can go out of range, short of a file of 2^63 bytes, and the package can't write to the disk. Between chunks, the scan keeps less than 1 KiB of a file's bytes.
 
 ## What's only tested
 - Power cuts that leave zeros for unsynced sectors in the middle of a file, where each entry was one write: that they never get a log accused, also after the writer carries on.
+- That a log is never accused when the writer carries on after a crash, from a check that was told an expired number.
 - Checks that run while the log is being written, rotated or expired, with or without a stray, and reading from a real disk, with its links and pipes.
 - The memory that a whole check takes.
 - Whether a moved file is out of order or replaced, which list any other bad file goes in, and the reason that a file is unparsed.
