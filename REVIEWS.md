@@ -23,3 +23,31 @@ Each of these was seen, and could hurt a user. README.md or NOTES.md names all b
 8. **Nothing stops a second writer.** In 100 runs of two `add`s at once, both always exited with 0. In 81 the log was then called tampered, and in the other 19 one's entry was lost and the log was intact.
 9. **The demo goes on where it might stop.** With an emptied file of receipts, a log that lost its end is intact with no warning, and a missing file only gets a line on standard error. `add` on a tampered log exits with 0, says nothing unless it has `--receipts`, and then keeps a receipt for the new file.
 10. **A power cut can get an untouched log accused if an entry was split between writes.** With bytes 400 to 511 of its final entry lost, a file is replaced, for an altered entry.
+
+## 2027-01-07, a second look (476456e)
+**One bug, in README.md's example under "Receipts".** None was found in the package or the demo.
+
+### The bug
+**The routine for receipts loses one that's kept while it runs, and a removal then passes as intact.**
+- **Input.** Build that example as it stands. Make a log in logs/ that takes a second or two to check (here 1,500 files, 1 GB), and an empty safe/receipts. Start the example and `demo add logs late --receipts safe/receipts` together, as a scheduled check can meet a writer. When both have ended, remove the file that `add` wrote, and run the example again.
+- **The right answer.** safe/receipts still has the receipt that `add` kept, so that file is missing and the verdict is tampered. README.md gives this as "the routine", and allows checks while a log is written. It limits a log to one writer, but says nothing of the kind about the receipts.
+- **What happened.** In 8 of 20 tries the new receipt was gone from safe/receipts, with no warning, and after the removal the verdict was intact each time. Two runs of the example alone did the same when the first was held up: file 6's receipt was lost, and the log was intact without files 5 and 6. The end of the log stays unguarded until a later run keeps another receipt.
+
+### What was tried
+All of it ran on a real disk, through the built demo, README.md's examples, or a new project that added the package.
+- 7,070 runs of `check` and `add` with receipts, on whole, torn and malformed logs, with an error or a signal at each file call in turn. None accused the log, lost a receipt or overwrote an entry.
+- Each combination of up to 12 states for each of four files, on four logs with and without crashes in their past, with and without receipts and expiry (285,696 checks). Just the moved files were out of order, and an untouched one was only blamed when a forged header contradicted it.
+- 2,600 checks under a deadline or a cancel, and 4,400 as concurrent tasks with few file descriptors. Each gave the right report or failed.
+- Three of the demo's checks sharing a file of receipts, beside a writer and expiry. None accused the log, and no receipt was lost. Also a file that was swapped for a pipe or a link during 3,000 checks, none of which hung or followed the link.
+- A log and its receipts as an entry's payload, torn at each byte. A log inside a log's folder. Receipts with CR LF, a byte-order mark, a blank line or a cut line.
+- The largest entry (4 GiB less a byte, 5 s), receipts past byte 2^32, 1,000,000 files (7 s), and 5,000,000 empty entries.
+
+### For the owner to decide
+These add to the ten above. Each was seen, and follows from README.md or NOTES.md, but for the last. The worst come first.
+
+11. **Gap 2 needs no power cut.** Put a line of text in 00000006.log, after a log of five files, and `add --receipts` carries on in file 7. Then forge files 1 to 5. Against file 7's receipt the report is exactly as before: unverified. Removing the text file makes the log tampered.
+12. **A file that isn't the log's can be written over.** If 00000006.log holds under 8 bytes, such as "notes!", it passes for a torn header: `check` exits with 0, and `add` replaces it. README.md's first example also replaces a file of any size that takes its second name after the check, though the text below it warns of that.
+13. **One sparse file can hold up every check, and so the writer.** After `truncate -s 20G logs/20270107.log`, a check takes 35 s to call it a stray. The disk also allowed 15 TiB, which takes no room, and would take over 7 hours at that rate.
+14. **A forged newest file swaps who's blamed, even against a receipt.** In a log of four, forge file 2, and forge file 4 to record another head. Against file 3's receipt, that receipt is matched but file 3 is replaced, and both forgeries are chained. The verdict is tampered, but someone who repairs the log from the report would discard the true file.
+15. **A dated copy gets a whole log called tampered, and stops the writer.** Copy file 3 of five to 20270107.log. Files 6 to 20270106 are missing, and `add` fails with `newest_file_not_accepted`.
+16. **The demo silently takes only the last `--receipts`.** Remove file 5, and check with `--receipts a --receipts b`, where a has file 5's receipt and b has file 1's. The verdict is intact, and it exits with 0.
