@@ -1,0 +1,28 @@
+// README.md's example of writing a log, kept as a program so that tests can run it.
+import grants
+import io
+import logchain { Writer }
+
+fn main() {
+  // Write a log of two files.
+  io.make_folders("logs")
+  logs = grants.writable("logs")
+  report = logchain.check(grants.readable("logs"))
+  if report.chain.first() is some(last) { logs.with_open(last.name, file => file.sync()) }
+  if report.unparsed.first() is some(last) and last.reason is :malformed_entry(_) {
+    io.sync("logs/{last.name}")
+  }
+
+  var writer = Writer.resume(report)
+  for text in ["door opened", "door closed"] {
+    logs.save(writer.file_name(), writer.header_entry())
+    logs.append(writer.file_name(), writer.next_entry(text))
+    logs.with_open(writer.file_name(), file => file.sync())
+    writer.rotate()
+  }
+
+  // Check it.
+  checked = logchain.check(grants.readable("logs"))
+  Console.print("{checked.verdict().name}, with {checked.chain.size} files")  // intact, with 2 files
+  for file in checked.replaced { Console.print("{file.name}: {file.reason}") }
+}

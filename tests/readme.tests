@@ -1,0 +1,25 @@
+// Callers copy README.md's examples, so those are the programs that the tests run.
+
+import server/scenarios { CommandResult }
+import ./machine { check_against_kept, kept_receipts, run_routine, run_writing_example, with_log }
+
+const readme: [u8] = embed "../README.md"
+const examples = embed "../examples/"
+
+test "README.md has each example as it is in examples/" {
+  expect readme.utf8_lossy().count("```stet\n") == examples.size
+  for (_, source) in examples {
+    (_, code) = source.cut('\n')
+    shown = (code else []).replace("import logchain", "import acme/logchain")
+    expect readme.contains(concat(["```stet\n", shown, "```\n"]))
+  }
+}
+
+test "the examples write a log, and keep a receipt for it" with scenarios {
+  with_log(0, () => {
+    expect run_writing_example() == CommandResult { stdout: "intact, with 2 files\n" }
+    expect run_routine() == CommandResult { stdout: "intact\n" }
+    expect run_routine() == CommandResult { stdout: "00000002.log: matched\nintact\n" }
+    expect kept_receipts() == List.filled(2, check_against_kept().receipt())
+  })
+}
