@@ -2,8 +2,9 @@
 // logs/ and whose receipts are in safe/receipts.
 
 import grants
+import io
 import logchain { Receipt, Report }
-import server/scenarios { CommandResult, main_host, read_file, run_command, write_file }
+import server/scenarios { CommandResult, main_host, read_file, read_file_bytes, run_command, write_file }
 import ../demo/main as demo
 import ../examples/keep_receipt
 import ../examples/write_log
@@ -36,4 +37,13 @@ pub fn kept_receipts() -> List<Receipt> {
 pub fn check_against_kept() -> Report {
   kept = kept_receipts()
   main_host().run_function(() => logchain.check_against(grants.readable("logs"), kept))
+}
+
+pub fn names_in_folder() -> List<Text> { main_host().run_function(() => io.list_names("logs")) }
+
+pub fn names_up_to(last: Int) -> List<Text> { List.filled_by(last, at => name_of(at + 1)) }
+
+// How many of the folder's files hold this text.
+pub fn files_holding(text: Str) -> Int {
+  names_in_folder().count(name => (read_file_bytes("logs/{name}") else []).contains(text))
 }

@@ -1,0 +1,34 @@
+// Runs of the demo and of README.md's examples that overlap.
+
+import tasks
+import server/scenarios { run_command }
+import ./machine {
+  check_against_kept, files_holding, kept_receipts, names_in_folder, names_up_to,
+  run_writing_example, with_log,
+}
+
+with scenarios
+
+test "eight adds that start together each get a file and a receipt" {
+  count = each(2, 0)
+  with_log(count, () => {
+    results = simulate(only: [], () => tasks.map_index(8, run => {
+      run_command("add logs 'entry {run}' --receipts safe/receipts")
+    }))
+
+    expect results.all(result => result.exit_code == 0)
+    expect names_in_folder() == names_up_to(count + 8)
+    for run in 0..8 { expect files_holding("entry {run}") == 1 }
+    expect kept_receipts().map(receipt => receipt.file_name()).sorted()
+      == names_up_to(count + 8)[count..]
+    expect check_against_kept().verdict() == :intact
+  })
+}
+
+test "two runs of the writing example that start together each write their own files" {
+  with_log(2, () => {
+    results = simulate(only: [], () => tasks.map_index(2, _ => run_writing_example()))
+    expect results.all(result => result.exit_code == 0)
+    expect names_in_folder() == names_up_to(6) and check_against_kept().verdict() == :intact
+  })
+}
