@@ -19,6 +19,7 @@
 13. Expiry excuses nothing above its number. What's still under a name up to that number is checked like any other file, and so are its receipts.
 14. A log that has only lost expired files is never accused.
 15. A check that's told no number takes no file for expired.
+16. Whatever an `add` that exited with 0 wrote is still in the log.
 
 ## Other rules
 - A name counts only in its exact spelling, so 7.log and 00000007.log.gz are unparsed. So are folders, links and pipes, which aren't opened, even in an old file's place.
@@ -42,3 +43,4 @@
 - A receipt whose file was moved to another name is broken, or expired if its number is. That file is out of order as ever, and its number isn't missing.
 - A receipt is unread if its file can't be read to the end, even if the covered bytes could be, or if the file goes between the listing and the read, even an expired one.
 - A receipt's text is refused if a number in it is 2^63 or more. One whose size isn't at the end of an entry is read, and is broken.
+- A writer waits for its turn with no time limit, and says on standard error after 10 s what it's waiting for. Those that wait aren't served in order.

@@ -9,8 +9,9 @@ import io
 import acme/logchain { Writer }
 
 fn main() {
-  // Write a log of two files.
+  // Wait for any other writer, and only then see where the log ends.
   io.make_folders("logs")
+  turn = io.lock("logs/")
   logs = grants.writable("logs")
   report = logchain.check(grants.readable("logs"))
   if report.chain.first() is some(last) { logs.with_open(last.name, file => file.sync()) }
@@ -18,6 +19,7 @@ fn main() {
     io.sync("logs/{last.name}")
   }
 
+  // Write two files.
   var writer = Writer.resume(report)
   for text in ["door opened", "door closed"] {
     logs.save(writer.file_name(), writer.header_entry())
@@ -26,14 +28,19 @@ fn main() {
     writer.rotate()
   }
 
-  // Check it.
+  // End the turn, and check the log.
+  _ = take turn
   checked = logchain.check(grants.readable("logs"))
-  Console.print("{checked.verdict().name}, with {checked.chain.size} files")  // intact, with 2 files
+
+  // The first run prints "intact, with 2 files".
+  Console.print("{checked.verdict().name}, with {checked.chain.size} files")
   for file in checked.replaced { Console.print("{file.name}: {file.reason}") }
 }
 ```
 
-Sync each file before you create the next, as above, even a malformed one. An older file that loses its end in a power cut can't be told from one that someone cut. Append each entry in one write, and not through a buffer that may split it, since an entry that loses less than a sector can't be told from an edited one. Nor can one in which the disk leaves garbage. A log has one writer at a time. The writer doesn't see the disk, so if it runs for long, create each file after a `rotate` only if nothing has taken its name since the check.
+**Each program that writes must take its turn, and the package can't enforce that.** Two that write at once lose entries, or get the log called tampered. So lock the folder before the check, and hold the lock until after your last write, as the example and the demo do. It's an flock on the folder itself, so it leaves no file there, and it ends with its process, even one that's killed. On NFS or SMB it may only keep out writers on the same machine. A program that only checks takes no turn, and doesn't wait for one.
+
+Sync each file before you create the next, as above, even a malformed one. An older file that loses its end in a power cut can't be told from one that someone cut. Append each entry in one write, and not through a buffer that may split it, since an entry that loses less than a sector can't be told from an edited one. Nor can one in which the disk leaves garbage. The writer doesn't see the disk, so if it runs for long, create each file after a `rotate` only if nothing has taken its name since the check.
 
 ## The report
 | List | What's in it |
@@ -67,7 +74,10 @@ fn main() {
   text = io.read_text("safe/receipts")
   kept = text.lines().map(line => Receipt.parse(line))
   report = logchain.check_against(grants.readable("logs"), kept)
-  for each in report.receipts { Console.print("{each.receipt.file_name()}: {each.status.name}") }
+  for each in report.receipts {
+    Console.print("{each.receipt.file_name()}: {each.status.name}")
+  }
+
   Console.print(report.verdict().name)
 
   // Sync what the new one covers. A tampered log gets none.

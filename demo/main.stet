@@ -30,6 +30,9 @@ fn main() -> u8 {
   match command {
     :add(folder, entries, options) => {
       io.make_folders(folder.path())
+
+      // Writers take turns, and the check is part of the turn, since it says which file is next.
+      _turn = io.lock("{folder.path()}/")
       report = check(folder.path(), options)
       if options.receipts is not none and report.verdict() is :tampered | :unverified {
         print_report(report)

@@ -8,7 +8,10 @@ fn main() {
   text = io.read_text("safe/receipts")
   kept = text.lines().map(line => Receipt.parse(line))
   report = logchain.check_against(grants.readable("logs"), kept)
-  for each in report.receipts { Console.print("{each.receipt.file_name()}: {each.status.name}") }
+  for each in report.receipts {
+    Console.print("{each.receipt.file_name()}: {each.status.name}")
+  }
+
   Console.print(report.verdict().name)
 
   // Sync what the new one covers. A tampered log gets none.

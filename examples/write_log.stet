@@ -4,8 +4,9 @@ import io
 import logchain { Writer }
 
 fn main() {
-  // Write a log of two files.
+  // Wait for any other writer, and only then see where the log ends.
   io.make_folders("logs")
+  turn = io.lock("logs/")
   logs = grants.writable("logs")
   report = logchain.check(grants.readable("logs"))
   if report.chain.first() is some(last) { logs.with_open(last.name, file => file.sync()) }
@@ -13,6 +14,7 @@ fn main() {
     io.sync("logs/{last.name}")
   }
 
+  // Write two files.
   var writer = Writer.resume(report)
   for text in ["door opened", "door closed"] {
     logs.save(writer.file_name(), writer.header_entry())
@@ -21,8 +23,11 @@ fn main() {
     writer.rotate()
   }
 
-  // Check it.
+  // End the turn, and check the log.
+  _ = take turn
   checked = logchain.check(grants.readable("logs"))
-  Console.print("{checked.verdict().name}, with {checked.chain.size} files")  // intact, with 2 files
+
+  // The first run prints "intact, with 2 files".
+  Console.print("{checked.verdict().name}, with {checked.chain.size} files")
   for file in checked.replaced { Console.print("{file.name}: {file.reason}") }
 }

@@ -52,7 +52,8 @@ pub fn Writer.new() -> Writer {
 // Carries on the log that was just checked, in a new file, so that a torn entry stays as it was
 // left. As with `rotate`, sync the last file first, even if it's malformed. If a crash tore the
 // newest file's header, that file holds no entries, and the writer starts it again. It refuses
-// while the folder has a stray, and if the last file is gone, even if that has expired.
+// while the folder has a stray, and if the last file is gone, even if that has expired. The caller
+// has to keep other writers out, from before the check until its last write.
 pub fn Writer.resume(checked: Report) -> Writer fails WriteError {
   // Whatever the report says, the new file is after all that it lists, but for a torn header.
   claim if succeeds {

@@ -4,7 +4,9 @@
 import grants
 import io
 import logchain { Receipt, Report }
-import server/scenarios { CommandResult, main_host, read_file, read_file_bytes, run_command, write_file }
+import server/scenarios {
+  CommandResult, main_host, read_file, read_file_bytes, run_command, write_file,
+}
 import ../demo/main as demo
 import ../examples/keep_receipt
 import ../examples/write_log

@@ -1,9 +1,10 @@
 // Runs of the demo and of README.md's examples that overlap.
 
+import io
 import tasks
-import server/scenarios { run_command }
+import server/scenarios { main_host, run_command, start_command, wait }
 import ./machine {
-  check_against_kept, files_holding, kept_receipts, names_in_folder, names_up_to,
+  check_against_kept, files_holding, kept_receipts, names_in_folder, names_up_to, run_routine,
   run_writing_example, with_log,
 }
 
@@ -30,5 +31,21 @@ test "two runs of the writing example that start together each write their own f
     results = simulate(only: [], () => tasks.map_index(2, _ => run_writing_example()))
     expect results.all(result => result.exit_code == 0)
     expect names_in_folder() == names_up_to(6) and check_against_kept().verdict() == :intact
+  })
+}
+
+test "a writer waits for another program's turn to end, and a check doesn't" {
+  with_log(2, () => {
+    waiting = main_host().run_function(() => {
+      _turn = io.lock("logs/")
+      writers = [start_command("add logs x"), start_command("", program: "write_log")]
+      wait(5s)
+      expect run_command("check logs --receipts safe/receipts").exit_code == 0
+      expect run_routine().exit_code == 0 and names_in_folder() == names_up_to(2)
+      writers
+    })
+
+    for writer in waiting { expect writer.wait_for_exit(1s) == 0 }
+    expect names_in_folder() == names_up_to(5) and check_against_kept().verdict() == :intact
   })
 }
