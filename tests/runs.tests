@@ -1,14 +1,20 @@
 // Runs of the demo and of README.md's examples that overlap.
 
 import io
+import logchain { Gap }
+import sim
 import tasks
-import server/scenarios { main_host, run_command, start_command, wait }
+import server/scenarios { main_host, remove_file, run_command, start_command, wait }
+import ./helpers { receipt_of }
 import ./machine {
-  check_against_kept, files_holding, kept_receipts, names_in_folder, names_up_to, run_routine,
-  run_writing_example, with_log,
+  check_against_kept, files_holding, kept_receipts, names_in_folder, names_up_to, path_of,
+  run_routine, run_writing_example, with_log,
 }
 
 with scenarios
+
+// No run here makes this many file operations, so pausing at each one up to it leaves none out.
+const most_operations = 100
 
 test "eight adds that start together each get a file and a receipt" {
   count = each(2, 0)
@@ -47,5 +53,30 @@ test "a writer waits for another program's turn to end, and a check doesn't" {
 
     for writer in waiting { expect writer.wait_for_exit(1s) == 0 }
     expect names_in_folder() == names_up_to(5) and check_against_kept().verdict() == :intact
+  })
+}
+
+test "the routine doesn't lose a receipt that an add keeps meanwhile" {
+  with_log(5, () => {
+    operation = each(1..=most_operations)
+    (routine, adding) = sim.pause_at_file_operation(operation, 5s, run_routine, _ => {
+      run_command("add logs x --receipts safe/receipts")
+    })
+
+    if operation == most_operations { expect adding is none }
+    added = adding else run_command("add logs x --receipts safe/receipts")
+    expect routine.exit_code == 0 and added.exit_code == 0 and kept_receipts().size == 2
+
+    remove_file(path_of(6))
+    report = check_against_kept()
+    expect report.missing == [Gap { first: 6, last: 6 }] and report.verdict() == :tampered
+  })
+}
+
+test "two runs of the routine that start together each keep a receipt" {
+  with_log(5, () => {
+    results = simulate(only: [], () => tasks.map_index(2, _ => run_routine()))
+    expect results.all(result => result.exit_code == 0)
+    expect kept_receipts() == [receipt_of(5), receipt_of(5)]
   })
 }
