@@ -45,7 +45,6 @@ pub fn names_in_folder() -> List<Text> { main_host().run_function(() => io.list_
 
 pub fn names_up_to(last: Int) -> List<Text> { List.filled_by(last, at => name_of(at + 1)) }
 
-// How many of the folder's files hold this text.
-pub fn files_holding(text: Str) -> Int {
-  names_in_folder().count(name => (read_file_bytes("logs/{name}") else []).contains(text))
+pub fn files_holding(text: Str) -> List<Text> {
+  names_in_folder().filter(name => (read_file_bytes("logs/{name}") else []).contains(text))
 }

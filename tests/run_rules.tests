@@ -2,10 +2,10 @@
 
 import tasks
 import server/scenarios { CommandResult, run_command, wait, write_file }
-import ./helpers { log_files }
+import ./helpers { log_files, statuses }
 import ./machine {
-  check_against_kept, files_holding, names_in_folder, names_up_to, path_of, run_writing_example,
-  with_log,
+  check_against_kept, files_holding, kept_receipts, run_routine, names_in_folder, names_up_to,
+  path_of, run_writing_example, with_log,
 }
 
 with scenarios
@@ -16,6 +16,7 @@ table Program         | files_added: Int {
   writing_example     | 2
   check               | 0
   check_with_receipts | 0
+  routine             | 0
 }
 
 // It starts after this many milliseconds.
@@ -44,6 +45,7 @@ fn run_together(runs: [Run]) -> List<CommandResult> {
       :add => run_command("add logs 'entry {at}' end")
       :add_with_receipts => run_command("add logs 'entry {at}' end --receipts safe/receipts")
       :writing_example => run_writing_example()
+      :routine => run_routine()
       :check => run_command("check logs")
       :check_with_receipts => run_command("check logs --receipts safe/receipts")
     }
@@ -59,7 +61,7 @@ test "however runs overlap, each writer succeeds and has files of its own" (
     for at, run in runs {
       expect not results[at].stdout.contains("tampered")
       if run.program.files_added > 0 { expect results[at].exit_code == 0 }
-      if run.program is :add | :add_with_receipts { expect files_holding("entry {at}") == 1 }
+      if run.program is :add | :add_with_receipts { expect files_holding("entry {at}").size == 1 }
     }
 
     added = runs.sum(run => run.program.files_added)
@@ -67,5 +69,37 @@ test "however runs overlap, each writer succeeds and has files of its own" (
     expect names_in_folder() == names_up_to(added + if is_restarted { 1 } else { 2 })
     expect check_against_kept().verdict()
       == if ending is :whole or is_restarted { :intact } else { :torn }
+  })
+}
+
+// Runs the function, and expects the kept receipts only to grow meanwhile.
+fn watching_receipts(f: concurrent fn() -> List<CommandResult>) -> List<CommandResult> {
+  (results, _) = tasks.all(f, () => {
+    var seen = kept_receipts()
+    for _ in 0..150 {
+      wait(1ms)
+      now = kept_receipts()
+      expect now.first_items(seen.size) == seen
+      seen = now
+    }
+  })
+
+  results
+}
+
+test "however runs overlap, each keeps its receipt, and none loses another's" (
+  runs: [Run; 4],
+  ending: Ending,
+) {
+  with_ending(ending, () => {
+    results = simulate(only: [], () => watching_receipts(() => run_together(runs)))
+    kept = kept_receipts().map(receipt => receipt.file_name())
+    expect kept.size >= runs.count(run => run.program is :routine)
+    for at, run in runs {
+      if run.program is :routine { expect results[at].exit_code == 0 }
+      if run.program is :add_with_receipts { expect kept.has(files_holding("entry {at}")[0]) }
+    }
+
+    expect statuses(check_against_kept()).all(status => status is :matched)
   })
 }

@@ -25,7 +25,7 @@ test "eight adds that start together each get a file and a receipt" {
 
     expect results.all(result => result.exit_code == 0)
     expect names_in_folder() == names_up_to(count + 8)
-    for run in 0..8 { expect files_holding("entry {run}") == 1 }
+    for run in 0..8 { expect files_holding("entry {run}").size == 1 }
     expect kept_receipts().map(receipt => receipt.file_name()).sorted()
       == names_up_to(count + 8)[count..]
     expect check_against_kept().verdict() == :intact
