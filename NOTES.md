@@ -19,7 +19,7 @@
 13. Expiry excuses nothing above its number. What's still under a name up to that number is checked like any other file, and so are its receipts.
 14. A log that has only lost expired files is never accused.
 15. A check that's told no number takes no file for expired.
-16. Whatever an `add` that exited with 0 wrote is still in the log.
+16. Whatever an `add` that exited with 0 wrote is still in the log, and no run loses a receipt that another kept.
 
 ## Other rules
 - A name counts only in its exact spelling, so 7.log and 00000007.log.gz are unparsed. So are folders, links and pipes, which aren't opened, even in an old file's place.

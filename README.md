@@ -85,11 +85,17 @@ fn main() {
   io.sync("logs/{receipt.file_name()}")
   io.sync("logs")
 
-  // Only now keep it.
-  kept_now = kept + [receipt]
-  io.save("safe/receipts", kept_now.map(each => "{each}\n").join(""))
+  // Only now keep it. Another run may have kept one meanwhile, so add to what's there by now.
+  io.update("safe/receipts", f: contents => {
+    var lines = copy (contents else [])
+    if not lines.is_empty() and not lines.ends_with("\n") { lines.push('\n') }
+    lines.extend("{receipt}\n")
+    lines
+  })
 }
 ```
+
+Runs can share a file of receipts if each adds to it by `io.update`, as this routine and the demo do, since updates take turns. One that saves what it read earlier loses any receipt that was kept in between.
 
 **Keep a receipt only once its bytes are synced.** A power cut can lose entries that weren't, and a receipt for those would then be broken, and get an untouched log called tampered. Nothing guards what was written after the latest receipt, and a receipt can't show what was changed before it was taken.
 

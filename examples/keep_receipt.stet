@@ -19,7 +19,11 @@ fn main() {
   io.sync("logs/{receipt.file_name()}")
   io.sync("logs")
 
-  // Only now keep it.
-  kept_now = kept + [receipt]
-  io.save("safe/receipts", kept_now.map(each => "{each}\n").join(""))
+  // Only now keep it. Another run may have kept one meanwhile, so add to what's there by now.
+  io.update("safe/receipts", f: contents => {
+    var lines = copy (contents else [])
+    if not lines.is_empty() and not lines.ends_with("\n") { lines.push('\n') }
+    lines.extend("{receipt}\n")
+    lines
+  })
 }

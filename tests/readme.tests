@@ -1,6 +1,7 @@
 // Callers copy README.md's examples, so those are the programs that the tests run.
 
-import server/scenarios { CommandResult }
+import server/scenarios { CommandResult, write_file }
+import ./helpers { receipt_of }
 import ./machine { check_against_kept, kept_receipts, run_routine, run_writing_example, with_log }
 
 const readme: [u8] = embed "../README.md"
@@ -21,5 +22,12 @@ test "the examples write a log, and keep a receipt for it" with scenarios {
     expect run_routine() == CommandResult { stdout: "intact\n" }
     expect run_routine() == CommandResult { stdout: "00000002.log: matched\nintact\n" }
     expect kept_receipts() == List.filled(2, check_against_kept().receipt())
+  })
+}
+
+test "the routine's receipt gets a line of its own" with scenarios {
+  with_log(2, () => {
+    write_file("safe/receipts", "{receipt_of(1)}{each("", "\n", "\r\n")}")
+    expect run_routine().exit_code == 0 and kept_receipts() == [receipt_of(1), receipt_of(2)]
   })
 }
