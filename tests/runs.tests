@@ -1,11 +1,13 @@
-// Runs of the demo and of README.md's examples that overlap.
+// Runs of the demo and of README.md's examples that overlap, or are killed.
 
 import io
 import logchain { Gap }
 import sim
 import tasks
-import server/scenarios { main_host, remove_file, run_command, start_command, wait }
-import ./helpers { receipt_of }
+import server/scenarios {
+  kill, main_host, write_file, remove_file, run_command, start_command, wait,
+}
+import ./helpers { log_files, receipt_of }
 import ./machine {
   check_against_kept, files_holding, kept_receipts, names_in_folder, names_up_to, path_of,
   run_routine, run_writing_example, with_log,
@@ -78,5 +80,35 @@ test "two runs of the routine that start together each keep a receipt" {
     results = simulate(only: [], () => tasks.map_index(2, _ => run_routine()))
     expect results.all(result => result.exit_code == 0)
     expect kept_receipts() == [receipt_of(5), receipt_of(5)]
+  })
+}
+
+fn expect_no_alarm(last_files: [Int]) {
+  expect last_files.any(last => names_in_folder() == names_up_to(last))
+  expect run_command("check logs").stdout.lines().last() is some(verdict)
+    and verdict is "verdict: intact" | "verdict: torn"
+}
+
+test "an add that's killed at any moment raises no alarm, and holds nobody up" {
+  with_log(2, () => {
+    if each(false, true) {
+      write_file(path_of(3), concat([log_files(3)[2][..40], List.filled(600, u8(0))]))
+    }
+
+    operation = each(1..=most_operations)
+    (_, killed) = sim.pause_at_file_operation(
+      operation,
+      5s,
+      () => run_command("add logs x y"),
+      _ => {
+        expect_no_alarm([2, 3])
+        kill()
+      },
+    )
+
+    if operation == most_operations { expect killed is none }
+    expect_no_alarm([2, 3])
+    expect start_command("add logs z").wait_for_exit(1s) == 0
+    expect_no_alarm([3, 4])
   })
 }
