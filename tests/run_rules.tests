@@ -1,7 +1,8 @@
-// The rules for the demo and README.md's examples, tried on drawn runs that overlap.
+// The rules for the demo and README.md's examples, tried on drawn runs that overlap or are
+// killed.
 
 import tasks
-import server/scenarios { CommandResult, run_command, wait, write_file }
+import server/scenarios { CommandResult, run_command, start_command, wait, write_file }
 import ./helpers { log_files, statuses }
 import ./machine {
   check_against_kept, files_holding, kept_receipts, run_routine, names_in_folder, names_up_to,
@@ -52,6 +53,10 @@ fn run_together(runs: [Run]) -> List<CommandResult> {
   })
 }
 
+fn raises_alarm(result: CommandResult) -> Bool {
+  result.stdout.contains("tampered") or result.stdout.contains("unverified")
+}
+
 test "however runs overlap, each writer succeeds and has files of its own" (
   runs: [Run; 4],
   ending: Ending,
@@ -59,7 +64,7 @@ test "however runs overlap, each writer succeeds and has files of its own" (
   with_ending(ending, () => {
     results = simulate(only: [], () => run_together(runs))
     for at, run in runs {
-      expect not results[at].stdout.contains("tampered")
+      expect not raises_alarm(results[at])
       if run.program.files_added > 0 { expect results[at].exit_code == 0 }
       if run.program is :add | :add_with_receipts { expect files_holding("entry {at}").size == 1 }
     }
@@ -101,5 +106,24 @@ test "however runs overlap, each keeps its receipt, and none loses another's" (
     }
 
     expect statuses(check_against_kept()).all(status => status is :matched)
+  })
+}
+
+fn expect_only_an_untouched_log() {
+  expect names_in_folder() == names_up_to(names_in_folder().size)
+  expect check_against_kept().verdict() is :intact | :torn
+}
+
+test "whichever runs are killed, and whenever, the folder holds just an untouched log" (
+  runs: [Run; 2],
+  ending: Ending,
+) {
+  with_ending(ending, () => {
+    results = simulate(only: [:crash], () => run_together(runs))
+    expect not results.any(raises_alarm)
+    expect_only_an_untouched_log()
+
+    expect start_command("add logs later").wait_for_exit(1s) == 0
+    expect_only_an_untouched_log()
   })
 }
