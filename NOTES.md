@@ -20,6 +20,7 @@
 14. A log that has only lost expired files is never accused.
 15. A check that's told no number takes no file for expired.
 16. Whatever an `add` that exited with 0 wrote is still in the log, and no run loses a receipt that another kept.
+17. The demo and README.md's writing example never put anything but log files in the log's folder, even for a moment. A log that nobody touched is never accused, however they and the routine for receipts overlap, are killed or lose power.
 
 ## Other rules
 - A name counts only in its exact spelling, so 7.log and 00000007.log.gz are unparsed. So are folders, links and pipes, which aren't opened, even in an old file's place.

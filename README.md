@@ -22,7 +22,12 @@ fn main() {
   // Write two files.
   var writer = Writer.resume(report)
   for text in ["door opened", "door closed"] {
-    logs.save(writer.file_name(), writer.header_entry())
+    logs.with_open(writer.file_name(), file => {
+      file.resize(0)  // A crash may have left a torn header here.
+      file.write_at(0, writer.header_entry())
+      file.sync()
+    })
+
     logs.append(writer.file_name(), writer.next_entry(text))
     logs.with_open(writer.file_name(), file => file.sync())
     writer.rotate()
@@ -39,6 +44,8 @@ fn main() {
 ```
 
 **Each program that writes must take its turn, and the package can't enforce that.** Two that write at once lose entries, or get the log called tampered. So lock the folder before the check, and hold the lock until after your last write, as the example and the demo do. It's an flock on the folder itself, so it leaves no file there, and it ends with its process, even one that's killed. On NFS or SMB it may only keep out writers on the same machine. A program that only checks takes no turn, and doesn't wait for one.
+
+Put nothing but log files in the folder, even for a moment, since anything else makes the log `:unverified`. So write each header in place, as above, and not by `save`, which goes through a hidden file. If one was left there anyway, it's unparsed until you remove it.
 
 Sync each file before you create the next, as above, even a malformed one. An older file that loses its end in a power cut can't be told from one that someone cut. Append each entry in one write, and not through a buffer that may split it, since an entry that loses less than a sector can't be told from an edited one. Nor can one in which the disk leaves garbage. The writer doesn't see the disk, so if it runs for long, create each file after a `rotate` only if nothing has taken its name since the check.
 
@@ -223,7 +230,7 @@ This group isn't proved of a folder that has lost its expired files. The other g
 - The writer's receipt covers all the bytes of its current file, and those match it. A file goes on matching a receipt while the covered bytes stay, whatever comes after them. That a power cut leaves synced bytes alone is just tested, on a simulated disk.
 - `Receipt.parse` only accepts what `text()` gives for its result, with or without a line feed.
 - With no expired number, a log gets a report with no problems after any series of entries, rotations, crashes and resumes, and `resume` always succeeds on it. That's proved a step at a time, for a caller that saves just the bytes that it's given and syncs as above.
-- A crash in that rule cuts the current file anywhere, may leave zeros after the cut, and leaves nothing else in the folder. A real one during `logs.save` can leave a hidden temporary file, which makes the verdict `:unverified` until the next save removes it.
+- A crash in that rule cuts the current file anywhere, may leave zeros after the cut, and leaves nothing else in the folder. That a real one does so is only tested.
 - `resume` fails with `stray_file` exactly when the report lists a stray. On any report, its file comes after every log file that's listed, unless it starts a torn header again. It records the head that the report gives for the last file, or zeros if there's none. For a folder of files 1 to n, that's the true head of the file's bytes, even if it's malformed.
 - If a write stops anywhere inside an entry after the header, with or without zeros after it, the file scans as torn, and its earlier entries still count. How the file is split into chunks doesn't change that.
 - Decoding a header never reads outside its bytes or panics, and refuses a length that overruns them. It accepts just the well-formed headers, and reads back what was written.

@@ -99,8 +99,15 @@ fn add_file(folder: Path, report: Report, entries: [Text]) -> Receipt {
     io.sync("{folder}/{last.name}")
   }
 
+  // The header is written in place, since a save would put a hidden file in the folder. It's synced
+  // before any entry, so that a power cut can't leave entries with no header.
   logs = grants.writable(folder)
-  logs.save(writer.file_name(), writer.header_entry())
+  logs.with_open(writer.file_name(), file => {
+    file.resize(0)  // A crash may have left a torn header here.
+    file.write_at(0, writer.header_entry())
+    file.sync()
+  })
+
   for text in entries { logs.append(writer.file_name(), writer.next_entry(text)) }
   writer.receipt()
 }

@@ -17,7 +17,12 @@ fn main() {
   // Write two files.
   var writer = Writer.resume(report)
   for text in ["door opened", "door closed"] {
-    logs.save(writer.file_name(), writer.header_entry())
+    logs.with_open(writer.file_name(), file => {
+      file.resize(0)  // A crash may have left a torn header here.
+      file.write_at(0, writer.header_entry())
+      file.sync()
+    })
+
     logs.append(writer.file_name(), writer.next_entry(text))
     logs.with_open(writer.file_name(), file => file.sync())
     writer.rotate()

@@ -6,7 +6,7 @@ import ./helpers { chained, check_against, check_disk, name_of, statuses }
 
 with Fs, Disk, FileInfo, FileControl = FakeDisk.new()
 
-// Writes three files the way that README.md says to. An entry spans several of the disk's sectors.
+// Writes three files, and syncs each as README.md says to. An entry spans several sectors.
 fn write_log(expired: FileNumber? = none) {
   logs = grants.fake_folder()
   report = check_disk(expired)

@@ -112,3 +112,13 @@ test "an add that's killed at any moment raises no alarm, and holds nobody up" {
     expect_no_alarm([3, 4])
   })
 }
+
+test "a hidden file that's there anyway is unparsed, and doesn't stop an add" {
+  with_log(2, () => {
+    hidden = ".00000003.log.7a312d39107549d6.saving~"
+    write_file("logs/{hidden}", "")
+    expect run_command("add logs x").exit_code == 0
+    report = check_against_kept()
+    expect report.chain.size == 3 and report.unparsed.map(file => file.name) == [hidden]
+  })
+}
