@@ -1,13 +1,13 @@
-// Runs of the demo and of README.md's examples that overlap, or are killed.
+// Runs of the demo and of README.md's examples that overlap, are killed or lose power.
 
 import io
 import logchain { Gap }
 import sim
 import tasks
 import server/scenarios {
-  kill, main_host, write_file, remove_file, run_command, start_command, wait,
+  kill, main_host, power_loss, write_file, remove_file, run_command, start_command, wait,
 }
-import ./helpers { log_files, receipt_of }
+import ./helpers { log_files, name_of, receipt_of }
 import ./machine {
   check_against_kept, files_holding, kept_receipts, names_in_folder, names_up_to, path_of,
   run_routine, run_writing_example, with_log,
@@ -120,5 +120,13 @@ test "a hidden file that's there anyway is unparsed, and doesn't stop an add" {
     expect run_command("add logs x").exit_code == 0
     report = check_against_kept()
     expect report.chain.size == 3 and report.unparsed.map(file => file.name) == [hidden]
+  })
+}
+
+test "what an add wrote outlasts a power cut once it has exited with 0" {
+  with_log(2, () => {
+    expect run_command("add logs 'entry 1' 'entry 2'").exit_code == 0
+    power_loss()
+    expect files_holding("entry 2") == [name_of(3)] and check_against_kept().verdict() == :intact
   })
 }
