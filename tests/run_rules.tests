@@ -1,8 +1,11 @@
-// The rules for the demo and README.md's examples, tried on drawn runs that overlap or are
-// killed.
+// The rules for the demo and README.md's examples, tried on drawn runs that overlap, are killed or
+// lose power.
 
+import sim
 import tasks
-import server/scenarios { CommandResult, run_command, start_command, wait, write_file }
+import server/scenarios {
+  CommandResult, kill, main_host, power_loss, run_command, start_command, wait, write_file,
+}
 import ./helpers { log_files, statuses }
 import ./machine {
   check_against_kept, files_holding, kept_receipts, run_routine, names_in_folder, names_up_to,
@@ -39,17 +42,23 @@ fn with_ending(ending: Ending, scene: fn()) {
   })
 }
 
+// An add's last entry is "entry {id}", and follows one that spans several of the disk's sectors.
+fn run_program(program: Program, id: Int) -> CommandResult {
+  adding = "add logs {"x".repeat(1200)} 'entry {id}'"
+  match program {
+    :add => run_command(adding)
+    :add_with_receipts => run_command("{adding} --receipts safe/receipts")
+    :writing_example => run_writing_example()
+    :routine => run_routine()
+    :check => run_command("check logs")
+    :check_with_receipts => run_command("check logs --receipts safe/receipts")
+  }
+}
+
 fn run_together(runs: [Run]) -> List<CommandResult> {
   tasks.map_index(runs.size, at => {
     wait(1ms * (runs[at].delay % 32))
-    match runs[at].program {
-      :add => run_command("add logs 'entry {at}' end")
-      :add_with_receipts => run_command("add logs 'entry {at}' end --receipts safe/receipts")
-      :writing_example => run_writing_example()
-      :routine => run_routine()
-      :check => run_command("check logs")
-      :check_with_receipts => run_command("check logs --receipts safe/receipts")
-    }
+    run_program(runs[at].program, at)
   })
 }
 
@@ -125,5 +134,61 @@ test "whichever runs are killed, and whenever, the folder holds just an untouche
 
     expect start_command("add logs later").wait_for_exit(1s) == 0
     expect_only_an_untouched_log()
+  })
+}
+
+// The verdict may be unverified, since a power cut can leave an unsynced file malformed.
+fn expect_nothing_lost(programs: [Program], results: [CommandResult]) {
+  report = check_against_kept()
+  expect report.verdict() is not :tampered and statuses(report).all(status => status is :matched)
+  expect names_in_folder() == names_up_to(names_in_folder().size)
+
+  kept = kept_receipts().map(receipt => receipt.file_name())
+  for id, program in programs {
+    if results[id].exit_code != 0 { continue }
+    if program is :add | :add_with_receipts { expect files_holding("entry {id}").size == 1 }
+    if program is :add_with_receipts { expect kept.has(files_holding("entry {id}")[0]) }
+    if program is :routine { expect not kept.is_empty() }
+  }
+}
+
+test "whenever runs that overlap lose power, nothing is accused, and what they finished stays" (
+  runs: [Run; 2],
+  ending: Ending,
+) {
+  with_ending(ending, () => {
+    results = simulate(only: [:power_loss], () => run_together(runs))
+    power_loss()
+    expect_nothing_lost(runs.map(run => run.program), results)
+  })
+}
+
+// A run is stopped before this file operation, if it gets that far.
+type Operation = Int where 1 <= it <= 70
+
+// The power is cut too if there's a seed, which picks what's lost.
+data Stop { program: Program, before: Operation, seed: u8? }
+
+test "however kills and power cuts follow each other, nothing is accused, and a writer carries on" (
+  stops: [Stop; 4],
+  ending: Ending,
+) {
+  with_ending(ending, () => {
+    var results = List<CommandResult>()
+    for id, stop in stops {
+      (result, _) = sim.pause_at_file_operation(
+        stop.before,
+        5s,
+        () => run_program(stop.program, id),
+        _ => kill(),
+      )
+      if stop.seed is some(seed) { main_host().edit_disk(disk => disk.restart(seed)) }
+      results.push(result)
+      expect_nothing_lost(stops[..=id].map(each => each.program), results)
+    }
+
+    expect run_command("add logs later --receipts safe/receipts").exit_code == 0
+    power_loss()
+    expect_nothing_lost(stops.map(each => each.program), results)
   })
 }
