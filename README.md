@@ -147,6 +147,8 @@ Always keep the newest file that has a whole header, since the next header has t
     rm tmp/logs/00000002.log
     tmp/demo check tmp/logs                # verdict: tampered
 
+Several `add`s on one folder take turns, and one that exits with 0 has synced its entries.
+
 With `--receipts FILE`, both commands check against the receipts in that file, one to a line, and then sync and add a new one. If there's no such file yet, they say so and start it.
 
     for day in mon tue wed; do tmp/demo add tmp/doors "$day: door opened" --receipts tmp/kept; done

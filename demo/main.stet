@@ -89,7 +89,7 @@ fn keep(receipt: Receipt, folder: Path, file: Path) {
   })
 }
 
-// Returns the receipt for the file that it adds.
+// Returns the receipt for the file that it adds, once that's on the disk.
 fn add_file(folder: Path, report: Report, entries: [Text]) -> Receipt {
   var writer = Writer.resume(report)
 
@@ -109,6 +109,7 @@ fn add_file(folder: Path, report: Report, entries: [Text]) -> Receipt {
   })
 
   for text in entries { logs.append(writer.file_name(), writer.next_entry(text)) }
+  io.sync("{folder}/{writer.file_name()}")
   writer.receipt()
 }
 
