@@ -1,12 +1,13 @@
 // The rules for the demo and README.md's examples, tried on drawn runs that overlap, are killed or
 // lose power.
 
+import grants
 import sim
 import tasks
 import server/scenarios {
   CommandResult, kill, main_host, power_loss, run_command, start_command, wait, write_file,
 }
-import ./helpers { log_files, statuses }
+import ./helpers { log_files, name_of, statuses }
 import ./machine {
   check_against_kept, files_holding, kept_receipts, run_routine, names_in_folder, names_up_to,
   path_of, run_writing_example, with_log,
@@ -27,13 +28,17 @@ table Program         | files_added: Int {
 data Run { program: Program, delay: u8 }
 
 // What an earlier writer left in the last of two files.
-type Ending = whole | torn_entry | torn_header
+type Ending = whole | unsynced_entry | torn_entry | torn_header
 
 fn with_ending(ending: Ending, scene: fn()) {
   with_log(2, () => {
     last = log_files(2)[1]
     match ending {
       :whole => {}
+      :unsynced_entry => {
+        write_file(path_of(2), last[..137])
+        main_host().run_function(() => grants.writable("logs").append(name_of(2), last[137..]))
+      }
       :torn_entry => write_file(path_of(2), last[..150])
       :torn_header => write_file(path_of(2), concat([last[..40], List.filled(600, u8(0))]))
     }
@@ -82,7 +87,7 @@ test "however runs overlap, each writer succeeds and has files of its own" (
     is_restarted = ending is :torn_header and added > 0
     expect names_in_folder() == names_up_to(added + if is_restarted { 1 } else { 2 })
     expect check_against_kept().verdict()
-      == if ending is :whole or is_restarted { :intact } else { :torn }
+      == if ending is :whole | :unsynced_entry or is_restarted { :intact } else { :torn }
   })
 }
 
@@ -137,11 +142,13 @@ test "whichever runs are killed, and whenever, the folder holds just an untouche
   })
 }
 
-// The verdict may be unverified, since a power cut can leave an unsynced file malformed.
+// The verdict may be unverified, since a power cut can leave unsynced entries malformed. It
+// mustn't do that to a header, which alone vouches for the file before it.
 fn expect_nothing_lost(programs: [Program], results: [CommandResult]) {
   report = check_against_kept()
   expect report.verdict() is not :tampered and statuses(report).all(status => status is :matched)
   expect names_in_folder() == names_up_to(names_in_folder().size)
+  expect report.unparsed.all(file => file.reason is :malformed_entry(at) and at >= 85)
 
   kept = kept_receipts().map(receipt => receipt.file_name())
   for id, program in programs {
