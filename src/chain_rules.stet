@@ -342,6 +342,7 @@ pub spec fn heeds_receipts(report: Report, files: [File], known: Known) -> Bool 
     and chains_only_sound_files(report, files)
     and is_linked(report.chain)
     and accuses_with_grounds_or_receipts(report, files, known)
+    and believes_covered_headers(report, files)
     and (every link in report.chain { not known.broken.has(link.number) })
     and (every file in files {
       number_of(file) > known.reach or is_placed(file, report, known)
@@ -350,6 +351,24 @@ pub spec fn heeds_receipts(report: Report, files: [File], known: Known) -> Bool 
     and every number in known.expired + 1..=known.reach {
       report.is_missing(number) or is_filled(number, report, files)
     }
+}
+
+// If a file matches a receipt, its header is believed, whatever became of the rest of it. So no
+// other file than the one that it records is chained before it, and one that was read is accused.
+pub spec fn believes_covered_headers(report: Report, files: [File]) -> Bool {
+  every next in files {
+    if next.matched.size > 0 and starts_as_named(next, files) {
+      (every link in report.chain { not is_at_odds(link, next) })
+        and every file in files { not differs_from_record(file, next) or report.accuses(file.name) }
+    }
+  }
+}
+
+// Whether this is the link for the file just before `next`, whose header records another head.
+spec fn is_at_odds(link: Link, next: File) -> Bool {
+  next.contents is :scanned(number, scan)
+    and link.number == number - 1
+    and scan.header?.previous != link.head
 }
 
 spec fn accuses_with_grounds_or_receipts(report: Report, files: [File], known: Known) -> Bool {

@@ -105,6 +105,7 @@ pub spec fn is_report_on(report: Report, files: [File], receipts: [Receipt]) -> 
     and chain.chains_only_sound_files(report, files)
     and chain.is_linked(report.chain)
     and chain.has_true_receipt(report, files)
+    and chain.believes_covered_headers(report, files)
     and (not report.clears_receipts() or strays.is_report_on(report, files, report.last_expired()))
     and (every gap in report.missing { gap.first > report.last_expired() })
     and every each in report.receipts {

@@ -88,3 +88,60 @@ test "a receipt covers the earlier files' headers, even one whose file breaks an
   report = check_against([another_logs, receipt_of(each(3, 4))])
   expect report.replaced == [replaced(2, :breaks_receipt), replaced(1)]
 }
+
+type Fate = untouched | forged | swapped_for_foreign | cut_back | added_to | overwritten | removed
+
+fn meet(fate: Fate, number: Int) {
+  name = name_of(number)
+  match fate {
+    :untouched => {}
+    :forged => forge(number)
+    :swapped_for_foreign => Fs.files[name] = foreign(number)
+    :cut_back => Fs.files[name].truncate(137)
+    :added_to => Fs.files[name].extend("not an entry")
+    :overwritten => Fs.files[name] = "started backup\n".bytes
+    :removed => _ = Fs.files.swap_remove(name)
+  }
+}
+
+type Number = Int where 1 <= it <= 4
+
+// A file of this log or of another, under the name of file 9.
+data Extra { number: Number, is_foreign: Bool }
+
+test "the file before one that matches a receipt is in the chain just if it's the true one" (
+  fates: [Fate; 4],
+  extra: Extra?,
+  is_kept: [Bool; 4],
+) {
+  original = log_files(4)
+  for at, fate in fates { meet(fate, at + 1) }
+  if extra is some(file) {
+    Fs.files[name_of(9)] = if file.is_foreign {
+      foreign(file.number)
+    } else {
+      original[file.number - 1]
+    }
+  }
+
+  receipts =
+    [1, 2, 3, 4].filter(number => is_kept[number - 1]).map(number => receipt_of(number, 137))
+  report = check_against(receipts)
+  matched =
+    receipts.filter(receipt => fates[receipt.number - 1] is :untouched | :cut_back | :added_to)
+  for receipt in matched {
+    before = receipt.number - 1
+    file = Fs.files.get(name_of(before)) else continue
+    is_true = file == original[before - 1]
+    expect chained(report).has(before) == is_true
+    expect report.replaced.any(each => each.name == name_of(before)) != is_true
+  }
+
+  // Matched receipts never change a verdict, and change nothing at all unless a file is accused.
+  without = check_disk()
+  with_matched = check_against(matched)
+  expect with_matched.verdict() == without.verdict()
+  if without.replaced == [] and without.out_of_order == [] {
+    expect Report { ..with_matched, receipts: [] } == without
+  }
+}
