@@ -12,7 +12,7 @@
 6. The check only reads, and only the folder that it's handed.
 7. A stray changes nothing that's reported of the other files, and `Writer.resume` never follows it or writes over it. The limit is a writer that's already running, which doesn't look out for strays: `rotate` can reach the name of one that appeared since the check.
 8. If any byte that a receipt covers is changed or gone, a check against it never says intact, torn or empty, whatever was done to the later files. That leaves out the files up to the expired number, if the check is told one.
-9. A log that nobody touched matches every receipt that it ever gave for synced bytes, however it has grown, rotated or crashed since. If all receipts are matched or expired, the rest of the report is as without them.
+9. A log that nobody touched matches every receipt that it ever gave for synced bytes, however it has grown, rotated or crashed since. If all receipts are matched or expired, the rest of the report is as without them, but for rule 18, which never changes a verdict.
 10. A writer that carries on from a check against receipts never starts a file at or below a receipt's number, even an expired one's.
 11. A mistyped receipt is refused, and doesn't accuse a log.
 12. Receipts don't make a check read a file more often.
@@ -21,6 +21,7 @@
 15. A check that's told no number takes no file for expired.
 16. Whatever an `add` that exited with 0 wrote is still in the log, and no run loses a receipt that another kept.
 17. The demo and README.md's writing example never put anything but log files in the log's folder, even for a moment. A log that nobody touched is never accused, however they and the routine for receipts overlap, are killed or lose power.
+18. A header that a matched receipt covers is always believed, even if its file is replaced. So a file isn't in the chain if the next file matches a receipt, and its header records another head for it.
 
 ## Other rules
 - A name counts only in its exact spelling, so 7.log and 00000007.log.gz are unparsed. So are folders, links and pipes, which aren't opened, even in an old file's place.
@@ -32,8 +33,9 @@
 - If a power cut loses a sector, the entry is torn if it's final and its length survived. Otherwise the file is unparsed.
 - A torn file that breaks no receipt stays in the chain, and is in no list of problems. It's still shown as torn once later files follow it.
 - An older file may be torn only as it was when the next file was started. Any other cut or addition makes it replaced, if the next file records its head.
-- A header isn't believed if its file is sound but replaced, or is damaged and under another number's name. A file that's damaged after its own header still vouches for the one before it, unless the next file vouches for a sound one of that number. So if that header is forged, the untouched file before it is blamed too.
-- A sound file that breaks a receipt isn't believed, unless it matches another. So the file before it can stay in the chain, though it's replaced in a check with no receipts. If that one breaks a receipt itself, it keeps the reason that it has with no receipts.
+- Unless its file matches a receipt, a header isn't believed if that file is sound but replaced, or is damaged and under another number's name. A file that's damaged after its own header still vouches for the one before it, unless the next file vouches for a sound one of that number. So if that header is forged, the untouched file before it is blamed too.
+- A sound file that breaks a receipt isn't believed, unless a matched one covers its header. That may be a later file's, through one header after another. So the file before it can stay in the chain, though it's replaced in a check with no receipts. If that one breaks a receipt itself, it keeps the reason that it has with no broken receipts.
+- Where a file that matches a receipt and a moved one have the same number, the first one's header decides about the file before them. The moved one is still out of order if the next file records its head.
 - A `damaged` file's damage starts at its first malformed entry, or at byte 0 if it has no header. A file with a wrong hash, or with less than a whole header, has a reason of its own.
 - A newest file with less than a whole header, even an empty one, is torn at byte 0, unless it states another length than a header's or breaks a receipt. An older one is replaced, as `emptied`, and so is one below the highest receipt's file. Neither an expired receipt nor the expired number makes a file an older one.
 - A file under the wrong name is out of order only if a hash ties it to the log, which may be a malformed file's head. Otherwise it's replaced, as is a second copy of a file.

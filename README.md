@@ -120,7 +120,10 @@ Runs can share a file of receipts if each adds to it by `io.update`, as this rou
 - A file that breaks a receipt is replaced, as `breaks_receipt`, even if it's the newest, torn or malformed. One that would be replaced or out of order anyway keeps that.
 - The log is known to reach the highest receipt's file, leaving out expired receipts. Each number up to it that has no file is missing unless it has expired, no file below it is the newest, and in finding strays it counts as a valid header.
 - `Writer.resume` fails with `newest_file_not_accepted` if the log's last file is missing or replaced. Give it the report from `check_against`, since one from `check` knows of no receipts.
-- If all are matched or expired, the rest of the report is as without them.
+- A header that a matched receipt covers is always believed, even if its file is replaced. So a file isn't in the chain if the next one matches a receipt and records another head for it.
+- With that one exception, which never changes a verdict, the rest of the report is as without receipts if all are matched or expired.
+
+**A file that matches a receipt can still be replaced.** If the next file records another head for it, nothing shows whether it was cut back to its receipt or that next file was forged. So it stays replaced, and the next file may be in the chain though it's the forgery. Keep both.
 
 A receipt's text has five fields, with one space between each: `LGR1`, the file's number, the bytes covered in that file, the last covered entry's hash, and the first 8 digits of the SHA-256 of the text before that last space. Numbers are decimal with no leading zeros, and hashes are lowercase hex. `Receipt.parse` allows one final line feed, and refuses any other text, as well as file 0 and fewer bytes than a header's 85.
 

@@ -27,17 +27,22 @@ type Place =
 // It's anchored if it's under its own name, or the next file is anchored and records its head.
 data Witness { number: FileNumber, previous: Hash?, is_anchored: Bool }
 
-// What the receipts say of the log, by the numbers of their files, and how far it has expired. A
-// file may be in both sets.
+// What the receipts say of the log, by the numbers of their files, and how far it has expired.
 pub data Known {
   reach: Int = 0,  // the highest
   broken: Set<Int> = Set(),
-  matched: Set<Int> = Set(),
   expired: Int = 0,  // the last file that may be gone
 } where reach >= 0 and expired >= 0
 
 // What the walk needs to know of the whole folder. The highest name may be a receipt's.
-data Survey { highest_name: Int, heads: Set<Hash> }
+data Survey {
+  highest_name: Int,
+  heads: Set<Hash> = Set(),
+  // The header of each file that matches a receipt, by the number of the file before it.
+  matched_witnesses: Map<Int, Witness> = Map(),
+  // The heads of the earlier files that those receipts cover, through one header after another.
+  covered_heads: Set<Hash> = Set(),
+}
 
 pub fn classify(files: [File], known: Known = Known {}) -> Report {
   claim if adds_nothing(known, files) { is_report_on(result, files, known.expired) }
@@ -45,7 +50,7 @@ pub fn classify(files: [File], known: Known = Known {}) -> Report {
   claim has_true_receipt(result, files)
 
   sorted = files.sorted_by(walking_order)
-  survey = survey_of(files, known.reach)
+  survey = survey_of(sorted, known.reach)
   proof order_is_ignored(sorted, files, known.expired)
   prove if is_untouched(sorted, known.expired) { is_newest_first(sorted) }
   prove is_in_walking_order(sorted)
@@ -223,7 +228,7 @@ fn walk(files: [File], survey: Survey, known: Known, accused: Map<Text, Place>) 
     invariant every each in files[..at] { is_placed(each, report, known) }
     invariant every link in report.chain { not known.broken.has(link.number) }
 
-    heard = witness_against(file, witness)
+    heard = overruled(witness_against(file, witness), file, report.chain, survey)
     usual = place_of(file, heard, recorded_heads, survey)
     named = file.name_number() else 0
     place = if known.broken.has(named) {
@@ -233,7 +238,10 @@ fn walk(files: [File], survey: Survey, known: Known, accused: Map<Text, Place>) 
     }
 
     // A sound file that breaks a receipt may be a forgery, unless another one covers its header.
-    is_doubted = known.broken.has(named) and not known.matched.has(named) and usual is :linked(_)
+    is_doubted = known.broken.has(named)
+      and usual is :linked(link)
+      and file.matched.is_empty()
+      and not survey.covered_heads.has(link.head)
 
     // The file that records a changed one's head comes earlier in the walk.
     prove every next in files {
@@ -286,16 +294,26 @@ fn record(edit report: Report, name: Str, place: Place) {
   }
 }
 
+// Takes the files in the order of the walk.
 fn survey_of(files: [File], reach: Int) -> Survey {
   claim if reach == 0 or any file in files { number_of(file) == reach } {
     is_highest(result.highest_name, files)
   }
 
-  var survey = Survey { highest_name: reach, heads: Set() }
+  var survey = Survey { highest_name: reach }
   for file in files {
     survey.highest_name = max(survey.highest_name, file.name_number() else 0)
-    if file.contents is :scanned(_, scan) and scan.ending is not :mismatch {
-      survey.heads.add(scan.head)
+    :scanned(number, scan) = file.contents else continue
+    if scan.ending is not :mismatch { survey.heads.add(scan.head) }
+
+    previous = scan.header?.previous else continue
+    is_matched = not file.matched.is_empty() and scan.header?.number == number
+    if is_matched {
+      survey.matched_witnesses[number - 1] = Witness { number, previous, is_anchored: true }
+    }
+
+    if (is_matched or survey.covered_heads.has(scan.head)) and previous != no_hash {
+      survey.covered_heads.add(previous)
     }
   }
 
@@ -322,6 +340,15 @@ fn witness_against(file: File, witness: Witness?) -> Witness? {
   if outranks { none } else { later }
 }
 
+// If the next file matches a receipt, its header has the last word, though that file is replaced,
+// or a moved one took its place. If it's in the chain, it's the witness already.
+fn overruled(witness: Witness?, file: File, chain: [Link], survey: Survey) -> Witness? {
+  number = -walking_order(file).0
+  matched = survey.matched_witnesses.get(number) else return witness
+  is_chained = chain.last()?.number == matched.number
+  if is_chained or not is_free(number, witness) { witness } else { matched }
+}
+
 fn place_of(
   file: File,
   witness: Witness?,
@@ -336,8 +363,12 @@ fn place_of(
   if scan.ending is :mismatch { return :replaced(:altered_entry(scan.sound_size)) }
   if parse_failure(scan) is some(reason) {
     // A power cut can leave a file malformed. The writer then records its head, or once left zeros.
-    recorded = recorded_heads.get(named) else return :unparsed(reason)
-    if scan.ending is :malformed and recorded == scan.head { return :unparsed(reason) }
+    recorded =
+      survey.matched_witnesses.get(named)?.previous else recorded_heads.get(named) else no_hash
+    if recorded == no_hash or scan.ending is :malformed and recorded == scan.head {
+      return :unparsed(reason)
+    }
+
     return :replaced(:damaged(if scan.header is none { 0 } else { scan.sound_size }))
   }
 
@@ -398,7 +429,7 @@ fn number_filled_by(file: File, place: Place) -> FileNumber? {
 }
 
 // Whether the walk has yet to give this number to a file.
-fn is_free(number: FileNumber, witness: Witness?) -> Bool {
+fn is_free(number: Int, witness: Witness?) -> Bool {
   if witness is some(later) { number < later.number } else { true }
 }
 

@@ -26,9 +26,12 @@ const no_header = Scan {
 // An untouched log of five files, by the numbers in their names.
 fn five_files() -> Map<Int, Scan> { Map.of([1, 2, 3, 4, 5], number => (number, scan_of(number))) }
 
+fn files_in(folder: Map<Int, Scan>) -> List<File> {
+  folder.map((number, scan) => File { name: "{number}", contents: :scanned(number, scan) })
+}
+
 fn report_on(folder: Map<Int, Scan>, known: Known = Known {}) -> Report {
-  files = folder.map((number, scan) => File { name: "{number}", contents: :scanned(number, scan) })
-  classify(files, known)
+  classify(files_in(folder), known)
 }
 
 fn chained(report: Report) -> Text { report.chain.map(link => link.name).join(" ") }
@@ -274,7 +277,10 @@ test "a forged newest file that breaks a receipt doesn't get the one before it b
 test "a header that a matched receipt covers is believed, though its file breaks another" {
   var folder = five_files()
   folder[4] = scan_of(4, log: 1)
-  expect report_on(folder, Known { ..breaking([5]), matched: Set.of([5]) }).replaced == [
+  matched = [Receipt { number: 5, size: 85, hash: [1; 32] }]
+  files =
+    files_in(folder).map(file => if file.name == "5" { File { ..file, matched } } else { file })
+  expect classify(files, breaking([5])).replaced == [
     Replaced { name: "5", reason: :breaks_receipt },
     Replaced { name: "4", reason: :head_differs },
   ]

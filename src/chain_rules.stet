@@ -358,8 +358,9 @@ pub spec fn heeds_receipts(report: Report, files: [File], known: Known) -> Bool 
 pub spec fn believes_covered_headers(report: Report, files: [File]) -> Bool {
   every next in files {
     if next.matched.size > 0 and starts_as_named(next, files) {
-      (every link in report.chain { not is_at_odds(link, next) })
-        and every file in files { not differs_from_record(file, next) or report.accuses(file.name) }
+      (every link in report.chain { not is_at_odds(link, next) }) and every file in files {
+        not differs_from_record(file, next) or report.accuses(file.name)
+      }
     }
   }
 }

@@ -6,7 +6,7 @@ import ./chain { File, Known }
 import ./header { FileNumber }
 import ./names
 import ./receipt { Receipt }
-import ./report { CheckedReceipt, ReceiptStatus, Report }
+import ./report { CheckedReceipt, Report }
 import ./strays
 
 pub fn classify(files: [File], receipts: [Receipt], expired: FileNumber?) -> Report {
@@ -20,8 +20,7 @@ pub fn classify(files: [File], receipts: [Receipt], expired: FileNumber?) -> Rep
   checked = judge(receipts, files, expired else 0)
   known = Known {
     reach: unexpired_reach_of(checked),
-    broken: numbers_with(:broken, checked),
-    matched: numbers_with(:matched, checked),
+    broken: broken_numbers(checked),
     expired: expired else 0,
   }
 
@@ -88,13 +87,13 @@ fn judge(receipts: [Receipt], files: [File], expired: Int) -> List<CheckedReceip
   })
 }
 
-fn numbers_with(status: ReceiptStatus, checked: [CheckedReceipt]) -> Set<Int> {
+fn broken_numbers(checked: [CheckedReceipt]) -> Set<Int> {
   claim every number: Int {
     result.has(number)
-      == any each in checked { each.status == status and each.receipt.number == number }
+      == any each in checked { each.status is :broken and each.receipt.number == number }
   }
 
-  Set.of(checked.filter(each => each.status == status).map(each => Int(each.receipt.number)))
+  Set.of(checked.filter(each => each.status is :broken).map(each => Int(each.receipt.number)))
 }
 
 // The claims above are written in terms of these definitions.

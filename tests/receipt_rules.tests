@@ -85,24 +85,30 @@ test "whatever is done to a log, a check against receipts keeps its rules" (
 
   expect statuses(report) == receipts.map(receipt => expected_status(receipt))
   if statuses(report).all(status => status == :matched) {
-    expect Report { ..report, receipts: [] } == without
+    expect report.verdict() == without.verdict()
+
+    // The one exception is that a replaced file's header is believed if a receipt covers it.
+    if not receipts.any(receipt => is_accused(without, receipt.file_name())) {
+      expect Report { ..report, receipts: [] } == without
+    }
   }
 
   if not receipts.all(receipt => has_all_covered_bytes(receipt)) {
     expect report.verdict() is :tampered | :unverified
   }
 
+  anyway = check_against(receipts.filter(receipt => expected_status(receipt) == :matched))
   for checked in report.receipts {
     name = checked.receipt.file_name()
     expect not report.unparsed.any(file => file.name == name and file.reason is :stray)
     if checked.status is :broken {
       expect report.verdict() == :tampered
       expect is_accused(report, name) == Fs.files.has(name)
-      if without.replaced.first_where(file => file.name == name) is some(file) {
+      if anyway.replaced.first_where(file => file.name == name) is some(file) {
         expect report.replaced.has(file)
       }
 
-      if without.out_of_order.first_where(file => file.name == name) is some(file) {
+      if anyway.out_of_order.first_where(file => file.name == name) is some(file) {
         expect report.out_of_order.has(file)
       }
     }
