@@ -199,7 +199,7 @@ A file is *sound* if all of its entries hash correctly, but for a torn final one
 **For any folder, leaving out its strays**
 - The chain runs from newest to oldest, and holds only sound files under their own names, each with its true head and the byte at which it's torn. Where two of them have consecutive numbers, the newer one's header, if it's whole, records the older one's head.
 - The file with the highest name is in the chain if it's sound and has its own header, whatever state the others are in. So is one whose header is torn, unless another file's header claims its number or a later one.
-- Any sound file with its own header is in the chain if no header records another head for it. A header doesn't count against it if that header's file is sound, and is itself shown to be false by a file that nothing disputes.
+- Any sound file with its own header is in the chain if no header records another head for it. A header doesn't count against it if that header's file is sound, matches no receipt, and is itself shown to be false by a file that nothing disputes.
 - The verdict is `:tampered` if a file was read and isn't the one whose head the next file records. The next file only needs its own header: the rest of it, and the other files, may hold anything.
 - That changed file is itself accused if the later files are untouched, whole or torn, and no earlier file's header claims a number that's missing from among them.
 - A number that hasn't expired is missing if no file has it and some file is later. That goes by the names, and by the sound files' headers too. A file that's there isn't missing: one that's out of order counts where it belongs, and any other under its name.
@@ -211,12 +211,13 @@ This group isn't proved of a folder that has lost its expired files. The other g
 - The verdict isn't `:tampered` if each file is as a writer left it or is malformed, and each header that survives has its own number and the previous file's head, or zeros after a malformed one. That a power cut leaves only such files is just tested.
 - Any change at all to an old file's bytes gets it accused, if the next header records its head and the later files are untouched, whatever the earlier ones hold. That leaves out only two versions that hold a collision of SHA-256, or an input that hashes to zeros.
 - Such a change gives the verdict `:tampered` so long as the next file's header records that head and is untouched, even if the file was already malformed, or later ones are.
-- If that's the only change to a log that had no problems, every other file stays in the chain. That leaves out two forgeries, which can get another file blamed: a sound file that claims to be or to follow a newest one whose header is torn, and a damaged one whose header has its own number but another head.
+- If that's the only change to a log that had no problems, every other file stays in the chain. That leaves out two forgeries, which can get another file blamed: a sound file that claims to be or to follow a newest one whose header is torn, and one whose header has its own number but another head, if it's damaged or matches a receipt.
 - A file whose header is reported as torn has only zeros past where that header would end, so no entry is lost when `resume` starts it again.
 
 **Receipts, for any folder**
 - The report has each receipt, in the order given. It's matched if the file under its name begins with sound entries that have its number, size and last hash, unread if that name was listed and couldn't be read as a regular file, expired if its number has and no file has that name, and otherwise broken.
 - A broken receipt gives the verdict `:tampered`, and a file under its name is accused. An unread one gives `:tampered` or `:unverified`.
+- If a file matches a receipt, the one before it is only in the chain if it has the head that this header records. If it was read and has another, it's accused, unless the header records zeros. That's whatever the other files and receipts are, provided that no listing has a name twice.
 - Each number up to a receipt's is missing, unless it has expired, or a file has that name or is out of order and belongs there.
 - Whatever the receipts say, each name is in the report once, and the chain holds only sound files whose heads agree.
 - A writer that resumes from the report starts a file above every receipt's number, even an expired one's, provided that no listing has a name twice.
@@ -250,7 +251,9 @@ This group isn't proved of a folder that has lost its expired files. The other g
 - Which untouched files stay in the chain when several others are changed, beyond the rule above.
 - That the rest of a report is exactly the same with and without its strays, beyond the rules above.
 - A receipt's text: its spelling, that each one reads back, and that a typo is refused.
-- That receipts add no reads, and that the rest of a report is exactly the same with and without matched or expired ones, beyond the rules above.
+- That receipts add no reads, that matched or expired ones never change a verdict, and that they change nothing else unless their own file is replaced, beyond the rules above.
+- That a matched receipt keeps the true file before its own in the chain, and gets the headers of still earlier files believed.
 - That the files which are still there get exactly the same report with and without an expired number, strays aside, beyond the rules above.
 - Where a receipt is unread or broken: the reason that a file gets, which files stay in the chain, which are strays, and that nothing else is called missing.
 - When `resume` refuses a log that has other problems than a stray, such as a missing last file, and when it carries on.
+- The demo and the two examples above, which are in examples/: that writers take turns, that no entry or receipt is lost, and that the folder only ever holds log files, when runs overlap, are killed or lose power. That's on a simulated machine.

@@ -59,6 +59,8 @@ pub fn classify(files: [File], known: Known = Known {}) -> Report {
   report = walk(sorted, survey, known, accused_anyway(sorted, survey, known))
 
   // These steps only keep the proof quick.
+  proof belief_ignores_order(report, sorted, files)
+  prove heeds_receipts(report, files, known)
   spec is_plain = adds_nothing(known, files)
   prove if is_plain {
     adds_nothing(known, sorted) and is_highest(survey.highest_name, sorted)
@@ -90,6 +92,8 @@ fn receipt_for(report: Report, files: [File]) -> Receipt? {
 // What each file would be accused of if no receipt were broken. One that breaks a receipt keeps
 // that.
 fn accused_anyway(files: [File], survey: Survey, known: Known) -> Map<Text, Place> {
+  proved require are_matched_witnesses(survey.matched_witnesses, files)
+
   claim are_accusations(result, files)
 
   var accused = Map<Text, Place>()
@@ -102,6 +106,7 @@ fn accused_anyway(files: [File], survey: Survey, known: Known) -> Map<Text, Plac
 
 fn walk(files: [File], survey: Survey, known: Known, accused: Map<Text, Place>) -> Report {
   proved require are_accusations(accused, files)
+  proved require are_matched_witnesses(survey.matched_witnesses, files)
 
   claim lists_each_once(result, files)
   claim chains_only_sound_files(result, files)
@@ -132,15 +137,9 @@ fn walk(files: [File], survey: Survey, known: Known, accused: Map<Text, Place>) 
   // moves on if a file's original turns up under another name.
   var recorded_heads = Map<Int, Hash>()
   for at, file in files {
+    invariant lists_each_once(report, files[..at])
     invariant is_linked(report.chain)
-
-    // The witness is the chain's last link, or an older file.
-    invariant if report.chain.last() is some(link) {
-      witness is some(later)
-        and later.number <= link.number
-        and (later.number < link.number or later.is_anchored and later.previous == link.previous)
-        and (later.number < link.number - 1 or later.is_anchored or link.previous is none)
-    }
+    invariant has_passed(witness, report.chain)
 
     invariant if should_pass { report.has_no_problems() }
 
@@ -165,9 +164,8 @@ fn walk(files: [File], survey: Survey, known: Known, accused: Map<Text, Place>) 
 
     // An anchored one is under its own name, or is older than some file's name.
     invariant if witness is some(later) and later.is_anchored {
-      any each in files[..at] {
-        number_of(each) > later.number
-          or number_of(each) == later.number and is_source_of(later, each)
+      (any each in files { number_of(each) > later.number }) or any each in files[..at] {
+        number_of(each) == later.number and is_source_of(later, each)
       }
     }
 
@@ -217,6 +215,12 @@ fn walk(files: [File], survey: Survey, known: Known, accused: Map<Text, Place>) 
       any each in files { number == number_of(each) or number == claimed_number(each) }
     }
 
+    invariant every each in files[..at] {
+      if is_plain {
+        number_of(each) == 0 or present.has(number_of(each)) or present.has(claimed_number(each))
+      }
+    }
+
     invariant every moved in report.out_of_order { present.has(moved.belongs_at) }
     invariant every each in files[..at] {
       if is_plain {
@@ -228,8 +232,25 @@ fn walk(files: [File], survey: Survey, known: Known, accused: Map<Text, Place>) 
     invariant every each in files[..at] { is_placed(each, report, known) }
     invariant every link in report.chain { not known.broken.has(link.number) }
 
+    // A header is heeded if its file matches a receipt, wherever that file comes in the walk.
+    invariant every next in files {
+      if has_matched_header(next) and starts_as_named(next, files) {
+        (every link in report.chain { not is_at_odds(link, next) }) and every each in files[..at] {
+          not differs_from_record(each, next) or report.accuses(each.name)
+        }
+      }
+    }
+
     heard = overruled(witness_against(file, witness), file, report.chain, survey)
     usual = place_of(file, heard, recorded_heads, survey)
+    prove every next in files {
+      if has_matched_header(next) and starts_as_named(next, files) {
+        heeds_header(usual, file, next)
+      }
+    } by {
+      matched_header_is_heeded(file, next, files, witness, report, recorded_heads, survey)
+    }
+
     named = file.name_number() else 0
     place = if known.broken.has(named) {
       accused.get(file.name) else :replaced(:breaks_receipt)
@@ -300,8 +321,12 @@ fn survey_of(files: [File], reach: Int) -> Survey {
     is_highest(result.highest_name, files)
   }
 
+  claim are_matched_witnesses(result.matched_witnesses, files)
+
   var survey = Survey { highest_name: reach }
-  for file in files {
+  for at, file in files {
+    invariant are_matched_witnesses(survey.matched_witnesses, files[..at])
+
     survey.highest_name = max(survey.highest_name, file.name_number() else 0)
     :scanned(number, scan) = file.contents else continue
     if scan.ending is not :mismatch { survey.heads.add(scan.head) }

@@ -31,6 +31,15 @@ spec fn is_source_of(witness: Witness, file: File) -> Bool {
     and (scan.header is none or scan.header?.number == witness.number)
 }
 
+// Whether the witness is the chain's last link, or an older file.
+spec fn has_passed(witness: Witness?, chain: [Link]) -> Bool {
+  link = chain.last() else return true
+  witness is some(later)
+    and later.number <= link.number
+    and (later.number < link.number or later.is_anchored and later.previous == link.previous)
+    and (later.number < link.number - 1 or later.is_anchored or link.previous is none)
+}
+
 // Whether the walk has taken in what this file's header records, if it has one.
 spec fn is_believed(file: File, witness: Witness?, recorded_heads: Map<Int, Hash>) -> Bool {
   :scanned(number, scan) = file.contents else return true
@@ -39,6 +48,18 @@ spec fn is_believed(file: File, witness: Witness?, recorded_heads: Map<Int, Hash
   (later.number < number or later.number == number and later.previous == recorded)
     and (later.number < number - 1 or later.is_anchored)
     and (recorded == no_hash or recorded_heads.get(number - 1) == recorded)
+}
+
+// Whether these are the headers of the files that match a receipt, by the number before each.
+spec fn are_matched_witnesses(witnesses: Map<Int, Witness>, files: [File]) -> Bool {
+  (every number, witness in witnesses {
+    witness.number == number + 1
+      and witness.is_anchored
+      and any file in files { has_matched_header(file) and is_source_of(witness, file) }
+  })
+    and every file in files {
+      not has_matched_header(file) or witnesses.has(number_of(file) - 1)
+    }
 }
 
 spec fn is_highest(number: Int, files: [File]) -> Bool {
@@ -75,6 +96,12 @@ proof fn changes_ignore_order(a: [File], b: [File]) {
   claim every file in a {
     if is_contradicted(file, a) { is_contradicted(file, b) }
   }
+}
+
+proof fn belief_ignores_order(report: Report, a: [File], b: [File]) {
+  require is_permutation(a, b), believes_covered_headers(report, a)
+
+  claim believes_covered_headers(report, b)
 }
 
 proof fn lower_numbers_exist(files: [File], number: Int, expired: Int) {
@@ -129,4 +156,35 @@ spec fn is_accusation_of(place: Place, file: File, files: [File]) -> Bool {
     :replaced(reason) => is_true_of(reason, file, files)
     :linked(_) | :unparsed(_) => false
   }
+}
+
+// Whether the file's place goes by what `next` records of the file before it.
+spec fn heeds_header(place: Place, file: File, next: File) -> Bool {
+  not (place is :linked(link) and is_at_odds(link, next))
+    and (not differs_from_record(file, next) or place is :replaced(_) | :out_of_order(_))
+}
+
+proof fn matched_header_is_heeded(
+  file: File,
+  next: File,
+  files: [File],
+  witness: Witness?,
+  report: Report,
+  recorded_heads: Map<Int, Hash>,
+  survey: Survey,
+) {
+  require are_matched_witnesses(survey.matched_witnesses, files)
+  require files.has(next), has_matched_header(next), starts_as_named(next, files)
+  require chains_only_sound_files(report, files), has_passed(witness, report.chain)
+
+  claim heeds_header(
+    place_of(
+      file,
+      overruled(witness_against(file, witness), file, report.chain, survey),
+      recorded_heads,
+      survey,
+    ),
+    file,
+    next,
+  )
 }

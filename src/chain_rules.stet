@@ -232,10 +232,11 @@ spec fn is_in_gap(number: Int, files: [File]) -> Bool {
 }
 
 // Whether this is a sound file with its own header, and each header that records another head for
-// it is in a file that's itself shown to be false.
+// it is in a file that's itself shown to be false, and that matches no receipt.
 pub spec fn is_upheld(file: File, files: [File]) -> Bool {
-  has_own_header(file, files)
-    and every other in files { not disputes(other, file) or is_refuted(other, files) }
+  has_own_header(file, files) and every other in files {
+    not disputes(other, file) or is_refuted(other, files) and not has_matched_header(other)
+  }
 }
 
 pub spec fn is_undisputed(file: File, files: [File]) -> Bool {
@@ -357,12 +358,16 @@ pub spec fn heeds_receipts(report: Report, files: [File], known: Known) -> Bool 
 // other file than the one that it records is chained before it, and one that was read is accused.
 pub spec fn believes_covered_headers(report: Report, files: [File]) -> Bool {
   every next in files {
-    if next.matched.size > 0 and starts_as_named(next, files) {
+    if has_matched_header(next) and starts_as_named(next, files) {
       (every link in report.chain { not is_at_odds(link, next) }) and every file in files {
         not differs_from_record(file, next) or report.accuses(file.name)
       }
     }
   }
+}
+
+pub spec fn has_matched_header(file: File) -> Bool {
+  file.matched.size > 0 and is_headed(file, number_of(file))
 }
 
 // Whether this is the link for the file just before `next`, whose header records another head.

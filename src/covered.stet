@@ -144,6 +144,15 @@ pub proof fn rules_carry_over(
     log.rest_is_spared(report, found, files, gone, expired)
     if gone.size == 0 {
       log.whole_log_ignores_expiry(report, found, files, expired)
+      prove every file in found {
+        if file.matched.first() is some(receipt) {
+          receipts.has(receipt)
+            and receipt.number == chain.number_of(file)
+            and matches(files, gone, receipt)
+        }
+      }
+
+      prove log.are_matches_reported(found, report)
       log.rules_carry_over(report, found, files)
     }
   }

@@ -112,7 +112,7 @@ spec fn differs_from_next_header(log: [List<u8>], at: Int, original: List<u8>) -
 spec fn chains_all_but_changed_file(report: Report, log: [List<u8>]) -> Bool {
   every at in 0..log.size {
     every original: List<u8> {
-      if is_only_change(log, at, original) and not has_credible_forgery(log, at) {
+      if is_only_change(log, at, original) and not has_credible_forgery(report, log, at) {
         every other in 0..log.size { other == at or is_chained(report, other + 1, log[other]) }
       }
     }
@@ -155,13 +155,14 @@ spec fn is_only_change(log: [List<u8>], at: Int, original: List<u8>) -> Bool {
 }
 
 // The two forgeries that can get another file blamed: a sound file that claims to be or to follow a
-// newest one with no header, and a damaged one whose header has its own number but another head.
-spec fn has_credible_forgery(log: [List<u8>], at: Int) -> Bool {
+// newest one with no header, and one whose header has its own number but another head, if it's
+// damaged or matches a receipt.
+spec fn has_credible_forgery(report: Report, log: [List<u8>], at: Int) -> Bool {
   require 0 <= at < log.size
 
   file = log[at]
   not header.starts_with_header(log[log.size - 1]) and claims_number_above(file, log.size - 1)
-    or not scan.ends_soundly(file)
+    or (not scan.ends_soundly(file) or report.has_matched(at + 1))
       and header.starts_with_header(file)
       and header.number_of(file) == at + 1
       and header.previous_of(file) != head_before(log, at)

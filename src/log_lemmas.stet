@@ -22,6 +22,12 @@ pub spec fn are_scans_of_rest(files: [File], log: [List<u8>], gone: [Int]) -> Bo
     }
 }
 
+pub spec fn are_matches_reported(files: [File], report: Report) -> Bool {
+  every file in files {
+    file.matched.size == 0 or report.has_matched(chain.number_of(file))
+  }
+}
+
 spec fn is_scan_in(file: File, log: [List<u8>]) -> Bool {
   :scanned(number, found) = file.contents else return false
   number <= log.size
@@ -61,6 +67,7 @@ pub proof fn rest_is_spared(
 
 pub proof fn rules_carry_over(report: Report, files: [File], log: [List<u8>]) {
   require are_scans_of(files, log), chain.is_report_on(report, files, 0)
+  require are_matches_reported(files, report)
 
   claim is_report_on(report, log)
 
@@ -185,13 +192,16 @@ proof fn changed_files_are_noticed(report: Report, files: [File], log: [List<u8>
 
 proof fn other_files_are_chained(report: Report, files: [File], log: [List<u8>]) {
   require are_scans_of(files, log), chain.is_report_on(report, files, 0)
+  require are_matches_reported(files, report)
 
   claim chains_all_but_changed_file(report, log)
 
   prove every at in 0..log.size {
     every original: List<u8> {
       every other in 0..log.size {
-        if is_only_change(log, at, original) and not has_credible_forgery(log, at) and other != at {
+        if is_only_change(log, at, original)
+            and not has_credible_forgery(report, log, at)
+            and other != at {
           is_chained(report, other + 1, log[other])
         }
       }
@@ -277,7 +287,8 @@ proof fn other_file_is_chained(
   other: Int,
 ) {
   require are_scans_of(files, log), chain.is_report_on(report, files, 0)
-  require is_only_change(log, at, original), not has_credible_forgery(log, at)
+  require are_matches_reported(files, report)
+  require is_only_change(log, at, original), not has_credible_forgery(report, log, at)
   require 0 <= other < log.size, other != at
 
   claim is_chained(report, other + 1, log[other])
@@ -286,7 +297,7 @@ proof fn other_file_is_chained(
   changed = file_numbered(files, log, at + 1)
   others_are_untouched(files, log, at, original)
   if chain.disputes(changed, file) and other < log.size - 1 {
-    changed_file_is_refuted(files, log, at, original, other)
+    changed_file_is_refuted(report, files, log, at, original, other)
   }
 
   if other < log.size - 1 {
@@ -317,6 +328,7 @@ proof fn others_are_untouched(files: [File], log: [List<u8>], at: Int, original:
 
 // The changed file can only dispute another by a header that's shown to be false.
 proof fn changed_file_is_refuted(
+  report: Report,
   files: [File],
   log: [List<u8>],
   at: Int,
@@ -325,14 +337,14 @@ proof fn changed_file_is_refuted(
 ) {
   require are_scans_of(files, log),
     is_only_change(log, at, original),
-    not has_credible_forgery(log, at)
-  require 0 <= other < log.size - 1, other != at
+    not has_credible_forgery(report, log, at)
+  require 0 <= other < log.size - 1, other != at, are_matches_reported(files, report)
 
   spec changed = file_numbered(files, log, at + 1)
 
   require chain.disputes(changed, file_numbered(files, log, other + 1))
 
-  claim chain.is_refuted(changed, files)
+  claim chain.is_refuted(changed, files) and not chain.has_matched_header(changed)
 
   others_are_untouched(files, log, at, original)
   heads.different_files_have_different_heads(log[at], original)

@@ -138,6 +138,10 @@ pub spec fn Report.clears_receipts(self) -> Bool {
   every each in @receipts { each.status is :matched | :expired }
 }
 
+pub spec fn Report.has_matched(self, number: Int) -> Bool {
+  any each in @receipts { each.status is :matched and each.receipt.number == number }
+}
+
 pub spec fn Report.last_expired(self) -> Int { @expired else 0 }
 
 pub spec fn Report.is_missing(self, number: Int) -> Bool {
