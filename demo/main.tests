@@ -139,3 +139,23 @@ test "what's given as expired has to be a file's number" {
   number = each("0", "-1", "two", "9223372036854775808")
   expect run(["add", "logs", "--expired", number]) == (2, "") and Fs.files.is_empty()
 }
+
+test "an option that's given twice is refused, and changes nothing" {
+  for _ in 0..5 { expect add_with_receipts() == 0 }
+  _ = Fs.files.swap_remove("logs/00000005.log")
+  Fs.files["a"] = "{kept_lines()[4]}\n".bytes
+  Fs.files["b"] = "{kept_lines()[0]}\n".bytes
+  before = copy Fs.files
+
+  command = each("check", "add")
+  (option, first, second) = each(("--receipts", "a", "b"), ("--expired", "1", "2"))
+  expect run([command, "logs", option, first, option, each(first, second)]) == (2, "")
+  expect Log.lines.any(line => line.contains(option)) and Fs.files == before
+}
+
+test "an entry may be given twice" {
+  expect run(["add", "logs", "x", "x"]).0 == 0
+  var writer = Writer.new()
+  expect Fs.files["logs/00000001.log"]
+    == writer.header_entry() + writer.next_entry("x") + writer.next_entry("x")
+}
