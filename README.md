@@ -166,6 +166,8 @@ With `--expired N`, both take the files up to and including number N as expired.
     tmp/demo check tmp/gates               # verdict: tampered
     tmp/demo check tmp/gates --expired 1   # verdict: intact
 
+Neither option may be given twice. That's bad usage, so the demo exits with 2 and changes nothing.
+
 ## The format
 Files are named 00000001.log, 00000002.log and so on, and are never renamed. A file is a series of entries, whose numbers are big-endian:
 

@@ -26,7 +26,7 @@ BadLine is Shown {
 }
 
 fn main() -> u8 {
-  command = cli.read<Command>("demo") catch e { return cli.report(e) }
+  command = cli.read<Command>("demo", reject_repeats: true) catch e { return cli.report(e) }
   match command {
     :add(folder, entries, options) => {
       io.make_folders(folder.path())
