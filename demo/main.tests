@@ -159,3 +159,11 @@ test "an entry may be given twice" {
   expect Fs.files["logs/00000001.log"]
     == writer.header_entry() + writer.next_entry("x") + writer.next_entry("x")
 }
+
+test "an add that's refused for too high an expired number speaks of expiry" {
+  for _ in 0..6 { expect run(["add", "logs", "door opened"]).0 == 0 }
+  for number in 1..=2 { _ = Fs.files.swap_remove("logs/0000000{number}.log") }
+  before = copy Fs.files
+  expect run(["add", "logs", "door opened", "--expired", "60"]) == (1, "") and Fs.files == before
+  expect Log.lines.any(line => line.contains("expired"))
+}
