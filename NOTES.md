@@ -1,7 +1,7 @@
 # Notes
 
 ## Open questions
-- **How does a log carry on once its last file has expired?** Say files 1 to 5 are all gone, and the number is 5. The verdict is empty, and from any other such report the writer would start at file 1. That would break rule 10, and rule 14 too once anyone checks against an old receipt, even if the writer's own check had none. File 6 has no head to record, and zeros would get file 5 accused if it were ever restored. So `Writer.resume` fails with `newest_file_not_accepted`, as it does when the last file is missing. The same goes if only earlier files are left, or only a file 6 with a torn header.
+None.
 
 ## What must always hold
 1. No file goes unmentioned: each is in the chain or in exactly one list of problems, once.
@@ -41,7 +41,7 @@
 - A file under the wrong name is out of order only if a hash ties it to the log, which may be a malformed file's head. Otherwise it's replaced, as is a second copy of a file.
 - A file under the wrong name gets one with its own header blamed for its head only if a later file under its own name vouches for it, directly or through others. Without that, it can still get a malformed file replaced, or a newest one with no header.
 - A replaced or unparsed file's number isn't also reported as missing, unless it's a stray, which fills no number.
-- `Writer.resume` starts a new file, or starts the newest again if its header was torn, even under the expired number itself. It carries on after a malformed newest file, and records its head, but refuses to follow one that's missing, expired and gone, replaced, out of order or unreadable.
+- `Writer.resume` starts a new file, or starts the newest again if its header was torn, even under the expired number itself. It carries on after a malformed newest file, and records its head, but refuses to follow one that's missing, expired and gone, replaced, out of order or unreadable. The log reaches its expired number, so a number above all of its files is refused in the same way, as is a torn header after a file that has expired and is gone.
 - A writer's receipt always covers its current file's header, even just after `new`, `resume` or `rotate`, before the caller has asked for that header.
 - A receipt whose file was moved to another name is broken, or expired if its number is. That file is out of order as ever, and its number isn't missing.
 - A receipt is unread if its file can't be read to the end, even if the covered bytes could be, or if the file goes between the listing and the read, even an expired one.

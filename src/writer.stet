@@ -35,7 +35,8 @@ pub WriteError is Shown {
       :payload_too_large => "an entry's payload has to be smaller than 4 GiB"
       :out_of_file_numbers => "the log has used its last file number"
       :newest_file_not_accepted =>
-        "the log's newest file isn't in the chain, so nothing can follow it"
+        "the log's newest file isn't in the chain, or is taken to have expired and is gone, "
+          + "so nothing can follow it"
       :stray_file => "the report lists a stray file under a log's name, so move that file away"
     }
   }
