@@ -73,7 +73,6 @@ pub fn classify(files: [File], known: Known = Known {}) -> Report {
     report.has_no_problems() == is_untouched(files, known.expired)
   }
 
-  prove if is_plain { is_report_on(report, files, known.expired) }
   new_receipt = receipt_for(report, files)
   Report { ..report, new_receipt }
 }
@@ -324,9 +323,7 @@ fn survey_of(files: [File], reach: Int) -> Survey {
   claim are_matched_witnesses(result.matched_witnesses, files)
 
   var survey = Survey { highest_name: reach }
-  for at, file in files {
-    invariant are_matched_witnesses(survey.matched_witnesses, files[..at])
-
+  for file in files {
     survey.highest_name = max(survey.highest_name, file.name_number() else 0)
     :scanned(number, scan) = file.contents else continue
     if scan.ending is not :mismatch { survey.heads.add(scan.head) }

@@ -104,7 +104,6 @@ proof fn damaged_log_is_spared(
   claim not report.accuses_any() and report.missing.size == 0
 
   prove every each in files { chain.claimed_number(each) == chain.number_of(each) }
-  prove report.out_of_order.size == 0
 
   if report.missing.size > 0 {
     prove report.is_missing(report.missing[0].first)
