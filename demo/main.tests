@@ -1,4 +1,5 @@
 import system { FakeDisk, FakeEnv, FakeLog, FakeStdout }
+import /tests/helpers { name_of, receipt_of }
 
 with Fs, Disk, FileInfo, FileControl = FakeDisk.new(), Log = FakeLog.new()
 
@@ -166,4 +167,129 @@ test "an add that's refused for too high an expired number speaks of expiry" {
   before = copy Fs.files
   expect run(["add", "logs", "door opened", "--expired", "60"]) == (1, "") and Fs.files == before
   expect Log.lines.any(line => line.contains("expired"))
+}
+
+// Each file's header ends at byte 85, and its two entries at bytes 137 and 189.
+fn add_files(count: Int) {
+  for _ in 0..count {
+    expect run(["add", "logs", "door opened", "door closed"]).0 == 0
+  }
+}
+
+fn path_of(number: Int) -> Text { "logs/{name_of(number)}" }
+
+test "a folder with nothing in it is empty, and doesn't pass" {
+  io.make_folders("logs")
+  expect run(["check", "logs"]) == (1, "verdict: empty\n")
+}
+
+test "a folder that isn't there gets no report, and isn't made" {
+  expect run(["check", "logs"]) == (1, "") and not io.exists("logs")
+}
+
+test "a run of missing files gets one line, and a stray gets its reason" {
+  add_files(5)
+  for number in 2..=3 { _ = Fs.files.swap_remove(path_of(number)) }
+  Fs.files["logs/20270107.log"] = "started backup\n".bytes
+  (code, printed) = run(["check", "logs"])
+  expect code == 1
+  expect printed.lines() == [
+    "chained       00000005.log",
+    "chained       00000004.log",
+    "chained       00000001.log",
+    "missing       files 2 to 3",
+    "unparsed      20270107.log: it's a stray, with a log file's name but beyond the log's end",
+    "verdict: tampered",
+  ]
+}
+
+test "an emptied, a copied and a cut file each get their reason, and no receipt is kept" {
+  add_files(5)
+  Fs.files["kept"] = "{receipt_of(5)}\n".bytes
+  Fs.files[path_of(2)] = []
+  Fs.files[path_of(4)] = copy Fs.files[path_of(1)]
+  Fs.files[path_of(5)].truncate(137)
+  (code, printed) = check_with_receipts()
+  expect code == 1 and kept_lines() == [receipt_of(5).text()]
+  expect printed.lines() == [
+    "chained       00000003.log",
+    "chained       00000001.log",
+    "replaced      00000005.log: it doesn't begin with the bytes that a receipt covers",
+    "replaced      00000002.log: it has no whole header, and isn't the newest file",
+    "replaced      00000004.log: it's a copy of file 1, or that file of another log",
+    "broken        the receipt for 189 bytes of 00000005.log",
+    "verdict: tampered",
+  ]
+}
+
+test "an add to a tampered log carries on, and says nothing" {
+  add_files(3)
+  _ = Fs.files.swap_remove(path_of(1))
+  expect run(["add", "logs", "x"]) == (0, "") and Log.lines.is_empty()
+  expect Fs.files[path_of(4)].size == 127
+}
+
+test "with receipts, an add to a tampered log prints the report, and still carries on" {
+  add_files(3)
+  _ = Fs.files.swap_remove(path_of(1))
+  Fs.files["kept"] = "{receipt_of(3)}\n".bytes
+  (code, printed) = run(["add", "logs", "x", "--receipts", "kept"])
+  expect code == 0
+  expect printed.lines() == [
+    "chained       00000003.log",
+    "chained       00000002.log",
+    "missing       file 1",
+    "matched       the receipt for 189 bytes of 00000003.log",
+    "verdict: tampered",
+  ]
+
+  expect Fs.files[path_of(4)].size == 127 and kept_lines().size == 2
+  expect kept_lines()[0] == receipt_of(3).text() and kept_lines()[1].starts_with("LGR1 4 127 ")
+}
+
+test "the first check starts the file of receipts, and the second leaves it as it was" {
+  add_files(3)
+  expect check_with_receipts().0 == 0 and Fs.files["kept"] == "{receipt_of(3)}\n".bytes
+  expect Log.lines.size == 1 and Log.lines[0].contains("there's no file of receipts yet")
+
+  (code, printed) = check_with_receipts()
+  expect code == 0 and printed.contains("matched       the receipt for 189 bytes of 00000003.log\n")
+  expect Log.lines.size == 1 and Fs.files["kept"] == "{receipt_of(3)}\n".bytes
+}
+
+test "a receipt's line may end in a carriage return and a line feed" {
+  add_files(3)
+  before = "{receipt_of(1)}\r\n{receipt_of(2)}\r\n"
+  Fs.files["kept"] = before.bytes
+  (code, printed) = check_with_receipts()
+  expect code == 0 and Fs.files["kept"] == "{before}{receipt_of(3)}\n".bytes
+  expect printed.lines().last_items(3) == [
+    "matched       the receipt for 189 bytes of 00000001.log",
+    "matched       the receipt for 189 bytes of 00000002.log",
+    "verdict: intact",
+  ]
+}
+
+test "a blank line among the receipts stops an add, which changes nothing" {
+  add_files(3)
+  Fs.files["kept"] = "{receipt_of(1)}\n\n{receipt_of(2)}\n".bytes
+  before = copy Fs.files
+  expect add_with_receipts() == 1 and Fs.files == before
+  expect Log.lines.any(line => line.contains("line 2 of"))
+}
+
+test "a folder in the newest file's place leaves its receipt unread, and an older one is kept" {
+  add_files(3)
+  Fs.files["kept"] = "{receipt_of(3)}\n".bytes
+  _ = Fs.files.swap_remove(path_of(3))
+  io.make_folders("logs/{name_of(3)}")
+  (code, printed) = check_with_receipts()
+  expect code == 1 and kept_lines() == [receipt_of(3).text(), receipt_of(2).text()]
+  expect printed.lines() == [
+    "chained       00000002.log",
+    "chained       00000001.log",
+    "unparsed      00000003.log: it isn't a regular file",
+    "unread        the receipt for 189 bytes of 00000003.log",
+    "verdict: unverified",
+  ]
 }
