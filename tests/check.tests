@@ -1,20 +1,15 @@
 import io
 import logchain { Gap, OutOfOrder, Replaced, Unparsed }
-import system { FakeDisk }
 import /src/entry { no_hash }
 import /src/header { Header }
-import ./helpers { chained, check_disk, log_files, name_of }
+import ./helpers {
+  chained, check_disk, disk_with_log, foreign_file, log_files, move, name_of, remove, true_file,
+}
 
 const header_size = 85
 const entry_size = 52
 
-fn disk_with_log() -> FakeDisk {
-  var disk = FakeDisk.new()
-  for at, file in log_files(4) { disk.files[name_of(at + 1)] = file }
-  disk
-}
-
-with Fs, Disk, FileInfo, FileControl = disk_with_log()
+with Fs, Disk, FileInfo, FileControl = disk_with_log(4)
 
 test "an untouched log is intact" {
   report = check_disk()
@@ -24,7 +19,7 @@ test "an untouched log is intact" {
 
 test "a removed file is missing" {
   number = each(1..4)
-  _ = Fs.files.swap_remove(name_of(number))
+  remove(number)
   expect check_disk().missing == [Gap { first: number, last: number }]
 }
 
@@ -52,7 +47,7 @@ test "however the files are shuffled, just the moved ones are out of order" (
 }
 
 test "a file that's rewritten with the same header and fresh hashes is replaced" {
-  Fs.files[name_of(1)] = log_files(1, "gate")[0]
+  Fs.files[name_of(1)] = foreign_file(1)
   expect check_disk().replaced == [Replaced { name: name_of(1), reason: :head_differs }]
 }
 
@@ -65,7 +60,7 @@ test "a file 1 that records a file before it is replaced, even if it's alone" {
 
 test "a change to any byte of any file is blamed on that file alone" {
   number = each(1..5)
-  original = log_files(4)[number - 1]
+  original = true_file(number)
   for at in 0..original.size {
     var changed = copy original
     changed[at] ^= 1
@@ -78,7 +73,7 @@ test "a change to any byte of any file is blamed on that file alone" {
 }
 
 test "an old file that's cut anywhere is replaced, and not torn" {
-  original = log_files(4)[2]
+  original = true_file(3)
   for size in 0..original.size {
     Fs.files[name_of(3)] = original[..size]
     expect check_disk().replaced == [
@@ -97,7 +92,7 @@ test "bytes added to an old file don't pass for a crash" {
 }
 
 test "the newest file is torn wherever it's cut, with or without zeros after the cut" {
-  original = log_files(4)[3]
+  original = true_file(4)
   zeros = each(0, 4096)
   for size in 0..original.size {
     Fs.files[name_of(4)] = concat([original[..size], List.filled(zeros, u8(0))])
@@ -182,7 +177,7 @@ test "whatever is done to the old files, each is listed once and a change is not
         Fs.files[picked(to)] = bytes
       }
       :duplicate(from, to) => Fs.files[picked(to)] = files[Int(from) % 4]
-      :forge(from, to) => Fs.files[picked(to)] = log_files(6, "gate")[Int(from) % 6]
+      :forge(from, to) => Fs.files[picked(to)] = foreign_file(Int(from) % 6 + 1)
       :cut(from, size) => if edit Fs.files.get(picked(from)) is some(bytes) { bytes.truncate(size) }
       :overwrite(to, bytes) => Fs.files[picked(to)] = bytes
       :overwrite_with_entry(to, payload) => Fs.files[picked(to)] = entry.encode(no_hash, payload).0

@@ -1,30 +1,18 @@
 // A header that a matched receipt covers is believed, even if its file is replaced.
 
-import logchain { OutOfOrder, Receipt, Replaced, ReplacedReason, Report, Writer }
-import system { FakeDisk }
-import ./helpers { chained, check_against, check_disk, log_files, name_of, receipt_of, statuses }
-
-fn disk_with_log() -> FakeDisk {
-  var disk = FakeDisk.new()
-  for at, file in log_files(4) { disk.files[name_of(at + 1)] = file }
-  disk
+import logchain { OutOfOrder, Receipt, Replaced, ReplacedReason, Report }
+import ./helpers {
+  chained, check_against, check_disk, disk_with_log, file_from, foreign_file, log_files, move,
+  name_of, receipt_of, remove, statuses, writer_at,
 }
 
-with Fs, Disk, FileInfo, FileControl = disk_with_log()
+with Fs, Disk, FileInfo, FileControl = disk_with_log(4)
 
 // The file keeps its header, and gets one other entry.
 fn forge(number: Int) {
-  var writer = Writer.new()
-  for _ in 1..number {
-    for text in ["door opened", "door closed"] { _ = writer.next_entry(text) }
-    writer.rotate()
-  }
-
-  Fs.files[name_of(number)] = writer.header_entry() + writer.next_entry("nothing happened")
+  var writer = writer_at(number)
+  Fs.files[name_of(number)] = file_from(edit writer, ["nothing happened"])
 }
-
-// A sound file with this number, which records another head than the log's.
-fn foreign(number: Int) -> List<u8> { log_files(number, "gate")[number - 1] }
 
 fn replaced(number: Int, reason: ReplacedReason = :head_differs) -> Replaced {
   Replaced { name: name_of(number), reason }
@@ -32,14 +20,14 @@ fn replaced(number: Int, reason: ReplacedReason = :head_differs) -> Replaced {
 
 test "a forged newest file doesn't get a forgery chained that a receipt covers" {
   forge(2)
-  Fs.files[name_of(4)] = foreign(4)
+  Fs.files[name_of(4)] = foreign_file(4)
   report = check_against([receipt_of(3)])
   expect statuses(report) == [:matched] and report.verdict() == :tampered
   expect report.replaced == [replaced(3), replaced(2)] and chained(report) == [4, 1]
 }
 
 test "only the newest file's predecessor is blamed if no receipt covers a forgery" {
-  Fs.files[name_of(4)] = foreign(4)
+  Fs.files[name_of(4)] = foreign_file(4)
   receipts = each(List<Receipt>(), [receipt_of(1)], [receipt_of(3)])
   if receipts != [receipt_of(3)] { forge(2) }
   report = check_against(receipts)
@@ -58,24 +46,24 @@ test "a file that was cut back to its receipt still vouches for the one before i
 
 test "a forged file keeps that reason if it breaks a receipt too" {
   forge(2)
-  Fs.files[name_of(4)] = foreign(4)
+  Fs.files[name_of(4)] = foreign_file(4)
   expect check_against([receipt_of(2), receipt_of(3)]).replaced == [replaced(3), replaced(2)]
 }
 
 test "a covered header outranks a moved one that the next file vouches for" {
-  Fs.files[name_of(4)] = foreign(4)
-  Fs.files[name_of(9)] = foreign(3)
+  Fs.files[name_of(4)] = foreign_file(4)
+  Fs.files[name_of(9)] = foreign_file(3)
   if each(false, true) { Fs.files[name_of(3)].extend("not an entry") }
   is_forged = each(false, true)
-  if is_forged { Fs.files[name_of(2)] = foreign(2) }
+  if is_forged { Fs.files[name_of(2)] = foreign_file(2) }
   report = check_against([receipt_of(3)])
   expect report.out_of_order == [OutOfOrder { name: name_of(9), belongs_at: 3 }]
   expect chained(report) == if is_forged { [4, 1] } else { [4, 2, 1] }
 }
 
 test "a covered header vouches for a moved file, which then vouches for the one before it" {
-  Fs.files[name_of(4)] = foreign(4)
-  Fs.files[name_of(9)] = Fs.files.swap_remove(name_of(2)) else panic("it's in the log")
+  Fs.files[name_of(4)] = foreign_file(4)
+  move(2, 9)
   forge(1)
   report = check_against([receipt_of(3)])
   expect report.out_of_order == [OutOfOrder { name: name_of(9), belongs_at: 2 }]
@@ -96,11 +84,11 @@ fn meet(fate: Fate, number: Int) {
   match fate {
     :untouched => {}
     :forged => forge(number)
-    :swapped_for_foreign => Fs.files[name] = foreign(number)
+    :swapped_for_foreign => Fs.files[name] = foreign_file(number)
     :cut_back => Fs.files[name].truncate(137)
     :added_to => Fs.files[name].extend("not an entry")
     :overwritten => Fs.files[name] = "started backup\n".bytes
-    :removed => _ = Fs.files.swap_remove(name)
+    :removed => remove(number)
   }
 }
 
@@ -118,7 +106,7 @@ test "the file before one that matches a receipt is in the chain just if it's th
   for at, fate in fates { meet(fate, at + 1) }
   if extra is some(file) {
     Fs.files[name_of(9)] = if file.is_foreign {
-      foreign(file.number)
+      foreign_file(file.number)
     } else {
       original[file.number - 1]
     }

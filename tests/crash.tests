@@ -2,11 +2,16 @@ import grants
 import logchain { FileNumber, Receipt, Unparsed, Writer }
 import system { FakeDisk }
 import tasks
-import ./helpers { chained, check_against, check_disk, name_of, statuses }
+import ./helpers {
+  chained, check_against, check_disk, file_from, log_files, name_of, remove, statuses,
+}
 
 with Fs, Disk, FileInfo, FileControl = FakeDisk.new()
 
-// Writes three files, and syncs each as README.md says to. An entry spans several sectors.
+// Each spans several of the disk's sectors.
+const long_entries = List.filled(2, "door opened ".repeat(100))
+
+// Writes three files, and syncs each as README.md says to.
 fn write_log(expired: FileNumber? = none) {
   logs = grants.fake_folder()
   report = check_disk(expired)
@@ -18,8 +23,8 @@ fn write_log(expired: FileNumber? = none) {
   var writer = Writer.resume(report)
   for _ in 0..3 {
     logs.save(writer.file_name(), writer.header_entry())
-    for _ in 0..2 {
-      logs.append(writer.file_name(), writer.next_entry("door opened ".repeat(100)))
+    for text in long_entries {
+      logs.append(writer.file_name(), writer.next_entry(text))
       _ = tasks.sleep(1ms)
     }
 
@@ -47,8 +52,7 @@ test "a power cut at any point of the writing is never reported as tampering" (s
 data Run { size: u16, is_lost: [Bool; 6] }
 
 fn write_until_cut(run: Run, expired: FileNumber? = none) {
-  var writer = Writer.resume(check_disk(expired)), file = writer.header_entry()
-  for _ in 0..2 { file.extend(writer.next_entry("door opened ".repeat(100))) }
+  var writer = Writer.resume(check_disk(expired)), file = file_from(edit writer, long_entries)
   for sector, is_lost in run.is_lost {
     if is_lost {
       file[sector * 512..min(sector * 512 + 512, file.size)].fill(0)
@@ -80,7 +84,7 @@ test "a log is never accused, whichever expired files it loses between the power
     receipt = check_disk(expired).new_receipt else continue
     kept.push(receipt)
     if FileNumber.of(Int(pick) % receipt.number) is some(number) {
-      _ = Fs.files.swap_remove(name_of(number))
+      remove(number)
       expired = max(number, expired else 1)
     }
 
@@ -123,8 +127,7 @@ test "whatever a power cut left of a file, any change shows once the next header
 
 // A file whose entries take up bytes 85 to 1326 and 1326 to 2567, with one sector lost.
 fn put_file_without_sector(start: Size) {
-  var writer = Writer.new(), file = writer.header_entry()
-  for _ in 0..2 { file.extend(writer.next_entry("door opened ".repeat(100))) }
+  var file = log_files(1, long_entries)[0]
   file[start..start + 512].fill(0)
   Fs.files[name_of(1)] = file
 }

@@ -1,27 +1,14 @@
 // Files that no longer parse: which are replaced, and which stay unparsed.
 
-import logchain { Gap, OutOfOrder, Report, Unparsed, Writer }
-import system { FakeDisk }
+import logchain { Gap, OutOfOrder, Report, Unparsed }
 import /src/entry
 import /src/header
-import ./helpers { chained, check_disk, name_of }
+import ./helpers { chained, check_disk, disk_with_log, move, name_of, remove }
 
 const line = "nothing happened\n"
 
-// Four files of 201 bytes.
-fn disk_with_log() -> FakeDisk {
-  var disk = FakeDisk.new(), writer = Writer.new()
-  for _ in 0..4 {
-    var file = writer.header_entry()
-    for text in ["mallory opened the door", "door closed"] { file.extend(writer.next_entry(text)) }
-    disk.files[writer.file_name()] = file
-    writer.rotate()
-  }
-
-  disk
-}
-
-with Fs, Disk, FileInfo, FileControl = disk_with_log()
+// Four files of 201 bytes, whose first entries end at byte 149.
+with Fs, Disk, FileInfo, FileControl = disk_with_log(4, ["mallory opened the door", "door closed"])
 
 fn blame_bob(number: Int) {
   edited = Fs.files[name_of(number)].replace("mallory", "bob")
@@ -79,8 +66,7 @@ test "an edited file is replaced even if its original is kept under another name
 }
 
 test "an edited file is replaced even if the next file was renamed" {
-  third = Fs.files.swap_remove(name_of(3)) else panic("the log has four files")
-  Fs.files[name_of(9)] = third
+  move(3, 9)
   blame_bob(2)
   expect replaced_in(check_disk()) == [damaged(2, 85)]
 }
@@ -93,7 +79,7 @@ test "an edited newest file stays unparsed" {
 }
 
 test "a file stays unparsed if the next one is gone" {
-  _ = Fs.files.swap_remove(name_of(3))
+  remove(3)
   Fs.files[name_of(2)] = line.bytes
   report = check_disk()
   expect report.unparsed == [Unparsed { name: name_of(2), reason: :malformed_entry(0) }]

@@ -2,13 +2,15 @@
 
 import logchain { Gap, Replaced, Report, Unparsed, Writer }
 import system { FakeDisk }
-import ./helpers { chained, check_against, check_disk, log_files, name_of, receipt_of, statuses }
+import ./helpers {
+  chained, check_against, check_disk, name_of, receipt_of, remove, statuses, true_file,
+}
 
 with Fs, Disk, FileInfo, FileControl = FakeDisk.new()
 
 // Puts these files of a five-file log on the disk.
 fn put_only(numbers: [Int]) {
-  for number in numbers { Fs.files[name_of(number)] = log_files(5)[number - 1] }
+  for number in numbers { Fs.files[name_of(number)] = true_file(number) }
 }
 
 test "a log that lacks only expired files is intact, gets a receipt and carries on" {
@@ -101,7 +103,7 @@ test "receipts for expired files needn't be pruned, and the others still guard t
   expect statuses(report) == [:expired, :matched, :expired, :matched]
   expect report.verdict() == :intact
 
-  _ = Fs.files.swap_remove(name_of(5))
+  remove(5)
   cut = check_against(receipts, expired: 2)
   expect statuses(cut) == [:expired, :broken, :expired, :matched] and chained(cut) == [4, 3]
   expect cut.missing == [Gap { first: 5, last: 5 }] and cut.verdict() == :tampered

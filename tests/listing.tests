@@ -1,16 +1,11 @@
 // A listing takes time, and may or may not have a file that's created meanwhile.
 
 import logchain { Gap, Report, Unparsed }
-import system { FakeDisk }
-import ./helpers { chained, check_against, check_disk, log_files, name_of, receipt_of, statuses }
-
-fn disk_with_log() -> FakeDisk {
-  var disk = FakeDisk.new()
-  for at, file in log_files(12) { disk.files[name_of(at + 1)] = file }
-  disk
+import ./helpers {
+  chained, check_against, check_disk, disk_with_log, name_of, receipt_of, remove, statuses,
 }
 
-with Fs, Disk, FileInfo, FileControl = disk_with_log()
+with Fs, Disk, FileInfo, FileControl = disk_with_log(12)
 
 fn list_next(numbers: [Int]) { Fs.list.answer_next(:ok(numbers.map(name_of))) }
 
@@ -72,7 +67,7 @@ test "however the listings race the writer, just a removed file is missing" (
 ) {
   old_count = Int(at_start) % 4
   removed = Int(pick) % max(old_count, 1)  // At 0, no file is removed.
-  _ = Fs.files.swap_remove(name_of(removed))
+  remove(removed)
   old_files = [1, 2, 3].filter(number => number <= old_count and number != removed)
   for listed in race(old_files, old_count, listings).0 { list_next(listed) }
 

@@ -4,31 +4,23 @@ import logchain { OutOfOrder, Replaced, Unparsed, Writer }
 import system { FakeDisk }
 import /src/entry { no_hash }
 import /src/header { Header }
-import ./helpers { chained, check_disk, name_of }
+import ./helpers { chained, check_disk, file_from, files_from, move, name_of, usual_entries }
 
 with Fs, Disk, FileInfo, FileControl = FakeDisk.new()
 
 // Puts files 1 and 2 with these entries, and a file 3 that lost its second sector.
-fn put_log(entries: [Text] = ["door opened", "door closed"]) {
+fn put_malformed_log(entries: [Text] = usual_entries) {
   var writer = Writer.new()
-  for _ in 0..2 {
-    var file = writer.header_entry()
-    for text in entries { file.extend(writer.next_entry(text)) }
-    Fs.files[writer.file_name()] = file
-    writer.rotate()
-  }
-
-  var third = writer.header_entry()
-  for _ in 0..40 { third.extend(writer.next_entry("door opened")) }
+  for at, file in files_from(edit writer, 2, entries) { Fs.files[name_of(at + 1)] = file }
+  var third = file_from(edit writer, List.filled(40, Text("door opened")))
   expect third.size == 2165
   third[512..1024].fill(0)
   Fs.files[name_of(3)] = third
 }
 
 fn carry_on() {
-  var writer = Writer.resume(check_disk()), file = writer.header_entry()
-  for text in ["door opened", "door closed"] { file.extend(writer.next_entry(text)) }
-  Fs.files[writer.file_name()] = file
+  var writer = Writer.resume(check_disk())
+  Fs.files[writer.file_name()] = file_from(edit writer)
 }
 
 fn expect_third_is_unparsed() {
@@ -44,14 +36,14 @@ fn expect_third_is_damaged() {
 }
 
 test "the writer records a head for a malformed file, which stays unparsed" {
-  put_log()
+  put_malformed_log()
   carry_on()
   expect logchain.decode_header(Fs.files[name_of(4)]).previous != no_hash
   expect_third_is_unparsed()
 }
 
 test "a change after the damage makes the file replaced" {
-  put_log()
+  put_malformed_log()
   carry_on()
   match each(0..3) {
     0 => Fs.files[name_of(3)][2000] ^= 1
@@ -63,20 +55,20 @@ test "a change after the damage makes the file replaced" {
 }
 
 test "the past can't be rewritten behind damage at the same byte" {
-  put_log()
+  put_malformed_log()
   carry_on()
-  put_log(["nothing happened"])
+  put_malformed_log(["nothing happened"])
   expect_third_is_damaged()
 }
 
 test "a log whose writer recorded zeros after a malformed file isn't accused" {
-  put_log()
+  put_malformed_log()
   Fs.files[name_of(4)] = header.encode(Header { number: 4, previous: no_hash }).0
   expect_third_is_unparsed()
 }
 
 test "the head is recorded again if a second power cut tears the new header" {
-  put_log()
+  put_malformed_log()
   carry_on()
   size = each(0, 84)
   Fs.files[name_of(4)].truncate(size)
@@ -87,17 +79,16 @@ test "the head is recorded again if a second power cut tears the new header" {
 }
 
 test "a malformed file's head ties the next one to the log if that's renamed" {
-  put_log()
+  put_malformed_log()
   carry_on()
-  fourth = Fs.files.swap_remove(name_of(4)) else panic("it was just written")
-  Fs.files[name_of(9)] = fourth
+  move(4, 9)
   report = check_disk()
   expect report.out_of_order == [OutOfOrder { name: name_of(9), belongs_at: 4 }]
   expect report.replaced == [] and report.missing == []
 }
 
 test "nothing vouches for the file before a malformed one that lost its header" {
-  put_log()
+  put_malformed_log()
   Fs.files[name_of(3)][..512].fill(0)
   carry_on()
   Fs.files[name_of(2)].truncate(85)

@@ -2,13 +2,9 @@
 
 import logchain { Receipt, Writer }
 import system { FakeDisk }
-import ./helpers { check_disk, log_files, name_of, receipt_of }
+import ./helpers { check_disk, name_of, put_log, receipt_of, remove, true_file }
 
 with Fs, Disk, FileInfo, FileControl = FakeDisk.new()
-
-fn put_log(count: Int) {
-  for at, file in log_files(count) { Fs.files[name_of(at + 1)] = file }
-}
 
 test "the report and the writer give the same receipt for the log's end" {
   var writer = Writer.new()
@@ -34,7 +30,7 @@ test "a resumed writer's receipt covers its new header" {
 test "a report's receipt stops at the last complete entry" {
   put_log(3)
   for size in 0..=189 {
-    Fs.files[name_of(3)] = log_files(3)[2][..size]
+    Fs.files[name_of(3)] = true_file(3)[..size]
     end = [85, 137, 189].last_where(each => each <= size)
     expect check_disk().receipt() == if end is some(at) { receipt_of(3, at) } else { receipt_of(2) }
   }
@@ -53,13 +49,13 @@ test "a report's receipt passes over a file that's unparsed" {
 
 test "there's no receipt until a file has a whole header" {
   expect check_disk().receipt() fails :no_whole_header
-  Fs.files[name_of(1)] = log_files(1)[0][..84]
+  Fs.files[name_of(1)] = true_file(1)[..84]
   expect check_disk().receipt() fails :no_whole_header
 }
 
 test "a tampered log gets no receipt" {
   put_log(3)
-  _ = Fs.files.swap_remove(name_of(1))
+  remove(1)
   expect check_disk().receipt() fails :tampered
   expect check_disk().new_receipt is none
 }

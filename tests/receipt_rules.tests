@@ -3,7 +3,10 @@
 
 import logchain { Gap, Receipt, ReceiptStatus, Report, Writer }
 import system { FakeDisk }
-import ./helpers { check_against, check_disk, log_files, name_of, receipt_of, statuses }
+import ./helpers {
+  check_against, check_disk, files_from, foreign_entries, foreign_file, log_files, name_of, put_log,
+  receipt_of, remove, statuses, true_file, writer_at,
+}
 
 with Fs, Disk, FileInfo, FileControl = FakeDisk.new()
 
@@ -26,14 +29,14 @@ type Change =
 
 fn apply(change: Change) {
   match change {
-    :remove(number) => _ = Fs.files.swap_remove(name_of(number))
+    :remove(number) => remove(number)
     :cut(number, size) => Fs.files.get_or_insert(name_of(number), []).truncate(size)
     :flip(number, at) => if edit Fs.files.get(name_of(number)) is some(file) and at < file.size {
       file[at] ^= 1
     }
     :add(number, bytes) => Fs.files.get_or_insert(name_of(number), []).extend(bytes)
-    :copy_of(number, source) => Fs.files[name_of(number)] = log_files(source)[source - 1]
-    :forge(number) => Fs.files[name_of(number)] = log_files(number, "gate")[number - 1]
+    :copy_of(number, source) => Fs.files[name_of(number)] = true_file(source)
+    :forge(number) => Fs.files[name_of(number)] = foreign_file(number)
     :rewrite_from(first) => rewrite_from(first)
     :deny(number) => if Fs.files.has(name_of(number)) { Fs.denied.push(name_of(number)) }
   }
@@ -41,13 +44,10 @@ fn apply(change: Change) {
 
 // Writes the whole log afresh, correctly chained, and with other entries from this file on.
 fn rewrite_from(first: Int) {
-  var writer = Writer.new()
-  for number in 1..=file_count {
-    topic = if number < first { "door" } else { "gate" }
-    var file = writer.header_entry()
-    for event in ["opened", "closed"] { file.extend(writer.next_entry("{topic} {event}")) }
-    Fs.files[name_of(number)] = file
-    writer.rotate()
+  put_log(file_count)
+  var writer = writer_at(first)
+  for at, file in files_from(edit writer, file_count + 1 - first, foreign_entries) {
+    Fs.files[name_of(first + at)] = file
   }
 }
 
@@ -77,7 +77,7 @@ test "whatever is done to a log, a check against receipts keeps its rules" (
   changes: List<Change>,
   kept: List<(Kept, Entries)>,
 ) {
-  for at, file in log_files(file_count) { Fs.files[name_of(at + 1)] = file }
+  put_log(file_count)
   for change in changes.first_items(5) { apply(change) }
   receipts = kept.first_items(5).map(((number, entries)) => receipt_of(number, 85 + 52 * entries))
   report = check_against(receipts)

@@ -2,32 +2,19 @@
 
 import logchain { Gap, OutOfOrder, Receipt, Replaced, Report, Unparsed, Writer }
 import system { FakeDisk }
-import ./helpers { chained, check_against, check_disk, log_files, name_of, receipt_of, statuses }
+import ./helpers {
+  chained, check_against, check_disk, file_from, move, name_of, put_log, receipt_of, remove,
+  statuses, writer_at,
+}
 
 with Fs, Disk, FileInfo, FileControl = FakeDisk.new()
 
-fn put_log(count: Int) {
-  for at, file in log_files(count) { Fs.files[name_of(at + 1)] = file }
-}
-
-fn remove(number: Int) { _ = Fs.files.swap_remove(name_of(number)) }
-
 fn breaker(number: Int) -> Replaced { Replaced { name: name_of(number), reason: :breaks_receipt } }
 
-// Returns a writer that has just written the third file of `log_files`.
-fn writer_at_end() -> Writer {
-  var writer = Writer.new()
-  for number in 1..=3 {
-    if number > 1 { writer.rotate() }
-    for text in ["door opened", "door closed"] { _ = writer.next_entry(text) }
-  }
-
-  writer
-}
-
 test "a receipt stays matched as the log grows" {
-  put_log(3)
-  var writer = writer_at_end()
+  put_log(2)
+  var writer = writer_at(3)
+  Fs.files[name_of(3)] = file_from(edit writer)
   report = check_against([receipt_of(3)])
   expect report.verdict() == :intact and statuses(report) == [:matched]
   expect Report { ..report, receipts: [] } == check_disk()
@@ -69,7 +56,7 @@ test "the end of the log can't be written afresh unseen" {
   put_log(1)
   var writer = Writer.resume(check_disk())
   for number in 2..=3 {
-    Fs.files[name_of(number)] = writer.header_entry() + writer.next_entry("nothing happened")
+    Fs.files[name_of(number)] = file_from(edit writer, ["nothing happened"])
     writer.rotate()
   }
 
@@ -143,8 +130,7 @@ test "a receipt is unread if a folder or an unreadable file has its name" {
 
 test "a file that was renamed breaks its receipt, and is out of order as ever" {
   put_log(3)
-  remove(3)
-  Fs.files[name_of(9)] = log_files(3)[2]
+  move(3, 9)
   report = check_against([receipt_of(3)])
   expect statuses(report) == [:broken] and report.missing == []
   expect report.out_of_order == [OutOfOrder { name: name_of(9), belongs_at: 3 }]

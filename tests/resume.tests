@@ -1,12 +1,8 @@
 import logchain { Unparsed, Writer }
 import system { FakeDisk }
-import ./helpers { check_disk, log_files, name_of }
+import ./helpers { check_disk, name_of, put_log, remove, true_file }
 
 with Fs, Disk, FileInfo, FileControl = FakeDisk.new()
-
-fn put_log(count: Int) {
-  for at, file in log_files(count) { Fs.files[name_of(at + 1)] = file }
-}
 
 test "an empty folder starts at file 1, whatever else is in it" {
   Fs.files["notes.txt"] = []
@@ -16,10 +12,10 @@ test "an empty folder starts at file 1, whatever else is in it" {
 test "a log carries on after a crash anywhere in its newest file, and is never accused" {
   count = each(1, 3)
   put_log(count)
-  newest = log_files(count)[count - 1]
+  newest = true_file(count)
   for size in 0..=newest.size {
     Fs.files[name_of(count)] = newest[..size]
-    _ = Fs.files.swap_remove(name_of(count + 1))
+    remove(count + 1)
     writer = Writer.resume(check_disk())
     expect writer.file_name() == name_of(if size < 85 { count } else { count + 1 })
     Fs.files[writer.file_name()] = writer.header_entry()
@@ -44,8 +40,8 @@ test "a writer won't follow or overwrite a newest file that wasn't accepted" {
     1 => Fs.denied.push(name_of(3))
     2 => for number in 4..=5 { Fs.files[name_of(number)] = [] }
     else => {
-      _ = Fs.files.swap_remove(name_of(3))
-      Fs.files[name_of(1)] = log_files(3)[2]
+      remove(3)
+      Fs.files[name_of(1)] = true_file(3)
     }
   }
 
@@ -54,7 +50,7 @@ test "a writer won't follow or overwrite a newest file that wasn't accepted" {
 
 test "trouble in an old file doesn't stop the logging" {
   put_log(3)
-  _ = Fs.files.swap_remove(name_of(2))
+  remove(2)
   expect Writer.resume(check_disk()).file_name() == name_of(4)
 }
 

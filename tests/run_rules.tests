@@ -7,7 +7,7 @@ import tasks
 import server/scenarios {
   CommandResult, kill, main_host, power_loss, run_command, start_command, wait, write_file,
 }
-import ./helpers { log_files, name_of, statuses }
+import ./helpers { name_of, statuses, true_file }
 import ./machine {
   check_against_kept, files_holding, kept_receipts, run_routine, names_in_folder, names_up_to,
   path_of, run_writing_example, with_log,
@@ -32,7 +32,7 @@ type Ending = whole | unsynced_entry | torn_entry | torn_header
 
 fn with_ending(ending: Ending, scene: fn()) {
   with_log(2, () => {
-    last = log_files(2)[1]
+    last = true_file(2)
     match ending {
       :whole => {}
       :unsynced_entry => {

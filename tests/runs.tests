@@ -7,7 +7,7 @@ import tasks
 import server/scenarios {
   kill, main_host, power_loss, write_file, remove_file, run_command, start_command, wait,
 }
-import ./helpers { log_files, name_of, receipt_of }
+import ./helpers { name_of, receipt_of, true_file }
 import ./machine {
   check_against_kept, files_holding, kept_receipts, names_in_folder, names_up_to, path_of,
   run_routine, run_writing_example, with_log,
@@ -92,7 +92,7 @@ fn expect_no_alarm(last_files: [Int]) {
 test "an add that's killed at any moment raises no alarm, and holds nobody up" {
   with_log(2, () => {
     if each(false, true) {
-      write_file(path_of(3), concat([log_files(3)[2][..40], List.filled(600, u8(0))]))
+      write_file(path_of(3), concat([true_file(3)[..40], List.filled(600, u8(0))]))
     }
 
     operation = each(1..=most_operations)

@@ -2,16 +2,12 @@
 
 import logchain { Gap, Replaced, Report, Unparsed, Writer }
 import system { FakeDisk }
-import ./helpers { chained, check_disk, log_files, name_of }
+import ./helpers { chained, check_disk, foreign_file, name_of, put_log, remove, true_file }
 
 with Fs, Disk, FileInfo, FileControl = FakeDisk.new()
 
 const dated = 20270107
 const text = "started backup\n"
-
-fn put_log(count: Int) {
-  for at, file in log_files(count) { Fs.files[name_of(at + 1)] = file }
-}
 
 fn stray(number: Int) -> Unparsed { Unparsed { name: name_of(number), reason: :stray } }
 
@@ -25,7 +21,7 @@ test "a stray makes nothing missing, and stops the writer until it's moved away"
     1 => Fs.files[name] = []
     2 => Fs.files["{name}/inner"] = []
     else => {
-      Fs.files[name] = log_files(1)[0]
+      Fs.files[name] = true_file(1)
       Fs.denied.push(name)
     }
   }
@@ -64,7 +60,7 @@ test "where no file has a header, the log is counted from file 1" {
 
 test "a stray doesn't hide a removal" {
   put_log(5)
-  _ = Fs.files.swap_remove(name_of(4))
+  remove(4)
   Fs.files[name_of(dated)] = text.bytes
   report = check_disk()
   expect chained(report) == [5, 3, 2, 1] and report.missing == [Gap { first: 4, last: 4 }]
@@ -73,7 +69,7 @@ test "a stray doesn't hide a removal" {
 
 test "a removal just before a newest file with no header is only unverified" {
   put_log(4)
-  _ = Fs.files.swap_remove(name_of(3))
+  remove(3)
   Fs.files[name_of(4)].truncate(84)
   report = check_disk()
   expect chained(report) == [2, 1] and report.unparsed == [stray(4)]
@@ -82,7 +78,7 @@ test "a removal just before a newest file with no header is only unverified" {
 
 test "any valid header carries the log's end up to its file's name" {
   put_log(3)
-  Fs.files[name_of(6)] = log_files(1, "gate")[0]
+  Fs.files[name_of(6)] = foreign_file(1)
   Fs.files[name_of(7)] = text.bytes
   Fs.files[name_of(9)] = text.bytes
   report = check_disk()
@@ -107,15 +103,15 @@ fn put(number: Int, thing: Thing) {
   name = name_of(number)
   match thing {
     :nothing => {}
-    :true_file => Fs.files[name] = log_files(number)[number - 1]
-    :malformed => Fs.files[name] = concat([log_files(number)[number - 1], text])
-    :moved(from) => Fs.files[name] = log_files(12)[Int(from) % 12]
-    :forged(from) => Fs.files[name] = log_files(12, "gate")[Int(from) % 12]
+    :true_file => Fs.files[name] = true_file(number)
+    :malformed => Fs.files[name] = concat([true_file(number), text])
+    :moved(from) => Fs.files[name] = true_file(Int(from) % 12 + 1)
+    :forged(from) => Fs.files[name] = foreign_file(Int(from) % 12 + 1)
     :empty => Fs.files[name] = []
     :text => Fs.files[name] = text.bytes
     :folder => Fs.files["{name}/inner"] = []
     :denied => {
-      Fs.files[name] = log_files(1)[0]
+      Fs.files[name] = true_file(1)
       Fs.denied.push(name)
     }
   }
