@@ -2,8 +2,9 @@ import io
 import logchain { Gap, OutOfOrder, Replaced, Unparsed }
 import /src/entry { no_hash }
 import /src/header { Header }
+import ./harm { Harm, Number, harm_file }
 import ./helpers {
-  chained, check_disk, disk_with_log, foreign_file, log_files, move, name_of, remove, true_file,
+  chained, check_disk, disk_with_log, foreign_file, log_files, name_of, remove, true_file,
 }
 
 const header_size = 85
@@ -155,38 +156,16 @@ test "a failing disk never makes a log look tampered with, or intact" {
   expect report.verdict() == if report.chain.size == 4 { :intact } else { :unverified }
 }
 
-// A step's numbers are taken modulo 6, so steps often name the same file.
-type Step =
-  | remove(u8)
-  | move(u8, u8)
-  | duplicate(u8, u8)
-  | forge(u8, u8)
-  | cut(u8, u8)
-  | overwrite(u8, List<u8>)
-  | overwrite_with_entry(u8, List<u8>)
-  | splice(u8, u8, u8, List<u8>)  // the file, where, how many bytes go, and what takes their place
+// These leave only files that can be read, and none with a number beyond the names in play.
+type ReadableHarm = Harm
+  where it is :remove | :move_to(_) | :cut_to(_) | :splice(_, _, _)
+    or it is :overwrite(_) | :overwrite_with_entry(_) | :copy_in(1..=4) | :copy_in_foreign(1..=6)
 
 test "whatever is done to the old files, each is listed once and a change is noticed" (
-  steps: List<Step>,
+  harms: List<(Number, ReadableHarm)>,
 ) {
   files = log_files(4)
-  for step in steps.first_items(4) {
-    match step {
-      :remove(from) => _ = Fs.files.swap_remove(picked(from))
-      :move(from, to) => if Fs.files.swap_remove(picked(from)) is some(bytes) {
-        Fs.files[picked(to)] = bytes
-      }
-      :duplicate(from, to) => Fs.files[picked(to)] = files[Int(from) % 4]
-      :forge(from, to) => Fs.files[picked(to)] = foreign_file(Int(from) % 6 + 1)
-      :cut(from, size) => if edit Fs.files.get(picked(from)) is some(bytes) { bytes.truncate(size) }
-      :overwrite(to, bytes) => Fs.files[picked(to)] = bytes
-      :overwrite_with_entry(to, payload) => Fs.files[picked(to)] = entry.encode(no_hash, payload).0
-      :splice(to, at, size, added) => if edit Fs.files.get(picked(to)) is some(bytes) {
-        start = min(Int(at), bytes.size)
-        bytes = concat([bytes[..start], added, bytes[min(start + size, bytes.size)..]])
-      }
-    }
-  }
+  for (number, harm) in harms.first_items(4) { harm_file(number, harm) }
 
   // The newest file is put back, since nothing vouches for it.
   Fs.files[name_of(4)] = files[3]
@@ -217,5 +196,3 @@ fn has_number(bytes: [u8], number: Int) -> Bool {
   found = logchain.decode_header(bytes) catch _ { return false }
   found.number == number
 }
-
-fn picked(pick: u8) -> Text { name_of(Int(pick) % 6 + 1) }

@@ -3,53 +3,18 @@
 
 import logchain { Gap, Receipt, ReceiptStatus, Report, Writer }
 import system { FakeDisk }
-import ./helpers {
-  check_against, check_disk, files_from, foreign_entries, foreign_file, log_files, name_of, put_log,
-  receipt_of, remove, statuses, true_file, writer_at,
-}
+import ./harm { Harm, Number, file_count, harm_file }
+import ./helpers { check_against, check_disk, log_files, name_of, put_log, receipt_of, statuses }
 
 with Fs, Disk, FileInfo, FileControl = FakeDisk.new()
 
-const file_count = 4
-
-// Changes may land on two names past the log's end.
-type Number = Int where 1 <= it <= 6
 type Kept = Int where 1 <= it <= file_count
 type Entries = Int where 0 <= it <= 2
 
-type Change =
-  | remove(Number)
-  | cut(Number, u8)
-  | flip(Number, u8)
-  | add(Number, List<u8>)
-  | copy_of(Number, Number)
-  | forge(Number)
-  | rewrite_from(Number)
-  | deny(Number)
-
-fn apply(change: Change) {
-  match change {
-    :remove(number) => remove(number)
-    :cut(number, size) => Fs.files.get_or_insert(name_of(number), []).truncate(size)
-    :flip(number, at) => if edit Fs.files.get(name_of(number)) is some(file) and at < file.size {
-      file[at] ^= 1
-    }
-    :add(number, bytes) => Fs.files.get_or_insert(name_of(number), []).extend(bytes)
-    :copy_of(number, source) => Fs.files[name_of(number)] = true_file(source)
-    :forge(number) => Fs.files[name_of(number)] = foreign_file(number)
-    :rewrite_from(first) => rewrite_from(first)
-    :deny(number) => if Fs.files.has(name_of(number)) { Fs.denied.push(name_of(number)) }
-  }
-}
-
-// Writes the whole log afresh, correctly chained, and with other entries from this file on.
-fn rewrite_from(first: Int) {
-  put_log(file_count)
-  var writer = writer_at(first)
-  for at, file in files_from(edit writer, file_count + 1 - first, foreign_entries) {
-    Fs.files[name_of(first + at)] = file
-  }
-}
+// None of these moves a file or makes a folder, which the model doesn't cover.
+type ModeledHarm = Harm
+  where it is :remove | :cut_to(_) | :flip_bit_at(_) | :append(_)
+    or it is :copy_in(1..=6) | :swap_for_foreign | :rewrite_onward | :deny_reading
 
 fn expected_status(receipt: Receipt, expired: Int = 0) -> ReceiptStatus {
   if receipt.number <= expired and not Fs.files.has(receipt.file_name()) { return :expired }
@@ -74,11 +39,11 @@ fn is_accused(report: Report, name: Str) -> Bool {
 }
 
 test "whatever is done to a log, a check against receipts keeps its rules" (
-  changes: List<Change>,
+  harms: List<(Number, ModeledHarm)>,
   kept: List<(Kept, Entries)>,
 ) {
   put_log(file_count)
-  for change in changes.first_items(5) { apply(change) }
+  for (number, harm) in harms.first_items(5) { harm_file(number, harm) }
   receipts = kept.first_items(5).map(((number, entries)) => receipt_of(number, 85 + 52 * entries))
   report = check_against(receipts)
   without = check_disk()
@@ -125,7 +90,7 @@ test "whatever is done to a log, a check against receipts keeps its rules" (
 }
 
 test "whatever is done to a log, expiry excuses only the absence of the files up to its number" (
-  changes: List<Change>,
+  harms: List<(Number, ModeledHarm)>,
   kept: List<(Kept, Entries)>,
   expired: Number,
   is_lost: [Bool; file_count],
@@ -138,7 +103,7 @@ test "whatever is done to a log, expiry excuses only the absence of the files up
   expect check_against(receipts, expired).verdict()
     == if Fs.files.is_empty() { :empty } else { :intact }
 
-  for change in changes.first_items(4) { apply(change) }
+  for (number, harm) in harms.first_items(4) { harm_file(number, harm) }
   report = check_against(receipts, expired)
   expect statuses(report) == receipts.map(receipt => expected_status(receipt, expired))
   if not receipts.all(receipt => has_all_covered_bytes(receipt, expired)) {
@@ -164,17 +129,17 @@ test "whatever is done to a log, expiry excuses only the absence of the files up
 }
 
 test "a misnamed file that breaks a receipt keeps its reason beside a forged newest file" {
-  for change in [Change.rewrite_from(3), :add(3, [0, 0, 0, 0, 0, 0, 0, 1]), :copy_of(1, 3)] {
-    apply(change)
-  }
-
+  harm_file(3, :rewrite_onward)
+  harm_file(3, :append([0, 0, 0, 0, 0, 0, 0, 1]))
+  harm_file(1, :copy_in(3))
   replaced = check_against([receipt_of(1, 85), receipt_of(4, 85)]).replaced
   expect replaced.map(file => file.reason) == [:breaks_receipt, :wrong_number(3)]
 }
 
 test "a file that breaks a receipt keeps its reason, though its accuser is now replaced" {
-  apply(:rewrite_from(file_count + 1))
-  for change in [Change.forge(3), :forge(4), :cut(3, 85), :forge(1)] { apply(change) }
+  put_log(file_count)
+  for number in [1, 3, 4] { harm_file(number, :swap_for_foreign) }
+  harm_file(3, :cut_to(85))
   replaced = check_against([receipt_of(4, 85), receipt_of(1, 137)]).replaced
   expect replaced.map(file => file.reason) == [:breaks_receipt, :head_differs, :head_differs]
 }

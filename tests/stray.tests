@@ -2,12 +2,12 @@
 
 import logchain { Gap, Replaced, Report, Unparsed, Writer }
 import system { FakeDisk }
+import ./harm { Harm, harm_file }
 import ./helpers { chained, check_disk, foreign_file, name_of, put_log, remove, true_file }
 
 with Fs, Disk, FileInfo, FileControl = FakeDisk.new()
 
 const dated = 20270107
-const text = "started backup\n"
 
 fn stray(number: Int) -> Unparsed { Unparsed { name: name_of(number), reason: :stray } }
 
@@ -16,16 +16,8 @@ test "a stray makes nothing missing, and stops the writer until it's moved away"
   intact = check_disk()
   number = each(5, dated, Int.max_value())
   name = name_of(number)
-  match each(0..4) {
-    0 => Fs.files[name] = text.bytes
-    1 => Fs.files[name] = []
-    2 => Fs.files["{name}/inner"] = []
-    else => {
-      Fs.files[name] = true_file(1)
-      Fs.denied.push(name)
-    }
-  }
-
+  harm_file(number, :copy_in(1))
+  harm_file(number, each(:overwrite_with_text, :empty, :swap_for_folder, :deny_reading))
   report = check_disk()
   expect chained(report) == [3, 2, 1] and report.verdict() == :unverified
   expect report == Report { ..intact, unparsed: [stray(number)] }
@@ -40,7 +32,7 @@ test "a stray makes nothing missing, and stops the writer until it's moved away"
 test "a newest file with a torn header is still the newest beside a stray" {
   put_log(3)
   Fs.files[name_of(4)] = []
-  Fs.files[name_of(dated)] = text.bytes
+  harm_file(dated, :overwrite_with_text)
   report = check_disk()
   expect chained(report) == [4, 3, 2, 1] and report.chain[0].torn_at == 0
   expect report.unparsed == [stray(dated)] and report.verdict() == :unverified
@@ -49,7 +41,7 @@ test "a newest file with a torn header is still the newest beside a stray" {
 
 test "where no file has a header, the log is counted from file 1" {
   number = each(2, dated)
-  Fs.files[name_of(number)] = text.bytes
+  harm_file(number, :overwrite_with_text)
   expect check_disk() == Report { unparsed: [stray(number)] }
   expect check_disk().verdict() == :unverified
   expect Writer.resume(check_disk()) fails :stray_file
@@ -61,7 +53,7 @@ test "where no file has a header, the log is counted from file 1" {
 test "a stray doesn't hide a removal" {
   put_log(5)
   remove(4)
-  Fs.files[name_of(dated)] = text.bytes
+  harm_file(dated, :overwrite_with_text)
   report = check_disk()
   expect chained(report) == [5, 3, 2, 1] and report.missing == [Gap { first: 4, last: 4 }]
   expect report.unparsed == [stray(dated)] and report.verdict() == :tampered
@@ -79,55 +71,41 @@ test "a removal just before a newest file with no header is only unverified" {
 test "any valid header carries the log's end up to its file's name" {
   put_log(3)
   Fs.files[name_of(6)] = foreign_file(1)
-  Fs.files[name_of(7)] = text.bytes
-  Fs.files[name_of(9)] = text.bytes
+  harm_file(7, :overwrite_with_text)
+  harm_file(9, :overwrite_with_text)
   report = check_disk()
   expect report.replaced == [Replaced { name: name_of(6), reason: :wrong_number(1) }]
   expect report.missing == [Gap { first: 4, last: 5 }]
   expect report.unparsed == [stray(9), Unparsed { name: name_of(7), reason: :malformed_entry(0) }]
 }
 
-// What's under one name.
-type Thing =
-  | nothing
-  | true_file
-  | malformed
-  | moved(u8)
-  | forged(u8)
-  | empty
-  | text
-  | folder
-  | denied
+// These decide what's under one name, and leave the other names alone.
+type Standalone = Harm where leaves_header(it) or leaves_no_header(it) or it is :remove
 
-fn put(number: Int, thing: Thing) {
-  name = name_of(number)
-  match thing {
-    :nothing => {}
-    :true_file => Fs.files[name] = true_file(number)
-    :malformed => Fs.files[name] = concat([true_file(number), text])
-    :moved(from) => Fs.files[name] = true_file(Int(from) % 12 + 1)
-    :forged(from) => Fs.files[name] = foreign_file(Int(from) % 12 + 1)
-    :empty => Fs.files[name] = []
-    :text => Fs.files[name] = text.bytes
-    :folder => Fs.files["{name}/inner"] = []
-    :denied => {
-      Fs.files[name] = true_file(1)
-      Fs.denied.push(name)
-    }
-  }
+fn leaves_header(harm: Harm) -> Bool {
+  harm is :leave_alone | :append_text | :copy_in(_) | :copy_in_foreign(_)
+}
+
+// Something still has the name, but no header can be read from it.
+fn leaves_no_header(harm: Harm) -> Bool {
+  harm is :empty | :overwrite_with_text | :swap_for_folder | :deny_reading
+}
+
+fn put_harmed(number: Int, harm: Harm) {
+  Fs.files[name_of(number)] = true_file(number)
+  harm_file(number, harm)
 }
 
 test "whatever the log holds, strays change nothing else in the report" (
-  log: List<Thing>,
-  beyond: List<Thing>,
+  log: List<Standalone>,
+  beyond: List<Standalone>,
 ) {
   // The log is files 1 to `end`, of which any may be gone that has a header after it.
   var end = 0
-  for at, thing in log.first_items(6) {
-    has_header = thing is :true_file | :malformed | :moved(_) | :forged(_)
-    if has_header or thing is not :nothing and at == end {
+  for at, harm in log.first_items(6) {
+    if leaves_header(harm) or leaves_no_header(harm) and at == end {
       end = at + 1
-      put(end, thing)
+      put_harmed(end, harm)
     }
   }
 
@@ -135,9 +113,9 @@ test "whatever the log holds, strays change nothing else in the report" (
   expect without.unparsed.all(file => file.reason is not :stray)
 
   var strays = List<Unparsed>()
-  for at, thing in beyond.first_items(6) {
-    if thing is :empty | :text | :folder | :denied {
-      put(end + 2 + at, thing)
+  for at, harm in beyond.first_items(6) {
+    if leaves_no_header(harm) {
+      put_harmed(end + 2 + at, harm)
       strays.insert(0, stray(end + 2 + at))
     }
   }
