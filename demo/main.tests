@@ -1,7 +1,14 @@
+// In the files here, the header ends at byte 85, "door opened" at 137 and "door closed" at 189.
+// A lone entry "x" ends at 127.
+
 import system { FakeDisk, FakeEnv, FakeLog, FakeStdout }
-import /tests/helpers { name_of, receipt_of }
+import /tests/helpers { first_entry_end, name_of, receipt_of }
 
 with Fs, Disk, FileInfo, FileControl = FakeDisk.new(), Log = FakeLog.new()
+
+fn path_of(number: Int) -> Text { "logs/{name_of(number)}" }
+
+fn remove_log_file(number: Int) { _ = Fs.files.swap_remove(path_of(number)) }
 
 fn run(args: List<Text>) -> (u8, Text) {
   var stdout = FakeStdout.new()
@@ -14,7 +21,7 @@ test "a torn log passes, and a tampered one doesn't" {
   Fs.files["logs/00000006.log"].truncate(100)
   expect run(["check", "logs"]).0 == 0
 
-  _ = Fs.files.swap_remove("logs/00000001.log")
+  remove_log_file(1)
   Fs.files["logs/00000002.log"][100] ^= 1
   fourth = Fs.files.swap_remove("logs/00000004.log") else panic("it was just written")
   Fs.files["logs/00000009.log"] = fourth
@@ -57,7 +64,7 @@ test "with receipts, the end of the log can't be dropped" {
   kept = kept_lines()
   expect kept.size == 3 and kept[2].starts_with("LGR1 3 189 3bd349c5")
 
-  _ = Fs.files.swap_remove("logs/00000003.log")
+  remove_log_file(3)
   expect run(["check", "logs"]).0 == 0
   (code, printed) = check_with_receipts()
   expect code == 1
@@ -114,7 +121,7 @@ test "a new receipt gets a line of its own" {
 
 test "a log carries on with its old receipts once its oldest files have expired" {
   for _ in 0..5 { expect add_with_receipts() == 0 }
-  for number in 1..=2 { _ = Fs.files.swap_remove("logs/0000000{number}.log") }
+  for number in 1..=2 { remove_log_file(number) }
   expect check_with_receipts().0 == 1 and run(["check", "logs", "--expired", "2"]).0 == 0
 
   (code, printed) = run(["check", "logs", "--receipts", "kept", "--expired", "2"])
@@ -143,7 +150,7 @@ test "what's given as expired has to be a file's number" {
 
 test "an option that's given twice is refused, and changes nothing" {
   for _ in 0..5 { expect add_with_receipts() == 0 }
-  _ = Fs.files.swap_remove("logs/00000005.log")
+  remove_log_file(5)
   Fs.files["a"] = "{kept_lines()[4]}\n".bytes
   Fs.files["b"] = "{kept_lines()[0]}\n".bytes
   before = copy Fs.files
@@ -163,20 +170,17 @@ test "an entry may be given twice" {
 
 test "an add that's refused for too high an expired number speaks of expiry" {
   for _ in 0..6 { expect run(["add", "logs", "door opened"]).0 == 0 }
-  for number in 1..=2 { _ = Fs.files.swap_remove("logs/0000000{number}.log") }
+  for number in 1..=2 { remove_log_file(number) }
   before = copy Fs.files
   expect run(["add", "logs", "door opened", "--expired", "60"]) == (1, "") and Fs.files == before
   expect Log.lines.any(line => line.contains("expired"))
 }
 
-// Each file's header ends at byte 85, and its two entries at bytes 137 and 189.
 fn add_files(count: Int) {
   for _ in 0..count {
     expect run(["add", "logs", "door opened", "door closed"]).0 == 0
   }
 }
-
-fn path_of(number: Int) -> Text { "logs/{name_of(number)}" }
 
 test "a folder with nothing in it is empty, and doesn't pass" {
   io.make_folders("logs")
@@ -189,7 +193,7 @@ test "a folder that isn't there gets no report, and isn't made" {
 
 test "a run of missing files gets one line, and a stray gets its reason" {
   add_files(5)
-  for number in 2..=3 { _ = Fs.files.swap_remove(path_of(number)) }
+  for number in 2..=3 { remove_log_file(number) }
   Fs.files["logs/20270107.log"] = "started backup\n".bytes
   (code, printed) = run(["check", "logs"])
   expect code == 1
@@ -208,7 +212,7 @@ test "an emptied, a copied and a cut file each get their reason, and no receipt 
   Fs.files["kept"] = "{receipt_of(5)}\n".bytes
   Fs.files[path_of(2)] = []
   Fs.files[path_of(4)] = copy Fs.files[path_of(1)]
-  Fs.files[path_of(5)].truncate(137)
+  Fs.files[path_of(5)].truncate(first_entry_end)
   (code, printed) = check_with_receipts()
   expect code == 1 and kept_lines() == [receipt_of(5).text()]
   expect printed.lines() == [
@@ -224,14 +228,14 @@ test "an emptied, a copied and a cut file each get their reason, and no receipt 
 
 test "an add to a tampered log carries on, and says nothing" {
   add_files(3)
-  _ = Fs.files.swap_remove(path_of(1))
+  remove_log_file(1)
   expect run(["add", "logs", "x"]) == (0, "") and Log.lines.is_empty()
   expect Fs.files[path_of(4)].size == 127
 }
 
 test "with receipts, an add to a tampered log prints the report, and still carries on" {
   add_files(3)
-  _ = Fs.files.swap_remove(path_of(1))
+  remove_log_file(1)
   Fs.files["kept"] = "{receipt_of(3)}\n".bytes
   (code, printed) = run(["add", "logs", "x", "--receipts", "kept"])
   expect code == 0
@@ -281,7 +285,7 @@ test "a blank line among the receipts stops an add, which changes nothing" {
 test "a folder in the newest file's place leaves its receipt unread, and an older one is kept" {
   add_files(3)
   Fs.files["kept"] = "{receipt_of(3)}\n".bytes
-  _ = Fs.files.swap_remove(path_of(3))
+  remove_log_file(3)
   io.make_folders("logs/{name_of(3)}")
   (code, printed) = check_with_receipts()
   expect code == 1 and kept_lines() == [receipt_of(3).text(), receipt_of(2).text()]

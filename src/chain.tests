@@ -277,7 +277,7 @@ test "a forged newest file that breaks a receipt doesn't get the one before it b
 test "a header that a matched receipt covers is believed, though its file breaks another" {
   var folder = five_files()
   folder[4] = scan_of(4, log: 1)
-  matched = [Receipt { number: 5, size: 85, hash: [1; 32] }]
+  matched = [Receipt { number: 5, size: header.entry_size, hash: [1; 32] }]
   files =
     files_in(folder).map(file => if file.name == "5" { File { ..file, matched } } else { file })
   expect classify(files, breaking([5])).replaced == [

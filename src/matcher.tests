@@ -33,6 +33,7 @@ test "a file matches each of its receipts, wherever the chunks fall" {
 }
 
 test "a receipt that's off by a byte, or has another number or hash, isn't matched" {
+  // The header ends at byte 85, and the entries at 137 and 189.
   Sample { bytes, receipts } = sample_of([11, 11])
   wrong = each(
     Receipt { ..receipts[1], size: 136 },

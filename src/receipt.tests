@@ -1,3 +1,4 @@
+// The sample is README.md's. A receipt covers at least a header, which has 85 bytes.
 const hash = "3bd349c53eb8302b2473913c96491df43ac6bc0aed3220380890d78f742b38f0"
 const sample = "LGR1 3 189 {hash} 384b9485"
 

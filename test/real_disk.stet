@@ -7,6 +7,8 @@ import io
 import logchain { Gap, Receipt, Replaced, Writer }
 import tasks
 
+const header_size = 85
+
 data Wrong { what: Text }
 
 fn ensure(holds: Bool, what: Str) {
@@ -51,7 +53,10 @@ fn check_large_files(folder: Path) {
   io.save("{folder}/00000002.log", second[..second.size - 1], durable: false)
 
   report = logchain.check(grants.readable(folder))
-  ensure(report.verdict() == :torn and report.chain[0].torn_at == 85, "the large entry isn't torn")
+  ensure(
+    report.verdict() == :torn and report.chain[0].torn_at == header_size,
+    "the large entry isn't torn",
+  )
 
   first.push(0)
   io.save("{folder}/00000001.log", first, durable: false)
@@ -71,7 +76,10 @@ fn check_largest_length(folder: Path) {
     limits: tasks.Limits { memory: 8 << 20 },
     () => logchain.check(grants.readable(folder)),
   )
-  ensure(report.verdict() == :torn and report.chain[0].torn_at == 85, "the hole isn't torn")
+  ensure(
+    report.verdict() == :torn and report.chain[0].torn_at == header_size,
+    "the hole isn't torn",
+  )
 }
 
 fn check_large_malformed_file(folder: Path) {
@@ -89,7 +97,7 @@ fn check_large_malformed_file(folder: Path) {
   logs.append("00000001.log", [0])
   replaced = logchain.check(grants.readable(folder)).replaced
   ensure(
-    replaced == [Replaced { name: "00000001.log", reason: :damaged(85) }],
+    replaced == [Replaced { name: "00000001.log", reason: :damaged(header_size) }],
     "its end was missed",
   )
 }
@@ -139,7 +147,7 @@ fn check_special_files(folder: Path) {
   reasons = logchain.check(grants.readable(folder)).unparsed.map(file => file.reason)
   ensure(reasons == [:stray, :not_a_file, :not_a_file], "a link or a pipe was opened")
 
-  receipts = [2, 3, 5].map(number => Receipt { number, size: 85, hash: [0; 32] })
+  receipts = [2, 3, 5].map(number => Receipt { number, size: header_size, hash: [0; 32] })
   report = logchain.check_against(grants.readable(folder), receipts)
   ensure(report.receipts.all(each => each.status is :unread), "a link or a pipe was judged")
   ensure(report.missing == [Gap { first: 4, last: 4 }], "a receipt's link was taken for a stray")

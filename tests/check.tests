@@ -4,11 +4,9 @@ import /src/entry { no_hash }
 import /src/header { Header }
 import ./harm { Harm, Number, harm_file }
 import ./helpers {
-  chained, check_disk, disk_with_log, foreign_file, log_files, name_of, remove, true_file,
+  chained, check_disk, disk_with_log, entry_size, foreign_file, header_size, log_files, name_of,
+  remove, true_file,
 }
-
-const header_size = 85
-const entry_size = 52
 
 with Fs, Disk, FileInfo, FileControl = disk_with_log(4)
 

@@ -3,7 +3,8 @@
 import logchain { OutOfOrder, Receipt, Replaced, ReplacedReason, Report }
 import ./harm { Harm, harm_file }
 import ./helpers {
-  chained, check_against, check_disk, disk_with_log, log_files, move, name_of, receipt_of, statuses,
+  chained, check_against, check_disk, disk_with_log, first_entry_end, log_files, move, name_of,
+  receipt_of, statuses,
 }
 
 with Fs, Disk, FileInfo, FileControl = disk_with_log(4)
@@ -29,10 +30,10 @@ test "only the newest file's predecessor is blamed if no receipt covers a forger
 }
 
 test "a file that was cut back to its receipt still vouches for the one before it" {
-  Fs.files[name_of(3)].truncate(137)
+  Fs.files[name_of(3)].truncate(first_entry_end)
   is_text = each(false, true)
   harm_file(2, if is_text { :overwrite_with_text } else { :rewrite })
-  report = check_against([receipt_of(3, 137)])
+  report = check_against([receipt_of(3, first_entry_end)])
   expect statuses(report) == [:matched] and chained(report) == [4, 1] and report.unparsed == []
   expect report.replaced
     == [replaced(3), replaced(2, if is_text { :damaged(0) } else { :head_differs })]
@@ -89,8 +90,9 @@ test "the file before one that matches a receipt is in the chain just if it's th
   for at, harm in harms { harm_file(at + 1, harm) }
   if extra is some(harm) { harm_file(9, harm) }
 
-  receipts =
-    [1, 2, 3, 4].filter(number => is_kept[number - 1]).map(number => receipt_of(number, 137))
+  receipts = [1, 2, 3, 4]
+    .filter(number => is_kept[number - 1])
+    .map(number => receipt_of(number, first_entry_end))
   report = check_against(receipts)
   matched = receipts.filter(receipt => {
     harms[receipt.number - 1] is :leave_alone | :drop_last_entry | :append_text

@@ -3,7 +3,7 @@ import logchain { FileNumber, Receipt, Unparsed, Writer }
 import system { FakeDisk }
 import tasks
 import ./helpers {
-  chained, check_against, check_disk, file_from, log_files, name_of, remove, statuses,
+  chained, check_against, check_disk, file_from, header_size, log_files, name_of, remove, statuses,
 }
 
 with Fs, Disk, FileInfo, FileControl = FakeDisk.new()
@@ -144,7 +144,7 @@ test "a lost sector with more after it is unparsed, and the log can carry on" {
   Fs.files[writer.file_name()] = writer.header_entry()
   report = check_disk()
   expect report.verdict() == :unverified and chained(report) == [2]
-  expect report.unparsed == [Unparsed { name: name_of(1), reason: :malformed_entry(85) }]
+  expect report.unparsed == [Unparsed { name: name_of(1), reason: :malformed_entry(header_size) }]
 }
 
 test "checks that run during the writing never report tampering" {

@@ -3,7 +3,7 @@
 import logchain { Gap, OutOfOrder, Report, Unparsed }
 import /src/entry
 import /src/header
-import ./helpers { chained, check_disk, disk_with_log, move, name_of, remove }
+import ./helpers { chained, check_disk, disk_with_log, header_size, move, name_of, remove }
 
 const line = "nothing happened\n"
 
@@ -31,7 +31,7 @@ fn expect_only_second_is_damaged(at: Int) {
 
 test "an old file that's edited by hand is replaced" {
   blame_bob(2)
-  expect_only_second_is_damaged(85)
+  expect_only_second_is_damaged(header_size)
 }
 
 test "an old file that's overwritten with text is replaced" {
@@ -52,8 +52,9 @@ test "an old file whose first entry isn't a header is damaged from its start" {
 test "an edited file's header still vouches for the file before it" {
   for number in 1..=4 { blame_bob(number) }
   report = check_disk()
-  expect replaced_in(report) == [damaged(3, 85), damaged(2, 85), damaged(1, 85)]
-  expect report.unparsed == [Unparsed { name: name_of(4), reason: :malformed_entry(85) }]
+  expect replaced_in(report)
+    == [damaged(3, header_size), damaged(2, header_size), damaged(1, header_size)]
+  expect report.unparsed == [Unparsed { name: name_of(4), reason: :malformed_entry(header_size) }]
   expect report.chain.is_empty() and report.verdict() == :tampered
 }
 
@@ -61,20 +62,20 @@ test "an edited file is replaced even if its original is kept under another name
   original = copy Fs.files[name_of(2)]
   Fs.files[name_of(9)] = original
   blame_bob(2)
-  expect_only_second_is_damaged(85)
+  expect_only_second_is_damaged(header_size)
   expect check_disk().out_of_order == [OutOfOrder { name: name_of(9), belongs_at: 2 }]
 }
 
 test "an edited file is replaced even if the next file was renamed" {
   move(3, 9)
   blame_bob(2)
-  expect replaced_in(check_disk()) == [damaged(2, 85)]
+  expect replaced_in(check_disk()) == [damaged(2, header_size)]
 }
 
 test "an edited newest file stays unparsed" {
   blame_bob(4)
   report = check_disk()
-  expect report.unparsed == [Unparsed { name: name_of(4), reason: :malformed_entry(85) }]
+  expect report.unparsed == [Unparsed { name: name_of(4), reason: :malformed_entry(header_size) }]
   expect chained(report) == [3, 2, 1] and report.verdict() == :unverified
 }
 
@@ -88,7 +89,7 @@ test "a file stays unparsed if the next one is gone" {
 }
 
 test "a file stays unparsed if the next one isn't believed" {
-  Fs.files[name_of(3)].truncate(85)
+  Fs.files[name_of(3)].truncate(header_size)
   Fs.files[name_of(2)] = hello_entry()
   report = check_disk()
   expect report.unparsed == [Unparsed { name: name_of(2), reason: :not_a_header }]
@@ -96,18 +97,18 @@ test "a file stays unparsed if the next one isn't believed" {
 }
 
 test "a file stays unparsed if the next one's header is torn" {
-  size = each(0, 84)
+  size = each(0, header_size - 1)
   Fs.files[name_of(4)].truncate(size)
   blame_bob(3)
   report = check_disk()
-  expect report.unparsed == [Unparsed { name: name_of(3), reason: :malformed_entry(85) }]
+  expect report.unparsed == [Unparsed { name: name_of(3), reason: :malformed_entry(header_size) }]
   expect chained(report) == [4, 2, 1] and report.verdict() == :unverified
 }
 
 test "a forged file under an old name doesn't get the newest blamed, or shield the one before it" {
   first_head = logchain.decode_header(Fs.files[name_of(2)]).previous
   Fs.files[name_of(2)] = header.encode(header.Header { number: 5, previous: first_head }).0
-  Fs.files[name_of(3)].truncate(85)
+  Fs.files[name_of(3)].truncate(header_size)
   Fs.files[name_of(4)].truncate(200)
   report = check_disk()
   expect chained(report) == [4, 1] and report.chain[0].torn_at == 149

@@ -3,7 +3,8 @@
 import logchain { Gap, Replaced, Report, Unparsed, Writer }
 import system { FakeDisk }
 import ./helpers {
-  chained, check_against, check_disk, name_of, receipt_of, remove, statuses, true_file,
+  chained, check_against, check_disk, first_entry_end, inside_last_entry, name_of, receipt_of,
+  remove, statuses, true_file,
 }
 
 with Fs, Disk, FileInfo, FileControl = FakeDisk.new()
@@ -42,14 +43,14 @@ test "expired files can be removed in any order" {
 
 test "after expiry, a cut newest file is still torn" {
   put_only([3, 4, 5])
-  Fs.files[name_of(5)].truncate(150)
+  Fs.files[name_of(5)].truncate(inside_last_entry)
   report = check_disk(expired: 2)
-  expect report.chain[0].torn_at == 137 and report.verdict() == :torn
+  expect report.chain[0].torn_at == first_entry_end and report.verdict() == :torn
 }
 
 test "the first file above the expired number can't be cut unseen" {
   put_only([3, 4, 5])
-  Fs.files[name_of(3)].truncate(150)
+  Fs.files[name_of(3)].truncate(inside_last_entry)
   report = check_disk(expired: 2)
   expect report.replaced == [Replaced { name: name_of(3), reason: :head_differs }]
   expect chained(report) == [5, 4] and report.missing == [] and report.verdict() == :tampered
@@ -115,7 +116,7 @@ test "an expired file that's still there is checked, and so is its receipt" {
   expect statuses(report) == [:matched] and chained(report) == [5, 4, 3, 2]
   expect report.verdict() == :intact
 
-  Fs.files[name_of(2)].truncate(137)
+  Fs.files[name_of(2)].truncate(first_entry_end)
   cut = check_against([receipt_of(2)], expired: 3)
   expect statuses(cut) == [:broken] and chained(cut) == [5, 4, 3] and cut.verdict() == :tampered
   expect cut.replaced == [Replaced { name: name_of(2), reason: :head_differs }]

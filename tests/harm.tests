@@ -3,8 +3,8 @@
 import system { FakeDisk }
 import /src/entry { no_hash }
 import ./helpers {
-  file_from, files_from, foreign_entries, foreign_file, move, name_of, put_log, remove, true_file,
-  writer_at,
+  file_from, files_from, first_entry_end, foreign_entries, foreign_file, move, name_of, put_log,
+  remove, true_file, writer_at,
 }
 
 with Fs, Disk, FileInfo, FileControl = FakeDisk.new()
@@ -48,7 +48,7 @@ pub fn harm_file(number: Int, harm: Harm) {
     :remove => remove(number)
     :move_to(other) => move(number, other)
     :cut_to(size) => Fs.files.get_or_insert(name, []).truncate(size)
-    :drop_last_entry => Fs.files[name].truncate(137)
+    :drop_last_entry => Fs.files[name].truncate(first_entry_end)
     :empty => Fs.files[name] = []
     :flip_bit_at(at) => if edit Fs.files.get(name) is some(file) and at < file.size {
       file[at] ^= 1

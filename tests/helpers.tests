@@ -10,6 +10,15 @@ with Fs, Disk, FileInfo, FileControl = FakeDisk.new()
 pub const usual_entries: List<Text> = ["door opened", "door closed"]
 pub const foreign_entries: List<Text> = ["gate opened", "gate closed"]
 
+// An entry takes 41 bytes more than its payload, which is 44 in a header and 11 in those entries.
+pub const header_size = 85
+pub const entry_size = 52
+pub const first_entry_end = header_size + entry_size  // 137
+pub const file_size = first_entry_end + entry_size    // 189
+
+// A cut here tears the second entry.
+pub const inside_last_entry = 150
+
 pub fn name_of(number: Int) -> Text { "{number.zero_pad(8)}.log" }
 
 // The bytes of a file that the writer has just started, once it has these entries.
@@ -49,7 +58,8 @@ pub fn true_file(number: Int) -> List<u8> { log_files(number)[number - 1] }
 pub fn foreign_file(number: Int) -> List<u8> { log_files(number, foreign_entries)[number - 1] }
 
 // The receipt for the first `size` bytes of a file of the usual log, taken from those bytes.
-pub fn receipt_of(number: Int, size: Int = 189) -> Receipt {
+pub fn receipt_of(number: Int, size: Int = file_size) -> Receipt {
+  // An entry ends in its hash and a line feed.
   var hash: logchain.Hash = [0; 32]
   hash[..].copy_from(true_file(number)[size - 33..size - 1])
   Receipt { number, size, hash }

@@ -4,16 +4,19 @@ import logchain { OutOfOrder, Replaced, Unparsed, Writer }
 import system { FakeDisk }
 import /src/entry { no_hash }
 import /src/header { Header }
-import ./helpers { chained, check_disk, file_from, files_from, move, name_of, usual_entries }
+import ./helpers {
+  chained, check_disk, entry_size, file_from, files_from, header_size, move, name_of, usual_entries,
+}
 
 with Fs, Disk, FileInfo, FileControl = FakeDisk.new()
 
-// Puts files 1 and 2 with these entries, and a file 3 that lost its second sector.
+// Puts files 1 and 2 with these entries, and a file 3 that lost its second sector. That starts
+// inside its ninth entry, which is at byte 501.
 fn put_malformed_log(entries: [Text] = usual_entries) {
   var writer = Writer.new()
   for at, file in files_from(edit writer, 2, entries) { Fs.files[name_of(at + 1)] = file }
   var third = file_from(edit writer, List.filled(40, Text("door opened")))
-  expect third.size == 2165
+  expect third.size == header_size + 40 * entry_size
   third[512..1024].fill(0)
   Fs.files[name_of(3)] = third
 }
@@ -70,7 +73,7 @@ test "a log whose writer recorded zeros after a malformed file isn't accused" {
 test "the head is recorded again if a second power cut tears the new header" {
   put_malformed_log()
   carry_on()
-  size = each(0, 84)
+  size = each(0, header_size - 1)
   Fs.files[name_of(4)].truncate(size)
   carry_on()
   expect_third_is_unparsed()
@@ -91,7 +94,7 @@ test "nothing vouches for the file before a malformed one that lost its header" 
   put_malformed_log()
   Fs.files[name_of(3)][..512].fill(0)
   carry_on()
-  Fs.files[name_of(2)].truncate(85)
+  Fs.files[name_of(2)].truncate(header_size)
   expect check_disk().verdict() == :unverified
   Fs.files[name_of(3)].push(0)
   expect check_disk().replaced == [Replaced { name: name_of(3), reason: :damaged(0) }]

@@ -2,7 +2,10 @@
 
 import logchain { Receipt, Writer }
 import system { FakeDisk }
-import ./helpers { check_disk, name_of, put_log, receipt_of, remove, true_file }
+import ./helpers {
+  check_disk, file_size, first_entry_end, header_size, name_of, put_log, receipt_of, remove,
+  true_file,
+}
 
 with Fs, Disk, FileInfo, FileControl = FakeDisk.new()
 
@@ -11,7 +14,8 @@ test "the report and the writer give the same receipt for the log's end" {
   for number in 1..=3 {
     if number > 1 { writer.rotate() }
     Fs.files[writer.file_name()] = writer.header_entry()
-    expect writer.receipt() == receipt_of(number, 85) and check_disk().receipt() == writer.receipt()
+    expect writer.receipt() == receipt_of(number, header_size)
+      and check_disk().receipt() == writer.receipt()
     for text in ["door opened", "door closed"] {
       Fs.files[writer.file_name()].extend(writer.next_entry(text))
       expect check_disk().receipt() == writer.receipt()
@@ -24,14 +28,14 @@ test "the report and the writer give the same receipt for the log's end" {
 
 test "a resumed writer's receipt covers its new header" {
   put_log(3)
-  expect Writer.resume(check_disk()).receipt() == receipt_of(4, 85)
+  expect Writer.resume(check_disk()).receipt() == receipt_of(4, header_size)
 }
 
 test "a report's receipt stops at the last complete entry" {
   put_log(3)
-  for size in 0..=189 {
+  for size in 0..=file_size {
     Fs.files[name_of(3)] = true_file(3)[..size]
-    end = [85, 137, 189].last_where(each => each <= size)
+    end = [header_size, first_entry_end, file_size].last_where(each => each <= size)
     expect check_disk().receipt() == if end is some(at) { receipt_of(3, at) } else { receipt_of(2) }
   }
 }
@@ -49,7 +53,7 @@ test "a report's receipt passes over a file that's unparsed" {
 
 test "there's no receipt until a file has a whole header" {
   expect check_disk().receipt() fails :no_whole_header
-  Fs.files[name_of(1)] = true_file(1)[..84]
+  Fs.files[name_of(1)] = true_file(1)[..header_size - 1]
   expect check_disk().receipt() fails :no_whole_header
 }
 

@@ -4,7 +4,10 @@
 import logchain { Gap, Receipt, ReceiptStatus, Report, Writer }
 import system { FakeDisk }
 import ./harm { Harm, Number, file_count, harm_file }
-import ./helpers { check_against, check_disk, log_files, name_of, put_log, receipt_of, statuses }
+import ./helpers {
+  check_against, check_disk, entry_size, first_entry_end, header_size, log_files, name_of, put_log,
+  receipt_of, statuses,
+}
 
 with Fs, Disk, FileInfo, FileControl = FakeDisk.new()
 
@@ -15,6 +18,10 @@ type Entries = Int where 0 <= it <= 2
 type ModeledHarm = Harm
   where it is :remove | :cut_to(_) | :flip_bit_at(_) | :append(_)
     or it is :copy_in(1..=6) | :swap_for_foreign | :rewrite_onward | :deny_reading
+
+fn receipts_for(kept: [(Kept, Entries)]) -> List<Receipt> {
+  kept.map(((number, entries)) => receipt_of(number, header_size + entries * entry_size))
+}
 
 fn expected_status(receipt: Receipt, expired: Int = 0) -> ReceiptStatus {
   if receipt.number <= expired and not Fs.files.has(receipt.file_name()) { return :expired }
@@ -44,7 +51,7 @@ test "whatever is done to a log, a check against receipts keeps its rules" (
 ) {
   put_log(file_count)
   for (number, harm) in harms.first_items(5) { harm_file(number, harm) }
-  receipts = kept.first_items(5).map(((number, entries)) => receipt_of(number, 85 + 52 * entries))
+  receipts = receipts_for(kept.first_items(5))
   report = check_against(receipts)
   without = check_disk()
 
@@ -99,7 +106,7 @@ test "whatever is done to a log, expiry excuses only the absence of the files up
     if at >= expired or not is_lost[at] { Fs.files[name_of(at + 1)] = file }
   }
 
-  receipts = kept.first_items(5).map(((number, entries)) => receipt_of(number, 85 + 52 * entries))
+  receipts = receipts_for(kept.first_items(5))
   expect check_against(receipts, expired).verdict()
     == if Fs.files.is_empty() { :empty } else { :intact }
 
@@ -132,14 +139,14 @@ test "a misnamed file that breaks a receipt keeps its reason beside a forged new
   harm_file(3, :rewrite_onward)
   harm_file(3, :append([0, 0, 0, 0, 0, 0, 0, 1]))
   harm_file(1, :copy_in(3))
-  replaced = check_against([receipt_of(1, 85), receipt_of(4, 85)]).replaced
+  replaced = check_against([receipt_of(1, header_size), receipt_of(4, header_size)]).replaced
   expect replaced.map(file => file.reason) == [:breaks_receipt, :wrong_number(3)]
 }
 
 test "a file that breaks a receipt keeps its reason, though its accuser is now replaced" {
   put_log(file_count)
   for number in [1, 3, 4] { harm_file(number, :swap_for_foreign) }
-  harm_file(3, :cut_to(85))
-  replaced = check_against([receipt_of(4, 85), receipt_of(1, 137)]).replaced
+  harm_file(3, :cut_to(header_size))
+  replaced = check_against([receipt_of(4, header_size), receipt_of(1, first_entry_end)]).replaced
   expect replaced.map(file => file.reason) == [:breaks_receipt, :head_differs, :head_differs]
 }

@@ -3,8 +3,8 @@
 import logchain { Gap, OutOfOrder, Receipt, Replaced, Report, Unparsed, Writer }
 import system { FakeDisk }
 import ./helpers {
-  chained, check_against, check_disk, file_from, move, name_of, put_log, receipt_of, remove,
-  statuses, writer_at,
+  chained, check_against, check_disk, file_from, first_entry_end, inside_last_entry, move, name_of,
+  put_log, receipt_of, remove, statuses, writer_at,
 }
 
 with Fs, Disk, FileInfo, FileControl = FakeDisk.new()
@@ -43,13 +43,13 @@ test "the newest files can't be removed unseen" {
 
 test "the newest file can't be cut unseen" {
   put_log(3)
-  size = each(137, 150, 0)
+  size = each(first_entry_end, inside_last_entry, 0)
   Fs.files[name_of(3)].truncate(size)
   report = check_against([receipt_of(3)])
   expect statuses(report) == [:broken] and report.verdict() == :tampered
   expect chained(report) == [2, 1] and report.replaced == [breaker(3)]
   expect Writer.resume(report) fails :newest_file_not_accepted
-  expect check_disk().verdict() == if size == 137 { :intact } else { :torn }
+  expect check_disk().verdict() == if size == first_entry_end { :intact } else { :torn }
 }
 
 test "the end of the log can't be written afresh unseen" {
@@ -70,9 +70,10 @@ test "the end of the log can't be written afresh unseen" {
 
 test "a receipt that's taken partway through an entry is matched before and after it ends" {
   put_log(3)
-  rest = Fs.files[name_of(3)].split_off(150)
+  rest = Fs.files[name_of(3)].split_off(inside_last_entry)
   receipt = check_disk().receipt()
-  expect receipt == receipt_of(3, 137) and statuses(check_against([receipt])) == [:matched]
+  expect receipt == receipt_of(3, first_entry_end)
+    and statuses(check_against([receipt])) == [:matched]
   Fs.files[name_of(3)].extend(rest)
   expect statuses(check_against([receipt])) == [:matched]
   Fs.files[name_of(4)] = []
@@ -82,12 +83,12 @@ test "a receipt that's taken partway through an entry is matched before and afte
 test "a lost sector only breaks a receipt that covers it" {
   put_log(2)
   var writer = Writer.resume(check_disk()), file = writer.header_entry(), kept = List<Receipt>()
-  for _ in 0..40 {
+  for count in 1..=40 {
     file.extend(writer.next_entry("door opened"))
-    if file.size is 189 | 2165 { kept.push(writer.receipt()) }
+    if count is 2 | 40 { kept.push(writer.receipt()) }
   }
 
-  file[512..1024].fill(0)
+  file[512..1024].fill(0)  // This starts inside the ninth entry, which is at byte 501.
   Fs.files[name_of(3)] = file
   first = check_against(kept[..1])
   expect statuses(first) == [:matched] and first.verdict() == :unverified

@@ -1,6 +1,6 @@
 import logchain { Unparsed, Writer }
 import system { FakeDisk }
-import ./helpers { check_disk, name_of, put_log, remove, true_file }
+import ./helpers { check_disk, entry_size, header_size, name_of, put_log, remove, true_file }
 
 with Fs, Disk, FileInfo, FileControl = FakeDisk.new()
 
@@ -17,10 +17,10 @@ test "a log carries on after a crash anywhere in its newest file, and is never a
     Fs.files[name_of(count)] = newest[..size]
     remove(count + 1)
     writer = Writer.resume(check_disk())
-    expect writer.file_name() == name_of(if size < 85 { count } else { count + 1 })
+    expect writer.file_name() == name_of(if size < header_size { count } else { count + 1 })
     Fs.files[writer.file_name()] = writer.header_entry()
     expect check_disk().verdict()
-      == if size <= 85 or (size - 85) % 52 == 0 { :intact } else { :torn }
+      == if size <= header_size or (size - header_size) % entry_size == 0 { :intact } else { :torn }
   }
 }
 

@@ -7,7 +7,7 @@ import tasks
 import server/scenarios {
   CommandResult, kill, main_host, power_loss, run_command, start_command, wait, write_file,
 }
-import ./helpers { name_of, statuses, true_file }
+import ./helpers { first_entry_end, header_size, inside_last_entry, name_of, statuses, true_file }
 import ./machine {
   check_against_kept, files_holding, kept_receipts, run_routine, names_in_folder, names_up_to,
   path_of, run_writing_example, with_log,
@@ -36,10 +36,11 @@ fn with_ending(ending: Ending, scene: fn()) {
     match ending {
       :whole => {}
       :unsynced_entry => {
-        write_file(path_of(2), last[..137])
-        main_host().run_function(() => grants.writable("logs").append(name_of(2), last[137..]))
+        write_file(path_of(2), last[..first_entry_end])
+        unsynced = last[first_entry_end..]
+        main_host().run_function(() => grants.writable("logs").append(name_of(2), unsynced))
       }
-      :torn_entry => write_file(path_of(2), last[..150])
+      :torn_entry => write_file(path_of(2), last[..inside_last_entry])
       :torn_header => write_file(path_of(2), concat([last[..40], List.filled(600, u8(0))]))
     }
 
@@ -148,7 +149,7 @@ fn expect_nothing_lost(programs: [Program], results: [CommandResult]) {
   report = check_against_kept()
   expect report.verdict() is not :tampered and statuses(report).all(status => status is :matched)
   expect names_in_folder() == names_up_to(names_in_folder().size)
-  expect report.unparsed.all(file => file.reason is :malformed_entry(at) and at >= 85)
+  expect report.unparsed.all(file => file.reason is :malformed_entry(at) and at >= header_size)
 
   kept = kept_receipts().map(receipt => receipt.file_name())
   for id, program in programs {

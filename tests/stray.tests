@@ -3,7 +3,9 @@
 import logchain { Gap, Replaced, Report, Unparsed, Writer }
 import system { FakeDisk }
 import ./harm { Harm, harm_file }
-import ./helpers { chained, check_disk, foreign_file, name_of, put_log, remove, true_file }
+import ./helpers {
+  chained, check_disk, foreign_file, header_size, name_of, put_log, remove, true_file,
+}
 
 with Fs, Disk, FileInfo, FileControl = FakeDisk.new()
 
@@ -62,7 +64,7 @@ test "a stray doesn't hide a removal" {
 test "a removal just before a newest file with no header is only unverified" {
   put_log(4)
   remove(3)
-  Fs.files[name_of(4)].truncate(84)
+  Fs.files[name_of(4)].truncate(header_size - 1)
   report = check_disk()
   expect chained(report) == [2, 1] and report.unparsed == [stray(4)]
   expect report.verdict() == :unverified
