@@ -1,11 +1,12 @@
 // Checking a log whose oldest files have expired.
 
-import logchain { Gap, Replaced, Report, Unparsed, Writer }
+import logchain { FileNumber, Gap, Receipt, Replaced, Report, Unparsed, Writer }
 import system { FakeDisk }
 import ./helpers {
   chained, check_against, check_disk, first_entry_end, inside_last_entry, name_of, receipt_of,
   remove, statuses, true_file,
 }
+import ./writers { Run, write_until_cut }
 
 with Fs, Disk, FileInfo, FileControl = FakeDisk.new()
 
@@ -133,4 +134,31 @@ test "a receipt isn't expired while a folder or an unreadable file has its name"
 
   report = check_against([receipt_of(2)], expired: 2)
   expect statuses(report) == [:unread] and report.verdict() == :unverified
+}
+
+test "a log is never accused, whichever expired files it loses between the power cuts" (
+  rounds: List<(Run, u8)>,
+) {
+  write_until_cut(Run { size: 3000, is_lost: [false; 6] })
+  var expired: FileNumber? = none, kept = List<Receipt>()
+  for (run, pick) in rounds.first_items(6) {
+    write_until_cut(run, expired)
+
+    // Any file can go that's older than the one with the latest receipt.
+    receipt = check_disk(expired).new_receipt else continue
+    kept.push(receipt)
+    if FileNumber.of(Int(pick) % receipt.number) is some(number) {
+      remove(number)
+      expired = max(number, expired else 1)
+    }
+
+    report = check_against(kept, expired)
+    expect report.verdict() is not :tampered
+    for checked in report.receipts {
+      expect checked.status
+        == if Fs.files.has(checked.receipt.file_name()) { :matched } else { :expired }
+    }
+  }
+
+  expect check_against(kept, expired).verdict() is not :tampered
 }

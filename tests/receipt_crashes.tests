@@ -1,0 +1,58 @@
+// Receipts that are kept between crashes and power cuts.
+
+import grants
+import logchain { Receipt, Writer }
+import system { FakeDisk }
+import ./helpers { check_against, check_disk, statuses }
+import ./writers { sync }
+
+with Fs, Disk, FileInfo, FileControl = FakeDisk.new()
+
+type Step = add(u16) | keep_receipt | rotate | kill | cut_power(u8)
+
+// Checks the log, syncs it, keeps the report's receipt, and carries on.
+fn start(edit kept: List<Receipt>) -> Writer {
+  logs = grants.fake_folder()
+  report = check_against(kept)
+  expect statuses(report).all(status => status == :matched) and report.verdict() != :tampered
+  expect logchain.Report { ..report, receipts: [] } == check_disk()
+  for name in Fs.files.keys() { sync(logs, name) }
+  if report.new_receipt is some(receipt) { kept.push(receipt) }
+
+  writer = Writer.resume(report)
+  expect kept.all(receipt => receipt.number < writer.receipt().number)
+  logs.save(writer.file_name(), [])
+  logs.append(writer.file_name(), writer.header_entry())
+  writer
+}
+
+test "a log matches every receipt for synced bytes, however it grows, rotates and crashes" (
+  steps: List<Step>,
+) {
+  logs = grants.fake_folder()
+  var kept = List<Receipt>(), writer = start(edit kept)
+  for step in steps.first_items(20) {
+    match step {
+      :add(size) => {
+        logs.append(writer.file_name(), writer.next_entry(List.filled(Int(size) % 2000, u8('x'))))
+      }
+      :keep_receipt => {
+        sync(logs, writer.file_name())
+        kept.push(writer.receipt())
+      }
+      :rotate => {
+        sync(logs, writer.file_name())
+        writer.rotate()
+        logs.save(writer.file_name(), [])
+        logs.append(writer.file_name(), writer.header_entry())
+      }
+      :kill => writer = start(edit kept)
+      :cut_power(seed) => {
+        Disk.restart(seed)
+        writer = start(edit kept)
+      }
+    }
+  }
+
+  _ = start(edit kept)
+}
