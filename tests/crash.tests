@@ -4,19 +4,20 @@ import grants
 import logchain { Unparsed, Writer }
 import system { FakeDisk }
 import ./helpers { chained, check_disk, header_size, log_files, name_of }
-import ./writers { Run, long_entries, write_log, write_until_cut }
+import ./writers { Run, Start, long_entries, start_file, write_log, write_until_cut }
 
 with Fs, Disk, FileInfo, FileControl = FakeDisk.new()
 
 test "a power cut at any point of the writing is never reported as tampering" (seed: u8) {
+  start = each(Start.all)
   Fs.power_loss_after = each(0..30)
-  write_log() catch _ {}
+  write_log(start) catch _ {}
   Disk.restart(seed)
   Fs.power_loss_after = -1
   expect check_disk().verdict() is not :tampered
 
   // The program starts again, and adds three more files.
-  write_log()
+  write_log(start)
   report = check_disk()
   expect report.verdict() is not :tampered and report.chain.size >= 3
 }
@@ -86,7 +87,7 @@ test "a power cut never gets entries accused, whatever their sizes and bytes" (
   logs = grants.fake_folder()
   for round in 0..3 {
     var writer = Writer.resume(check_disk())
-    logs.save(writer.file_name(), writer.header_entry())
+    start_file(writer, :by_save)
     for size in sizes.first_items(4) {
       logs.append(writer.file_name(), writer.next_entry(List.filled(Int(size) % 3000, fill)))
     }

@@ -1,17 +1,18 @@
-// Receipts that are kept between crashes and power cuts.
+// Receipts that are kept between crashes and power cuts. The writer appends its headers, since a
+// cut can then leave a file in the most states.
 
 import grants
 import logchain { Receipt, Writer }
 import system { FakeDisk }
 import ./helpers { check_against, check_disk, statuses }
-import ./writers { sync }
+import ./writers { start_file, sync }
 
 with Fs, Disk, FileInfo, FileControl = FakeDisk.new()
 
 type Step = add(u16) | keep_receipt | rotate | kill | cut_power(u8)
 
 // Checks the log, syncs it, keeps the report's receipt, and carries on.
-fn start(edit kept: List<Receipt>) -> Writer {
+fn carry_on(edit kept: List<Receipt>) -> Writer {
   logs = grants.fake_folder()
   report = check_against(kept)
   expect statuses(report).all(status => status == :matched) and report.verdict() != :tampered
@@ -21,8 +22,7 @@ fn start(edit kept: List<Receipt>) -> Writer {
 
   writer = Writer.resume(report)
   expect kept.all(receipt => receipt.number < writer.receipt().number)
-  logs.save(writer.file_name(), [])
-  logs.append(writer.file_name(), writer.header_entry())
+  start_file(writer, :by_append)
   writer
 }
 
@@ -30,7 +30,7 @@ test "a log matches every receipt for synced bytes, however it grows, rotates an
   steps: List<Step>,
 ) {
   logs = grants.fake_folder()
-  var kept = List<Receipt>(), writer = start(edit kept)
+  var kept = List<Receipt>(), writer = carry_on(edit kept)
   for step in steps.first_items(20) {
     match step {
       :add(size) => {
@@ -43,16 +43,15 @@ test "a log matches every receipt for synced bytes, however it grows, rotates an
       :rotate => {
         sync(logs, writer.file_name())
         writer.rotate()
-        logs.save(writer.file_name(), [])
-        logs.append(writer.file_name(), writer.header_entry())
+        start_file(writer, :by_append)
       }
-      :kill => writer = start(edit kept)
+      :kill => writer = carry_on(edit kept)
       :cut_power(seed) => {
         Disk.restart(seed)
-        writer = start(edit kept)
+        writer = carry_on(edit kept)
       }
     }
   }
 
-  _ = start(edit kept)
+  _ = carry_on(edit kept)
 }
