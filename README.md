@@ -12,14 +12,20 @@ fn main() {
   // Wait for any other writer, and only then see where the log ends.
   io.make_folders("logs")
   turn = io.lock("logs/")
-  logs = grants.writable("logs")
   report = logchain.check(grants.readable("logs"))
-  if report.chain.first() is some(last) { logs.with_open(last.name, file => file.sync()) }
+
+  // The next header vouches for the last file, so a power cut mustn't change that file any more.
+  // Both lists run newest first, so it's the first in the chain or, if malformed, the first
+  // unparsed.
+  if report.chain.first() is some(last) { io.sync("logs/{last.name}") }
   if report.unparsed.first() is some(last) and last.reason is :malformed_entry(_) {
     io.sync("logs/{last.name}")
   }
 
-  // Write two files.
+  io.sync("logs")
+
+  // Write two files. Each header is written in place, and synced before any entry.
+  logs = grants.writable("logs")
   var writer = Writer.resume(report)
   for text in ["door opened", "door closed"] {
     logs.with_open(writer.file_name(), file => {
@@ -29,7 +35,7 @@ fn main() {
     })
 
     logs.append(writer.file_name(), writer.next_entry(text))
-    logs.with_open(writer.file_name(), file => file.sync())
+    io.sync("logs/{writer.file_name()}")
     writer.rotate()
   }
 

@@ -93,7 +93,8 @@ fn keep(receipt: Receipt, folder: Path, file: Path) {
 fn add_file(folder: Path, report: Report, entries: [Text]) -> Receipt {
   var writer = Writer.resume(report)
 
-  // The new header vouches for the last file, so that has to be on the disk first.
+  // The new header vouches for the last file, so that has to be on the disk first. Both lists run
+  // newest first, so it's the first in the chain or, if it's malformed, the first that's unparsed.
   if report.chain.first() is some(last) { io.sync("{folder}/{last.name}") }
   if report.unparsed.first() is some(last) and last.reason is :malformed_entry(_) {
     io.sync("{folder}/{last.name}")
