@@ -192,7 +192,7 @@ A final entry is torn if its bytes run out or turn to zeros before its end, or i
 Files are read in chunks, so a check holds only a few of those at a time, however long an entry is, and a small record for each file and each receipt. It takes time for every byte, even those of a sparse file's holes.
 
 ## What's proved
-These rules are about the bytes that the disk gave under each name, for files that don't change during the check. The first three groups hold for `check`, and for `check_against` if all its receipts are matched or expired. A rule holds with or without an expired number, unless it says otherwise. The claims are in src/strays.stet, src/chain_rules.stet, src/log.stet, src/kept.stet and src/covered.stet.
+These rules are about the bytes that the disk gave under each name, for files that don't change during the check. The first three groups hold for `check`, and for `check_against` if all its receipts are matched or expired. A rule holds with or without an expired number, unless it says otherwise. The claims are in src/strays.stet, src/chain_rules.stet, src/log.stet, src/receipt_status.stet and src/log_losses.stet.
 
 A file is *sound* if all of its entries hash correctly, but for a torn final one. It has *its own header* if that has the number in the file's name, and in file 1 records zeros. It's *accused* if it's replaced or out of order. A report has *no problems* if its verdict is intact, torn or empty.
 

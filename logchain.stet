@@ -10,11 +10,11 @@ must only panic explicitly
 
 import grants
 import io
-import ./src/covered
 import ./src/entry
 import ./src/folder
 import ./src/header
 import ./src/log
+import ./src/log_losses
 import ./src/receipt
 import ./src/report
 import ./src/writer
@@ -28,22 +28,19 @@ pub type CoveredSize = receipt.CoveredSize
 // records and never from the folder, since whoever removes a file would then choose it.
 pub fn check(logs: grants.Readable, expired: FileNumber? = none) -> Report fails io.Error
     uses files.read {
-  // src/strays.stet and src/chain_rules.stet have the rules for any folder, and src/log.stet those
-  // for a log's bytes. src/covered.stet has those for one that has lost files.
+  // The top of src/folder.stet says where each rule is decided, and where it's claimed.
   claim if succeeds {
-    folder.is_report_on_folder(result, [])
-      and result.clears_receipts()
-      and result.expired == expired
+    folder.keeps_folder_rules(result, []) and result.clears_receipts() and result.expired == expired
   }
 
   claim every files: List<List<u8>> {
-    if succeeds and folder.holds_only(files, []) { log.is_report_on(result, files) }
+    if succeeds and folder.holds_only(files, []) { log.keeps_log_rules(result, files) }
   }
 
   claim every files: List<List<u8>> {
     every gone: List<Int> {
       if succeeds and folder.holds_only(files, gone) {
-        covered.is_report_on(result, files, gone, [])
+        log_losses.keeps_loss_rules(result, files, gone, [])
       }
     }
   }
@@ -63,15 +60,15 @@ pub fn check_against(
   receipts: [Receipt],
   expired: FileNumber? = none,
 ) -> Report fails io.Error uses files.read {
-  // src/kept.stet has the rules for any folder, and src/covered.stet those for a log's bytes.
+  // The top of src/folder.stet says where each rule is decided, and where it's claimed.
   claim if succeeds {
-    folder.is_report_on_folder(result, receipts) and result.expired == expired
+    folder.keeps_folder_rules(result, receipts) and result.expired == expired
   }
 
   claim every files: List<List<u8>> {
     every gone: List<Int> {
       if succeeds and folder.holds_only(files, gone) {
-        covered.is_report_on(result, files, gone, receipts)
+        log_losses.keeps_loss_rules(result, files, gone, receipts)
       }
     }
   }

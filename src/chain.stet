@@ -44,8 +44,8 @@ data Survey {
   covered_heads: Set<Hash> = Set(),
 }
 
-pub fn classify(files: [File], known: Known = Known {}) -> Report {
-  claim if adds_nothing(known, files) { is_report_on(result, files, known.expired) }
+pub fn rebuild(files: [File], known: Known = Known {}) -> Report {
+  claim if adds_nothing(known, files) { keeps_chain_rules(result, files, known.expired) }
   claim heeds_receipts(result, files, known)
   claim has_true_receipt(result, files)
 
@@ -367,8 +367,8 @@ fn witness_against(file: File, witness: Witness?) -> Witness? {
 fn overruled(witness: Witness?, file: File, chain: [Link], survey: Survey) -> Witness? {
   number = -walking_order(file).0
   matched = survey.matched_witnesses.get(number) else return witness
-  is_chained = chain.last()?.number == matched.number
-  if is_chained or not is_free(number, witness) { witness } else { matched }
+  is_next_in_chain = chain.last()?.number == matched.number
+  if is_next_in_chain or not is_free(number, witness) { witness } else { matched }
 }
 
 fn place_of(

@@ -31,7 +31,7 @@ fn files_in(folder: Map<Int, Scan>) -> List<File> {
 }
 
 fn report_on(folder: Map<Int, Scan>, known: Known = Known {}) -> Report {
-  classify(files_in(folder), known)
+  rebuild(files_in(folder), known)
 }
 
 fn chained(report: Report) -> Text { report.chain.map(link => link.name).join(" ") }
@@ -189,7 +189,7 @@ test "a file that's only renamed leaves nothing missing" {
 }
 
 test "a file that can't be read isn't missing, and isn't called tampered or intact" {
-  report = classify([
+  report = rebuild([
     File { name: "1", contents: :skipped(1, :unreadable(:denied)) },
     File { name: "2", contents: :scanned(2, scan_of(2)) },
   ])
@@ -197,7 +197,7 @@ test "a file that can't be read isn't missing, and isn't called tampered or inta
   expect chained(report) == "2" and report.verdict() == :unverified
 }
 
-expect classify([]).verdict() == :empty
+expect rebuild([]).verdict() == :empty
 
 test "an empty file isn't the newest if a later one was moved below it" {
   var folder = five_files()
@@ -280,7 +280,7 @@ test "a header that a matched receipt covers is believed, though its file breaks
   matched = [Receipt { number: 5, size: header.entry_size, hash: [1; 32] }]
   files =
     files_in(folder).map(file => if file.name == "5" { File { ..file, matched } } else { file })
-  expect classify(files, breaking([5])).replaced == [
+  expect rebuild(files, breaking([5])).replaced == [
     Replaced { name: "5", reason: :breaks_receipt },
     Replaced { name: "4", reason: :head_differs },
   ]

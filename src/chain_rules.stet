@@ -3,7 +3,7 @@
 part of chain
 
 // The files up to `expired` may be gone.
-pub spec fn is_report_on(report: Report, files: [File], expired: Int) -> Bool {
+pub spec fn keeps_chain_rules(report: Report, files: [File], expired: Int) -> Bool {
   lists_each_once(report, files)
     and chains_only_sound_files(report, files)
     and is_linked(report.chain)
@@ -221,12 +221,13 @@ spec fn is_untouched_from(first: Int, files: [File]) -> Bool {
         }
       }
     } else {
-      claimed_number(file) < first or not is_in_gap(claimed_number(file), files)
+      claimed_number(file) < first or not is_skipped_name(claimed_number(file), files)
     }
   }
 }
 
-spec fn is_in_gap(number: Int, files: [File]) -> Bool {
+// Whether no file has this name, though one has a later name.
+spec fn is_skipped_name(number: Int, files: [File]) -> Bool {
   (every file in files { number_of(file) != number })
     and any file in files { number_of(file) > number }
 }

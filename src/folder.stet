@@ -1,17 +1,31 @@
 // Reads a log folder. No other module touches the disk.
+//
+// A check has four layers. Each calls the next, and its rules build on the next one's.
+//
+//   1. `check`, here, lists the folder and scans each file. Its rules are `keeps_folder_rules`.
+//   2. `receipt_status.report_with_receipts` gives each receipt its status. Its rules are
+//      `keeps_receipt_rules`, in that file.
+//   3. `strays.report_with_strays` finds the log's end, and sets aside what's beyond it. Its rules
+//      are `keeps_stray_rules`, in that file.
+//   4. `chain.rebuild` places the other files, and finds the missing ones. Its rules are
+//      `keeps_chain_rules` and `heeds_receipts`, in chain_rules.stet.
+//
+// Those rules are about the files' scans. Two more sets follow from them and are about a log's
+// bytes, with no code of their own: `log.keeps_log_rules` for a log that has all its files, and
+// `log_losses.keeps_loss_rules` for receipts and for a log that has lost some.
 
 must only panic explicitly
 
 import grants { Readable }
 import io
 import ./chain { Contents, File }
-import ./covered
 import ./header { FileNumber }
-import ./kept
 import ./log
+import ./log_losses
 import ./matcher { Matcher }
 import ./names
 import ./receipt { Receipt }
+import ./receipt_status
 import ./report { Report, UnparsedReason }
 import ./scan { Scan }
 import ./strays
@@ -27,13 +41,13 @@ pub fn check(folder: Readable, receipts: [Receipt] = [], expired: FileNumber? = 
   }
 
   claim if succeeds {
-    is_report_on_folder(result, receipts) and result.expired == expired
+    keeps_folder_rules(result, receipts) and result.expired == expired
   }
 
   claim every bytes: List<List<u8>> {
     every gone: List<Int> {
       if succeeds and holds_only(bytes, gone) {
-        covered.is_report_on(result, bytes, gone, receipts)
+        log_losses.keeps_loss_rules(result, bytes, gone, receipts)
       }
     }
   }
@@ -67,13 +81,14 @@ pub fn check(folder: Readable, receipts: [Receipt] = [], expired: FileNumber? = 
   prove every bytes: List<List<u8>> {
     every gone: List<Int> {
       if holds_only(bytes, gone) {
-        log.are_scans_of_rest(found, bytes, gone) and covered.are_matches_of(found, bytes, receipts)
+        log.are_scans_of_rest(found, bytes, gone)
+          and log_losses.are_matches_of(found, bytes, receipts)
       }
     }
   }
 
-  prove if lists_no_name_twice() { kept.are_named_once(found) }
-  files = without_latecomers(found, first, max(kept.reach_of(receipts), expired else 0))
+  prove if lists_no_name_twice() { receipt_status.are_named_once(found) }
+  files = without_latecomers(found, first, max(receipt_status.reach_of(receipts), expired else 0))
   spec listed = files.map(file => file.name)
   prove every name: Text {
     listed.count_of(name) == files.count(file => file.name == name)
@@ -81,17 +96,17 @@ pub fn check(folder: Readable, receipts: [Receipt] = [], expired: FileNumber? = 
 
   prove is_listing(listed)
   prove are_read_from(files, listed, receipts)
-  prove if lists_no_name_twice() { kept.are_named_once(files) }
+  prove if lists_no_name_twice() { receipt_status.are_named_once(files) }
 
-  prove every file in files { kept.has_own_matches(file) }
-  checked = kept.classify(files, receipts, expired)
-  prove kept.is_report_on(checked, files, receipts)
+  prove every file in files { receipt_status.has_own_matches(file) }
+  checked = receipt_status.report_with_receipts(files, receipts, expired)
+  prove receipt_status.keeps_receipt_rules(checked, files, receipts)
   prove every bytes: List<List<u8>> {
     every gone: List<Int> {
-      if holds_only(bytes, gone) { covered.is_report_on(checked, bytes, gone, receipts) }
+      if holds_only(bytes, gone) { log_losses.keeps_loss_rules(checked, bytes, gone, receipts) }
     }
   } by {
-    covered.rules_carry_over(checked, files, bytes, gone, receipts)
+    log_losses.loss_rules_follow(checked, files, bytes, gone, receipts)
   }
 
   checked
@@ -190,10 +205,11 @@ fn scan_file(folder: Readable, name: Str, size: Size, receipts: [Receipt]) -> (S
 // The claims above are written in terms of these definitions.
 
 // Whether the report keeps its rules for the files that the folder listed, as they were read.
-pub spec fn is_report_on_folder(report: Report, receipts: [Receipt]) -> Bool {
+pub spec fn keeps_folder_rules(report: Report, receipts: [Receipt]) -> Bool {
   any listed: List<Text> {
     is_listing(listed) and any files: List<File> {
-      are_read_from(files, listed, receipts) and kept.is_report_on(report, files, receipts)
+      are_read_from(files, listed, receipts)
+        and receipt_status.keeps_receipt_rules(report, files, receipts)
     }
   }
 }
@@ -245,7 +261,7 @@ spec fn is_grouping_of(by_number: Map<FileNumber, List<Receipt>>, receipts: [Rec
 
 // A file has noted just the receipts for its name that its bytes match.
 spec fn has_true_matches(file: File, receipts: [Receipt]) -> Bool {
-  kept.has_own_matches(file) and match file.contents {
+  receipt_status.has_own_matches(file) and match file.contents {
     :scanned(number, _) => every bytes: List<u8> {
       if holds(file.name, bytes) {
         every each: Receipt {

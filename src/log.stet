@@ -49,7 +49,7 @@ pub spec fn head_before(log: [List<u8>], at: Int) -> [u8] {
 }
 
 // The files that a writer carries on after. A newest one with no header is started again.
-pub spec fn kept_files(log: [List<u8>]) -> [List<u8>] {
+pub spec fn without_torn_start(log: [List<u8>]) -> [List<u8>] {
   if log.last() is some(newest) and not header.starts_with_header(newest) {
     log[..log.size - 1]
   } else {
@@ -58,12 +58,12 @@ pub spec fn kept_files(log: [List<u8>]) -> [List<u8>] {
 }
 
 // What a report has to say about a folder that holds just these files, which may be any bytes.
-pub spec fn is_report_on(report: Report, log: [List<u8>]) -> Bool {
+pub spec fn keeps_log_rules(report: Report, log: [List<u8>]) -> Bool {
   report.has_no_problems() == is_log(log)
     and chains_whole_log(report, log)
     and spares_damaged_log(report, log)
-    and accuses_changed_files(report, log)
-    and notices_changed_files(report, log)
+    and accuses_changed_bytes(report, log)
+    and notices_changed_bytes(report, log)
     and chains_all_but_changed_file(report, log)
     and tears_only_empty_files(report, log)
     and has_true_heads(report, log)
@@ -82,16 +82,16 @@ spec fn spares_damaged_log(report: Report, log: [List<u8>]) -> Bool {
 }
 
 // An old file whose bytes were changed in any way is replaced or out of order.
-spec fn accuses_changed_files(report: Report, log: [List<u8>]) -> Bool {
+spec fn accuses_changed_bytes(report: Report, log: [List<u8>]) -> Bool {
   every at in 0..log.size {
     every original: List<u8> {
-      if is_changed(log, at, original) { is_accused(report, at + 1) }
+      if differs_from_original(log, at, original) { is_accused(report, at + 1) }
     }
   }
 }
 
 // Some file is accused even if all that's left of the later ones is the header that records this.
-spec fn notices_changed_files(report: Report, log: [List<u8>]) -> Bool {
+spec fn notices_changed_bytes(report: Report, log: [List<u8>]) -> Bool {
   every at in 0..log.size {
     every original: List<u8> {
       if differs_from_next_header(log, at, original) { report.accuses_any() }
@@ -113,7 +113,7 @@ spec fn chains_all_but_changed_file(report: Report, log: [List<u8>]) -> Bool {
   every at in 0..log.size {
     every original: List<u8> {
       if is_only_change(log, at, original) and not has_credible_forgery(report, log, at) {
-        every other in 0..log.size { other == at or is_chained(report, other + 1, log[other]) }
+        every other in 0..log.size { other == at or chains_bytes(report, other + 1, log[other]) }
       }
     }
   }
@@ -142,7 +142,7 @@ spec fn holds_no_entry(file: [u8]) -> Bool {
 
 // Whether this file differs from the `original` that the next header records, while the later files
 // are untouched. The earlier ones may hold anything.
-spec fn is_changed(log: [List<u8>], at: Int, original: List<u8>) -> Bool {
+spec fn differs_from_original(log: [List<u8>], at: Int, original: List<u8>) -> Bool {
   0 <= at < log.size - 1
     and log[at] != original
     and not heads.break_sha256(log[at], original)
@@ -151,7 +151,7 @@ spec fn is_changed(log: [List<u8>], at: Int, original: List<u8>) -> Bool {
 }
 
 spec fn is_only_change(log: [List<u8>], at: Int, original: List<u8>) -> Bool {
-  is_changed(log, at, original) and is_log(log.with_item_at(at, original))
+  differs_from_original(log, at, original) and is_log(log.with_item_at(at, original))
 }
 
 // The two forgeries that can get another file blamed: a sound file that claims to be or to follow a
@@ -177,7 +177,7 @@ spec fn is_accused(report: Report, number: Int) -> Bool {
 }
 
 // Whether the chain has this file under this number, with its true head and any tear.
-pub spec fn is_chained(report: Report, number: Int, file: [u8]) -> Bool {
+pub spec fn chains_bytes(report: Report, number: Int, file: [u8]) -> Bool {
   any link in report.chain { is_link_of(link, number, file) }
 }
 

@@ -43,9 +43,9 @@ pub proof fn whole_log_ignores_expiry(
   log: [List<u8>],
   expired: Int,
 ) {
-  require are_scans_of(files, log), chain.is_report_on(report, files, expired), expired >= 0
+  require are_scans_of(files, log), chain.keeps_chain_rules(report, files, expired), expired >= 0
 
-  claim chain.is_report_on(report, files, 0)
+  claim chain.keeps_chain_rules(report, files, 0)
 }
 
 pub proof fn rest_is_spared(
@@ -55,7 +55,7 @@ pub proof fn rest_is_spared(
   gone: [Int],
   expired: Int,
 ) {
-  require are_scans_of_rest(files, log, gone), chain.is_report_on(report, files, expired)
+  require are_scans_of_rest(files, log, gone), chain.keeps_chain_rules(report, files, expired)
   require expired >= 0, every number in gone { number <= expired }
 
   claim if is_log(log) { report.has_no_problems() }
@@ -65,11 +65,11 @@ pub proof fn rest_is_spared(
   if is_log_with_damage(log) { damaged_log_is_spared(report, files, log, gone, expired) }
 }
 
-pub proof fn rules_carry_over(report: Report, files: [File], log: [List<u8>]) {
-  require are_scans_of(files, log), chain.is_report_on(report, files, 0)
+pub proof fn log_rules_follow(report: Report, files: [File], log: [List<u8>]) {
+  require are_scans_of(files, log), chain.keeps_chain_rules(report, files, 0)
   require are_matches_reported(files, report)
 
-  claim is_report_on(report, log)
+  claim keeps_log_rules(report, log)
 
   prove report.has_no_problems() == is_log(log) by {
     if is_log(log) { log_is_untouched(files, log, [], 0) }
@@ -98,7 +98,7 @@ proof fn damaged_log_is_spared(
   gone: [Int],
   expired: Int,
 ) {
-  require are_scans_of_rest(files, log, gone), chain.is_report_on(report, files, expired)
+  require are_scans_of_rest(files, log, gone), chain.keeps_chain_rules(report, files, expired)
   require is_log_with_damage(log), expired >= 0, every number in gone { number <= expired }
 
   claim not report.accuses_any() and report.missing.size == 0
@@ -125,7 +125,7 @@ proof fn file_is_spared(
   expired: Int,
   file: File,
 ) {
-  require are_scans_of_rest(files, log, gone), chain.is_report_on(report, files, expired)
+  require are_scans_of_rest(files, log, gone), chain.keeps_chain_rules(report, files, expired)
   require files.has(file)
   require every each in files { fits_in_with_damage(log, chain.number_of(each) - 1) }
 
@@ -157,13 +157,13 @@ proof fn file_is_spared(
 }
 
 proof fn changed_files_are_accused(report: Report, files: [File], log: [List<u8>]) {
-  require are_scans_of(files, log), chain.is_report_on(report, files, 0)
+  require are_scans_of(files, log), chain.keeps_chain_rules(report, files, 0)
 
-  claim accuses_changed_files(report, log)
+  claim accuses_changed_bytes(report, log)
 
   prove every at in 0..log.size {
     every original: List<u8> {
-      if is_changed(log, at, original) { is_accused(report, at + 1) }
+      if differs_from_original(log, at, original) { is_accused(report, at + 1) }
     }
   } by {
     changed_file_is_accused(report, files, log, at, original)
@@ -171,9 +171,9 @@ proof fn changed_files_are_accused(report: Report, files: [File], log: [List<u8>
 }
 
 proof fn changed_files_are_noticed(report: Report, files: [File], log: [List<u8>]) {
-  require are_scans_of(files, log), chain.is_report_on(report, files, 0)
+  require are_scans_of(files, log), chain.keeps_chain_rules(report, files, 0)
 
-  claim notices_changed_files(report, log)
+  claim notices_changed_bytes(report, log)
 
   prove every at in 0..log.size {
     every original: List<u8> {
@@ -190,7 +190,7 @@ proof fn changed_files_are_noticed(report: Report, files: [File], log: [List<u8>
 }
 
 proof fn other_files_are_chained(report: Report, files: [File], log: [List<u8>]) {
-  require are_scans_of(files, log), chain.is_report_on(report, files, 0)
+  require are_scans_of(files, log), chain.keeps_chain_rules(report, files, 0)
   require are_matches_reported(files, report)
 
   claim chains_all_but_changed_file(report, log)
@@ -201,7 +201,7 @@ proof fn other_files_are_chained(report: Report, files: [File], log: [List<u8>])
         if is_only_change(log, at, original)
             and not has_credible_forgery(report, log, at)
             and other != at {
-          is_chained(report, other + 1, log[other])
+          chains_bytes(report, other + 1, log[other])
         }
       }
     }
@@ -211,18 +211,18 @@ proof fn other_files_are_chained(report: Report, files: [File], log: [List<u8>])
 }
 
 proof fn whole_log_is_chained(report: Report, files: [File], log: [List<u8>]) {
-  require are_scans_of(files, log), chain.is_report_on(report, files, 0), is_log(log)
+  require are_scans_of(files, log), chain.keeps_chain_rules(report, files, 0), is_log(log)
 
   claim chains_whole_log(report, log)
 
-  prove every at in 0..log.size { is_chained(report, at + 1, log[at]) } by {
+  prove every at in 0..log.size { chains_bytes(report, at + 1, log[at]) } by {
     file_of_log_is_chained(report, files, log, at)
   }
 
   prove every number in 1..=log.size {
     any link in report.chain { link.number == number }
   } by {
-    prove is_chained(report, number, log[number - 1])
+    prove chains_bytes(report, number, log[number - 1])
   }
 
   numbers_count_down(report.chain, log.size)
@@ -243,10 +243,10 @@ proof fn numbers_count_down(links: [Link], top: Int) {
 }
 
 proof fn file_of_log_is_chained(report: Report, files: [File], log: [List<u8>], at: Int) {
-  require are_scans_of(files, log), chain.is_report_on(report, files, 0)
+  require are_scans_of(files, log), chain.keeps_chain_rules(report, files, 0)
   require is_log(log), 0 <= at < log.size
 
-  claim is_chained(report, at + 1, log[at])
+  claim chains_bytes(report, at + 1, log[at])
 
   file = file_numbered(files, log, at + 1)
   prove every each in files { fits_in(log, chain.number_of(each) - 1) }
@@ -260,8 +260,8 @@ proof fn changed_file_is_accused(
   at: Int,
   original: List<u8>,
 ) {
-  require are_scans_of(files, log), chain.is_report_on(report, files, 0)
-  require is_changed(log, at, original)
+  require are_scans_of(files, log), chain.keeps_chain_rules(report, files, 0)
+  require differs_from_original(log, at, original)
 
   claim is_accused(report, at + 1)
 
@@ -285,12 +285,12 @@ proof fn other_file_is_chained(
   original: List<u8>,
   other: Int,
 ) {
-  require are_scans_of(files, log), chain.is_report_on(report, files, 0)
+  require are_scans_of(files, log), chain.keeps_chain_rules(report, files, 0)
   require are_matches_reported(files, report)
   require is_only_change(log, at, original), not has_credible_forgery(report, log, at)
   require 0 <= other < log.size, other != at
 
-  claim is_chained(report, other + 1, log[other])
+  claim chains_bytes(report, other + 1, log[other])
 
   file = file_numbered(files, log, other + 1)
   changed = file_numbered(files, log, at + 1)
@@ -358,7 +358,7 @@ proof fn changed_file_is_refuted(
 proof fn link_carries_over(report: Report, file: File, log: [List<u8>]) {
   require is_scan_in(file, log), chain.is_chained(report, file)
 
-  claim is_chained(report, chain.number_of(file), log[chain.number_of(file) - 1])
+  claim chains_bytes(report, chain.number_of(file), log[chain.number_of(file) - 1])
 }
 
 proof fn log_is_untouched(files: [File], log: [List<u8>], gone: [Int], expired: Int) {

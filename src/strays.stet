@@ -6,10 +6,10 @@ import ./chain { File, Known }
 import ./report { Report, Unparsed }
 
 // Reports the strays as unparsed, and the other files as if the strays weren't there.
-pub fn classify(files: [File], known: Known) -> Report {
+pub fn report_with_strays(files: [File], known: Known) -> Report {
   spec is_plain = chain.adds_nothing(known, files)
   spec expired = known.expired
-  claim if is_plain { is_report_on(result, files, expired) }
+  claim if is_plain { keeps_stray_rules(result, files, expired) }
   claim chain.heeds_receipts(result, files, known)
   claim chain.has_true_receipt(result, files)
 
@@ -33,7 +33,7 @@ pub fn classify(files: [File], known: Known) -> Report {
     identical(files.filter(file => not is_stray(file, files, expired)), files)
   }
 
-  if strays.is_empty() { return chain.classify(files, known) }  // That saves a copy of them all.
+  if strays.is_empty() { return chain.rebuild(files, known) }  // That saves a copy of them all.
 
   others = files.filter(file => (file.name_number() else 0) <= end)
   prove if is_plain {
@@ -41,7 +41,7 @@ pub fn classify(files: [File], known: Known) -> Report {
   }
 
   prove if is_plain { chain.adds_nothing(known, others) }
-  rest = chain.classify(others, known)
+  rest = chain.rebuild(others, known)
   prove if is_plain { lists_strays(strays, files, expired) }
   prove (strays + rest.unparsed)[..strays.size] == strays
   prove (strays + rest.unparsed)[strays.size..] == rest.unparsed
@@ -106,11 +106,11 @@ pub fn end_of_run(start: Int, files: [File]) -> Int {
 // The claims above are written in terms of these definitions.
 
 // The strays come first among the unparsed files, and the rest is a report on the other files.
-pub spec fn is_report_on(report: Report, files: [File], expired: Int) -> Bool {
+pub spec fn keeps_stray_rules(report: Report, files: [File], expired: Int) -> Bool {
   count = files.count(file => is_stray(file, files, expired))
   count <= report.unparsed.size
     and lists_strays(report.unparsed[..count], files, expired)
-    and chain.is_report_on(
+    and chain.keeps_chain_rules(
       Report { ..report, unparsed: report.unparsed[count..] },
       files.filter(file => not is_stray(file, files, expired)),
       expired,
@@ -143,13 +143,13 @@ spec fn has_header(file: File) -> Bool {
 
 // Where the names have no gap above `expired`, the chain's rules are about all of the files.
 pub proof fn none_without_a_gap(report: Report, files: [File], count: Int, expired: Int) {
-  require is_report_on(report, files, expired)
+  require keeps_stray_rules(report, files, expired)
   require every file in files { chain.number_of(file) <= count }
   require every number in expired + 1..=count {
     any file in files { chain.number_of(file) == number }
   }
 
-  claim chain.is_report_on(report, files, expired)
+  claim chain.keeps_chain_rules(report, files, expired)
 
   prove files.count(file => is_stray(file, files, expired)) == 0
 }

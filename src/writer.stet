@@ -70,7 +70,7 @@ pub fn Writer.resume(checked: Report) -> Writer fails WriteError {
 
   // The new header vouches for every byte of the file before it, whatever state that's in.
   claim every files: List<List<u8>> {
-    if succeeds and log.is_report_on(checked, files) {
+    if succeeds and log.keeps_log_rules(checked, files) {
       header.previous_of(result.written)
         == log.head_before(files, header.number_of(result.written) - 1)
     }
@@ -81,10 +81,10 @@ pub fn Writer.resume(checked: Report) -> Writer fails WriteError {
 
   // An untouched log can always be carried on, and is still a log.
   claim every files: List<List<u8>> {
-    if log.is_log(files) and log.is_report_on(checked, files) and checked.expired is none {
+    if log.is_log(files) and log.keeps_log_rules(checked, files) and checked.expired is none {
       succeeds
         and result.written.size == header.entry_size
-        and log.is_log(log.kept_files(files) + [result.written])
+        and log.is_log(log.without_torn_start(files) + [result.written])
     }
   }
 

@@ -1,4 +1,4 @@
-// Judges the receipts that a caller kept, and then the files in the light of those.
+// Gives each receipt that a caller kept its status, and has the files judged in the light of those.
 
 must only panic explicitly
 
@@ -9,10 +9,10 @@ import ./receipt { Receipt }
 import ./report { CheckedReceipt, Report }
 import ./strays
 
-pub fn classify(files: [File], receipts: [Receipt], expired: FileNumber?) -> Report {
+pub fn report_with_receipts(files: [File], receipts: [Receipt], expired: FileNumber?) -> Report {
   spec are_matches_true = every file in files { has_own_matches(file) }
   claim result.expired == expired
-  claim if are_matches_true { is_report_on(result, files, receipts) }
+  claim if are_matches_true { keeps_receipt_rules(result, files, receipts) }
   claim if are_matches_true and are_named_once(files) {
     every each in receipts { result.has_reached(each.number) }
   }
@@ -28,7 +28,7 @@ pub fn classify(files: [File], receipts: [Receipt], expired: FileNumber?) -> Rep
     chain.adds_nothing(known, files)
   }
 
-  report = Report { ..strays.classify(files, known), expired }
+  report = Report { ..strays.report_with_strays(files, known), expired }
   prove chain.heeds_receipts(report, files, known)
   prove every each in checked { is_heeded(each, report, files) } by {
     receipt_is_heeded(each, report, files, known)
@@ -98,14 +98,15 @@ fn broken_numbers(checked: [CheckedReceipt]) -> Set<Int> {
 
 // The claims above are written in terms of these definitions.
 
-pub spec fn is_report_on(report: Report, files: [File], receipts: [Receipt]) -> Bool {
+pub spec fn keeps_receipt_rules(report: Report, files: [File], receipts: [Receipt]) -> Bool {
   are_judged(report.receipts, receipts, files, report.last_expired())
     and chain.lists_each_once(report, files)
     and chain.chains_only_sound_files(report, files)
     and chain.is_linked(report.chain)
     and chain.has_true_receipt(report, files)
     and chain.believes_covered_headers(report, files)
-    and (not report.clears_receipts() or strays.is_report_on(report, files, report.last_expired()))
+    and (not report.clears_receipts()
+      or strays.keeps_stray_rules(report, files, report.last_expired()))
     and (every gap in report.missing { gap.first > report.last_expired() })
     and every each in report.receipts {
       is_heeded(each, report, files) and is_reached(each.receipt.number, report, files)

@@ -1,19 +1,19 @@
-// What receipts show of a whole log, as the bytes of its files, and what expiry excuses. This file
-// is only for claims.
+// A log that may have lost files or bytes: which losses a receipt shows, and which ones expiry
+// excuses. This file is only for claims.
 
 import ./chain { File }
 import ./header
 import ./heads
-import ./kept
 import ./log
 import ./receipt { Receipt }
+import ./receipt_status
 import ./report { Report }
 import ./scan
 import ./strays
 
 // What a check against receipts has to say about a folder that holds just these files, but for
 // those whose numbers are in `gone`.
-pub spec fn is_report_on(
+pub spec fn keeps_loss_rules(
   report: Report,
   files: [List<u8>],
   gone: [Int],
@@ -21,7 +21,7 @@ pub spec fn is_report_on(
 ) -> Bool {
   judges_each(report, files, gone, receipts)
     and (report.clears_receipts() or report.is_tampered())
-    and (not report.clears_receipts() or gone.size > 0 or log.is_report_on(report, files))
+    and (not report.clears_receipts() or gone.size > 0 or log.keeps_log_rules(report, files))
     and notices_any_loss(report, files, gone, receipts)
     and spares_expired_log(report, files, gone)
     and gives_true_receipt(report, files, gone)
@@ -125,7 +125,7 @@ pub spec fn are_matches_of(found: [File], files: [List<u8>], receipts: [Receipt]
   }
 }
 
-pub proof fn rules_carry_over(
+pub proof fn loss_rules_follow(
   report: Report,
   found: [File],
   files: [List<u8>],
@@ -133,9 +133,9 @@ pub proof fn rules_carry_over(
   receipts: [Receipt],
 ) {
   require log.are_scans_of_rest(found, files, gone), are_matches_of(found, files, receipts)
-  require kept.is_report_on(report, found, receipts)
+  require receipt_status.keeps_receipt_rules(report, found, receipts)
 
-  claim is_report_on(report, files, gone, receipts)
+  claim keeps_loss_rules(report, files, gone, receipts)
 
   expired = report.last_expired()
   prove judges_each(report, files, gone, receipts)
@@ -154,7 +154,7 @@ pub proof fn rules_carry_over(
         }
       }
 
-      log.rules_carry_over(report, found, files)
+      log.log_rules_follow(report, found, files)
     }
   }
 
