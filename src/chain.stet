@@ -46,6 +46,7 @@ data Survey {
 
 pub fn rebuild(files: [File], known: Known = Known {}) -> Report {
   claim if adds_nothing(known, files) { keeps_chain_rules(result, files, known.expired) }
+  claim is_faithful(result, files)
   claim heeds_receipts(result, files, known)
   claim has_true_receipt(result, files)
 
@@ -67,7 +68,7 @@ pub fn rebuild(files: [File], known: Known = Known {}) -> Report {
   }
 
   prove if is_plain { misses_no_others(report, files, known.expired) }
-  prove if is_plain { accuses_with_grounds(report, files) }
+  prove if is_plain { accuses_with_grounds(report, files, Set()) }
   prove if is_plain { chains_newest_file(report, files) }
   prove if is_plain {
     report.has_no_problems() == is_untouched(files, known.expired)
@@ -107,17 +108,13 @@ fn walk(files: [File], survey: Survey, known: Known, accused: Map<Text, Place>) 
   proved require are_accusations(accused, files)
   proved require are_matched_witnesses(survey.matched_witnesses, files)
 
-  claim lists_each_once(result, files)
-  claim chains_only_sound_files(result, files)
-  claim is_linked(result.chain)
+  claim is_faithful(result, files)
   claim has_true_malformed_heads(result, files)
-
   claim heeds_receipts(result, files, known)
 
   spec is_plain = adds_nothing(known, files)
   claim if is_plain { misses_removed_files(result, files, known.expired) }
   claim if is_plain { misses_no_others(result, files, known.expired) }
-  claim if known.broken.size == 0 { accuses_with_grounds(result, files) }
 
   spec is_surveyed = is_plain and is_highest(survey.highest_name, files)
   spec should_pass = is_surveyed and is_untouched(files, known.expired) and is_newest_first(files)
@@ -202,7 +199,7 @@ fn walk(files: [File], survey: Survey, known: Known, accused: Map<Text, Place>) 
     }
 
     // A malformed file is only called damaged if some header records another head for it.
-    invariant accuses_with_grounds_or_receipts(report, files, known)
+    invariant accuses_with_grounds(report, files, known.broken)
     invariant every number, head in recorded_heads {
       any each in files { recorded_head(each, number) == head }
     }

@@ -2,11 +2,10 @@
 
 part of chain
 
-// The files up to `expired` may be gone.
+// These hold unless the receipts add something to the folder, as `adds_nothing` says. The files up
+// to `expired` may be gone.
 pub spec fn keeps_chain_rules(report: Report, files: [File], expired: Int) -> Bool {
-  lists_each_once(report, files)
-    and chains_only_sound_files(report, files)
-    and is_linked(report.chain)
+  is_faithful(report, files)
     and report.has_no_problems() == is_untouched(files, expired)
     and accuses_changed_files(report, files)
     and notices_contradictions(report, files)
@@ -14,8 +13,15 @@ pub spec fn keeps_chain_rules(report: Report, files: [File], expired: Int) -> Bo
     and misses_no_others(report, files, expired)
     and chains_upheld_files(report, files)
     and chains_newest_file(report, files)
-    and accuses_with_grounds(report, files)
+    and accuses_with_grounds(report, files, Set())
     and has_true_malformed_heads(report, files)
+}
+
+// Whatever the receipts say, the report has just these files, and its chain is true to them.
+pub spec fn is_faithful(report: Report, files: [File]) -> Bool {
+  lists_each_once(report, files)
+    and chains_only_sound_files(report, files)
+    and is_linked(report.chain)
 }
 
 // No file is left out, listed twice or made up.
@@ -87,13 +93,16 @@ spec fn chains_newest_file(report: Report, files: [File]) -> Bool {
 
 // Each accusation fits what was found in that file. So a torn entry is never a mismatch, and a file
 // that a power cut left malformed isn't accused unless some header records another head for it.
-spec fn accuses_with_grounds(report: Report, files: [File]) -> Bool {
+// The only other grounds are a receipt for one of the `broken` numbers.
+spec fn accuses_with_grounds(report: Report, files: [File], broken: Set<Int>) -> Bool {
   (every moved in report.out_of_order {
     any file in files { is_moved(moved, file) }
   })
     and every replaced in report.replaced {
       any file in files {
-        file.name == replaced.name and is_true_of(replaced.reason, file, files)
+        file.name == replaced.name
+          and (is_true_of(replaced.reason, file, files)
+            or replaced.reason is :breaks_receipt and broken.has(number_of(file)))
       }
     }
 }
@@ -327,8 +336,8 @@ pub spec fn is_linked(chain: [Link]) -> Bool {
   }
 }
 
-// The rules above hold where the receipts add nothing to the folder: none is broken, and the
-// highest one's file has its own header.
+// Whether the receipts add nothing to the folder: none is broken, and the highest one's file has
+// its own header.
 pub spec fn adds_nothing(known: Known, files: [File]) -> Bool {
   known.broken.size == 0
     and (known.reach == 0 or any file in files { is_headed(file, known.reach) })
@@ -338,12 +347,9 @@ pub spec fn is_headed(file: File, number: Int) -> Bool {
   file.contents is :scanned(named, scan) and named == number and scan.header?.number == number
 }
 
-// These hold whatever the receipts say.
+// What the receipts and the expired number do to a report. This holds whatever they say.
 pub spec fn heeds_receipts(report: Report, files: [File], known: Known) -> Bool {
-  lists_each_once(report, files)
-    and chains_only_sound_files(report, files)
-    and is_linked(report.chain)
-    and accuses_with_grounds_or_receipts(report, files, known)
+  accuses_with_grounds(report, files, known.broken)
     and believes_covered_headers(report, files)
     and (every link in report.chain { not known.broken.has(link.number) })
     and (every file in files {
@@ -376,19 +382,6 @@ spec fn is_at_odds(link: Link, next: File) -> Bool {
   next.contents is :scanned(number, scan)
     and link.number == number - 1
     and scan.header?.previous != link.head
-}
-
-spec fn accuses_with_grounds_or_receipts(report: Report, files: [File], known: Known) -> Bool {
-  (every moved in report.out_of_order {
-    any file in files { is_moved(moved, file) }
-  })
-    and every replaced in report.replaced {
-      any file in files {
-        file.name == replaced.name
-          and (is_true_of(replaced.reason, file, files)
-            or replaced.reason is :breaks_receipt and known.broken.has(number_of(file)))
-      }
-    }
 }
 
 // A file that breaks a receipt is accused, and any other is in the chain or is a problem.

@@ -81,14 +81,17 @@ pub fn check(folder: Readable, receipts: [Receipt] = [], expired: FileNumber? = 
   prove every bytes: List<List<u8>> {
     every gone: List<Int> {
       if holds_only(bytes, gone) {
-        log.are_scans_of_rest(found, bytes, gone)
-          and log_losses.are_matches_of(found, bytes, receipts)
+        log.are_scans_of(found, bytes, gone) and log_losses.are_matches_of(found, bytes, receipts)
       }
     }
   }
 
   prove if lists_no_name_twice() { receipt_status.are_named_once(found) }
-  files = without_latecomers(found, first, max(receipt_status.reach_of(receipts), expired else 0))
+
+  // Every receipt counts here, since none has a status until the files are settled. One that turns
+  // out to have expired makes no difference, as it reaches no further than the expired number.
+  reach = max(receipt_status.reach_of(by_number.keys()), expired else 0)
+  files = without_latecomers(found, first, reach)
   spec listed = files.map(file => file.name)
   prove every name: Text {
     listed.count_of(name) == files.count(file => file.name == name)

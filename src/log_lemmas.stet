@@ -2,17 +2,9 @@
 
 part of log
 
-// Whether `files` has a scan of each of the log's files, under its name, and nothing else.
-pub spec fn are_scans_of(files: [File], log: [List<u8>]) -> Bool {
-  files.all_distinct(chain.number_of)
-    and (every file in files { is_scan_in(file, log) })
-    and every number in 1..=log.size {
-      any file in files { chain.number_of(file) == number }
-    }
-}
-
-// The same, but for the files whose numbers are in `gone`.
-pub spec fn are_scans_of_rest(files: [File], log: [List<u8>], gone: [Int]) -> Bool {
+// Whether `files` has a scan of each of the log's files, under its name, and nothing else. Those
+// whose numbers are in `gone` are left out.
+pub spec fn are_scans_of(files: [File], log: [List<u8>], gone: [Int]) -> Bool {
   files.all_distinct(chain.number_of)
     and (every file in files {
       is_scan_in(file, log) and not gone.has(chain.number_of(file))
@@ -43,9 +35,18 @@ pub proof fn whole_log_ignores_expiry(
   log: [List<u8>],
   expired: Int,
 ) {
-  require are_scans_of(files, log), chain.keeps_chain_rules(report, files, expired), expired >= 0
+  require are_scans_of(files, log, []),
+    chain.keeps_chain_rules(report, files, expired),
+    expired >= 0
 
   claim chain.keeps_chain_rules(report, files, 0)
+
+  prove every number in 1..=log.size {
+    any file in files { chain.number_of(file) == number }
+  }
+
+  prove every file in files { 1 <= chain.number_of(file) <= log.size }
+  prove chain.is_untouched(files, expired) == chain.is_untouched(files, 0)
 }
 
 pub proof fn rest_is_spared(
@@ -55,7 +56,7 @@ pub proof fn rest_is_spared(
   gone: [Int],
   expired: Int,
 ) {
-  require are_scans_of_rest(files, log, gone), chain.keeps_chain_rules(report, files, expired)
+  require are_scans_of(files, log, gone), chain.keeps_chain_rules(report, files, expired)
   require expired >= 0, every number in gone { number <= expired }
 
   claim if is_log(log) { report.has_no_problems() }
@@ -66,7 +67,7 @@ pub proof fn rest_is_spared(
 }
 
 pub proof fn log_rules_follow(report: Report, files: [File], log: [List<u8>]) {
-  require are_scans_of(files, log), chain.keeps_chain_rules(report, files, 0)
+  require are_scans_of(files, log, []), chain.keeps_chain_rules(report, files, 0)
   require are_matches_reported(files, report)
 
   claim keeps_log_rules(report, log)
@@ -98,7 +99,7 @@ proof fn damaged_log_is_spared(
   gone: [Int],
   expired: Int,
 ) {
-  require are_scans_of_rest(files, log, gone), chain.keeps_chain_rules(report, files, expired)
+  require are_scans_of(files, log, gone), chain.keeps_chain_rules(report, files, expired)
   require is_log_with_damage(log), expired >= 0, every number in gone { number <= expired }
 
   claim not report.accuses_any() and report.missing.size == 0
@@ -125,7 +126,7 @@ proof fn file_is_spared(
   expired: Int,
   file: File,
 ) {
-  require are_scans_of_rest(files, log, gone), chain.keeps_chain_rules(report, files, expired)
+  require are_scans_of(files, log, gone), chain.keeps_chain_rules(report, files, expired)
   require files.has(file)
   require every each in files { fits_in_with_damage(log, chain.number_of(each) - 1) }
 
@@ -157,7 +158,7 @@ proof fn file_is_spared(
 }
 
 proof fn changed_files_are_accused(report: Report, files: [File], log: [List<u8>]) {
-  require are_scans_of(files, log), chain.keeps_chain_rules(report, files, 0)
+  require are_scans_of(files, log, []), chain.keeps_chain_rules(report, files, 0)
 
   claim accuses_changed_bytes(report, log)
 
@@ -171,7 +172,7 @@ proof fn changed_files_are_accused(report: Report, files: [File], log: [List<u8>
 }
 
 proof fn changed_files_are_noticed(report: Report, files: [File], log: [List<u8>]) {
-  require are_scans_of(files, log), chain.keeps_chain_rules(report, files, 0)
+  require are_scans_of(files, log, []), chain.keeps_chain_rules(report, files, 0)
 
   claim notices_changed_bytes(report, log)
 
@@ -190,7 +191,7 @@ proof fn changed_files_are_noticed(report: Report, files: [File], log: [List<u8>
 }
 
 proof fn other_files_are_chained(report: Report, files: [File], log: [List<u8>]) {
-  require are_scans_of(files, log), chain.keeps_chain_rules(report, files, 0)
+  require are_scans_of(files, log, []), chain.keeps_chain_rules(report, files, 0)
   require are_matches_reported(files, report)
 
   claim chains_all_but_changed_file(report, log)
@@ -211,7 +212,7 @@ proof fn other_files_are_chained(report: Report, files: [File], log: [List<u8>])
 }
 
 proof fn whole_log_is_chained(report: Report, files: [File], log: [List<u8>]) {
-  require are_scans_of(files, log), chain.keeps_chain_rules(report, files, 0), is_log(log)
+  require are_scans_of(files, log, []), chain.keeps_chain_rules(report, files, 0), is_log(log)
 
   claim chains_whole_log(report, log)
 
@@ -243,7 +244,7 @@ proof fn numbers_count_down(links: [Link], top: Int) {
 }
 
 proof fn file_of_log_is_chained(report: Report, files: [File], log: [List<u8>], at: Int) {
-  require are_scans_of(files, log), chain.keeps_chain_rules(report, files, 0)
+  require are_scans_of(files, log, []), chain.keeps_chain_rules(report, files, 0)
   require is_log(log), 0 <= at < log.size
 
   claim chains_bytes(report, at + 1, log[at])
@@ -260,7 +261,7 @@ proof fn changed_file_is_accused(
   at: Int,
   original: List<u8>,
 ) {
-  require are_scans_of(files, log), chain.keeps_chain_rules(report, files, 0)
+  require are_scans_of(files, log, []), chain.keeps_chain_rules(report, files, 0)
   require differs_from_original(log, at, original)
 
   claim is_accused(report, at + 1)
@@ -274,6 +275,25 @@ proof fn changed_file_is_accused(
       or fits_in(log.with_item_at(at, original), chain.number_of(each) - 1)
   }
 
+  prove every number in 1..=log.size {
+    any each in files { chain.number_of(each) == number }
+  }
+
+  prove every each in files { chain.number_of(each) <= log.size }
+  prove every each in files {
+    every other in files {
+      chain.number_of(other) != chain.number_of(each) or other == each
+    }
+  }
+
+  prove every older in files {
+    every newer in files {
+      chain.number_of(older) <= at + 1
+        or chain.number_of(newer) <= at + 1
+        or chain.agree(newer, older)
+    }
+  }
+
   prove chain.is_changed(file, files)
 }
 
@@ -285,7 +305,7 @@ proof fn other_file_is_chained(
   original: List<u8>,
   other: Int,
 ) {
-  require are_scans_of(files, log), chain.keeps_chain_rules(report, files, 0)
+  require are_scans_of(files, log, []), chain.keeps_chain_rules(report, files, 0)
   require are_matches_reported(files, report)
   require is_only_change(log, at, original), not has_credible_forgery(report, log, at)
   require 0 <= other < log.size, other != at
@@ -309,7 +329,7 @@ proof fn other_file_is_chained(
 }
 
 proof fn others_are_untouched(files: [File], log: [List<u8>], at: Int, original: List<u8>) {
-  require are_scans_of(files, log), 0 <= at < log.size, is_log(log.with_item_at(at, original))
+  require are_scans_of(files, log, []), 0 <= at < log.size, is_log(log.with_item_at(at, original))
 
   claim every file in files { chain.number_of(file) == at + 1 or chain.is_as_written(file) }
   claim every newer in files {
@@ -334,7 +354,7 @@ proof fn changed_file_is_refuted(
   original: List<u8>,
   other: Int,
 ) {
-  require are_scans_of(files, log),
+  require are_scans_of(files, log, []),
     is_only_change(log, at, original),
     not has_credible_forgery(report, log, at)
   require 0 <= other < log.size - 1, other != at, are_matches_reported(files, report)
@@ -362,7 +382,7 @@ proof fn link_carries_over(report: Report, file: File, log: [List<u8>]) {
 }
 
 proof fn log_is_untouched(files: [File], log: [List<u8>], gone: [Int], expired: Int) {
-  require are_scans_of_rest(files, log, gone), is_log(log)
+  require are_scans_of(files, log, gone), is_log(log)
   require expired >= 0, every number in gone { number <= expired }
 
   claim chain.is_untouched(files, expired)
@@ -374,7 +394,7 @@ proof fn log_is_untouched(files: [File], log: [List<u8>], gone: [Int], expired: 
 }
 
 proof fn untouched_is_log(files: [File], log: [List<u8>]) {
-  require are_scans_of(files, log), chain.is_untouched(files, 0)
+  require are_scans_of(files, log, []), chain.is_untouched(files, 0)
 
   claim is_log(log)
 
@@ -382,7 +402,7 @@ proof fn untouched_is_log(files: [File], log: [List<u8>]) {
 }
 
 spec fn file_numbered(files: [File], log: [List<u8>], number: Int) -> File {
-  require are_scans_of(files, log), 1 <= number <= log.size
+  require are_scans_of(files, log, []), 1 <= number <= log.size
 
   claim files.has(result) and chain.number_of(result) == number and is_scan_in(result, log)
 

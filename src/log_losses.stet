@@ -132,7 +132,7 @@ pub proof fn loss_rules_follow(
   gone: [Int],
   receipts: [Receipt],
 ) {
-  require log.are_scans_of_rest(found, files, gone), are_matches_of(found, files, receipts)
+  require log.are_scans_of(found, files, gone), are_matches_of(found, files, receipts)
   require receipt_status.keeps_receipt_rules(report, found, receipts)
 
   claim keeps_loss_rules(report, files, gone, receipts)
@@ -179,7 +179,7 @@ pub proof fn loss_rules_follow(
 }
 
 proof fn receipt_carries_over(report: Report, found: [File], files: [List<u8>], gone: [Int]) {
-  require log.are_scans_of_rest(found, files, gone), chain.has_true_receipt(report, found)
+  require log.are_scans_of(found, files, gone), chain.has_true_receipt(report, found)
   require chain.chains_only_sound_files(report, found)
 
   claim gives_true_receipt(report, files, gone)
@@ -210,7 +210,7 @@ proof fn untouched_files_are_linked(
   expired: Int,
   receipt: Receipt,
 ) {
-  require log.are_scans_of_rest(found, files, gone), chain.is_untouched(found, expired)
+  require log.are_scans_of(found, files, gone), chain.is_untouched(found, expired)
   require 0 <= expired < receipt.number, matches(files, gone, receipt)
   require every number in expired + 1..=receipt.number {
     any file in found { chain.number_of(file) == number }

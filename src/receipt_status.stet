@@ -18,8 +18,13 @@ pub fn report_with_receipts(files: [File], receipts: [Receipt], expired: FileNum
   }
 
   checked = judge(receipts, files, expired else 0)
+
+  // An expired receipt changes nothing in a report. If it counted here, a newest file with a torn
+  // header could pass for an older one, and be accused.
+  unexpired =
+    checked.filter_map(each => if each.status is :expired { none } else { each.receipt.number })
   known = Known {
-    reach: unexpired_reach_of(checked),
+    reach: reach_of(unexpired),
     broken: broken_numbers(checked),
     expired: expired else 0,
   }
@@ -43,24 +48,12 @@ pub fn report_with_receipts(files: [File], receipts: [Receipt], expired: FileNum
   Report { ..report, receipts: checked }
 }
 
-// The number of the highest receipt's file, or 0 if there's none.
-pub fn reach_of(receipts: [Receipt]) -> Int {
-  claim result >= 0 and every each in receipts { each.number <= result }
-  claim result == 0 or any each in receipts { each.number == result }
+// How far receipts for these files show that the log has reached, which is 0 if there are none.
+pub fn reach_of(numbers: [FileNumber]) -> Int {
+  claim result >= 0 and every number in numbers { number <= result }
+  claim result == 0 or any number in numbers { number == result }
 
-  receipts.map(each => each.number).max() else 0
-}
-
-// The same, leaving out the expired receipts, which say nothing of the log.
-fn unexpired_reach_of(checked: [CheckedReceipt]) -> Int {
-  claim result >= 0
-    and every each in checked { each.status is :expired or each.receipt.number <= result }
-  claim result == 0 or any each in checked {
-    each.status is not :expired and each.receipt.number == result
-  }
-
-  checked.map(each => if each.status is :expired { 0 } else { Int(each.receipt.number) }).max()
-    else 0
+  numbers.max() else 0
 }
 
 fn judge(receipts: [Receipt], files: [File], expired: Int) -> List<CheckedReceipt> {
@@ -100,9 +93,7 @@ fn broken_numbers(checked: [CheckedReceipt]) -> Set<Int> {
 
 pub spec fn keeps_receipt_rules(report: Report, files: [File], receipts: [Receipt]) -> Bool {
   are_judged(report.receipts, receipts, files, report.last_expired())
-    and chain.lists_each_once(report, files)
-    and chain.chains_only_sound_files(report, files)
-    and chain.is_linked(report.chain)
+    and chain.is_faithful(report, files)
     and chain.has_true_receipt(report, files)
     and chain.believes_covered_headers(report, files)
     and (not report.clears_receipts()
@@ -183,7 +174,8 @@ pub spec fn are_named_once(files: [File]) -> Bool {
 proof fn receipt_is_heeded(checked: CheckedReceipt, report: Report, files: [File], known: Known) {
   spec number = checked.receipt.number
 
-  require chain.heeds_receipts(report, files, known), is_judged(checked, files, known.expired)
+  require chain.is_faithful(report, files), chain.heeds_receipts(report, files, known)
+  require is_judged(checked, files, known.expired)
   require number <= known.reach or checked.status is :expired
   require checked.status is not :broken or known.broken.has(number)
 
@@ -193,7 +185,8 @@ proof fn receipt_is_heeded(checked: CheckedReceipt, report: Report, files: [File
 proof fn receipt_is_reached(checked: CheckedReceipt, report: Report, files: [File], known: Known) {
   spec number = checked.receipt.number
 
-  require chain.heeds_receipts(report, files, known), is_judged(checked, files, known.expired)
+  require chain.is_faithful(report, files), chain.heeds_receipts(report, files, known)
+  require is_judged(checked, files, known.expired)
   require number <= known.reach or checked.status is :expired
   require checked.status is not :broken or known.broken.has(number)
   require known.expired == report.last_expired()

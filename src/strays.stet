@@ -10,6 +10,7 @@ pub fn report_with_strays(files: [File], known: Known) -> Report {
   spec is_plain = chain.adds_nothing(known, files)
   spec expired = known.expired
   claim if is_plain { keeps_stray_rules(result, files, expired) }
+  claim chain.is_faithful(result, files)
   claim chain.heeds_receipts(result, files, known)
   claim chain.has_true_receipt(result, files)
 
