@@ -41,24 +41,31 @@ spec fn has_passed(witness: Witness?, chain: [Link]) -> Bool {
 }
 
 // Whether the walk has taken in what this file's header records, if it has one.
-spec fn is_believed(file: File, witness: Witness?, recorded_heads: Map<Int, Hash>) -> Bool {
+spec fn is_believed(file: File, belief: Belief) -> Bool {
   :scanned(number, scan) = file.contents else return true
   recorded = scan.header?.previous else return true
-  later = witness else return false
+  later = belief.latest else return false
   (later.number < number or later.number == number and later.previous == recorded)
     and (later.number < number - 1 or later.is_anchored)
-    and (recorded == no_hash or recorded_heads.get(number - 1) == recorded)
+    and (recorded == no_hash or belief.witnesses.get(number - 1)?.previous == recorded)
 }
 
-// Whether these are the headers of the files that match a receipt, by the number before each.
-spec fn are_matched_witnesses(witnesses: Map<Int, Witness>, files: [File]) -> Bool {
-  (every number, witness in witnesses {
+spec fn is_starting_belief(belief: Belief, files: [File]) -> Bool {
+  belief.latest is none and has_true_witnesses(belief, files)
+}
+
+// Each witness is some file's header, and the matched ones are just those of the files that match a
+// receipt.
+spec fn has_true_witnesses(belief: Belief, files: [File]) -> Bool {
+  (every number, witness in belief.witnesses {
     witness.number == number + 1
-      and witness.is_anchored
-      and any file in files { has_matched_header(file) and is_source_of(witness, file) }
+      and (witness.is_anchored or not witness.is_matched)
+      and any file in files {
+        is_source_of(witness, file) and (has_matched_header(file) or not witness.is_matched)
+      }
   })
     and every file in files {
-      not has_matched_header(file) or witnesses.has(number_of(file) - 1)
+      not has_matched_header(file) or belief.witnesses.get(number_of(file) - 1)?.is_matched == true
     }
 }
 
@@ -68,9 +75,9 @@ spec fn is_highest(number: Int, files: [File]) -> Bool {
 }
 
 // Whether the chain has a link for each of the files, in their order.
-spec fn is_chain_of(chain: [Link], files: [File], highest_name: Int) -> Bool {
+spec fn is_chain_of(chain: [Link], files: [File], last_number: Int) -> Bool {
   chain.size == files.size and every at, link in chain {
-    is_link_for(link, files[at]) and (link.previous is not none or link.number == highest_name)
+    is_link_for(link, files[at]) and (link.previous is not none or link.number == last_number)
   }
 }
 
@@ -132,8 +139,8 @@ proof fn count_down(files: [File], high: Int, low: Int, expired: Int) {
   if low < high { count_down(files, high - 1, low, expired) }
 }
 
-proof fn whole_chain_is_untouched(chain: [Link], files: [File], highest_name: Int, expired: Int) {
-  require is_linked(chain), is_chain_of(chain, files, highest_name)
+proof fn whole_chain_is_untouched(chain: [Link], files: [File], last_number: Int, expired: Int) {
+  require is_linked(chain), is_chain_of(chain, files, last_number)
   require every file in files { has_predecessor(file, files, expired) }
 
   claim is_untouched(files, expired)
@@ -168,23 +175,14 @@ proof fn matched_header_is_heeded(
   file: File,
   next: File,
   files: [File],
-  witness: Witness?,
+  belief: Belief,
   report: Report,
-  recorded_heads: Map<Int, Hash>,
   survey: Survey,
 ) {
-  require are_matched_witnesses(survey.matched_witnesses, files)
+  require has_true_witnesses(belief, files)
   require files.has(next), has_matched_header(next), starts_as_named(next, files)
-  require chains_only_sound_files(report, files), has_passed(witness, report.chain)
+  require chains_only_sound_files(report, files), has_passed(belief.latest, report.chain)
 
-  claim heeds_header(
-    place_of(
-      file,
-      overruled(witness_against(file, witness), file, report.chain, survey),
-      recorded_heads,
-      survey,
-    ),
-    file,
-    next,
-  )
+  spec place = place_of(file, belief.witness_for(file, report.chain), belief, survey)
+  claim heeds_header(place, file, next)
 }

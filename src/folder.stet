@@ -8,7 +8,8 @@
 //   3. `strays.report_with_strays` finds the log's end, and sets aside what's beyond it. Its rules
 //      are `keeps_stray_rules`, in that file.
 //   4. `chain.rebuild` places the other files, and finds the missing ones. Its rules are
-//      `keeps_chain_rules` and `heeds_receipts`, in chain_rules.stet.
+//      `keeps_chain_rules` and `heeds_receipts`, in chain_rules.stet. Which header it
+//      believes is decided in chain_belief.stet.
 //
 // Those rules are about the files' scans. Two more sets follow from them and are about a log's
 // bytes, with no code of their own: `log.keeps_log_rules` for a log that has all its files, and
