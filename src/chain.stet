@@ -2,7 +2,7 @@
 
 must only panic explicitly
 
-part chain_belief, chain_lemmas, chain_rules
+part chain_belief, chain_lemmas, chain_rules, chain_walk_proof
 
 import ./entry { Hash, no_hash }
 import ./gaps
@@ -36,6 +36,7 @@ data Survey {
   heads: Set<Hash> = Set(),  // those of all the files, which tie a moved one to the log
 }
 
+// Reports on a log's files, among which there are no strays.
 pub fn rebuild(files: [File], known: Known = Known {}) -> Report {
   claim if adds_nothing(known, files) { keeps_chain_rules(result, files, known.expired) }
   claim is_faithful(result, files)
@@ -94,192 +95,60 @@ fn accused_anyway(files: [File], survey: Survey, known: Known) -> Map<Text, Plac
   accused
 }
 
+// Places each file in turn, from the newest to the oldest. Its proof is in chain_walk_proof.stet.
 fn walk(files: [File], survey: Survey, known: Known, accused: Map<Text, Place>) -> Report {
   proved require are_accusations(accused, files)
 
-  claim is_faithful(result, files)
-  claim has_true_malformed_heads(result, files)
+  claim is_faithful(result, files) and has_true_malformed_heads(result, files)
   claim heeds_receipts(result, files, known)
+  claim if adds_nothing(known, files) { keeps_walk_rules(result, files, survey, known.expired) }
 
-  spec is_plain = adds_nothing(known, files)
-  claim if is_plain { misses_removed_files(result, files, known.expired) }
-  claim if is_plain { misses_no_others(result, files, known.expired) }
-
-  spec is_surveyed = is_plain and is_highest(survey.last_number, files)
-  spec should_pass = is_surveyed and is_untouched(files, known.expired) and is_newest_first(files)
-  claim if should_pass { result.has_no_problems() }
-  claim if is_surveyed and result.has_no_problems() { is_untouched(files, known.expired) }
-
-  spec is_ordered = is_plain and is_in_walking_order(files)
-  claim if is_ordered { accuses_changed_files(result, files) }
-  claim if is_ordered { notices_contradictions(result, files) }
-  claim if is_ordered { chains_upheld_files(result, files) }
-  claim if is_ordered and is_surveyed { chains_newest_file(result, files) }
-
+  spec is_in_order = is_ordered(files, known)
   var report = Report {}, belief = Belief.from_receipts(files), present = List<FileNumber>()
   for at, file in files {
-    invariant lists_each_once(report, files[..at])
-    invariant is_linked(report.chain)
-    invariant has_passed(belief.latest, report.chain)
+    invariant has_listed(report, files[..at], files, known)
+    invariant has_true_witnesses(belief, files) and has_passed(belief.latest, report.chain)
+    invariant if belief.latest is some(later) { is_credible(later, files[..at], files, known) }
+    invariant if is_in_order { believes_untouched_files(belief, files[..at], files) }
+    invariant if is_in_order { has_chained(report, belief, files[..at], files, survey) }
+    invariant if is_in_order { has_accused(report, belief, files[..at], files) }
+    invariant has_counted(present, report, files[..at], files, known)
+    invariant has_followed(report, belief, present, files[..at], files, survey, known)
 
-    invariant if should_pass { report.has_no_problems() }
+    proof next_file_is_judged_rightly(files, at, belief, report, survey, known)
 
-    // Until there's a problem, the chain, the numbers and the witness just follow the files.
-    invariant if report.has_no_problems() {
-      is_chain_of(report.chain, files[..at], survey.last_number)
-        and present.size == at
-        and (every i in 0..at { present[i] == number_of(files[i]) })
-        and if report.chain.last() is some(link) {
-          belief.latest is some(later)
-            and later.number == link.number
-            and later.previous == link.previous
-        } else {
-          belief.latest is none
-        }
-    }
-
-    // The witness comes from a file that's been placed, and never from one that's refuted.
-    invariant if belief.latest is some(later) {
-      any each in files[..at] {
-        is_source_of(later, each) and not (is_ordered and is_refuted(each, files))
-      }
-    }
-
-    // An anchored one is under its own name, or is older than some file's name.
-    invariant if belief.latest is some(later) and later.is_anchored {
-      (any each in files { number_of(each) > later.number }) or any each in files[..at] {
-        number_of(each) == later.number and is_source_of(later, each)
-      }
-    }
-
-    // So no false header costs an upheld file its place, and it's believed in its turn.
-    invariant every each in files[..at] {
-      if is_ordered and is_upheld(each, files) {
-        is_chained(report, each) and is_believed(each, belief)
-      }
-    }
-
-    invariant every each in files[..at] {
-      if is_ordered and is_surveyed and is_as_written(each) and is_newest(each, files) {
-        is_chained(report, each)
-      }
-    }
-
-    // No untouched file goes unbelieved, so a change to the one before it is caught.
-    invariant every each in files[..at] {
-      if is_ordered and is_untouched_from(number_of(each), files) { is_believed(each, belief) }
-    }
-
-    invariant every each in files[..at] {
-      if is_ordered and is_changed(each, files) { report.accuses(each.name) }
-    }
-
-    // Until a file is accused, each is under its own name, and each such header is believed.
-    invariant every each in files[..at] {
-      if is_ordered and not report.accuses_any() {
-        claimed_number(each) == number_of(each)
-          and not is_contradicted(each, files)
-          and (not starts_as_named(each, files) or is_believed(each, belief))
-      }
-    }
-
-    // A malformed file is only called damaged if some header records another head for it.
-    invariant accuses_with_grounds(report, files, known.broken)
-    invariant has_true_witnesses(belief, files)
-    invariant has_true_malformed_heads(report, files)
-
-    // Each file fills the number in its name or the one in its header.
-    invariant every number in present {
-      any each in files { number == number_of(each) or number == claimed_number(each) }
-    }
-
-    invariant every each in files[..at] {
-      if is_plain {
-        number_of(each) == 0 or present.has(number_of(each)) or present.has(claimed_number(each))
-      }
-    }
-
-    invariant every moved in report.out_of_order { present.has(moved.belongs_at) }
-    invariant every each in files[..at] {
-      if is_plain {
-        number_of(each) == 0 or present.has(number_of(each)) or is_listed_as_moved(report, each)
-      }
-    }
-
-    invariant every number in present { is_filled(number, report, files) }
-    invariant every each in files[..at] { is_placed(each, report, known) }
-    invariant every link in report.chain { not known.broken.has(link.number) }
-
-    // A header is heeded if its file matches a receipt, wherever that file comes in the walk.
-    invariant every next in files {
-      if has_matched_header(next) and starts_as_named(next, files) {
-        (every link in report.chain { not is_at_odds(link, next) }) and every each in files[..at] {
-          not differs_from_record(each, next) or report.accuses(each.name)
-        }
-      }
-    }
-
+    // The headers give the file its usual place, which only a broken receipt can change.
     witness = belief.witness_for(file, report.chain)
     usual = place_of(file, witness, belief, survey)
-    prove every next in files {
-      if has_matched_header(next) and starts_as_named(next, files) {
-        heeds_header(usual, file, next)
-      }
-    } by {
-      matched_header_is_heeded(file, next, files, belief, report, survey)
-    }
-
     breaks_receipt = known.broken.has(file.name_number() else 0)
+    belief.hear(file, usual, witness, breaks_receipt)
+
     place = if breaks_receipt {
       accused.get(file.name) else :replaced(:breaks_receipt)
     } else {
       usual
     }
 
-    // The file that records a changed one's head comes earlier in the walk.
-    prove every next in files {
-      if is_ordered and claimed_number(next) > claimed_number(file) { files[..at].has(next) }
-    }
-
-    prove if is_ordered and is_changed(file, files) { place is :replaced(_) | :out_of_order(_) }
-    belief.hear(file, usual, witness, breaks_receipt)
     if number_filled_by(file, place) is some(number) { present.push(number) }
-    if place is :unparsed(:malformed_entry(_)) and file.contents is :scanned(number, scan) {
-      report.malformed_heads[number] = scan.head
-    }
-
-    record(edit report, file.name, place)
+    record(edit report, file, place)
   }
 
   report.missing = gaps.below(present, known.reach, known.expired)
-
-  // There's no gap exactly when each file has a predecessor.
-  prove if report.missing.size > 0 { gaps.is_in_gap(report.missing, report.missing[0].first) }
-  prove if should_pass { report.missing.size == 0 } by {
-    if report.missing.size > 0 {
-      lower_numbers_exist(files, report.missing[0].first, known.expired)
-    }
-  }
-
-  prove if is_surveyed and report.has_no_problems() { is_untouched(files, known.expired) } by {
-    prove every file in files {
-      1 <= number_of(file) <= known.expired + 1
-        or not gaps.is_in_gap(report.missing, number_of(file) - 1)
-          and present.has(number_of(file) - 1)
-    }
-
-    whole_chain_is_untouched(report.chain, files, survey.last_number, known.expired)
-  }
-
+  proof gaps_settle_verdict(report, present, files, survey, known)
   report
 }
 
-fn record(edit report: Report, name: Str, place: Place) {
+fn record(edit report: Report, file: File, place: Place) {
   match place {
     :linked(link) => report.chain.push(link)
-    :out_of_order(belongs_at) => report.out_of_order.push(OutOfOrder { name, belongs_at })
-    :replaced(reason) => report.replaced.push(Replaced { name, reason })
-    :unparsed(reason) => report.unparsed.push(Unparsed { name, reason })
+    :out_of_order(belongs_at) =>
+      report.out_of_order.push(OutOfOrder { name: file.name, belongs_at })
+    :replaced(reason) => report.replaced.push(Replaced { name: file.name, reason })
+    :unparsed(reason) => report.unparsed.push(Unparsed { name: file.name, reason })
+  }
+
+  if place is :unparsed(:malformed_entry(_)) and file.contents is :scanned(number, scan) {
+    report.malformed_heads[number] = scan.head
   }
 }
 

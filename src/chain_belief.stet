@@ -81,6 +81,19 @@ fn Belief.head_recorded_for(self, number: Int) -> Hash {
 
 // Takes in the header of a file that `witness` has put in this place, if that header is believed.
 fn Belief.hear(edit self, file: File, place: Place, witness: Witness?, breaks_receipt: Bool) {
+  claim every each: File {
+    if is_believed(each, old self) and comes_before(as_witness(file, place, witness), each) {
+      is_believed(each, self)
+    }
+  }
+
+  claim every files: List<File> {
+    is_accepted = place is :linked(_) and not breaks_receipt
+    if is_accepted and has_true_witnesses(old self, files) and starts_as_named(file, files) {
+      is_believed(file, self)
+    }
+  }
+
   // A sound file that breaks a receipt may be a forgery, unless another one covers its header.
   if breaks_receipt and place is :linked(link) {
     if file.matched.is_empty() and not @covered_heads.has(link.head) { return }

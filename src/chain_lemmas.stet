@@ -1,4 +1,4 @@
-// Why the walk finds no problem exactly when the log is untouched.
+// The terms and lemmas that the proofs of `rebuild` and the walk are built from.
 
 part of chain
 
@@ -48,6 +48,12 @@ spec fn is_believed(file: File, belief: Belief) -> Bool {
   (later.number < number or later.number == number and later.previous == recorded)
     and (later.number < number - 1 or later.is_anchored)
     and (recorded == no_hash or belief.witnesses.get(number - 1)?.previous == recorded)
+}
+
+// Whether the witness, if there is one, is older than this file, and anchored if it's just before.
+spec fn comes_before(witness: Witness?, file: File) -> Bool {
+  older = witness else return true
+  older.number < number_of(file) - 1 or older.number == number_of(file) - 1 and older.is_anchored
 }
 
 spec fn is_starting_belief(belief: Belief, files: [File]) -> Bool {
@@ -163,26 +169,4 @@ spec fn is_accusation_of(place: Place, file: File, files: [File]) -> Bool {
     :replaced(reason) => is_true_of(reason, file, files)
     :linked(_) | :unparsed(_) => false
   }
-}
-
-// Whether the file's place goes by what `next` records of the file before it.
-spec fn heeds_header(place: Place, file: File, next: File) -> Bool {
-  not (place is :linked(link) and is_at_odds(link, next))
-    and (not differs_from_record(file, next) or place is :replaced(_) | :out_of_order(_))
-}
-
-proof fn matched_header_is_heeded(
-  file: File,
-  next: File,
-  files: [File],
-  belief: Belief,
-  report: Report,
-  survey: Survey,
-) {
-  require has_true_witnesses(belief, files)
-  require files.has(next), has_matched_header(next), starts_as_named(next, files)
-  require chains_only_sound_files(report, files), has_passed(belief.latest, report.chain)
-
-  spec place = place_of(file, belief.witness_for(file, report.chain), belief, survey)
-  claim heeds_header(place, file, next)
 }
