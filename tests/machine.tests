@@ -8,6 +8,7 @@ import server/scenarios {
   CommandResult, main_host, read_file, read_file_bytes, run_command, write_file,
 }
 import ../demo/main as demo
+import ../examples/check_log
 import ../examples/keep_receipt
 import ../examples/write_log
 import ./helpers { log_files, name_of }
@@ -22,8 +23,14 @@ pub fn with_log(count: Int, scene: fn()) {
 }
 
 fn example(name: Str) -> u8 {
-  if name == "write_log" { write_log.main() } else { keep_receipt.main() }
+  match name {
+    "check_log" => check_log.main()
+    "write_log" => write_log.main()
+    else => keep_receipt.main()
+  }
 }
+
+pub fn run_checking_example() -> CommandResult { run_command("", program: "check_log") }
 
 pub fn run_writing_example() -> CommandResult { run_command("", program: "write_log") }
 
