@@ -44,9 +44,6 @@ pub proof fn whole_log_ignores_expiry(
   prove every number in 1..=log.size {
     any file in files { chain.number_of(file) == number }
   }
-
-  prove every file in files { 1 <= chain.number_of(file) <= log.size }
-  prove chain.is_untouched(files, expired) == chain.is_untouched(files, 0)
 }
 
 pub proof fn rest_is_spared(
@@ -280,11 +277,6 @@ proof fn changed_file_is_accused(
   }
 
   prove every each in files { chain.number_of(each) <= log.size }
-  prove every each in files {
-    every other in files {
-      chain.number_of(other) != chain.number_of(each) or other == each
-    }
-  }
 
   prove every older in files {
     every newer in files {
